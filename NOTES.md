@@ -1,0 +1,16 @@
+# Notes
+
+## Open questions about the spec
+- **What if nobody knows how a save ended?** The spec has success and partial success, but a request can time out after the server stored it. So the caller can also report `:unknown`. Those parts are then *in doubt*: they're sent again even if they've been changed back, until a save of them is confirmed. Being in doubt doesn't make a field dirty.
+- **What does reverting a field do if it has no saved value?** A field of a child that was never saved goes back to its default, and the child stays.
+- **What does reverting a field of a removed child do?** It brings the whole child back as it was saved, since a field can't exist without it.
+- **Can part of a new child be stored?** No. Adding or removing a child is one change, with all that the child holds.
+
+## Rules that must always hold
+1. A field is dirty exactly when it differs from its last confirmed value.
+2. Confirming a save never clears a later, different edit.
+3. A field that I change back during a save is sent again if that save succeeds.
+4. A save holds all that changed and nothing else, and only the parts that were stored count as saved.
+5. When I'm told that everything is saved, the server has what I see.
+6. My work never waits forever: an autosave comes due even if I keep typing or a save fails.
+7. Reverting gives me the saved value back, and leaves my other edits alone.
