@@ -1,0 +1,19 @@
+import ./paths { FieldPath }
+
+// Why a call was refused. A call that's refused changes nothing.
+pub type Problem = duplicate(FieldPath) | not_described(FieldPath) | not_comparable(FieldPath)
+
+Problem is Shown {
+  fn text(self) -> Text {
+    match self {
+      :duplicate(path) => "{path} is given twice"
+      :not_described(path) => "the record's description has no {path}"
+      :not_comparable(path) => "the value for {path} isn't equal to itself"
+    }
+  }
+}
+
+// A value such as NaN differs from itself, so its field would stay dirty and be saved forever.
+pub fn check_comparable<V: Equal>(path: [Text], value: V) fails Problem {
+  if value != value { fail :not_comparable(path) }
+}
