@@ -1,0 +1,93 @@
+// What each path holds now, and what it held when it was last confirmed. The record is kept flat
+// here, with one entry for each field and each child, so the same few rules cover both.
+
+import sorted { SortedMap }
+import ./paths { FieldPath }
+
+// What's at a path. A `child` marks that a child exists, and its fields have their own entries.
+pub type Content<V: Owned> = absent | child | value(V)
+
+pub data Write<V: Owned> { path: FieldPath, content: Content<V> }
+
+// The maps are sorted so that all that's inside a part is next to it.
+pub type Ledger<V: Equal + Copy + Owned> {
+  confirmed: SortedMap<FieldPath, Content<V>>,
+  edits: SortedMap<FieldPath, Content<V>>,  // Only what differs from `confirmed`.
+}
+  claim @confirmed.is_valid() and @edits.is_valid()
+  claim every path: FieldPath {
+    if @edits.get(path) is some(edited) { edited != content_at(@confirmed, path) }
+  }
+
+fn content_at<V: Copy + Owned>(
+  map: SortedMap<FieldPath, Content<V>>,
+  path: FieldPath,
+) -> Content<V> {
+  if map.get(path) is some(content) { content } else { :absent }
+}
+
+// Starts with these contents confirmed, and nothing edited.
+pub fn Ledger.new(writes: [Write<V>]) -> Ledger<V> {
+  claim every path: FieldPath { not result.is_dirty(path) }
+
+  var confirmed = SortedMap<FieldPath, Content<V>>.new()
+  for write in writes {
+    invariant confirmed.is_valid()
+
+    _ = confirmed.put(write.path, write.content)
+  }
+
+  Ledger { confirmed, edits: SortedMap.new() }
+}
+
+pub fn Ledger.saved(self, path: FieldPath) -> Content<V> { content_at(@confirmed, path) }
+
+pub fn Ledger.current(self, path: FieldPath) -> Content<V> {
+  if @edits.get(path) is some(edited) { edited } else { @saved(path) }
+}
+
+pub fn Ledger.is_dirty(self, path: FieldPath) -> Bool {
+  claim result == (@current(path) != @saved(path))
+
+  @edits.has(path)
+}
+
+// Changes what a path holds now, and returns false if it held that already.
+pub fn Ledger.write(edit self, path: FieldPath, content: Content<V>) -> Bool {
+  claim result == ((old self).current(path) != content)
+  claim @current(path) == content
+  claim every other: FieldPath {
+    other == path or @current(other) == (old self).current(other)
+  }
+
+  claim every other: FieldPath { @saved(other) == (old self).saved(other) }
+
+  if @current(path) == content { return false }
+  if @saved(path) == content { _ = @edits.remove(path) } else { _ = @edits.put(path, content) }
+  true
+}
+
+// Returns the dirty paths at or inside a part, in order.
+pub fn Ledger.dirty_within(self, part: FieldPath) -> List<FieldPath> {
+  within(@edits, part).map((path, _) => path)
+}
+
+pub fn Ledger.has_dirty_within(self, part: FieldPath) -> Bool {
+  within(@edits, part).any((_, _) => true)
+}
+
+// Returns the paths at or inside a part that hold something now, in order.
+pub fn Ledger.present_within(self, part: FieldPath) -> List<FieldPath> {
+  var found = within(@confirmed, part).map((path, _) => path) + @dirty_within(part)
+  found.retain(path => @current(path) is not :absent)
+  found.sort()
+  found.dedup()
+  found
+}
+
+fn within<T>(map: SortedMap<FieldPath, T>, part: FieldPath) -> sorted.Iter<FieldPath, T> {
+  last = part.last() else return map.iter()
+
+  // No text sorts between a name and that name with a zero byte after it.
+  map.iter().at_least(part).less_than(part[..part.size - 1] + [last + "\0"])
+}
