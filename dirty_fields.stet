@@ -1,12 +1,87 @@
 // Tracks which parts of a nested record differ from what was last saved, and stays correct when
 // editing continues while a save is in flight.
+//
+// A Tracker reads no clock and sends nothing. Its caller reports each edit with the time, and does
+// the saving.
 
 pub module
 
+import ./src/ledger { Ledger }
 import ./src/paths
 import ./src/problems
-import ./src/shape
+import ./src/schedule { Schedule }
+import ./src/shape { Shape }
+import ./src/snapshots
+
+pub type Wait = schedule.Wait
 
 pub type FieldPath = paths.FieldPath
 pub type Problem = problems.Problem
 pub type Part<V: Owned> = shape.Part<V>
+pub type Snapshot<V: Owned> = snapshots.Snapshot<V>
+pub type Timing = schedule.Timing
+
+// One record that's being edited. V is the type of its fields' values: Text, say, or a variant of
+// your own if they're of several kinds.
+pub type Tracker<V: Equal + Copy + Owned> { shape: Shape<V>, ledger: Ledger<V>, schedule: Schedule }
+
+// All that's known about one field.
+pub data Field<V: Owned> {
+  value: V?,  // This is none if the field's child doesn't exist now.
+  saved: V?,  // The last confirmed value, or none if the field's child isn't saved.
+  is_dirty: Bool,
+}
+
+// Starts tracking a record that has these parts, and whose saved contents are `saved`.
+pub fn Tracker.new(
+  parts: [Part<V>],
+  saved: Snapshot<V> = Snapshot {},
+  timing: Timing = Timing {},
+) -> Tracker<V> fails Problem {
+  checked = shape.of(parts)
+  writes = snapshots.expand(saved, [], checked)
+  Tracker { shape: checked, ledger: Ledger.new(writes), schedule: Schedule.new(timing) }
+}
+
+// Reading
+
+// Returns a field's current value.
+pub fn Tracker.get(self, path: FieldPath) -> V fails Problem {
+  @shape.check_field(path)
+  @check_exists(path)
+  @ledger.current(path).as_value() else panic("a child that exists has all of its fields")
+}
+
+// Describes any field, even one whose child has been removed.
+pub fn Tracker.inspect(self, path: FieldPath) -> Field<V> fails Problem {
+  @shape.check_field(path)
+  value = @ledger.current(path).as_value()
+  saved = @ledger.saved(path).as_value()
+  Field { value, saved, is_dirty: value != saved }
+}
+
+// Whether a field, or anything in a larger part, differs from its last confirmed value. With no
+// path, it's about the whole record.
+pub fn Tracker.is_dirty(self, path: FieldPath = []) -> Bool fails Problem {
+  _ = @shape.at(path)
+  @ledger.has_dirty_within(path)
+}
+
+// Returns each dirty field, and each child that has been added or removed, in order of path.
+pub fn Tracker.dirty_paths(self) -> List<FieldPath> { @ledger.dirty_within([]) }
+
+fn Tracker.check_exists(self, path: FieldPath) fails Problem {
+  for child in @shape.children_along(path) {
+    if @ledger.current(child) is :absent { fail :no_such_child(child) }
+  }
+}
+
+// Editing
+
+// Gives a field a value. If it has that value already, this doesn't count as an edit.
+pub fn Tracker.set(edit self, path: FieldPath, value: V, now: MonotonicTime) fails Problem {
+  @shape.check_field(path)
+  @check_exists(path)
+  problems.check_comparable(path, value)
+  if @ledger.write(path, :value(value)) { @schedule.note_edit(now) }
+}

@@ -7,6 +7,10 @@ import ./paths { FieldPath }
 // What's at a path. A `child` marks that a child exists, and its fields have their own entries.
 pub type Content<V: Owned> = absent | child | value(V)
 
+pub fn Content.as_value<V: Copy + Owned>(self) -> V? {
+  if self is :value(value) { value } else { none }
+}
+
 pub data Write<V: Owned> { path: FieldPath, content: Content<V> }
 
 // The maps are sorted so that all that's inside a part is next to it.

@@ -1,13 +1,22 @@
 import ./paths { FieldPath }
 
 // Why a call was refused. A call that's refused changes nothing.
-pub type Problem = duplicate(FieldPath) | not_described(FieldPath) | not_comparable(FieldPath)
+pub type Problem =
+  | duplicate(FieldPath)
+  | not_described(FieldPath)
+  | not_a_field(FieldPath)
+  | not_a_child(FieldPath)
+  | no_such_child(FieldPath)
+  | not_comparable(FieldPath)
 
 Problem is Shown {
   fn text(self) -> Text {
     match self {
       :duplicate(path) => "{path} is given twice"
       :not_described(path) => "the record's description has no {path}"
+      :not_a_field(path) => "{path} isn't a field"
+      :not_a_child(path) => "{path} isn't a keyed child"
+      :no_such_child(path) => "there's no child {path}"
       :not_comparable(path) => "the value for {path} isn't equal to itself"
     }
   }

@@ -48,6 +48,14 @@ pub fn Shape.at(self, path: [Text]) -> read Shape<V> fails Problem {
   @find(path) else fail :not_described(path)
 }
 
+pub fn Shape.check_field(self, path: [Text]) fails Problem {
+  if @at(path) is not :field(_) { fail :not_a_field(path) }
+}
+
+pub fn Shape.check_child(self, path: [Text]) fails Problem {
+  if @at(path) is not :child(_) { fail :not_a_child(path) }
+}
+
 fn Shape.find(self, path: [Text]) -> read Shape<V>? {
   [step, ..] = path else return self
   match self {
