@@ -6,7 +6,7 @@
 
 pub module
 
-import ./src/ledger { Ledger }
+import ./src/ledger { Ledger, Write }
 import ./src/paths
 import ./src/problems
 import ./src/schedule { Schedule }
@@ -52,6 +52,28 @@ pub fn Tracker.get(self, path: FieldPath) -> V fails Problem {
   @ledger.current(path).as_value() else panic("a child that exists has all of its fields")
 }
 
+// Whether a child exists now.
+pub fn Tracker.has(self, child: FieldPath) -> Bool fails Problem {
+  @shape.check_child(child)
+  @ledger.current(child) is :child
+}
+
+// Returns the keys of the children that exist now, sorted by their bytes.
+pub fn Tracker.keys(self, children: FieldPath) -> List<Text> fails Problem {
+  if @shape.at(children) is not :children(_) { fail :not_children(children) }
+  @check_exists(children)
+  inside = @ledger.present_within(children)
+  inside.filter(path => path.size == children.size + 1).map(child => child[children.size])
+}
+
+// Returns all that a part holds now. With no path, it's the whole record.
+pub fn Tracker.snapshot(self, path: FieldPath = []) -> Snapshot<V> fails Problem {
+  _ = @shape.at(path)
+  @check_exists(path)
+  inside = @ledger.present_within(path)
+  snapshots.collect(path, inside.map(each => Write { path: each, content: @ledger.current(each) }))
+}
+
 // Describes any field, even one whose child has been removed.
 pub fn Tracker.inspect(self, path: FieldPath) -> Field<V> fails Problem {
   @shape.check_field(path)
@@ -84,4 +106,27 @@ pub fn Tracker.set(edit self, path: FieldPath, value: V, now: MonotonicTime) fai
   @check_exists(path)
   problems.check_comparable(path, value)
   if @ledger.write(path, :value(value)) { @schedule.note_edit(now) }
+}
+
+// Adds a child, whose key is the last item of its path. If a child with that key was removed, the
+// new one is dirty only where it differs from the saved one.
+pub fn Tracker.add(
+  edit self,
+  child: FieldPath,
+  now: MonotonicTime,
+  contents: Snapshot<V> = Snapshot {},
+) fails Problem {
+  if @has(child) { fail :child_exists(child) }
+  @check_exists(child[..child.size - 1])
+  @replace(child, snapshots.expand(contents, child, @shape), now)
+}
+
+// Removes a child, with all that it holds.
+pub fn Tracker.remove(edit self, child: FieldPath, now: MonotonicTime) fails Problem {
+  if not @has(child) { fail :no_such_child(child) }
+  @replace(child, [], now)
+}
+
+fn Tracker.replace(edit self, part: FieldPath, writes: [Write<V>], now: MonotonicTime) {
+  if @ledger.replace(part, writes) { @schedule.note_edit(now) }
 }

@@ -71,6 +71,22 @@ pub fn Ledger.write(edit self, path: FieldPath, content: Content<V>) -> Bool {
   true
 }
 
+// Makes a part hold just these entries, and returns false if it held them already.
+pub fn Ledger.replace(edit self, part: FieldPath, writes: [Write<V>]) -> Bool {
+  claim every path: FieldPath { @saved(path) == (old self).saved(path) }
+
+  var contents = Map<FieldPath, Content<V>>()
+  for path in @present_within(part) { contents[path] = :absent }
+  for write in writes { contents[write.path] = write.content }
+
+  var changed = false
+  for path, content in contents {
+    if @write(path, content) { changed = true }
+  }
+
+  changed
+}
+
 // Returns the dirty paths at or inside a part, in order.
 pub fn Ledger.dirty_within(self, part: FieldPath) -> List<FieldPath> {
   within(@edits, part).map((path, _) => path)

@@ -6,7 +6,9 @@ pub type Problem =
   | not_described(FieldPath)
   | not_a_field(FieldPath)
   | not_a_child(FieldPath)
+  | not_children(FieldPath)
   | no_such_child(FieldPath)
+  | child_exists(FieldPath)
   | not_comparable(FieldPath)
 
 Problem is Shown {
@@ -16,7 +18,9 @@ Problem is Shown {
       :not_described(path) => "the record's description has no {path}"
       :not_a_field(path) => "{path} isn't a field"
       :not_a_child(path) => "{path} isn't a keyed child"
+      :not_children(path) => "{path} doesn't hold keyed children"
       :no_such_child(path) => "there's no child {path}"
+      :child_exists(path) => "there's already a child {path}"
       :not_comparable(path) => "the value for {path} isn't equal to itself"
     }
   }

@@ -41,3 +41,18 @@ pub fn expand<V: Equal + Copy + Owned>(
 
   writes
 }
+
+// Makes a snapshot of a part from the entries inside it.
+pub fn collect<V: Copy + Owned>(part: FieldPath, entries: [Write<V>]) -> Snapshot<V> {
+  var snapshot = Snapshot<V> {}
+  for entry in entries {
+    inner = entry.path[part.size..]
+    match entry.content {
+      :value(value) => snapshot.fields.push((inner, value))
+      :child => if not inner.is_empty() { snapshot.children.push(inner) }
+      :absent => {}
+    }
+  }
+
+  snapshot
+}
