@@ -93,9 +93,12 @@ pub fn Tracker.is_dirty(self, path: FieldPath = []) -> Bool fails Problem {
 pub fn Tracker.dirty_paths(self) -> List<FieldPath> { @ledger.dirty_within([]) }
 
 fn Tracker.check_exists(self, path: FieldPath) fails Problem {
-  for child in @shape.children_along(path) {
-    if @ledger.current(child) is :absent { fail :no_such_child(child) }
-  }
+  if @missing_child(path) is some(child) { fail :no_such_child(child) }
+}
+
+// Returns the outermost child on the way to a path that doesn't exist now.
+fn Tracker.missing_child(self, path: FieldPath) -> FieldPath? {
+  @shape.children_along(path).first_where(child => @ledger.current(child) is :absent)
 }
 
 // Editing
@@ -125,6 +128,29 @@ pub fn Tracker.add(
 pub fn Tracker.remove(edit self, child: FieldPath, now: MonotonicTime) fails Problem {
   if not @has(child) { fail :no_such_child(child) }
   @replace(child, [], now)
+}
+
+// Puts a field, or all of a larger part, back as it was last confirmed. Use [] for the whole
+// record.
+//
+// If the part is in a removed child, that whole child comes back. If it's in a child that isn't
+// saved, it has no saved values, so it gets its defaults.
+pub fn Tracker.revert(edit self, path: FieldPath, now: MonotonicTime) fails Problem {
+  if not @is_dirty(path) { return }
+
+  part = @missing_child(path) else path
+  if @is_in_new_child(part) {
+    @replace(part, snapshots.expand(Snapshot {}, part, @shape), now)
+  } else {
+    @replace(part, @ledger.saved_within(part), now)
+  }
+}
+
+// Whether a part is a field, a group or the children of a child that isn't saved.
+fn Tracker.is_in_new_child(self, part: FieldPath) -> Bool {
+  @shape.children_along(part).last() is some(child)
+    and child != part
+    and @ledger.saved(child) is :absent
 }
 
 fn Tracker.replace(edit self, part: FieldPath, writes: [Write<V>], now: MonotonicTime) {

@@ -96,6 +96,11 @@ pub fn Ledger.has_dirty_within(self, part: FieldPath) -> Bool {
   within(@edits, part).any((_, _) => true)
 }
 
+// Returns the confirmed entries at or inside a part, in order.
+pub fn Ledger.saved_within(self, part: FieldPath) -> List<Write<V>> {
+  within(@confirmed, part).map((path, content) => Write { path, content })
+}
+
 // Returns the paths at or inside a part that hold something now, in order.
 pub fn Ledger.present_within(self, part: FieldPath) -> List<FieldPath> {
   var found = within(@confirmed, part).map((path, _) => path) + @dirty_within(part)
