@@ -9,6 +9,7 @@ pub module
 import ./src/ledger { Ledger, Write }
 import ./src/paths
 import ./src/problems
+import ./src/saves { Flight }
 import ./src/schedule { Schedule }
 import ./src/shape { Shape }
 import ./src/snapshots
@@ -20,16 +21,28 @@ pub type Problem = problems.Problem
 pub type Part<V: Owned> = shape.Part<V>
 pub type Snapshot<V: Owned> = snapshots.Snapshot<V>
 pub type Timing = schedule.Timing
+pub type Save<V: Owned> = saves.Save<V>
+pub type Change<V: Owned> = saves.Change<V>
+pub type Action<V: Owned> = saves.Action<V>
+pub type Outcome = ledger.Outcome
 
 // One record that's being edited. V is the type of its fields' values: Text, say, or a variant of
 // your own if they're of several kinds.
-pub type Tracker<V: Equal + Copy + Owned> { shape: Shape<V>, ledger: Ledger<V>, schedule: Schedule }
+pub type Tracker<V: Equal + Copy + Owned> {
+  shape: Shape<V>,
+  ledger: Ledger<V>,
+  schedule: Schedule,
+  flight: Flight<V>? = none,
+  saves_begun: Int = 0,
+}
 
 // All that's known about one field.
 pub data Field<V: Owned> {
   value: V?,  // This is none if the field's child doesn't exist now.
   saved: V?,  // The last confirmed value, or none if the field's child isn't saved.
   is_dirty: Bool,
+  // It's in the save that's in flight, though perhaps with an older value.
+  is_saving: Bool = false,
 }
 
 // Starts tracking a record that has these parts, and whose saved contents are `saved`.
@@ -79,7 +92,8 @@ pub fn Tracker.inspect(self, path: FieldPath) -> Field<V> fails Problem {
   @shape.check_field(path)
   value = @ledger.current(path).as_value()
   saved = @ledger.saved(path).as_value()
-  Field { value, saved, is_dirty: value != saved }
+  is_saving = @flight is some(flight) and flight.sent.has(path)
+  Field { value, saved, is_dirty: value != saved, is_saving }
 }
 
 // Whether a field, or anything in a larger part, differs from its last confirmed value. With no
@@ -155,4 +169,46 @@ fn Tracker.is_in_new_child(self, part: FieldPath) -> Bool {
 
 fn Tracker.replace(edit self, part: FieldPath, writes: [Write<V>], now: MonotonicTime) {
   if @ledger.replace(part, writes) { @schedule.note_edit(now) }
+}
+
+// Saving
+
+pub fn Tracker.is_saving(self) -> Bool { @flight is not none }
+
+// Whether it's safe to close the record. Unlike `is_dirty`, this allows for a save in flight, which
+// may be about to store a value that has since been changed back.
+pub fn Tracker.is_all_saved(self) -> Bool { @flight is none and @ledger.is_all_saved() }
+
+// Hands out the changes to store, or none if there are none. Report the result to `finish_save`.
+//
+// Only one save is in flight at a time, since two could reach the server in the wrong order.
+pub fn Tracker.begin_save(edit self) -> Save<V>? fails Problem {
+  if @is_saving() { fail :already_saving }
+  if @ledger.is_all_saved() { return none }
+
+  @saves_begun += 1
+  flight = Flight { id: @saves_begun, sent: @ledger.unsaved() }
+  save = flight.to_save()
+  @flight = flight
+  save
+}
+
+// Ends the save that's in flight. `outcome` is for all of its changes, apart from those whose paths
+// are in `except`.
+pub fn Tracker.finish_save(
+  edit self,
+  id: Int,
+  outcome: Outcome,
+  _now: MonotonicTime,
+  except: [(FieldPath, Outcome)] = [],
+) fails Problem {
+  flight = @flight else fail :not_in_flight(id)
+  if flight.id != id { fail :not_in_flight(id) }
+  exceptions = flight.by_change(except)
+
+  for path, sent in flight.sent {
+    @ledger.settle(path, sent, exceptions.get(flight.carrier(path)) else outcome)
+  }
+
+  @flight = none
 }

@@ -13,6 +13,9 @@ pub fn Content.as_value<V: Copy + Owned>(self) -> V? {
 
 pub data Write<V: Owned> { path: FieldPath, content: Content<V> }
 
+// What became of something that was sent to be saved.
+pub type Outcome = stored | refused
+
 // The maps are sorted so that all that's inside a part is next to it.
 pub type Ledger<V: Equal + Copy + Owned> {
   confirmed: SortedMap<FieldPath, Content<V>>,
@@ -85,6 +88,30 @@ pub fn Ledger.replace(edit self, part: FieldPath, writes: [Write<V>]) -> Bool {
   }
 
   changed
+}
+
+pub fn Ledger.needs_saving(self, path: FieldPath) -> Bool { @is_dirty(path) }
+
+pub fn Ledger.is_all_saved(self) -> Bool { @edits.is_empty() }
+
+// Returns what each path that needs saving holds now.
+pub fn Ledger.unsaved(self) -> Map<FieldPath, Content<V>> {
+  var found = Map<FieldPath, Content<V>>()
+  for path in @edits.keys() { found[path] = @current(path) }
+  found
+}
+
+// Records what became of the content that was sent for a path.
+pub fn Ledger.settle(edit self, path: FieldPath, sent: Content<V>, outcome: Outcome) {
+  match outcome {
+    :stored => {
+      // The path may have been edited since, even back to its old content, so it's compared anew.
+      current = @current(path)
+      if sent is :absent { _ = @confirmed.remove(path) } else { _ = @confirmed.put(path, sent) }
+      if current == sent { _ = @edits.remove(path) } else { _ = @edits.put(path, current) }
+    }
+    :refused => {}
+  }
 }
 
 // Returns the dirty paths at or inside a part, in order.

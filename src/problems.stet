@@ -10,6 +10,9 @@ pub type Problem =
   | no_such_child(FieldPath)
   | child_exists(FieldPath)
   | not_comparable(FieldPath)
+  | already_saving
+  | not_in_flight(Int)
+  | not_in_save(FieldPath)
 
 Problem is Shown {
   fn text(self) -> Text {
@@ -22,6 +25,9 @@ Problem is Shown {
       :no_such_child(path) => "there's no child {path}"
       :child_exists(path) => "there's already a child {path}"
       :not_comparable(path) => "the value for {path} isn't equal to itself"
+      :already_saving => "a save is already in flight"
+      :not_in_flight(id) => "save {id} isn't in flight"
+      :not_in_save(path) => "the save has no change whose path is {path}"
     }
   }
 }

@@ -1,4 +1,4 @@
-import dirty_fields { FieldPath, Part, Snapshot, Timing, Tracker }
+import dirty_fields { FieldPath, Part, Save, Snapshot, Timing, Tracker }
 
 pub const title: FieldPath = ["title"]
 pub const city: FieldPath = ["venue", "city"]
@@ -23,3 +23,7 @@ pub fn party(timing: Timing = Timing {}) -> Tracker<Text> {
 
 // The time this long after the test began.
 pub fn at(elapsed: Duration) -> MonotonicTime { Clock.monotonic() + elapsed }
+
+pub fn begin(edit form: Tracker<Text>) -> Save<Text> {
+  form.begin_save() else panic("there's nothing to save")
+}

@@ -1,0 +1,59 @@
+// Turns the ledger's unsaved entries into the changes that a caller stores.
+
+import ./ledger { Content, Outcome, Write }
+import ./paths { FieldPath }
+import ./problems { Problem }
+import ./snapshots { Snapshot }
+
+pub type Action<V: Owned> =
+  | set(V)            // Give the field this value.
+  | put(Snapshot<V>)  // Create the child with just these contents, in place of any that's there.
+  | remove            // Delete the child and all that it holds, if it's there.
+
+pub data Change<V: Owned> { path: FieldPath, action: Action<V> }
+
+// No change is inside another, so they can be stored in any order, and any of them can fail alone.
+pub data Save<V: Owned> { id: Int, changes: List<Change<V>> }
+
+// A save that hasn't been answered, with what each of its paths held when it began.
+pub data Flight<V: Owned> { id: Int, sent: Map<FieldPath, Content<V>> }
+
+// Returns the path of the change that carries an entry. That's the outermost child that's being put
+// or removed around it, or else its own.
+pub fn Flight.carrier(self, path: FieldPath) -> FieldPath {
+  for size in 1..path.size {
+    if @sent.has(path[..size]) { return path[..size] }
+  }
+
+  path
+}
+
+pub fn Flight.to_save<V: Copy + Owned>(self) -> Save<V> {
+  entries = @sent.keys().sorted().map(path => Write { path, content: @sent[path] })
+  Save { id: @id, changes: entries.chunks_by(entry => @carrier(entry.path)).map(to_change) }
+}
+
+// The first entry is the change's own, and the rest are inside it.
+fn to_change<V: Copy + Owned>(entries: [Write<V>]) -> Change<V> {
+  path = entries[0].path
+  action: Action<V> = match entries[0].content {
+    :value(value) => :set(value)
+    :child => :put(snapshots.collect(path, entries))
+    :absent => :remove
+  }
+
+  Change { path, action }
+}
+
+// Checks that each outcome is for one of the save's changes. A mistyped path mustn't be ignored, or
+// a change that was refused would count as stored.
+pub fn Flight.by_change(self, outcomes: [(FieldPath, Outcome)]) -> Map<FieldPath, Outcome>
+    fails Problem {
+  var found = Map<FieldPath, Outcome>()
+  for (path, outcome) in outcomes {
+    if not @sent.has(path) or @carrier(path) != path { fail :not_in_save(path) }
+    if found.put(path, outcome) is not none { fail :duplicate(path) }
+  }
+
+  found
+}

@@ -1,0 +1,102 @@
+import dirty_fields { Change, Field, Snapshot }
+import ./helpers { ann, ann_name, at, begin, bo, bo_name, city, party, title }
+
+test "a save holds only what changed, with each added or removed child as one change" {
+  var form = party()
+  expect form.begin_save() is none
+  form.set(city, "Oslo", at(0s))
+  form.set(ann_name, "Anne", at(0s))
+  form.remove(ann, at(0s))
+  form.add(bo, at(0s))
+  form.add(bo + ["gifts", "hat"], at(0s))
+  contents = Snapshot<Text> {
+    fields: [(["gifts", "hat", "note"], ""), (["name"], "?")],
+    children: [["gifts", "hat"]],
+  }
+
+  save = begin(edit form)
+  expect save.changes == [
+    Change { path: ann, action: :remove },
+    Change { path: bo, action: :put(contents) },
+    Change { path: city, action: :set("Oslo") },
+  ]
+
+  expect form.inspect(city) == Field { value: "Oslo", saved: "", is_dirty: true, is_saving: true }
+  form.finish_save(save.id, :stored, at(1s))
+  expect form.is_all_saved() and not form.is_dirty() and form.inspect(city).saved == "Oslo"
+}
+
+test "confirming a save doesn't clear a later edit" {
+  var form = party()
+  form.set(title, "Gal", at(0s))
+  save = begin(edit form)
+  form.set(title, "Gala", at(1s))
+  form.finish_save(save.id, :stored, at(2s))
+  expect form.inspect(title) == Field { value: "Gala", saved: "Gal", is_dirty: true }
+  expect begin(edit form).changes == [Change { path: title, action: :set("Gala") }]
+}
+
+test "a field that's changed back during a save is sent again only if that save succeeds" {
+  var form = party()
+  form.set(title, "Gala", at(0s))
+  save = begin(edit form)
+  if each(true, false) { form.set(title, "Picnic", at(1s)) } else { form.revert(title, at(1s)) }
+  expect not form.is_dirty() and not form.is_all_saved()
+
+  var refused = copy form
+  refused.finish_save(save.id, :refused, at(2s))
+  expect refused.is_all_saved()
+
+  form.finish_save(save.id, :stored, at(2s))
+  expect begin(edit form).changes == [Change { path: title, action: :set("Picnic") }]
+}
+
+test "children that are changed back during a save are sent again" {
+  var form = party()
+  form.remove(ann, at(0s))
+  form.add(bo, at(0s))
+  save = begin(edit form)
+  form.revert([], at(1s))
+  form.finish_save(save.id, :stored, at(2s))
+  expect begin(edit form).changes == [
+    Change { path: ann, action: :put(Snapshot { fields: [(["name"], "Ann")] }) },
+    Change { path: bo, action: :remove },
+  ]
+}
+
+test "after a partial success, only the stored changes count as saved" {
+  var form = party()
+  form.set(title, "Gala", at(0s))
+  form.add(bo, at(0s))
+  save = begin(edit form)
+  if each(true, false) {
+    form.finish_save(save.id, :stored, at(1s), except: [(bo, :refused)])
+  } else {
+    form.finish_save(save.id, :refused, at(1s), except: [(title, :stored)])
+  }
+
+  expect form.dirty_paths() == [bo, bo_name]
+}
+
+test "a second save has to wait, and a repeated answer isn't taken for the next save's" {
+  var form = party()
+  form.set(title, "Gal", at(0s))
+  first = begin(edit form)
+  form.set(title, "Gala", at(1s))
+  expect form.begin_save() fails :already_saving
+  form.finish_save(first.id, :stored, at(2s))
+  expect form.finish_save(first.id, :stored, at(2s)) fails :not_in_flight(1)
+  _ = begin(edit form)
+  expect form.finish_save(first.id, :stored, at(3s)) fails :not_in_flight(1)
+  expect form.is_saving() and form.is_dirty(title)
+}
+
+test "an answer about something that isn't one of the changes is refused" {
+  var form = party()
+  form.add(bo, at(0s))
+  id = begin(edit form).id
+  stray = each(title, bo_name)
+  expect form.finish_save(id, :stored, at(1s), [(stray, :refused)]) fails :not_in_save(_)
+  expect form.finish_save(id, :stored, at(1s), [(bo, :refused), (bo, :stored)]) fails :duplicate(_)
+  expect form.is_saving() and form.is_dirty(bo)
+}
