@@ -43,6 +43,9 @@ pub data Field<V: Owned> {
   is_dirty: Bool,
   // It's in the save that's in flight, though perhaps with an older value.
   is_saving: Bool = false,
+
+  // A save of it had an unknown outcome, so it will be sent again even if it isn't dirty.
+  is_in_doubt: Bool = false,
 }
 
 // Starts tracking a record that has these parts, and whose saved contents are `saved`.
@@ -93,7 +96,13 @@ pub fn Tracker.inspect(self, path: FieldPath) -> Field<V> fails Problem {
   value = @ledger.current(path).as_value()
   saved = @ledger.saved(path).as_value()
   is_saving = @flight is some(flight) and flight.sent.has(path)
-  Field { value, saved, is_dirty: value != saved, is_saving }
+  Field {
+    value,
+    saved,
+    is_dirty: value != saved,
+    is_saving,
+    is_in_doubt: @ledger.is_in_doubt(path),
+  }
 }
 
 // Whether a field, or anything in a larger part, differs from its last confirmed value. With no
@@ -175,8 +184,8 @@ fn Tracker.replace(edit self, part: FieldPath, writes: [Write<V>], now: Monotoni
 
 pub fn Tracker.is_saving(self) -> Bool { @flight is not none }
 
-// Whether it's safe to close the record. Unlike `is_dirty`, this allows for a save in flight, which
-// may be about to store a value that has since been changed back.
+// Whether it's safe to close the record. Unlike `is_dirty`, this allows for a save that's in flight
+// or whose outcome is unknown, which may store a value that has since been changed back.
 pub fn Tracker.is_all_saved(self) -> Bool { @flight is none and @ledger.is_all_saved() }
 
 // Hands out the changes to store, or none if there are none. Report the result to `finish_save`.

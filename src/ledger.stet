@@ -14,12 +14,16 @@ pub fn Content.as_value<V: Copy + Owned>(self) -> V? {
 pub data Write<V: Owned> { path: FieldPath, content: Content<V> }
 
 // What became of something that was sent to be saved.
-pub type Outcome = stored | refused
+pub type Outcome =
+  | stored
+  | refused  // It's certain that it wasn't stored.
+  | unknown  // It may have been stored, as after a timeout.
 
 // The maps are sorted so that all that's inside a part is next to it.
 pub type Ledger<V: Equal + Copy + Owned> {
   confirmed: SortedMap<FieldPath, Content<V>>,
   edits: SortedMap<FieldPath, Content<V>>,  // Only what differs from `confirmed`.
+  in_doubt: Set<FieldPath> = Set(),  // A save may have left these different from `confirmed`.
 }
   claim @confirmed.is_valid() and @edits.is_valid()
   claim every path: FieldPath {
@@ -90,14 +94,14 @@ pub fn Ledger.replace(edit self, part: FieldPath, writes: [Write<V>]) -> Bool {
   changed
 }
 
-pub fn Ledger.needs_saving(self, path: FieldPath) -> Bool { @is_dirty(path) }
+pub fn Ledger.is_in_doubt(self, path: FieldPath) -> Bool { @in_doubt.has(path) }
 
-pub fn Ledger.is_all_saved(self) -> Bool { @edits.is_empty() }
+pub fn Ledger.is_all_saved(self) -> Bool { @edits.is_empty() and @in_doubt.is_empty() }
 
-// Returns what each path that needs saving holds now.
+// Returns what each path that's dirty or in doubt holds now.
 pub fn Ledger.unsaved(self) -> Map<FieldPath, Content<V>> {
   var found = Map<FieldPath, Content<V>>()
-  for path in @edits.keys() { found[path] = @current(path) }
+  for path in @edits.keys() + @in_doubt.keys() { found[path] = @current(path) }
   found
 }
 
@@ -109,8 +113,10 @@ pub fn Ledger.settle(edit self, path: FieldPath, sent: Content<V>, outcome: Outc
       current = @current(path)
       if sent is :absent { _ = @confirmed.remove(path) } else { _ = @confirmed.put(path, sent) }
       if current == sent { _ = @edits.remove(path) } else { _ = @edits.put(path, current) }
+      @in_doubt.swap_remove(path)
     }
     :refused => {}
+    :unknown => @in_doubt.add(path)
   }
 }
 

@@ -1,4 +1,4 @@
-import dirty_fields { Change, Field, Snapshot }
+import dirty_fields { Change, Field, Outcome, Snapshot }
 import ./helpers { ann, ann_name, at, begin, bo, bo_name, city, party, title }
 
 test "a save holds only what changed, with each added or removed child as one change" {
@@ -99,4 +99,32 @@ test "an answer about something that isn't one of the changes is refused" {
   expect form.finish_save(id, :stored, at(1s), [(stray, :refused)]) fails :not_in_save(_)
   expect form.finish_save(id, :stored, at(1s), [(bo, :refused), (bo, :stored)]) fails :duplicate(_)
   expect form.is_saving() and form.is_dirty(bo)
+}
+
+test "after an unknown outcome, a field is sent until it's confirmed, even if it's changed back" {
+  var form = party()
+  form.set(title, "Gala", at(0s))
+  form.finish_save(begin(edit form).id, :unknown, at(1s))
+  form.revert(title, at(2s))
+  expect not form.is_dirty() and form.inspect(title).is_in_doubt and not form.is_all_saved()
+
+  for outcome in [Outcome.refused, :unknown, :stored] {
+    save = begin(edit form)
+    expect save.changes == [Change { path: title, action: :set("Picnic") }]
+    form.finish_save(save.id, outcome, at(3s))
+  }
+
+  expect form.is_all_saved() and not form.inspect(title).is_in_doubt
+}
+
+test "a child that may have been deleted is put back whole, and one that may exist is deleted" {
+  var form = party()
+  form.remove(ann, at(0s))
+  form.add(bo, at(0s))
+  form.finish_save(begin(edit form).id, :unknown, at(1s))
+  form.revert([], at(2s))
+  expect begin(edit form).changes == [
+    Change { path: ann, action: :put(Snapshot { fields: [(["name"], "Ann")] }) },
+    Change { path: bo, action: :remove },
+  ]
 }
