@@ -131,7 +131,7 @@ pub fn Tracker.set(edit self, path: FieldPath, value: V, now: MonotonicTime) fai
   @shape.check_field(path)
   @check_exists(path)
   problems.check_comparable(path, value)
-  if @ledger.write(path, :value(value)) { @schedule.note_edit(now) }
+  if @ledger.write(path, :value(value)) { @note_edit(now) }
 }
 
 // Adds a child, whose key is the last item of its path. If a child with that key was removed, the
@@ -177,7 +177,11 @@ fn Tracker.is_in_new_child(self, part: FieldPath) -> Bool {
 }
 
 fn Tracker.replace(edit self, part: FieldPath, writes: [Write<V>], now: MonotonicTime) {
-  if @ledger.replace(part, writes) { @schedule.note_edit(now) }
+  if @ledger.replace(part, writes) { @note_edit(now) }
+}
+
+fn Tracker.note_edit(edit self, now: MonotonicTime) {
+  if @is_all_saved() { @schedule.note_all_saved() } else { @schedule.note_edit(now) }
 }
 
 // Saving
@@ -188,13 +192,28 @@ pub fn Tracker.is_saving(self) -> Bool { @flight is not none }
 // or whose outcome is unknown, which may store a value that has since been changed back.
 pub fn Tracker.is_all_saved(self) -> Bool { @flight is none and @ledger.is_all_saved() }
 
-// Hands out the changes to store, or none if there are none. Report the result to `finish_save`.
+// Returns when the next autosave is due, which may be in the past. It's none if everything is saved
+// or a save is in flight. An edit or the end of a save can change it, so set your timer after each.
+pub fn Tracker.due_at(self) -> MonotonicTime? {
+  if @is_saving() { none } else { @schedule.due_at() }
+}
+
+// Begins a save if one is due. Report the result to `finish_save`.
+pub fn Tracker.autosave(edit self, now: MonotonicTime) -> Save<V>? {
+  if @due_at() is some(due) and due <= now { @send() } else { none }
+}
+
+// Begins a save at once, or returns none if there's nothing to save. Report the result to
+// `finish_save`.
 //
 // Only one save is in flight at a time, since two could reach the server in the wrong order.
 pub fn Tracker.begin_save(edit self) -> Save<V>? fails Problem {
   if @is_saving() { fail :already_saving }
-  if @ledger.is_all_saved() { return none }
+  if @ledger.is_all_saved() { none } else { @send() }
+}
 
+fn Tracker.send(edit self) -> Save<V> {
+  @schedule.note_save_began()
   @saves_begun += 1
   flight = Flight { id: @saves_begun, sent: @ledger.unsaved() }
   save = flight.to_save()
@@ -208,16 +227,26 @@ pub fn Tracker.finish_save(
   edit self,
   id: Int,
   outcome: Outcome,
-  _now: MonotonicTime,
+  now: MonotonicTime,
   except: [(FieldPath, Outcome)] = [],
 ) fails Problem {
   flight = @flight else fail :not_in_flight(id)
   if flight.id != id { fail :not_in_flight(id) }
   exceptions = flight.by_change(except)
 
+  var has_failed = false
   for path, sent in flight.sent {
-    @ledger.settle(path, sent, exceptions.get(flight.carrier(path)) else outcome)
+    its_outcome = exceptions.get(flight.carrier(path)) else outcome
+    @ledger.settle(path, sent, its_outcome)
+    if its_outcome is not :stored { has_failed = true }
   }
 
   @flight = none
+  if @is_all_saved() {
+    @schedule.note_all_saved()
+  } else if has_failed {
+    @schedule.note_failure(now)
+  } else {
+    @schedule.note_success()
+  }
 }
