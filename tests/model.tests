@@ -1,0 +1,238 @@
+// Runs a Tracker beside a plain model of the spec, with a server that stores, refuses and loses
+// changes. The model keeps three whole copies of the record, and shares no code with the package.
+import dirty_fields { Change, FieldPath, Outcome, Save, Snapshot, Tracker }
+import random
+import ./helpers { ann, ann_name, at, bo, bo_name, city, party, title }
+
+// Each field's value, and `child_mark` for each child.
+type Record = Map<FieldPath, Text>
+
+const child_mark = "(child)"
+const hat: FieldPath = ["guests", "ann", "gifts", "hat"]
+const mug: FieldPath = ["guests", "bo", "gifts", "mug"]
+const children: List<FieldPath> = [ann, hat, bo, mug]
+const fields: List<FieldPath> = [title, city, ann_name, bo_name, hat + ["note"], mug + ["note"]]
+const others: List<FieldPath> = [[], ["venue"], ["guests"], ann + ["gifts"], bo + ["gifts"]]
+const values: List<Text> = ["", "?", "Ann", "Picnic"]
+
+type Fate = stored | refused | reply_lost | request_lost
+type Step = set(u8, u8) | add(u8) | remove(u8) | revert(u8) | wait(u8) | begin | finish([Fate; 3])
+
+type World {
+  form: Tracker<Text>,
+  shown: Record,
+  confirmed: Record,
+  server: Record,
+  in_doubt: List<FieldPath> = [],  // The parts whose last change had no answer.
+  save: Save<Text>? = none,
+  elapsed: Duration = 0s,
+}
+
+fn World.new() -> World {
+  record = Record.of_pairs([(title, "Picnic"), (city, ""), (ann, child_mark), (ann_name, "Ann")])
+  World { form: party(), shown: record, confirmed: record, server: record }
+}
+
+fn pick<T: Copy>(choices: [T], number: u8) -> T { choices[Int(number) % choices.size] }
+
+fn erase(edit record: Record, part: FieldPath) {
+  record.retain((path, _) => not path.starts_with(part))
+}
+
+fn fill(edit record: Record, part: FieldPath, contents: Snapshot<Text>) {
+  for (path, value) in contents.fields { record[part + path] = value }
+  for path in contents.children { record[part + path] = child_mark }
+}
+
+fn apply(edit record: Record, change: Change<Text>) {
+  erase(edit record, change.path)
+  match change.action {
+    :set(value) => record[change.path] = value
+    :put(contents) => {
+      record[change.path] = child_mark
+      fill(edit record, change.path, contents)
+    }
+    :remove => {}
+  }
+}
+
+fn applied(take record: Record, changes: [Change<Text>]) -> Record {
+  for change in changes { apply(edit record, change) }
+  record
+}
+
+fn default_of(field: FieldPath) -> Text {
+  if field.last() == "name" { "?" } else { "" }
+}
+
+// The children that a path is strictly inside and that a record lacks, outermost first.
+fn missing_around(record: Record, path: FieldPath) -> List<FieldPath> {
+  children.filter(child => child != path and path.starts_with(child) and not record.has(child))
+}
+
+fn World.differences(self, part: FieldPath) -> List<FieldPath> {
+  (fields + children).sorted()
+    .filter(path => path.starts_with(part) and @shown.get(path) != @confirmed.get(path))
+}
+
+fn World.revert(edit self, path: FieldPath) {
+  if @differences(path).is_empty() { return }
+  part = missing_around(@shown, path).first() else path
+  erase(edit @shown, part)
+  for each, value in @confirmed {
+    if each.starts_with(part) { @shown[each] = value }
+  }
+
+  @fill_defaults()
+}
+
+fn World.fill_defaults(edit self) {
+  for field in fields {
+    if not @shown.has(field) and missing_around(@shown, field).is_empty() {
+      @shown[field] = default_of(field)
+    }
+  }
+}
+
+// A save has to bring the server up to date, whatever became of the lost ones, and do no more.
+fn World.began(edit self, save: Save<Text>) {
+  expect @save is none and not save.changes.is_empty()
+  expect applied(@server, save.changes) == @shown
+  expect applied(@confirmed, save.changes.reversed()) == @shown
+  for change in save.changes {
+    expect save.changes.count(other => change.path.starts_with(other.path)) == 1
+    expect @shown.get(change.path) != @confirmed.get(change.path) or @in_doubt.has(change.path)
+  }
+
+  @save = save
+}
+
+fn World.finish(edit self, fates: [Fate]) {
+  save = @save.take() else return
+  var outcomes = List<(FieldPath, Outcome)>()
+  for index, change in save.changes {
+    fate = fates[index % fates.size]
+    if fate is :stored | :reply_lost { apply(edit @server, change) }
+    match fate {
+      :stored => {
+        apply(edit @confirmed, change)
+        @in_doubt.retain(path => not path.starts_with(change.path))
+        outcomes.push((change.path, :stored))
+      }
+      :refused => outcomes.push((change.path, :refused))
+      :reply_lost | :request_lost => {
+        @in_doubt.push(change.path)
+        outcomes.push((change.path, :unknown))
+      }
+    }
+  }
+
+  usual = outcomes[0].1
+  @form.finish_save(save.id, usual, at(@elapsed), outcomes.filter(((_, other)) => other != usual))
+}
+
+fn World.step(edit self, step: Step) {
+  now = at(@elapsed)
+  match step {
+    :set(which, value) => {
+      field = pick(fields, which)
+      if @shown.has(field) {
+        @form.set(field, pick(values, value), now)
+        @shown[field] = pick(values, value)
+      } else {
+        expect @form.set(field, pick(values, value), now) fails :no_such_child(_)
+      }
+    }
+    :add(which) => {
+      child = pick(children, which)
+      if @shown.has(child) {
+        expect @form.add(child, now) fails :child_exists(_)
+      } else if missing_around(@shown, child).is_empty() {
+        @form.add(child, now)
+        @shown[child] = child_mark
+        @fill_defaults()
+      } else {
+        expect @form.add(child, now) fails :no_such_child(_)
+      }
+    }
+    :remove(which) => {
+      child = pick(children, which)
+      if @shown.has(child) {
+        @form.remove(child, now)
+        erase(edit @shown, child)
+      } else {
+        expect @form.remove(child, now) fails :no_such_child(_)
+      }
+    }
+    :revert(which) => {
+      path = pick(fields + children + others, which)
+      @form.revert(path, now)
+      @revert(path)
+    }
+    :wait(tenths) => {
+      @elapsed += Int(tenths) * 100ms
+      if @form.autosave(at(@elapsed)) is some(save) { @began(save) }
+    }
+    :begin => if @save is not none {
+      expect @form.begin_save() fails :already_saving
+    } else if @form.begin_save() is some(save) {
+      @began(save)
+    }
+    :finish(fates) => @finish(fates)
+  }
+}
+
+fn World.check(self) {
+  var seen = Record()
+  fill(edit seen, [], @form.snapshot())
+  expect seen == @shown
+  for path in fields {
+    field = @form.inspect(path)
+    expect field.value == @shown.get(path) and field.saved == @confirmed.get(path)
+    expect field.is_dirty == not @differences(path).is_empty()
+  }
+
+  expect @form.dirty_paths() == @differences([])
+  for part in fields + children + others {
+    expect @form.is_dirty(part) == not @differences(part).is_empty()
+  }
+
+  expect @form.is_all_saved() == (@save is none and @shown == @confirmed and @in_doubt.is_empty())
+  if @form.is_all_saved() { expect @server == @shown }
+  expect (@form.due_at() is none) == (@save is not none or @form.is_all_saved())
+}
+
+fn run(steps: [Step]) {
+  var world = World.new()
+  for step in steps {
+    world.step(step)
+    world.check()
+  }
+
+  // Once the user stops and the server works, one more autosave stores everything.
+  world.finish([:stored])
+  if world.form.autosave(at(world.elapsed + 1m)) is some(save) { world.began(save) }
+  world.finish([:stored])
+  expect world.form.is_all_saved() and world.server == world.shown
+}
+
+test "a Tracker agrees with the model" (steps: List<Step>) { run(steps) }
+
+fn random_step(edit rng: random.Rng) -> Step {
+  which = u8(rng.below(256))
+  match rng.below(9) {
+    0 | 1 => :set(which, u8(rng.below(256)))
+    2 => :add(which)
+    3 => :remove(which)
+    4 => :revert(which)
+    5 => :wait(which % 20)
+    6 => :begin
+    else => :finish([pick(Fate.all, which), pick(Fate.all, which / 4), pick(Fate.all, which / 16)])
+  }
+}
+
+// Generated lists are seldom long enough for several failed saves of nested children.
+test "a Tracker agrees with the model through long sessions" {
+  var rng = random.new(each(0..10))
+  run(List.filled_by(500, _ => random_step(edit rng)))
+}
