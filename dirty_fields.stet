@@ -35,6 +35,13 @@ pub type Tracker<V: Equal + Copy + Owned> {
   flight: Flight<V>? = none,
   saves_begun: Int = 0,
 }
+  // Only an edit changes what the user sees, and only the end of a save changes what's confirmed.
+  claim every pub method except [set, add, remove, revert] {
+    every path: FieldPath { @ledger.current(path) == (old @ledger).current(path) }
+  }
+  claim every pub method except [finish_save] {
+    every path: FieldPath { @ledger.saved(path) == (old @ledger).saved(path) }
+  }
 
 // All that's known about one field.
 pub data Field<V: Owned> {
@@ -92,6 +99,12 @@ pub fn Tracker.snapshot(self, path: FieldPath = []) -> Snapshot<V> fails Problem
 
 // Describes any field, even one whose child has been removed.
 pub fn Tracker.inspect(self, path: FieldPath) -> Field<V> fails Problem {
+  claim if succeeds {
+    result.value == @ledger.current(path).as_value()
+      and result.saved == @ledger.saved(path).as_value()
+      and result.is_dirty == (result.value != result.saved)
+  }
+
   @shape.check_field(path)
   value = @ledger.current(path).as_value()
   saved = @ledger.saved(path).as_value()
@@ -128,6 +141,11 @@ fn Tracker.missing_child(self, path: FieldPath) -> FieldPath? {
 
 // Gives a field a value. If it has that value already, this doesn't count as an edit.
 pub fn Tracker.set(edit self, path: FieldPath, value: V, now: MonotonicTime) fails Problem {
+  claim if succeeds { @ledger.current(path) == :value(value) } else { identical(self, old self) }
+  claim every other: FieldPath {
+    other == path or @ledger.current(other) == (old @ledger).current(other)
+  }
+
   @shape.check_field(path)
   @check_exists(path)
   problems.check_comparable(path, value)
@@ -200,6 +218,9 @@ pub fn Tracker.due_at(self) -> MonotonicTime? {
 
 // Begins a save if one is due. Report the result to `finish_save`.
 pub fn Tracker.autosave(edit self, now: MonotonicTime) -> Save<V>? {
+  claim (result is not none) == ((old self).due_at() is some(due) and due <= now)
+  claim if result is some(save) { @is_sending_all_unsaved(save.id) }
+
   if @due_at() is some(due) and due <= now { @send() } else { none }
 }
 
@@ -208,6 +229,10 @@ pub fn Tracker.autosave(edit self, now: MonotonicTime) -> Save<V>? {
 //
 // Only one save is in flight at a time, since two could reach the server in the wrong order.
 pub fn Tracker.begin_save(edit self) -> Save<V>? fails Problem {
+  claim fails == (old self).is_saving()
+  claim if succeeds { (result is none) == (old self).is_all_saved() }
+  claim if succeeds and result is some(save) { @is_sending_all_unsaved(save.id) }
+
   if @is_saving() { fail :already_saving }
   if @ledger.is_all_saved() { none } else { @send() }
 }
@@ -230,6 +255,22 @@ pub fn Tracker.finish_save(
   now: MonotonicTime,
   except: [(FieldPath, Outcome)] = [],
 ) fails Problem {
+  claim if fails { identical(self, old self) } else { @flight is none }
+  claim if except.is_empty() {
+    succeeds == ((old @flight) is some(ended) and ended.id == id)
+  }
+
+  claim if succeeds {
+    (old @flight) is some(ended) and ended.id == id and every path: FieldPath {
+      @ledger.saved(path)
+        == if ended.sent.has(path) and ended.outcome_at(path, outcome, except) is :stored {
+          ended.sent[path]
+        } else {
+          (old @ledger).saved(path)
+        }
+    }
+  }
+
   flight = @flight else fail :not_in_flight(id)
   if flight.id != id { fail :not_in_flight(id) }
   exceptions = flight.by_change(except)
@@ -249,4 +290,12 @@ pub fn Tracker.finish_save(
   } else {
     @schedule.note_success()
   }
+}
+
+// Whether this save is in flight, with the current content of just the paths that need saving.
+spec fn Tracker.is_sending_all_unsaved(self, id: Int) -> Bool {
+  @flight is some(flight)
+    and flight.id == id
+    and (every path: FieldPath { flight.sent.has(path) == @ledger.needs_saving(path) })
+    and every path, content in flight.sent { content == @ledger.current(path) }
 }

@@ -96,10 +96,23 @@ pub fn Ledger.replace(edit self, part: FieldPath, writes: [Write<V>]) -> Bool {
 
 pub fn Ledger.is_in_doubt(self, path: FieldPath) -> Bool { @in_doubt.has(path) }
 
-pub fn Ledger.is_all_saved(self) -> Bool { @edits.is_empty() and @in_doubt.is_empty() }
+pub spec fn Ledger.needs_saving(self, path: FieldPath) -> Bool {
+  @current(path) != @saved(path) or @is_in_doubt(path)
+}
+
+pub fn Ledger.is_all_saved(self) -> Bool {
+  claim result == every path: FieldPath { not @needs_saving(path) }
+
+  prove every entry in @edits.entries() { @needs_saving(entry.key) }
+  prove every path in @in_doubt { @needs_saving(path) }
+  @edits.is_empty() and @in_doubt.is_empty()
+}
 
 // Returns what each path that's dirty or in doubt holds now.
 pub fn Ledger.unsaved(self) -> Map<FieldPath, Content<V>> {
+  claim every path: FieldPath { result.has(path) == @needs_saving(path) }
+  claim every path, content in result { content == @current(path) }
+
   var found = Map<FieldPath, Content<V>>()
   for path in @edits.keys() + @in_doubt.keys() { found[path] = @current(path) }
   found
@@ -107,6 +120,16 @@ pub fn Ledger.unsaved(self) -> Map<FieldPath, Content<V>> {
 
 // Records what became of the content that was sent for a path.
 pub fn Ledger.settle(edit self, path: FieldPath, sent: Content<V>, outcome: Outcome) {
+  claim every any_path: FieldPath { @current(any_path) == (old self).current(any_path) }
+  claim @saved(path) == if outcome is :stored { sent } else { (old self).saved(path) }
+  claim @is_in_doubt(path)
+    == (outcome is :unknown or (outcome is :refused and (old self).is_in_doubt(path)))
+  claim every other: FieldPath {
+    other == path
+      or (@saved(other) == (old self).saved(other)
+        and @is_in_doubt(other) == (old self).is_in_doubt(other))
+  }
+
   match outcome {
     :stored => {
       // The path may have been edited since, even back to its old content, so it's compared anew.

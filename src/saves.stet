@@ -49,11 +49,33 @@ fn to_change<V: Copy + Owned>(entries: [Write<V>]) -> Change<V> {
 // a change that was refused would count as stored.
 pub fn Flight.by_change(self, outcomes: [(FieldPath, Outcome)]) -> Map<FieldPath, Outcome>
     fails Problem {
+  claim if outcomes.is_empty() { succeeds }
+  claim if succeeds {
+    every path: FieldPath { result.get(path) == listed_for(path, outcomes) }
+  }
+
   var found = Map<FieldPath, Outcome>()
-  for (path, outcome) in outcomes {
+  for index, (path, outcome) in outcomes {
+    invariant every other: FieldPath { found.get(other) == listed_for(other, outcomes[..index]) }
+
     if not @sent.has(path) or @carrier(path) != path { fail :not_in_save(path) }
     if found.put(path, outcome) is not none { fail :duplicate(path) }
   }
 
   found
+}
+
+// What the caller said became of an entry.
+pub spec fn Flight.outcome_at(
+  self,
+  path: FieldPath,
+  usual: Outcome,
+  except: [(FieldPath, Outcome)],
+) -> Outcome {
+  listed_for(@carrier(path), except) else usual
+}
+
+spec fn listed_for(path: FieldPath, outcomes: [(FieldPath, Outcome)]) -> Outcome? {
+  (listed, outcome) = try outcomes.last()
+  if listed == path { outcome } else { listed_for(path, outcomes[..outcomes.size - 1]) }
 }

@@ -15,7 +15,8 @@ pub fn expand<V: Equal + Copy + Owned>(
   part: FieldPath,
   shape: Shape<V>,
 ) -> List<Write<V>> fails Problem {
-  for child in snapshot.children { shape.check_child(part + child) }
+  listed = snapshot.children.map(child => part + child)
+  for child in listed { shape.check_child(child) }
 
   var given = Map<FieldPath, V>()
   for (inner, value) in snapshot.fields {
@@ -26,7 +27,7 @@ pub fn expand<V: Equal + Copy + Owned>(
   }
 
   var holders = Set<FieldPath>.of([part])
-  for path in snapshot.children.map(child => part + child) + given.keys() {
+  for path in listed + given.keys() {
     holders.extend(shape.children_along(path).filter(child => child.size > part.size))
   }
 
