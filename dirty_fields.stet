@@ -43,6 +43,11 @@ pub type Tracker<V: Equal + Copy + Owned> {
     every path: FieldPath { @ledger.saved(path) == (old @ledger).saved(path) }
   }
 
+  // Unsaved work is never left without a time at which it will be saved.
+  claim every pub method {
+    if (old self).is_scheduled() { @is_scheduled() }
+  }
+
 // All that's known about one field.
 pub data Field<V: Owned> {
   value: V?,  // This is none if the field's child doesn't exist now.
@@ -61,6 +66,8 @@ pub fn Tracker.new(
   saved: Snapshot<V> = Snapshot {},
   timing: Timing = Timing {},
 ) -> Tracker<V> fails Problem {
+  claim if succeeds { result.is_all_saved() and result.is_scheduled() }
+
   checked = shape.of(parts)
   writes = snapshots.expand(saved, [], checked)
   Tracker { shape: checked, ledger: Ledger.new(writes), schedule: Schedule.new(timing) }
@@ -213,6 +220,8 @@ pub fn Tracker.is_all_saved(self) -> Bool { @flight is none and @ledger.is_all_s
 // Returns when the next autosave is due, which may be in the past. It's none if everything is saved
 // or a save is in flight. An edit or the end of a save can change it, so set your timer after each.
 pub fn Tracker.due_at(self) -> MonotonicTime? {
+  claim if @is_scheduled() { (result is none) == (@is_saving() or @is_all_saved()) }
+
   if @is_saving() { none } else { @schedule.due_at() }
 }
 
@@ -273,22 +282,15 @@ pub fn Tracker.finish_save(
 
   flight = @flight else fail :not_in_flight(id)
   if flight.id != id { fail :not_in_flight(id) }
-  exceptions = flight.by_change(except)
-
-  var has_failed = false
-  for path, sent in flight.sent {
-    its_outcome = exceptions.get(flight.carrier(path)) else outcome
-    @ledger.settle(path, sent, its_outcome)
-    if its_outcome is not :stored { has_failed = true }
-  }
+  is_all_stored = flight.settle(edit @ledger, outcome, except)
 
   @flight = none
   if @is_all_saved() {
     @schedule.note_all_saved()
-  } else if has_failed {
-    @schedule.note_failure(now)
-  } else {
+  } else if is_all_stored {
     @schedule.note_success()
+  } else {
+    @schedule.note_failure(now)
   }
 }
 
@@ -298,4 +300,13 @@ spec fn Tracker.is_sending_all_unsaved(self, id: Int) -> Bool {
     and flight.id == id
     and (every path: FieldPath { flight.sent.has(path) == @ledger.needs_saving(path) })
     and every path, content in flight.sent { content == @ledger.current(path) }
+}
+
+// With no save in flight, the schedule has a time just if there's something to save. During a save,
+// either it has noted an edit, or that save still holds all there is.
+spec fn Tracker.is_scheduled(self) -> Bool {
+  match @flight {
+    none => (@schedule.due_at() is none) == every path: FieldPath { not @ledger.needs_saving(path) }
+    some(flight) => @schedule.edits is not none or @is_sending_all_unsaved(flight.id)
+  }
 }

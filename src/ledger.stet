@@ -66,6 +66,7 @@ pub fn Ledger.is_dirty(self, path: FieldPath) -> Bool {
 // Changes what a path holds now, and returns false if it held that already.
 pub fn Ledger.write(edit self, path: FieldPath, content: Content<V>) -> Bool {
   claim result == ((old self).current(path) != content)
+  claim result or identical(self, old self)
   claim @current(path) == content
   claim every other: FieldPath {
     other == path or @current(other) == (old self).current(other)
@@ -81,6 +82,7 @@ pub fn Ledger.write(edit self, path: FieldPath, content: Content<V>) -> Bool {
 // Makes a part hold just these entries, and returns false if it held them already.
 pub fn Ledger.replace(edit self, part: FieldPath, writes: [Write<V>]) -> Bool {
   claim every path: FieldPath { @saved(path) == (old self).saved(path) }
+  claim result or identical(self, old self)
 
   var contents = Map<FieldPath, Content<V>>()
   for path in @present_within(part) { contents[path] = :absent }

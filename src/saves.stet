@@ -1,6 +1,6 @@
 // Turns the ledger's unsaved entries into the changes that a caller stores.
 
-import ./ledger { Content, Outcome, Write }
+import ./ledger { Content, Ledger, Outcome, Write }
 import ./paths { FieldPath }
 import ./problems { Problem }
 import ./snapshots { Snapshot }
@@ -45,9 +45,47 @@ fn to_change<V: Copy + Owned>(entries: [Write<V>]) -> Change<V> {
   Change { path, action }
 }
 
+// Records in the ledger what became of each entry, and returns whether all of them were stored.
+pub fn Flight.settle<V: Equal + Copy + Owned>(
+  self,
+  edit ledger: Ledger<V>,
+  usual: Outcome,
+  except: [(FieldPath, Outcome)],
+) -> Bool fails Problem {
+  claim if except.is_empty() { succeeds }
+  claim if fails { identical(ledger, old ledger) }
+  claim every path: FieldPath { ledger.current(path) == (old ledger).current(path) }
+  claim if succeeds {
+    every path: FieldPath {
+      if @sent.has(path) and @outcome_at(path, usual, except) is :stored {
+        ledger.saved(path) == @sent[path] and not ledger.is_in_doubt(path)
+      } else {
+        ledger.saved(path) == (old ledger).saved(path)
+          and ledger.is_in_doubt(path)
+            == ((old ledger).is_in_doubt(path)
+              or (@sent.has(path) and @outcome_at(path, usual, except) is :unknown))
+      }
+    }
+  }
+
+  claim if succeeds and result {
+    every path, _ in @sent { @outcome_at(path, usual, except) is :stored }
+  }
+
+  exceptions = @by_change(except)
+  var is_all_stored = true
+  for path, sent in @sent {
+    outcome = exceptions.get(@carrier(path)) else usual
+    ledger.settle(path, sent, outcome)
+    if outcome is not :stored { is_all_stored = false }
+  }
+
+  is_all_stored
+}
+
 // Checks that each outcome is for one of the save's changes. A mistyped path mustn't be ignored, or
 // a change that was refused would count as stored.
-pub fn Flight.by_change(self, outcomes: [(FieldPath, Outcome)]) -> Map<FieldPath, Outcome>
+fn Flight.by_change(self, outcomes: [(FieldPath, Outcome)]) -> Map<FieldPath, Outcome>
     fails Problem {
   claim if outcomes.is_empty() { succeeds }
   claim if succeeds {
