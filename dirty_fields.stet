@@ -228,7 +228,7 @@ pub fn Tracker.due_at(self) -> MonotonicTime? {
 // Begins a save if one is due. Report the result to `finish_save`.
 pub fn Tracker.autosave(edit self, now: MonotonicTime) -> Save<V>? {
   claim (result is not none) == ((old self).due_at() is some(due) and due <= now)
-  claim if result is some(save) { @is_sending_all_unsaved(save.id) }
+  claim if result is some(save) { @has_begun(save) }
 
   if @due_at() is some(due) and due <= now { @send() } else { none }
 }
@@ -240,7 +240,7 @@ pub fn Tracker.autosave(edit self, now: MonotonicTime) -> Save<V>? {
 pub fn Tracker.begin_save(edit self) -> Save<V>? fails Problem {
   claim fails == (old self).is_saving()
   claim if succeeds { (result is none) == (old self).is_all_saved() }
-  claim if succeeds and result is some(save) { @is_sending_all_unsaved(save.id) }
+  claim if succeeds and result is some(save) { @has_begun(save) }
 
   if @is_saving() { fail :already_saving }
   if @ledger.is_all_saved() { none } else { @send() }
@@ -292,6 +292,13 @@ pub fn Tracker.finish_save(
   } else {
     @schedule.note_failure(now)
   }
+}
+
+// Whether a save that was handed out is in flight, and its changes cover all that needs saving.
+spec fn Tracker.has_begun(self, save: Save<V>) -> Bool {
+  @is_sending_all_unsaved(save.id)
+    and @flight is some(flight)
+    and flight.is_carried_by(save.changes)
 }
 
 // Whether this save is in flight, with the current content of just the paths that need saving.

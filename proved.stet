@@ -41,7 +41,10 @@ pub fn resends_what_was_changed_back(
   save = form.begin_save() else return false
   form.set(path, original, now)
   form.finish_save(save.id, :stored, now)
-  if form.begin_save() is none { return false }
+  next = form.begin_save() else return false
   after = form.inspect(path)
-  after.is_dirty and after.is_saving and after.value == original
+  after.is_dirty
+    and after.is_saving
+    and after.value == original
+    and next.changes.any(change => path.starts_with(change.path))
 }

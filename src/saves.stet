@@ -21,6 +21,8 @@ pub data Flight<V: Owned> { id: Int, sent: Map<FieldPath, Content<V>> }
 // Returns the path of the change that carries an entry. That's the outermost child that's being put
 // or removed around it, or else its own.
 pub fn Flight.carrier(self, path: FieldPath) -> FieldPath {
+  claim result.is_prefix_of(path) and (result == path or @sent.has(result))
+
   for size in 1..path.size {
     if @sent.has(path[..size]) { return path[..size] }
   }
@@ -28,17 +30,20 @@ pub fn Flight.carrier(self, path: FieldPath) -> FieldPath {
   path
 }
 
-pub fn Flight.to_save<V: Copy + Owned>(self) -> Save<V> {
-  entries = @sent.keys().sorted().map(path => Write { path, content: @sent[path] })
-  Save { id: @id, changes: entries.chunks_by(entry => @carrier(entry.path)).map(to_change) }
+pub fn Flight.to_save<V: Equal + Copy + Owned>(self) -> Save<V> {
+  claim result.id == @id and @is_carried_by(result.changes)
+
+  groups = @sent.keys().sorted().group_by(path => @carrier(path))
+  Save { id: @id, changes: groups.map((path, carried) => @change(path, carried)) }
 }
 
-// The first entry is the change's own, and the rest are inside it.
-fn to_change<V: Copy + Owned>(entries: [Write<V>]) -> Change<V> {
-  path = entries[0].path
-  action: Action<V> = match entries[0].content {
+fn Flight.change<V: Copy + Owned>(self, path: FieldPath, carried: [FieldPath]) -> Change<V> {
+  action: Action<V> = match @sent[path] {
     :value(value) => :set(value)
-    :child => :put(snapshots.collect(path, entries))
+    :child => {
+      entries = carried.map(inner => Write { path: inner, content: @sent[inner] })
+      :put(snapshots.collect(path, entries))
+    }
     :absent => :remove
   }
 
@@ -116,4 +121,19 @@ pub spec fn Flight.outcome_at(
 spec fn listed_for(path: FieldPath, outcomes: [(FieldPath, Outcome)]) -> Outcome? {
   (listed, outcome) = try outcomes.last()
   if listed == path { outcome } else { listed_for(path, outcomes[..outcomes.size - 1]) }
+}
+
+// Whether each entry has a change at it or around it, and each change says what was sent for its
+// path.
+pub spec fn Flight.is_carried_by<V: Equal + Copy + Owned>(self, changes: [Change<V>]) -> Bool {
+  (every path, _ in @sent {
+    any change in changes { change.path.is_prefix_of(path) }
+  })
+    and every change in changes {
+      @sent.get(change.path) is some(content) and match change.action {
+        :set(value) => content == :value(value)
+        :put(_) => content is :child
+        :remove => content is :absent
+      }
+    }
 }
