@@ -1,4 +1,4 @@
-import dirty_fields { Change, Field, Outcome, Snapshot }
+import dirty_fields { Change, Field, FieldPath, Outcome, Snapshot }
 import ./helpers { ann, ann_name, at, begin, bo, bo_name, city, party, title }
 
 test "a save holds only what changed, with each added or removed child as one change" {
@@ -127,4 +127,16 @@ test "a child that may have been deleted is put back whole, and one that may exi
     Change { path: ann, action: :put(Snapshot { fields: [(["name"], "Ann")] }) },
     Change { path: bo, action: :remove },
   ]
+}
+
+test "one edit among thousands of children is saved alone" {
+  var form = party()
+  for number in 0..5000 { form.add(["guests", "g{number}"], at(0s)) }
+  save = begin(edit form)
+  expect save.changes.size == 5000
+  path: FieldPath = ["guests", "g250", "name"]
+  form.set(path, "Cy", at(1s))
+  form.finish_save(save.id, :stored, at(2s))
+  expect form.keys(["guests"]).size == 5001 and not form.is_dirty(["guests", "g2500"])
+  expect begin(edit form).changes == [Change { path, action: :set("Cy") }]
 }
