@@ -14,3 +14,12 @@
 5. When I'm told that everything is saved, the server has what I see.
 6. My work never waits forever: an autosave comes due even if I keep typing or a save fails.
 7. Reverting gives me the saved value back, and leaves my other edits alone.
+
+## Other rules
+- A field that's left out of the saved contents is taken to be saved with its default.
+- Children have no order of their own. `keys` sorts them by their bytes, so an app that lets people reorder them keeps a position field.
+- A child that's removed and then added again under the same key starts from its defaults, and is dirty only where it differs from the saved child.
+- A call that changes nothing isn't an edit, and doesn't put an autosave off.
+- An edit during a save keeps its own deadline, so the next save may be due as soon as that one ends.
+- Retries never stop, even for a change that's always refused. Reverting or correcting it ends them.
+- An answer to any save but the one in flight is refused, and so is an outcome for a path that isn't exactly one of the save's changes. The save then stays in flight.

@@ -1,2 +1,78 @@
 # dirty_fields
-Tracks which parts of a nested record differ from what was last saved, and stays correct when editing continues while a save is in flight.
+Tracks which parts of a nested record differ from what was last saved, and stays correct when editing continues while a save is in flight. You describe the record and report each edit with the time. The package says when an autosave is due, hands out only the changed parts, and takes full or partial success. It reads no clock and sends nothing, so it works with any storage.
+
+Add it to a Stet program with `stet add PATH/TO/THIS/FOLDER forms/dirty_fields`.
+
+```stet
+import forms/dirty_fields { Snapshot, Tracker }
+
+fn main() {
+  var form = Tracker<Text>.new(
+    [
+      :field("title", ""),  // A name and a default.
+      :group("venue", [:field("city", "")]),
+      :children("guests", [:field("name", "")]),
+    ],
+    Snapshot { fields: [(["title"], "Picnic"), (["guests", "g1", "name"], "Ann")] },
+  )
+
+  form.set(["title"], "Gal", Clock.monotonic())
+  form.set(["venue", "city"], "Oslo", Clock.monotonic())
+
+  // An app would set a timer for form.due_at().
+  if form.autosave(Clock.monotonic() + 1s) is some(save) {
+    // Send save.changes to your server. Meanwhile, the user keeps typing.
+    form.set(["title"], "Gala", Clock.monotonic())
+    form.finish_save(save.id, :stored, Clock.monotonic())
+  }
+
+  Console.print("{form.dirty_paths()}")  // [["title"]]
+}
+```
+
+demo/main.stet is a longer program, with values of several kinds and a save that partly fails. A value can be of any type that has `==`, but NaN is refused.
+
+## Calls
+A path is a list of names and child keys, and `[]` is the whole record. A call that's refused fails with a `Problem`, and changes nothing.
+
+| Call | What it does |
+|-|-|
+| `set(path, value, now)` | Edits a field. |
+| `add(child, now, contents)`, `remove(child, now)` | Adds or removes a keyed child. `contents` is optional. |
+| `revert(path, now)` | Puts a field or a larger part back as it was last confirmed. |
+| `get(path)`, `has(child)`, `keys(children)`, `snapshot(path)` | Read what the record holds now. |
+| `inspect(path)` | Gives a field's current and saved values, and whether it's dirty, being saved or in doubt. |
+| `is_dirty(path)`, `dirty_paths()` | Say what differs from the last confirmed values. |
+| `is_all_saved()` | Says whether it's safe to close. Use this for that, and not `is_dirty`. |
+| `due_at()`, `autosave(now)` | Say when a save is due, and begin it once it is. |
+| `begin_save()`, `is_saving()` | Begin a save at once, and say whether one is in flight. Only one can be. |
+| `finish_save(id, outcome, now, except)` | Ends the save that's in flight. |
+
+## Storing a save
+Each change has a path and an action. No change is inside another, so you can store them in any order, and any of them can fail alone.
+- `:set(value)` gives a field a value.
+- `:put(contents)` creates a child with just those contents, in place of any that has its key.
+- `:remove` deletes a child with all that it holds. If it's gone already, that's a success.
+
+Always call `finish_save`, since no other save begins until you do. The outcome is `:stored`, `:refused` if it certainly wasn't stored, or `:unknown`, as after a timeout. What's unknown is sent again even if the user changes it back. For a partial success, list the changes whose outcome differs, as in `except: [(["title"], :refused)]`.
+
+The package can't stop a request that timed out from arriving after its retry. If yours could, send `save.id`, which rises with each save of one tracker, and have the server ignore an older one.
+
+## Timing
+An autosave is due 1 second after the last edit, or 10 seconds after the oldest unsent one if that's sooner. What wasn't stored is retried after 2 seconds, and that doubles up to a minute, though a new edit's save takes it along sooner. To change these, pass a `Timing` to `Tracker.new`.
+
+## What's proved
+The proofs are checked for records whose values are Text.
+- `inspect` calls a field dirty exactly when it differs from its last confirmed value.
+- A confirmed value changes only when the save in flight is answered as stored, and then becomes what the field held when that save began.
+- Beginning or ending a save never changes what the record holds, so a later, different edit is kept and stays dirty.
+- A field that's changed back during a save is dirty again if that save succeeds, and is in the next one.
+- A save has a change at or around everything that's dirty or in doubt, and none for anything else. Each `:set` has the field's current value.
+- With no save in flight, an autosave has a due time exactly when something is dirty or in doubt.
+
+## What's only tested
+Most of these are tested against a plain model, with a server that refuses and loses changes. The timing and the refusals are tested by examples.
+- The contents of a `:put`, that no change is inside another, and that each entry gets the outcome of the change that carried it.
+- That the server has what the user sees whenever `is_all_saved` is true.
+- Loading, adding, removing and reverting, and the other calls that read, including `is_dirty` and `dirty_paths`.
+- The exact time at which a save is due, and which calls are refused.
