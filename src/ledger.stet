@@ -116,7 +116,8 @@ pub fn Ledger.unsaved(self) -> Map<FieldPath, Content<V>> {
   claim every path, content in result { content == @current(path) }
 
   var found = Map<FieldPath, Content<V>>()
-  for path in @edits.keys() + @in_doubt.keys() { found[path] = @current(path) }
+  for path in @edits.keys() { found[path] = @current(path) }
+  for path in @in_doubt { found[path] = @current(path) }
   found
 }
 
