@@ -65,7 +65,7 @@ An autosave is due 1 second after the last edit, or 10 seconds after the oldest 
 The proofs are checked for records whose values are Text.
 - `inspect` calls a field dirty exactly when it differs from its last confirmed value.
 - A confirmed value changes only when the save in flight is answered as stored, and then becomes what the field held when that save began.
-- Beginning or ending a save never changes what the record holds, so a later, different edit is kept and stays dirty.
+- Beginning or ending a save never changes what the record holds, so a later, different edit is kept, and is dirty once that save is confirmed.
 - A field that's changed back during a save is dirty again if that save succeeds, and is in the next one.
 - A save has a change at or around everything that's dirty or in doubt, and none for anything else. Each `:set` has the field's current value.
 - With no save in flight, an autosave has a due time exactly when something is dirty or in doubt.

@@ -43,6 +43,11 @@ pub type Tracker<V: Equal + Copy + Owned> {
     every path: FieldPath { @ledger.saved(path) == (old @ledger).saved(path) }
   }
 
+  // Editing can't change what a save in flight will confirm.
+  claim every pub method except [finish_save] {
+    if (old @flight) is not none { identical(@flight, old @flight) }
+  }
+
   // Unsaved work is never left without a time at which it will be saved.
   claim every pub method {
     if (old self).is_scheduled() { @is_scheduled() }

@@ -8,6 +8,12 @@ import ./paths { FieldPath }
 pub type Content<V: Owned> = absent | child | value(V)
 
 pub fn Content.as_value<V: Copy + Owned>(self) -> V? {
+  claim if result is some(value) {
+    identical(self, :value(value))
+  } else {
+    self is :absent | :child
+  }
+
   if self is :value(value) { value } else { none }
 }
 
