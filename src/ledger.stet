@@ -48,11 +48,7 @@ pub fn Ledger.new(writes: [Write<V>]) -> Ledger<V> {
   claim every path: FieldPath { not result.is_dirty(path) }
 
   var confirmed = SortedMap<FieldPath, Content<V>>.new()
-  for write in writes {
-    invariant confirmed.is_valid()
-
-    _ = confirmed.put(write.path, write.content)
-  }
+  for write in writes { _ = confirmed.put(write.path, write.content) }
 
   Ledger { confirmed, edits: SortedMap.new() }
 }
@@ -111,7 +107,6 @@ pub spec fn Ledger.needs_saving(self, path: FieldPath) -> Bool {
 pub fn Ledger.is_all_saved(self) -> Bool {
   claim result == every path: FieldPath { not @needs_saving(path) }
 
-  prove every entry in @edits.entries() { @needs_saving(entry.key) }
   prove every path in @in_doubt { @needs_saving(path) }
   @edits.is_empty() and @in_doubt.is_empty()
 }

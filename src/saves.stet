@@ -98,9 +98,7 @@ fn Flight.by_change(self, outcomes: [(FieldPath, Outcome)]) -> Map<FieldPath, Ou
   }
 
   var found = Map<FieldPath, Outcome>()
-  for index, (path, outcome) in outcomes {
-    invariant every other: FieldPath { found.get(other) == listed_for(other, outcomes[..index]) }
-
+  for (path, outcome) in outcomes {
     if not @sent.has(path) or @carrier(path) != path { fail :not_in_save(path) }
     if found.put(path, outcome) is not none { fail :duplicate(path) }
   }
