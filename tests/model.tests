@@ -1,6 +1,6 @@
 // Runs a Tracker beside a plain model of the spec, with a server that stores, refuses and loses
 // changes. The model keeps three whole copies of the record, and shares no code with the package.
-import dirty_fields { Change, FieldPath, Outcome, Save, Snapshot, Tracker }
+import dirty_fields { Change, FieldPath, Outcome, Save, Snapshot, Timing, Tracker }
 import random
 import ./helpers { ann, ann_name, at, bo, bo_name, city, party, title }
 
@@ -18,19 +18,26 @@ const values: List<Text> = ["", "?", "Ann", "Picnic"]
 type Fate = stored | refused | reply_lost | request_lost
 type Step = set(u8, u8) | add(u8) | remove(u8) | revert(u8) | wait(u8) | begin | finish([Fate; 3])
 
+// These are short, so that a few steps can reach each of them.
+type Wait = Duration where 0s <= it <= 20s
+type Waits { quiet: Wait, max_wait: Wait, first_retry: Wait, max_retry: Wait }
+
 type World {
   form: Tracker<Text>,
+  timing: Timing,
   shown: Record,
   confirmed: Record,
   server: Record,
   in_doubt: List<FieldPath> = [],  // The parts whose last change had no answer.
   save: Save<Text>? = none,
   elapsed: Duration = 0s,
+  edited_at: List<Duration> = [],  // Each edit since a save last began.
+  failed_at: List<Duration> = [],  // Each save that has failed in a row.
 }
 
-fn World.new() -> World {
+fn World.new(timing: Timing) -> World {
   record = Record.of_pairs([(title, "Picnic"), (city, ""), (ann, child_mark), (ann_name, "Ann")])
-  World { form: party(), shown: record, confirmed: record, server: record }
+  World { form: party(timing), timing, shown: record, confirmed: record, server: record }
 }
 
 fn pick<T: Copy>(choices: [T], number: u8) -> T { choices[Int(number) % choices.size] }
@@ -94,6 +101,23 @@ fn World.fill_defaults(edit self) {
   }
 }
 
+fn World.is_all_saved(self) -> Bool {
+  @save is none and @shown == @confirmed and @in_doubt.is_empty()
+}
+
+// The soonest of the times that README.md gives.
+fn World.due_at(self) -> MonotonicTime? {
+  if @save is not none { return none }
+  var times = @edited_at.map(time => time + @timing.max_wait)
+  if @edited_at.last() is some(last) { times.push(last + @timing.quiet) }
+  if @failed_at.last() is some(last) {
+    doubled = @timing.first_retry * (1 << min(@failed_at.size - 1, 40))
+    times.push(last + min(doubled, @timing.max_retry))
+  }
+
+  at(try times.min())
+}
+
 // A save has to bring the server up to date, whatever became of the lost ones, and do no more.
 fn World.began(edit self, save: Save<Text>) {
   expect @save is none and not save.changes.is_empty()
@@ -105,6 +129,7 @@ fn World.began(edit self, save: Save<Text>) {
   }
 
   @save = save
+  @edited_at.clear()
 }
 
 fn World.finish(edit self, fates: [Fate]) {
@@ -127,11 +152,28 @@ fn World.finish(edit self, fates: [Fate]) {
     }
   }
 
+  if outcomes.all(((_, outcome)) => outcome is :stored) {
+    @failed_at.clear()
+  } else {
+    @failed_at.push(@elapsed)
+  }
+
   usual = outcomes[0].1
   @form.finish_save(save.id, usual, at(@elapsed), outcomes.filter(((_, other)) => other != usual))
 }
 
 fn World.step(edit self, step: Step) {
+  @elapsed += 70ms  // No two calls have the same time.
+  before = @shown
+  @call(step)
+  if @shown != before { @edited_at.push(@elapsed) }
+  if @is_all_saved() {
+    @edited_at.clear()
+    @failed_at.clear()
+  }
+}
+
+fn World.call(edit self, step: Step) {
   now = at(@elapsed)
   match step {
     :set(which, value) => {
@@ -171,7 +213,9 @@ fn World.step(edit self, step: Step) {
     }
     :wait(tenths) => {
       @elapsed += Int(tenths) * 100ms
-      if @form.autosave(at(@elapsed)) is some(save) { @began(save) }
+      begun = @form.autosave(at(@elapsed))
+      expect (begun is not none) == (@due_at() is some(due) and due <= at(@elapsed))
+      if begun is some(save) { @began(save) }
     }
     :begin => if @save is not none {
       expect @form.begin_save() fails :already_saving
@@ -197,13 +241,14 @@ fn World.check(self) {
     expect @form.is_dirty(part) == not @differences(part).is_empty()
   }
 
-  expect @form.is_all_saved() == (@save is none and @shown == @confirmed and @in_doubt.is_empty())
+  expect @form.is_all_saved() == @is_all_saved()
   if @form.is_all_saved() { expect @server == @shown }
   expect (@form.due_at() is none) == (@save is not none or @form.is_all_saved())
+  expect @form.due_at() == @due_at()
 }
 
-fn run(steps: [Step]) {
-  var world = World.new()
+fn run(steps: [Step], timing: Timing = Timing {}) {
+  var world = World.new(timing)
   for step in steps {
     world.step(step)
     world.check()
@@ -217,6 +262,11 @@ fn run(steps: [Step]) {
 }
 
 test "a Tracker agrees with the model" (steps: List<Step>) { run(steps) }
+
+test "a Tracker keeps to its caller's own timing" (steps: List<Step>, waits: Waits) {
+  Waits { quiet, max_wait, first_retry, max_retry } = waits
+  run(steps, Timing { quiet, max_wait, first_retry, max_retry })
+}
 
 fn random_step(edit rng: random.Rng) -> Step {
   which = u8(rng.below(256))
@@ -234,5 +284,6 @@ fn random_step(edit rng: random.Rng) -> Step {
 // Generated lists are seldom long enough for several failed saves of nested children.
 test "a Tracker agrees with the model through long sessions" {
   var rng = random.new(each(0..10))
-  run(List.filled_by(500, _ => random_step(edit rng)))
+  hasty = Timing { quiet: 400ms, max_wait: 600ms, first_retry: 300ms, max_retry: 1s }
+  run(List.filled_by(500, _ => random_step(edit rng)), each(Timing {}, hasty))
 }
