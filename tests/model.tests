@@ -12,7 +12,9 @@ const hat: FieldPath = ["guests", "ann", "gifts", "hat"]
 const mug: FieldPath = ["guests", "bo", "gifts", "mug"]
 const children: List<FieldPath> = [ann, hat, bo, mug]
 const fields: List<FieldPath> = [title, city, ann_name, bo_name, hat + ["note"], mug + ["note"]]
-const others: List<FieldPath> = [[], ["venue"], ["guests"], ann + ["gifts"], bo + ["gifts"]]
+const lists: List<FieldPath> = [["guests"], ann + ["gifts"], bo + ["gifts"]]
+const groups: List<FieldPath> = [[], ["venue"]]
+const parts: List<FieldPath> = fields + children + groups + lists
 const values: List<Text> = ["", "?", "Ann", "Picnic"]
 
 type Fate = stored | refused | reply_lost | request_lost
@@ -28,8 +30,9 @@ type World {
   shown: Record,
   confirmed: Record,
   server: Record,
-  in_doubt: List<FieldPath> = [],  // The parts whose last change had no answer.
+  in_doubt: List<FieldPath> = [],  // The fields and children whose last change had no answer.
   save: Save<Text>? = none,
+  saving: List<FieldPath> = [],  // The fields and children that were unsaved when that save began.
   elapsed: Duration = 0s,
   edited_at: List<Duration> = [],  // Each edit since a save last began.
   failed_at: List<Duration> = [],  // Each save that has failed in a row.
@@ -128,6 +131,7 @@ fn World.began(edit self, save: Save<Text>) {
     expect @shown.get(change.path) != @confirmed.get(change.path) or @in_doubt.has(change.path)
   }
 
+  @saving = @differences([]) + @in_doubt
   @save = save
   @edited_at.clear()
 }
@@ -146,12 +150,16 @@ fn World.finish(edit self, fates: [Fate]) {
       }
       :refused => outcomes.push((change.path, :refused))
       :reply_lost | :request_lost => {
-        @in_doubt.push(change.path)
+        for path in @saving {
+          if path.starts_with(change.path) { @in_doubt.push_unique(path) }
+        }
+
         outcomes.push((change.path, :unknown))
       }
     }
   }
 
+  @saving.clear()
   if outcomes.all(((_, outcome)) => outcome is :stored) {
     @failed_at.clear()
   } else {
@@ -207,7 +215,7 @@ fn World.call(edit self, step: Step) {
       }
     }
     :revert(which) => {
-      path = pick(fields + children + others, which)
+      path = pick(parts, which)
       @form.revert(path, now)
       @revert(path)
     }
@@ -226,21 +234,60 @@ fn World.call(edit self, step: Step) {
   }
 }
 
-fn World.check(self) {
-  var seen = Record()
-  fill(edit seen, [], @form.snapshot())
-  expect seen == @shown
+fn World.check_fields(self) {
   for path in fields {
     field = @form.inspect(path)
     expect field.value == @shown.get(path) and field.saved == @confirmed.get(path)
     expect field.is_dirty == not @differences(path).is_empty()
+    expect field.is_saving == @saving.has(path) and field.is_in_doubt == @in_doubt.has(path)
+    if @shown.get(path) is some(value) {
+      expect @form.get(path) == value
+    } else {
+      expect @form.get(path) fails :no_such_child(_)
+    }
+  }
+}
+
+fn World.check_children(self) {
+  for child in children { expect @form.has(child) == @shown.has(child) }
+  for list in lists {
+    if missing_around(@shown, list).is_empty() {
+      present = children.filter(child => child[..child.size - 1] == list and @shown.has(child))
+      expect @form.keys(list) == present.map(child => child[list.size]).sorted()
+    } else {
+      expect @form.keys(list) fails :no_such_child(_)
+    }
+  }
+}
+
+fn World.check_snapshot(self, part: FieldPath) {
+  if children.any(child => part.starts_with(child) and not @shown.has(child)) {
+    expect @form.snapshot(part) fails :no_such_child(_)
+    return
   }
 
+  var inside = Snapshot<Text> {}
+  for path in @shown.keys().filter(path => path.starts_with(part)).sorted() {
+    if @shown[path] != child_mark {
+      inside.fields.push((path[part.size..], @shown[path]))
+    } else if path != part {
+      inside.children.push(path[part.size..])
+    }
+  }
+
+  expect @form.snapshot(part) == inside
+}
+
+fn World.check(self) {
+  @check_fields()
+  @check_children()
   expect @form.dirty_paths() == @differences([])
-  for part in fields + children + others {
+  for part in parts {
     expect @form.is_dirty(part) == not @differences(part).is_empty()
+    @check_snapshot(part)
   }
 
+  expect @form.is_saving() == (@save is not none)
   expect @form.is_all_saved() == @is_all_saved()
   if @form.is_all_saved() { expect @server == @shown }
   expect (@form.due_at() is none) == (@save is not none or @form.is_all_saved())
