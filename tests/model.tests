@@ -1,24 +1,26 @@
 // Runs a Tracker beside a plain model of the spec, with a server that stores, refuses and loses
 // changes. The model keeps three whole copies of the record, and shares no code with the package.
-import dirty_fields { Change, FieldPath, Outcome, Save, Snapshot, Timing, Tracker }
+import dirty_fields { Change, FieldPath, Outcome, Part, Save, Snapshot, Timing, Tracker }
 import random
-import ./helpers { ann, ann_name, at, bo, bo_name, city, party, title }
+import ./helpers { ann_name, at, party_parts, title }
+import ./layouts { Layout, random_names, random_parts }
 
 // Each field's value, and `child_mark` for each child.
 type Record = Map<FieldPath, Text>
 
 const child_mark = "(child)"
-const hat: FieldPath = ["guests", "ann", "gifts", "hat"]
-const mug: FieldPath = ["guests", "bo", "gifts", "mug"]
-const children: List<FieldPath> = [ann, hat, bo, mug]
-const fields: List<FieldPath> = [title, city, ann_name, bo_name, hat + ["note"], mug + ["note"]]
-const lists: List<FieldPath> = [["guests"], ann + ["gifts"], bo + ["gifts"]]
-const groups: List<FieldPath> = [[], ["venue"]]
-const parts: List<FieldPath> = fields + children + groups + lists
 const values: List<Text> = ["", "?", "Ann", "Picnic"]
 
 type Fate = stored | refused | reply_lost | request_lost
-type Step = set(u8, u8) | add(u8) | remove(u8) | revert(u8) | wait(u8) | begin | finish([Fate; 3])
+
+type Step =
+  | set(u8, u8)
+  | add(u8, u8?)  // The second number chooses the child's contents.
+  | remove(u8)
+  | revert(u8)
+  | wait(u8)
+  | begin
+  | finish([Fate; 3])
 
 // These are short, so that a few steps can reach each of them.
 type Wait = Duration where 0s <= it <= 20s
@@ -26,6 +28,7 @@ type Waits { quiet: Wait, max_wait: Wait, first_retry: Wait, max_retry: Wait }
 
 type World {
   form: Tracker<Text>,
+  layout: Layout,
   timing: Timing,
   shown: Record,
   confirmed: Record,
@@ -38,9 +41,38 @@ type World {
   failed_at: List<Duration> = [],  // Each save that has failed in a row.
 }
 
-fn World.new(timing: Timing) -> World {
-  record = Record.of_pairs([(title, "Picnic"), (city, ""), (ann, child_mark), (ann_name, "Ann")])
-  World { form: party(timing), timing, shown: record, confirmed: record, server: record }
+fn World.new(parts: [Part<Text>], layout: Layout, saved: Snapshot<Text>, timing: Timing) -> World {
+  var record = Record()
+  fill(edit record, [], saved)
+  complete(edit record, layout)
+  form = Tracker<Text>.new(parts, saved, timing)
+  World { form, layout, timing, shown: record, confirmed: record, server: record }
+}
+
+fn party(timing: Timing = Timing {}) -> World {
+  saved = Snapshot<Text> { fields: [(title, "Picnic"), (ann_name, "Ann")] }
+  World.new(party_parts(), Layout.new(party_parts(), ["ann", "bo"]), saved, timing)
+}
+
+fn random_world(edit rng: random.Rng) -> World {
+  parts = random_parts(edit rng, 1 + rng.below(7))
+  layout = Layout.new(parts, random_names(edit rng, 2))
+  World.new(parts, layout, random_contents(layout, [], u8(rng.below(256))), Timing {})
+}
+
+// Lists some of the fields and children inside a part, and leaves the rest to be implied.
+fn random_contents(layout: Layout, part: FieldPath, seed: u8) -> Snapshot<Text> {
+  var rng = random.new(seed), contents = Snapshot<Text> {}
+  for path in layout.fields() + layout.children {
+    if not path.starts_with(part) or rng.below(3) > 0 { continue }
+    if layout.defaults.has(path) {
+      contents.fields.push((path[part.size..], pick(values, u8(rng.below(256)))))
+    } else {
+      contents.children.push(path[part.size..])
+    }
+  }
+
+  contents
 }
 
 fn pick<T: Copy>(choices: [T], number: u8) -> T { choices[Int(number) % choices.size] }
@@ -71,37 +103,38 @@ fn applied(take record: Record, changes: [Change<Text>]) -> Record {
   record
 }
 
-fn default_of(field: FieldPath) -> Text {
-  if field.last() == "name" { "?" } else { "" }
+// The children that a path is strictly inside and that a record lacks, outermost first.
+fn Layout.missing_around(self, record: Record, path: FieldPath) -> List<FieldPath> {
+  @children.filter(child => child != path and path.starts_with(child) and not record.has(child))
 }
 
-// The children that a path is strictly inside and that a record lacks, outermost first.
-fn missing_around(record: Record, path: FieldPath) -> List<FieldPath> {
-  children.filter(child => child != path and path.starts_with(child) and not record.has(child))
+// Adds the children that a record's contents imply, and the defaults of the fields that it lacks.
+fn complete(edit record: Record, layout: Layout) {
+  for path in record.keys() {
+    for child in layout.missing_around(record, path) { record[child] = child_mark }
+  }
+
+  for field, default in layout.defaults {
+    if not record.has(field) and layout.missing_around(record, field).is_empty() {
+      record[field] = default
+    }
+  }
 }
 
 fn World.differences(self, part: FieldPath) -> List<FieldPath> {
-  (fields + children).sorted()
+  (@layout.fields() + @layout.children).sorted()
     .filter(path => path.starts_with(part) and @shown.get(path) != @confirmed.get(path))
 }
 
 fn World.revert(edit self, path: FieldPath) {
   if @differences(path).is_empty() { return }
-  part = missing_around(@shown, path).first() else path
+  part = @layout.missing_around(@shown, path).first() else path
   erase(edit @shown, part)
   for each, value in @confirmed {
     if each.starts_with(part) { @shown[each] = value }
   }
 
-  @fill_defaults()
-}
-
-fn World.fill_defaults(edit self) {
-  for field in fields {
-    if not @shown.has(field) and missing_around(@shown, field).is_empty() {
-      @shown[field] = default_of(field)
-    }
-  }
+  complete(edit @shown, @layout)
 }
 
 fn World.is_all_saved(self) -> Bool {
@@ -184,8 +217,10 @@ fn World.step(edit self, step: Step) {
 fn World.call(edit self, step: Step) {
   now = at(@elapsed)
   match step {
+    :set(_, _) if @layout.defaults.is_empty() => {}
+    :add(_, _) | :remove(_) if @layout.children.is_empty() => {}
     :set(which, value) => {
-      field = pick(fields, which)
+      field = pick(@layout.fields(), which)
       if @shown.has(field) {
         @form.set(field, pick(values, value), now)
         @shown[field] = pick(values, value)
@@ -193,20 +228,22 @@ fn World.call(edit self, step: Step) {
         expect @form.set(field, pick(values, value), now) fails :no_such_child(_)
       }
     }
-    :add(which) => {
-      child = pick(children, which)
+    :add(which, seed) => {
+      child = pick(@layout.children, which)
       if @shown.has(child) {
         expect @form.add(child, now) fails :child_exists(_)
-      } else if missing_around(@shown, child).is_empty() {
-        @form.add(child, now)
+      } else if @layout.missing_around(@shown, child).is_empty() {
+        contents = seed.map(number => random_contents(@layout, child, number)) else Snapshot {}
+        @form.add(child, now, contents)
         @shown[child] = child_mark
-        @fill_defaults()
+        fill(edit @shown, child, contents)
+        complete(edit @shown, @layout)
       } else {
         expect @form.add(child, now) fails :no_such_child(_)
       }
     }
     :remove(which) => {
-      child = pick(children, which)
+      child = pick(@layout.children, which)
       if @shown.has(child) {
         @form.remove(child, now)
         erase(edit @shown, child)
@@ -215,7 +252,7 @@ fn World.call(edit self, step: Step) {
       }
     }
     :revert(which) => {
-      path = pick(parts, which)
+      path = pick(@layout.parts(), which)
       @form.revert(path, now)
       @revert(path)
     }
@@ -235,7 +272,7 @@ fn World.call(edit self, step: Step) {
 }
 
 fn World.check_fields(self) {
-  for path in fields {
+  for path in @layout.fields() {
     field = @form.inspect(path)
     expect field.value == @shown.get(path) and field.saved == @confirmed.get(path)
     expect field.is_dirty == not @differences(path).is_empty()
@@ -249,10 +286,11 @@ fn World.check_fields(self) {
 }
 
 fn World.check_children(self) {
-  for child in children { expect @form.has(child) == @shown.has(child) }
-  for list in lists {
-    if missing_around(@shown, list).is_empty() {
-      present = children.filter(child => child[..child.size - 1] == list and @shown.has(child))
+  for child in @layout.children { expect @form.has(child) == @shown.has(child) }
+  for list in @layout.lists {
+    if @layout.missing_around(@shown, list).is_empty() {
+      present =
+        @layout.children.filter(child => child[..child.size - 1] == list and @shown.has(child))
       expect @form.keys(list) == present.map(child => child[list.size]).sorted()
     } else {
       expect @form.keys(list) fails :no_such_child(_)
@@ -261,7 +299,7 @@ fn World.check_children(self) {
 }
 
 fn World.check_snapshot(self, part: FieldPath) {
-  if children.any(child => part.starts_with(child) and not @shown.has(child)) {
+  if @layout.children.any(child => part.starts_with(child) and not @shown.has(child)) {
     expect @form.snapshot(part) fails :no_such_child(_)
     return
   }
@@ -282,7 +320,7 @@ fn World.check(self) {
   @check_fields()
   @check_children()
   expect @form.dirty_paths() == @differences([])
-  for part in parts {
+  for part in @layout.parts() {
     expect @form.is_dirty(part) == not @differences(part).is_empty()
     @check_snapshot(part)
   }
@@ -294,8 +332,8 @@ fn World.check(self) {
   expect @form.due_at() == @due_at()
 }
 
-fn run(steps: [Step], timing: Timing = Timing {}) {
-  var world = World.new(timing)
+fn run(take world: World, steps: [Step]) {
+  world.check()
   for step in steps {
     world.step(step)
     world.check()
@@ -308,18 +346,23 @@ fn run(steps: [Step], timing: Timing = Timing {}) {
   expect world.form.is_all_saved() and world.server == world.shown
 }
 
-test "a Tracker agrees with the model" (steps: List<Step>) { run(steps) }
+test "a Tracker agrees with the model" (steps: List<Step>) { run(party(), steps) }
 
 test "a Tracker keeps to its caller's own timing" (steps: List<Step>, waits: Waits) {
   Waits { quiet, max_wait, first_retry, max_retry } = waits
-  run(steps, Timing { quiet, max_wait, first_retry, max_retry })
+  run(party(Timing { quiet, max_wait, first_retry, max_retry }), steps)
+}
+
+test "a Tracker of any shape agrees with the model" (seed: u64, steps: List<Step>) {
+  var rng = random.new(seed)
+  run(random_world(edit rng), steps)
 }
 
 fn random_step(edit rng: random.Rng) -> Step {
   which = u8(rng.below(256))
   match rng.below(9) {
     0 | 1 => :set(which, u8(rng.below(256)))
-    2 => :add(which)
+    2 => :add(which, if rng.below(2) == 0 { none } else { u8(rng.below(256)) })
     3 => :remove(which)
     4 => :revert(which)
     5 => :wait(which % 20)
@@ -332,5 +375,11 @@ fn random_step(edit rng: random.Rng) -> Step {
 test "a Tracker agrees with the model through long sessions" {
   var rng = random.new(each(0..10))
   hasty = Timing { quiet: 400ms, max_wait: 600ms, first_retry: 300ms, max_retry: 1s }
-  run(List.filled_by(500, _ => random_step(edit rng)), each(Timing {}, hasty))
+  run(party(each(Timing {}, hasty)), List.filled_by(500, _ => random_step(edit rng)))
+}
+
+test "Trackers of many shapes agree with the model through long sessions" {
+  var rng = random.new(each(0..60))
+  world = random_world(edit rng)
+  run(world, List.filled_by(150, _ => random_step(edit rng)))
 }
