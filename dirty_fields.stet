@@ -53,6 +53,18 @@ pub type Tracker<V: Equal + Copy + Owned> {
     if (old self).is_scheduled() { @is_scheduled() }
   }
 
+  // Nothing puts a deadline off, until a save begins or there's nothing left to save.
+  claim every pub method except [autosave, begin_save] {
+    every deadline: MonotonicTime {
+      if (old self).is_scheduled() and (old @schedule).is_due_by(deadline) {
+        @schedule.is_due_by(deadline) or @is_all_saved()
+      }
+    }
+  }
+
+  // The caller's own timing is never lost.
+  claim every pub method { @schedule.timing == (old @schedule).timing }
+
 // All that's known about one field.
 pub data Field<V: Owned> {
   value: V?,  // This is none if the field's child doesn't exist now.
@@ -72,6 +84,7 @@ pub fn Tracker.new(
   timing: Timing = Timing {},
 ) -> Tracker<V> fails Problem {
   claim if succeeds { result.is_all_saved() and result.is_scheduled() }
+  claim if succeeds { result.schedule.timing == timing }
 
   checked = shape.of(parts)
   writes = snapshots.expand(saved, [], checked)
@@ -158,6 +171,8 @@ pub fn Tracker.set(edit self, path: FieldPath, value: V, now: MonotonicTime) fai
     other == path or @ledger.current(other) == (old @ledger).current(other)
   }
 
+  claim @has_timed_edit(old self, now)
+
   @shape.check_field(path)
   @check_exists(path)
   problems.check_comparable(path, value)
@@ -172,6 +187,8 @@ pub fn Tracker.add(
   now: MonotonicTime,
   contents: Snapshot<V> = Snapshot {},
 ) fails Problem {
+  claim @has_timed_edit(old self, now)
+
   if @has(child) { fail :child_exists(child) }
   @check_exists(child[..child.size - 1])
   @replace(child, snapshots.expand(contents, child, @shape), now)
@@ -179,6 +196,8 @@ pub fn Tracker.add(
 
 // Removes a child, with all that it holds.
 pub fn Tracker.remove(edit self, child: FieldPath, now: MonotonicTime) fails Problem {
+  claim @has_timed_edit(old self, now)
+
   if not @has(child) { fail :no_such_child(child) }
   @replace(child, [], now)
 }
@@ -189,6 +208,8 @@ pub fn Tracker.remove(edit self, child: FieldPath, now: MonotonicTime) fails Pro
 // If the part is in a removed child, that whole child comes back. If it's in a child that isn't
 // saved, it has no saved values, so it gets its defaults.
 pub fn Tracker.revert(edit self, path: FieldPath, now: MonotonicTime) fails Problem {
+  claim @has_timed_edit(old self, now)
+
   if not @is_dirty(path) { return }
 
   part = @missing_child(path) else path
@@ -226,6 +247,10 @@ pub fn Tracker.is_all_saved(self) -> Bool { @flight is none and @ledger.is_all_s
 // or a save is in flight. An edit or the end of a save can change it, so set your timer after each.
 pub fn Tracker.due_at(self) -> MonotonicTime? {
   claim if @is_scheduled() { (result is none) == (@is_saving() or @is_all_saved()) }
+  claim if not @is_saving() { result == @schedule.due_at() }
+  claim every deadline: MonotonicTime {
+    if @schedule.is_due_by(deadline) { @is_saving() or (result is some(due) and due <= deadline) }
+  }
 
   if @is_saving() { none } else { @schedule.due_at() }
 }
@@ -285,6 +310,14 @@ pub fn Tracker.finish_save(
     }
   }
 
+  // What wasn't stored gets a deadline, and edits during the save keep their own times.
+  claim if succeeds and not @is_all_saved() and (old @flight) is some(ended) {
+    @schedule.edits == (old @schedule).edits and every path, _ in ended.sent {
+      ended.outcome_at(path, outcome, except) is :stored
+        or @schedule.is_due_by(now + @schedule.timing.max_retry)
+    }
+  }
+
   flight = @flight else fail :not_in_flight(id)
   if flight.id != id { fail :not_in_flight(id) }
   is_all_stored = flight.settle(edit @ledger, outcome, except)
@@ -296,6 +329,18 @@ pub fn Tracker.finish_save(
     @schedule.note_success()
   } else {
     @schedule.note_failure(now)
+  }
+}
+
+// Whether a call was timed as an edit at `now` if it changed the record, and did nothing otherwise.
+spec fn Tracker.has_timed_edit(self, before: Tracker<V>, now: MonotonicTime) -> Bool {
+  if every path: FieldPath { @ledger.current(path) == before.ledger.current(path) } {
+    identical(self, before)
+  } else if @is_all_saved() {
+    @schedule.due_at() is none
+  } else {
+    @schedule.has_added_edit(before.schedule, now)
+      and @schedule.is_due_by(now + @schedule.timing.max_wait)
   }
 }
 
@@ -315,10 +360,11 @@ spec fn Tracker.is_sending_all_unsaved(self, id: Int) -> Bool {
 }
 
 // With no save in flight, the schedule has a time just if there's something to save. During a save,
-// either it has noted an edit, or that save still holds all there is.
+// no retry is waiting, and either it has noted an edit, or that save still holds all there is.
 spec fn Tracker.is_scheduled(self) -> Bool {
   match @flight {
     none => (@schedule.due_at() is none) == every path: FieldPath { not @ledger.needs_saving(path) }
-    some(flight) => @schedule.edits is not none or @is_sending_all_unsaved(flight.id)
+    some(flight) => @schedule.retry_at is none
+      and (@schedule.edits is not none or @is_sending_all_unsaved(flight.id))
   }
 }

@@ -85,6 +85,9 @@ pub fn Ledger.write(edit self, path: FieldPath, content: Content<V>) -> Bool {
 pub fn Ledger.replace(edit self, part: FieldPath, writes: [Write<V>]) -> Bool {
   claim every path: FieldPath { @saved(path) == (old self).saved(path) }
   claim result or identical(self, old self)
+  claim if result {
+    any path: FieldPath { @current(path) != (old self).current(path) }
+  }
 
   var contents = Map<FieldPath, Content<V>>()
   for path in @present_within(part) { contents[path] = :absent }
@@ -92,9 +95,23 @@ pub fn Ledger.replace(edit self, part: FieldPath, writes: [Write<V>]) -> Bool {
 
   var changed = false
   for path, content in contents {
+    invariant every other: FieldPath {
+      @current(other)
+        == if contents.has(other) and not _rest.has(other) {
+          contents[other]
+        } else {
+          (old self).current(other)
+        }
+    }
+
+    invariant if changed {
+      any other, wanted in contents { wanted != (old self).current(other) }
+    }
+
     if @write(path, content) { changed = true }
   }
 
+  prove every path, content in contents { @current(path) == content }
   changed
 }
 

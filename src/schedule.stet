@@ -31,11 +31,32 @@ pub fn Schedule.due_at(self) -> MonotonicTime? {
 
   claim if result is some(due) and @retry_at is some(retry) { due <= retry }
 
+  // It's no sooner than it has to be.
+  claim if result is some(due) {
+    @retry_at == due
+      or (@edits is some(edits)
+        and (due == edits.first + @timing.max_wait or due == edits.last + @timing.quiet))
+  }
+
   edits = @edits else return @retry_at
   due = min(edits.last + @timing.quiet, edits.first + @timing.max_wait)
 
   // New edits don't wait for a retry, or one field that's always refused would hold up the rest.
   if @retry_at is some(retry) { min(due, retry) } else { due }
+}
+
+// Whether a save will be due by this time, however many more edits there are.
+pub spec fn Schedule.is_due_by(self, deadline: MonotonicTime) -> Bool {
+  (@edits is some(edits) and edits.first + @timing.max_wait <= deadline)
+    or (@retry_at is some(retry) and retry <= deadline)
+}
+
+// Whether this is an earlier schedule with one more edit, at exactly this time.
+pub spec fn Schedule.has_added_edit(self, before: Schedule, now: MonotonicTime) -> Bool {
+  @edits is some(edits)
+    and edits.first == min(before.edits?.first else now, now)
+    and edits.last == max(before.edits?.last else now, now)
+    and self == Schedule { ..before, edits }
 }
 
 // Edits may be reported out of order.
