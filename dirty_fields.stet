@@ -128,6 +128,8 @@ pub fn Tracker.inspect(self, path: FieldPath) -> Field<V> fails Problem {
     result.value == @ledger.current(path).as_value()
       and result.saved == @ledger.saved(path).as_value()
       and result.is_dirty == (result.value != result.saved)
+      and result.is_saving == (@flight is some(flight) and flight.sent.has(path))
+      and result.is_in_doubt == @ledger.is_in_doubt(path)
   }
 
   @shape.check_field(path)
@@ -146,12 +148,27 @@ pub fn Tracker.inspect(self, path: FieldPath) -> Field<V> fails Problem {
 // Whether a field, or anything in a larger part, differs from its last confirmed value. With no
 // path, it's about the whole record.
 pub fn Tracker.is_dirty(self, path: FieldPath = []) -> Bool fails Problem {
+  claim succeeds == (@shape.at(path) succeeds)
+  claim if succeeds {
+    result == any inner: FieldPath {
+      path.is_prefix_of(inner) and @ledger.current(inner) != @ledger.saved(inner)
+    }
+  }
+
   _ = @shape.at(path)
   @ledger.has_dirty_within(path)
 }
 
 // Returns each dirty field, and each child that has been added or removed, in order of path.
-pub fn Tracker.dirty_paths(self) -> List<FieldPath> { @ledger.dirty_within([]) }
+pub fn Tracker.dirty_paths(self) -> List<FieldPath> {
+  claim every path: FieldPath {
+    result.has(path) == (@ledger.current(path) != @ledger.saved(path))
+  }
+
+  claim paths.are_in_order(result)
+
+  @ledger.dirty_within([])
+}
 
 fn Tracker.check_exists(self, path: FieldPath) fails Problem {
   if @missing_child(path) is some(child) { fail :no_such_child(child) }

@@ -166,30 +166,93 @@ pub fn Ledger.settle(edit self, path: FieldPath, sent: Content<V>, outcome: Outc
 
 // Returns the dirty paths at or inside a part, in order.
 pub fn Ledger.dirty_within(self, part: FieldPath) -> List<FieldPath> {
-  within(@edits, part).map((path, _) => path)
+  claim every path: FieldPath {
+    result.has(path) == (part.is_prefix_of(path) and @current(path) != @saved(path))
+  }
+
+  claim paths.are_in_order(result)
+
+  paths_within(@edits, part)
 }
 
 pub fn Ledger.has_dirty_within(self, part: FieldPath) -> Bool {
+  claim result == any path: FieldPath { part.is_prefix_of(path) and @current(path) != @saved(path) }
+
   within(@edits, part).any((_, _) => true)
 }
 
 // Returns the confirmed entries at or inside a part, in order.
 pub fn Ledger.saved_within(self, part: FieldPath) -> List<Write<V>> {
+  claim every write in result {
+    part.is_prefix_of(write.path) and write.content == @saved(write.path)
+  }
+
+  claim every path: FieldPath {
+    if part.is_prefix_of(path) and @saved(path) is not :absent {
+      any write in result { write.path == path }
+    }
+  }
+
   within(@confirmed, part).map((path, content) => Write { path, content })
 }
 
 // Returns the paths at or inside a part that hold something now, in order.
 pub fn Ledger.present_within(self, part: FieldPath) -> List<FieldPath> {
-  var found = within(@confirmed, part).map((path, _) => path) + @dirty_within(part)
+  claim every path: FieldPath {
+    result.has(path) == (part.is_prefix_of(path) and @current(path) is not :absent)
+  }
+
+  claim paths.are_in_order(result)
+
+  var found = paths_within(@confirmed, part) + paths_within(@edits, part)
+  prove every path in found { part.is_prefix_of(path) }
+  prove every path: FieldPath {
+    if part.is_prefix_of(path) and @current(path) is not :absent { found.has(path) }
+  }
+
   found.retain(path => @current(path) is not :absent)
-  found.sort()
-  found.dedup()
+  paths.in_order(found)
+}
+
+fn paths_within<T>(map: SortedMap<FieldPath, T>, part: FieldPath) -> List<FieldPath> {
+  proved require map.is_valid()
+  claim every path: FieldPath {
+    result.has(path) == (part.is_prefix_of(path) and map.has(path))
+  }
+
+  claim paths.are_in_order(result)
+
+  inside = within(map, part)
+  spec entries = inside.entries()
+  found = inside.map((path, _) => path)
+  prove found == entries.map(entry => entry.key)
+  prove every later in 0..entries.size {
+    every earlier in 0..later { sorted.lt(entries[earlier].key, entries[later].key) }
+  }
+
   found
 }
 
 fn within<T>(map: SortedMap<FieldPath, T>, part: FieldPath) -> sorted.Iter<FieldPath, T> {
-  last = part.last() else return map.iter()
+  proved require map.is_valid()
+  claim result.is_valid() and not result.is_reversed()
+  claim sorted.is_ascending(result.entries())
+  claim every entry in result.entries() {
+    part.is_prefix_of(entry.key) and identical(map.value_of(entry.key), some(entry.value))
+  }
 
-  // No text sorts between a name and that name with a zero byte after it.
-  map.iter().at_least(part).less_than(part[..part.size - 1] + [last + "\0"])
+  claim every path: FieldPath {
+    if part.is_prefix_of(path) and map.has(path) {
+      any entry in result.entries() { entry.key == path }
+    }
+  }
+
+  inside = if part.is_empty() {
+    map.iter()
+  } else {
+    map.iter().at_least(part).less_than(paths.end_of(part))
+  }
+
+  proof inside.is_ascending_when_valid()
+  inside
 }

@@ -1,3 +1,82 @@
 // The names and keys that lead from the top of a record to one of its parts, as in
 // ["guests", "g1", "name"]. It's a list, so that a key can hold any character.
 pub type FieldPath = List<Text>
+
+// Whether each path sorts before all the later ones, so that none is listed twice.
+pub spec fn are_in_order(paths: [FieldPath]) -> Bool {
+  every later in 0..paths.size {
+    every earlier in 0..later { paths[earlier] < paths[later] }
+  }
+}
+
+// Sorts some paths, and drops the repeats.
+pub fn in_order(take paths: List<FieldPath>) -> List<FieldPath> {
+  claim are_in_order(result)
+  claim every path: FieldPath { result.has(path) == (old paths).has(path) }
+
+  paths.sort()
+  prove every i in 1..paths.size { paths[i - 1] <= paths[i] }
+  proof dedup_leaves_order(paths)
+  paths.dedup()
+  paths
+}
+
+proof fn dedup_leaves_order(paths: [FieldPath]) {
+  require every i in 1..paths.size { paths[i - 1] <= paths[i] }
+  claim are_in_order(paths.deduped())
+
+  if paths.size > 1 {
+    dedup_leaves_order(paths[..paths.size - 1])
+    kept = paths[..paths.size - 1].deduped()
+    prove kept[kept.size - 1] <= paths[paths.size - 1]
+    prove every i in 0..kept.size - 1 { kept[i] < paths[paths.size - 1] }
+  }
+}
+
+// Returns the first path that sorts after all that's inside a part.
+pub fn end_of(part: FieldPath) -> FieldPath {
+  require not part.is_empty()
+  claim every path: FieldPath { part.is_prefix_of(path) == (part <= path and path < result) }
+
+  // No text sorts between a name and that name with a zero byte after it.
+  end = part[..part.size - 1] + [part[part.size - 1] + "\0"]
+  prove every path: FieldPath { part.is_prefix_of(path) == (part <= path and path < end) } by {
+    inside_is_a_range(part, end, path)
+  }
+
+  end
+}
+
+proof fn inside_is_a_range(part: [Text], end: [Text], path: [Text]) {
+  require part.size > 0, end.size == part.size, end[..end.size - 1] == part[..part.size - 1]
+  require end[end.size - 1] == part[part.size - 1] + "\0"
+  claim part.is_prefix_of(path) == (part <= path and path < end)
+
+  if path.size > 0 {
+    prove (path < part) == (path[0] < part[0] or (path[0] == part[0] and path[1..] < part[1..]))
+    prove (path < end) == (path[0] < end[0] or (path[0] == end[0] and path[1..] < end[1..]))
+    prove part.is_prefix_of(path) == (path[0] == part[0] and part[1..].is_prefix_of(path[1..]))
+    if part.size > 1 {
+      prove end[0] == part[0]
+      inside_is_a_range(part[1..], end[1..], path[1..])
+    } else {
+      nothing_sorts_between(part[0].bytes, end[0].bytes, path[0].bytes)
+      prove (part[0] <= path[0] and path[0] < end[0]) == (part[0] == path[0])
+    }
+  }
+}
+
+proof fn nothing_sorts_between(name: [u8], next: [u8], other: [u8]) {
+  require next == name + [0]
+  claim (not other.less(name) and other.less(next)) == (other == name)
+
+  if other.size > 0 and name.size > 0 and other[0] == name[0] {
+    less_past(other, name, 1)
+    less_past(other, next, 1)
+    nothing_sorts_between(name[1..], next[1..], other[1..])
+  } else {
+    less_past(other, name, 0)
+    less_past(other, next, 0)
+    if other.size > 0 and other[0] == next[0] { less_past(other, next, 1) }
+  }
+}
