@@ -102,16 +102,42 @@ pub fn Tracker.get(self, path: FieldPath) -> V fails Problem {
 
 // Whether a child exists now.
 pub fn Tracker.has(self, child: FieldPath) -> Bool fails Problem {
+  claim succeeds == @shape.is_child(child)
+  claim if succeeds { result == (@ledger.current(child) is :child) }
+
   @shape.check_child(child)
   @ledger.current(child) is :child
 }
 
 // Returns the keys of the children that exist now, sorted by their bytes.
 pub fn Tracker.keys(self, children: FieldPath) -> List<Text> fails Problem {
+  claim if succeeds {
+    every child: FieldPath {
+      if children.is_prefix_of(child) and child.size == children.size + 1 {
+        result.has(child[children.size]) == (@ledger.current(child) is not :absent)
+      }
+    }
+  }
+
+  claim if succeeds {
+    every i in 1..result.size { result[i - 1] < result[i] }
+  }
+
   if @shape.at(children) is not :children(_) { fail :not_children(children) }
   @check_exists(children)
   inside = @ledger.present_within(children)
-  inside.filter(path => path.size == children.size + 1).map(child => child[children.size])
+  direct = inside.filter(path => path.size == children.size + 1)
+  prove every child in direct {
+    children.is_prefix_of(child) and child.size == children.size + 1
+  }
+
+  prove every child in direct { child == children + [child[children.size]] }
+  prove paths.are_in_order(direct)
+  prove every i in 1..direct.size { direct[i - 1][children.size] < direct[i][children.size] } by {
+    paths.siblings_sort_by_key(children, direct[i - 1], direct[i])
+  }
+
+  direct.map(child => child[children.size])
 }
 
 // Returns all that a part holds now. With no path, it's the whole record.
@@ -213,6 +239,12 @@ pub fn Tracker.add(
 
 // Removes a child, with all that it holds.
 pub fn Tracker.remove(edit self, child: FieldPath, now: MonotonicTime) fails Problem {
+  claim succeeds == (@shape.is_child(child) and (old @ledger).current(child) is :child)
+  claim every path: FieldPath {
+    @ledger.current(path)
+      == if succeeds and child.is_prefix_of(path) { :absent } else { (old @ledger).current(path) }
+  }
+
   claim @has_timed_edit(old self, now)
 
   if not @has(child) { fail :no_such_child(child) }

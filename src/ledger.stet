@@ -19,6 +19,18 @@ pub fn Content.as_value<V: Copy + Owned>(self) -> V? {
 
 pub data Write<V: Owned> { path: FieldPath, content: Content<V> }
 
+// The last content that some writes give a path.
+pub spec fn written<V: Equal + Copy + Owned>(writes: [Write<V>], path: FieldPath) -> Content<V>? {
+  claim if result is some(content) {
+    any write in writes { write.path == path and identical(write.content, content) }
+  } else {
+    every write in writes { write.path != path }
+  }
+
+  last = try writes.last()
+  if last.path == path { last.content } else { written(writes[..writes.size - 1], path) }
+}
+
 // What became of something that was sent to be saved.
 pub type Outcome =
   | stored
@@ -89,9 +101,27 @@ pub fn Ledger.replace(edit self, part: FieldPath, writes: [Write<V>]) -> Bool {
     any path: FieldPath { @current(path) != (old self).current(path) }
   }
 
+  claim every path: FieldPath {
+    @current(path)
+      == (written(writes, path)
+        else if part.is_prefix_of(path) { :absent } else { (old self).current(path) })
+  }
+
   var contents = Map<FieldPath, Content<V>>()
   for path in @present_within(part) { contents[path] = :absent }
-  for write in writes { contents[write.path] = write.content }
+  spec cleared = contents
+  prove every path: FieldPath {
+    cleared.has(path) == (part.is_prefix_of(path) and @current(path) is not :absent)
+  }
+
+  prove every _, content in cleared { content is :absent }
+  for done, write in writes {
+    invariant every path: FieldPath {
+      contents.get(path) == (written(writes[..done], path) else cleared.get(path))
+    }
+
+    contents[write.path] = write.content
+  }
 
   var changed = false
   for path, content in contents {

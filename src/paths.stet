@@ -80,3 +80,14 @@ proof fn nothing_sorts_between(name: [u8], next: [u8], other: [u8]) {
     if other.size > 0 and other[0] == next[0] { less_past(other, next, 1) }
   }
 }
+
+pub proof fn siblings_sort_by_key(parent: [Text], first: [Text], second: [Text]) {
+  require parent.is_prefix_of(first), first.size == parent.size + 1
+  require parent.is_prefix_of(second), second.size == parent.size + 1
+  claim (first < second) == (first[parent.size] < second[parent.size])
+
+  prove (first < second)
+    == (first[0] < second[0] or (first[0] == second[0] and first[1..] < second[1..]))
+
+  if parent.size > 0 { siblings_sort_by_key(parent[1..], first[1..], second[1..]) }
+}
