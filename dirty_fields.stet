@@ -7,6 +7,7 @@
 pub module
 
 import ./src/ledger { Ledger, Write }
+import ./src/nesting
 import ./src/paths
 import ./src/problems
 import ./src/saves { Flight }
@@ -35,6 +36,8 @@ pub type Tracker<V: Equal + Copy + Owned> {
   flight: Flight<V>? = none,
   saves_begun: Int = 0,
 }
+  claim @shape.is_valid() and @shape is :group(_)
+
   // Only an edit changes what the user sees, and only the end of a save changes what's confirmed.
   claim every pub method except [set, add, remove, revert] {
     every path: FieldPath { @ledger.current(path) == (old @ledger).current(path) }

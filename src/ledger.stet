@@ -58,9 +58,17 @@ fn content_at<V: Copy + Owned>(
 // Starts with these contents confirmed, and nothing edited.
 pub fn Ledger.new(writes: [Write<V>]) -> Ledger<V> {
   claim every path: FieldPath { not result.is_dirty(path) }
+  claim every path: FieldPath { result.saved(path) == (written(writes, path) else :absent) }
 
   var confirmed = SortedMap<FieldPath, Content<V>>.new()
-  for write in writes { _ = confirmed.put(write.path, write.content) }
+  for done, write in writes {
+    invariant confirmed.is_valid()
+    invariant every path: FieldPath {
+      content_at(confirmed, path) == (written(writes[..done], path) else :absent)
+    }
+
+    _ = confirmed.put(write.path, write.content)
+  }
 
   Ledger { confirmed, edits: SortedMap.new() }
 }

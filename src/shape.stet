@@ -1,5 +1,7 @@
 // What a record may hold: its fields, nested groups and keyed children.
 
+part proofs/shape
+
 import ./paths { FieldPath }
 import ./problems { Problem, check_comparable }
 
@@ -163,78 +165,4 @@ pub spec fn Shape.own_default(self, path: [Text]) -> V? {
 pub spec fn Shape.default_within(self, part: [Text], field: [Text]) -> V? {
   if not part.is_prefix_of(field) { return none }
   (try @part_at(part)).own_default(field[part.size..])
-}
-
-// A path can be followed in two stages.
-proof fn Shape.follows_in_stages(self, outer: [Text], inner: [Text]) {
-  require outer.is_prefix_of(inner)
-  decreases outer.size
-  claim if @part_at(outer) is some(part) {
-    identical(@part_at(inner), part.part_at(inner[outer.size..]))
-  } else {
-    @part_at(inner) is none
-  }
-
-  if outer.size > 0 {
-    prove outer[0] == inner[0] and inner[1..][outer.size - 1..] == inner[outer.size..]
-    match self {
-      :field(_) => {}
-      :group(parts) | :child(parts) => if parts.get(outer[0]) is some(next) {
-        next.follows_in_stages(outer[1..], inner[1..])
-      }
-      :children(child) => child.follows_in_stages(outer[1..], inner[1..])
-    }
-  }
-}
-
-proof fn Shape.parts_are_valid(self, path: [Text]) {
-  require @is_valid()
-  decreases path.size
-  claim if @part_at(path) is some(part) { part.is_valid() }
-
-  if path.size > 0 {
-    match self {
-      :field(_) => {}
-      :group(parts) | :child(parts) => if parts.get(path[0]) is some(next) {
-        next.parts_are_valid(path[1..])
-      }
-      :children(child) => child.parts_are_valid(path[1..])
-    }
-  }
-}
-
-proof fn Shape.own_field_has_no_child_above(self, path: [Text], size: Int) {
-  require @is_valid(), @own_default(path) is not none, 0 <= size <= path.size
-  decreases path.size
-  claim @is_field(path) and (size == 0 or not @is_child(path[..size]))
-
-  if self is :group(parts) | :child(parts) and parts.get(path[0]) is some(next) {
-    next.own_field_has_no_child_above(path[1..], max(size - 1, 0))
-    prove size == 0 or (path[..size][1..] == path[1..][..size - 1] and path[..size][0] == path[0])
-  }
-}
-
-pub proof fn Shape.nothing_is_inside_a_field(self, outer: [Text], inner: [Text]) {
-  require outer.is_prefix_of(inner), @is_field(outer), @describes(inner)
-  claim outer == inner
-
-  @follows_in_stages(outer, inner)
-}
-
-// A field that a part has from the start isn't in any child inside that part.
-pub proof fn Shape.default_has_no_child_above(self, part: [Text], field: [Text], outer: [Text]) {
-  require @is_valid(), @default_within(part, field) is not none
-  claim @is_field(field)
-  claim if outer.is_prefix_of(field) and @is_child(outer) { outer.is_prefix_of(part) }
-
-  @follows_in_stages(part, field)
-  @parts_are_valid(part)
-  if @part_at(part) is some(found) {
-    found.own_field_has_no_child_above(field[part.size..], 0)
-    if outer.is_prefix_of(field) and outer.size > part.size {
-      @follows_in_stages(part, outer)
-      found.own_field_has_no_child_above(field[part.size..], outer.size - part.size)
-      prove field[part.size..][..outer.size - part.size] == outer[part.size..]
-    }
-  }
 }

@@ -1,6 +1,9 @@
 // Converts between the contents that callers see and the ledger's entries.
 
+part proofs/snapshots
+
 import ./ledger { Content, Write }
+import ./nesting
 import ./paths { FieldPath }
 import ./problems { Problem, check_comparable }
 import ./shape { Shape }
@@ -15,6 +18,17 @@ pub fn expand<V: Equal + Copy + Owned>(
   part: FieldPath,
   shape: Shape<V>,
 ) -> List<Write<V>> fails Problem {
+  proved require shape.is_valid()
+  claim if succeeds { nesting.is_part(shape, part, result) }
+  claim if succeeds and shape.is_child(part) {
+    any write in result { write.path == part }
+  }
+
+  // An empty snapshot gives a part's defaults.
+  claim if snapshot.fields.is_empty() and snapshot.children.is_empty() and shape.describes(part) {
+    succeeds and (shape.is_child(part) or are_defaults(shape, part, result))
+  }
+
   listed = snapshot.children.map(child => part + child)
   for child in listed { shape.check_child(child) }
 
@@ -26,20 +40,77 @@ pub fn expand<V: Equal + Copy + Owned>(
     if given.put(path, value) is not none { fail :duplicate(path) }
   }
 
+  holders = holders_of(part, listed + given.keys(), shape)
+  var writes = List<Write<V>>()
+  for holder in holders {
+    invariant every write in writes {
+      any from in holders { is_held_by(shape, from, given, write) }
+    }
+
+    invariant every from in holders { _rest.has(from) or has_entries_of(shape, from, writes) }
+
+    writes.append(entries_of(holder, given, shape))
+  }
+
+  proof entries_make_a_part(shape, part, holders, given, writes)
+  prove if snapshot.fields.is_empty()
+      and snapshot.children.is_empty()
+      and not shape.is_child(part) {
+    are_defaults(shape, part, writes)
+  } by {
+    prove given.is_empty() and every holder in holders { holder == part }
+    entries_are_defaults(shape, part, given, writes)
+  }
+
+  writes
+}
+
+// Returns a part, and each child inside it that's at or around one of some paths.
+fn holders_of<V: Owned>(part: FieldPath, inside: [FieldPath], shape: Shape<V>) -> Set<FieldPath> {
+  proved require every path in inside { part.is_prefix_of(path) }
+  claim are_holders(shape, part, result)
+  claim every holder: FieldPath {
+    holder == part
+      or result.has(holder)
+        == (part.is_prefix_of(holder)
+          and shape.is_child(holder)
+          and any path in inside { holder.is_prefix_of(path) })
+  }
+
   var holders = Set<FieldPath>.of([part])
-  for path in listed + given.keys() {
+  for done, path in inside {
+    invariant holders.has(part)
+    invariant every holder: FieldPath {
+      holder == part
+        or holders.has(holder)
+          == (part.is_prefix_of(holder)
+            and shape.is_child(holder)
+            and any earlier in inside[..done] { holder.is_prefix_of(earlier) })
+    }
+
     holders.extend(shape.children_along(path).filter(child => child.size > part.size))
   }
 
-  var writes = List<Write<V>>()
-  for holder in holders {
-    holder_shape = shape.at(holder)
-    if holder_shape is :child(_) { writes.push(Write { path: holder, content: :child }) }
-    for (path, default) in holder_shape.defaults(holder) {
-      writes.push(Write { path, content: :value(given.get(path) else default) })
-    }
+  holders
+}
+
+// Returns the entries of a part or a child, without those of the children inside it.
+fn entries_of<V: Equal + Copy + Owned>(
+  holder: FieldPath,
+  given: Map<FieldPath, V>,
+  shape: Shape<V>,
+) -> List<Write<V>> fails Problem {
+  claim succeeds == shape.describes(holder)
+  claim if succeeds {
+    every write in result { is_held_by(shape, holder, given, write) }
   }
 
+  claim if succeeds { has_entries_of(shape, holder, result) }
+
+  holder_shape = shape.at(holder)
+  var writes = holder_shape.defaults(holder)
+    .map(((path, default)) => Write<V> { path, content: :value(given.get(path) else default) })
+  if holder_shape is :child(_) { writes.push(Write { path: holder, content: :child }) }
   writes
 }
 
@@ -56,4 +127,64 @@ pub fn collect<V: Copy + Owned>(part: FieldPath, entries: [Write<V>]) -> Snapsho
   }
 
   snapshot
+}
+
+// The terms of the claims
+
+// Whether an entry is a holder's own, and has the value that was given or else its default.
+spec fn is_held_by<V: Equal + Copy + Owned>(
+  shape: Shape<V>,
+  holder: FieldPath,
+  given: Map<FieldPath, V>,
+  write: Write<V>,
+) -> Bool {
+  match write.content {
+    :absent => false
+    :child => write.path == holder and shape.is_child(holder)
+    :value(value) => shape.default_within(holder, write.path) is some(default)
+      and value == (given.get(write.path) else default)
+  }
+}
+
+// What a path holds in a part that has only its defaults.
+pub spec fn fresh<V: Equal + Copy + Owned>(
+  shape: Shape<V>,
+  part: FieldPath,
+  path: FieldPath,
+) -> Content<V> {
+  if shape.default_within(part, path) is some(default) { :value(default) } else { :absent }
+}
+
+pub spec fn are_defaults<V: Equal + Copy + Owned>(
+  shape: Shape<V>,
+  part: FieldPath,
+  writes: [Write<V>],
+) -> Bool {
+  every path: FieldPath {
+    (ledger.written(writes, path) else :absent) == fresh(shape, part, path)
+  }
+}
+
+spec fn has_entries_of<V: Equal + Copy + Owned>(
+  shape: Shape<V>,
+  holder: FieldPath,
+  writes: [Write<V>],
+) -> Bool {
+  every path: FieldPath {
+    if (path == holder and shape.is_child(holder))
+        or shape.default_within(holder, path) is not none {
+      any write in writes { write.path == path }
+    }
+  }
+}
+
+// Whether these are a part and some paths inside it, with every child in between.
+spec fn are_holders<V: Owned>(shape: Shape<V>, part: FieldPath, holders: Set<FieldPath>) -> Bool {
+  holders.has(part) and every holder in holders {
+    part.is_prefix_of(holder) and every outer: FieldPath {
+      if shape.is_child(outer) and part.is_prefix_of(outer) and outer.is_prefix_of(holder) {
+        holders.has(outer)
+      }
+    }
+  }
 }

@@ -1,0 +1,53 @@
+part of snapshots
+
+proof fn entries_make_a_part<V: Equal + Copy + Owned>(
+  shape: Shape<V>,
+  part: FieldPath,
+  holders: Set<FieldPath>,
+  given: Map<FieldPath, V>,
+  writes: [Write<V>],
+) {
+  require shape.is_valid(), are_holders(shape, part, holders)
+  require every write in writes {
+    any from in holders { is_held_by(shape, from, given, write) }
+  }
+
+  require every from in holders { has_entries_of(shape, from, writes) }
+  claim nesting.is_part(shape, part, writes)
+
+  prove every write in writes {
+    part.is_prefix_of(write.path)
+      and write.content is not :absent
+      and nesting.fits(shape, write.path, write.content)
+  } by {
+    if holders.keys().first_where(from => is_held_by(shape, from, given, write)) is some(from) {
+      if write.content is not :child { shape.default_has_no_child_above(from, write.path, from) }
+    }
+  }
+
+  prove every write in writes {
+    every outer: FieldPath {
+      if shape.is_child(outer) and part.is_prefix_of(outer) and outer.is_prefix_of(write.path) {
+        holders.has(outer)
+      }
+    }
+  } by {
+    if holders.keys().first_where(from => is_held_by(shape, from, given, write)) is some(from) {
+      if write.content is not :child { shape.default_has_no_child_above(from, write.path, outer) }
+      prove outer.is_prefix_of(from)
+    }
+  }
+}
+
+proof fn entries_are_defaults<V: Equal + Copy + Owned>(
+  shape: Shape<V>,
+  part: FieldPath,
+  given: Map<FieldPath, V>,
+  writes: [Write<V>],
+) {
+  require given.is_empty(), not shape.is_child(part), has_entries_of(shape, part, writes)
+  require every write in writes { is_held_by(shape, part, given, write) }
+  claim are_defaults(shape, part, writes)
+
+  prove every write in writes { write.content == fresh(shape, part, write.path) }
+}
