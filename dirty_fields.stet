@@ -36,7 +36,10 @@ pub type Tracker<V: Equal + Copy + Owned> {
   flight: Flight<V>? = none,
   saves_begun: Int = 0,
 }
-  claim @shape.is_valid() and @shape is :group(_)
+  claim @shape.is_valid()
+
+  // Every entry is one that was described, and none is inside a child that doesn't exist.
+  claim nesting.is_sound(@shape, @ledger, @flight)
 
   // Only an edit changes what the user sees, and only the end of a save changes what's confirmed.
   claim every pub method except [set, add, remove, revert] {
@@ -91,7 +94,9 @@ pub fn Tracker.new(
 
   checked = shape.of(parts)
   writes = snapshots.expand(saved, [], checked)
-  Tracker { shape: checked, ledger: Ledger.new(writes), schedule: Schedule.new(timing) }
+  loaded = Ledger.new(writes)
+  proof nesting.loading_is_sound(checked, writes, loaded)
+  Tracker { shape: checked, ledger: loaded, schedule: Schedule.new(timing) }
 }
 
 // Reading
@@ -200,11 +205,22 @@ pub fn Tracker.dirty_paths(self) -> List<FieldPath> {
 }
 
 fn Tracker.check_exists(self, path: FieldPath) fails Problem {
+  claim succeeds == @exists(path)
+
   if @missing_child(path) is some(child) { fail :no_such_child(child) }
 }
 
 // Returns the outermost child on the way to a path that doesn't exist now.
 fn Tracker.missing_child(self, path: FieldPath) -> FieldPath? {
+  claim (result is none) == @exists(path)
+  claim if result is some(child) {
+    child.is_prefix_of(path)
+      and @shape.is_child(child)
+      and @ledger.current(child) is :absent
+      and nesting.is_reachable(@shape, @ledger, child)
+  }
+
+  proof nesting.sound_means_records(@shape, @ledger, @flight)
   @shape.children_along(path).first_where(child => @ledger.current(child) is :absent)
 }
 
@@ -222,7 +238,9 @@ pub fn Tracker.set(edit self, path: FieldPath, value: V, now: MonotonicTime) fai
   @shape.check_field(path)
   @check_exists(path)
   problems.check_comparable(path, value)
-  if @ledger.write(path, :value(value)) { @note_edit(now) }
+  changed = @ledger.write(path, :value(value))
+  proof nesting.setting_is_sound(@shape, old @ledger, @ledger, @flight, path)
+  if changed { @note_edit(now) }
 }
 
 // Adds a child, whose key is the last item of its path. If a child with that key was removed, the
@@ -262,6 +280,7 @@ pub fn Tracker.remove(edit self, child: FieldPath, now: MonotonicTime) fails Pro
 pub fn Tracker.revert(edit self, path: FieldPath, now: MonotonicTime) fails Problem {
   claim @has_timed_edit(old self, now)
 
+  proof nesting.sound_means_records(@shape, @ledger, @flight)
   if not @is_dirty(path) { return }
 
   part = @missing_child(path) else path
@@ -280,7 +299,24 @@ fn Tracker.is_in_new_child(self, part: FieldPath) -> Bool {
 }
 
 fn Tracker.replace(edit self, part: FieldPath, writes: [Write<V>], now: MonotonicTime) {
-  if @ledger.replace(part, writes) { @note_edit(now) }
+  proved require nesting.is_reachable(@shape, @ledger, part)
+  proved require nesting.is_part(@shape, part, writes)
+  claim every path: FieldPath {
+    @ledger.current(path)
+      == if part.is_prefix_of(path) {
+        ledger.written(writes, path) else :absent
+      } else {
+        (old @ledger).current(path)
+      }
+  }
+
+  claim every path: FieldPath { @ledger.saved(path) == (old @ledger).saved(path) }
+  claim @has_timed_edit(old self, now)
+
+  changed = @ledger.replace(part, writes)
+  prove nesting.is_record_within(@shape, part, path => @ledger.current(path))
+  proof nesting.editing_is_sound(@shape, old @ledger, @ledger, @flight, part)
+  if changed { @note_edit(now) }
 }
 
 fn Tracker.note_edit(edit self, now: MonotonicTime) {
@@ -329,9 +365,12 @@ pub fn Tracker.begin_save(edit self) -> Save<V>? fails Problem {
 }
 
 fn Tracker.send(edit self) -> Save<V> {
+  proved require @flight is none
+
   @schedule.note_save_began()
   @saves_begun += 1
   flight = Flight { id: @saves_begun, sent: @ledger.unsaved() }
+  proof nesting.sending_is_sound(@shape, @ledger, flight)
   save = flight.to_save()
   @flight = flight
   save
@@ -373,6 +412,7 @@ pub fn Tracker.finish_save(
   flight = @flight else fail :not_in_flight(id)
   if flight.id != id { fail :not_in_flight(id) }
   is_all_stored = flight.settle(edit @ledger, outcome, except)
+  proof nesting.settling_is_sound(@shape, old @ledger, @ledger, flight, outcome, except)
 
   @flight = none
   if @is_all_saved() {
@@ -381,6 +421,13 @@ pub fn Tracker.finish_save(
     @schedule.note_success()
   } else {
     @schedule.note_failure(now)
+  }
+}
+
+// Whether every child at or around a path exists now.
+spec fn Tracker.exists(self, path: FieldPath) -> Bool {
+  every child: FieldPath {
+    if @shape.is_child(child) and child.is_prefix_of(path) { @ledger.current(child) is :child }
   }
 }
 

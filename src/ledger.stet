@@ -44,6 +44,7 @@ pub type Ledger<V: Equal + Copy + Owned> {
   in_doubt: Set<FieldPath> = Set(),  // A save may have left these different from `confirmed`.
 }
   claim @confirmed.is_valid() and @edits.is_valid()
+  claim every path: FieldPath { @confirmed.get(path) is not some(:absent) }
   claim every path: FieldPath {
     if @edits.get(path) is some(edited) { edited != content_at(@confirmed, path) }
   }
@@ -57,12 +58,14 @@ fn content_at<V: Copy + Owned>(
 
 // Starts with these contents confirmed, and nothing edited.
 pub fn Ledger.new(writes: [Write<V>]) -> Ledger<V> {
-  claim every path: FieldPath { not result.is_dirty(path) }
+  proved require every write in writes { write.content is not :absent }
+  claim every path: FieldPath { not result.is_dirty(path) and not result.is_in_doubt(path) }
   claim every path: FieldPath { result.saved(path) == (written(writes, path) else :absent) }
 
   var confirmed = SortedMap<FieldPath, Content<V>>.new()
   for done, write in writes {
     invariant confirmed.is_valid()
+    invariant every path: FieldPath { confirmed.get(path) is not some(:absent) }
     invariant every path: FieldPath {
       content_at(confirmed, path) == (written(writes[..done], path) else :absent)
     }
@@ -222,7 +225,9 @@ pub fn Ledger.has_dirty_within(self, part: FieldPath) -> Bool {
 // Returns the confirmed entries at or inside a part, in order.
 pub fn Ledger.saved_within(self, part: FieldPath) -> List<Write<V>> {
   claim every write in result {
-    part.is_prefix_of(write.path) and write.content == @saved(write.path)
+    part.is_prefix_of(write.path)
+      and write.content == @saved(write.path)
+      and write.content is not :absent
   }
 
   claim every path: FieldPath {

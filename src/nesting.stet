@@ -1,7 +1,10 @@
 // What keeps the ledger's flat entries a nested record. Only claims use this.
 
-import ./ledger { Content, Write }
+part proofs/nesting
+
+import ./ledger { Content, Ledger, Write }
 import ./paths { FieldPath }
+import ./saves { Flight }
 import ./shape { Shape }
 
 // Whether a path may hold this content.
@@ -31,6 +34,27 @@ pub spec fn is_record<V: Equal + Copy + Owned>(
   }
 }
 
+// The same, for the entries at or inside a part.
+pub spec fn is_record_within<V: Equal + Copy + Owned>(
+  shape: Shape<V>,
+  part: FieldPath,
+  content_at: fn(FieldPath) -> Content<V>,
+) -> Bool {
+  (every path: FieldPath {
+    if part.is_prefix_of(path) { fits(shape, path, content_at(path)) }
+  })
+    and every outer: FieldPath {
+      every inner: FieldPath {
+        if shape.is_child(outer)
+            and part.is_prefix_of(outer)
+            and outer.is_prefix_of(inner)
+            and content_at(inner) is not :absent {
+          content_at(outer) is :child
+        }
+      }
+    }
+}
+
 // The same, for some entries that are to be all that a part holds.
 pub spec fn is_part<V: Equal + Copy + Owned>(
   shape: Shape<V>,
@@ -49,4 +73,63 @@ pub spec fn is_part<V: Equal + Copy + Owned>(
         }
       }
     }
+}
+
+// Whether what's shown and what's confirmed are both records, and so is what a save in flight
+// holds.
+pub spec fn is_sound<V: Equal + Copy + Owned>(
+  shape: Shape<V>,
+  ledger: Ledger<V>,
+  flight: Flight<V>?,
+) -> Bool {
+  opaque
+  shape.is_valid()
+    and shape is :group(_)
+    and is_record(shape, path => ledger.current(path))
+    and is_record(shape, path => ledger.saved(path))
+    and is_whole(shape, ledger, path => ledger.is_in_doubt(path))
+    and if flight is some(sending) { is_sound_flight(shape, ledger, sending) }
+}
+
+pub spec fn is_sound_flight<V: Equal + Copy + Owned>(
+  shape: Shape<V>,
+  ledger: Ledger<V>,
+  flight: Flight<V>,
+) -> Bool {
+  is_record(shape, path => flight.held(ledger, path))
+    and is_whole(shape, ledger, path => flight.sent.has(path))
+    and every path: FieldPath {
+      if ledger.is_in_doubt(path) { flight.sent.has(path) }
+    }
+}
+
+// Whether some paths are all fields and children, and each child comes with all that's saved in it.
+pub spec fn is_whole<V: Equal + Copy + Owned>(
+  shape: Shape<V>,
+  ledger: Ledger<V>,
+  has: fn(FieldPath) -> Bool,
+) -> Bool {
+  (every path: FieldPath {
+    if has(path) { shape.is_field(path) or shape.is_child(path) }
+  })
+    and every outer: FieldPath {
+      every inner: FieldPath {
+        if has(outer) and outer.is_prefix_of(inner) and ledger.saved(inner) is not :absent {
+          has(inner)
+        }
+      }
+    }
+}
+
+// Whether every child that a part is strictly inside exists now.
+pub spec fn is_reachable<V: Equal + Copy + Owned>(
+  shape: Shape<V>,
+  ledger: Ledger<V>,
+  part: FieldPath,
+) -> Bool {
+  every outer: FieldPath {
+    if shape.is_child(outer) and outer.is_prefix_of(part) and outer != part {
+      ledger.current(outer) is :child
+    }
+  }
 }

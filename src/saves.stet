@@ -22,6 +22,13 @@ pub data Flight<V: Owned> { id: Int, sent: Map<FieldPath, Content<V>> }
 // or removed around it, or else its own.
 pub fn Flight.carrier(self, path: FieldPath) -> FieldPath {
   claim result.is_prefix_of(path) and (result == path or @sent.has(result))
+  claim every outer: FieldPath {
+    if @sent.has(outer) and outer.is_prefix_of(path) and not outer.is_empty() {
+      result.is_prefix_of(outer)
+    }
+  }
+
+  claim path.is_empty() or not result.is_empty()
 
   for size in 1..path.size {
     if @sent.has(path[..size]) { return path[..size] }
@@ -60,19 +67,7 @@ pub fn Flight.settle<V: Equal + Copy + Owned>(
   claim if except.is_empty() { succeeds }
   claim if fails { identical(ledger, old ledger) }
   claim every path: FieldPath { ledger.current(path) == (old ledger).current(path) }
-  claim if succeeds {
-    every path: FieldPath {
-      if @sent.has(path) and @outcome_at(path, usual, except) is :stored {
-        ledger.saved(path) == @sent[path] and not ledger.is_in_doubt(path)
-      } else {
-        ledger.saved(path) == (old ledger).saved(path)
-          and ledger.is_in_doubt(path)
-            == ((old ledger).is_in_doubt(path)
-              or (@sent.has(path) and @outcome_at(path, usual, except) is :unknown))
-      }
-    }
-  }
-
+  claim if succeeds { @has_settled(old ledger, ledger, usual, except) }
   claim if succeeds and result {
     every path, _ in @sent { @outcome_at(path, usual, except) is :stored }
   }
@@ -104,6 +99,45 @@ fn Flight.by_change(self, outcomes: [(FieldPath, Outcome)]) -> Map<FieldPath, Ou
   }
 
   found
+}
+
+// Whether each entry that was stored is confirmed, each that may have been is in doubt, and nothing
+// else has changed.
+pub spec fn Flight.has_settled<V: Equal + Copy + Owned>(
+  self,
+  before: Ledger<V>,
+  after: Ledger<V>,
+  usual: Outcome,
+  except: [(FieldPath, Outcome)],
+) -> Bool {
+  every path: FieldPath {
+    if @sent.has(path) and @outcome_at(path, usual, except) is :stored {
+      after.saved(path) == @sent[path] and not after.is_in_doubt(path)
+    } else {
+      after.saved(path) == before.saved(path)
+        and after.is_in_doubt(path)
+          == (before.is_in_doubt(path)
+            or (@sent.has(path) and @outcome_at(path, usual, except) is :unknown))
+    }
+  }
+}
+
+// What a path held when this save began.
+pub spec fn Flight.held<V: Equal + Copy + Owned>(
+  self,
+  ledger: Ledger<V>,
+  path: FieldPath,
+) -> Content<V> {
+  if @sent.get(path) is some(content) { content } else { ledger.saved(path) }
+}
+
+pub proof fn Flight.shares_carrier(self, outer: FieldPath, inner: FieldPath) {
+  require @sent.has(outer), outer.is_prefix_of(inner), not outer.is_empty()
+  claim @carrier(outer) == @carrier(inner)
+
+  prove @carrier(inner).is_prefix_of(outer) and @carrier(outer).is_prefix_of(inner)
+  prove @carrier(inner).is_prefix_of(@carrier(outer))
+    and @carrier(outer).is_prefix_of(@carrier(inner))
 }
 
 // What the caller said became of an entry.

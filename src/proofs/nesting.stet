@@ -1,0 +1,160 @@
+part of nesting
+
+pub proof fn sound_means_records<V: Equal + Copy + Owned>(
+  shape: Shape<V>,
+  now: Ledger<V>,
+  flight: Flight<V>?,
+) {
+  require is_sound(shape, now, flight)
+  claim shape is :group(_) and not shape.is_child([])
+  claim is_record(shape, path => now.current(path)) and is_record(shape, path => now.saved(path))
+
+  unfold is_sound(shape, now, flight)
+}
+
+pub proof fn loading_is_sound<V: Equal + Copy + Owned>(
+  shape: Shape<V>,
+  writes: [Write<V>],
+  loaded: Ledger<V>,
+) {
+  require shape.is_valid(), shape is :group(_), is_part(shape, [], writes)
+  require every path: FieldPath { not loaded.needs_saving(path) }
+  require every path: FieldPath {
+    loaded.saved(path) == (ledger.written(writes, path) else :absent)
+  }
+
+  claim is_sound(shape, loaded, none)
+
+  prove is_record(shape, path => loaded.saved(path))
+
+  unfold is_sound(shape, loaded, none)
+}
+
+// An edit may change one part, if the children around it exist and what it holds is a record.
+pub proof fn editing_is_sound<V: Equal + Copy + Owned>(
+  shape: Shape<V>,
+  before: Ledger<V>,
+  after: Ledger<V>,
+  flight: Flight<V>?,
+  part: FieldPath,
+) {
+  require is_sound(shape, before, flight), is_reachable(shape, before, part)
+  require every path: FieldPath { after.saved(path) == before.saved(path) }
+  require every path: FieldPath { after.is_in_doubt(path) == before.is_in_doubt(path) }
+  require every path: FieldPath {
+    part.is_prefix_of(path) or after.current(path) == before.current(path)
+  }
+
+  require is_record_within(shape, part, path => after.current(path))
+  claim is_sound(shape, after, flight)
+
+  unfold is_sound(shape, before, flight)
+  prove every outer: FieldPath {
+    every inner: FieldPath {
+      if shape.is_child(outer)
+          and outer.is_prefix_of(inner)
+          and after.current(inner) is not :absent {
+        after.current(outer) is :child
+      }
+    }
+  } by {
+    prove if part.is_prefix_of(outer) { part.is_prefix_of(inner) }
+    prove if part.is_prefix_of(inner) { part.is_prefix_of(outer) or outer.is_prefix_of(part) }
+  }
+
+  prove is_record(shape, path => after.current(path))
+  if flight is some(sending) {
+    prove every path: FieldPath { sending.held(after, path) == sending.held(before, path) }
+    prove is_sound_flight(shape, after, sending)
+  }
+
+  unfold is_sound(shape, after, flight)
+}
+
+pub proof fn setting_is_sound<V: Equal + Copy + Owned>(
+  shape: Shape<V>,
+  before: Ledger<V>,
+  after: Ledger<V>,
+  flight: Flight<V>?,
+  field: FieldPath,
+) {
+  require is_sound(shape, before, flight), is_reachable(shape, before, field)
+  require shape.is_field(field), after.current(field) is :value(_)
+  require every path: FieldPath { after.saved(path) == before.saved(path) }
+  require every path: FieldPath { after.is_in_doubt(path) == before.is_in_doubt(path) }
+  require every path: FieldPath { path == field or after.current(path) == before.current(path) }
+  claim is_sound(shape, after, flight)
+
+  unfold is_sound(shape, before, flight)
+  prove is_record_within(shape, field, path => after.current(path))
+  editing_is_sound(shape, before, after, flight, field)
+}
+
+pub proof fn sending_is_sound<V: Equal + Copy + Owned>(
+  shape: Shape<V>,
+  now: Ledger<V>,
+  flight: Flight<V>,
+) {
+  require is_sound(shape, now, none)
+  require every path: FieldPath { flight.sent.has(path) == now.needs_saving(path) }
+  require every path, content in flight.sent { content == now.current(path) }
+  claim is_sound(shape, now, flight)
+  claim every path: FieldPath { flight.held(now, path) == now.current(path) }
+
+  unfold is_sound(shape, now, none)
+  prove every path: FieldPath { flight.held(now, path) == now.current(path) }
+  prove every outer: FieldPath {
+    every inner: FieldPath {
+      if flight.sent.has(outer) and outer.is_prefix_of(inner) and now.saved(inner) is not :absent {
+        flight.sent.has(inner)
+      }
+    }
+  } by {
+    prove fits(shape, inner, now.saved(inner))
+      and fits(shape, outer, now.saved(outer))
+      and fits(shape, outer, now.current(outer))
+    if shape.is_field(outer) { shape.nothing_is_inside_a_field(outer, inner) }
+  }
+
+  prove is_sound_flight(shape, now, flight)
+  unfold is_sound(shape, now, flight)
+}
+
+// A child and all that's inside it share one outcome, so the confirmed entries still nest.
+pub proof fn settling_is_sound<V: Equal + Copy + Owned>(
+  shape: Shape<V>,
+  before: Ledger<V>,
+  after: Ledger<V>,
+  flight: Flight<V>,
+  usual: ledger.Outcome,
+  except: [(FieldPath, ledger.Outcome)],
+) {
+  require is_sound(shape, before, flight), flight.has_settled(before, after, usual, except)
+  require every path: FieldPath { after.current(path) == before.current(path) }
+  claim is_sound(shape, after, none)
+
+  unfold is_sound(shape, before, flight)
+  prove not flight.sent.has([])
+  prove every outer: FieldPath {
+    every inner: FieldPath {
+      if flight.sent.has(outer) and outer.is_prefix_of(inner) {
+        flight.outcome_at(outer, usual, except) == flight.outcome_at(inner, usual, except)
+      }
+    }
+  } by {
+    flight.shares_carrier(outer, inner)
+  }
+
+  prove every path: FieldPath {
+    after.saved(path)
+      == if flight.outcome_at(path, usual, except) is :stored {
+        flight.held(before, path)
+      } else {
+        before.saved(path)
+      }
+  }
+
+  prove is_record(shape, path => after.saved(path))
+  prove is_whole(shape, after, path => after.is_in_doubt(path))
+  unfold is_sound(shape, after, none)
+}
