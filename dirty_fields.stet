@@ -103,6 +103,9 @@ pub fn Tracker.new(
 
 // Returns a field's current value.
 pub fn Tracker.get(self, path: FieldPath) -> V fails Problem {
+  claim succeeds == (@shape.is_field(path) and @exists(path))
+  claim if succeeds { @ledger.current(path) == :value(result) }
+
   @shape.check_field(path)
   @check_exists(path)
   @ledger.current(path).as_value() else panic("a child that exists has all of its fields")
@@ -119,6 +122,7 @@ pub fn Tracker.has(self, child: FieldPath) -> Bool fails Problem {
 
 // Returns the keys of the children that exist now, sorted by their bytes.
 pub fn Tracker.keys(self, children: FieldPath) -> List<Text> fails Problem {
+  claim succeeds == (@shape.part_at(children) is some(:children(_)) and @exists(children))
   claim if succeeds {
     every child: FieldPath {
       if children.is_prefix_of(child) and child.size == children.size + 1 {
@@ -158,6 +162,7 @@ pub fn Tracker.snapshot(self, path: FieldPath = []) -> Snapshot<V> fails Problem
 
 // Describes any field, even one whose child has been removed.
 pub fn Tracker.inspect(self, path: FieldPath) -> Field<V> fails Problem {
+  claim succeeds == @shape.is_field(path)
   claim if succeeds {
     result.value == @ledger.current(path).as_value()
       and result.saved == @ledger.saved(path).as_value()
@@ -182,7 +187,7 @@ pub fn Tracker.inspect(self, path: FieldPath) -> Field<V> fails Problem {
 // Whether a field, or anything in a larger part, differs from its last confirmed value. With no
 // path, it's about the whole record.
 pub fn Tracker.is_dirty(self, path: FieldPath = []) -> Bool fails Problem {
-  claim succeeds == (@shape.at(path) succeeds)
+  claim succeeds == @shape.describes(path)
   claim if succeeds {
     result == any inner: FieldPath {
       path.is_prefix_of(inner) and @ledger.current(inner) != @ledger.saved(inner)
@@ -228,6 +233,7 @@ fn Tracker.missing_child(self, path: FieldPath) -> FieldPath? {
 
 // Gives a field a value. If it has that value already, this doesn't count as an edit.
 pub fn Tracker.set(edit self, path: FieldPath, value: V, now: MonotonicTime) fails Problem {
+  claim succeeds == (@shape.is_field(path) and (old self).exists(path) and value == value)
   claim if succeeds { @ledger.current(path) == :value(value) } else { identical(self, old self) }
   claim every other: FieldPath {
     other == path or @ledger.current(other) == (old @ledger).current(other)
@@ -251,6 +257,11 @@ pub fn Tracker.add(
   now: MonotonicTime,
   contents: Snapshot<V> = Snapshot {},
 ) fails Problem {
+  claim if succeeds { @ledger.current(child) is :child } else { identical(self, old self) }
+  claim every other: FieldPath {
+    child.is_prefix_of(other) or @ledger.current(other) == (old @ledger).current(other)
+  }
+
   claim @has_timed_edit(old self, now)
 
   if @has(child) { fail :child_exists(child) }
@@ -278,21 +289,55 @@ pub fn Tracker.remove(edit self, child: FieldPath, now: MonotonicTime) fails Pro
 // If the part is in a removed child, that whole child comes back. If it's in a child that isn't
 // saved, it has no saved values, so it gets its defaults.
 pub fn Tracker.revert(edit self, path: FieldPath, now: MonotonicTime) fails Problem {
+  claim succeeds == @shape.describes(path)
+
+  // Each saved value in the part comes back, and nothing that exists outside it is touched.
+  claim every other: FieldPath {
+    if path.is_prefix_of(other) {
+      if @ledger.saved(other) is not :absent { @ledger.current(other) == @ledger.saved(other) }
+    } else {
+      if (old @ledger).current(other) is not :absent {
+        @ledger.current(other) == (old @ledger).current(other)
+      }
+    }
+  }
+
+  claim every other: FieldPath { @ledger.current(other) == (old self).reverted(path, other) }
   claim @has_timed_edit(old self, now)
 
   proof nesting.sound_means_records(@shape, @ledger, @flight)
+  prove every other: FieldPath {
+    if path.is_prefix_of(other) and not @shape.describes(path) { not @shape.describes(other) }
+  } by {
+    @shape.follows_in_stages(path, other)
+  }
+
   if not @is_dirty(path) { return }
 
   part = @missing_child(path) else path
+  prove every other: FieldPath {
+    part.is_prefix_of(other) == (path.is_prefix_of(other) or @share_a_removed_child(path, other))
+  }
+
+  prove @is_in_new_child(part) == @has_only_defaults(path)
+  prove if @has_only_defaults(path) { part == path }
   if @is_in_new_child(part) {
     @replace(part, snapshots.expand(Snapshot {}, part, @shape), now)
   } else {
     @replace(part, @ledger.saved_within(part), now)
   }
+
+  prove every other: FieldPath { @ledger.current(other) == (old self).reverted(path, other) }
 }
 
 // Whether a part is a field, a group or the children of a child that isn't saved.
 fn Tracker.is_in_new_child(self, part: FieldPath) -> Bool {
+  claim result
+    == (not @shape.is_child(part) and any child: FieldPath {
+      @shape.is_child(child) and child.is_prefix_of(part) and @ledger.saved(child) is :absent
+    })
+
+  proof nesting.sound_means_records(@shape, @ledger, @flight)
   @shape.children_along(part).last() is some(child)
     and child != part
     and @ledger.saved(child) is :absent
@@ -421,6 +466,37 @@ pub fn Tracker.finish_save(
     @schedule.note_success()
   } else {
     @schedule.note_failure(now)
+  }
+}
+
+// What `other` is to hold once the part at `path` is reverted.
+spec fn Tracker.reverted(self, path: FieldPath, other: FieldPath) -> ledger.Content<V> {
+  is_dirty = any inner: FieldPath {
+    path.is_prefix_of(inner) and @ledger.current(inner) != @ledger.saved(inner)
+  }
+
+  if not is_dirty or not (path.is_prefix_of(other) or @share_a_removed_child(path, other)) {
+    @ledger.current(other)
+  } else if @has_only_defaults(path) {
+    snapshots.fresh(@shape, path, other)
+  } else {
+    @ledger.saved(other)
+  }
+}
+
+spec fn Tracker.share_a_removed_child(self, path: FieldPath, other: FieldPath) -> Bool {
+  any child: FieldPath {
+    @shape.is_child(child)
+      and @ledger.current(child) is :absent
+      and child.is_prefix_of(path)
+      and child.is_prefix_of(other)
+  }
+}
+
+// Whether a part has to exist, though it has never been saved.
+spec fn Tracker.has_only_defaults(self, path: FieldPath) -> Bool {
+  @exists(path) and not @shape.is_child(path) and any child: FieldPath {
+    @shape.is_child(child) and child.is_prefix_of(path) and @ledger.saved(child) is :absent
   }
 }
 

@@ -1,7 +1,7 @@
 part of shape
 
 // A path can be followed in two stages.
-proof fn Shape.follows_in_stages(self, outer: [Text], inner: [Text]) {
+pub proof fn Shape.follows_in_stages(self, outer: [Text], inner: [Text]) {
   require outer.is_prefix_of(inner)
   decreases outer.size
   claim if @part_at(outer) is some(part) {
