@@ -6,7 +6,7 @@
 
 pub module
 
-import ./src/ledger { Ledger, Write }
+import ./src/ledger { Ledger }
 import ./src/nesting
 import ./src/paths
 import ./src/problems
@@ -14,6 +14,10 @@ import ./src/saves { Flight }
 import ./src/schedule { Schedule }
 import ./src/shape { Shape }
 import ./src/snapshots
+
+pub type Content<V> = ledger.Content<V>
+
+pub type Write<V> = ledger.Write<V>
 
 pub type Wait = schedule.Wait
 
@@ -154,6 +158,13 @@ pub fn Tracker.keys(self, children: FieldPath) -> List<Text> fails Problem {
 
 // Returns all that a part holds now. With no path, it's the whole record.
 pub fn Tracker.snapshot(self, path: FieldPath = []) -> Snapshot<V> fails Problem {
+  claim succeeds == (@shape.describes(path) and @exists(path))
+  claim if succeeds {
+    every inner: FieldPath {
+      if path.is_prefix_of(inner) { result.says(path, inner, @ledger.current(inner)) }
+    }
+  }
+
   _ = @shape.at(path)
   @check_exists(path)
   inside = @ledger.present_within(path)
@@ -411,12 +422,14 @@ pub fn Tracker.begin_save(edit self) -> Save<V>? fails Problem {
 
 fn Tracker.send(edit self) -> Save<V> {
   proved require @flight is none
+  claim @has_begun(result)
 
   @schedule.note_save_began()
   @saves_begun += 1
   flight = Flight { id: @saves_begun, sent: @ledger.unsaved() }
   proof nesting.sending_is_sound(@shape, @ledger, flight)
   save = flight.to_save()
+  proof nesting.changes_are_whole(@shape, @ledger, flight, save)
   @flight = flight
   save
 }
@@ -524,6 +537,13 @@ spec fn Tracker.has_begun(self, save: Save<V>) -> Bool {
   @is_sending_all_unsaved(save.id)
     and @flight is some(flight)
     and flight.is_carried_by(save.changes)
+    and @is_sending(save)
+    and save.has_no_overlap()
+}
+
+// Whether this is the save that's in flight, as it was handed out.
+internal spec fn Tracker.is_sending(self, save: Save<V>) -> Bool {
+  @flight is some(flight) and flight.is_sent_as(save, @ledger)
 }
 
 // Whether this save is in flight, with the current content of just the paths that need saving.

@@ -4,7 +4,7 @@ part proofs/nesting
 
 import ./ledger { Content, Ledger, Write }
 import ./paths { FieldPath }
-import ./saves { Flight }
+import ./saves { Change, Flight, Save }
 import ./shape { Shape }
 
 // Whether a path may hold this content.

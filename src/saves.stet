@@ -39,12 +39,52 @@ pub fn Flight.carrier(self, path: FieldPath) -> FieldPath {
 
 pub fn Flight.to_save<V: Equal + Copy + Owned>(self) -> Save<V> {
   claim result.id == @id and @is_carried_by(result.changes)
+  claim if not @sent.has([]) { @is_split_into(result.changes) }
 
-  groups = @sent.keys().sorted().group_by(path => @carrier(path))
+  in_order = @sent.keys().sorted()
+  prove every path: FieldPath { in_order.has(path) == @sent.has(path) }
+  groups = in_order.group_by(path => @carrier(path))
+  prove every path, carried in groups {
+    every inner in carried { in_order.has(inner) and @carrier(inner) == path }
+  }
+
+  prove every inner in in_order {
+    groups.get(@carrier(inner)) is some(carried) and carried.has(inner)
+  }
+
+  prove every path, carried in groups { @sent.has(path) and @carrier(path) == path } by {
+    prove carried.has(carried[0]) and @sent.has(carried[0]) and @carrier(carried[0]) == path
+    if not path.is_empty() { @shares_carrier(path, carried[0]) }
+  }
+
+  prove every path, carried in groups {
+    every inner: FieldPath {
+      carried.has(inner) == (@sent.has(inner) and @carrier(inner) == path)
+    }
+  }
+
   Save { id: @id, changes: groups.map((path, carried) => @change(path, carried)) }
 }
 
-fn Flight.change<V: Copy + Owned>(self, path: FieldPath, carried: [FieldPath]) -> Change<V> {
+fn Flight.change<V: Equal + Copy + Owned>(
+  self,
+  path: FieldPath,
+  carried: [FieldPath],
+) -> Change<V> {
+  proved require @sent.has(path) and @carrier(path) == path
+  proved require every inner: FieldPath {
+    carried.has(inner) == (@sent.has(inner) and @carrier(inner) == path)
+  }
+
+  claim result.path == path and @is_described_by(result)
+  claim if not path.is_empty() { @is_listed_by(result) }
+
+  prove every inner: FieldPath {
+    if path.is_prefix_of(inner) and not path.is_empty() { @carrier(inner) == path }
+  } by {
+    @shares_carrier(path, inner)
+  }
+
   action: Action<V> = match @sent[path] {
     :value(value) => :set(value)
     :child => {
@@ -160,12 +200,74 @@ spec fn listed_for(path: FieldPath, outcomes: [(FieldPath, Outcome)]) -> Outcome
 pub spec fn Flight.is_carried_by<V: Equal + Copy + Owned>(self, changes: [Change<V>]) -> Bool {
   (every path, _ in @sent {
     any change in changes { change.path.is_prefix_of(path) }
+  }) and every change in changes { @is_described_by(change) }
+}
+
+pub spec fn Flight.is_described_by<V: Equal + Copy + Owned>(self, change: Change<V>) -> Bool {
+  @sent.get(change.path) is some(content) and match change.action {
+    :set(value) => content == :value(value)
+    :put(_) => content is :child
+    :remove => content is :absent
+  }
+}
+
+// Whether a `:put` lists just the entries that were sent inside its child.
+pub spec fn Flight.is_listed_by<V: Equal + Copy + Owned>(self, change: Change<V>) -> Bool {
+  if change.action is :put(contents) {
+    every path: FieldPath {
+      if change.path.is_prefix_of(path) {
+        contents.says(change.path, path, @sent.get(path) else :absent)
+      }
+    }
+  }
+}
+
+// Whether each change is the only one for a carrier, and has all that it carries.
+pub spec fn Flight.is_split_into<V: Equal + Copy + Owned>(self, changes: [Change<V>]) -> Bool {
+  (every change in changes {
+    @carrier(change.path) == change.path and @is_listed_by(change)
   })
-    and every change in changes {
-      @sent.get(change.path) is some(content) and match change.action {
-        :set(value) => content == :value(value)
-        :put(_) => content is :child
-        :remove => content is :absent
+    and every later in 0..changes.size {
+      every earlier in 0..later { changes[earlier].path != changes[later].path }
+    }
+}
+
+// Whether storing a change leaves this content at a path that's at or inside its own.
+pub spec fn Change.gives<V: Equal + Copy + Owned>(
+  self,
+  path: FieldPath,
+  content: Content<V>,
+) -> Bool {
+  match @action {
+    :set(value) => content == if path == @path { :value(value) } else { :absent }
+    :put(contents) => (path != @path or content is :child) and contents.says(@path, path, content)
+    :remove => content is :absent
+  }
+}
+
+// Whether no change is at or inside another.
+pub spec fn Save.has_no_overlap(self) -> Bool {
+  every i, first in @changes {
+    every j, second in @changes { i == j or not first.path.is_prefix_of(second.path) }
+  }
+}
+
+// Whether a save's changes cover this flight, and each gives all that's at or inside it just what
+// it held when the save began.
+pub spec fn Flight.is_sent_as<V: Equal + Copy + Owned>(
+  self,
+  save: Save<V>,
+  ledger: Ledger<V>,
+) -> Bool {
+  save.id == @id
+    and (every path, _ in @sent {
+      any change in save.changes { change.path.is_prefix_of(path) }
+    })
+    and every change in save.changes {
+      every path: FieldPath {
+        if change.path.is_prefix_of(path) {
+          @carrier(path) == change.path and change.gives(path, @held(ledger, path))
+        }
       }
     }
 }

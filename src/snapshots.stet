@@ -115,10 +115,23 @@ fn entries_of<V: Equal + Copy + Owned>(
 }
 
 // Makes a snapshot of a part from the entries inside it.
-pub fn collect<V: Copy + Owned>(part: FieldPath, entries: [Write<V>]) -> Snapshot<V> {
+pub fn collect<V: Equal + Copy + Owned>(part: FieldPath, entries: [Write<V>]) -> Snapshot<V> {
+  proved require every entry in entries { part.is_prefix_of(entry.path) }
+  claim every path: FieldPath {
+    if part.is_prefix_of(path) { result.lists(part, path, entries) }
+  }
+
   var snapshot = Snapshot<V> {}
-  for entry in entries {
+  for done, entry in entries {
+    invariant every path: FieldPath {
+      if part.is_prefix_of(path) { snapshot.lists(part, path, entries[..done]) }
+    }
+
     inner = entry.path[part.size..]
+    prove every path: FieldPath {
+      if part.is_prefix_of(path) { (path[part.size..] == inner) == (path == entry.path) }
+    }
+
     match entry.content {
       :value(value) => snapshot.fields.push((inner, value))
       :child => if not inner.is_empty() { snapshot.children.push(inner) }
@@ -130,6 +143,46 @@ pub fn collect<V: Copy + Owned>(part: FieldPath, entries: [Write<V>]) -> Snapsho
 }
 
 // The terms of the claims
+
+// Whether a snapshot of a part gives a path this content, and no other. It doesn't list a child
+// whose snapshot it is.
+pub spec fn Snapshot.says<V: Equal + Copy + Owned>(
+  self,
+  part: FieldPath,
+  path: FieldPath,
+  content: Content<V>,
+) -> Bool {
+  inner = path[part.size..]
+  @children.has(inner) == (content is :child and path != part)
+    and (every field in @fields {
+      if field.0 == inner { content == :value(field.1) }
+    })
+    and if content is :value(_) {
+      any field in @fields { field.0 == inner }
+    }
+}
+
+// Whether it lists for a path just what some entries have for it.
+pub spec fn Snapshot.lists<V: Equal + Copy + Owned>(
+  self,
+  part: FieldPath,
+  path: FieldPath,
+  entries: [Write<V>],
+) -> Bool {
+  inner = path[part.size..]
+  @children.has(inner)
+      == (path != part and any entry in entries { entry.path == path and entry.content is :child })
+    and (every field in @fields {
+      if field.0 == inner {
+        any entry in entries { entry.path == path and entry.content == :value(field.1) }
+      }
+    })
+    and every entry in entries {
+      if entry.path == path and entry.content is :value(_) {
+        any field in @fields { field.0 == inner }
+      }
+    }
+}
 
 // Whether an entry is a holder's own, and has the value that was given or else its default.
 spec fn is_held_by<V: Equal + Copy + Owned>(

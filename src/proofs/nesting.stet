@@ -158,3 +158,48 @@ pub proof fn settling_is_sound<V: Equal + Copy + Owned>(
   prove is_whole(shape, after, path => after.is_in_doubt(path))
   unfold is_sound(shape, after, none)
 }
+
+// All that's saved inside a child is sent along with it, so a change leaves nothing out.
+pub proof fn changes_are_whole<V: Equal + Copy + Owned>(
+  shape: Shape<V>,
+  now: Ledger<V>,
+  flight: Flight<V>,
+  save: Save<V>,
+) {
+  require is_sound(shape, now, flight), save.id == flight.id, flight.is_carried_by(save.changes)
+  require if not flight.sent.has([]) { flight.is_split_into(save.changes) }
+  claim flight.is_sent_as(save, now) and save.has_no_overlap()
+
+  unfold is_sound(shape, now, flight)
+  prove not flight.sent.has([])
+  prove every change in save.changes {
+    every path: FieldPath {
+      if change.path.is_prefix_of(path) {
+        flight.carrier(path) == change.path and change.gives(path, flight.held(now, path))
+      }
+    }
+  } by {
+    flight.shares_carrier(change.path, path)
+    change_is_whole(shape, now, flight, change, path)
+  }
+}
+
+proof fn change_is_whole<V: Equal + Copy + Owned>(
+  shape: Shape<V>,
+  now: Ledger<V>,
+  flight: Flight<V>,
+  change: Change<V>,
+  path: FieldPath,
+) {
+  require is_sound_flight(shape, now, flight), change.path.is_prefix_of(path)
+  require flight.is_described_by(change), flight.is_listed_by(change)
+  claim change.gives(path, flight.held(now, path))
+
+  prove flight.held(now, path) == (flight.sent.get(path) else :absent)
+  prove fits(shape, path, flight.held(now, path))
+    and fits(shape, change.path, flight.held(now, change.path))
+
+  if shape.is_field(change.path) and shape.describes(path) {
+    shape.nothing_is_inside_a_field(change.path, path)
+  }
+}
