@@ -6,6 +6,8 @@
 
 pub module
 
+part src/proofs/tracker
+
 import ./src/ledger { Ledger }
 import ./src/nesting
 import ./src/paths
@@ -14,6 +16,7 @@ import ./src/saves { Flight }
 import ./src/schedule { Schedule }
 import ./src/shape { Shape }
 import ./src/snapshots
+import ./src/storage
 
 pub type Content<V> = ledger.Content<V>
 
@@ -45,12 +48,16 @@ pub type Tracker<V: Equal + Copy + Owned> {
   // Every entry is one that was described, and none is inside a child that doesn't exist.
   claim nesting.is_sound(@shape, @ledger, @flight)
 
-  // Only an edit changes what the user sees, and only the end of a save changes what's confirmed.
+  // Only an edit changes what the user sees, and only the end of a save changes what's confirmed or
+  // in doubt.
   claim every pub method except [set, add, remove, revert] {
     every path: FieldPath { @ledger.current(path) == (old @ledger).current(path) }
   }
   claim every pub method except [finish_save] {
-    every path: FieldPath { @ledger.saved(path) == (old @ledger).saved(path) }
+    every path: FieldPath {
+      @ledger.saved(path) == (old @ledger).saved(path)
+        and @ledger.is_in_doubt(path) == (old @ledger).is_in_doubt(path)
+    }
   }
 
   // Editing can't change what a save in flight will confirm.
@@ -199,11 +206,7 @@ pub fn Tracker.inspect(self, path: FieldPath) -> Field<V> fails Problem {
 // path, it's about the whole record.
 pub fn Tracker.is_dirty(self, path: FieldPath = []) -> Bool fails Problem {
   claim succeeds == @shape.describes(path)
-  claim if succeeds {
-    result == any inner: FieldPath {
-      path.is_prefix_of(inner) and @ledger.current(inner) != @ledger.saved(inner)
-    }
-  }
+  claim if succeeds { result == @differs_within(path) }
 
   _ = @shape.at(path)
   @ledger.has_dirty_within(path)
@@ -316,37 +319,22 @@ pub fn Tracker.revert(edit self, path: FieldPath, now: MonotonicTime) fails Prob
   claim every other: FieldPath { @ledger.current(other) == (old self).reverted(path, other) }
   claim @has_timed_edit(old self, now)
 
-  proof nesting.sound_means_records(@shape, @ledger, @flight)
-  prove every other: FieldPath {
-    if path.is_prefix_of(other) and not @shape.describes(path) { not @shape.describes(other) }
-  } by {
-    @shape.follows_in_stages(path, other)
-  }
-
+  proof @reverting_is_safe(path)
   if not @is_dirty(path) { return }
 
   part = @missing_child(path) else path
-  prove every other: FieldPath {
-    part.is_prefix_of(other) == (path.is_prefix_of(other) or @share_a_removed_child(path, other))
-  }
-
-  prove @is_in_new_child(part) == @has_only_defaults(path)
-  prove if @has_only_defaults(path) { part == path }
+  proof @reverting_replaces(path, part)
   if @is_in_new_child(part) {
     @replace(part, snapshots.expand(Snapshot {}, part, @shape), now)
   } else {
+    proof nesting.sound_means_records(@shape, @ledger, @flight)
     @replace(part, @ledger.saved_within(part), now)
   }
-
-  prove every other: FieldPath { @ledger.current(other) == (old self).reverted(path, other) }
 }
 
 // Whether a part is a field, a group or the children of a child that isn't saved.
 fn Tracker.is_in_new_child(self, part: FieldPath) -> Bool {
-  claim result
-    == (not @shape.is_child(part) and any child: FieldPath {
-      @shape.is_child(child) and child.is_prefix_of(part) and @ledger.saved(child) is :absent
-    })
+  claim result == @is_never_saved(part)
 
   proof nesting.sound_means_records(@shape, @ledger, @flight)
   @shape.children_along(part).last() is some(child)
@@ -367,6 +355,8 @@ fn Tracker.replace(edit self, part: FieldPath, writes: [Write<V>], now: Monotoni
   }
 
   claim every path: FieldPath { @ledger.saved(path) == (old @ledger).saved(path) }
+  claim every path: FieldPath { @ledger.is_in_doubt(path) == (old @ledger).is_in_doubt(path) }
+  claim if (old self).is_scheduled() { @is_scheduled() }
   claim @has_timed_edit(old self, now)
 
   changed = @ledger.replace(part, writes)
@@ -459,6 +449,8 @@ pub fn Tracker.finish_save(
     }
   }
 
+  claim if succeeds { @has_settled(old self, outcome, except) }
+
   // What wasn't stored gets a deadline, and edits during the save keep their own times.
   claim if succeeds and not @is_all_saved() and (old @flight) is some(ended) {
     @schedule.edits == (old @schedule).edits and every path, _ in ended.sent {
@@ -484,16 +476,20 @@ pub fn Tracker.finish_save(
 
 // What `other` is to hold once the part at `path` is reverted.
 spec fn Tracker.reverted(self, path: FieldPath, other: FieldPath) -> ledger.Content<V> {
-  is_dirty = any inner: FieldPath {
-    path.is_prefix_of(inner) and @ledger.current(inner) != @ledger.saved(inner)
-  }
-
-  if not is_dirty or not (path.is_prefix_of(other) or @share_a_removed_child(path, other)) {
+  opaque
+  if not @differs_within(path)
+      or not (path.is_prefix_of(other) or @share_a_removed_child(path, other)) {
     @ledger.current(other)
-  } else if @has_only_defaults(path) {
+  } else if @exists(path) and @is_never_saved(path) {
     snapshots.fresh(@shape, path, other)
   } else {
     @ledger.saved(other)
+  }
+}
+
+spec fn Tracker.differs_within(self, path: FieldPath) -> Bool {
+  any inner: FieldPath {
+    path.is_prefix_of(inner) and @ledger.current(inner) != @ledger.saved(inner)
   }
 }
 
@@ -506,9 +502,9 @@ spec fn Tracker.share_a_removed_child(self, path: FieldPath, other: FieldPath) -
   }
 }
 
-// Whether a part has to exist, though it has never been saved.
-spec fn Tracker.has_only_defaults(self, path: FieldPath) -> Bool {
-  @exists(path) and not @shape.is_child(path) and any child: FieldPath {
+// Whether a part isn't a child, but is inside one that isn't saved.
+spec fn Tracker.is_never_saved(self, path: FieldPath) -> Bool {
+  not @shape.is_child(path) and any child: FieldPath {
     @shape.is_child(child) and child.is_prefix_of(path) and @ledger.saved(child) is :absent
   }
 }
@@ -546,6 +542,12 @@ internal spec fn Tracker.is_sending(self, save: Save<V>) -> Bool {
   @flight is some(flight) and flight.is_sent_as(save, @ledger)
 }
 
+internal spec fn Tracker.shown(self, path: FieldPath) -> ledger.Content<V> { @ledger.current(path) }
+
+internal spec fn Tracker.agrees_with(self, path: FieldPath, held: ledger.Content<V>) -> Bool {
+  storage.agrees(@ledger, path, held)
+}
+
 // Whether this save is in flight, with the current content of just the paths that need saving.
 spec fn Tracker.is_sending_all_unsaved(self, id: Int) -> Bool {
   @flight is some(flight)
@@ -562,4 +564,13 @@ spec fn Tracker.is_scheduled(self) -> Bool {
     some(flight) => @schedule.retry_at is none
       and (@schedule.edits is not none or @is_sending_all_unsaved(flight.id))
   }
+}
+
+internal spec fn Tracker.has_settled(
+  self,
+  before: Tracker<V>,
+  outcome: Outcome,
+  except: [(FieldPath, Outcome)],
+) -> Bool {
+  before.flight is some(ended) and ended.has_settled(before.ledger, @ledger, outcome, except)
 }

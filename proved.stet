@@ -1,6 +1,7 @@
 // The rules that span several calls. Each function makes the real calls, and its claims are proved
 // for every state that a tracker can be in. The package's users can't import this file.
-import ./dirty_fields { FieldPath, Outcome, Tracker }
+import ./dirty_fields { FieldPath, Outcome, Part, Save, Snapshot, Timing, Tracker }
+import ./src/storage
 
 // Begins a save, types into a field while it's in flight, and then hears how it ended. Returns
 // whether what was typed is still there, is dirty unless it equals what's confirmed, and
@@ -47,4 +48,70 @@ pub fn resends_what_was_changed_back(
     and after.is_saving
     and after.value == original
     and next.changes.any(change => path.starts_with(change.path))
+}
+
+pub type Edit =
+  | set(FieldPath, Text)
+  | add(FieldPath, Snapshot<Text>)
+  | remove(FieldPath)
+  | revert(FieldPath)
+
+pub type Call =
+  | change(Edit)
+  | autosave
+  | begin_save
+  // The Bool says whether a change whose outcome is unknown was really stored.
+  | finish_save(Int, Outcome, List<(FieldPath, Outcome)>, Bool)
+
+// Loads a record of any shape, and makes any calls at any times, even ones that are refused. The
+// server starts with what was loaded. Returns whether it has what the user sees at `path`, if the
+// user is told that everything is saved.
+pub fn server_has_what_is_shown(
+  parts: [Part<Text>],
+  saved: Snapshot<Text>,
+  timing: Timing,
+  calls: [(Call, MonotonicTime)],
+  path: FieldPath,
+) -> ProofOnly<Bool> {
+  claim if succeeds { result }
+
+  var form = Tracker<Text>.new(parts, saved, timing)
+  var sent: Save<Text>? = none
+  spec var held = form.shown(path)
+  for (call, now) in calls {
+    invariant form.agrees_with(path, held)
+    invariant if sent is some(save) { form.is_sending(save) } else { not form.is_saving() }
+
+    match call {
+      :change(change) => try_edit(edit form, change, now)
+      :autosave => if form.autosave(now) is some(save) { sent = save }
+      :begin_save => if not form.is_saving() { sent = form.begin_save() }
+      :finish_save(id, outcome, except, arrived) => {
+        spec before = form
+        form.finish_save(id, outcome, now, except) catch _ { continue }
+        if sent is some(save) {
+          proof form.finishing_keeps_agreement(before, save, outcome, except, arrived, path, held)
+          spec held = storage.after(save, outcome, except, arrived, path, held)
+        }
+
+        sent = none
+      }
+    }
+  }
+
+  proof_only(if form.is_all_saved() { held == form.shown(path) })
+}
+
+fn try_edit(edit form: Tracker<Text>, change: Edit, now: MonotonicTime) {
+  claim form.is_saving() == (old form).is_saving()
+  claim every save: Save<Text> {
+    if (old form).is_sending(save) { form.is_sending(save) }
+  }
+
+  match change {
+    :set(path, value) => form.set(path, value, now) catch _ {}
+    :add(child, contents) => form.add(child, now, contents) catch _ {}
+    :remove(child) => form.remove(child, now) catch _ {}
+    :revert(path) => form.revert(path, now) catch _ {}
+  }
 }

@@ -190,7 +190,7 @@ pub spec fn Flight.outcome_at(
   listed_for(@carrier(path), except) else usual
 }
 
-spec fn listed_for(path: FieldPath, outcomes: [(FieldPath, Outcome)]) -> Outcome? {
+pub spec fn listed_for(path: FieldPath, outcomes: [(FieldPath, Outcome)]) -> Outcome? {
   (listed, outcome) = try outcomes.last()
   if listed == path { outcome } else { listed_for(path, outcomes[..outcomes.size - 1]) }
 }

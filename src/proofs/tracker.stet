@@ -1,0 +1,77 @@
+part of dirty_fields
+
+proof fn Tracker.reverting_is_safe(self, path: FieldPath) {
+  claim every other: FieldPath {
+    if path.is_prefix_of(other) {
+      if @ledger.saved(other) is not :absent { @reverted(path, other) == @ledger.saved(other) }
+    } else if @ledger.current(other) is not :absent {
+      @reverted(path, other) == @ledger.current(other)
+    }
+  } by {
+    unfold @reverted(path, other)
+  }
+
+  claim @shape.describes(path) or not @differs_within(path)
+  claim every other: FieldPath {
+    @differs_within(path) or @reverted(path, other) == @ledger.current(other)
+  }
+
+  nesting.sound_means_records(@shape, @ledger, @flight)
+  prove every other: FieldPath {
+    if path.is_prefix_of(other) and not @shape.describes(path) { not @shape.describes(other) }
+  } by {
+    @shape.follows_in_stages(path, other)
+  }
+}
+
+// `part` is the outermost removed child on the way to `path`, or else `path` itself.
+proof fn Tracker.reverting_replaces(self, path: FieldPath, part: FieldPath) {
+  require @differs_within(path),
+    part.is_prefix_of(path),
+    nesting.is_reachable(@shape, @ledger, part)
+  require if @exists(path) {
+    part == path
+  } else {
+    @shape.is_child(part) and @ledger.current(part) is :absent
+  }
+
+  claim every other: FieldPath {
+    @reverted(path, other)
+      == if not part.is_prefix_of(other) {
+        @ledger.current(other)
+      } else if @is_never_saved(part) {
+        snapshots.fresh(@shape, part, other)
+      } else {
+        @ledger.saved(other)
+      }
+  } by {
+    unfold @reverted(path, other)
+  }
+
+  prove every other: FieldPath {
+    part.is_prefix_of(other) == (path.is_prefix_of(other) or @share_a_removed_child(path, other))
+  }
+}
+
+// A server that did as the outcomes say has what's now confirmed, wherever that isn't in doubt.
+internal proof fn Tracker.finishing_keeps_agreement(
+  self,
+  before: Tracker<V>,
+  save: Save<V>,
+  outcome: Outcome,
+  except: [(FieldPath, Outcome)],
+  arrived: Bool,
+  path: FieldPath,
+  held: ledger.Content<V>,
+) {
+  require before.is_sending(save),
+    before.agrees_with(path, held),
+    @has_settled(before, outcome, except)
+  claim @agrees_with(path, storage.after(save, outcome, except, arrived, path, held))
+
+  if before.flight is some(ended) {
+    storage.settling_keeps_agreement(
+      ended, save, before.ledger, @ledger, outcome, except, arrived, path, held,
+    )
+  }
+}

@@ -1,0 +1,52 @@
+// A server that stores a save as README.md asks. Only claims use it. It's described one path at a
+// time, and goes by the changes that were handed out, and not by the ledger.
+
+part proofs/storage
+
+import ./ledger { Content, Ledger, Outcome }
+import ./paths { FieldPath }
+import ./saves { Change, Flight, Save }
+import ./snapshots { Snapshot }
+
+// What a path holds once a change at it or around it has been stored.
+spec fn stored<V: Equal + Copy + Owned>(change: Change<V>, path: FieldPath) -> Content<V> {
+  inner = path[change.path.size..]
+  match change.action {
+    :set(value) => if inner.is_empty() { :value(value) } else { :absent }
+    :put(contents) => if inner.is_empty() { :child } else { listed_in(contents, inner) }
+    :remove => :absent
+  }
+}
+
+spec fn listed_in<V: Equal + Copy + Owned>(contents: Snapshot<V>, inner: [Text]) -> Content<V> {
+  if contents.children.has(inner) { return :child }
+  at = contents.fields.find_where(field => field.0 == inner) else return :absent
+  :value(contents.fields[at].1)
+}
+
+// What a path that had `held` has after a save. `arrived` says whether its change was really
+// stored, if the outcome is unknown.
+pub spec fn after<V: Equal + Copy + Owned>(
+  save: Save<V>,
+  usual: Outcome,
+  except: [(FieldPath, Outcome)],
+  arrived: Bool,
+  path: FieldPath,
+  held: Content<V>,
+) -> Content<V> {
+  change = save.changes.first_where(each => each.path.is_prefix_of(path)) else return held
+  match saves.listed_for(change.path, except) else usual {
+    :stored => stored(change, path)
+    :refused => held
+    :unknown => if arrived { stored(change, path) } else { held }
+  }
+}
+
+// Whether the server has what the ledger takes to be saved, unless the ledger doubts that.
+pub spec fn agrees<V: Equal + Copy + Owned>(
+  ledger: Ledger<V>,
+  path: FieldPath,
+  held: Content<V>,
+) -> Bool {
+  ledger.is_in_doubt(path) or held == ledger.saved(path)
+}
