@@ -79,6 +79,9 @@ pub type Tracker<V: Equal + Copy + Owned> {
     }
   }
 
+  // No id is used twice.
+  claim every pub method { @saves_begun >= old @saves_begun }
+
   // The caller's own timing is never lost.
   claim every pub method { @schedule.timing == (old @schedule).timing }
 
@@ -392,7 +395,11 @@ pub fn Tracker.due_at(self) -> MonotonicTime? {
 // Begins a save if one is due. Report the result to `finish_save`.
 pub fn Tracker.autosave(edit self, now: MonotonicTime) -> Save<V>? {
   claim (result is not none) == ((old self).due_at() is some(due) and due <= now)
-  claim if result is some(save) { @has_begun(save) }
+  claim if result is some(save) {
+    @has_begun(save) and save.id > old @saves_begun
+  } else {
+    identical(self, old self)
+  }
 
   if @due_at() is some(due) and due <= now { @send() } else { none }
 }
@@ -404,7 +411,11 @@ pub fn Tracker.autosave(edit self, now: MonotonicTime) -> Save<V>? {
 pub fn Tracker.begin_save(edit self) -> Save<V>? fails Problem {
   claim fails == (old self).is_saving()
   claim if succeeds { (result is none) == (old self).is_all_saved() }
-  claim if succeeds and result is some(save) { @has_begun(save) }
+  claim if succeeds and result is some(save) {
+    @has_begun(save) and save.id > old @saves_begun
+  } else {
+    identical(self, old self)
+  }
 
   if @is_saving() { fail :already_saving }
   if @ledger.is_all_saved() { none } else { @send() }
@@ -412,7 +423,7 @@ pub fn Tracker.begin_save(edit self) -> Save<V>? fails Problem {
 
 fn Tracker.send(edit self) -> Save<V> {
   proved require @flight is none
-  claim @has_begun(result)
+  claim @has_begun(result) and result.id > old @saves_begun
 
   @schedule.note_save_began()
   @saves_begun += 1
@@ -531,6 +542,7 @@ spec fn Tracker.has_timed_edit(self, before: Tracker<V>, now: MonotonicTime) -> 
 // Whether a save that was handed out is in flight, and its changes cover all that needs saving.
 spec fn Tracker.has_begun(self, save: Save<V>) -> Bool {
   @is_sending_all_unsaved(save.id)
+    and save.id == @saves_begun
     and @flight is some(flight)
     and flight.is_carried_by(save.changes)
     and @is_sending(save)

@@ -50,6 +50,49 @@ pub fn resends_what_was_changed_back(
     and next.changes.any(change => path.starts_with(change.path))
 }
 
+// Returns whether the three calls that say if a field is dirty all agree with its two values.
+pub fn reports_a_dirty_field(form: Tracker<Text>, path: FieldPath) -> Bool {
+  claim if succeeds { result }
+
+  field = form.inspect(path)
+  differs = field.value != field.saved
+  proof form.entries_fit(path)
+  field.is_dirty == differs
+    and form.is_dirty(path) == differs
+    and form.dirty_paths().has(path) == differs
+}
+
+// Returns whether a child is among its parent's keys, and in the record's snapshot, just if it
+// exists.
+pub fn reports_a_child(form: Tracker<Text>, children: FieldPath, child: FieldPath) -> Bool {
+  require child.starts_with(children) and child.size == children.size + 1
+  claim if succeeds { result }
+
+  exists = form.has(child)
+  proof form.entries_fit(child)
+  form.keys(children).has(child[children.size]) == exists
+    and form.snapshot().children.has(child) == exists
+}
+
+// Reverts a field that has a saved value. Returns whether it has that value again, and another
+// field still has its own.
+pub fn reverts_one_field(
+  edit form: Tracker<Text>,
+  path: FieldPath,
+  other: FieldPath,
+  now: MonotonicTime,
+) -> Bool {
+  claim if succeeds { result }
+
+  saved = form.inspect(path).saved else return true
+  kept = form.get(other)
+  proof form.entries_fit(path)
+  form.revert(path, now) catch _ { return false }
+  form.inspect(path).value == saved
+    and not form.inspect(path).is_dirty
+    and (other == path or form.inspect(other).value == kept)
+}
+
 pub type Edit =
   | set(FieldPath, Text)
   | add(FieldPath, Snapshot<Text>)

@@ -75,3 +75,20 @@ internal proof fn Tracker.finishing_keeps_agreement(
     )
   }
 }
+
+// A child holds no value, and a field holds only its own.
+internal proof fn Tracker.entries_fit(self, path: FieldPath) {
+  claim nesting.fits(@shape, path, @ledger.current(path))
+    and nesting.fits(@shape, path, @ledger.saved(path))
+  claim every inner: FieldPath {
+    if @shape.is_field(path) and path.is_prefix_of(inner) and inner != path {
+      @ledger.current(inner) is :absent and @ledger.saved(inner) is :absent
+    }
+  } by {
+    @shape.follows_in_stages(path, inner)
+    prove nesting.fits(@shape, inner, @ledger.current(inner))
+      and nesting.fits(@shape, inner, @ledger.saved(inner))
+  }
+
+  nesting.sound_means_records(@shape, @ledger, @flight)
+}
