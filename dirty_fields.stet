@@ -330,7 +330,6 @@ pub fn Tracker.revert(edit self, path: FieldPath, now: MonotonicTime) fails Prob
   if @is_in_new_child(part) {
     @replace(part, snapshots.expand(Snapshot {}, part, @shape), now)
   } else {
-    proof nesting.sound_means_records(@shape, @ledger, @flight)
     @replace(part, @ledger.saved_within(part), now)
   }
 }

@@ -69,7 +69,6 @@ pub fn reports_a_child(form: Tracker<Text>, children: FieldPath, child: FieldPat
   claim if succeeds { result }
 
   exists = form.has(child)
-  proof form.entries_fit(child)
   form.keys(children).has(child[children.size]) == exists
     and form.snapshot().children.has(child) == exists
 }

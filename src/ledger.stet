@@ -248,10 +248,6 @@ pub fn Ledger.present_within(self, part: FieldPath) -> List<FieldPath> {
   claim paths.are_in_order(result)
 
   var found = paths_within(@confirmed, part) + paths_within(@edits, part)
-  prove every path in found { part.is_prefix_of(path) }
-  prove every path: FieldPath {
-    if part.is_prefix_of(path) and @current(path) is not :absent { found.has(path) }
-  }
 
   found.retain(path => @current(path) is not :absent)
   paths.in_order(found)

@@ -15,7 +15,6 @@ pub fn in_order(take paths: List<FieldPath>) -> List<FieldPath> {
   claim every path: FieldPath { result.has(path) == (old paths).has(path) }
 
   paths.sort()
-  prove every i in 1..paths.size { paths[i - 1] <= paths[i] }
   proof dedup_leaves_order(paths)
   paths.dedup()
   paths
@@ -53,15 +52,10 @@ proof fn inside_is_a_range(part: [Text], end: [Text], path: [Text]) {
   claim part.is_prefix_of(path) == (part <= path and path < end)
 
   if path.size > 0 {
-    prove (path < part) == (path[0] < part[0] or (path[0] == part[0] and path[1..] < part[1..]))
-    prove (path < end) == (path[0] < end[0] or (path[0] == end[0] and path[1..] < end[1..]))
-    prove part.is_prefix_of(path) == (path[0] == part[0] and part[1..].is_prefix_of(path[1..]))
     if part.size > 1 {
-      prove end[0] == part[0]
       inside_is_a_range(part[1..], end[1..], path[1..])
     } else {
       nothing_sorts_between(part[0].bytes, end[0].bytes, path[0].bytes)
-      prove (part[0] <= path[0] and path[0] < end[0]) == (part[0] == path[0])
     }
   }
 }
@@ -71,13 +65,7 @@ proof fn nothing_sorts_between(name: [u8], next: [u8], other: [u8]) {
   claim (not other.less(name) and other.less(next)) == (other == name)
 
   if other.size > 0 and name.size > 0 and other[0] == name[0] {
-    less_past(other, name, 1)
-    less_past(other, next, 1)
     nothing_sorts_between(name[1..], next[1..], other[1..])
-  } else {
-    less_past(other, name, 0)
-    less_past(other, next, 0)
-    if other.size > 0 and other[0] == next[0] { less_past(other, next, 1) }
   }
 }
 
@@ -85,9 +73,6 @@ pub proof fn siblings_sort_by_key(parent: [Text], first: [Text], second: [Text])
   require parent.is_prefix_of(first), first.size == parent.size + 1
   require parent.is_prefix_of(second), second.size == parent.size + 1
   claim (first < second) == (first[parent.size] < second[parent.size])
-
-  prove (first < second)
-    == (first[0] < second[0] or (first[0] == second[0] and first[1..] < second[1..]))
 
   if parent.size > 0 { siblings_sort_by_key(parent[1..], first[1..], second[1..]) }
 }

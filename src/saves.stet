@@ -79,12 +79,6 @@ fn Flight.change<V: Equal + Copy + Owned>(
   claim result.path == path and @is_described_by(result)
   claim if not path.is_empty() { @is_listed_by(result) }
 
-  prove every inner: FieldPath {
-    if path.is_prefix_of(inner) and not path.is_empty() { @carrier(inner) == path }
-  } by {
-    @shares_carrier(path, inner)
-  }
-
   action: Action<V> = match @sent[path] {
     :value(value) => :set(value)
     :child => {
@@ -174,10 +168,6 @@ pub spec fn Flight.held<V: Equal + Copy + Owned>(
 pub proof fn Flight.shares_carrier(self, outer: FieldPath, inner: FieldPath) {
   require @sent.has(outer), outer.is_prefix_of(inner), not outer.is_empty()
   claim @carrier(outer) == @carrier(inner)
-
-  prove @carrier(inner).is_prefix_of(outer) and @carrier(outer).is_prefix_of(inner)
-  prove @carrier(inner).is_prefix_of(@carrier(outer))
-    and @carrier(outer).is_prefix_of(@carrier(inner))
 }
 
 // What the caller said became of an entry.

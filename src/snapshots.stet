@@ -42,15 +42,7 @@ pub fn expand<V: Equal + Copy + Owned>(
 
   holders = holders_of(part, listed + given.keys(), shape)
   var writes = List<Write<V>>()
-  for holder in holders {
-    invariant every write in writes {
-      any from in holders { is_held_by(shape, from, given, write) }
-    }
-
-    invariant every from in holders { _rest.has(from) or has_entries_of(shape, from, writes) }
-
-    writes.append(entries_of(holder, given, shape))
-  }
+  for holder in holders { writes.append(entries_of(holder, given, shape)) }
 
   proof entries_make_a_part(shape, part, holders, given, writes)
   prove if snapshot.fields.is_empty()
@@ -59,7 +51,6 @@ pub fn expand<V: Equal + Copy + Owned>(
     are_defaults(shape, part, writes)
   } by {
     prove given.is_empty() and every holder in holders { holder == part }
-    entries_are_defaults(shape, part, given, writes)
   }
 
   writes
@@ -122,15 +113,8 @@ pub fn collect<V: Equal + Copy + Owned>(part: FieldPath, entries: [Write<V>]) ->
   }
 
   var snapshot = Snapshot<V> {}
-  for done, entry in entries {
-    invariant every path: FieldPath {
-      if part.is_prefix_of(path) { snapshot.lists(part, path, entries[..done]) }
-    }
-
+  for entry in entries {
     inner = entry.path[part.size..]
-    prove every path: FieldPath {
-      if part.is_prefix_of(path) { (path[part.size..] == inner) == (path == entry.path) }
-    }
 
     match entry.content {
       :value(value) => snapshot.fields.push((inner, value))

@@ -8,8 +8,6 @@ pub proof fn sound_means_records<V: Equal + Copy + Owned>(
   require is_sound(shape, now, flight)
   claim shape is :group(_) and not shape.is_child([])
   claim is_record(shape, path => now.current(path)) and is_record(shape, path => now.saved(path))
-
-  unfold is_sound(shape, now, flight)
 }
 
 pub proof fn loading_is_sound<V: Equal + Copy + Owned>(
@@ -26,8 +24,6 @@ pub proof fn loading_is_sound<V: Equal + Copy + Owned>(
   claim is_sound(shape, loaded, none)
 
   prove is_record(shape, path => loaded.saved(path))
-
-  unfold is_sound(shape, loaded, none)
 }
 
 // An edit may change one part, if the children around it exist and what it holds is a record.
@@ -48,7 +44,6 @@ pub proof fn editing_is_sound<V: Equal + Copy + Owned>(
   require is_record_within(shape, part, path => after.current(path))
   claim is_sound(shape, after, flight)
 
-  unfold is_sound(shape, before, flight)
   prove every outer: FieldPath {
     every inner: FieldPath {
       if shape.is_child(outer)
@@ -57,18 +52,12 @@ pub proof fn editing_is_sound<V: Equal + Copy + Owned>(
         after.current(outer) is :child
       }
     }
-  } by {
-    prove if part.is_prefix_of(outer) { part.is_prefix_of(inner) }
-    prove if part.is_prefix_of(inner) { part.is_prefix_of(outer) or outer.is_prefix_of(part) }
   }
 
-  prove is_record(shape, path => after.current(path))
   if flight is some(sending) {
     prove every path: FieldPath { sending.held(after, path) == sending.held(before, path) }
     prove is_sound_flight(shape, after, sending)
   }
-
-  unfold is_sound(shape, after, flight)
 }
 
 pub proof fn setting_is_sound<V: Equal + Copy + Owned>(
@@ -85,8 +74,6 @@ pub proof fn setting_is_sound<V: Equal + Copy + Owned>(
   require every path: FieldPath { path == field or after.current(path) == before.current(path) }
   claim is_sound(shape, after, flight)
 
-  unfold is_sound(shape, before, flight)
-  prove is_record_within(shape, field, path => after.current(path))
   editing_is_sound(shape, before, after, flight, field)
 }
 
@@ -102,7 +89,6 @@ pub proof fn sending_is_sound<V: Equal + Copy + Owned>(
   claim every path: FieldPath { flight.held(now, path) == now.current(path) }
 
   unfold is_sound(shape, now, none)
-  prove every path: FieldPath { flight.held(now, path) == now.current(path) }
   prove every outer: FieldPath {
     every inner: FieldPath {
       if flight.sent.has(outer) and outer.is_prefix_of(inner) and now.saved(inner) is not :absent {
@@ -110,14 +96,8 @@ pub proof fn sending_is_sound<V: Equal + Copy + Owned>(
       }
     }
   } by {
-    prove fits(shape, inner, now.saved(inner))
-      and fits(shape, outer, now.saved(outer))
-      and fits(shape, outer, now.current(outer))
     if shape.is_field(outer) { shape.nothing_is_inside_a_field(outer, inner) }
   }
-
-  prove is_sound_flight(shape, now, flight)
-  unfold is_sound(shape, now, flight)
 }
 
 // A child and all that's inside it share one outcome, so the confirmed entries still nest.
@@ -133,8 +113,6 @@ pub proof fn settling_is_sound<V: Equal + Copy + Owned>(
   require every path: FieldPath { after.current(path) == before.current(path) }
   claim is_sound(shape, after, none)
 
-  unfold is_sound(shape, before, flight)
-  prove not flight.sent.has([])
   prove every outer: FieldPath {
     every inner: FieldPath {
       if flight.sent.has(outer) and outer.is_prefix_of(inner) {
@@ -156,7 +134,6 @@ pub proof fn settling_is_sound<V: Equal + Copy + Owned>(
 
   prove is_record(shape, path => after.saved(path))
   prove is_whole(shape, after, path => after.is_in_doubt(path))
-  unfold is_sound(shape, after, none)
 }
 
 // All that's saved inside a child is sent along with it, so a change leaves nothing out.
@@ -170,7 +147,6 @@ pub proof fn changes_are_whole<V: Equal + Copy + Owned>(
   require if not flight.sent.has([]) { flight.is_split_into(save.changes) }
   claim flight.is_sent_as(save, now) and save.has_no_overlap()
 
-  unfold is_sound(shape, now, flight)
   prove not flight.sent.has([])
   prove every change in save.changes {
     every path: FieldPath {
@@ -194,10 +170,6 @@ proof fn change_is_whole<V: Equal + Copy + Owned>(
   require is_sound_flight(shape, now, flight), change.path.is_prefix_of(path)
   require flight.is_described_by(change), flight.is_listed_by(change)
   claim change.gives(path, flight.held(now, path))
-
-  prove flight.held(now, path) == (flight.sent.get(path) else :absent)
-  prove fits(shape, path, flight.held(now, path))
-    and fits(shape, change.path, flight.held(now, change.path))
 
   if shape.is_field(change.path) and shape.describes(path) {
     shape.nothing_is_inside_a_field(change.path, path)

@@ -11,7 +11,6 @@ pub proof fn Shape.follows_in_stages(self, outer: [Text], inner: [Text]) {
   }
 
   if outer.size > 0 {
-    prove outer[0] == inner[0] and inner[1..][outer.size - 1..] == inner[outer.size..]
     match self {
       :field(_) => {}
       :group(parts) | :child(parts) => if parts.get(outer[0]) is some(next) {
@@ -45,7 +44,6 @@ proof fn Shape.own_field_has_no_child_above(self, path: [Text], size: Int) {
 
   if self is :group(parts) | :child(parts) and parts.get(path[0]) is some(next) {
     next.own_field_has_no_child_above(path[1..], max(size - 1, 0))
-    prove size == 0 or (path[..size][1..] == path[1..][..size - 1] and path[..size][0] == path[0])
   }
 }
 
@@ -62,14 +60,12 @@ pub proof fn Shape.default_has_no_child_above(self, part: [Text], field: [Text],
   claim @is_field(field)
   claim if outer.is_prefix_of(field) and @is_child(outer) { outer.is_prefix_of(part) }
 
-  @follows_in_stages(part, field)
   @parts_are_valid(part)
   if @part_at(part) is some(found) {
     found.own_field_has_no_child_above(field[part.size..], 0)
     if outer.is_prefix_of(field) and outer.size > part.size {
       @follows_in_stages(part, outer)
       found.own_field_has_no_child_above(field[part.size..], outer.size - part.size)
-      prove field[part.size..][..outer.size - part.size] == outer[part.size..]
     }
   }
 }

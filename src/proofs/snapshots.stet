@@ -34,20 +34,6 @@ proof fn entries_make_a_part<V: Equal + Copy + Owned>(
   } by {
     if holders.keys().first_where(from => is_held_by(shape, from, given, write)) is some(from) {
       if write.content is not :child { shape.default_has_no_child_above(from, write.path, outer) }
-      prove outer.is_prefix_of(from)
     }
   }
-}
-
-proof fn entries_are_defaults<V: Equal + Copy + Owned>(
-  shape: Shape<V>,
-  part: FieldPath,
-  given: Map<FieldPath, V>,
-  writes: [Write<V>],
-) {
-  require given.is_empty(), not shape.is_child(part), has_entries_of(shape, part, writes)
-  require every write in writes { is_held_by(shape, part, given, write) }
-  claim are_defaults(shape, part, writes)
-
-  prove every write in writes { write.content == fresh(shape, part, write.path) }
 }

@@ -7,8 +7,6 @@ proof fn Tracker.reverting_is_safe(self, path: FieldPath) {
     } else if @ledger.current(other) is not :absent {
       @reverted(path, other) == @ledger.current(other)
     }
-  } by {
-    unfold @reverted(path, other)
   }
 
   claim @shape.describes(path) or not @differs_within(path)
@@ -44,12 +42,6 @@ proof fn Tracker.reverting_replaces(self, path: FieldPath, part: FieldPath) {
       } else {
         @ledger.saved(other)
       }
-  } by {
-    unfold @reverted(path, other)
-  }
-
-  prove every other: FieldPath {
-    part.is_prefix_of(other) == (path.is_prefix_of(other) or @share_a_removed_child(path, other))
   }
 }
 
@@ -86,9 +78,5 @@ internal proof fn Tracker.entries_fit(self, path: FieldPath) {
     }
   } by {
     @shape.follows_in_stages(path, inner)
-    prove nesting.fits(@shape, inner, @ledger.current(inner))
-      and nesting.fits(@shape, inner, @ledger.saved(inner))
   }
-
-  nesting.sound_means_records(@shape, @ledger, @flight)
 }
