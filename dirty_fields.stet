@@ -8,7 +8,7 @@ pub module
 
 part src/proofs/tracker
 
-import ./src/ledger { Ledger }
+import ./src/ledger { Ledger, Write }
 import ./src/nesting
 import ./src/paths
 import ./src/problems
@@ -17,10 +17,6 @@ import ./src/schedule { Schedule }
 import ./src/shape { Shape }
 import ./src/snapshots
 import ./src/storage
-
-pub type Content<V> = ledger.Content<V>
-
-pub type Write<V> = ledger.Write<V>
 
 pub type Wait = schedule.Wait
 
@@ -171,7 +167,7 @@ pub fn Tracker.snapshot(self, path: FieldPath = []) -> Snapshot<V> fails Problem
   claim succeeds == (@shape.describes(path) and @exists(path))
   claim if succeeds {
     every inner: FieldPath {
-      if path.is_prefix_of(inner) { result.says(path, inner, @ledger.current(inner)) }
+      if path.is_prefix_of(inner) { snapshots.says(result, path, inner, @ledger.current(inner)) }
     }
   }
 
@@ -545,7 +541,7 @@ spec fn Tracker.has_begun(self, save: Save<V>) -> Bool {
     and @flight is some(flight)
     and flight.is_carried_by(save.changes)
     and @is_sending(save)
-    and save.has_no_overlap()
+    and saves.has_no_overlap(save)
 }
 
 // Whether this is the save that's in flight, as it was handed out.

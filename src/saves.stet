@@ -206,7 +206,7 @@ pub spec fn Flight.is_listed_by<V: Equal + Copy + Owned>(self, change: Change<V>
   if change.action is :put(contents) {
     every path: FieldPath {
       if change.path.is_prefix_of(path) {
-        contents.says(change.path, path, @sent.get(path) else :absent)
+        snapshots.says(contents, change.path, path, @sent.get(path) else :absent)
       }
     }
   }
@@ -223,22 +223,23 @@ pub spec fn Flight.is_split_into<V: Equal + Copy + Owned>(self, changes: [Change
 }
 
 // Whether storing a change leaves this content at a path that's at or inside its own.
-pub spec fn Change.gives<V: Equal + Copy + Owned>(
-  self,
+pub spec fn gives<V: Equal + Copy + Owned>(
+  change: Change<V>,
   path: FieldPath,
   content: Content<V>,
 ) -> Bool {
-  match @action {
-    :set(value) => content == if path == @path { :value(value) } else { :absent }
-    :put(contents) => (path != @path or content is :child) and contents.says(@path, path, content)
+  match change.action {
+    :set(value) => content == if path == change.path { :value(value) } else { :absent }
+    :put(contents) => (path != change.path or content is :child)
+      and snapshots.says(contents, change.path, path, content)
     :remove => content is :absent
   }
 }
 
 // Whether no change is at or inside another.
-pub spec fn Save.has_no_overlap(self) -> Bool {
-  every i, first in @changes {
-    every j, second in @changes { i == j or not first.path.is_prefix_of(second.path) }
+pub spec fn has_no_overlap<V: Owned>(save: Save<V>) -> Bool {
+  every i, first in save.changes {
+    every j, second in save.changes { i == j or not first.path.is_prefix_of(second.path) }
   }
 }
 
@@ -256,7 +257,7 @@ pub spec fn Flight.is_sent_as<V: Equal + Copy + Owned>(
     and every change in save.changes {
       every path: FieldPath {
         if change.path.is_prefix_of(path) {
-          @carrier(path) == change.path and change.gives(path, @held(ledger, path))
+          @carrier(path) == change.path and gives(change, path, @held(ledger, path))
         }
       }
     }

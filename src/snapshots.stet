@@ -109,7 +109,7 @@ fn entries_of<V: Equal + Copy + Owned>(
 pub fn collect<V: Equal + Copy + Owned>(part: FieldPath, entries: [Write<V>]) -> Snapshot<V> {
   proved require every entry in entries { part.is_prefix_of(entry.path) }
   claim every path: FieldPath {
-    if part.is_prefix_of(path) { result.lists(part, path, entries) }
+    if part.is_prefix_of(path) { lists(result, part, path, entries) }
   }
 
   var snapshot = Snapshot<V> {}
@@ -130,40 +130,40 @@ pub fn collect<V: Equal + Copy + Owned>(part: FieldPath, entries: [Write<V>]) ->
 
 // Whether a snapshot of a part gives a path this content, and no other. It doesn't list a child
 // whose snapshot it is.
-pub spec fn Snapshot.says<V: Equal + Copy + Owned>(
-  self,
+pub spec fn says<V: Equal + Copy + Owned>(
+  snapshot: Snapshot<V>,
   part: FieldPath,
   path: FieldPath,
   content: Content<V>,
 ) -> Bool {
   inner = path[part.size..]
-  @children.has(inner) == (content is :child and path != part)
-    and (every field in @fields {
+  snapshot.children.has(inner) == (content is :child and path != part)
+    and (every field in snapshot.fields {
       if field.0 == inner { content == :value(field.1) }
     })
     and if content is :value(_) {
-      any field in @fields { field.0 == inner }
+      any field in snapshot.fields { field.0 == inner }
     }
 }
 
-// Whether it lists for a path just what some entries have for it.
-pub spec fn Snapshot.lists<V: Equal + Copy + Owned>(
-  self,
+// Whether a snapshot lists for a path just what some entries have for it.
+pub spec fn lists<V: Equal + Copy + Owned>(
+  snapshot: Snapshot<V>,
   part: FieldPath,
   path: FieldPath,
   entries: [Write<V>],
 ) -> Bool {
   inner = path[part.size..]
-  @children.has(inner)
+  snapshot.children.has(inner)
       == (path != part and any entry in entries { entry.path == path and entry.content is :child })
-    and (every field in @fields {
+    and (every field in snapshot.fields {
       if field.0 == inner {
         any entry in entries { entry.path == path and entry.content == :value(field.1) }
       }
     })
     and every entry in entries {
       if entry.path == path and entry.content is :value(_) {
-        any field in @fields { field.0 == inner }
+        any field in snapshot.fields { field.0 == inner }
       }
     }
 }

@@ -145,13 +145,13 @@ pub proof fn changes_are_whole<V: Equal + Copy + Owned>(
 ) {
   require is_sound(shape, now, flight), save.id == flight.id, flight.is_carried_by(save.changes)
   require if not flight.sent.has([]) { flight.is_split_into(save.changes) }
-  claim flight.is_sent_as(save, now) and save.has_no_overlap()
+  claim flight.is_sent_as(save, now) and saves.has_no_overlap(save)
 
   prove not flight.sent.has([])
   prove every change in save.changes {
     every path: FieldPath {
       if change.path.is_prefix_of(path) {
-        flight.carrier(path) == change.path and change.gives(path, flight.held(now, path))
+        flight.carrier(path) == change.path and saves.gives(change, path, flight.held(now, path))
       }
     }
   } by {
@@ -169,7 +169,7 @@ proof fn change_is_whole<V: Equal + Copy + Owned>(
 ) {
   require is_sound_flight(shape, now, flight), change.path.is_prefix_of(path)
   require flight.is_described_by(change), flight.is_listed_by(change)
-  claim change.gives(path, flight.held(now, path))
+  claim saves.gives(change, path, flight.held(now, path))
 
   if shape.is_field(change.path) and shape.describes(path) {
     shape.nothing_is_inside_a_field(change.path, path)
