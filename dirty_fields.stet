@@ -147,19 +147,7 @@ pub fn Tracker.keys(self, children: FieldPath) -> List<Text> fails Problem {
 
   if @shape.at(children) is not :children(_) { fail :not_children(children) }
   @check_exists(children)
-  inside = @ledger.present_within(children)
-  direct = inside.filter(path => path.size == children.size + 1)
-  prove every child in direct {
-    children.is_prefix_of(child) and child.size == children.size + 1
-  }
-
-  prove every child in direct { child == children + [child[children.size]] }
-  prove paths.are_in_order(direct)
-  prove every i in 1..direct.size { direct[i - 1][children.size] < direct[i][children.size] } by {
-    paths.siblings_sort_by_key(children, direct[i - 1], direct[i])
-  }
-
-  direct.map(child => child[children.size])
+  paths.keys_under(children, @ledger.present_within(children))
 }
 
 // Returns all that a part holds now. With no path, it's the whole record.

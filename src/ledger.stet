@@ -248,7 +248,6 @@ pub fn Ledger.present_within(self, part: FieldPath) -> List<FieldPath> {
   claim paths.are_in_order(result)
 
   var found = paths_within(@confirmed, part) + paths_within(@edits, part)
-
   found.retain(path => @current(path) is not :absent)
   paths.in_order(found)
 }

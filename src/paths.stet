@@ -1,3 +1,7 @@
+// Paths, and the order in which they sort.
+
+part proofs/paths
+
 // The names and keys that lead from the top of a record to one of its parts, as in
 // ["guests", "g1", "name"]. It's a list, so that a key can hold any character.
 pub type FieldPath = List<Text>
@@ -20,18 +24,6 @@ pub fn in_order(take paths: List<FieldPath>) -> List<FieldPath> {
   paths
 }
 
-proof fn dedup_leaves_order(paths: [FieldPath]) {
-  require every i in 1..paths.size { paths[i - 1] <= paths[i] }
-  claim are_in_order(paths.deduped())
-
-  if paths.size > 1 {
-    dedup_leaves_order(paths[..paths.size - 1])
-    kept = paths[..paths.size - 1].deduped()
-    prove kept[kept.size - 1] <= paths[paths.size - 1]
-    prove every i in 0..kept.size - 1 { kept[i] < paths[paths.size - 1] }
-  }
-}
-
 // Returns the first path that sorts after all that's inside a part.
 pub fn end_of(part: FieldPath) -> FieldPath {
   require not part.is_empty()
@@ -46,33 +38,24 @@ pub fn end_of(part: FieldPath) -> FieldPath {
   end
 }
 
-proof fn inside_is_a_range(part: [Text], end: [Text], path: [Text]) {
-  require part.size > 0, end.size == part.size, end[..end.size - 1] == part[..part.size - 1]
-  require end[end.size - 1] == part[part.size - 1] + "\0"
-  claim part.is_prefix_of(path) == (part <= path and path < end)
-
-  if path.size > 0 {
-    if part.size > 1 {
-      inside_is_a_range(part[1..], end[1..], path[1..])
-    } else {
-      nothing_sorts_between(part[0].bytes, end[0].bytes, path[0].bytes)
+// Returns the last item of each path that's directly inside a parent.
+pub fn keys_under(parent: FieldPath, inside: [FieldPath]) -> List<Text> {
+  proved require are_in_order(inside) and every path in inside { parent.is_prefix_of(path) }
+  claim every child: FieldPath {
+    if parent.is_prefix_of(child) and child.size == parent.size + 1 {
+      result.has(child[parent.size]) == inside.has(child)
     }
   }
-}
 
-proof fn nothing_sorts_between(name: [u8], next: [u8], other: [u8]) {
-  require next == name + [0]
-  claim (not other.less(name) and other.less(next)) == (other == name)
+  claim every i in 1..result.size { result[i - 1] < result[i] }
 
-  if other.size > 0 and name.size > 0 and other[0] == name[0] {
-    nothing_sorts_between(name[1..], next[1..], other[1..])
+  direct = inside.filter(path => path.size == parent.size + 1)
+  prove every child in direct { parent.is_prefix_of(child) and child.size == parent.size + 1 }
+  prove every child in direct { child == parent + [child[parent.size]] }
+  prove are_in_order(direct)
+  prove every i in 1..direct.size { direct[i - 1][parent.size] < direct[i][parent.size] } by {
+    siblings_sort_by_key(parent, direct[i - 1], direct[i])
   }
-}
 
-pub proof fn siblings_sort_by_key(parent: [Text], first: [Text], second: [Text]) {
-  require parent.is_prefix_of(first), first.size == parent.size + 1
-  require parent.is_prefix_of(second), second.size == parent.size + 1
-  claim (first < second) == (first[parent.size] < second[parent.size])
-
-  if parent.size > 0 { siblings_sort_by_key(parent[1..], first[1..], second[1..]) }
+  direct.map(child => child[parent.size])
 }

@@ -115,7 +115,6 @@ pub fn collect<V: Equal + Copy + Owned>(part: FieldPath, entries: [Write<V>]) ->
   var snapshot = Snapshot<V> {}
   for entry in entries {
     inner = entry.path[part.size..]
-
     match entry.content {
       :value(value) => snapshot.fields.push((inner, value))
       :child => if not inner.is_empty() { snapshot.children.push(inner) }
