@@ -267,7 +267,10 @@ pub fn Tracker.add(
 
   if @has(child) { fail :child_exists(child) }
   @check_exists(child[..child.size - 1])
-  @replace(child, snapshots.expand(contents, child, @shape), now)
+  writes = snapshots.expand(contents, child, @shape)
+  changed = @ledger.replace(child, writes)
+  proof nesting.replacing_is_sound(@shape, old @ledger, @ledger, @flight, child, writes)
+  if changed { @note_edit(now) }
 }
 
 // Removes a child, with all that it holds.
@@ -281,7 +284,9 @@ pub fn Tracker.remove(edit self, child: FieldPath, now: MonotonicTime) fails Pro
   claim @has_timed_edit(old self, now)
 
   if not @has(child) { fail :no_such_child(child) }
-  @replace(child, [], now)
+  changed = @ledger.replace(child, [])
+  proof nesting.editing_is_sound(@shape, old @ledger, @ledger, @flight, child)
+  if changed { @note_edit(now) }
 }
 
 // Puts a field, or all of a larger part, back as it was last confirmed. Use [] for the whole
@@ -311,10 +316,34 @@ pub fn Tracker.revert(edit self, path: FieldPath, now: MonotonicTime) fails Prob
 
   part = @missing_child(path) else path
   proof @reverting_replaces(path, part)
+  writes = @reverted_entries(part)
+  changed = @ledger.replace(part, writes)
+  proof nesting.replacing_is_sound(@shape, old @ledger, @ledger, @flight, part, writes)
+  if changed { @note_edit(now) }
+}
+
+// Returns all that a part holds once it's reverted.
+fn Tracker.reverted_entries(self, part: FieldPath) -> List<Write<V>> fails Problem {
+  claim if @shape.describes(part) { succeeds }
+  claim if succeeds { nesting.fills(@shape, part, result) }
+  claim if succeeds and @shape.describes(part) {
+    every path: FieldPath {
+      if part.is_prefix_of(path) {
+        (ledger.written(result, path) else :absent)
+          == if @is_never_saved(part) {
+            snapshots.fresh(@shape, part, path)
+          } else {
+            @ledger.saved(path)
+          }
+      }
+    }
+  }
+
+  proof nesting.sound_means_records(@shape, @ledger, @flight)
   if @is_in_new_child(part) {
-    @replace(part, snapshots.expand(Snapshot {}, part, @shape), now)
+    snapshots.expand(Snapshot {}, part, @shape)
   } else {
-    @replace(part, @ledger.saved_within(part), now)
+    @ledger.saved_within(part)
   }
 }
 
@@ -326,29 +355,6 @@ fn Tracker.is_in_new_child(self, part: FieldPath) -> Bool {
   @shape.children_along(part).last() is some(child)
     and child != part
     and @ledger.saved(child) is :absent
-}
-
-fn Tracker.replace(edit self, part: FieldPath, writes: [Write<V>], now: MonotonicTime) {
-  proved require nesting.is_reachable(@shape, @ledger, part)
-  proved require nesting.is_part(@shape, part, writes)
-  claim every path: FieldPath {
-    @ledger.current(path)
-      == if part.is_prefix_of(path) {
-        ledger.written(writes, path) else :absent
-      } else {
-        (old @ledger).current(path)
-      }
-  }
-
-  claim every path: FieldPath { @ledger.saved(path) == (old @ledger).saved(path) }
-  claim every path: FieldPath { @ledger.is_in_doubt(path) == (old @ledger).is_in_doubt(path) }
-  claim if (old self).is_scheduled() { @is_scheduled() }
-  claim @has_timed_edit(old self, now)
-
-  changed = @ledger.replace(part, writes)
-  prove nesting.is_record_within(@shape, part, path => @ledger.current(path))
-  proof nesting.editing_is_sound(@shape, old @ledger, @ledger, @flight, part)
-  if changed { @note_edit(now) }
 }
 
 fn Tracker.note_edit(edit self, now: MonotonicTime) {
@@ -405,7 +411,6 @@ pub fn Tracker.begin_save(edit self) -> Save<V>? fails Problem {
 }
 
 fn Tracker.send(edit self) -> Save<V> {
-  proved require @flight is none
   claim @has_begun(result) and result.id > old @saves_begun
 
   @schedule.note_save_began()

@@ -44,7 +44,6 @@ pub type Ledger<V: Equal + Copy + Owned> {
   in_doubt: Set<FieldPath> = Set(),  // A save may have left these different from `confirmed`.
 }
   claim @confirmed.is_valid() and @edits.is_valid()
-  claim every path: FieldPath { @confirmed.get(path) is not some(:absent) }
   claim every path: FieldPath {
     if @edits.get(path) is some(edited) { edited != content_at(@confirmed, path) }
   }
@@ -58,14 +57,12 @@ fn content_at<V: Copy + Owned>(
 
 // Starts with these contents confirmed, and nothing edited.
 pub fn Ledger.new(writes: [Write<V>]) -> Ledger<V> {
-  proved require every write in writes { write.content is not :absent }
   claim every path: FieldPath { not result.is_dirty(path) and not result.is_in_doubt(path) }
   claim every path: FieldPath { result.saved(path) == (written(writes, path) else :absent) }
 
   var confirmed = SortedMap<FieldPath, Content<V>>.new()
   for done, write in writes {
     invariant confirmed.is_valid()
-    invariant every path: FieldPath { confirmed.get(path) is not some(:absent) }
     invariant every path: FieldPath {
       content_at(confirmed, path) == (written(writes[..done], path) else :absent)
     }
@@ -225,9 +222,7 @@ pub fn Ledger.has_dirty_within(self, part: FieldPath) -> Bool {
 // Returns the confirmed entries at or inside a part, in order.
 pub fn Ledger.saved_within(self, part: FieldPath) -> List<Write<V>> {
   claim every write in result {
-    part.is_prefix_of(write.path)
-      and write.content == @saved(write.path)
-      and write.content is not :absent
+    part.is_prefix_of(write.path) and write.content == @saved(write.path)
   }
 
   claim every path: FieldPath {
@@ -253,34 +248,38 @@ pub fn Ledger.present_within(self, part: FieldPath) -> List<FieldPath> {
 }
 
 fn paths_within<T>(map: SortedMap<FieldPath, T>, part: FieldPath) -> List<FieldPath> {
-  proved require map.is_valid()
-  claim every path: FieldPath {
-    result.has(path) == (part.is_prefix_of(path) and map.has(path))
+  claim if map.is_valid() {
+    paths.are_in_order(result) and every path: FieldPath {
+      result.has(path) == (part.is_prefix_of(path) and map.has(path))
+    }
   }
-
-  claim paths.are_in_order(result)
 
   inside = within(map, part)
   spec entries = inside.entries()
   found = inside.map((path, _) => path)
-  prove found == entries.map(entry => entry.key)
-  prove every later in 0..entries.size {
-    every earlier in 0..later { sorted.lt(entries[earlier].key, entries[later].key) }
+  prove if map.is_valid() { found == entries.map(entry => entry.key) }
+  prove if map.is_valid() {
+    every later in 0..entries.size {
+      every earlier in 0..later { sorted.lt(entries[earlier].key, entries[later].key) }
+    }
   }
 
   found
 }
 
 fn within<T>(map: SortedMap<FieldPath, T>, part: FieldPath) -> sorted.Iter<FieldPath, T> {
-  proved require map.is_valid()
-  claim result.is_valid() and not result.is_reversed()
-  claim sorted.is_ascending(result.entries())
-  claim every entry in result.entries() {
-    part.is_prefix_of(entry.key) and identical(map.value_of(entry.key), some(entry.value))
+  claim if map.is_valid() {
+    result.is_valid() and not result.is_reversed() and sorted.is_ascending(result.entries())
+  }
+
+  claim if map.is_valid() {
+    every entry in result.entries() {
+      part.is_prefix_of(entry.key) and identical(map.value_of(entry.key), some(entry.value))
+    }
   }
 
   claim every path: FieldPath {
-    if part.is_prefix_of(path) and map.has(path) {
+    if map.is_valid() and part.is_prefix_of(path) and map.has(path) {
       any entry in result.entries() { entry.key == path }
     }
   }
@@ -291,6 +290,9 @@ fn within<T>(map: SortedMap<FieldPath, T>, part: FieldPath) -> sorted.Iter<Field
     map.iter().at_least(part).less_than(paths.end_of(part))
   }
 
-  proof inside.is_ascending_when_valid()
+  prove if map.is_valid() { sorted.is_ascending(inside.entries()) } by {
+    inside.is_ascending_when_valid()
+  }
+
   inside
 }

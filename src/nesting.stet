@@ -75,6 +75,16 @@ pub spec fn is_part<V: Equal + Copy + Owned>(
     }
 }
 
+// Whether a part would be a record, and the rest left alone, if these entries replaced it.
+pub spec fn fills<V: Equal + Copy + Owned>(
+  shape: Shape<V>,
+  part: FieldPath,
+  writes: [Write<V>],
+) -> Bool {
+  (every write in writes { part.is_prefix_of(write.path) })
+    and is_record_within(shape, part, path => ledger.written(writes, path) else :absent)
+}
+
 // Whether what's shown and what's confirmed are both records, and so is what a save in flight
 // holds.
 pub spec fn is_sound<V: Equal + Copy + Owned>(

@@ -40,20 +40,32 @@ pub fn end_of(part: FieldPath) -> FieldPath {
 
 // Returns the last item of each path that's directly inside a parent.
 pub fn keys_under(parent: FieldPath, inside: [FieldPath]) -> List<Text> {
-  proved require are_in_order(inside) and every path in inside { parent.is_prefix_of(path) }
-  claim every child: FieldPath {
-    if parent.is_prefix_of(child) and child.size == parent.size + 1 {
-      result.has(child[parent.size]) == inside.has(child)
+  spec is_listing = are_in_order(inside) and every path in inside { parent.is_prefix_of(path) }
+  claim if is_listing {
+    every child: FieldPath {
+      if parent.is_prefix_of(child) and child.size == parent.size + 1 {
+        result.has(child[parent.size]) == inside.has(child)
+      }
     }
   }
 
-  claim every i in 1..result.size { result[i - 1] < result[i] }
+  claim if is_listing {
+    every i in 1..result.size { result[i - 1] < result[i] }
+  }
 
   direct = inside.filter(path => path.size == parent.size + 1)
-  prove every child in direct { parent.is_prefix_of(child) and child.size == parent.size + 1 }
-  prove every child in direct { child == parent + [child[parent.size]] }
-  prove are_in_order(direct)
-  prove every i in 1..direct.size { direct[i - 1][parent.size] < direct[i][parent.size] } by {
+  prove if is_listing {
+    every child in direct { parent.is_prefix_of(child) and child.size == parent.size + 1 }
+  }
+
+  prove if is_listing {
+    every child in direct { child == parent + [child[parent.size]] }
+  }
+
+  prove if is_listing { are_in_order(direct) }
+  prove every i in 1..direct.size {
+    if is_listing { direct[i - 1][parent.size] < direct[i][parent.size] }
+  } by {
     siblings_sort_by_key(parent, direct[i - 1], direct[i])
   }
 

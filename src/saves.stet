@@ -71,13 +71,8 @@ fn Flight.change<V: Equal + Copy + Owned>(
   path: FieldPath,
   carried: [FieldPath],
 ) -> Change<V> {
-  proved require @sent.has(path) and @carrier(path) == path
-  proved require every inner: FieldPath {
-    carried.has(inner) == (@sent.has(inner) and @carrier(inner) == path)
-  }
-
   claim result.path == path and @is_described_by(result)
-  claim if not path.is_empty() { @is_listed_by(result) }
+  claim if not path.is_empty() and @carries(path, carried) { @is_listed_by(result) }
 
   action: Action<V> = match @sent[path] {
     :value(value) => :set(value)
@@ -168,6 +163,13 @@ pub spec fn Flight.held<V: Equal + Copy + Owned>(
 pub proof fn Flight.shares_carrier(self, outer: FieldPath, inner: FieldPath) {
   require @sent.has(outer), outer.is_prefix_of(inner), not outer.is_empty()
   claim @carrier(outer) == @carrier(inner)
+}
+
+// Whether a path has a change of its own, which carries just these entries.
+spec fn Flight.carries(self, path: FieldPath, carried: [FieldPath]) -> Bool {
+  @carrier(path) == path and every inner: FieldPath {
+    carried.has(inner) == (@sent.has(inner) and @carrier(inner) == path)
+  }
 }
 
 // What the caller said became of an entry.

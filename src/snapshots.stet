@@ -18,8 +18,10 @@ pub fn expand<V: Equal + Copy + Owned>(
   part: FieldPath,
   shape: Shape<V>,
 ) -> List<Write<V>> fails Problem {
-  proved require shape.is_valid()
-  claim if succeeds { nesting.is_part(shape, part, result) }
+  claim if succeeds and shape.is_valid() {
+    nesting.is_part(shape, part, result) and nesting.fills(shape, part, result)
+  }
+
   claim if succeeds and shape.is_child(part) {
     any write in result { write.path == part }
   }
@@ -40,11 +42,29 @@ pub fn expand<V: Equal + Copy + Owned>(
     if given.put(path, value) is not none { fail :duplicate(path) }
   }
 
-  holders = holders_of(part, listed + given.keys(), shape)
+  named = listed + given.keys()
+  prove every path, _ in given { part.is_prefix_of(path) }
+  prove every path in named { part.is_prefix_of(path) }
+  holders = holders_of(part, named, shape)
+  prove are_holders(shape, part, holders)
   var writes = List<Write<V>>()
-  for holder in holders { writes.append(entries_of(holder, given, shape)) }
+  for holder in holders {
+    // The entries so far are just those of the holders that are done.
+    invariant every write in writes {
+      any from in holders { is_held_by(shape, from, given, write) }
+    }
 
-  proof entries_make_a_part(shape, part, holders, given, writes)
+    invariant every from in holders { _rest.has(from) or has_entries_of(shape, from, writes) }
+
+    writes.append(entries_of(holder, given, shape))
+  }
+
+  prove if shape.is_valid() {
+    nesting.is_part(shape, part, writes) and nesting.fills(shape, part, writes)
+  } by {
+    entries_make_a_part(shape, part, holders, given, writes)
+  }
+
   prove if snapshot.fields.is_empty()
       and snapshot.children.is_empty()
       and not shape.is_child(part) {
@@ -58,14 +78,10 @@ pub fn expand<V: Equal + Copy + Owned>(
 
 // Returns a part, and each child inside it that's at or around one of some paths.
 fn holders_of<V: Owned>(part: FieldPath, inside: [FieldPath], shape: Shape<V>) -> Set<FieldPath> {
-  proved require every path in inside { part.is_prefix_of(path) }
-  claim are_holders(shape, part, result)
-  claim every holder: FieldPath {
-    holder == part
-      or result.has(holder)
-        == (part.is_prefix_of(holder)
-          and shape.is_child(holder)
-          and any path in inside { holder.is_prefix_of(path) })
+  claim result.has(part)
+  claim if every path in inside { part.is_prefix_of(path) } { are_holders(shape, part, result) }
+  claim every holder in result {
+    holder == part or (shape.is_child(holder) and not inside.is_empty())
   }
 
   var holders = Set<FieldPath>.of([part])
@@ -74,7 +90,7 @@ fn holders_of<V: Owned>(part: FieldPath, inside: [FieldPath], shape: Shape<V>) -
     invariant every holder: FieldPath {
       holder == part
         or holders.has(holder)
-          == (part.is_prefix_of(holder)
+          == (holder.size > part.size
             and shape.is_child(holder)
             and any earlier in inside[..done] { holder.is_prefix_of(earlier) })
     }
@@ -107,9 +123,10 @@ fn entries_of<V: Equal + Copy + Owned>(
 
 // Makes a snapshot of a part from the entries inside it.
 pub fn collect<V: Equal + Copy + Owned>(part: FieldPath, entries: [Write<V>]) -> Snapshot<V> {
-  proved require every entry in entries { part.is_prefix_of(entry.path) }
-  claim every path: FieldPath {
-    if part.is_prefix_of(path) { lists(result, part, path, entries) }
+  claim if every entry in entries { part.is_prefix_of(entry.path) } {
+    every path: FieldPath {
+      if part.is_prefix_of(path) { lists(result, part, path, entries) }
+    }
   }
 
   var snapshot = Snapshot<V> {}

@@ -60,6 +60,33 @@ pub proof fn editing_is_sound<V: Equal + Copy + Owned>(
   }
 }
 
+pub proof fn replacing_is_sound<V: Equal + Copy + Owned>(
+  shape: Shape<V>,
+  before: Ledger<V>,
+  after: Ledger<V>,
+  flight: Flight<V>?,
+  part: FieldPath,
+  writes: [Write<V>],
+) {
+  require is_sound(shape, before, flight),
+    is_reachable(shape, before, part),
+    fills(shape, part, writes)
+  require every path: FieldPath { after.saved(path) == before.saved(path) }
+  require every path: FieldPath { after.is_in_doubt(path) == before.is_in_doubt(path) }
+  require every path: FieldPath {
+    after.current(path)
+      == (ledger.written(writes, path)
+        else if part.is_prefix_of(path) { :absent } else { before.current(path) })
+  }
+
+  claim is_sound(shape, after, flight)
+  claim every path: FieldPath {
+    part.is_prefix_of(path) or after.current(path) == before.current(path)
+  }
+
+  editing_is_sound(shape, before, after, flight, part)
+}
+
 pub proof fn setting_is_sound<V: Equal + Copy + Owned>(
   shape: Shape<V>,
   before: Ledger<V>,

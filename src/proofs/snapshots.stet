@@ -14,6 +14,7 @@ proof fn entries_make_a_part<V: Equal + Copy + Owned>(
 
   require every from in holders { has_entries_of(shape, from, writes) }
   claim nesting.is_part(shape, part, writes)
+  claim nesting.fills(shape, part, writes)
 
   prove every write in writes {
     part.is_prefix_of(write.path)

@@ -1,0 +1,32 @@
+#!/bin/sh
+# A program that imports the package has to prove and run, whatever its values are. A `proved
+# require` anywhere in the package would be left for that program to prove.
+set -eu
+package=$PWD
+work=$(mktemp -d)
+trap 'rm -rf "$work"' EXIT
+
+stet new "$work/app" tool empty
+cd "$work/app"
+stet add "$package" forms/dirty_fields
+cat > src/main.stet <<'END'
+import forms/dirty_fields { Tracker }
+
+fn main() {
+  now = Clock.monotonic()
+  var form = Tracker<F64>.new([:field("budget", 0.0), :children("items", [:field("price", 1.5)])])
+  form.add(["items", "hat"], now)
+  form.add(["items", "mug"], now)
+  if form.autosave(now + 1s) is some(save) {
+    form.set(["budget"], 20.0, now)
+    form.remove(["items", "hat"], now)
+    form.finish_save(save.id, :stored, now)
+  }
+
+  form.revert(["items"], now)
+  Console.print("{form.keys(["items"])} {form.dirty_paths()} {form.snapshot().fields.size}")
+}
+END
+
+stet prove
+test "$(stet run src/main.stet)" = '["hat", "mug"] [["budget"]] 3'
