@@ -56,7 +56,7 @@ pub fn expand<V: Equal + Copy + Owned>(
 
     invariant every from in holders { _rest.has(from) or has_entries_of(shape, from, writes) }
 
-    writes.append(entries_of(holder, given, shape))
+    add_entries(edit writes, holder, given, shape)
   }
 
   prove if shape.is_valid() {
@@ -101,24 +101,23 @@ fn holders_of<V: Owned>(part: FieldPath, inside: [FieldPath], shape: Shape<V>) -
   holders
 }
 
-// Returns the entries of a part or a child, without those of the children inside it.
-fn entries_of<V: Equal + Copy + Owned>(
+// Adds the entries of a part or a child, without those of the children inside it.
+fn add_entries<V: Equal + Copy + Owned>(
+  edit writes: List<Write<V>>,
   holder: FieldPath,
   given: Map<FieldPath, V>,
   shape: Shape<V>,
-) -> List<Write<V>> fails Problem {
+) fails Problem {
   claim succeeds == shape.describes(holder)
-  claim if succeeds {
-    every write in result { is_held_by(shape, holder, given, write) }
-  }
-
-  claim if succeeds { has_entries_of(shape, holder, result) }
+  claim (old writes).is_prefix_of(writes)
+  claim every i in (old writes.size)..writes.size { is_held_by(shape, holder, given, writes[i]) }
+  claim if succeeds { has_entries_of(shape, holder, writes) }
 
   holder_shape = shape.at(holder)
-  var writes = holder_shape.defaults(holder)
-    .map(((path, default)) => Write<V> { path, content: :value(given.get(path) else default) })
   if holder_shape is :child(_) { writes.push(Write { path: holder, content: :child }) }
-  writes
+  for (path, default) in holder_shape.defaults(holder) {
+    writes.push(Write { path, content: :value(given.get(path) else default) })
+  }
 }
 
 // Makes a snapshot of a part from the entries inside it.
