@@ -62,17 +62,35 @@ The package can't stop a request that timed out from arriving after its retry. I
 An autosave is due 1 second after the last edit, or 10 seconds after the oldest unsent one if that's sooner. What wasn't stored is retried after 2 seconds, and that doubles up to a minute, though a new edit's save takes it along sooner. To change these, pass a `Timing` to `Tracker.new`.
 
 ## What's proved
-The proofs are checked for records whose values are Text.
-- `inspect` calls a field dirty exactly when it differs from its last confirmed value.
+The proofs hold for records of any shape whose values are Text, and for calls that return.
+
+**What's dirty**
+- `inspect`, `is_dirty` and `dirty_paths` call a field dirty exactly when it differs from its last confirmed value. `inspect` also says exactly whether that field is being saved or in doubt.
+- `get`, `has`, `keys` and `snapshot` give what the record holds now, and `keys` and `dirty_paths` are sorted, with no repeats.
+
+**Editing**
+- `set` changes just its field. `remove` takes away just its child and all that's in it. `add` creates its child, and changes nothing outside it.
+- `revert` brings back every saved value in its part, and changes nothing that exists outside it. A removed child around the part comes back whole. A dirty field or group in a child that was never saved gets its defaults.
+
+**Saving**
 - A confirmed value changes only when the save in flight is answered as stored, and then becomes what the field held when that save began.
 - Beginning or ending a save never changes what the record holds, so a later, different edit is kept, and is dirty once that save is confirmed.
 - A field that's changed back during a save is dirty again if that save succeeds, and is in the next one.
-- A save has a change at or around everything that's dirty or in doubt, and none for anything else. Each `:set` has the field's current value.
-- With no save in flight, an autosave has a due time exactly when something is dirty or in doubt.
+- A save has a change at or around everything that's dirty or in doubt, and none for anything else. No change is inside another. Each `:set` has the field's current value, and each `:put` has just what its child holds. Save ids rise.
+- Whenever `is_all_saved` is true, the server has what the user sees, after any calls and any outcomes. This assumes a server that starts with what was loaded, has no other writer, and stores changes as described above. It also assumes that the outcomes you report are true, and that a change with an unknown outcome is stored either whole or not at all, and before the next save. src/storage.stet describes that server.
+
+**Timing**
+- With no save in flight, an autosave has a due time exactly when something is dirty or in doubt, and `autosave` begins a save exactly when that time has come.
+- Each call that changes the record counts as an edit at the time that you gave, and one that changes nothing doesn't count. A save is due by `quiet` after the last edit.
+- Unless there's nothing left to save, a save is due within `max_wait` of an edit, and within `max_retry` of a save that failed in whole or in part. No later call puts that deadline off, though the save has to wait for one that's in flight.
+- Your `Timing` is never changed.
 
 ## What's only tested
-Most of these are tested against a plain model, with a server that refuses and loses changes. The timing and the refusals are tested by examples.
-- The contents of a `:put`, that no change is inside another, and that each entry gets the outcome of the change that carried it.
-- That the server has what the user sees whenever `is_all_saved` is true.
-- Loading, adding, removing and reverting, and the other calls that read, including `is_dirty` and `dirty_paths`.
-- The exact time at which a save is due, and which calls are refused.
+The tests run the tracker beside a plain model, on generated shapes of record, with a server that refuses and loses changes. After each call they compare all that can be read, and the exact due time. The model or examples are all that check these:
+- That `Tracker.new` follows your description, and that it and `add` give each field the value that you passed or else its default.
+- The exact wait before a retry: that it starts at `first_retry`, doubles, and starts over after a success.
+- Which calls of `Tracker.new` and `add` are refused, and of `finish_save` with an `except`. For every call, which `Problem` it fails with.
+- The order of a save's changes and of a snapshot's lists, and that a snapshot has no repeats.
+- That no call panics. `get` checks at run time that a child which exists has the field.
+
+test/importer.sh checks that a program which imports the package can be proved and run, with values that aren't Text.
