@@ -104,6 +104,16 @@ pub fn Flight.settle<V: Equal + Copy + Owned>(
   exceptions = @by_change(except)
   var is_all_stored = true
   for path, sent in @sent {
+    // Each entry that's done has its outcome, and the rest are as they were.
+    invariant every other: FieldPath {
+      if @sent.has(other) and not _rest.has(other) {
+        has_outcome(old ledger, ledger, other, @sent[other], @outcome_at(other, usual, except))
+      } else {
+        ledger.saved(other) == (old ledger).saved(other)
+          and ledger.is_in_doubt(other) == (old ledger).is_in_doubt(other)
+      }
+    }
+
     outcome = exceptions.get(@carrier(path)) else usual
     ledger.settle(path, sent, outcome)
     if outcome is not :stored { is_all_stored = false }
@@ -148,6 +158,21 @@ pub spec fn Flight.has_settled<V: Equal + Copy + Owned>(
           == (before.is_in_doubt(path)
             or (@sent.has(path) and @outcome_at(path, usual, except) is :unknown))
     }
+  }
+}
+
+spec fn has_outcome<V: Equal + Copy + Owned>(
+  before: Ledger<V>,
+  after: Ledger<V>,
+  path: FieldPath,
+  sent: Content<V>,
+  outcome: Outcome,
+) -> Bool {
+  match outcome {
+    :stored => after.saved(path) == sent and not after.is_in_doubt(path)
+    :refused => after.saved(path) == before.saved(path)
+      and after.is_in_doubt(path) == before.is_in_doubt(path)
+    :unknown => after.saved(path) == before.saved(path) and after.is_in_doubt(path)
   }
 }
 
