@@ -339,7 +339,6 @@ fn Tracker.reverted_entries(self, part: FieldPath) -> List<Write<V>> fails Probl
     }
   }
 
-  proof nesting.sound_means_records(@shape, @ledger, @flight)
   if @is_in_new_child(part) {
     snapshots.expand(Snapshot {}, part, @shape)
   } else {

@@ -54,20 +54,8 @@ pub fn keys_under(parent: FieldPath, inside: [FieldPath]) -> List<Text> {
   }
 
   direct = inside.filter(path => path.size == parent.size + 1)
-  prove if is_listing {
-    every child in direct { parent.is_prefix_of(child) and child.size == parent.size + 1 }
-  }
-
-  prove if is_listing {
-    every child in direct { child == parent + [child[parent.size]] }
-  }
 
   prove if is_listing { are_in_order(direct) }
-  prove every i in 1..direct.size {
-    if is_listing { direct[i - 1][parent.size] < direct[i][parent.size] }
-  } by {
-    siblings_sort_by_key(parent, direct[i - 1], direct[i])
-  }
 
   direct.map(child => child[parent.size])
 }

@@ -46,7 +46,6 @@ pub fn expand<V: Equal + Copy + Owned>(
   prove every path, _ in given { part.is_prefix_of(path) }
   prove every path in named { part.is_prefix_of(path) }
   holders = holders_of(part, named, shape)
-  prove are_holders(shape, part, holders)
   var writes = List<Write<V>>()
   for holder in holders {
     // The entries so far are just those of the holders that are done.

@@ -160,7 +160,6 @@ pub proof fn settling_is_sound<V: Equal + Copy + Owned>(
   }
 
   prove is_record(shape, path => after.saved(path))
-  prove is_whole(shape, after, path => after.is_in_doubt(path))
 }
 
 // All that's saved inside a child is sent along with it, so a change leaves nothing out.

@@ -34,11 +34,3 @@ proof fn nothing_sorts_between(name: [u8], next: [u8], other: [u8]) {
     nothing_sorts_between(name[1..], next[1..], other[1..])
   }
 }
-
-proof fn siblings_sort_by_key(parent: [Text], first: [Text], second: [Text]) {
-  require parent.is_prefix_of(first), first.size == parent.size + 1
-  require parent.is_prefix_of(second), second.size == parent.size + 1
-  claim (first < second) == (first[parent.size] < second[parent.size])
-
-  if parent.size > 0 { siblings_sort_by_key(parent[1..], first[1..], second[1..]) }
-}

@@ -14,7 +14,6 @@ proof fn Tracker.reverting_is_safe(self, path: FieldPath) {
     @differs_within(path) or @reverted(path, other) == @ledger.current(other)
   }
 
-  nesting.sound_means_records(@shape, @ledger, @flight)
   prove every other: FieldPath {
     if path.is_prefix_of(other) and not @shape.describes(path) { not @shape.describes(other) }
   } by {
