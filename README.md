@@ -74,6 +74,7 @@ The proofs hold for records of any shape whose values are Text, and for calls th
 
 **Saving**
 - A confirmed value changes only when the save in flight is answered as stored, and then becomes what the field held when that save began.
+- `finish_save` accepts an answer exactly when it has the id of the save in flight, and `except` lists only that save's changes, each at most once.
 - Beginning or ending a save never changes what the record holds, so a later, different edit is kept, and is dirty once that save is confirmed.
 - A field that's changed back during a save is dirty again if that save succeeds, and is in the next one.
 - A save has a change at or around everything that's dirty or in doubt, and none for anything else. No change is inside another. Each `:set` has the field's current value, and each `:put` has just what its child holds. Save ids rise.
@@ -89,7 +90,7 @@ The proofs hold for records of any shape whose values are Text, and for calls th
 The tests run the tracker beside a plain model, on generated shapes of record, with a server that refuses and loses changes. After each call they compare all that can be read, and the exact due time. The model or examples are all that check these:
 - That `Tracker.new` follows your description, and that it and `add` give each field the value that you passed or else its default.
 - The exact wait before a retry: that it starts at `first_retry`, doubles, and starts over after a success.
-- Which calls of `Tracker.new` and `add` are refused, and of `finish_save` with an `except`. For every call, which `Problem` it fails with.
+- Which calls of `Tracker.new` and `add` are refused. For every call, which `Problem` it fails with.
 - The order of a save's changes and of a snapshot's lists, and that a snapshot has no repeats.
 - That no call panics. `get` checks at run time that a child which exists has the field.
 

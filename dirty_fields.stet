@@ -432,9 +432,8 @@ pub fn Tracker.finish_save(
   except: [(FieldPath, Outcome)] = [],
 ) fails Problem {
   claim if fails { identical(self, old self) } else { @flight is none }
-  claim if except.is_empty() {
-    succeeds == ((old @flight) is some(ended) and ended.id == id)
-  }
+  claim succeeds
+    == ((old @flight) is some(ended) and ended.id == id and ended.names_changes_once(except))
 
   claim if succeeds {
     (old @flight) is some(ended) and ended.id == id and every path: FieldPath {

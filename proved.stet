@@ -50,6 +50,22 @@ pub fn resends_what_was_changed_back(
     and next.changes.any(change => path.starts_with(change.path))
 }
 
+// Begins a save, and gives each of its changes an outcome of its own. Returns whether that answer
+// was accepted, since no other save could begin if it weren't.
+pub fn accepts_any_partial_success(
+  edit form: Tracker<Text>,
+  usual: Outcome,
+  outcomes: Map<FieldPath, Outcome>,
+  now: MonotonicTime,
+) -> Bool {
+  claim if succeeds { result }
+
+  save = form.begin_save() else return true
+  except = save.changes.map(change => (change.path, outcomes.get(change.path) else usual))
+  form.finish_save(save.id, usual, now, except) catch _ { return false }
+  not form.is_saving()
+}
+
 // Returns whether the three calls that say if a field is dirty all agree with its two values.
 pub fn reports_a_dirty_field(form: Tracker<Text>, path: FieldPath) -> Bool {
   claim if succeeds { result }

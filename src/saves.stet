@@ -93,7 +93,7 @@ pub fn Flight.settle<V: Equal + Copy + Owned>(
   usual: Outcome,
   except: [(FieldPath, Outcome)],
 ) -> Bool fails Problem {
-  claim if except.is_empty() { succeeds }
+  claim succeeds == @names_changes_once(except)
   claim if fails { identical(ledger, old ledger) }
   claim every path: FieldPath { ledger.current(path) == (old ledger).current(path) }
   claim if succeeds { @has_settled(old ledger, ledger, usual, except) }
@@ -126,7 +126,7 @@ pub fn Flight.settle<V: Equal + Copy + Owned>(
 // a change that was refused would count as stored.
 fn Flight.by_change(self, outcomes: [(FieldPath, Outcome)]) -> Map<FieldPath, Outcome>
     fails Problem {
-  claim if outcomes.is_empty() { succeeds }
+  claim succeeds == @names_changes_once(outcomes)
   claim if succeeds {
     every path: FieldPath { result.get(path) == listed_for(path, outcomes) }
   }
@@ -138,6 +138,15 @@ fn Flight.by_change(self, outcomes: [(FieldPath, Outcome)]) -> Map<FieldPath, Ou
   }
 
   found
+}
+
+// Whether each outcome is for one of the save's changes, and no two are for the same one.
+pub spec fn Flight.names_changes_once(self, outcomes: [(FieldPath, Outcome)]) -> Bool {
+  every i, listed in outcomes {
+    @sent.has(listed.0)
+      and @carrier(listed.0) == listed.0
+      and every earlier in 0..i { outcomes[earlier].0 != listed.0 }
+  }
 }
 
 // Whether each entry that was stored is confirmed, each that may have been is in doubt, and nothing
