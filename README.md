@@ -84,12 +84,12 @@ The proofs hold for records of any shape whose values are Text, and for calls th
 - With no save in flight, an autosave has a due time exactly when something is dirty or in doubt, and `autosave` begins a save exactly when that time has come.
 - Each call that changes the record counts as an edit at the time that you gave, and one that changes nothing doesn't count. A save is due by `quiet` after the last edit.
 - Unless there's nothing left to save, a save is due within `max_wait` of an edit, and within `max_retry` of a save that failed in whole or in part. No later call puts that deadline off, though the save has to wait for one that's in flight.
+- The wait before a retry starts at `first_retry`, and doubles with each failure in a row up to `max_retry`. It starts over after a full success, or once there's nothing left to save. An edit that a save has taken along doesn't hurry the next one.
 - Your `Timing` is never changed.
 
 ## What's only tested
 The tests run the tracker beside a plain model, on generated shapes of record, with a server that refuses and loses changes. After each call they compare all that can be read, and the exact due time. The model or examples are all that check these:
 - That `Tracker.new` follows your description, and that it and `add` give each field the value that you passed or else its default.
-- The exact wait before a retry: that it starts at `first_retry`, doubles, and starts over after a success.
 - Which calls of `Tracker.new` and `add` are refused. For every call, which `Problem` it fails with.
 - The order of a save's changes and of a snapshot's lists, and that a snapshot has no repeats.
 - That no call panics. `get` checks at run time that a child which exists has the field.

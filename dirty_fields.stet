@@ -75,6 +75,12 @@ pub type Tracker<V: Equal + Copy + Owned> {
     }
   }
 
+  // The wait between retries is kept until a save ends or there's nothing left to save.
+  claim every pub method except [finish_save] {
+    @schedule.retry_wait == (old @schedule).retry_wait
+      or (@schedule.retry_wait is none and @is_all_saved())
+  }
+
   // No id is used twice.
   claim every pub method { @saves_begun >= old @saves_begun }
 
@@ -456,6 +462,15 @@ pub fn Tracker.finish_save(
     }
   }
 
+  // A retry waits its turn, and there's none after a full success.
+  claim if succeeds and (old @flight) is some(ended) {
+    if @is_all_saved() or ended.is_all_stored(outcome, except) {
+      @schedule.retry_wait is none and if (old self).is_scheduled() { @schedule.retry_at is none }
+    } else {
+      @schedule.has_backed_off(old @schedule, now)
+    }
+  }
+
   flight = @flight else fail :not_in_flight(id)
   if flight.id != id { fail :not_in_flight(id) }
   is_all_stored = flight.settle(edit @ledger, outcome, except)
@@ -518,17 +533,19 @@ spec fn Tracker.has_timed_edit(self, before: Tracker<V>, now: MonotonicTime) -> 
   if every path: FieldPath { @ledger.current(path) == before.ledger.current(path) } {
     identical(self, before)
   } else if @is_all_saved() {
-    @schedule.due_at() is none
+    @schedule.due_at() is none and @schedule.retry_wait is none
   } else {
     @schedule.has_added_edit(before.schedule, now)
       and @schedule.is_due_by(now + @schedule.timing.max_wait)
   }
 }
 
-// Whether a save that was handed out is in flight, and its changes cover all that needs saving.
+// Whether a save that was handed out is in flight, its changes cover all that needs saving, and no
+// earlier edit or failure is left to hurry the next one.
 spec fn Tracker.has_begun(self, save: Save<V>) -> Bool {
   @is_sending_all_unsaved(save.id)
     and save.id == @saves_begun
+    and @schedule.due_at() is none
     and @flight is some(flight)
     and flight.is_carried_by(save.changes)
     and @is_sending(save)

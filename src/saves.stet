@@ -97,9 +97,7 @@ pub fn Flight.settle<V: Equal + Copy + Owned>(
   claim if fails { identical(ledger, old ledger) }
   claim every path: FieldPath { ledger.current(path) == (old ledger).current(path) }
   claim if succeeds { @has_settled(old ledger, ledger, usual, except) }
-  claim if succeeds and result {
-    every path, _ in @sent { @outcome_at(path, usual, except) is :stored }
-  }
+  claim if succeeds { result == @is_all_stored(usual, except) }
 
   exceptions = @by_change(except)
   var is_all_stored = true
@@ -168,6 +166,10 @@ pub spec fn Flight.has_settled<V: Equal + Copy + Owned>(
             or (@sent.has(path) and @outcome_at(path, usual, except) is :unknown))
     }
   }
+}
+
+pub spec fn Flight.is_all_stored(self, usual: Outcome, except: [(FieldPath, Outcome)]) -> Bool {
+  every path, _ in @sent { @outcome_at(path, usual, except) is :stored }
 }
 
 spec fn has_outcome<V: Equal + Copy + Owned>(

@@ -17,7 +17,7 @@ pub type Schedule {
   pub readonly timing: Timing,
   pub readonly edits: Edits? = none,
   pub readonly retry_at: MonotonicTime? = none,
-  retry_wait: Duration? = none,  // The wait after the last save, if that one failed.
+  pub readonly retry_wait: Duration? = none,  // The wait after the last save, if that one failed.
 }
 
 pub fn Schedule.new(timing: Timing) -> Schedule { Schedule { timing } }
@@ -57,6 +57,17 @@ pub spec fn Schedule.has_added_edit(self, before: Schedule, now: MonotonicTime) 
     and edits.first == min(before.edits?.first else now, now)
     and edits.last == max(before.edits?.last else now, now)
     and self == Schedule { ..before, edits }
+}
+
+// Whether this is an earlier schedule with one more failed save, at exactly this time.
+pub spec fn Schedule.has_backed_off(self, before: Schedule, now: MonotonicTime) -> Bool {
+  @retry_wait is some(wait)
+    and @retry_at == now + wait
+    and if before.retry_wait is some(last) {
+      wait == min(last * 2, @timing.max_retry)
+    } else {
+      wait == min(@timing.first_retry, @timing.max_retry)
+    }
 }
 
 // Edits may be reported out of order.
