@@ -264,6 +264,8 @@ pub fn Tracker.add(
   now: MonotonicTime,
   contents: Snapshot<V> = Snapshot {},
 ) fails Problem {
+  claim succeeds
+    == ((old self).has_room_for(child) and snapshots.is_acceptable(contents, child, @shape))
   claim if succeeds { @ledger.current(child) is :child } else { identical(self, old self) }
   claim every other: FieldPath {
     child.is_prefix_of(other) or @ledger.current(other) == (old @ledger).current(other)
@@ -526,6 +528,13 @@ spec fn Tracker.exists(self, path: FieldPath) -> Bool {
   every child: FieldPath {
     if @shape.is_child(child) and child.is_prefix_of(path) { @ledger.current(child) is :child }
   }
+}
+
+// Whether a child is described and doesn't exist, though all those around it do.
+spec fn Tracker.has_room_for(self, child: FieldPath) -> Bool {
+  @shape.is_child(child)
+    and @ledger.current(child) is :absent
+    and nesting.is_reachable(@shape, @ledger, child)
 }
 
 // Whether a call was timed as an edit at `now` if it changed the record, and did nothing otherwise.

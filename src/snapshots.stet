@@ -18,6 +18,7 @@ pub fn expand<V: Equal + Copy + Owned>(
   part: FieldPath,
   shape: Shape<V>,
 ) -> List<Write<V>> fails Problem {
+  claim if shape.describes(part) { succeeds == is_acceptable(snapshot, part, shape) }
   claim if succeeds and shape.is_valid() {
     nesting.is_part(shape, part, result) and nesting.fills(shape, part, result)
   }
@@ -35,7 +36,10 @@ pub fn expand<V: Equal + Copy + Owned>(
   for child in listed { shape.check_child(child) }
 
   var given = Map<FieldPath, V>()
-  for (inner, value) in snapshot.fields {
+  for done, (inner, value) in snapshot.fields {
+    invariant is_keyed_by_path(snapshot.fields[..done], part, given)
+    invariant are_acceptable(snapshot.fields[..done], part, shape)
+
     path = part + inner
     shape.check_field(path)
     check_comparable(path, value)
@@ -141,6 +145,41 @@ pub fn collect<V: Equal + Copy + Owned>(part: FieldPath, entries: [Write<V>]) ->
 }
 
 // The terms of the claims
+
+// Whether a snapshot of a part lists only children and fields that are described.
+pub spec fn is_acceptable<V: Equal + Copy + Owned>(
+  snapshot: Snapshot<V>,
+  part: FieldPath,
+  shape: Shape<V>,
+) -> Bool {
+  (every child in snapshot.children { shape.is_child(part + child) })
+    and are_acceptable(snapshot.fields, part, shape)
+}
+
+// Whether each field is described, has a value that can be compared, and is listed only once.
+spec fn are_acceptable<V: Equal + Copy + Owned>(
+  fields: [(FieldPath, V)],
+  part: FieldPath,
+  shape: Shape<V>,
+) -> Bool {
+  every i, field in fields {
+    shape.is_field(part + field.0)
+      and field.1 == field.1
+      and every earlier in 0..i { fields[earlier].0 != field.0 }
+  }
+}
+
+// Whether a Map holds just these fields of a part, by their whole paths.
+spec fn is_keyed_by_path<V: Equal + Copy + Owned>(
+  fields: [(FieldPath, V)],
+  part: FieldPath,
+  given: Map<FieldPath, V>,
+) -> Bool {
+  (every field in fields { given.get(part + field.0) == some(field.1) })
+    and every path, _ in given {
+      any field in fields { path == part + field.0 }
+    }
+}
 
 // Whether a snapshot of a part gives a path this content, and no other. It doesn't list a child
 // whose snapshot it is.
