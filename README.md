@@ -69,6 +69,7 @@ The proofs hold for records of any shape whose values are Text, and for calls th
 - `get`, `has`, `keys` and `snapshot` give what the record holds now, and `keys` and `dirty_paths` are sorted, with no repeats.
 
 **Editing**
+- `Tracker.new` and `add` give each field the value that you passed or else its default, and create just the children that you listed or implied.
 - `set` changes just its field. `remove` takes away just its child and all that's in it. `add` creates its child, and changes nothing outside it.
 - `add` is accepted exactly when its child is described and missing, the children around it exist, and its contents list only described children and fields, with no field twice.
 - `revert` brings back every saved value in its part, and changes nothing that exists outside it. A removed child around the part comes back whole. A dirty field or group in a child that was never saved gets its defaults.
@@ -90,7 +91,7 @@ The proofs hold for records of any shape whose values are Text, and for calls th
 
 ## What's only tested
 The tests run the tracker beside a plain model, on generated shapes of record, with a server that refuses and loses changes. After each call they compare all that can be read, and the exact due time. The model or examples are all that check these:
-- That `Tracker.new` follows your description, and that it and `add` give each field the value that you passed or else its default.
+- That `Tracker.new` reads your description rightly, with its names, nesting and defaults. The proofs start from what it read.
 - Which calls of `Tracker.new` are refused. For every call, which `Problem` it fails with.
 - The order of a save's changes and of a snapshot's lists, and that a snapshot has no repeats.
 - That no call panics. `get` checks at run time that a child which exists has the field.

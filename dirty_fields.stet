@@ -107,6 +107,7 @@ pub fn Tracker.new(
 ) -> Tracker<V> fails Problem {
   claim if succeeds { result.is_all_saved() and result.is_scheduled() }
   claim if succeeds { result.schedule.timing == timing }
+  claim if succeeds { result.holds([], saved) }
 
   checked = shape.of(parts)
   writes = snapshots.expand(saved, [], checked)
@@ -267,6 +268,7 @@ pub fn Tracker.add(
   claim succeeds
     == ((old self).has_room_for(child) and snapshots.is_acceptable(contents, child, @shape))
   claim if succeeds { @ledger.current(child) is :child } else { identical(self, old self) }
+  claim if succeeds { @holds(child, contents) }
   claim every other: FieldPath {
     child.is_prefix_of(other) or @ledger.current(other) == (old @ledger).current(other)
   }
@@ -527,6 +529,15 @@ spec fn Tracker.is_never_saved(self, path: FieldPath) -> Bool {
 spec fn Tracker.exists(self, path: FieldPath) -> Bool {
   every child: FieldPath {
     if @shape.is_child(child) and child.is_prefix_of(path) { @ledger.current(child) is :child }
+  }
+}
+
+// Whether a part holds just what a caller's snapshot gives it.
+spec fn Tracker.holds(self, part: FieldPath, contents: Snapshot<V>) -> Bool {
+  every path: FieldPath {
+    if part.is_prefix_of(path) {
+      snapshots.implies(contents, part, @shape, path, @ledger.current(path))
+    }
   }
 }
 

@@ -23,6 +23,14 @@ pub fn expand<V: Equal + Copy + Owned>(
     nesting.is_part(shape, part, result) and nesting.fills(shape, part, result)
   }
 
+  claim if succeeds and shape.is_valid() {
+    every path: FieldPath {
+      if part.is_prefix_of(path) {
+        implies(snapshot, part, shape, path, ledger.written(result, path) else :absent)
+      }
+    }
+  }
+
   claim if succeeds and shape.is_child(part) {
     any write in result { write.path == part }
   }
@@ -68,6 +76,22 @@ pub fn expand<V: Equal + Copy + Owned>(
     entries_make_a_part(shape, part, holders, given, writes)
   }
 
+  prove if shape.is_valid() {
+    every path: FieldPath {
+      if part.is_prefix_of(path) {
+        implies(snapshot, part, shape, path, ledger.written(writes, path) else :absent)
+      }
+    }
+  } by {
+    prove every child: FieldPath {
+      if shape.is_child(child) and part.is_prefix_of(child) {
+        holders.has(child) == mentions(snapshot, part, child)
+      }
+    }
+
+    entries_are_implied(snapshot, shape, part, holders, given, writes)
+  }
+
   prove if snapshot.fields.is_empty()
       and snapshot.children.is_empty()
       and not shape.is_child(part) {
@@ -83,6 +107,12 @@ pub fn expand<V: Equal + Copy + Owned>(
 fn holders_of<V: Owned>(part: FieldPath, inside: [FieldPath], shape: Shape<V>) -> Set<FieldPath> {
   claim result.has(part)
   claim if every path in inside { part.is_prefix_of(path) } { are_holders(shape, part, result) }
+  claim every child: FieldPath {
+    if shape.is_child(child) and child.size > part.size {
+      result.has(child) == any path in inside { child.is_prefix_of(path) }
+    }
+  }
+
   claim every holder in result {
     holder == part or (shape.is_child(holder) and not inside.is_empty())
   }
@@ -167,6 +197,36 @@ spec fn are_acceptable<V: Equal + Copy + Owned>(
       and field.1 == field.1
       and every earlier in 0..i { fields[earlier].0 != field.0 }
   }
+}
+
+// Whether a path gets this content from a snapshot that a caller passed in for a part.
+pub spec fn implies<V: Equal + Copy + Owned>(
+  snapshot: Snapshot<V>,
+  part: FieldPath,
+  shape: Shape<V>,
+  path: FieldPath,
+  content: Content<V>,
+) -> Bool {
+  is_present = every child: FieldPath {
+    if shape.is_child(child) and part.is_prefix_of(child) and child.is_prefix_of(path) {
+      mentions(snapshot, part, child)
+    }
+  }
+
+  match shape.part_at(path) {
+    some(:child(_)) if is_present => content is :child
+    some(:field(default)) if is_present => (every field in snapshot.fields {
+      if part + field.0 == path { content == :value(field.1) }
+    }) and (content == :value(default) or any field in snapshot.fields { part + field.0 == path })
+    else => content is :absent
+  }
+}
+
+// Whether a child is the snapshot's own, or is at or around something that it lists.
+spec fn mentions<V: Owned>(snapshot: Snapshot<V>, part: FieldPath, child: FieldPath) -> Bool {
+  child == part
+    or (any inner in snapshot.children { child.is_prefix_of(part + inner) })
+    or any field in snapshot.fields { child.is_prefix_of(part + field.0) }
 }
 
 // Whether a Map holds just these fields of a part, by their whole paths.

@@ -69,3 +69,41 @@ pub proof fn Shape.default_has_no_child_above(self, part: [Text], field: [Text],
     }
   }
 }
+
+proof fn Shape.own_default_is_the_fields(self, path: [Text]) {
+  decreases path.size
+  claim if @own_default(path) is some(default) { identical(@part_at(path), some(:field(default))) }
+
+  if self is :group(parts) | :child(parts) and path.size > 0 and parts.get(path[0]) is some(next) {
+    next.own_default_is_the_fields(path[1..])
+  }
+}
+
+// A field has the same default, whichever part it's reached from.
+pub proof fn Shape.default_is_the_fields(self, part: [Text], field: [Text]) {
+  claim if @default_within(part, field) is some(default) {
+    identical(@part_at(field), some(:field(default)))
+  }
+
+  if part.is_prefix_of(field) and @part_at(part) is some(found) {
+    @follows_in_stages(part, field)
+    found.own_default_is_the_fields(field[part.size..])
+  }
+}
+
+// Returns the innermost child around a field that's inside a part, or else that part.
+pub spec fn Shape.holder_of(self, part: FieldPath, field: FieldPath) -> FieldPath {
+  require @is_valid(), @is_field(field), part.is_prefix_of(field)
+  decreases field.size - part.size
+  claim part.is_prefix_of(result) and (result == part or @is_child(result))
+  claim @default_within(result, field) is not none
+
+  if part.size == field.size { return part }
+  next = field[..part.size + 1]
+  proof @follows_in_stages(part, field)
+  proof @follows_in_stages(part, next)
+  proof @follows_in_stages(next, field)
+  proof @parts_are_valid(part)
+  inner = @holder_of(next, field)
+  if @is_child(inner) { inner } else { part }
+}

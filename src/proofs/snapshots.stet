@@ -38,3 +38,42 @@ proof fn entries_make_a_part<V: Equal + Copy + Owned>(
     }
   }
 }
+
+proof fn entries_are_implied<V: Equal + Copy + Owned>(
+  snapshot: Snapshot<V>,
+  shape: Shape<V>,
+  part: FieldPath,
+  holders: Set<FieldPath>,
+  given: Map<FieldPath, V>,
+  writes: [Write<V>],
+) {
+  require shape.is_valid(), are_holders(shape, part, holders), nesting.is_part(shape, part, writes)
+  require is_keyed_by_path(snapshot.fields, part, given)
+  require every child: FieldPath {
+    if shape.is_child(child) and part.is_prefix_of(child) {
+      holders.has(child) == mentions(snapshot, part, child)
+    }
+  }
+
+  require every write in writes {
+    any from in holders { is_held_by(shape, from, given, write) }
+  }
+
+  require every from in holders { has_entries_of(shape, from, writes) }
+  claim every path: FieldPath {
+    if part.is_prefix_of(path) {
+      implies(snapshot, part, shape, path, ledger.written(writes, path) else :absent)
+    }
+  } by {
+    if shape.is_field(path) {
+      holder = shape.holder_of(part, path)
+      prove every from: FieldPath {
+        if shape.default_within(from, path) is some(default) {
+          identical(shape.part_at(path), some(:field(default)))
+        }
+      } by {
+        shape.default_is_the_fields(from, path)
+      }
+    }
+  }
+}
