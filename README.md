@@ -67,6 +67,7 @@ The proofs hold for records of any shape whose values are Text, and for calls th
 **What's dirty**
 - `inspect`, `is_dirty` and `dirty_paths` call a field dirty exactly when it differs from its last confirmed value. `inspect` also says exactly whether that field is being saved or in doubt.
 - `get`, `has`, `keys` and `snapshot` give what the record holds now, and `keys` and `dirty_paths` are sorted, with no repeats.
+- No field is ever missing from the record or from a child that exists, so `get` doesn't panic, unless a description is deep enough to fill the stack.
 
 **Editing**
 - `Tracker.new` and `add` give each field the value that you passed or else its default, and create just the children that you listed or implied.
@@ -94,6 +95,6 @@ The tests run the tracker beside a plain model, on generated shapes of record, w
 - That `Tracker.new` reads your description rightly, with its names, nesting and defaults. The proofs start from what it read.
 - Which calls of `Tracker.new` are refused. For every call, which `Problem` it fails with.
 - The order of a save's changes and of a snapshot's lists, and that a snapshot has no repeats.
-- That no call panics. `get` checks at run time that a child which exists has the field.
+- That no call panics, other than `get`.
 
 test/importer.sh checks that a program which imports the package can be proved and run, with values that aren't Text.

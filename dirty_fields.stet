@@ -41,7 +41,8 @@ pub type Tracker<V: Equal + Copy + Owned> {
 }
   claim @shape.is_valid()
 
-  // Every entry is one that was described, and none is inside a child that doesn't exist.
+  // Every entry is one that was described, a child that exists has all of its fields, and nothing
+  // is inside one that doesn't.
   claim nesting.is_sound(@shape, @ledger, @flight)
 
   // Only an edit changes what the user sees, and only the end of a save changes what's confirmed or
@@ -122,6 +123,7 @@ pub fn Tracker.new(
 pub fn Tracker.get(self, path: FieldPath) -> V fails Problem {
   claim succeeds == (@shape.is_field(path) and @exists(path))
   claim if succeeds { @ledger.current(path) == :value(result) }
+  claim never panics except ["deep recursion"]
 
   @shape.check_field(path)
   @check_exists(path)

@@ -20,18 +20,41 @@ pub spec fn fits<V: Equal + Copy + Owned>(
   }
 }
 
-// Whether each entry fits the shape, and none is inside a child that doesn't exist.
+// Whether each field of a part has a value, unless a child on the way from that part is missing.
+pub spec fn is_complete<V: Equal + Copy + Owned>(
+  shape: Shape<V>,
+  part: FieldPath,
+  content_at: fn(FieldPath) -> Content<V>,
+) -> Bool {
+  every field: FieldPath {
+    if shape.is_field(field) and part.is_prefix_of(field) and content_at(field) is :absent {
+      any child: FieldPath {
+        shape.is_child(child)
+          and part.is_prefix_of(child)
+          and child.is_prefix_of(field)
+          and content_at(child) is :absent
+      }
+    }
+  }
+}
+
+// Whether no field is missing, each entry fits the shape, and none is inside a child that doesn't
+// exist.
 pub spec fn is_record<V: Equal + Copy + Owned>(
   shape: Shape<V>,
   content_at: fn(FieldPath) -> Content<V>,
 ) -> Bool {
-  (every path: FieldPath { fits(shape, path, content_at(path)) }) and every outer: FieldPath {
-    every inner: FieldPath {
-      if shape.is_child(outer) and outer.is_prefix_of(inner) and content_at(inner) is not :absent {
-        content_at(outer) is :child
+  is_complete(shape, [], content_at)
+    and (every path: FieldPath { fits(shape, path, content_at(path)) })
+    and every outer: FieldPath {
+      every inner: FieldPath {
+        if shape.is_child(outer)
+            and outer.is_prefix_of(inner)
+            and content_at(inner) is not :absent {
+          content_at(outer) is :child
+        }
       }
     }
-  }
 }
 
 // The same, for the entries at or inside a part.
@@ -40,9 +63,10 @@ pub spec fn is_record_within<V: Equal + Copy + Owned>(
   part: FieldPath,
   content_at: fn(FieldPath) -> Content<V>,
 ) -> Bool {
-  (every path: FieldPath {
-    if part.is_prefix_of(path) { fits(shape, path, content_at(path)) }
-  })
+  is_complete(shape, part, content_at)
+    and (every path: FieldPath {
+      if part.is_prefix_of(path) { fits(shape, path, content_at(path)) }
+    })
     and every outer: FieldPath {
       every inner: FieldPath {
         if shape.is_child(outer)
@@ -55,7 +79,7 @@ pub spec fn is_record_within<V: Equal + Copy + Owned>(
     }
 }
 
-// The same, for some entries that are to be all that a part holds.
+// Whether some entries are all in a part, fit the shape, and include the children around them.
 pub spec fn is_part<V: Equal + Copy + Owned>(
   shape: Shape<V>,
   part: FieldPath,

@@ -15,7 +15,7 @@ pub proof fn loading_is_sound<V: Equal + Copy + Owned>(
   writes: [Write<V>],
   loaded: Ledger<V>,
 ) {
-  require shape.is_valid(), shape is :group(_), is_part(shape, [], writes)
+  require shape.is_valid(), shape is :group(_), fills(shape, [], writes)
   require every path: FieldPath { not loaded.needs_saving(path) }
   require every path: FieldPath {
     loaded.saved(path) == (ledger.written(writes, path) else :absent)

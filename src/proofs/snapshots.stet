@@ -16,6 +16,14 @@ proof fn entries_make_a_part<V: Equal + Copy + Owned>(
   claim nesting.is_part(shape, part, writes)
   claim nesting.fills(shape, part, writes)
 
+  prove every field: FieldPath {
+    if shape.is_field(field)
+        and part.is_prefix_of(field)
+        and holders.has(shape.holder_of(part, field)) {
+      ledger.written(writes, field) is not none
+    }
+  }
+
   prove every write in writes {
     part.is_prefix_of(write.path)
       and write.content is not :absent
