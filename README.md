@@ -91,8 +91,9 @@ The proofs hold for records of any shape whose values are Text, and for calls th
 - Your `Timing` is never changed.
 
 ## What's only tested
-The tests run the tracker beside a plain model, on generated shapes of record, with a server that refuses and loses changes. After each call they compare all that can be read, and the exact due time. The model or examples are all that check these:
+The tests run the tracker beside a plain model, on generated shapes of record, with a server that refuses, loses and half stores changes. After each call they compare all that can be read, and the exact due time. The model or examples are all that check these:
 - That `Tracker.new` reads your description rightly, with its names, nesting and defaults. The proofs start from what it read.
+- That a retry also repairs a change that was left half stored, if you reported it as `:unknown`.
 - Which calls of `Tracker.new` are refused. For every call, which `Problem` it fails with.
 - The order of a save's changes and of a snapshot's lists, and that a snapshot has no repeats.
 - That no call panics, other than `get`.

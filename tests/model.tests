@@ -11,7 +11,7 @@ type Record = Map<FieldPath, Text>
 const child_mark = "(child)"
 const values: List<Text> = ["", "?", "Ann", "Picnic"]
 
-type Fate = stored | refused | reply_lost | request_lost
+type Fate = stored | refused | reply_lost | request_lost | half_stored
 
 type Step =
   | set(u8, u8)
@@ -175,6 +175,11 @@ fn World.finish(edit self, fates: [Fate]) {
   for index, change in save.changes {
     fate = fates[index % fates.size]
     if fate is :stored | :reply_lost { apply(edit @server, change) }
+    if fate is :half_stored {
+      erase(edit @server, change.path)
+      @server[change.path] = "(half stored)"
+    }
+
     match fate {
       :stored => {
         apply(edit @confirmed, change)
@@ -182,7 +187,7 @@ fn World.finish(edit self, fates: [Fate]) {
         outcomes.push((change.path, :stored))
       }
       :refused => outcomes.push((change.path, :refused))
-      :reply_lost | :request_lost => {
+      :reply_lost | :request_lost | :half_stored => {
         for path in @saving {
           if path.starts_with(change.path) { @in_doubt.push_unique(path) }
         }
@@ -367,7 +372,7 @@ fn random_step(edit rng: random.Rng) -> Step {
     4 => :revert(which)
     5 => :wait(which % 20)
     6 => :begin
-    else => :finish([pick(Fate.all, which), pick(Fate.all, which / 4), pick(Fate.all, which / 16)])
+    else => :finish([pick(Fate.all, which), pick(Fate.all, which / 5), pick(Fate.all, which / 25)])
   }
 }
 
