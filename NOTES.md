@@ -2,6 +2,7 @@
 
 ## Open questions about the spec
 - **What if nobody knows how a save ended?** The spec has success and partial success, but a request can time out after the server stored it. So the caller can also report `:unknown`. Those parts are then *in doubt*: they're sent again even if they've been changed back, until a save of them is confirmed. Being in doubt doesn't make a field dirty.
+- **Should saves be told apart across trackers?** The spec is about one record being edited, so each tracker numbers its saves from 1. If an app replaces a tracker while a save is in flight, and gives the late answer to the new one, an unsaved edit can count as saved. README.md tells the caller to prevent that. `finish_save` could take the whole `Save` and check its changes, but every caller would have to change.
 - **What does reverting a field do if it has no saved value?** A field of a child that was never saved goes back to its default, and the child stays.
 - **What does reverting a field of a removed child do?** It brings the whole child back as it was saved, since a field can't exist without it.
 - **Can part of a new child be stored?** No. Adding or removing a child is one change, with all that the child holds.
@@ -22,4 +23,4 @@
 - A call that changes nothing isn't an edit, and doesn't put an autosave off.
 - An edit during a save keeps its own deadline, so the next save may be due as soon as that one ends.
 - Retries never stop, even for a change that's always refused. Reverting or correcting it ends them.
-- An answer to any save but the one in flight is refused, and so is an outcome for a path that isn't exactly one of the save's changes. The save then stays in flight.
+- An answer with any id but that of the save in flight is refused, and so is an outcome for a path that isn't exactly one of the save's changes. The save then stays in flight.

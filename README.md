@@ -56,7 +56,9 @@ Each change has a path and an action. No change is inside another, so you can st
 
 Always call `finish_save`, since no other save begins until you do. The outcome is `:stored`, `:refused` if it certainly wasn't stored, or `:unknown`, as after a timeout. What's unknown is sent again even if the user changes it back. For a partial success, list the changes whose outcome differs, as in `except: [(["title"], :refused)]`.
 
-The package can't stop a request that timed out from arriving after its retry. If yours could, send `save.id`, which rises with each save of one tracker, and have the server ignore an older one.
+`save.id` rises with each save of one tracker, but starts at 1 again in each new one, as when a record is reopened or reloaded. So:
+- Give an answer only to the tracker that began its save. A newer tracker can't tell it from the answer to its own save with that id, and would count the wrong values as saved.
+- The package can't stop a request that timed out from arriving after its retry. If yours could, have the server number each load of the record. Send that number and then `save.id`, and have the server refuse a pair that sorts before one that it has seen. With `save.id` alone, it would drop the first saves of a reopened record.
 
 ## Timing
 An autosave is due 1 second after the last edit, or 10 seconds after the oldest unsent one if that's sooner. What wasn't stored is retried after 2 seconds, and that doubles up to a minute, though a new edit's save takes it along sooner. To change these, pass a `Timing` to `Tracker.new`.

@@ -91,6 +91,17 @@ test "a second save has to wait, and a repeated answer isn't taken for the next 
   expect form.is_saving() and form.is_dirty(title)
 }
 
+test "save ids rise within a tracker, and start again in a new one" {
+  for _ in 0..2 {
+    var form = party()
+    for id in 1..=3 {
+      form.set(title, "Gala {id}", at(0s))
+      expect begin(edit form).id == id
+      form.finish_save(id, :stored, at(1s))
+    }
+  }
+}
+
 test "an answer about something that isn't one of the changes is refused" {
   var form = party()
   form.add(bo, at(0s))
