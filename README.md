@@ -30,7 +30,7 @@ fn main() {
 }
 ```
 
-demo/main.stet is a longer program, with values of several kinds and a save that partly fails. A value can be of any type that has `==`, but NaN is refused.
+demo/main.stet is a longer program, with values of several kinds and a save that partly fails. A value can be of any type that has `==`, but NaN is refused. Only `==` decides what has changed, so an edit to an equal value is dropped, as from `0.0` to `-0.0` or to a Set or a Map in another order. Use a List where order matters.
 
 ## Calls
 A path is a list of names and child keys, and `[]` is the whole record. A call that's refused fails with a `Problem`, and changes nothing.
@@ -61,7 +61,7 @@ Always call `finish_save`, since no other save begins until you do. The outcome 
 - The package can't stop a request that timed out from arriving after its retry. If yours could, have the server number each load of the record. Send that number and then `save.id`, and have the server refuse a pair that sorts before one that it has seen. With `save.id` alone, it would drop the first saves of a reopened record.
 
 ## Timing
-An autosave is due 1 second after the last edit, or 10 seconds after the oldest unsent one if that's sooner. What wasn't stored is retried after 2 seconds, and that doubles up to a minute, though a new edit's save takes it along sooner. To change these, pass a `Timing` to `Tracker.new`.
+An autosave is due 1 second after the last edit, or 10 seconds after the oldest unsent one if that's sooner. What wasn't stored is retried after 2 seconds, and that doubles up to a minute, though a new edit's save takes it along sooner. To change these, pass a `Timing` to `Tracker.new`. A `first_retry` of zero stays zero when it's doubled, so those retries never slow down.
 
 ## What's proved
 The proofs hold for records of any shape whose values are Text, and for calls that return.
@@ -75,7 +75,7 @@ The proofs hold for records of any shape whose values are Text, and for calls th
 - `Tracker.new` and `add` give each field the value that you passed or else its default, and create just the children that you listed or implied.
 - `set` changes just its field. `remove` takes away just its child and all that's in it. `add` creates its child, and changes nothing outside it.
 - `add` is accepted exactly when its child is described and missing, the children around it exist, and its contents list only described children and fields, with no field twice.
-- `revert` brings back every saved value in its part, and changes nothing that exists outside it. A removed child around the part comes back whole. A dirty field or group in a child that was never saved gets its defaults.
+- `revert` brings back every saved value in its part, and changes nothing that exists outside it. If the part is dirty, a removed child around it comes back whole. A dirty field or group in a child that was never saved gets its defaults.
 
 **Saving**
 - A confirmed value changes only when the save in flight is answered as stored, and then becomes what the field held when that save began.
@@ -83,7 +83,7 @@ The proofs hold for records of any shape whose values are Text, and for calls th
 - Beginning or ending a save never changes what the record holds, so a later, different edit is kept, and is dirty once that save is confirmed.
 - A field that's changed back during a save is dirty again if that save succeeds, and is in the next one.
 - A save has a change at or around everything that's dirty or in doubt, and none for anything else. No change is inside another. Each `:set` has the field's current value, and each `:put` has just what its child holds. Save ids rise.
-- Whenever `is_all_saved` is true, the server has what the user sees, after any calls and any outcomes. This assumes a server that starts with what was loaded, has no other writer, and stores changes as described above. It also assumes that the outcomes you report are true, and that a change with an unknown outcome is stored either whole or not at all, and before the next save. src/storage.stet describes that server.
+- Whenever `is_all_saved` is true, the server has what the user sees, after any calls and any outcomes. This assumes a server that starts with what was loaded, and with the defaults for the fields that were left out. It has no other writer, and stores changes as described above. The proof also assumes that the outcomes you report are true, and that a change with an unknown outcome is stored either whole or not at all, and before the next save. src/storage.stet describes that server.
 
 **Timing**
 - With no save in flight, an autosave has a due time exactly when something is dirty or in doubt, and `autosave` begins a save exactly when that time has come.

@@ -304,8 +304,8 @@ pub fn Tracker.remove(edit self, child: FieldPath, now: MonotonicTime) fails Pro
 // Puts a field, or all of a larger part, back as it was last confirmed. Use [] for the whole
 // record.
 //
-// If the part is in a removed child, that whole child comes back. If it's in a child that isn't
-// saved, it has no saved values, so it gets its defaults.
+// If the part isn't dirty, nothing changes. Otherwise, if it's in a removed child, that whole child
+// comes back. If it's in a child that isn't saved, it has no saved values, so it gets its defaults.
 pub fn Tracker.revert(edit self, path: FieldPath, now: MonotonicTime) fails Problem {
   claim succeeds == @shape.describes(path)
 

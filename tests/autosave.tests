@@ -63,3 +63,12 @@ test "a full success resets the wait for a retry, even if there's more to save" 
   form.finish_save(begin(edit form).id, :refused, at(4s))
   expect form.due_at() == at(6s)
 }
+
+test "retries that start with no wait never slow down" {
+  var form = party(Timing { first_retry: 0s })
+  form.set(title, "Gala", at(0s))
+  for _ in 0..3 {
+    form.finish_save(begin(edit form).id, :refused, at(1s))
+    expect form.due_at() == at(1s)
+  }
+}

@@ -55,3 +55,9 @@ test "NaN is refused, since it could never be clean" {
   saved = Snapshot<F64> { fields: [(["price"], 0.0 / 0.0)] }
   expect Tracker<F64>.new([:field("price", 1.5)], saved) fails :not_comparable(["price"])
 }
+
+test "a value that's equal to the field's own isn't an edit, even in another order" {
+  var form = Tracker<Set<Text>>.new([:field("tags", Set<Text>.of(["a", "b"]))])
+  form.set(["tags"], Set<Text>.of(["b", "a"]), at(0s))
+  expect form.get(["tags"]).keys() == ["a", "b"] and form.is_all_saved()
+}

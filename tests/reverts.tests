@@ -39,6 +39,13 @@ test "reverting a field of a new child gives its default, and reverting the chil
   expect not form.is_dirty()
 }
 
+test "reverting an empty list of a removed child leaves that child removed" {
+  var form = party()
+  form.remove(ann, at(0s))
+  form.revert(ann + ["gifts"], at(1s))
+  expect not form.has(ann) and form.dirty_paths() == [ann, ann_name]
+}
+
 test "reverting what never existed changes nothing, even inside a removed child" {
   var form = party()
   form.remove(ann, at(0s))
