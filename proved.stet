@@ -137,6 +137,7 @@ pub fn server_has_what_is_shown(
   var sent: Save<Text>? = none
   spec var held = form.shown(path)
   for (call, now) in calls {
+    // The server has what's confirmed, wherever that isn't in doubt.
     invariant form.agrees_with(path, held)
     invariant if sent is some(save) { form.is_sending(save) } else { not form.is_saving() }
 

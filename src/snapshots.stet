@@ -43,6 +43,11 @@ pub fn expand<V: Equal + Copy + Owned>(
   listed = snapshot.children.map(child => part + child)
   for child in listed { shape.check_child(child) }
 
+  // This step makes the proof of when a snapshot is accepted quicker.
+  prove every i, child in snapshot.children {
+    listed[i] == part + child and shape.is_child(listed[i])
+  }
+
   var given = Map<FieldPath, V>()
   for done, (inner, value) in snapshot.fields {
     invariant is_keyed_by_path(snapshot.fields[..done], part, given)
