@@ -98,6 +98,6 @@ The tests run the tracker beside a plain model, on generated shapes of record, w
 - That a retry also repairs a change that was left half stored, if you reported it as `:unknown`.
 - Which calls of `Tracker.new` are refused. For every call, which `Problem` it fails with.
 - The order of a save's changes and of a snapshot's lists, and that a snapshot has no repeats.
-- That no call panics, other than `get`.
+- That no call panics. This is proved only of `get`.
 
 test/importer.sh checks that a program which imports the package can be proved and run, with values that aren't Text.
