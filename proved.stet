@@ -50,6 +50,28 @@ pub fn resends_what_was_changed_back(
     and next.changes.any(change => path.starts_with(change.path))
 }
 
+// Begins a save, and then hears an answer to any other, such as one from an earlier tracker.
+// Returns whether that was turned away, and left the tracker just as it was.
+pub fn ignores_an_answer_to_another_save(
+  edit form: Tracker<Text>,
+  other: Save<Text>,
+  outcome: Outcome,
+  except: [(FieldPath, Outcome)],
+  now: MonotonicTime,
+) -> ProofOnly<Bool> {
+  claim if succeeds { result }
+
+  save = form.begin_save() else return proof_only(true)
+  if other == save { return proof_only(true) }
+
+  spec before = form
+  form.finish_save(other.id, outcome, now, except) catch problem {
+    return proof_only(problem == :not_in_flight(other.id) and identical(form, before))
+  }
+
+  proof_only(false)
+}
+
 // Begins a save, and gives each of its changes an outcome of its own. Returns whether that answer
 // was accepted, since no other save could begin if it weren't.
 pub fn accepts_any_partial_success(
@@ -118,8 +140,9 @@ pub type Call =
   | change(Edit)
   | autosave
   | begin_save
-  // The Bool says whether a change whose outcome is unknown was really stored.
-  | finish_save(Int, Outcome, List<(FieldPath, Outcome)>, Bool)
+  // The answer may be to any save, and is true of that one. The Bool says whether a change whose
+  // outcome is unknown was really stored.
+  | finish_save(Save<Text>, Outcome, List<(FieldPath, Outcome)>, Bool)
 
 // Loads a record of any shape, and makes any calls at any times, even ones that are refused. The
 // server starts with what was loaded. Returns whether it has what the user sees at `path`, if the
@@ -145,14 +168,11 @@ pub fn server_has_what_is_shown(
       :change(change) => try_edit(edit form, change, now)
       :autosave => if form.autosave(now) is some(save) { sent = save }
       :begin_save => if not form.is_saving() { sent = form.begin_save() }
-      :finish_save(id, outcome, except, arrived) => {
+      :finish_save(save, outcome, except, arrived) => {
         spec before = form
-        form.finish_save(id, outcome, now, except) catch _ { continue }
-        if sent is some(save) {
-          proof form.finishing_keeps_agreement(before, save, outcome, except, arrived, path, held)
-          spec held = storage.after(save, outcome, except, arrived, path, held)
-        }
-
+        form.finish_save(save.id, outcome, now, except) catch _ { continue }
+        proof form.finishing_keeps_agreement(before, save, outcome, except, arrived, path, held)
+        spec held = storage.after(save, outcome, except, arrived, path, held)
         sent = none
       }
     }

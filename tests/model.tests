@@ -21,6 +21,7 @@ type Step =
   | wait(u8)
   | begin
   | finish([Fate; 3])
+  | finish_another(u8, Outcome)
 
 // These are short, so that a few steps can reach each of them.
 type Wait = Duration where 0s <= it <= 20s
@@ -208,6 +209,25 @@ fn World.finish(edit self, fates: [Fate]) {
   @form.finish_save(save.id, usual, at(@elapsed), outcomes.filter(((_, other)) => other != usual))
 }
 
+// Returns a save that differs from this one in just one way.
+fn altered(take save: Save<Text>, seed: u8) -> Save<Text> {
+  var rng = random.new(seed)
+  which = rng.below(save.changes.size)
+  match rng.below(5) {
+    0 => save.id += 1
+    1 => _ = save.changes.remove(which)
+    2 => save.changes.push(Change { path: ["other"], action: :remove })
+    3 => save.changes[which].path.push("other")
+    else => save.changes[which].action = match save.changes[which].action {
+      :set(value) => :set(value + "!")
+      :put(contents) => :put(Snapshot { ..contents, fields: contents.fields + [(["other"], "")] })
+      :remove => :put(Snapshot {})
+    }
+  }
+
+  save
+}
+
 fn World.step(edit self, step: Step) {
   @elapsed += 70ms  // No two calls have the same time.
   before = @shown
@@ -273,6 +293,10 @@ fn World.call(edit self, step: Step) {
       @began(save)
     }
     :finish(fates) => @finish(fates)
+    :finish_another(seed, outcome) => if @save is some(save) {
+      other = altered(save, seed)
+      expect @form.finish_save(other.id, outcome, now) fails :not_in_flight(id) and id == other.id
+    }
   }
 }
 
@@ -365,13 +389,14 @@ test "a Tracker of any shape agrees with the model" (seed: u64, steps: List<Step
 
 fn random_step(edit rng: random.Rng) -> Step {
   which = u8(rng.below(256))
-  match rng.below(9) {
+  match rng.below(10) {
     0 | 1 => :set(which, u8(rng.below(256)))
     2 => :add(which, if rng.below(2) == 0 { none } else { u8(rng.below(256)) })
     3 => :remove(which)
     4 => :revert(which)
     5 => :wait(which % 20)
     6 => :begin
+    7 => :finish_another(which, pick(Outcome.all, u8(rng.below(256))))
     else => :finish([pick(Fate.all, which), pick(Fate.all, which / 5), pick(Fate.all, which / 25)])
   }
 }
