@@ -2,7 +2,6 @@
 
 ## Open questions about the spec
 - **What if nobody knows how a save ended?** The spec has success and partial success, but a request can time out after the server stored it. So the caller can also report `:unknown`. Those parts are then *in doubt*: they're sent again even if they've been changed back, until a save of them is confirmed. Being in doubt doesn't make a field dirty. If the server refuses every later save of that part, as when it has become read-only, the record is never all saved, and only a new tracker clears that. A call to give up on a part would end it, but the server might then differ from what the user sees.
-- **Should saves be told apart across trackers?** The spec is about one record being edited, so each tracker numbers its saves from 1. If an app replaces a tracker while a save is in flight, and gives the late answer to the new one, an unsaved edit can count as saved. README.md tells the caller to prevent that. `finish_save` could take the whole `Save` and check its changes, but every caller would have to change.
 - **What does reverting a field do if it has no saved value?** A field of a child that was never saved goes back to its default, and the child stays.
 - **What does reverting a field of a removed child do?** It brings the whole child back as it was saved, since a field can't exist without it. A part of it that held nothing, such as an empty list of children, isn't dirty, so reverting that leaves the child removed.
 - **Can part of a new child be stored?** No. Adding or removing a child is one change, with all that the child holds. So if a server refuses one field of a new child, the caller has to report the whole child as refused.
@@ -15,6 +14,7 @@
 5. When I'm told that everything is saved, the server has what I see.
 6. My work never waits forever: an autosave comes due even if I keep typing or a save fails.
 7. Reverting gives me the saved value back, and leaves my other edits alone.
+8. An answer to a save that held other changes never marks my edit as saved.
 
 ## Other rules
 - A field that's left out of the saved contents is taken to be saved with its default.
@@ -23,4 +23,5 @@
 - A call that changes nothing isn't an edit, and doesn't put an autosave off.
 - An edit during a save keeps its own deadline, so the next save may be due as soon as that one ends.
 - Retries never stop, even for a change that's always refused. Correcting it ends them. So does reverting it, unless it's in doubt.
-- An answer with any id but that of the save in flight is refused, and so is an outcome for a path that isn't exactly one of the save's changes. The save then stays in flight.
+- Saves are compared by `==`, so one whose changes have been put in another order isn't the save in flight.
+- An outcome for a path that isn't exactly one of the save's changes is refused. The save then stays in flight.

@@ -23,7 +23,7 @@ fn main() {
   if form.autosave(Clock.monotonic() + 1s) is some(save) {
     // Send save.changes to your server. Meanwhile, the user keeps typing.
     form.set(["title"], "Gala", Clock.monotonic())
-    form.finish_save(save.id, :stored, Clock.monotonic())
+    form.finish_save(save, :stored, Clock.monotonic())
   }
 
   Console.print("{form.dirty_paths()}")  // [["title"]]
@@ -46,7 +46,7 @@ A path is a list of names and child keys, and `[]` is the whole record. A call t
 | `is_all_saved()` | Says whether it's safe to close. Use this for that, and not `is_dirty`. |
 | `due_at()`, `autosave(now)` | Say when a save is due, and begin it once it is. |
 | `begin_save()`, `is_saving()` | Begin a save at once, and say whether one is in flight. Only one can be. |
-| `finish_save(id, outcome, now, except)` | Ends the save that's in flight. |
+| `finish_save(save, outcome, now, except)` | Ends the save that's in flight. Pass the `Save` as it was handed out. |
 
 ## Storing a save
 Each change has a path and an action. No change is inside another, so you can store them in any order, and any of them can fail alone.
@@ -56,8 +56,10 @@ Each change has a path and an action. No change is inside another, so you can st
 
 Always call `finish_save`, since no other save begins until you do. The outcome is `:stored`, `:refused` if it certainly wasn't stored, or `:unknown`, as after a timeout. What's unknown is sent again even if the user changes it back. For a partial success, list the changes whose outcome differs, as in `except: [(["title"], :refused)]`.
 
-`save.id` rises with each save of one tracker, but starts at 1 again in each new one, as when a record is reopened or reloaded. So:
-- Give an answer only to the tracker that began its save. A newer tracker can't tell it from the answer to its own save with that id, and would count the wrong values as saved.
+An answer is accepted only if its `Save` equals the one in flight, with the same id and the same changes. Edits since then don't matter. Any other fails with `not_in_flight`, as when a late answer reaches the new tracker of a record that was reopened.
+
+`save.id` rises with each save of one tracker, but starts at 1 again in each new one. So:
+- Two saves with the same id and changes can't be told apart, and an answer to either is accepted. A save doesn't say which record it's for, so an answer must still go to the right record.
 - The package can't stop a request that timed out from arriving after its retry. If yours could, have the server number each load of the record. Send that number and then `save.id`, and have the server refuse a pair that sorts before one that it has seen. With `save.id` alone, it would drop the first saves of a reopened record.
 
 ## Timing
@@ -79,11 +81,11 @@ The proofs hold for records of any shape whose values are Text, and for calls th
 
 **Saving**
 - A confirmed value changes only when the save in flight is answered as stored, and then becomes what the field held when that save began.
-- `finish_save` accepts an answer exactly when it has the id of the save in flight, and `except` lists only that save's changes, each at most once.
+- `finish_save` accepts an answer exactly when its save equals the one in flight, and `except` lists only that save's changes, each at most once.
 - Beginning or ending a save never changes what the record holds, so a later, different edit is kept, and is dirty once that save is confirmed.
 - A field that's changed back during a save is dirty again if that save succeeds, and is in the next one.
 - A save has a change at or around everything that's dirty or in doubt, and none for anything else. No change is inside another. Each `:set` has the field's current value, and each `:put` has just what its child holds. Save ids rise.
-- Whenever `is_all_saved` is true, the server has what the user sees, after any calls and any outcomes. This assumes a server that starts with what was loaded, and with the defaults for the fields that were left out. It has no other writer, and stores changes as described above. The proof also assumes that the outcomes you report are true, and that a change with an unknown outcome is stored either whole or not at all, and before the next save. src/storage.stet describes that server.
+- Whenever `is_all_saved` is true, the server has what the user sees, after any calls and any outcomes, even answers to other saves. This assumes a server that starts with what was loaded, and with the defaults for the fields that were left out. It has no other writer, and stores changes as described above. The proof also assumes that the outcomes you report are true, and that a change with an unknown outcome is stored either whole or not at all, and before the next save. src/storage.stet describes that server.
 
 **Timing**
 - With no save in flight, an autosave has a due time exactly when something is dirty or in doubt, and `autosave` begins a save exactly when that time has come.

@@ -434,21 +434,23 @@ fn Tracker.send(edit self) -> Save<V> {
   save
 }
 
-// Ends the save that's in flight. `outcome` is for all of its changes, apart from those whose paths
-// are in `except`.
+// Ends the save that's in flight, which `save` has to equal. `outcome` is for all of its changes,
+// apart from those whose paths are in `except`.
 pub fn Tracker.finish_save(
   edit self,
-  id: Int,
+  save: Save<V>,
   outcome: Outcome,
   now: MonotonicTime,
   except: [(FieldPath, Outcome)] = [],
 ) fails Problem {
   claim if fails { identical(self, old self) } else { @flight is none }
   claim succeeds
-    == ((old @flight) is some(ended) and ended.id == id and ended.names_changes_once(except))
+    == ((old @flight) is some(ended)
+      and ended.to_save() == save
+      and ended.names_changes_once(except))
 
   claim if succeeds {
-    (old @flight) is some(ended) and ended.id == id and every path: FieldPath {
+    (old @flight) is some(ended) and every path: FieldPath {
       @ledger.saved(path)
         == if ended.sent.has(path) and ended.outcome_at(path, outcome, except) is :stored {
           ended.sent[path]
@@ -477,8 +479,9 @@ pub fn Tracker.finish_save(
     }
   }
 
-  flight = @flight else fail :not_in_flight(id)
-  if flight.id != id { fail :not_in_flight(id) }
+  // An id isn't enough to go by, since every tracker starts at 1.
+  flight = @flight else fail :not_in_flight(save.id)
+  if flight.to_save() != save { fail :not_in_flight(save.id) }
   is_all_stored = flight.settle(edit @ledger, outcome, except)
   proof nesting.settling_is_sound(@shape, old @ledger, @ledger, flight, outcome, except)
 
@@ -576,7 +579,7 @@ spec fn Tracker.has_begun(self, save: Save<V>) -> Bool {
 
 // Whether this is the save that's in flight, as it was handed out.
 internal spec fn Tracker.is_sending(self, save: Save<V>) -> Bool {
-  @flight is some(flight) and flight.is_sent_as(save, @ledger)
+  @flight is some(flight) and flight.to_save() == save and flight.is_sent_as(save, @ledger)
 }
 
 internal spec fn Tracker.shown(self, path: FieldPath) -> ledger.Content<V> { @ledger.current(path) }

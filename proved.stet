@@ -19,7 +19,7 @@ pub fn keeps_a_later_edit(
   before = form.inspect(path)
   save = form.begin_save() else return true
   form.set(path, typed, now)
-  form.finish_save(save.id, outcome, now, except)
+  form.finish_save(save, outcome, now, except)
   after = form.inspect(path)
   after.value == typed
     and after.is_dirty == (after.saved != typed)
@@ -41,7 +41,7 @@ pub fn resends_what_was_changed_back(
 
   save = form.begin_save() else return false
   form.set(path, original, now)
-  form.finish_save(save.id, :stored, now)
+  form.finish_save(save, :stored, now)
   next = form.begin_save() else return false
   after = form.inspect(path)
   after.is_dirty
@@ -65,7 +65,7 @@ pub fn ignores_an_answer_to_another_save(
   if other == save { return proof_only(true) }
 
   spec before = form
-  form.finish_save(other.id, outcome, now, except) catch problem {
+  form.finish_save(other, outcome, now, except) catch problem {
     return proof_only(problem == :not_in_flight(other.id) and identical(form, before))
   }
 
@@ -84,7 +84,7 @@ pub fn accepts_any_partial_success(
 
   save = form.begin_save() else return true
   except = save.changes.map(change => (change.path, outcomes.get(change.path) else usual))
-  form.finish_save(save.id, usual, now, except) catch _ { return false }
+  form.finish_save(save, usual, now, except) catch _ { return false }
   not form.is_saving()
 }
 
@@ -170,7 +170,7 @@ pub fn server_has_what_is_shown(
       :begin_save => if not form.is_saving() { sent = form.begin_save() }
       :finish_save(save, outcome, except, arrived) => {
         spec before = form
-        form.finish_save(save.id, outcome, now, except) catch _ { continue }
+        form.finish_save(save, outcome, now, except) catch _ { continue }
         proof form.finishing_keeps_agreement(before, save, outcome, except, arrived, path, held)
         spec held = storage.after(save, outcome, except, arrived, path, held)
         sent = none

@@ -44,7 +44,7 @@ fn wait_for_autosave(edit form: Tracker<Value>, edit now: MonotonicTime) -> Save
 fn answer(edit form: Tracker<Value>, save: Save<Value>, edit now: MonotonicTime) {
   now += 300ms
   outcomes = save.changes.map(change => (change.path, store(change)))
-  form.finish_save(save.id, :unknown, now, except: outcomes)
+  form.finish_save(save, :unknown, now, except: outcomes)
   dirty = form.dirty_paths().map(path => path.join("."))
   Console.print("  answered; dirty: {if dirty.is_empty() { "nothing" } else { dirty.join(", ") }}")
 }

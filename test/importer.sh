@@ -20,7 +20,7 @@ fn main() {
   if form.autosave(now + 1s) is some(save) {
     form.set(["budget"], 20.0, now)
     form.remove(["items", "hat"], now)
-    form.finish_save(save.id, :stored, now)
+    form.finish_save(save, :stored, now)
   }
 
   form.revert(["items"], now)

@@ -34,7 +34,7 @@ test "an edit during a save waits for that save, and then keeps its own time" {
   save = begin(edit form)
   form.set(title, each("Picnic", "Gala!"), at(2s))
   expect form.due_at() is none and form.autosave(at(1m)) is none
-  form.finish_save(save.id, :stored, at(1m))
+  form.finish_save(save, :stored, at(1m))
   expect form.due_at() == at(3s)
 }
 
@@ -42,25 +42,25 @@ test "a field that's always refused is retried ever more slowly, and doesn't hol
   var form = party()
   form.set(title, "", at(0s))
   for wait in [2s, 4s, 8s] {
-    form.finish_save(begin(edit form).id, each(:refused, :unknown), at(1m))
+    form.finish_save(begin(edit form), each(:refused, :unknown), at(1m))
     expect form.due_at() == at(1m + wait)
   }
 
   form.set(city, "Oslo", at(61s))
   save = form.autosave(at(62s)) else panic("it's due")
   expect save.changes.has(Change { path: city, action: :set("Oslo") })
-  form.finish_save(save.id, :stored, at(63s), except: [(title, :refused)])
+  form.finish_save(save, :stored, at(63s), except: [(title, :refused)])
   expect form.due_at() == at(63s + 16s)
 }
 
 test "a full success resets the wait for a retry, even if there's more to save" {
   var form = party()
   form.set(title, "G", at(0s))
-  form.finish_save(begin(edit form).id, :refused, at(1s))
+  form.finish_save(begin(edit form), :refused, at(1s))
   save = begin(edit form)
   form.set(title, "Ga", at(2s))
-  form.finish_save(save.id, :stored, at(3s))
-  form.finish_save(begin(edit form).id, :refused, at(4s))
+  form.finish_save(save, :stored, at(3s))
+  form.finish_save(begin(edit form), :refused, at(4s))
   expect form.due_at() == at(6s)
 }
 
@@ -68,7 +68,7 @@ test "retries that start with no wait never slow down" {
   var form = party(Timing { first_retry: 0s })
   form.set(title, "Gala", at(0s))
   for _ in 0..3 {
-    form.finish_save(begin(edit form).id, :refused, at(1s))
+    form.finish_save(begin(edit form), :refused, at(1s))
     expect form.due_at() == at(1s)
   }
 }

@@ -206,7 +206,7 @@ fn World.finish(edit self, fates: [Fate]) {
   }
 
   usual = outcomes[0].1
-  @form.finish_save(save.id, usual, at(@elapsed), outcomes.filter(((_, other)) => other != usual))
+  @form.finish_save(save, usual, at(@elapsed), outcomes.filter(((_, other)) => other != usual))
 }
 
 // Returns a save that differs from this one in just one way.
@@ -295,7 +295,7 @@ fn World.call(edit self, step: Step) {
     :finish(fates) => @finish(fates)
     :finish_another(seed, outcome) => if @save is some(save) {
       other = altered(save, seed)
-      expect @form.finish_save(other.id, outcome, now) fails :not_in_flight(id) and id == other.id
+      expect @form.finish_save(other, outcome, now) fails :not_in_flight(id) and id == other.id
     }
   }
 }

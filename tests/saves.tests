@@ -22,7 +22,7 @@ test "a save holds only what changed, with each added or removed child as one ch
   ]
 
   expect form.inspect(city) == Field { value: "Oslo", saved: "", is_dirty: true, is_saving: true }
-  form.finish_save(save.id, :stored, at(1s))
+  form.finish_save(save, :stored, at(1s))
   expect form.is_all_saved() and not form.is_dirty() and form.inspect(city).saved == "Oslo"
 }
 
@@ -31,7 +31,7 @@ test "confirming a save doesn't clear a later edit" {
   form.set(title, "Gal", at(0s))
   save = begin(edit form)
   form.set(title, "Gala", at(1s))
-  form.finish_save(save.id, :stored, at(2s))
+  form.finish_save(save, :stored, at(2s))
   expect form.inspect(title) == Field { value: "Gala", saved: "Gal", is_dirty: true }
   expect begin(edit form).changes == [Change { path: title, action: :set("Gala") }]
 }
@@ -44,10 +44,10 @@ test "a field that's changed back during a save is sent again only if that save 
   expect not form.is_dirty() and not form.is_all_saved()
 
   var refused = copy form
-  refused.finish_save(save.id, :refused, at(2s))
+  refused.finish_save(save, :refused, at(2s))
   expect refused.is_all_saved()
 
-  form.finish_save(save.id, :stored, at(2s))
+  form.finish_save(save, :stored, at(2s))
   expect begin(edit form).changes == [Change { path: title, action: :set("Picnic") }]
 }
 
@@ -57,7 +57,7 @@ test "children that are changed back during a save are sent again" {
   form.add(bo, at(0s))
   save = begin(edit form)
   form.revert([], at(1s))
-  form.finish_save(save.id, :stored, at(2s))
+  form.finish_save(save, :stored, at(2s))
   expect begin(edit form).changes == [
     Change { path: ann, action: :put(Snapshot { fields: [(["name"], "Ann")] }) },
     Change { path: bo, action: :remove },
@@ -70,9 +70,9 @@ test "after a partial success, only the stored changes count as saved" {
   form.add(bo, at(0s))
   save = begin(edit form)
   if each(true, false) {
-    form.finish_save(save.id, :stored, at(1s), except: [(bo, :refused)])
+    form.finish_save(save, :stored, at(1s), except: [(bo, :refused)])
   } else {
-    form.finish_save(save.id, :refused, at(1s), except: [(title, :stored)])
+    form.finish_save(save, :refused, at(1s), except: [(title, :stored)])
   }
 
   expect form.dirty_paths() == [bo, bo_name]
@@ -84,10 +84,10 @@ test "a second save has to wait, and a repeated answer isn't taken for the next 
   first = begin(edit form)
   form.set(title, "Gala", at(1s))
   expect form.begin_save() fails :already_saving
-  form.finish_save(first.id, :stored, at(2s))
-  expect form.finish_save(first.id, :stored, at(2s)) fails :not_in_flight(1)
+  form.finish_save(first, :stored, at(2s))
+  expect form.finish_save(first, :stored, at(2s)) fails :not_in_flight(1)
   _ = begin(edit form)
-  expect form.finish_save(first.id, :stored, at(3s)) fails :not_in_flight(1)
+  expect form.finish_save(first, :stored, at(3s)) fails :not_in_flight(1)
   expect form.is_saving() and form.is_dirty(title)
 }
 
@@ -96,8 +96,9 @@ test "save ids rise within a tracker, and start again in a new one" {
     var form = party()
     for id in 1..=3 {
       form.set(title, "Gala {id}", at(0s))
-      expect begin(edit form).id == id
-      form.finish_save(id, :stored, at(1s))
+      save = begin(edit form)
+      expect save.id == id
+      form.finish_save(save, :stored, at(1s))
     }
   }
 }
@@ -105,24 +106,26 @@ test "save ids rise within a tracker, and start again in a new one" {
 test "an answer about something that isn't one of the changes is refused" {
   var form = party()
   form.add(bo, at(0s))
-  id = begin(edit form).id
+  save = begin(edit form)
   stray = each(title, bo_name)
-  expect form.finish_save(id, :stored, at(1s), [(stray, :refused)]) fails :not_in_save(_)
-  expect form.finish_save(id, :stored, at(1s), [(bo, :refused), (bo, :stored)]) fails :duplicate(_)
+  expect form.finish_save(save, :stored, at(1s), [(stray, :refused)]) fails :not_in_save(_)
+  expect form.finish_save(save, :stored, at(1s), [(bo, :refused), (bo, :stored)]) fails :duplicate(
+    _
+  )
   expect form.is_saving() and form.is_dirty(bo)
 }
 
 test "after an unknown outcome, a field is sent until it's confirmed, even if it's changed back" {
   var form = party()
   form.set(title, "Gala", at(0s))
-  form.finish_save(begin(edit form).id, :unknown, at(1s))
+  form.finish_save(begin(edit form), :unknown, at(1s))
   form.revert(title, at(2s))
   expect not form.is_dirty() and form.inspect(title).is_in_doubt and not form.is_all_saved()
 
   for outcome in [Outcome.refused, :unknown, :stored] {
     save = begin(edit form)
     expect save.changes == [Change { path: title, action: :set("Picnic") }]
-    form.finish_save(save.id, outcome, at(3s))
+    form.finish_save(save, outcome, at(3s))
   }
 
   expect form.is_all_saved() and not form.inspect(title).is_in_doubt
@@ -132,7 +135,7 @@ test "a child that may have been deleted is put back whole, and one that may exi
   var form = party()
   form.remove(ann, at(0s))
   form.add(bo, at(0s))
-  form.finish_save(begin(edit form).id, :unknown, at(1s))
+  form.finish_save(begin(edit form), :unknown, at(1s))
   form.revert([], at(2s))
   expect begin(edit form).changes == [
     Change { path: ann, action: :put(Snapshot { fields: [(["name"], "Ann")] }) },
@@ -147,7 +150,7 @@ test "one edit among thousands of children is saved alone" {
   expect save.changes.size == 5000
   path: FieldPath = ["guests", "g250", "name"]
   form.set(path, "Cy", at(1s))
-  form.finish_save(save.id, :stored, at(2s))
+  form.finish_save(save, :stored, at(2s))
   expect form.keys(["guests"]).size == 5001 and not form.is_dirty(["guests", "g2500"])
   expect begin(edit form).changes == [Change { path, action: :set("Cy") }]
 }
