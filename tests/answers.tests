@@ -1,8 +1,15 @@
 // Which answers `finish_save` takes, and what each one means.
-import dirty_fields { FieldPath, Snapshot, Tracker }
+import dirty_fields { Change, Field, FieldPath, Outcome, Save, Snapshot, Tracker }
 import ./helpers { at, begin, city, title }
 
+const venue: FieldPath = ["venue"]
+const street: FieldPath = ["venue", "street"]
+const g1: FieldPath = ["guests", "g1"]
 const g1_name: FieldPath = ["guests", "g1", "name"]
+const g1_email: FieldPath = ["guests", "g1", "email"]
+const g2: FieldPath = ["guests", "g2"]
+const g2_name: FieldPath = ["guests", "g2", "name"]
+const g2_email: FieldPath = ["guests", "g2", "email"]
 
 fn picnic() -> Tracker<Text> {
   Tracker<Text>.new(
@@ -43,4 +50,86 @@ test "a save of the same field is told apart by its value, and later edits don't
   same.set(title, "Ball", at(1s))
   same.finish_save(late, :stored, at(5s))
   expect same.inspect(title).saved == "Gala" and same.is_dirty(title)
+}
+
+// Changes the title, adds a guest with a bad email, and begins to save both.
+fn begin_with_bad_email(edit form: Tracker<Text>) -> Save<Text> {
+  form.set(title, "Gala", at(0s))
+  form.add(g2, at(0s), Snapshot { fields: [(["name"], "Bo"), (["email"], "bad")] })
+  begin(edit form)
+}
+
+fn put_guest(guest: FieldPath, name: Text, email: Text) -> Change<Text> {
+  Change { path: guest, action: :put(Snapshot { fields: [(["email"], email), (["name"], name)] }) }
+}
+
+test "a new child with one refused field is in doubt, and is sent again whole" {
+  var form = picnic()
+  form.finish_save(begin_with_bad_email(edit form), :stored, at(5s), [(g2_email, :refused)])
+  expect not form.is_dirty(title) and form.due_at() == at(7s)
+  for (path, value) in [(g2_name, "Bo"), (g2_email, "bad")] {
+    expect form.inspect(path)
+      == Field<Text> { value, saved: none, is_dirty: true, is_in_doubt: true }
+  }
+
+  form.set(g2_email, "bo@x", at(6s))
+  expect begin(edit form).changes == [put_guest(g2, "Bo", "bo@x")]
+}
+
+test "a new child that the server may have kept in part is deleted there once it's removed" {
+  var form = picnic()
+  form.finish_save(begin_with_bad_email(edit form), :stored, at(5s), [(g2_email, :refused)])
+  form.remove(g2, at(6s))
+  expect not form.is_dirty() and not form.is_all_saved()
+
+  save = begin(edit form)
+  expect save.changes == [Change { path: g2, action: :remove }]
+  form.finish_save(save, :stored, at(7s))
+  expect form.is_all_saved()
+}
+
+test "a field that's refused along with its child leaves nothing in doubt" {
+  var form = picnic()
+  save = begin_with_bad_email(edit form)
+  form.finish_save(save, :refused, at(5s), [(title, :stored), (g2_email, :refused)])
+  expect not form.is_dirty(title)
+  for path in [title, g2_name, g2_email] { expect not form.inspect(path).is_in_doubt }
+  form.remove(g2, at(6s))
+  expect form.is_all_saved()
+}
+
+test "each change takes the outcome of the innermost path around it, in any order" {
+  var form = picnic()
+  for path in [title, city, street, g1_email] { form.set(path, "new", at(0s)) }
+  var except: List<(FieldPath, Outcome)> = [(venue, :refused), (street, :stored), (g1, :unknown)]
+  except.swap(0, each(0..3))
+  except.swap(1, each(1..3))
+  form.finish_save(begin(edit form), :stored, at(5s), except)
+  expect form.dirty_paths() == [g1_email, city]
+  expect not form.inspect(city).is_in_doubt
+  expect form.inspect(g1_email).is_in_doubt and not form.inspect(g1_name).is_in_doubt
+}
+
+test "a removed child with one refused field is in doubt, and is put back whole if it's reverted" {
+  var form = picnic()
+  form.remove(g1, at(0s))
+  form.finish_save(begin(edit form), :stored, at(5s), [(g1_name, :refused)])
+  expect form.inspect(g1_name).saved == "Ann" and form.inspect(g1_name).is_in_doubt
+  form.revert(g1, at(6s))
+  expect begin(edit form).changes == [put_guest(g1, "Ann", "")]
+}
+
+test "a path that's mistyped, touches no change or is listed twice leaves the save in flight" {
+  var form = picnic()
+  save = begin_with_bad_email(edit form)
+  for stray in [g2 + ["emial"], venue, g1] {
+    expect form.finish_save(save, :stored, at(5s), [(stray, :refused)]) fails :not_in_save(path)
+      and path == stray
+  }
+
+  twice: List<(FieldPath, Outcome)> = [(g2_email, :refused), (g2_email, each(Outcome.all))]
+  expect form.finish_save(save, :stored, at(5s), twice) fails :duplicate(path) and path == g2_email
+  expect form.is_saving()
+  form.finish_save(save, :stored, at(5s))
+  expect form.is_all_saved()
 }
