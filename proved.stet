@@ -88,6 +88,33 @@ pub fn accepts_any_partial_success(
   not form.is_saving()
 }
 
+// Begins a save, makes any edit, and then answers with outcomes for described parts at any level,
+// as long as each touches a change. Returns whether that answer was accepted.
+pub fn accepts_an_answer_at_any_level(
+  edit form: Tracker<Text>,
+  later: Edit,
+  usual: Outcome,
+  outcomes: Map<FieldPath, Outcome>,
+  now: MonotonicTime,
+) -> Bool {
+  claim if succeeds { result }
+
+  save = form.begin_save() else return true
+  try_edit(edit form, later, now)
+  for path, _ in outcomes {
+    _ = form.is_dirty(path)  // This fails unless the path is described.
+    if not save.changes.any(
+      change => path.starts_with(change.path) or change.path.starts_with(path)
+    ) {
+      return true
+    }
+  }
+
+  except = outcomes.map((path, outcome) => (path, outcome))
+  form.finish_save(save, usual, now, except) catch _ { return false }
+  not form.is_saving()
+}
+
 // Returns whether the three calls that say if a field is dirty all agree with its two values.
 pub fn reports_a_dirty_field(form: Tracker<Text>, path: FieldPath) -> Bool {
   claim if succeeds { result }

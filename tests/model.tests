@@ -11,7 +11,7 @@ type Record = Map<FieldPath, Text>
 const child_mark = "(child)"
 const values: List<Text> = ["", "?", "Ann", "Picnic"]
 
-type Fate = stored | refused | reply_lost | request_lost | half_stored
+type Fate = stored | refused | reply_lost | request_lost | half_stored | kept_in_part
 
 type Step =
   | set(u8, u8)
@@ -21,6 +21,7 @@ type Step =
   | wait(u8)
   | begin
   | finish([Fate; 3])
+  | finish_at_any_level(u8)
   | finish_another(u8, Outcome)
 
 // These are short, so that a few steps can reach each of them.
@@ -170,12 +171,17 @@ fn World.began(edit self, save: Save<Text>) {
   @edited_at.clear()
 }
 
-fn World.finish(edit self, fates: [Fate]) {
-  save = @save.take() else return
+// Has the server give each change its fate, and returns the outcomes.
+fn World.serve(edit self, save: Save<Text>, fates: [Fate]) -> List<(FieldPath, Outcome)> {
   var outcomes = List<(FieldPath, Outcome)>()
   for index, change in save.changes {
     fate = fates[index % fates.size]
-    if fate is :stored | :reply_lost { apply(edit @server, change) }
+    if fate is :stored | :reply_lost | :kept_in_part { apply(edit @server, change) }
+    if fate is :kept_in_part {
+      inside = @layout.fields().filter(field => field.starts_with(change.path))
+      if inside.last() is some(field) { @server[field] = "(not kept)" }
+    }
+
     if fate is :half_stored {
       erase(edit @server, change.path)
       @server[change.path] = "(half stored)"
@@ -188,7 +194,7 @@ fn World.finish(edit self, fates: [Fate]) {
         outcomes.push((change.path, :stored))
       }
       :refused => outcomes.push((change.path, :refused))
-      :reply_lost | :request_lost | :half_stored => {
+      :reply_lost | :request_lost | :half_stored | :kept_in_part => {
         for path in @saving {
           if path.starts_with(change.path) { @in_doubt.push_unique(path) }
         }
@@ -205,8 +211,54 @@ fn World.finish(edit self, fates: [Fate]) {
     @failed_at.push(@elapsed)
   }
 
+  outcomes
+}
+
+fn World.finish(edit self, fates: [Fate]) {
+  save = @save.take() else return
+  outcomes = @serve(save, fates)
   usual = outcomes[0].1
   @form.finish_save(save, usual, at(@elapsed), outcomes.filter(((_, other)) => other != usual))
+}
+
+// What README.md says that an answer means for one change.
+fn outcome_for(change: FieldPath, usual: Outcome, except: [(FieldPath, Outcome)]) -> Outcome {
+  around = except.filter(((path, _)) => change.starts_with(path))
+  outcome = around.max_by(((path, _)) => path.size).map(listed => listed.1) else usual
+  if except.any(((path, other)) => path.starts_with(change) and other != outcome) {
+    :unknown
+  } else {
+    outcome
+  }
+}
+
+// Answers with outcomes for any parts that touch the save, once every other part has been refused.
+fn World.finish_at_any_level(edit self, seed: u8) {
+  save = @save.take() else return
+  var rng = random.new(seed), except = List<(FieldPath, Outcome)>()
+  usual = Outcome.all[rng.below(3)]
+  for part in @layout.parts() {
+    listed = (part, Outcome.all[rng.below(3)])
+    if not save.changes.any(
+      change => part.starts_with(change.path) or change.path.starts_with(part)
+    ) {
+      expect @form.finish_save(save, usual, at(@elapsed), except + [listed]) fails :not_in_save(
+        path
+      ) and path == part
+    } else if rng.below(3) == 0 {
+      except.insert(rng.below(except.size + 1), listed)
+    }
+  }
+
+  doubtful: [Fate; 4] = [:reply_lost, :request_lost, :half_stored, :kept_in_part]
+  fates: List<Fate> = save.changes.map(change => match outcome_for(change.path, usual, except) {
+    :stored => Fate.stored
+    :refused => Fate.refused
+    :unknown => doubtful[rng.below(4)]
+  })
+
+  _ = @serve(save, fates)
+  @form.finish_save(save, usual, at(@elapsed), except)
 }
 
 // Returns a save that differs from this one in just one way.
@@ -293,6 +345,7 @@ fn World.call(edit self, step: Step) {
       @began(save)
     }
     :finish(fates) => @finish(fates)
+    :finish_at_any_level(seed) => @finish_at_any_level(seed)
     :finish_another(seed, outcome) => if @save is some(save) {
       other = altered(save, seed)
       expect @form.finish_save(other, outcome, now) fails :not_in_flight(id) and id == other.id
@@ -389,7 +442,7 @@ test "a Tracker of any shape agrees with the model" (seed: u64, steps: List<Step
 
 fn random_step(edit rng: random.Rng) -> Step {
   which = u8(rng.below(256))
-  match rng.below(10) {
+  match rng.below(11) {
     0 | 1 => :set(which, u8(rng.below(256)))
     2 => :add(which, if rng.below(2) == 0 { none } else { u8(rng.below(256)) })
     3 => :remove(which)
@@ -397,7 +450,8 @@ fn random_step(edit rng: random.Rng) -> Step {
     5 => :wait(which % 20)
     6 => :begin
     7 => :finish_another(which, pick(Outcome.all, u8(rng.below(256))))
-    else => :finish([pick(Fate.all, which), pick(Fate.all, which / 5), pick(Fate.all, which / 25)])
+    8 => :finish_at_any_level(which)
+    else => :finish([pick(Fate.all, which), pick(Fate.all, which / 6), pick(Fate.all, which / 36)])
   }
 }
 
