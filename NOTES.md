@@ -4,7 +4,6 @@
 - **What if nobody knows how a save ended?** The spec has success and partial success, but a request can time out after the server stored it. So the caller can also report `:unknown`. Those parts are then *in doubt*: they're sent again even if they've been changed back, until a save of them is confirmed. Being in doubt doesn't make a field dirty. If the server refuses every later save of that part, as when it has become read-only, the record is never all saved, and only a new tracker clears that. A call to give up on a part would end it, but the server might then differ from what the user sees.
 - **What does reverting a field do if it has no saved value?** A field of a child that was never saved goes back to its default, and the child stays.
 - **What does reverting a field of a removed child do?** It brings the whole child back as it was saved, since a field can't exist without it. A part of it that held nothing, such as an empty list of children, isn't dirty, so reverting that leaves the child removed.
-- **Can part of a new child be stored?** No. Adding or removing a child is one change, with all that the child holds. So if a server refuses one field of a new child, the caller has to report the whole child as refused.
 
 ## Rules that must always hold
 1. A field is dirty exactly when it differs from its last confirmed value.
@@ -24,4 +23,4 @@
 - An edit during a save keeps its own deadline, so the next save may be due as soon as that one ends.
 - Retries never stop, even for a change that's always refused. Correcting it ends them. So does reverting it, unless it's in doubt.
 - Saves are compared by `==`, so one whose changes have been put in another order isn't the save in flight.
-- An outcome for a path that isn't exactly one of the save's changes is refused. The save then stays in flight.
+- A path in `except` has to be described, but needn't exist. One inside a child that's being put or removed counts even if the save held nothing there.

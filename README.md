@@ -54,7 +54,13 @@ Each change has a path and an action. No change is inside another, so you can st
 - `:put(contents)` creates a child with just those contents, in place of any that has its key.
 - `:remove` deletes a child with all that it holds. If it's gone already, that's a success.
 
-Always call `finish_save`, since no other save begins until you do. The outcome is `:stored`, `:refused` if it certainly wasn't stored, or `:unknown`, as after a timeout. What's unknown is sent again even if the user changes it back. For a partial success, list the changes whose outcome differs, as in `except: [(["title"], :refused)]`.
+Always call `finish_save`, since no other save begins until you do. The outcome is `:stored`, `:refused` if it certainly wasn't stored, or `:unknown`, as after a timeout. What's unknown is sent again even if the user changes it back.
+
+For a partial success, list the parts whose outcome differs, as in `except: [(["title"], :refused)]`. Name them at whatever level your server does, and in any order:
+- A path may be one of the save's changes, be inside one or have one inside it.
+- Each change takes the outcome of the innermost listed path at or around it, or else the one for the whole save.
+- If a path inside a change is listed with another outcome, the whole change counts as `:unknown`, since the server may have kept some of it. So a child is never confirmed in part.
+- A path that isn't described or touches no change fails with `not_in_save`, and one that's listed twice with `duplicate`. The save then stays in flight, so answer it again.
 
 An answer is accepted only if its `Save` equals the one in flight, with the same id and the same changes. Edits since then don't matter. Any other fails with `not_in_flight`, as when a late answer reaches the new tracker of a record that was reopened.
 
@@ -81,7 +87,7 @@ The proofs hold for records of any shape whose values are Text, and for calls th
 
 **Saving**
 - A confirmed value changes only when the save in flight is answered as stored, and then becomes what the field held when that save began.
-- `finish_save` accepts an answer exactly when its save equals the one in flight, and `except` lists only that save's changes, each at most once.
+- `finish_save` accepts an answer exactly when its save equals the one in flight, and `except` lists only described paths that touch that save's changes, each at most once. Each change then gets the outcome that's described above.
 - Beginning or ending a save never changes what the record holds, so a later, different edit is kept, and is dirty once that save is confirmed.
 - A field that's changed back during a save is dirty again if that save succeeds, and is in the next one.
 - A save has a change at or around everything that's dirty or in doubt, and none for anything else. No change is inside another. Each `:set` has the field's current value, and each `:put` has just what its child holds. Save ids rise.

@@ -434,8 +434,9 @@ fn Tracker.send(edit self) -> Save<V> {
   save
 }
 
-// Ends the save that's in flight, which `save` has to equal. `outcome` is for all of its changes,
-// apart from those whose paths are in `except`.
+// Ends the save that's in flight, which `save` has to equal. Each change takes the outcome of the
+// innermost path in `except` that's at or around it, or else `outcome`. If a path inside a change
+// is listed with another outcome, the whole change counts as unknown.
 pub fn Tracker.finish_save(
   edit self,
   save: Save<V>,
@@ -447,7 +448,7 @@ pub fn Tracker.finish_save(
   claim succeeds
     == ((old @flight) is some(ended)
       and ended.to_save() == save
-      and ended.names_changes_once(except))
+      and ended.names_parts_once(@shape, except))
 
   claim if succeeds {
     (old @flight) is some(ended) and every path: FieldPath {
@@ -482,7 +483,7 @@ pub fn Tracker.finish_save(
   // An id isn't enough to go by, since every tracker starts at 1.
   flight = @flight else fail :not_in_flight(save.id)
   if flight.to_save() != save { fail :not_in_flight(save.id) }
-  is_all_stored = flight.settle(edit @ledger, outcome, except)
+  is_all_stored = flight.settle(edit @ledger, @shape, outcome, except)
   proof nesting.settling_is_sound(@shape, old @ledger, @ledger, flight, outcome, except)
 
   @flight = none
@@ -571,15 +572,16 @@ spec fn Tracker.has_begun(self, save: Save<V>) -> Bool {
   @is_sending_all_unsaved(save.id)
     and save.id == @saves_begun
     and @schedule.due_at() is none
-    and @flight is some(flight)
-    and flight.is_carried_by(save.changes)
     and @is_sending(save)
     and saves.has_no_overlap(save)
 }
 
 // Whether this is the save that's in flight, as it was handed out.
 internal spec fn Tracker.is_sending(self, save: Save<V>) -> Bool {
-  @flight is some(flight) and flight.to_save() == save and flight.is_sent_as(save, @ledger)
+  @flight is some(flight)
+    and flight.to_save() == save
+    and flight.is_carried_by(save.changes)
+    and flight.is_sent_as(save, @ledger)
 }
 
 internal spec fn Tracker.shown(self, path: FieldPath) -> ledger.Content<V> { @ledger.current(path) }

@@ -88,8 +88,8 @@ pub fn accepts_any_partial_success(
   not form.is_saving()
 }
 
-// Begins a save, makes any edit, and then answers with outcomes for described parts at any level,
-// as long as each touches a change. Returns whether that answer was accepted.
+// Begins a save, makes any edit, and then answers with outcomes for described parts at any level.
+// Returns whether that answer was accepted just if each of those parts touches a change.
 pub fn accepts_an_answer_at_any_level(
   edit form: Tracker<Text>,
   later: Edit,
@@ -101,18 +101,28 @@ pub fn accepts_an_answer_at_any_level(
 
   save = form.begin_save() else return true
   try_edit(edit form, later, now)
-  for path, _ in outcomes {
-    _ = form.is_dirty(path)  // This fails unless the path is described.
-    if not save.changes.any(
+  for path, _ in outcomes { _ = form.is_dirty(path) }  // This fails unless the path is described.
+  all_touch = outcomes.all(
+    (path, _) => save.changes.any(
       change => path.starts_with(change.path) or change.path.starts_with(path)
-    ) {
-      return true
+    )
+  )
+  except = outcomes.map((path, outcome) => (path, outcome))
+  prove form.is_sending(save)
+  prove every i, listed in except {
+    every earlier in 0..i { except[earlier].0 != listed.0 }
+  }
+
+  prove every listed in except { outcomes.has(listed.0) }
+  prove all_touch == every listed in except {
+    any change in save.changes {
+      change.path.is_prefix_of(listed.0) or listed.0.is_prefix_of(change.path)
     }
   }
 
-  except = outcomes.map((path, outcome) => (path, outcome))
-  form.finish_save(save, usual, now, except) catch _ { return false }
-  not form.is_saving()
+  proof form.touching_goes_by_changes(save)
+  form.finish_save(save, usual, now, except) catch _ { return not all_touch }
+  all_touch and not form.is_saving()
 }
 
 // Returns whether the three calls that say if a field is dirty all agree with its two values.

@@ -27,7 +27,7 @@ Problem is Shown {
       :not_comparable(path) => "the value for {path} isn't equal to itself"
       :already_saving => "a save is already in flight"
       :not_in_flight(id) => "save {id} isn't in flight"
-      :not_in_save(path) => "the save has no change whose path is {path}"
+      :not_in_save(path) => "{path} isn't a described part that touches one of the save's changes"
     }
   }
 }

@@ -1,8 +1,10 @@
 // Turns the ledger's unsaved entries into the changes that a caller stores.
 
+import ./answers
 import ./ledger { Content, Ledger, Outcome, Write }
 import ./paths { FieldPath }
 import ./problems { Problem }
+import ./shape { Shape }
 import ./snapshots { Snapshot }
 
 pub type Action<V: Owned> =
@@ -90,16 +92,18 @@ fn Flight.change<V: Equal + Copy + Owned>(
 pub fn Flight.settle<V: Equal + Copy + Owned>(
   self,
   edit ledger: Ledger<V>,
+  shape: Shape<V>,
   usual: Outcome,
   except: [(FieldPath, Outcome)],
 ) -> Bool fails Problem {
-  claim succeeds == @names_changes_once(except)
+  claim succeeds == @names_parts_once(shape, except)
   claim if fails { identical(ledger, old ledger) }
   claim every path: FieldPath { ledger.current(path) == (old ledger).current(path) }
   claim if succeeds { @has_settled(old ledger, ledger, usual, except) }
   claim if succeeds { result == @is_all_stored(usual, except) }
 
-  exceptions = @by_change(except)
+  listed = @by_path(shape, except)
+  mixed = @mixed_changes(usual, listed)
   var is_all_stored = true
   for path, sent in @sent {
     // Each entry that's done has its outcome, and the rest are as they were.
@@ -112,7 +116,13 @@ pub fn Flight.settle<V: Equal + Copy + Owned>(
       }
     }
 
-    outcome = exceptions.get(@carrier(path)) else usual
+    change = @carrier(path)
+    outcome: Outcome = if mixed.has(change) {
+      :unknown
+    } else {
+      answers.innermost(change, usual, listed)
+    }
+
     ledger.settle(path, sent, outcome)
     if outcome is not :stored { is_all_stored = false }
   }
@@ -120,29 +130,110 @@ pub fn Flight.settle<V: Equal + Copy + Owned>(
   is_all_stored
 }
 
-// Checks that each outcome is for one of the save's changes. A mistyped path mustn't be ignored, or
-// a change that was refused would count as stored.
-fn Flight.by_change(self, outcomes: [(FieldPath, Outcome)]) -> Map<FieldPath, Outcome>
-    fails Problem {
-  claim succeeds == @names_changes_once(outcomes)
-  claim if succeeds {
-    every path: FieldPath { result.get(path) == listed_for(path, outcomes) }
-  }
+// Checks that each outcome is for a part that touches a change. A mistyped path mustn't be ignored,
+// or a change that was refused would count as stored.
+fn Flight.by_path(
+  self,
+  shape: Shape<V>,
+  outcomes: [(FieldPath, Outcome)],
+) -> Map<FieldPath, Outcome> fails Problem {
+  claim succeeds == @names_parts_once(shape, outcomes)
+  claim if succeeds { answers.is_index_of(result, outcomes) }
 
+  strays = @untouched(outcomes)
   var found = Map<FieldPath, Outcome>()
   for (path, outcome) in outcomes {
-    if not @sent.has(path) or @carrier(path) != path { fail :not_in_save(path) }
+    _ = shape.at(path) catch _ { fail :not_in_save(path) }
+    if strays.has(path) { fail :not_in_save(path) }
     if found.put(path, outcome) is not none { fail :duplicate(path) }
   }
 
   found
 }
 
-// Whether each outcome is for one of the save's changes, and no two are for the same one.
-pub spec fn Flight.names_changes_once(self, outcomes: [(FieldPath, Outcome)]) -> Bool {
+// Returns the listed paths that touch no change. It takes them all at once, since searching the
+// save for each would be slow when both are large.
+fn Flight.untouched(self, outcomes: [(FieldPath, Outcome)]) -> Set<FieldPath> {
+  claim every listed in outcomes { result.has(listed.0) == not @touches(listed.0) }
+
+  var found = Set<FieldPath>()
+  for done, (path, _) in outcomes {
+    invariant every listed in outcomes[..done] {
+      found.has(listed.0) or @sent.has(@carrier(listed.0))
+    }
+
+    invariant every other in found { not @sent.has(@carrier(other)) }
+
+    if not @sent.has(@carrier(path)) { found.add(path) }
+  }
+
+  spec outside = found
+  for path, _ in @sent {
+    invariant every other: FieldPath {
+      found.has(other)
+        == (outside.has(other) and not any inner, _ in @sent {
+          not _rest.has(inner) and other.is_prefix_of(inner) and other != inner
+        })
+    }
+
+    spec before = found
+    for size in 0..path.size {
+      invariant every other: FieldPath {
+        found.has(other)
+          == (before.has(other) and not (other.is_prefix_of(path) and other.size < size))
+      }
+
+      found.swap_remove(path[..size])
+    }
+  }
+
+  found
+}
+
+// Returns the changes that have another outcome listed inside them. The server may have kept some
+// of such a change, so it's neither stored nor refused.
+fn Flight.mixed_changes(self, usual: Outcome, listed: Map<FieldPath, Outcome>) -> Set<FieldPath> {
+  claim every except: List<(FieldPath, Outcome)> {
+    if answers.is_index_of(listed, except) {
+      every change: FieldPath { result.has(change) == @is_mixed(change, usual, except) }
+    }
+  }
+
+  var found = Set<FieldPath>()
+  for path, outcome in listed {
+    invariant every except: List<(FieldPath, Outcome)> {
+      if answers.is_index_of(listed, except) {
+        (every change in found { @is_mixed(change, usual, except) })
+          and every inner, other in listed {
+            _rest.has(inner)
+              or found.has(@carrier(inner))
+              or other == answers.said_of(@carrier(inner), usual, except)
+          }
+      }
+    }
+
+    change = @carrier(path)
+    if outcome != answers.innermost(change, usual, listed) { found.add(change) }
+  }
+
+  found
+}
+
+// Whether a path is at or inside a change, or has one inside it.
+pub spec fn Flight.touches(self, path: FieldPath) -> Bool {
+  @sent.has(@carrier(path)) or any inner, _ in @sent { path.is_prefix_of(inner) and path != inner }
+}
+
+// Whether each outcome is for a described part that touches a change, and no two are for the same
+// one.
+pub spec fn Flight.names_parts_once(
+  self,
+  shape: Shape<V>,
+  outcomes: [(FieldPath, Outcome)],
+) -> Bool {
   every i, listed in outcomes {
-    @sent.has(listed.0)
-      and @carrier(listed.0) == listed.0
+    shape.describes(listed.0)
+      and @touches(listed.0)
       and every earlier in 0..i { outcomes[earlier].0 != listed.0 }
   }
 }
@@ -201,6 +292,31 @@ pub proof fn Flight.shares_carrier(self, outer: FieldPath, inner: FieldPath) {
   claim @carrier(outer) == @carrier(inner)
 }
 
+// A change is only taken to be stored or refused if the answer says that of all of it.
+pub proof fn Flight.outcome_is_said_of_all(
+  self,
+  change: FieldPath,
+  usual: Outcome,
+  except: [(FieldPath, Outcome)],
+) {
+  require every inner: FieldPath {
+    if change.is_prefix_of(inner) { @carrier(inner) == change }
+  }
+
+  claim @outcome_at(change, usual, except) is :unknown
+    or answers.says_of_all(change, @outcome_at(change, usual, except), usual, except)
+
+  if not @is_mixed(change, usual, except) {
+    prove every inner: FieldPath {
+      if change.is_prefix_of(inner) {
+        answers.said_of(inner, usual, except) == answers.said_of(change, usual, except)
+      }
+    } by {
+      answers.outcome_is_inherited(change, inner, usual, except)
+    }
+  }
+}
+
 // Whether a path has a change of its own, which carries just these entries.
 spec fn Flight.carries(self, path: FieldPath, carried: [FieldPath]) -> Bool {
   @carrier(path) == path and every inner: FieldPath {
@@ -208,19 +324,30 @@ spec fn Flight.carries(self, path: FieldPath, carried: [FieldPath]) -> Bool {
   }
 }
 
-// What the caller said became of an entry.
+// What an answer means for an entry, which shares the outcome of its change.
 pub spec fn Flight.outcome_at(
   self,
   path: FieldPath,
   usual: Outcome,
   except: [(FieldPath, Outcome)],
 ) -> Outcome {
-  listed_for(@carrier(path), except) else usual
+  change = @carrier(path)
+  if @is_mixed(change, usual, except) { :unknown } else { answers.said_of(change, usual, except) }
 }
 
-pub spec fn listed_for(path: FieldPath, outcomes: [(FieldPath, Outcome)]) -> Outcome? {
-  (listed, outcome) = try outcomes.last()
-  if listed == path { outcome } else { listed_for(path, outcomes[..outcomes.size - 1]) }
+// Whether a path inside a change is listed with another outcome than the change has.
+pub spec fn Flight.is_mixed(
+  self,
+  change: FieldPath,
+  usual: Outcome,
+  except: [(FieldPath, Outcome)],
+) -> Bool {
+  opaque
+  any inner: FieldPath {
+    @carrier(inner) == change
+      and answers.listed_for(inner, except) is some(other)
+      and other != answers.said_of(change, usual, except)
+  }
 }
 
 // Whether each entry has a change at it or around it, and each change says what was sent for its

@@ -3,6 +3,7 @@
 
 part proofs/storage
 
+import ./answers
 import ./ledger { Content, Ledger, Outcome }
 import ./paths { FieldPath }
 import ./saves { Change, Flight, Save }
@@ -25,7 +26,7 @@ spec fn listed_in<V: Equal + Copy + Owned>(contents: Snapshot<V>, inner: [Text])
 }
 
 // What a path that had `held` has after a save. `arrived` says whether its change was really
-// stored, if the outcome is unknown.
+// stored, unless the answer says that all of it was, or that none was.
 pub spec fn after<V: Equal + Copy + Owned>(
   save: Save<V>,
   usual: Outcome,
@@ -35,11 +36,9 @@ pub spec fn after<V: Equal + Copy + Owned>(
   held: Content<V>,
 ) -> Content<V> {
   change = save.changes.first_where(each => each.path.is_prefix_of(path)) else return held
-  match saves.listed_for(change.path, except) else usual {
-    :stored => stored(change, path)
-    :refused => held
-    :unknown => if arrived { stored(change, path) } else { held }
-  }
+  if answers.says_of_all(change.path, :stored, usual, except) { return stored(change, path) }
+  if answers.says_of_all(change.path, :refused, usual, except) { return held }
+  if arrived { stored(change, path) } else { held }
 }
 
 // Whether the server has what the ledger takes to be saved, unless the ledger doubts that.

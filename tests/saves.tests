@@ -103,11 +103,11 @@ test "save ids rise within a tracker, and start again in a new one" {
   }
 }
 
-test "an answer about something that isn't one of the changes is refused" {
+test "an answer about something that touches none of the changes is refused" {
   var form = party()
   form.add(bo, at(0s))
   save = begin(edit form)
-  stray = each(title, bo_name)
+  stray = each(title, ann_name, bo_name + ["first"])
   expect form.finish_save(save, :stored, at(1s), [(stray, :refused)]) fails :not_in_save(_)
   expect form.finish_save(save, :stored, at(1s), [(bo, :refused), (bo, :stored)]) fails :duplicate(
     _

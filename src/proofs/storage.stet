@@ -18,5 +18,6 @@ pub proof fn settling_keeps_agreement<V: Equal + Copy + Owned>(
   // The change around a path is the one whose outcome it gets, and stores what it held.
   if save.changes.first_where(each => each.path.is_prefix_of(path)) is some(change) {
     prove flight.carrier(path) == change.path and stored(change, path) == flight.held(before, path)
+    flight.outcome_is_said_of_all(change.path, usual, except)
   }
 }

@@ -67,6 +67,16 @@ internal proof fn Tracker.finishing_keeps_agreement(
   }
 }
 
+// The flight goes by its entries, and the caller by the changes that were handed out.
+internal proof fn Tracker.touching_goes_by_changes(self, save: Save<V>) {
+  require @is_sending(save)
+  claim @flight is some(flight) and every path: FieldPath {
+    flight.touches(path) == any change in save.changes {
+      change.path.is_prefix_of(path) or path.is_prefix_of(change.path)
+    }
+  }
+}
+
 // A child holds no value, and a field holds only its own.
 internal proof fn Tracker.entries_fit(self, path: FieldPath) {
   claim nesting.fits(@shape, path, @ledger.current(path))

@@ -1,0 +1,77 @@
+// What an answer says of each path. It has one outcome for the whole save, and a list of
+// exceptions that may be inside one another.
+
+import ./ledger { Outcome }
+import ./paths { FieldPath }
+
+// Returns the outcome of the innermost listed path at or around a path, or else the usual one.
+pub fn innermost(path: FieldPath, usual: Outcome, listed: Map<FieldPath, Outcome>) -> Outcome {
+  claim every except: List<(FieldPath, Outcome)> {
+    if is_index_of(listed, except) { result == said_of(path, usual, except) }
+  }
+
+  var outcome = listed.get(path[..0]) else usual
+  for size in 0..path.size {
+    invariant every except: List<(FieldPath, Outcome)> {
+      if is_index_of(listed, except) { outcome == said_of(path[..size], usual, except) }
+    }
+
+    outcome = listed.get(path[..size + 1]) else outcome
+  }
+
+  outcome
+}
+
+// The terms of the claims
+
+pub spec fn listed_for(path: [Text], outcomes: [(FieldPath, Outcome)]) -> Outcome? {
+  (listed, outcome) = try outcomes.last()
+  if listed == path { outcome } else { listed_for(path, outcomes[..outcomes.size - 1]) }
+}
+
+pub spec fn is_index_of(listed: Map<FieldPath, Outcome>, except: [(FieldPath, Outcome)]) -> Bool {
+  every path: FieldPath { listed.get(path) == listed_for(path, except) }
+}
+
+// A path has the outcome that's listed for it, or else that of the part around it.
+pub spec fn said_of(path: [Text], usual: Outcome, except: [(FieldPath, Outcome)]) -> Outcome {
+  decreases path.size
+  claim if except.is_empty() { result == usual }
+
+  listed_for(path, except)
+    else if path.is_empty() { usual } else { said_of(path[..path.size - 1], usual, except) }
+}
+
+// Whether an answer gives this outcome to a part, and to all that's inside it.
+pub spec fn says_of_all(
+  part: FieldPath,
+  outcome: Outcome,
+  usual: Outcome,
+  except: [(FieldPath, Outcome)],
+) -> Bool {
+  every inner: FieldPath {
+    if part.is_prefix_of(inner) { said_of(inner, usual, except) == outcome }
+  }
+}
+
+// What's said of a part holds all through it, unless something else is listed inside.
+pub proof fn outcome_is_inherited(
+  part: FieldPath,
+  inner: [Text],
+  usual: Outcome,
+  except: [(FieldPath, Outcome)],
+) {
+  require part.is_prefix_of(inner)
+  require every path: FieldPath {
+    if part.is_prefix_of(path) and listed_for(path, except) is some(other) {
+      other == said_of(part, usual, except)
+    }
+  }
+
+  decreases inner.size
+  claim said_of(inner, usual, except) == said_of(part, usual, except)
+
+  if inner.size > part.size {
+    outcome_is_inherited(part, inner[..inner.size - 1], usual, except)
+  }
+}
