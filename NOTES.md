@@ -10,7 +10,7 @@
 2. Confirming a save never clears a later, different edit.
 3. A field that I change back during a save is sent again if that save succeeds.
 4. A save holds all that changed and nothing else, and only the parts that were stored count as saved.
-5. When I'm told that everything is saved, the server has what I see.
+5. When I'm told that everything is saved, the server has what I see, even if it kept only part of a new child.
 6. My work never waits forever: an autosave comes due even if I keep typing or a save fails.
 7. Reverting gives me the saved value back, and leaves my other edits alone.
 8. An answer to a save that held other changes never marks my edit as saved.

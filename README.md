@@ -91,7 +91,7 @@ The proofs hold for records of any shape whose values are Text, and for calls th
 - Beginning or ending a save never changes what the record holds, so a later, different edit is kept, and is dirty once that save is confirmed.
 - A field that's changed back during a save is dirty again if that save succeeds, and is in the next one.
 - A save has a change at or around everything that's dirty or in doubt, and none for anything else. No change is inside another. Each `:set` has the field's current value, and each `:put` has just what its child holds. Save ids rise.
-- Whenever `is_all_saved` is true, the server has what the user sees, after any calls and any outcomes, even answers to other saves. This assumes a server that starts with what was loaded, and with the defaults for the fields that were left out. It has no other writer, and stores changes as described above. The proof also assumes that the outcomes you report are true, and that a change with an unknown outcome is stored either whole or not at all, and before the next save. src/storage.stet describes that server.
+- Whenever `is_all_saved` is true, the server has what the user sees, after any calls and any outcomes, even answers to other saves. This assumes a server that starts with what was loaded, and with the defaults for the fields that were left out. It has no other writer, and stores changes as described above. The proof also assumes that the outcomes you report are true, and that a request reaches the server before the next save or never. A change that counts as unknown may leave anything at all in its part, such as half of a new child. src/storage.stet describes that server.
 
 **Timing**
 - With no save in flight, an autosave has a due time exactly when something is dirty or in doubt, and `autosave` begins a save exactly when that time has come.
@@ -103,7 +103,6 @@ The proofs hold for records of any shape whose values are Text, and for calls th
 ## What's only tested
 The tests run the tracker beside a plain model, on generated shapes of record, with a server that refuses, loses and half stores changes. After each call they compare all that can be read, and the exact due time. The model or examples are all that check these:
 - That `Tracker.new` reads your description rightly, with its names, nesting and defaults. The proofs start from what it read.
-- That a retry also repairs a change that was left half stored, if you reported it as `:unknown`.
 - Which calls of `Tracker.new` are refused. For every call, which `Problem` it fails with.
 - The order of a save's changes and of a snapshot's lists, and that a snapshot has no repeats.
 - That no call panics. This is proved only of `get`.

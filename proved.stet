@@ -1,6 +1,7 @@
 // The rules that span several calls. Each function makes the real calls, and its claims are proved
 // for every state that a tracker can be in. The package's users can't import this file.
 import ./dirty_fields { FieldPath, Outcome, Part, Save, Snapshot, Timing, Tracker }
+import ./src/ledger { Content }
 import ./src/storage
 
 // Begins a save, types into a field while it's in flight, and then hears how it ended. Returns
@@ -177,9 +178,9 @@ pub type Call =
   | change(Edit)
   | autosave
   | begin_save
-  // The answer may be to any save, and is true of that one. The Bool says whether a change whose
-  // outcome is unknown was really stored.
-  | finish_save(Save<Text>, Outcome, List<(FieldPath, Outcome)>, Bool)
+  // The answer may be to any save, and is true of that one. The Content is what the server is left
+  // with if the answer doesn't say that the whole change was stored, or that it was refused.
+  | finish_save(Save<Text>, Outcome, List<(FieldPath, Outcome)>, Content<Text>)
 
 // Loads a record of any shape, and makes any calls at any times, even ones that are refused. The
 // server starts with what was loaded. Returns whether it has what the user sees at `path`, if the
@@ -205,11 +206,11 @@ pub fn server_has_what_is_shown(
       :change(change) => try_edit(edit form, change, now)
       :autosave => if form.autosave(now) is some(save) { sent = save }
       :begin_save => if not form.is_saving() { sent = form.begin_save() }
-      :finish_save(save, outcome, except, arrived) => {
+      :finish_save(save, outcome, except, leftover) => {
         spec before = form
         form.finish_save(save, outcome, now, except) catch _ { continue }
-        proof form.finishing_keeps_agreement(before, save, outcome, except, arrived, path, held)
-        spec held = storage.after(save, outcome, except, arrived, path, held)
+        proof form.finishing_keeps_agreement(before, save, outcome, except, leftover, path, held)
+        spec held = storage.after(save, outcome, except, leftover, path, held)
         sent = none
       }
     }

@@ -25,27 +25,29 @@ spec fn listed_in<V: Equal + Copy + Owned>(contents: Snapshot<V>, inner: [Text])
   :value(contents.fields[at].1)
 }
 
-// What a path that had `held` has after a save. `arrived` says whether its change was really
-// stored, unless the answer says that all of it was, or that none was.
+// What a path that had `held` has after a save. Unless the answer says that all of its change was
+// stored, or that all of it was refused, it's left with `leftover`, which may be anything.
 pub spec fn after<V: Equal + Copy + Owned>(
   save: Save<V>,
   usual: Outcome,
   except: [(FieldPath, Outcome)],
-  arrived: Bool,
+  leftover: Content<V>,
   path: FieldPath,
   held: Content<V>,
 ) -> Content<V> {
   change = save.changes.first_where(each => each.path.is_prefix_of(path)) else return held
   if answers.says_of_all(change.path, :stored, usual, except) { return stored(change, path) }
   if answers.says_of_all(change.path, :refused, usual, except) { return held }
-  if arrived { stored(change, path) } else { held }
+  leftover
 }
 
-// Whether the server has what the ledger takes to be saved, unless the ledger doubts that.
+// Whether the server has what the ledger takes to be saved, unless the ledger doubts that path
+// or one around it.
 pub spec fn agrees<V: Equal + Copy + Owned>(
   ledger: Ledger<V>,
   path: FieldPath,
   held: Content<V>,
 ) -> Bool {
-  ledger.is_in_doubt(path) or held == ledger.saved(path)
+  held == ledger.saved(path)
+    or any outer: FieldPath { outer.is_prefix_of(path) and ledger.is_in_doubt(outer) }
 }
