@@ -14,6 +14,7 @@
 6. My work never waits forever: an autosave comes due even if I keep typing or a save fails.
 7. Reverting gives me the saved value back, and leaves my other edits alone.
 8. An answer to a save that held other changes never marks my edit as saved.
+9. A change counts as saved only if the answer says that all of it was stored.
 
 ## Other rules
 - A field that's left out of the saved contents is taken to be saved with its default.

@@ -88,6 +88,7 @@ The proofs hold for records of any shape whose values are Text, and for calls th
 **Saving**
 - A confirmed value changes only when the save in flight is answered as stored, and then becomes what the field held when that save began.
 - `finish_save` accepts an answer exactly when its save equals the one in flight, and `except` lists only described paths that touch that save's changes, each at most once. Each change then gets the outcome that's described above.
+- A change is confirmed exactly when the answer says that all of it was stored. An answer to any other save fails with `not_in_flight` and the id that was given, and changes nothing.
 - Beginning or ending a save never changes what the record holds, so a later, different edit is kept, and is dirty once that save is confirmed.
 - A field that's changed back during a save is dirty again if that save succeeds, and is in the next one.
 - A save has a change at or around everything that's dirty or in doubt, and none for anything else. No change is inside another. Each `:set` has the field's current value, and each `:put` has just what its child holds. Save ids rise.
@@ -101,9 +102,9 @@ The proofs hold for records of any shape whose values are Text, and for calls th
 - Your `Timing` is never changed.
 
 ## What's only tested
-The tests run the tracker beside a plain model, on generated shapes of record, with a server that refuses, loses and half stores changes. After each call they compare all that can be read, and the exact due time. The model or examples are all that check these:
+The tests run the tracker beside a plain model, on generated shapes of record, with a server that refuses, loses and half stores changes, and answers at any level. After each call they compare all that can be read, and the exact due time. The model or examples are all that check these:
 - That `Tracker.new` reads your description rightly, with its names, nesting and defaults. The proofs start from what it read.
-- Which calls of `Tracker.new` are refused. For every call, which `Problem` it fails with.
+- Which calls of `Tracker.new` are refused. Which `Problem` a call fails with, apart from an answer to another save while one is in flight.
 - The order of a save's changes and of a snapshot's lists, and that a snapshot has no repeats.
 - That no call panics. This is proved only of `get`.
 

@@ -126,6 +126,31 @@ pub fn accepts_an_answer_at_any_level(
   all_touch and not form.is_saving()
 }
 
+// Begins a save, and hears any answer. Returns whether a field was confirmed if the answer says
+// that all of its change was stored, and otherwise kept its saved value and any doubt.
+pub fn confirms_only_whole_changes(
+  edit form: Tracker<Text>,
+  path: FieldPath,
+  usual: Outcome,
+  except: [(FieldPath, Outcome)],
+  now: MonotonicTime,
+) -> ProofOnly<Bool> {
+  claim if succeeds { result }
+
+  before = form.inspect(path)
+  save = form.begin_save() else return proof_only(true)
+  proof form.storing_goes_by_changes(save, usual, except, path)
+  form.finish_save(save, usual, now, except)
+  after = form.inspect(path)
+  proof_only(
+    if storage.is_said_to_be_stored(save, usual, except, path) {
+      after.saved == before.value and not after.is_in_doubt
+    } else {
+      after.saved == before.saved and (after.is_in_doubt or not before.is_in_doubt)
+    }
+  )
+}
+
 // Returns whether the three calls that say if a field is dirty all agree with its two values.
 pub fn reports_a_dirty_field(form: Tracker<Text>, path: FieldPath) -> Bool {
   claim if succeeds { result }

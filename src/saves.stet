@@ -292,7 +292,8 @@ pub proof fn Flight.shares_carrier(self, outer: FieldPath, inner: FieldPath) {
   claim @carrier(outer) == @carrier(inner)
 }
 
-// A change is only taken to be stored or refused if the answer says that of all of it.
+// A change is only taken to be stored or refused if the answer says that of all of it, and one that
+// was all stored is taken to be.
 pub proof fn Flight.outcome_is_said_of_all(
   self,
   change: FieldPath,
@@ -305,7 +306,11 @@ pub proof fn Flight.outcome_is_said_of_all(
 
   claim @outcome_at(change, usual, except) is :unknown
     or answers.says_of_all(change, @outcome_at(change, usual, except), usual, except)
+  claim if answers.says_of_all(change, :stored, usual, except) {
+    @outcome_at(change, usual, except) is :stored
+  }
 
+  unfold @is_mixed(change, usual, except)
   if not @is_mixed(change, usual, except) {
     prove every inner: FieldPath {
       if change.is_prefix_of(inner) {

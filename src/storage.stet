@@ -41,6 +41,18 @@ pub spec fn after<V: Equal + Copy + Owned>(
   leftover
 }
 
+// Whether a path is in a change, all of which the answer says was stored.
+pub spec fn is_said_to_be_stored<V: Owned>(
+  save: Save<V>,
+  usual: Outcome,
+  except: [(FieldPath, Outcome)],
+  path: FieldPath,
+) -> Bool {
+  any change in save.changes {
+    change.path.is_prefix_of(path) and answers.says_of_all(change.path, :stored, usual, except)
+  }
+}
+
 // Whether the server has what the ledger takes to be saved, unless the ledger doubts that path
 // or one around it.
 pub spec fn agrees<V: Equal + Copy + Owned>(

@@ -77,6 +77,25 @@ internal proof fn Tracker.touching_goes_by_changes(self, save: Save<V>) {
   }
 }
 
+internal proof fn Tracker.storing_goes_by_changes(
+  self,
+  save: Save<V>,
+  usual: Outcome,
+  except: [(FieldPath, Outcome)],
+  path: FieldPath,
+) {
+  require @is_sending(save)
+  claim @flight is some(flight)
+    and storage.is_said_to_be_stored(save, usual, except, path)
+      == ((any change in save.changes { change.path.is_prefix_of(path) })
+        and flight.outcome_at(path, usual, except) is :stored)
+
+  if @flight is some(flight)
+      and save.changes.first_where(each => each.path.is_prefix_of(path)) is some(change) {
+    flight.outcome_is_said_of_all(change.path, usual, except)
+  }
+}
+
 // A child holds no value, and a field holds only its own.
 internal proof fn Tracker.entries_fit(self, path: FieldPath) {
   claim nesting.fits(@shape, path, @ledger.current(path))
