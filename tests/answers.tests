@@ -1,5 +1,5 @@
 // Which answers `finish_save` takes, and what each one means.
-import dirty_fields { Change, Field, FieldPath, Outcome, Save, Snapshot, Tracker }
+import dirty_fields { Change, Field, FieldPath, Outcome, Save, Snapshot, Timing, Tracker }
 import ./helpers { at, begin, city, title }
 
 const venue: FieldPath = ["venue"]
@@ -11,7 +11,7 @@ const g2: FieldPath = ["guests", "g2"]
 const g2_name: FieldPath = ["guests", "g2", "name"]
 const g2_email: FieldPath = ["guests", "g2", "email"]
 
-fn picnic() -> Tracker<Text> {
+fn picnic(timing: Timing = Timing {}) -> Tracker<Text> {
   Tracker<Text>.new(
     [
       :field("title", ""),
@@ -19,6 +19,7 @@ fn picnic() -> Tracker<Text> {
       :children("guests", [:field("name", ""), :field("email", "")]),
     ],
     Snapshot { fields: [(title, "Picnic"), (g1_name, "Ann")] },
+    timing,
   )
 }
 
@@ -131,5 +132,40 @@ test "a path that's mistyped, touches no change or is listed twice leaves the sa
   expect form.finish_save(save, :stored, at(5s), twice) fails :duplicate(path) and path == g2_email
   expect form.is_saving()
   form.finish_save(save, :stored, at(5s))
+  expect form.is_all_saved()
+}
+
+test "a retry goes by the outcomes that the changes end up with" {
+  var form = picnic(Timing { quiet: 3s })
+  save = begin_with_bad_email(edit form)
+  var mixed = copy form
+  form.set(city, "Oslo", at(5s))
+  form.finish_save(save, :refused, at(5s), [
+    ([], :unknown),
+    (title, :stored),
+    (["guests"], :stored),
+  ])
+  expect form.dirty_paths() == [city] and form.due_at() == at(8s)
+
+  // Each of her fields is listed as stored, but she herself isn't.
+  mixed.finish_save(save, :refused, at(5s), [
+    (title, :stored),
+    (g2_name, :stored),
+    (g2_email, :stored),
+  ])
+  expect mixed.inspect(g2_name).is_in_doubt and mixed.due_at() == at(7s)
+}
+
+test "an answer can name a part inside or around each of thousands of changes" {
+  var form = picnic(), except = List<(FieldPath, Outcome)>()
+  guests: List<FieldPath> = List.filled_by(2000, number => ["guests", "n{number}"])
+  for guest in guests { form.add(guest, at(0s)) }
+  for guest in guests { except.push((guest + ["email"], :refused)) }
+  form.finish_save(begin(edit form), :stored, at(5s), except)
+  expect guests.all(guest => form.inspect(guest + ["name"]).is_in_doubt)
+  form.finish_save(begin(edit form), :stored, at(7s))
+
+  for guest in guests { form.set(guest + ["name"], "Cy", at(8s)) }
+  form.finish_save(begin(edit form), :refused, at(9s), guests.map(guest => (guest, Outcome.stored)))
   expect form.is_all_saved()
 }
