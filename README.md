@@ -104,7 +104,7 @@ The proofs hold for records of any shape whose values are Text, and for calls th
 ## What's only tested
 The tests run the tracker beside a plain model, on generated shapes of record, with a server that refuses, loses and half stores changes, and answers at any level. After each call they compare all that can be read, and the exact due time. The model or examples are all that check these:
 - That `Tracker.new` reads your description rightly, with its names, nesting and defaults. The proofs start from what it read.
-- Which calls of `Tracker.new` are refused. Which `Problem` a call fails with, apart from an answer to another save while one is in flight.
+- Which calls of `Tracker.new` are refused. Which `Problem` a call fails with, apart from `not_in_flight`.
 - The order of a save's changes and of a snapshot's lists, and that a snapshot has no repeats.
 - That no call panics. This is proved only of `get`.
 

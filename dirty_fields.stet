@@ -450,6 +450,9 @@ pub fn Tracker.finish_save(
       and ended.to_save() == save
       and ended.names_parts_once(@shape, except))
 
+  claim ((old @flight) is some(ended) and ended.to_save() == save)
+    or (fails :not_in_flight(id) and id == save.id)
+
   claim if succeeds {
     (old @flight) is some(ended) and every path: FieldPath {
       @ledger.saved(path)
