@@ -1,9 +1,7 @@
 # Notes
 
 ## Open questions about the spec
-- **What if nobody knows how a save ended?** The spec has success and partial success, but a request can time out after the server stored it. So the caller can also report `:unknown`. Those parts are then *in doubt*: they're sent again even if they've been changed back, until a save of them is confirmed. Being in doubt doesn't make a field dirty. If the server refuses every later save of that part, as when it has become read-only, the record is never all saved, and only a new tracker clears that. A call to give up on a part would end it, but the server might then differ from what the user sees.
-- **What does reverting a field do if it has no saved value?** A field of a child that was never saved goes back to its default, and the child stays.
-- **What does reverting a field of a removed child do?** It brings the whole child back as it was saved, since a field can't exist without it. A part of it that held nothing, such as an empty list of children, isn't dirty, so reverting that leaves the child removed.
+None.
 
 ## Rules that must always hold
 1. A field is dirty exactly when it differs from its last confirmed value.
@@ -17,6 +15,9 @@
 9. A change counts as saved only if the answer says that all of it was stored.
 
 ## Other rules
+- A part whose outcome is `:unknown` is *in doubt*. It's sent again, even if it has been changed back, until a save of it is confirmed. Being in doubt doesn't make a field dirty. If the server refuses every later save of that part, the record is never all saved, and only a new tracker clears that.
+- Reverting a field of a child that was never saved gives its default, and the child stays.
+- Reverting a dirty part of a removed child brings the whole child back as it was saved. A part that held nothing, such as an empty list of children, isn't dirty, so reverting that leaves the child removed.
 - A field that's left out of the saved contents is taken to be saved with its default.
 - Children have no order of their own. `keys` sorts them by their bytes, so an app that lets people reorder them keeps a position field.
 - A child that's removed and then added again under the same key starts from its defaults, and is dirty only where it differs from the saved child.

@@ -66,7 +66,8 @@ An answer is accepted only if its `Save` equals the one in flight, with the same
 
 `save.id` rises with each save of one tracker, but starts at 1 again in each new one. So:
 - Two saves with the same id and changes can't be told apart, and an answer to either is accepted. A save doesn't say which record it's for, so an answer must still go to the right record.
-- The package can't stop a request that timed out from arriving after its retry. If yours could, have the server number each load of the record. Send that number and then `save.id`, and have the server refuse a pair that sorts before one that it has seen. With `save.id` alone, it would drop the first saves of a reopened record.
+- A tracker knows nothing of an earlier one's saves. If one is stored after you reload the record, the new tracker doesn't show it, so wait for its answer before you reload.
+- Stopping a request that timed out from arriving after its retry is the server's job. If yours could arrive so late, have the server number each load of the record. Send that number and then `save.id`, and have the server refuse a pair that sorts before one that it has seen. With `save.id` alone, it would drop the first saves of a reopened record.
 
 ## Timing
 An autosave is due 1 second after the last edit, or 10 seconds after the oldest unsent one if that's sooner. What wasn't stored is retried after 2 seconds, and that doubles up to a minute, though a new edit's save takes it along sooner. To change these, pass a `Timing` to `Tracker.new`. A `first_retry` of zero stays zero when it's doubled, so those retries never slow down.
@@ -88,11 +89,11 @@ The proofs hold for records of any shape whose values are Text, and for calls th
 **Saving**
 - A confirmed value changes only when the save in flight is answered as stored, and then becomes what the field held when that save began.
 - `finish_save` accepts an answer exactly when its save equals the one in flight, and `except` lists only described paths that touch that save's changes, each at most once. Each change then gets the outcome that's described above.
-- A change is confirmed exactly when the answer says that all of it was stored. An answer to any other save fails with `not_in_flight` and the id that was given, and changes nothing.
+- A change is confirmed exactly when the answer says that all of it was stored. An answer to a save that isn't in flight fails with `not_in_flight` and the id that was given, and changes nothing.
 - Beginning or ending a save never changes what the record holds, so a later, different edit is kept, and is dirty once that save is confirmed.
 - A field that's changed back during a save is dirty again if that save succeeds, and is in the next one.
 - A save has a change at or around everything that's dirty or in doubt, and none for anything else. No change is inside another. Each `:set` has the field's current value, and each `:put` has just what its child holds. Save ids rise.
-- Whenever `is_all_saved` is true, the server has what the user sees, after any calls and any outcomes, even answers to other saves. This assumes a server that starts with what was loaded, and with the defaults for the fields that were left out. It has no other writer, and stores changes as described above. The proof also assumes that the outcomes you report are true, and that a request reaches the server before the next save or never. A change that counts as unknown may leave anything at all in its part, such as half of a new child. src/storage.stet describes that server.
+- Whenever `is_all_saved` is true, the server has what the user sees, after any calls and any outcomes, even answers to other saves. This assumes a server that starts with what was loaded, and with the defaults for the fields that were left out. It has no other writer, not even an earlier tracker, and stores changes as described above. The proof also assumes that the outcomes you report are true, and that a request reaches the server before the next save or never. A change that counts as unknown may leave anything at all in its part, such as half of a new child. src/storage.stet describes that server.
 
 **Timing**
 - With no save in flight, an autosave has a due time exactly when something is dirty or in doubt, and `autosave` begins a save exactly when that time has come.
