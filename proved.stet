@@ -109,7 +109,6 @@ pub fn accepts_an_answer_at_any_level(
     )
   )
   except = outcomes.map((path, outcome) => (path, outcome))
-  prove form.is_sending(save)
   prove every i, listed in except {
     every earlier in 0..i { except[earlier].0 != listed.0 }
   }

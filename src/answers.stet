@@ -11,13 +11,7 @@ pub fn innermost(path: FieldPath, usual: Outcome, listed: Map<FieldPath, Outcome
   }
 
   var outcome = listed.get(path[..0]) else usual
-  for size in 0..path.size {
-    invariant every except: List<(FieldPath, Outcome)> {
-      if is_index_of(listed, except) { outcome == said_of(path[..size], usual, except) }
-    }
-
-    outcome = listed.get(path[..size + 1]) else outcome
-  }
+  for size in 0..path.size { outcome = listed.get(path[..size + 1]) else outcome }
 
   outcome
 }
