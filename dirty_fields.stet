@@ -9,6 +9,7 @@ pub module
 part src/proofs/tracker
 
 import ./src/ledger { Ledger, Write }
+import ./src/merge
 import ./src/nesting
 import ./src/paths
 import ./src/problems
@@ -38,6 +39,8 @@ pub type Tracker<V: Equal + Copy + Owned> {
   schedule: Schedule,
   flight: Flight<V>? = none,
   saves_begun: Int = 0,
+  refresh: Refresh? = none,  // The one refresh that isn't stale.
+  refreshes_begun: Int = 0,
 }
   claim @shape.is_valid()
 
@@ -45,12 +48,15 @@ pub type Tracker<V: Equal + Copy + Owned> {
   // is inside one that doesn't.
   claim nesting.is_sound(@shape, @ledger, @flight)
 
-  // Only an edit changes what the user sees, and only the end of a save changes what's confirmed or
-  // in doubt.
-  claim every pub method except [set, add, remove, revert] {
+  // What a refresh has read may be older than a save, so a save always leaves it stale.
+  claim @flight is none or @refresh is none
+
+  // Only an edit or a refresh changes what the user sees, and only the end of a save or a refresh
+  // changes what's confirmed or in doubt.
+  claim every pub method except [set, add, remove, revert, finish_refresh] {
     every path: FieldPath { @ledger.current(path) == (old @ledger).current(path) }
   }
-  claim every pub method except [finish_save] {
+  claim every pub method except [finish_save, finish_refresh] {
     every path: FieldPath {
       @ledger.saved(path) == (old @ledger).saved(path)
         and @ledger.is_in_doubt(path) == (old @ledger).is_in_doubt(path)
@@ -84,6 +90,7 @@ pub type Tracker<V: Equal + Copy + Owned> {
 
   // No id is used twice.
   claim every pub method { @saves_begun >= old @saves_begun }
+  claim every pub method { @refreshes_begun >= old @refreshes_begun }
 
   // The caller's own timing is never lost.
   claim every pub method { @schedule.timing == (old @schedule).timing }
@@ -99,6 +106,9 @@ pub data Field<V: Owned> {
   // A save of it had an unknown outcome, so it will be sent again even if it isn't dirty.
   is_in_doubt: Bool = false,
 }
+
+// The token of a refresh. It has to go back to the tracker that gave it.
+pub type Refresh { id: Int }
 
 // Starts tracking a record that has these parts, and whose saved contents are `saved`.
 pub fn Tracker.new(
@@ -425,6 +435,7 @@ fn Tracker.send(edit self) -> Save<V> {
   claim @has_begun(result) and result.id > old @saves_begun
 
   @schedule.note_save_began()
+  @refresh = none
   @saves_begun += 1
   flight = Flight { id: @saves_begun, sent: @ledger.unsaved() }
   proof nesting.sending_is_sound(@shape, @ledger, flight)
@@ -496,6 +507,33 @@ pub fn Tracker.finish_save(
     @schedule.note_success()
   } else {
     @schedule.note_failure(now)
+  }
+}
+
+// Refreshing
+
+// Begins a refresh, and makes any earlier one stale. Read the whole record from the server after
+// this call, and pass it to `finish_refresh`.
+pub fn Tracker.begin_refresh(edit self) -> Refresh fails Problem {
+  if @is_saving() { fail :already_saving }
+  @refreshes_begun += 1
+  token = Refresh { id: @refreshes_begun }
+  @refresh = token
+  token
+}
+
+// Makes the server's contents the last confirmed values, and shows them wherever nothing was dirty
+// or in doubt.
+pub fn Tracker.finish_refresh(edit self, token: Refresh, contents: Snapshot<V>, now: MonotonicTime)
+    fails Problem {
+  if @refresh != token { fail :stale_refresh }
+  theirs = Ledger.new(snapshots.expand(contents, [], @shape))
+  @ledger = merge.merged(@ledger, theirs)
+  @refresh = none
+  if @is_all_saved() {
+    @schedule.note_all_saved()
+  } else if @schedule.due_at() is none {
+    @schedule.note_edit(now)
   }
 }
 

@@ -13,6 +13,7 @@ pub type Problem =
   | already_saving
   | not_in_flight(Int)
   | not_in_save(FieldPath)
+  | stale_refresh
 
 Problem is Shown {
   fn text(self) -> Text {
@@ -28,6 +29,7 @@ Problem is Shown {
       :already_saving => "a save is already in flight"
       :not_in_flight(id) => "save {id} isn't in flight"
       :not_in_save(path) => "{path} isn't a described part that touches one of the save's changes"
+      :stale_refresh => "the refresh has finished, or a save or another refresh has begun since"
     }
   }
 }

@@ -1,27 +1,7 @@
 // Which answers `finish_save` takes, and what each one means.
 import dirty_fields { Change, Field, FieldPath, Outcome, Save, Snapshot, Timing, Tracker }
 import ./helpers { at, begin, city, title }
-
-const venue: FieldPath = ["venue"]
-const street: FieldPath = ["venue", "street"]
-const g1: FieldPath = ["guests", "g1"]
-const g1_name: FieldPath = ["guests", "g1", "name"]
-const g1_email: FieldPath = ["guests", "g1", "email"]
-const g2: FieldPath = ["guests", "g2"]
-const g2_name: FieldPath = ["guests", "g2", "name"]
-const g2_email: FieldPath = ["guests", "g2", "email"]
-
-fn picnic(timing: Timing = Timing {}) -> Tracker<Text> {
-  Tracker<Text>.new(
-    [
-      :field("title", ""),
-      :group("venue", [:field("city", ""), :field("street", "")]),
-      :children("guests", [:field("name", ""), :field("email", "")]),
-    ],
-    Snapshot { fields: [(title, "Picnic"), (g1_name, "Ann")] },
-    timing,
-  )
-}
+import ./picnic { g1, g1_email, g1_name, g2, g2_email, g2_name, picnic, street, venue }
 
 test "a late answer to another tracker's save doesn't mark an edit as saved" {
   var closed = picnic(), form = picnic()

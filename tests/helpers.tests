@@ -27,3 +27,8 @@ pub fn at(elapsed: Duration) -> MonotonicTime { Clock.monotonic() + elapsed }
 pub fn begin(edit form: Tracker<Text>) -> Save<Text> {
   form.begin_save() else panic("there's nothing to save")
 }
+
+pub fn refresh(edit form: Tracker<Text>, contents: Snapshot<Text>, elapsed: Duration = 5s) {
+  token = form.begin_refresh()
+  form.finish_refresh(token, contents, at(elapsed))
+}

@@ -1,6 +1,9 @@
 // Runs a Tracker beside a plain model of the spec, with a server that stores, refuses and loses
-// changes. The model keeps three whole copies of the record, and shares no code with the package.
-import dirty_fields { Change, FieldPath, Outcome, Part, Save, Snapshot, Timing, Tracker }
+// changes, and that others write to. The model keeps three whole copies of the record, and shares
+// no code with the package.
+import dirty_fields {
+  Action, Change, FieldPath, Outcome, Part, Refresh, Save, Snapshot, Timing, Tracker,
+}
 import random
 import ./helpers { ann_name, at, party_parts, title }
 import ./layouts { Layout, random_names, random_parts }
@@ -23,6 +26,13 @@ type Step =
   | finish([Fate; 3])
   | finish_at_any_level(u8)
   | finish_another(u8, Outcome)
+  | write_elsewhere(u8, u8)
+  | begin_refresh
+  | finish_refresh(u8)
+  | refresh
+
+// What the server held when a refresh began.
+type Reading { token: Refresh, record: Record, is_stale: Bool = false }
 
 // These are short, so that a few steps can reach each of them.
 type Wait = Duration where 0s <= it <= 20s
@@ -41,6 +51,8 @@ type World {
   elapsed: Duration = 0s,
   edited_at: List<Duration> = [],  // Each edit since a save last began.
   failed_at: List<Duration> = [],  // Each save that has failed in a row.
+  readings: List<Reading> = [],
+  is_behind: Bool = false,  // Someone else has written since the last accepted refresh's read.
 }
 
 fn World.new(parts: [Part<Text>], layout: Layout, saved: Snapshot<Text>, timing: Timing) -> World {
@@ -159,7 +171,7 @@ fn World.due_at(self) -> MonotonicTime? {
 // A save has to bring the server up to date, whatever became of the lost ones, and do no more.
 fn World.began(edit self, save: Save<Text>) {
   expect @save is none and not save.changes.is_empty()
-  expect applied(@server, save.changes) == @shown
+  expect @is_behind or applied(@server, save.changes) == @shown
   expect applied(@confirmed, save.changes.reversed()) == @shown
   for change in save.changes {
     expect save.changes.count(other => change.path.starts_with(other.path)) == 1
@@ -169,6 +181,7 @@ fn World.began(edit self, save: Save<Text>) {
   @saving = @differences([]) + @in_doubt
   @save = save
   @edited_at.clear()
+  @make_readings_stale()
 }
 
 // Has the server give each change its fate, and returns the outcomes.
@@ -280,11 +293,91 @@ fn altered(take save: Save<Text>, seed: u8) -> Save<Text> {
   save
 }
 
+// Someone else sets a field, or removes a child, or puts one.
+fn World.write_elsewhere(edit self, which: u8, seed: u8) {
+  entries = @layout.fields() + @layout.children
+  if entries.is_empty() { return }
+  path = pick(entries, which)
+  action: Action<Text> = if @layout.defaults.has(path) {
+    :set(pick(values, seed))
+  } else if @server.has(path) {
+    :remove
+  } else {
+    :put(random_contents(@layout, path, seed))
+  }
+
+  apply(edit @server, Change { path, action })
+  complete(edit @server, @layout)
+  @is_behind = true
+}
+
+fn World.make_readings_stale(edit self) {
+  for edit reading in @readings { reading.is_stale = true }
+}
+
+fn World.begin_refresh(edit self) {
+  if @save is not none {
+    expect @form.begin_refresh() fails :already_saving
+    return
+  }
+
+  // A child that was half stored is read with its defaults.
+  for child in @layout.children {
+    if @server.has(child) { @server[child] = child_mark }
+  }
+
+  complete(edit @server, @layout)
+  @make_readings_stale()
+  @readings.push(Reading { token: @form.begin_refresh(), record: @server })
+}
+
+// Finishes the latest refresh, or the one that began `age` before it.
+fn World.finish_refresh(edit self, age: Int) {
+  reading = @readings.get(@readings.size - 1 - age) else return
+  contents = Snapshot<Text> {
+    fields: reading.record.filter((_, value) => value != child_mark).into_list(),
+    children: reading.record.filter((_, value) => value == child_mark).keys(),
+  }
+
+  if reading.is_stale {
+    expect @form.finish_refresh(reading.token, contents, at(@elapsed)) fails :stale_refresh
+    return
+  }
+
+  @form.finish_refresh(reading.token, contents, at(@elapsed))
+  if @due_at() is none { @edited_at.push(@elapsed) }
+  @take_in(reading.record)
+  @is_behind = @server != reading.record
+  @make_readings_stale()
+}
+
+fn World.take_in(edit self, theirs: Record) {
+  unsaved = @differences([]) + @in_doubt
+  var merged = Record()
+  for path in @layout.fields() + @layout.children {
+    unshared = @layout.children.first_where(
+      child => path.starts_with(child) and @shown.has(child) != theirs.has(child)
+    )
+    is_mine = if unshared is some(child) {
+      unsaved.any(inner => inner.starts_with(child))
+    } else {
+      unsaved.has(path)
+    }
+
+    source = if is_mine { @shown } else { theirs }
+    if source.get(path) is some(value) { merged[path] = value }
+  }
+
+  @shown = merged
+  @confirmed = theirs
+  @in_doubt.clear()
+}
+
 fn World.step(edit self, step: Step) {
   @elapsed += 70ms  // No two calls have the same time.
   before = @shown
   @call(step)
-  if @shown != before { @edited_at.push(@elapsed) }
+  if @shown != before and step is not :finish_refresh(_) | :refresh { @edited_at.push(@elapsed) }
   if @is_all_saved() {
     @edited_at.clear()
     @failed_at.clear()
@@ -350,6 +443,13 @@ fn World.call(edit self, step: Step) {
       other = altered(save, seed)
       expect @form.finish_save(other, outcome, now) fails :not_in_flight(id) and id == other.id
     }
+    :write_elsewhere(which, seed) => @write_elsewhere(which, seed)
+    :begin_refresh => @begin_refresh()
+    :finish_refresh(which) => @finish_refresh(pick([0, 0, 0, 1, 2], which))
+    :refresh => {
+      @begin_refresh()
+      @finish_refresh(0)
+    }
   }
 }
 
@@ -409,7 +509,7 @@ fn World.check(self) {
 
   expect @form.is_saving() == (@save is not none)
   expect @form.is_all_saved() == @is_all_saved()
-  if @form.is_all_saved() { expect @server == @shown }
+  if @form.is_all_saved() and not @is_behind { expect @server == @shown }
   expect (@form.due_at() is none) == (@save is not none or @form.is_all_saved())
   expect @form.due_at() == @due_at()
 }
@@ -422,7 +522,8 @@ fn run(take world: World, steps: [Step]) {
   }
 
   // Once the user stops and the server works, one more autosave stores everything.
-  world.finish([:stored])
+  world.step(:finish([:stored; 3]))
+  if world.is_behind { world.step(:refresh) }
   if world.form.autosave(at(world.elapsed + 1m)) is some(save) { world.began(save) }
   world.finish([:stored])
   expect world.form.is_all_saved() and world.server == world.shown
@@ -455,6 +556,17 @@ fn random_step(edit rng: random.Rng) -> Step {
   }
 }
 
+fn random_shared_step(edit rng: random.Rng) -> Step {
+  which = u8(rng.below(256))
+  match rng.below(24) {
+    0..=2 => :write_elsewhere(which, u8(rng.below(256)))
+    3 => :begin_refresh
+    4 => :finish_refresh(which)
+    5 | 6 => :refresh
+    else => random_step(edit rng)
+  }
+}
+
 // Generated lists are seldom long enough for several failed saves of nested children.
 test "a Tracker agrees with the model through long sessions" {
   var rng = random.new(each(0..10))
@@ -466,4 +578,15 @@ test "Trackers of many shapes agree with the model through long sessions" {
   var rng = random.new(each(0..60))
   world = random_world(edit rng)
   run(world, List.filled_by(150, _ => random_step(edit rng)))
+}
+
+test "a Tracker agrees with the model through long sessions with other writers" {
+  var rng = random.new(each(0..20))
+  run(party(), List.filled_by(500, _ => random_shared_step(edit rng)))
+}
+
+test "Trackers of many shapes agree with the model through long sessions with other writers" {
+  var rng = random.new(each(0..60))
+  world = random_world(edit rng)
+  run(world, List.filled_by(150, _ => random_shared_step(edit rng)))
 }
