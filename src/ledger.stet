@@ -41,7 +41,9 @@ pub type Outcome =
 pub type Ledger<V: Equal + Copy + Owned> {
   confirmed: SortedMap<FieldPath, Content<V>>,
   edits: SortedMap<FieldPath, Content<V>>,  // Only what differs from `confirmed`.
-  in_doubt: Set<FieldPath> = Set(),  // A save may have left these different from `confirmed`.
+
+  // A save may have left these paths different from `confirmed`. Each has what those saves carried.
+  in_doubt: Map<FieldPath, List<Content<V>>> = Map(),
 }
   claim @confirmed.is_valid() and @edits.is_valid()
   claim every path: FieldPath {
@@ -155,6 +157,12 @@ pub fn Ledger.replace(edit self, part: FieldPath, writes: [Write<V>]) -> Bool {
 
 pub fn Ledger.is_in_doubt(self, path: FieldPath) -> Bool { @in_doubt.has(path) }
 
+// Whether a save with an unknown outcome has carried this content since the path was last
+// confirmed.
+pub fn Ledger.may_have_stored(self, path: FieldPath, content: Content<V>) -> Bool {
+  @in_doubt.get(path) is some(carried) and carried.has(content)
+}
+
 pub spec fn Ledger.needs_saving(self, path: FieldPath) -> Bool {
   @current(path) != @saved(path) or @is_in_doubt(path)
 }
@@ -162,7 +170,7 @@ pub spec fn Ledger.needs_saving(self, path: FieldPath) -> Bool {
 pub fn Ledger.is_all_saved(self) -> Bool {
   claim result == every path: FieldPath { not @needs_saving(path) }
 
-  prove every path in @in_doubt { @needs_saving(path) }
+  prove every path, _ in @in_doubt { @needs_saving(path) }
   @edits.is_empty() and @in_doubt.is_empty()
 }
 
@@ -173,7 +181,7 @@ pub fn Ledger.unsaved(self) -> Map<FieldPath, Content<V>> {
 
   var found = Map<FieldPath, Content<V>>()
   for path in @edits.keys() { found[path] = @current(path) }
-  for path in @in_doubt { found[path] = @current(path) }
+  for path, _ in @in_doubt { found[path] = @current(path) }
   found
 }
 
@@ -198,7 +206,11 @@ pub fn Ledger.settle(edit self, path: FieldPath, sent: Content<V>, outcome: Outc
       @in_doubt.swap_remove(path)
     }
     :refused => {}
-    :unknown => @in_doubt.add(path)
+    :unknown => {
+      // A retry adds nothing. Looking for older repeats would slow each save of a long outage.
+      edit carried = @in_doubt.get_or_insert(path, [])
+      if carried.last() != sent { carried.push(sent) }
+    }
   }
 }
 

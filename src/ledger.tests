@@ -34,3 +34,18 @@ test "a part holds just the paths that start with it, however alike their names 
     expect ledger.present_within(part) == paths.filter(path => path.starts_with(part))
   }
 }
+
+test "what unknown saves carried is remembered until the path is confirmed" {
+  var ledger = ledger_of([["a"], ["b"]])
+  for _ in 0..3 { ledger.settle(["a"], :value("first"), :unknown) }
+  ledger.settle(["a"], :absent, :unknown)
+  ledger.settle(["a"], :value("refused"), :refused)
+  expect ledger.may_have_stored(["a"], :value("first")) and ledger.may_have_stored(["a"], :absent)
+  expect not ledger.may_have_stored(["a"], :value("refused"))
+  expect not ledger.may_have_stored(["b"], :value("first"))
+  expect ledger.in_doubt[["a"]].size == 2
+
+  ledger.settle(["a"], :value("stored"), :stored)
+  ledger.settle(["a"], :value("later"), :unknown)
+  expect not ledger.may_have_stored(["a"], :value("first"))
+}
