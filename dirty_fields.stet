@@ -8,6 +8,7 @@ pub module
 
 part src/proofs/tracker
 
+import ./src/holds { Holds }
 import ./src/ledger { Ledger, Write }
 import ./src/merge
 import ./src/nesting
@@ -36,6 +37,7 @@ pub type Outcome = ledger.Outcome
 pub type Tracker<V: Equal + Copy + Owned> {
   shape: Shape<V>,
   ledger: Ledger<V>,
+  held: Holds,
   schedule: Schedule,
   flight: Flight<V>? = none,
   saves_begun: Int = 0,
@@ -105,6 +107,9 @@ pub data Field<V: Owned> {
 
   // A save of it had an unknown outcome, so it will be sent again even if it isn't dirty.
   is_in_doubt: Bool = false,
+
+  // It's dirty, and its change is held back from saves by a conflict.
+  is_held: Bool = false,
 }
 
 // The token of a refresh. It has to go back to the tracker that gave it.
@@ -124,7 +129,7 @@ pub fn Tracker.new(
   writes = snapshots.expand(saved, [], checked)
   loaded = Ledger.new(writes)
   proof nesting.loading_is_sound(checked, writes, loaded)
-  Tracker { shape: checked, ledger: loaded, schedule: Schedule.new(timing) }
+  Tracker { shape: checked, ledger: loaded, held: Holds.new([]), schedule: Schedule.new(timing) }
 }
 
 // Reading
@@ -199,12 +204,14 @@ pub fn Tracker.inspect(self, path: FieldPath) -> Field<V> fails Problem {
   value = @ledger.current(path).as_value()
   saved = @ledger.saved(path).as_value()
   is_saving = @flight is some(flight) and flight.sent.has(path)
+  is_dirty = value != saved
   Field {
     value,
     saved,
-    is_dirty: value != saved,
+    is_dirty,
     is_saving,
     is_in_doubt: @ledger.is_in_doubt(path),
+    is_held: is_dirty and @held.is_held(@ledger, path),
   }
 }
 
@@ -266,7 +273,10 @@ pub fn Tracker.set(edit self, path: FieldPath, value: V, now: MonotonicTime) fai
   problems.check_comparable(path, value)
   changed = @ledger.write(path, :value(value))
   proof nesting.setting_is_sound(@shape, old @ledger, @ledger, @flight, path)
-  if changed { @note_edit(now) }
+  if changed {
+    @held.update(@ledger, path)
+    @note_edit(now)
+  }
 }
 
 // Adds a child, whose key is the last item of its path. If a child with that key was removed, the
@@ -292,7 +302,10 @@ pub fn Tracker.add(
   writes = snapshots.expand(contents, child, @shape)
   changed = @ledger.replace(child, writes)
   proof nesting.replacing_is_sound(@shape, old @ledger, @ledger, @flight, child, writes)
-  if changed { @note_edit(now) }
+  if changed {
+    @held.update(@ledger, child)
+    @note_edit(now)
+  }
 }
 
 // Removes a child, with all that it holds.
@@ -308,7 +321,10 @@ pub fn Tracker.remove(edit self, child: FieldPath, now: MonotonicTime) fails Pro
   if not @has(child) { fail :no_such_child(child) }
   changed = @ledger.replace(child, [])
   proof nesting.editing_is_sound(@shape, old @ledger, @ledger, @flight, child)
-  if changed { @note_edit(now) }
+  if changed {
+    @held.update(@ledger, child)
+    @note_edit(now)
+  }
 }
 
 // Puts a field, or all of a larger part, back as it was last confirmed. Use [] for the whole
@@ -341,7 +357,10 @@ pub fn Tracker.revert(edit self, path: FieldPath, now: MonotonicTime) fails Prob
   writes = @reverted_entries(part)
   changed = @ledger.replace(part, writes)
   proof nesting.replacing_is_sound(@shape, old @ledger, @ledger, @flight, part, writes)
-  if changed { @note_edit(now) }
+  if changed {
+    @held.update(@ledger, part)
+    @note_edit(now)
+  }
 }
 
 // Returns all that a part holds once it's reverted.
@@ -379,7 +398,7 @@ fn Tracker.is_in_new_child(self, part: FieldPath) -> Bool {
 }
 
 fn Tracker.note_edit(edit self, now: MonotonicTime) {
-  if @is_all_saved() { @schedule.note_all_saved() } else { @schedule.note_edit(now) }
+  if @is_idle() { @schedule.note_idle() } else { @schedule.note_edit(now) }
 }
 
 // Saving
@@ -390,8 +409,12 @@ pub fn Tracker.is_saving(self) -> Bool { @flight is not none }
 // or whose outcome is unknown, which may store a value that has since been changed back.
 pub fn Tracker.is_all_saved(self) -> Bool { @flight is none and @ledger.is_all_saved() }
 
-// Returns when the next autosave is due, which may be in the past. It's none if everything is saved
-// or a save is in flight. An edit or the end of a save can change it, so set your timer after each.
+// Whether no save is in flight, and all that's unsaved is held.
+fn Tracker.is_idle(self) -> Bool { @flight is none and not @held.has_sendable(@ledger) }
+
+// Returns when the next autosave is due, which may be in the past. It's none if nothing can be sent
+// or a save is in flight. An edit, or the end of a save or a refresh, can change it, so set your
+// timer after each.
 pub fn Tracker.due_at(self) -> MonotonicTime? {
   claim if @is_scheduled() { (result is none) == (@is_saving() or @is_all_saved()) }
   claim if not @is_saving() { result == @schedule.due_at() }
@@ -414,7 +437,7 @@ pub fn Tracker.autosave(edit self, now: MonotonicTime) -> Save<V>? {
   if @due_at() is some(due) and due <= now { @send() } else { none }
 }
 
-// Begins a save at once, or returns none if there's nothing to save. Report the result to
+// Begins a save at once, or returns none if there's nothing to send. Report the result to
 // `finish_save`.
 //
 // Only one save is in flight at a time, since two could reach the server in the wrong order.
@@ -428,7 +451,7 @@ pub fn Tracker.begin_save(edit self) -> Save<V>? fails Problem {
   }
 
   if @is_saving() { fail :already_saving }
-  if @ledger.is_all_saved() { none } else { @send() }
+  if @is_idle() { none } else { @send() }
 }
 
 fn Tracker.send(edit self) -> Save<V> {
@@ -437,7 +460,7 @@ fn Tracker.send(edit self) -> Save<V> {
   @schedule.note_save_began()
   @refresh = none
   @saves_begun += 1
-  flight = Flight { id: @saves_begun, sent: @ledger.unsaved() }
+  flight = Flight { id: @saves_begun, sent: @held.sendable(@ledger) }
   proof nesting.sending_is_sound(@shape, @ledger, flight)
   save = flight.to_save()
   proof nesting.changes_are_whole(@shape, @ledger, flight, save)
@@ -501,8 +524,8 @@ pub fn Tracker.finish_save(
   proof nesting.settling_is_sound(@shape, old @ledger, @ledger, flight, outcome, except)
 
   @flight = none
-  if @is_all_saved() {
-    @schedule.note_all_saved()
+  if @is_idle() {
+    @schedule.note_idle()
   } else if is_all_stored {
     @schedule.note_success()
   } else {
@@ -523,19 +546,25 @@ pub fn Tracker.begin_refresh(edit self) -> Refresh fails Problem {
 }
 
 // Makes the server's contents the last confirmed values, and shows them wherever nothing was dirty
-// or in doubt.
+// or in doubt. What's left dirty comes into conflict if someone else has changed it.
 pub fn Tracker.finish_refresh(edit self, token: Refresh, contents: Snapshot<V>, now: MonotonicTime)
     fails Problem {
   if @refresh != token { fail :stale_refresh }
   theirs = Ledger.new(snapshots.expand(contents, [], @shape))
-  @ledger = merge.merged(@ledger, theirs)
+  merged = merge.merged(@ledger, theirs)
+  @held = Holds.new(merge.conflicts(@ledger, @held, merged))
+  @ledger = merged
   @refresh = none
-  if @is_all_saved() {
-    @schedule.note_all_saved()
+  if @is_idle() {
+    @schedule.note_idle()
   } else if @schedule.due_at() is none {
     @schedule.note_edit(now)
   }
 }
+
+// Returns the paths of the changes that have a conflict at or inside them, in order. No save has
+// these until they're settled.
+pub fn Tracker.held_paths(self) -> List<FieldPath> { @held.changes(@ledger) }
 
 // What `other` is to hold once the part at `path` is reverted.
 spec fn Tracker.reverted(self, path: FieldPath, other: FieldPath) -> ledger.Content<V> {

@@ -185,6 +185,17 @@ pub fn Ledger.unsaved(self) -> Map<FieldPath, Content<V>> {
   found
 }
 
+// Returns the path of the change that a path is at or inside. That's the outermost one on the way
+// that's dirty or in doubt.
+pub fn Ledger.change_around(self, path: FieldPath) -> FieldPath? {
+  for size in 0..=path.size {
+    outer: FieldPath = path[..size]
+    if @is_dirty(outer) or @is_in_doubt(outer) { return outer }
+  }
+
+  none
+}
+
 // Records what became of the content that was sent for a path.
 pub fn Ledger.settle(edit self, path: FieldPath, sent: Content<V>, outcome: Outcome) {
   claim every any_path: FieldPath { @current(any_path) == (old self).current(any_path) }
@@ -228,7 +239,7 @@ pub fn Ledger.dirty_within(self, part: FieldPath) -> List<FieldPath> {
 pub fn Ledger.has_dirty_within(self, part: FieldPath) -> Bool {
   claim result == any path: FieldPath { part.is_prefix_of(path) and @current(path) != @saved(path) }
 
-  within(@edits, part).any((_, _) => true)
+  has_within(@edits, part)
 }
 
 // Returns the confirmed entries at or inside a part, in order.
@@ -259,7 +270,15 @@ pub fn Ledger.present_within(self, part: FieldPath) -> List<FieldPath> {
   paths.in_order(found)
 }
 
-fn paths_within<T>(map: SortedMap<FieldPath, T>, part: FieldPath) -> List<FieldPath> {
+pub fn has_within<T>(map: SortedMap<FieldPath, T>, part: FieldPath) -> Bool {
+  claim if map.is_valid() {
+    result == any path: FieldPath { part.is_prefix_of(path) and map.has(path) }
+  }
+
+  within(map, part).any((_, _) => true)
+}
+
+pub fn paths_within<T>(map: SortedMap<FieldPath, T>, part: FieldPath) -> List<FieldPath> {
   claim if map.is_valid() {
     paths.are_in_order(result) and every path: FieldPath {
       result.has(path) == (part.is_prefix_of(path) and map.has(path))

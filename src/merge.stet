@@ -1,5 +1,6 @@
 // Takes in the server's version of a record, and keeps my unsaved work on top of it.
 
+import ./holds { Holds }
 import ./ledger { Ledger }
 import ./paths { FieldPath }
 
@@ -7,6 +8,20 @@ import ./paths { FieldPath }
 pub fn merged<V: Equal + Copy + Owned>(mine: Ledger<V>, take theirs: Ledger<V>) -> Ledger<V> {
   for path in kept_paths(mine, theirs) { _ = theirs.write(path, mine.current(path)) }
   theirs
+}
+
+// Returns the paths that a refresh left dirty, and that were in conflict already or that someone
+// else has changed.
+pub fn conflicts<V: Equal + Copy + Owned>(
+  before: Ledger<V>,
+  earlier: Holds,
+  after: Ledger<V>,
+) -> List<FieldPath> {
+  after.dirty_within([]).filter(path => {
+    theirs = after.saved(path)
+    earlier.has_conflict(path)
+      or (theirs != before.saved(path) and not before.may_have_stored(path, theirs))
+  })
 }
 
 // Returns the paths that stay as I have them.

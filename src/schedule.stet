@@ -95,5 +95,5 @@ pub fn Schedule.note_failure(edit self, now: MonotonicTime) {
   @retry_at = now + wait
 }
 
-// With nothing left to save, earlier edits and failures mustn't hurry or slow the next one.
-pub fn Schedule.note_all_saved(edit self) { self = Schedule.new(@timing) }
+// With nothing left to send, earlier edits and failures mustn't hurry or slow the next one.
+pub fn Schedule.note_idle(edit self) { self = Schedule.new(@timing) }

@@ -34,7 +34,7 @@ test "retries slow down to a limit, and start over after a success" {
   }
 
   schedule.note_save_began()
-  if each(true, false) { schedule.note_success() } else { schedule.note_all_saved() }
+  if each(true, false) { schedule.note_success() } else { schedule.note_idle() }
   schedule.note_failure(now)
   expect schedule.due_at() == now + 2s
 }

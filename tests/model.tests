@@ -49,8 +49,10 @@ type World {
   save: Save<Text>? = none,
   saving: List<FieldPath> = [],  // The fields and children that were unsaved when that save began.
   elapsed: Duration = 0s,
-  edited_at: List<Duration> = [],  // Each edit since a save last began.
-  failed_at: List<Duration> = [],  // Each save that has failed in a row.
+  edited_at: List<Duration> = [],          // Each edit since a save last began.
+  failed_at: List<Duration> = [],          // Each save that has failed in a row.
+  carried: List<(FieldPath, Text?)> = [],  // What the changes that had no answer would have left.
+  conflicts: List<FieldPath> = [],
   readings: List<Reading> = [],
   is_behind: Bool = false,  // Someone else has written since the last accepted refresh's read.
 }
@@ -155,6 +157,31 @@ fn World.is_all_saved(self) -> Bool {
   @save is none and @shown == @confirmed and @in_doubt.is_empty()
 }
 
+// The paths of all the changes, whether they're held or not.
+fn World.changes(self) -> List<FieldPath> {
+  unsaved = Set.of(@differences([]) + @in_doubt).keys().sorted()
+  unsaved.filter(path => unsaved.count(outer => path.starts_with(outer)) == 1)
+}
+
+fn World.held(self) -> List<FieldPath> {
+  @changes().filter(change => @conflicts.any(path => path.starts_with(change)))
+}
+
+fn World.is_idle(self) -> Bool { @save is none and @changes() == @held() }
+
+fn is_in(path: FieldPath, parts: [FieldPath]) -> Bool { parts.any(part => path.starts_with(part)) }
+
+// What a save should make of a record. The held parts stay, and the rest is what I see.
+fn World.brought_up_to_date(self, record: Record) -> Record {
+  held = @held()
+  var wanted = @shown.filter((path, _) => not is_in(path, held))
+  for path, value in record {
+    if is_in(path, held) { wanted[path] = value }
+  }
+
+  wanted
+}
+
 // The soonest of the times that README.md gives.
 fn World.due_at(self) -> MonotonicTime? {
   if @save is not none { return none }
@@ -171,14 +198,16 @@ fn World.due_at(self) -> MonotonicTime? {
 // A save has to bring the server up to date, whatever became of the lost ones, and do no more.
 fn World.began(edit self, save: Save<Text>) {
   expect @save is none and not save.changes.is_empty()
-  expect @is_behind or applied(@server, save.changes) == @shown
-  expect applied(@confirmed, save.changes.reversed()) == @shown
+  expect @is_behind or applied(@server, save.changes) == @brought_up_to_date(@server)
+  expect applied(@confirmed, save.changes.reversed()) == @brought_up_to_date(@confirmed)
   for change in save.changes {
     expect save.changes.count(other => change.path.starts_with(other.path)) == 1
     expect @shown.get(change.path) != @confirmed.get(change.path) or @in_doubt.has(change.path)
   }
 
-  @saving = @differences([]) + @in_doubt
+  held = @held()
+  expect save.changes.map(change => change.path) == @changes().filter(path => not held.has(path))
+  @saving = (@differences([]) + @in_doubt).filter(path => not is_in(path, held))
   @save = save
   @edited_at.clear()
   @make_readings_stale()
@@ -204,12 +233,18 @@ fn World.serve(edit self, save: Save<Text>, fates: [Fate]) -> List<(FieldPath, O
       :stored => {
         apply(edit @confirmed, change)
         @in_doubt.retain(path => not path.starts_with(change.path))
+        @carried.retain(((path, _)) => not path.starts_with(change.path))
         outcomes.push((change.path, :stored))
       }
       :refused => outcomes.push((change.path, :refused))
       :reply_lost | :request_lost | :half_stored | :kept_in_part => {
         for path in @saving {
           if path.starts_with(change.path) { @in_doubt.push_unique(path) }
+        }
+
+        left = applied(Record(), [change])
+        for path in @layout.fields() + @layout.children {
+          if path.starts_with(change.path) { @carried.push_unique((path, left.get(path))) }
         }
 
         outcomes.push((change.path, :unknown))
@@ -366,11 +401,16 @@ fn World.take_in(edit self, theirs: Record) {
 
     source = if is_mine { @shown } else { theirs }
     if source.get(path) is some(value) { merged[path] = value }
+    version: Text? = theirs.get(path)
+    if version != @confirmed.get(path) and not @carried.has((path, version)) {
+      @conflicts.push_unique(path)  // `step` drops the ones that aren't dirty.
+    }
   }
 
   @shown = merged
   @confirmed = theirs
   @in_doubt.clear()
+  @carried.clear()
 }
 
 fn World.step(edit self, step: Step) {
@@ -378,7 +418,8 @@ fn World.step(edit self, step: Step) {
   before = @shown
   @call(step)
   if @shown != before and step is not :finish_refresh(_) | :refresh { @edited_at.push(@elapsed) }
-  if @is_all_saved() {
+  @conflicts.retain(path => @shown.get(path) != @confirmed.get(path))
+  if @is_idle() {
     @edited_at.clear()
     @failed_at.clear()
   }
@@ -454,11 +495,13 @@ fn World.call(edit self, step: Step) {
 }
 
 fn World.check_fields(self) {
+  held = @held()
   for path in @layout.fields() {
     field = @form.inspect(path)
     expect field.value == @shown.get(path) and field.saved == @confirmed.get(path)
     expect field.is_dirty == not @differences(path).is_empty()
     expect field.is_saving == @saving.has(path) and field.is_in_doubt == @in_doubt.has(path)
+    expect field.is_held == (field.is_dirty and is_in(path, held))
     if @shown.get(path) is some(value) {
       expect @form.get(path) == value
     } else {
@@ -502,6 +545,7 @@ fn World.check(self) {
   @check_fields()
   @check_children()
   expect @form.dirty_paths() == @differences([])
+  expect @form.held_paths() == @held()
   for part in @layout.parts() {
     expect @form.is_dirty(part) == not @differences(part).is_empty()
     @check_snapshot(part)
@@ -510,7 +554,7 @@ fn World.check(self) {
   expect @form.is_saving() == (@save is not none)
   expect @form.is_all_saved() == @is_all_saved()
   if @form.is_all_saved() and not @is_behind { expect @server == @shown }
-  expect (@form.due_at() is none) == (@save is not none or @form.is_all_saved())
+  expect (@form.due_at() is none) == (@save is not none or @is_idle())
   expect @form.due_at() == @due_at()
 }
 
@@ -521,9 +565,13 @@ fn run(take world: World, steps: [Step]) {
     world.check()
   }
 
-  // Once the user stops and the server works, one more autosave stores everything.
+  // Once the user settles the conflicts and the server works, one more autosave stores everything.
   world.step(:finish([:stored; 3]))
   if world.is_behind { world.step(:refresh) }
+  for path in world.held() {
+    world.step(:revert(u8(world.layout.parts().find(path) else panic("it's described"))))
+  }
+
   if world.form.autosave(at(world.elapsed + 1m)) is some(save) { world.began(save) }
   world.finish([:stored])
   expect world.form.is_all_saved() and world.server == world.shown

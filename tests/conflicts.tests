@@ -1,0 +1,114 @@
+import dirty_fields { Change, Field, Snapshot, Tracker }
+import ./helpers { ann, at, begin, city, party, refresh, title }
+import ./picnic {
+  g1, g1_email, g1_name, g2, g2_email, g2_name, picnic, picnic_with, picnic_without_g1,
+}
+
+test "a child that I edited and someone else deleted is held, until I revert it" {
+  var form = picnic()
+  form.set(g1_email, "a@x", at(0s))
+  refresh(edit form, picnic_without_g1())
+  expect form.get(g1_email) == "a@x" and form.held_paths() == [g1]
+  expect form.inspect(g1_name) == Field { value: "Ann", saved: none, is_dirty: true, is_held: true }
+  form.revert(g1, at(6s))
+  expect not form.has(g1) and form.is_all_saved()
+}
+
+test "my removal of a child that someone else edited is held" {
+  var form = picnic()
+  form.remove(g1, at(0s))
+  refresh(edit form, picnic_with([(g1_name, "Anna")]))
+  expect not form.has(g1) and form.held_paths() == [g1] and form.due_at() is none
+  form.revert(g1, at(6s))
+  expect form.get(g1_name) == "Anna" and form.is_all_saved()
+}
+
+test "my removal of a child that nobody else touched is saved" {
+  var form = picnic()
+  form.remove(g1, at(0s))
+  refresh(edit form, picnic_with([]))
+  expect form.held_paths().is_empty()
+  expect begin(edit form).changes == [Change { path: g1, action: :remove }]
+}
+
+test "my removal of a child is held if someone else added a child to it" {
+  var form = party()
+  theirs = Snapshot<Text> { ..form.snapshot(), children: [ann + ["gifts", "hat"]] }
+  form.remove(ann, at(0s))
+  refresh(edit form, theirs)
+  expect form.held_paths() == [ann] and not form.has(ann + ["gifts", "hat"])
+}
+
+test "removing a child around a conflict is held too" {
+  var form = picnic()
+  form.set(g1_name, "Annie", at(0s))
+  refresh(edit form, picnic_with([(g1_name, "Anna"), (g1_email, "a@x")]))
+  expect form.get(g1_name) == "Annie" and form.get(g1_email) == "a@x"
+  expect form.held_paths() == [g1_name]
+  form.remove(g1, at(6s))
+  expect form.held_paths() == [g1] and form.due_at() is none
+}
+
+test "a child that we both added is in conflict only where we differ" {
+  var form = picnic()
+  form.add(g2, at(0s), Snapshot { fields: [(["name"], "Bo")] })
+  refresh(edit form, picnic_with([(g2_name, "Bo"), (g2_email, "b@x")]))
+  expect form.get(g2_email) == ""
+  expect form.dirty_paths() == [g2_email] and form.held_paths() == [g2_email]
+  form.set(g2_email, "b@x", at(6s))
+  expect form.is_all_saved()
+
+  // That conflict is over, so the same edit is now an ordinary one.
+  form.set(g2_email, "", at(7s))
+  expect form.held_paths().is_empty() and form.due_at() == at(8s)
+}
+
+fn after_two_unknown_saves(theirs: Text) -> Tracker<Text> {
+  var form = picnic()
+  form.set(title, "Gal", at(0s))
+  form.finish_save(begin(edit form), :unknown, at(1s))
+  form.set(title, "Gala", at(2s))
+  form.finish_save(begin(edit form), :unknown, at(3s))
+  form.set(title, "Picnic", at(4s))
+  refresh(edit form, picnic_with([(title, theirs)]))
+  expect form.get(title) == "Picnic" and not form.inspect(title).is_in_doubt
+  form
+}
+
+test "what any of my unknown saves carried isn't someone else's change" {
+  mine = after_two_unknown_saves(each("Gal", "Gala"))
+  expect mine.is_dirty(title) and not mine.inspect(title).is_held and mine.due_at() == at(5s)
+  expect after_two_unknown_saves("Picnic").is_all_saved()
+  theirs = after_two_unknown_saves("Fair")
+  expect theirs.inspect(title).is_held and theirs.due_at() is none
+}
+
+test "a refresh leaves the retry wait alone, unless nothing can be sent" {
+  var form = picnic()
+  form.set(title, "Gala", at(0s))
+  form.finish_save(begin(edit form), :refused, at(4s))
+  refresh(edit form, picnic_with([]))
+  expect form.due_at() == at(6s)
+  form.finish_save(begin(edit form), :refused, at(6s))
+  expect form.due_at() == at(10s)
+
+  refresh(edit form, picnic_with([(title, "Fair")]), 7s)
+  form.set(city, "Oslo", at(1h))
+  expect form.due_at() == at(1h + 1s)
+  form.finish_save(begin(edit form), :refused, at(2h))
+  expect form.due_at() == at(2h + 2s)
+}
+
+test "a field in doubt is held with the removal around it, and sent once that's undone" {
+  var form = picnic()
+  form.set(g1_name, "Annie", at(0s))
+  refresh(edit form, picnic_with([(g1_name, "Anna")]))
+  form.set(g1_email, "a@x", at(6s))
+  save = begin(edit form)
+  form.remove(g1, at(7s))
+  form.finish_save(save, :unknown, at(8s))
+  expect form.due_at() is none and form.begin_save() is none
+  form.revert(g1, at(9s))
+  expect form.due_at() == at(10s)
+  expect begin(edit form).changes == [Change { path: g1_email, action: :set("") }]
+}
