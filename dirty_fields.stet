@@ -566,6 +566,13 @@ pub fn Tracker.finish_refresh(edit self, token: Refresh, contents: Snapshot<V>, 
 // these until they're settled.
 pub fn Tracker.held_paths(self) -> List<FieldPath> { @held.changes(@ledger) }
 
+// Frees each held change that a path is at, inside or around, so that the next save overwrites the
+// server's version. To take theirs, use `revert`.
+pub fn Tracker.keep_mine(edit self, path: FieldPath, now: MonotonicTime) fails Problem {
+  _ = @shape.at(path)
+  if @held.free(@ledger, path) { @schedule.note_edit(now) }
+}
+
 // What `other` is to hold once the part at `path` is reverted.
 spec fn Tracker.reverted(self, path: FieldPath, other: FieldPath) -> ledger.Content<V> {
   opaque

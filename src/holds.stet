@@ -48,3 +48,12 @@ pub fn Holds.update<V: Equal + Copy + Owned>(edit self, ledger: Ledger<V>, part:
     if not ledger.is_dirty(path) { _ = @conflicts.remove(path) }
   }
 }
+
+// Ends the conflicts of each change that a path is at, inside or around. Returns false if there
+// were none.
+pub fn Holds.free<V: Equal + Copy + Owned>(edit self, ledger: Ledger<V>, path: FieldPath) -> Bool {
+  part = ledger.change_around(path) else path
+  if not has_within(@conflicts, part) { return false }
+  for conflict in paths_within(@conflicts, part) { _ = @conflicts.remove(conflict) }
+  true
+}

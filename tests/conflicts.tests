@@ -4,6 +4,26 @@ import ./picnic {
   g1, g1_email, g1_name, g2, g2_email, g2_name, picnic, picnic_with, picnic_without_g1,
 }
 
+test "a conflict is held through saves, edits and refreshes, until I keep mine" {
+  var form = picnic()
+  form.set(title, "Gala", at(0s))
+  form.set(city, "Oslo", at(0s))
+  refresh(edit form, picnic_with([(title, "Fair")]))
+  expect form.inspect(title)
+    == Field { value: "Gala", saved: "Fair", is_dirty: true, is_held: true }
+  save = begin(edit form)
+  expect save.changes == [Change { path: city, action: :set("Oslo") }]
+  form.finish_save(save, :stored, at(6s))
+  expect form.due_at() is none and form.begin_save() is none and not form.is_all_saved()
+
+  form.set(title, "Galas", at(7s))
+  refresh(edit form, picnic_with([(title, "Fair"), (city, "Oslo")]), 8s)
+  expect form.inspect(title).is_held
+  form.keep_mine([], at(9s))
+  expect form.due_at() == at(10s)
+  expect form.autosave(at(10s))?.changes == [Change { path: title, action: :set("Galas") }]
+}
+
 test "a child that I edited and someone else deleted is held, until I revert it" {
   var form = picnic()
   form.set(g1_email, "a@x", at(0s))
@@ -111,4 +131,35 @@ test "a field in doubt is held with the removal around it, and sent once that's 
   form.revert(g1, at(9s))
   expect form.due_at() == at(10s)
   expect begin(edit form).changes == [Change { path: g1_email, action: :set("") }]
+}
+
+test "keeping one field of a deleted child puts all of it back" {
+  var form = picnic()
+  form.set(g1_email, "a@x", at(0s))
+  refresh(edit form, picnic_without_g1())
+  form.keep_mine(g1_email, at(6s))
+  contents = Snapshot<Text> { fields: [(["email"], "a@x"), (["name"], "Ann")] }
+  expect begin(edit form).changes == [Change { path: g1, action: :put(contents) }]
+}
+
+test "keeping mine changes nothing unless it frees a change, and frees no others" {
+  var form = picnic()
+  for path in [title, city, g1_name] { form.set(path, "mine", at(0s)) }
+  refresh(edit form, picnic_with([(title, "Fair"), (g1_name, "Anna")]))
+  expect form.keep_mine(["titel"], at(6s)) fails :not_described(_)
+  form.keep_mine(each(city, g1_email, g2), at(6s))
+  expect form.held_paths() == [g1_name, title] and form.due_at() == at(1s)
+  form.keep_mine(["guests"], at(6s))
+  expect form.held_paths() == [title] and form.due_at() == at(7s)
+}
+
+test "a change that I've kept is held again if someone else changes it again" {
+  var form = picnic()
+  form.set(title, "Gala", at(0s))
+  refresh(edit form, picnic_with([(title, "Fair")]))
+  form.keep_mine(title, at(6s))
+  refresh(edit form, picnic_with([(title, "Fair")]), 6s)
+  expect form.held_paths().is_empty()
+  refresh(edit form, picnic_with([(title, "Fete")]), 6s)
+  expect form.held_paths() == [title]
 }

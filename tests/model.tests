@@ -30,6 +30,7 @@ type Step =
   | begin_refresh
   | finish_refresh(u8)
   | refresh
+  | keep_mine(u8)
 
 // What the server held when a refresh began.
 type Reading { token: Refresh, record: Record, is_stale: Bool = false }
@@ -413,6 +414,13 @@ fn World.take_in(edit self, theirs: Record) {
   @carried.clear()
 }
 
+fn World.keep_mine(edit self, path: FieldPath) {
+  @form.keep_mine(path, at(@elapsed))
+  freed = @held().filter(change => change.starts_with(path) or path.starts_with(change))
+  @conflicts.retain(conflict => not is_in(conflict, freed))
+  if not freed.is_empty() { @edited_at.push(@elapsed) }
+}
+
 fn World.step(edit self, step: Step) {
   @elapsed += 70ms  // No two calls have the same time.
   before = @shown
@@ -491,6 +499,7 @@ fn World.call(edit self, step: Step) {
       @begin_refresh()
       @finish_refresh(0)
     }
+    :keep_mine(which) => @keep_mine(pick(@layout.parts(), which))
   }
 }
 
@@ -568,8 +577,9 @@ fn run(take world: World, steps: [Step]) {
   // Once the user settles the conflicts and the server works, one more autosave stores everything.
   world.step(:finish([:stored; 3]))
   if world.is_behind { world.step(:refresh) }
-  for path in world.held() {
-    world.step(:revert(u8(world.layout.parts().find(path) else panic("it's described"))))
+  for index, path in world.held() {
+    which = u8(world.layout.parts().find(path) else panic("it's described"))
+    world.step(if index % 2 == 0 { :keep_mine(which) } else { :revert(which) })
   }
 
   if world.form.autosave(at(world.elapsed + 1m)) is some(save) { world.began(save) }
@@ -611,6 +621,7 @@ fn random_shared_step(edit rng: random.Rng) -> Step {
     3 => :begin_refresh
     4 => :finish_refresh(which)
     5 | 6 => :refresh
+    7 => :keep_mine(which)
     else => random_step(edit rng)
   }
 }
