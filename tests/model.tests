@@ -27,6 +27,7 @@ type Step =
   | finish_at_any_level(u8)
   | finish_another(u8, Outcome)
   | write_elsewhere(u8, u8)
+  | write_near_mine(u8, u8)  // Writes to any path seldom give a conflict.
   | begin_refresh
   | finish_refresh(u8)
   | refresh
@@ -329,9 +330,11 @@ fn altered(take save: Save<Text>, seed: u8) -> Save<Text> {
   save
 }
 
-// Someone else sets a field, or removes a child, or puts one.
-fn World.write_elsewhere(edit self, which: u8, seed: u8) {
-  entries = @layout.fields() + @layout.children
+// Someone else sets a field, or removes a child, or puts one. It touches a part in `near`.
+fn World.write_elsewhere(edit self, near: [FieldPath], which: u8, seed: u8) {
+  entries = (@layout.fields() + @layout.children).filter(
+    path => near.any(part => path.starts_with(part) or part.starts_with(path))
+  )
   if entries.is_empty() { return }
   path = pick(entries, which)
   action: Action<Text> = if @layout.defaults.has(path) {
@@ -492,7 +495,8 @@ fn World.call(edit self, step: Step) {
       other = altered(save, seed)
       expect @form.finish_save(other, outcome, now) fails :not_in_flight(id) and id == other.id
     }
-    :write_elsewhere(which, seed) => @write_elsewhere(which, seed)
+    :write_elsewhere(which, seed) => @write_elsewhere([[]], which, seed)
+    :write_near_mine(which, seed) => @write_elsewhere(@changes(), which, seed)
     :begin_refresh => @begin_refresh()
     :finish_refresh(which) => @finish_refresh(pick([0, 0, 0, 1, 2], which))
     :refresh => {
@@ -616,12 +620,13 @@ fn random_step(edit rng: random.Rng) -> Step {
 
 fn random_shared_step(edit rng: random.Rng) -> Step {
   which = u8(rng.below(256))
-  match rng.below(24) {
-    0..=2 => :write_elsewhere(which, u8(rng.below(256)))
-    3 => :begin_refresh
-    4 => :finish_refresh(which)
-    5 | 6 => :refresh
-    7 => :keep_mine(which)
+  match rng.below(32) {
+    0 | 1 => :write_elsewhere(which, u8(rng.below(256)))
+    2..=5 => :write_near_mine(which, u8(rng.below(256)))
+    6 => :begin_refresh
+    7 => :finish_refresh(which)
+    8..=10 => :refresh
+    11 => :keep_mine(which)
     else => random_step(edit rng)
   }
 }
