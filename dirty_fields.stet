@@ -129,7 +129,8 @@ pub fn Tracker.new(
   writes = snapshots.expand(saved, [], checked)
   loaded = Ledger.new(writes)
   proof nesting.loading_is_sound(checked, writes, loaded)
-  Tracker { shape: checked, ledger: loaded, held: Holds.new([]), schedule: Schedule.new(timing) }
+  held = Holds.new(loaded, [])
+  Tracker { shape: checked, ledger: loaded, held, schedule: Schedule.new(timing) }
 }
 
 // Reading
@@ -523,6 +524,7 @@ pub fn Tracker.finish_save(
   is_all_stored = flight.settle(edit @ledger, @shape, outcome, except)
   proof nesting.settling_is_sound(@shape, old @ledger, @ledger, flight, outcome, except)
 
+  @held.update(@ledger, [])
   @flight = none
   if @is_idle() {
     @schedule.note_idle()
@@ -552,7 +554,7 @@ pub fn Tracker.finish_refresh(edit self, token: Refresh, contents: Snapshot<V>, 
   if @refresh != token { fail :stale_refresh }
   theirs = Ledger.new(snapshots.expand(contents, [], @shape))
   merged = merge.merged(@ledger, theirs)
-  @held = Holds.new(merge.conflicts(@ledger, @held, merged))
+  @held = Holds.new(merged, merge.conflicts(@ledger, @held, merged))
   @ledger = merged
   @refresh = none
   if @is_idle() {

@@ -157,6 +157,10 @@ pub fn Ledger.replace(edit self, part: FieldPath, writes: [Write<V>]) -> Bool {
 
 pub fn Ledger.is_in_doubt(self, path: FieldPath) -> Bool { @in_doubt.has(path) }
 
+pub fn Ledger.doubts_any(self, is_wanted: fn(FieldPath) -> Bool) -> Bool {
+  @in_doubt.any((path, _) => is_wanted(path))
+}
+
 // Whether a save with an unknown outcome has carried this content since the path was last
 // confirmed.
 pub fn Ledger.may_have_stored(self, path: FieldPath, content: Content<V>) -> Bool {

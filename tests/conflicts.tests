@@ -1,4 +1,4 @@
-import dirty_fields { Change, Field, Snapshot, Tracker }
+import dirty_fields { Change, Field, FieldPath, Snapshot, Tracker }
 import ./helpers { ann, at, begin, city, party, refresh, title }
 import ./picnic {
   g1, g1_email, g1_name, g2, g2_email, g2_name, picnic, picnic_with, picnic_without_g1,
@@ -162,4 +162,17 @@ test "a change that I've kept is held again if someone else changes it again" {
   expect form.held_paths().is_empty()
   refresh(edit form, picnic_with([(title, "Fete")]), 6s)
   expect form.held_paths() == [title]
+}
+
+test "thousands of conflicts can be edited and settled one at a time" {
+  names: List<FieldPath> = List.filled_by(5000, number => ["guests", "n{number}", "name"])
+  var form = picnic()
+  refresh(edit form, picnic_with(names.map(name => (name, "first"))))
+  for name in names { form.set(name, "mine", at(6s)) }
+  refresh(edit form, picnic_with(names.map(name => (name, "theirs"))), 7s)
+  for name in names { form.set(name, "still mine", at(8s)) }
+  expect form.held_paths() == names.sorted() and form.due_at() is none
+  for name in names[..4000] { form.revert(name, at(9s)) }
+  for name in names[4000..] { form.keep_mine(name, at(9s)) }
+  expect form.held_paths().is_empty() and begin(edit form).changes.size == 1000
 }
