@@ -50,6 +50,14 @@ pub type Tracker<V: Equal + Copy + Owned> {
   // is inside one that doesn't.
   claim nesting.is_sound(@shape, @ledger, @flight)
 
+  // Only what's dirty is in conflict, and the index of what can be sent is up to date.
+  claim @held.matches(@ledger)
+
+  // No save overwrites a conflict.
+  claim if @flight is some(flight) {
+    every path, _ in flight.sent { not @held.has_conflict_within(path) }
+  }
+
   // What a refresh has read may be older than a save, so a save always leaves it stale.
   claim @flight is none or @refresh is none
 
@@ -65,29 +73,36 @@ pub type Tracker<V: Equal + Copy + Owned> {
     }
   }
 
+  // Only a refresh finds a conflict, and it lasts until its path is no longer dirty or I keep mine.
+  claim every pub method except [finish_refresh, keep_mine] {
+    every path: FieldPath {
+      @held.has_conflict(path) == ((old @held).has_conflict(path) and @ledger.is_dirty(path))
+    }
+  }
+
   // Editing can't change what a save in flight will confirm.
   claim every pub method except [finish_save] {
     if (old @flight) is not none { identical(@flight, old @flight) }
   }
 
-  // Unsaved work is never left without a time at which it will be saved.
+  // Unsaved work that isn't held is never left without a time at which it will be saved.
   claim every pub method {
     if (old self).is_scheduled() { @is_scheduled() }
   }
 
-  // Nothing puts a deadline off, until a save begins or there's nothing left to save.
+  // Nothing puts a deadline off, until a save begins or there's nothing left to send.
   claim every pub method except [autosave, begin_save] {
     every deadline: MonotonicTime {
       if (old self).is_scheduled() and (old @schedule).is_due_by(deadline) {
-        @schedule.is_due_by(deadline) or @is_all_saved()
+        @schedule.is_due_by(deadline) or @is_idle()
       }
     }
   }
 
-  // The wait between retries is kept until a save ends or there's nothing left to save.
+  // The wait between retries is kept until a save ends or there's nothing left to send.
   claim every pub method except [finish_save] {
     @schedule.retry_wait == (old @schedule).retry_wait
-      or (@schedule.retry_wait is none and @is_all_saved())
+      or (@schedule.retry_wait is none and @is_idle())
   }
 
   // No id is used twice.
@@ -199,6 +214,7 @@ pub fn Tracker.inspect(self, path: FieldPath) -> Field<V> fails Problem {
       and result.is_dirty == (result.value != result.saved)
       and result.is_saving == (@flight is some(flight) and flight.sent.has(path))
       and result.is_in_doubt == @ledger.is_in_doubt(path)
+      and result.is_held == (result.is_dirty and @holds_back(path))
   }
 
   @shape.check_field(path)
@@ -274,6 +290,7 @@ pub fn Tracker.set(edit self, path: FieldPath, value: V, now: MonotonicTime) fai
   problems.check_comparable(path, value)
   changed = @ledger.write(path, :value(value))
   proof nesting.setting_is_sound(@shape, old @ledger, @ledger, @flight, path)
+  proof @held.editing_is_local(old @ledger, @ledger, path)
   if changed {
     @held.update(@ledger, path)
     @note_edit(now)
@@ -303,6 +320,7 @@ pub fn Tracker.add(
   writes = snapshots.expand(contents, child, @shape)
   changed = @ledger.replace(child, writes)
   proof nesting.replacing_is_sound(@shape, old @ledger, @ledger, @flight, child, writes)
+  proof @held.editing_is_local(old @ledger, @ledger, child)
   if changed {
     @held.update(@ledger, child)
     @note_edit(now)
@@ -322,6 +340,7 @@ pub fn Tracker.remove(edit self, child: FieldPath, now: MonotonicTime) fails Pro
   if not @has(child) { fail :no_such_child(child) }
   changed = @ledger.replace(child, [])
   proof nesting.editing_is_sound(@shape, old @ledger, @ledger, @flight, child)
+  proof @held.editing_is_local(old @ledger, @ledger, child)
   if changed {
     @held.update(@ledger, child)
     @note_edit(now)
@@ -358,6 +377,7 @@ pub fn Tracker.revert(edit self, path: FieldPath, now: MonotonicTime) fails Prob
   writes = @reverted_entries(part)
   changed = @ledger.replace(part, writes)
   proof nesting.replacing_is_sound(@shape, old @ledger, @ledger, @flight, part, writes)
+  proof @held.editing_is_local(old @ledger, @ledger, part)
   if changed {
     @held.update(@ledger, part)
     @note_edit(now)
@@ -411,13 +431,17 @@ pub fn Tracker.is_saving(self) -> Bool { @flight is not none }
 pub fn Tracker.is_all_saved(self) -> Bool { @flight is none and @ledger.is_all_saved() }
 
 // Whether no save is in flight, and all that's unsaved is held.
-fn Tracker.is_idle(self) -> Bool { @flight is none and not @held.has_sendable(@ledger) }
+fn Tracker.is_idle(self) -> Bool {
+  claim result == (@flight is none and every path: FieldPath { not @held.can_send(@ledger, path) })
+
+  @flight is none and not @held.has_sendable(@ledger)
+}
 
 // Returns when the next autosave is due, which may be in the past. It's none if nothing can be sent
 // or a save is in flight. An edit, or the end of a save or a refresh, can change it, so set your
 // timer after each.
 pub fn Tracker.due_at(self) -> MonotonicTime? {
-  claim if @is_scheduled() { (result is none) == (@is_saving() or @is_all_saved()) }
+  claim if @is_scheduled() { (result is none) == (@is_saving() or @is_idle()) }
   claim if not @is_saving() { result == @schedule.due_at() }
   claim every deadline: MonotonicTime {
     if @schedule.is_due_by(deadline) { @is_saving() or (result is some(due) and due <= deadline) }
@@ -444,7 +468,7 @@ pub fn Tracker.autosave(edit self, now: MonotonicTime) -> Save<V>? {
 // Only one save is in flight at a time, since two could reach the server in the wrong order.
 pub fn Tracker.begin_save(edit self) -> Save<V>? fails Problem {
   claim fails == (old self).is_saving()
-  claim if succeeds { (result is none) == (old self).is_all_saved() }
+  claim if succeeds { (result is none) == (old self).is_idle() }
   claim if succeeds and result is some(save) {
     @has_begun(save) and save.id > old @saves_begun
   } else {
@@ -462,6 +486,7 @@ fn Tracker.send(edit self) -> Save<V> {
   @refresh = none
   @saves_begun += 1
   flight = Flight { id: @saves_begun, sent: @held.sendable(@ledger) }
+  proof @held.changes_stay_whole(@ledger)
   proof nesting.sending_is_sound(@shape, @ledger, flight)
   save = flight.to_save()
   proof nesting.changes_are_whole(@shape, @ledger, flight, save)
@@ -500,9 +525,10 @@ pub fn Tracker.finish_save(
   }
 
   claim if succeeds { @has_settled(old self, outcome, except) }
+  claim every path: FieldPath { @holds_back(path) == (old self).holds_back(path) }
 
   // What wasn't stored gets a deadline, and edits during the save keep their own times.
-  claim if succeeds and not @is_all_saved() and (old @flight) is some(ended) {
+  claim if succeeds and not @is_idle() and (old @flight) is some(ended) {
     @schedule.edits == (old @schedule).edits and every path, _ in ended.sent {
       ended.outcome_at(path, outcome, except) is :stored
         or @schedule.is_due_by(now + @schedule.timing.max_retry)
@@ -511,7 +537,7 @@ pub fn Tracker.finish_save(
 
   // A retry waits its turn, and there's none after a full success.
   claim if succeeds and (old @flight) is some(ended) {
-    if @is_all_saved() or ended.is_all_stored(outcome, except) {
+    if @is_idle() or ended.is_all_stored(outcome, except) {
       @schedule.retry_wait is none and if (old self).is_scheduled() { @schedule.retry_at is none }
     } else {
       @schedule.has_backed_off(old @schedule, now)
@@ -525,6 +551,7 @@ pub fn Tracker.finish_save(
   proof nesting.settling_is_sound(@shape, old @ledger, @ledger, flight, outcome, except)
 
   @held.update(@ledger, [])
+  proof @held.saving_keeps_holds(old @held, old @ledger, @ledger)
   @flight = none
   if @is_idle() {
     @schedule.note_idle()
@@ -552,8 +579,15 @@ pub fn Tracker.begin_refresh(edit self) -> Refresh fails Problem {
 pub fn Tracker.finish_refresh(edit self, token: Refresh, contents: Snapshot<V>, now: MonotonicTime)
     fails Problem {
   if @refresh != token { fail :stale_refresh }
-  theirs = Ledger.new(snapshots.expand(contents, [], @shape))
+  writes = snapshots.expand(contents, [], @shape)
+  theirs = Ledger.new(writes)
+  spec loaded = theirs
   merged = merge.merged(@ledger, theirs)
+  proof nesting.sound_means_records(@shape, @ledger, @flight)
+  proof nesting.loading_is_sound(@shape, writes, loaded)
+  proof merge.merging_is_sound(@shape, @ledger, loaded, merged)
+  proof merge.merging_keeps_my_work(@ledger, loaded, merged)
+
   @held = Holds.new(merged, merge.conflicts(@ledger, @held, merged))
   @ledger = merged
   @refresh = none
@@ -637,7 +671,7 @@ spec fn Tracker.has_room_for(self, child: FieldPath) -> Bool {
 spec fn Tracker.has_timed_edit(self, before: Tracker<V>, now: MonotonicTime) -> Bool {
   if every path: FieldPath { @ledger.current(path) == before.ledger.current(path) } {
     identical(self, before)
-  } else if @is_all_saved() {
+  } else if @is_idle() {
     @schedule.due_at() is none and @schedule.retry_wait is none
   } else {
     @schedule.has_added_edit(before.schedule, now)
@@ -645,7 +679,7 @@ spec fn Tracker.has_timed_edit(self, before: Tracker<V>, now: MonotonicTime) -> 
   }
 }
 
-// Whether a save that was handed out is in flight, its changes cover all that needs saving, and no
+// Whether a save that was handed out is in flight, its changes cover all that can be sent, and no
 // earlier edit or failure is left to hurry the next one.
 spec fn Tracker.has_begun(self, save: Save<V>) -> Bool {
   @is_sending_all_unsaved(save.id)
@@ -653,6 +687,16 @@ spec fn Tracker.has_begun(self, save: Save<V>) -> Bool {
     and @schedule.due_at() is none
     and @is_sending(save)
     and saves.has_no_overlap(save)
+    and @is_sending_what_is_shown(save)
+}
+
+// Whether each change of the save in flight has all that its part holds now.
+spec fn Tracker.is_sending_what_is_shown(self, save: Save<V>) -> Bool {
+  @flight is some(flight) and every change in save.changes {
+    every path: FieldPath {
+      if change.path.is_prefix_of(path) { flight.held(@ledger, path) == @ledger.current(path) }
+    }
+  }
 }
 
 // Whether this is the save that's in flight, as it was handed out.
@@ -663,25 +707,34 @@ internal spec fn Tracker.is_sending(self, save: Save<V>) -> Bool {
     and flight.is_sent_as(save, @ledger)
 }
 
+internal spec fn Tracker.is_sending_entry(self, path: FieldPath) -> Bool {
+  @flight is some(flight) and flight.sent.has(path)
+}
+
 internal spec fn Tracker.shown(self, path: FieldPath) -> ledger.Content<V> { @ledger.current(path) }
+
+internal spec fn Tracker.holds_back(self, path: FieldPath) -> Bool {
+  @held.holds_back(@ledger, path)
+}
 
 internal spec fn Tracker.agrees_with(self, path: FieldPath, held: ledger.Content<V>) -> Bool {
   storage.agrees(@ledger, path, held)
 }
 
-// Whether this save is in flight, with the current content of just the paths that need saving.
+// Whether this save is in flight, with the current content of just the paths that can be sent.
 spec fn Tracker.is_sending_all_unsaved(self, id: Int) -> Bool {
   @flight is some(flight)
     and flight.id == id
-    and (every path: FieldPath { flight.sent.has(path) == @ledger.needs_saving(path) })
+    and (every path: FieldPath { flight.sent.has(path) == @held.can_send(@ledger, path) })
     and every path, content in flight.sent { content == @ledger.current(path) }
 }
 
-// With no save in flight, the schedule has a time just if there's something to save. During a save,
+// With no save in flight, the schedule has a time just if there's something to send. During a save,
 // no retry is waiting, and either it has noted an edit, or that save still holds all there is.
 spec fn Tracker.is_scheduled(self) -> Bool {
   match @flight {
-    none => (@schedule.due_at() is none) == every path: FieldPath { not @ledger.needs_saving(path) }
+    none => (@schedule.due_at() is none)
+      == every path: FieldPath { not @held.can_send(@ledger, path) }
     some(flight) => @schedule.retry_at is none
       and (@schedule.edits is not none or @is_sending_all_unsaved(flight.id))
   }

@@ -38,13 +38,21 @@ pub fn resends_what_was_changed_back(
 
   before = form.inspect(path)
   original = before.saved else return true
-  if not before.is_dirty { return true }
+  if not before.is_dirty or before.is_held { return true }  // It won't be in the save.
 
   save = form.begin_save() else return false
+  prove not form.holds_back(path)
+  prove form.is_sending_entry(path)
   form.set(path, original, now)
+  prove not form.holds_back(path)
   form.finish_save(save, :stored, now)
+  prove not form.holds_back(path)
   next = form.begin_save() else return false
+  prove form.is_sending_entry(path)
   after = form.inspect(path)
+  prove after.is_dirty and after.value == original
+  prove after.is_saving
+  prove any change in next.changes { change.path.is_prefix_of(path) }
   after.is_dirty
     and after.is_saving
     and after.value == original

@@ -171,6 +171,30 @@ pub spec fn Ledger.needs_saving(self, path: FieldPath) -> Bool {
   @current(path) != @saved(path) or @is_in_doubt(path)
 }
 
+// Whether a path needs saving, and nothing around it does.
+pub spec fn Ledger.is_change(self, path: FieldPath) -> Bool {
+  @needs_saving(path) and every outer: FieldPath {
+    if outer.is_prefix_of(path) and @needs_saving(outer) { outer == path }
+  }
+}
+
+// A search from the top finds the change around a path. `size` is how far it has got.
+pub proof fn Ledger.is_in_a_change(self, path: FieldPath, size: Int) {
+  require @needs_saving(path), 0 <= size <= path.size
+  require every outer: FieldPath {
+    if outer.is_prefix_of(path) and outer.size < size { not @needs_saving(outer) }
+  }
+
+  decreases path.size - size
+  claim any change: FieldPath { change.is_prefix_of(path) and @is_change(change) }
+
+  if @needs_saving(path[..size]) {
+    prove @is_change(path[..size])
+  } else {
+    @is_in_a_change(path, size + 1)
+  }
+}
+
 pub fn Ledger.is_all_saved(self) -> Bool {
   claim result == every path: FieldPath { not @needs_saving(path) }
 
@@ -192,9 +216,20 @@ pub fn Ledger.unsaved(self) -> Map<FieldPath, Content<V>> {
 // Returns the path of the change that a path is at or inside. That's the outermost one on the way
 // that's dirty or in doubt.
 pub fn Ledger.change_around(self, path: FieldPath) -> FieldPath? {
-  for size in 0..=path.size {
-    outer: FieldPath = path[..size]
-    if @is_dirty(outer) or @is_in_doubt(outer) { return outer }
+  claim if result is some(change) { change.is_prefix_of(path) and @is_change(change) }
+  claim every outer: FieldPath {
+    if outer.is_prefix_of(path) and @needs_saving(outer) {
+      result is some(change) and change.is_prefix_of(outer)
+    }
+  }
+
+  for size in 0..path.size + 1 {
+    invariant every outer: FieldPath {
+      if outer.is_prefix_of(path) and outer.size < size { not @needs_saving(outer) }
+    }
+
+    part: FieldPath = path[..size]
+    if @is_dirty(part) or @is_in_doubt(part) { return part }
   }
 
   none

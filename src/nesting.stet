@@ -133,7 +133,13 @@ pub spec fn is_sound_flight<V: Equal + Copy + Owned>(
   is_record(shape, path => flight.held(ledger, path))
     and is_whole(shape, ledger, path => flight.sent.has(path))
     and every path: FieldPath {
-      if ledger.is_in_doubt(path) { flight.sent.has(path) }
+      every other: FieldPath {
+        if ledger.is_in_doubt(path)
+            and flight.sent.has(other)
+            and (path.is_prefix_of(other) or other.is_prefix_of(path)) {
+          flight.sent.has(path)
+        }
+      }
     }
 }
 

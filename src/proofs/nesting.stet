@@ -110,10 +110,25 @@ pub proof fn sending_is_sound<V: Equal + Copy + Owned>(
   flight: Flight<V>,
 ) {
   require is_sound(shape, now, none)
-  require every path: FieldPath { flight.sent.has(path) == now.needs_saving(path) }
+  require every path: FieldPath {
+    if flight.sent.has(path) { now.needs_saving(path) }
+  }
+
+  require every outer: FieldPath {
+    every inner: FieldPath {
+      if outer.is_prefix_of(inner) and now.needs_saving(outer) and now.needs_saving(inner) {
+        flight.sent.has(outer) == flight.sent.has(inner)
+      }
+    }
+  }
+
   require every path, content in flight.sent { content == now.current(path) }
   claim is_sound(shape, now, flight)
-  claim every path: FieldPath { flight.held(now, path) == now.current(path) }
+  claim every path: FieldPath {
+    if flight.sent.has(path) or not now.needs_saving(path) {
+      flight.held(now, path) == now.current(path)
+    }
+  }
 
   unfold is_sound(shape, now, none)
   prove every outer: FieldPath {
