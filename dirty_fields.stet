@@ -73,6 +73,15 @@ pub type Tracker<V: Equal + Copy + Owned> {
     }
   }
 
+  claim every pub method except [finish_save, finish_refresh] {
+    @ledger.has_same_doubts(old @ledger)
+  }
+
+  // An edit doesn't make a refresh stale, and nothing brings a stale one back.
+  claim every pub method except [begin_refresh, finish_refresh] {
+    @is_saving() or @refresh == old @refresh
+  }
+
   // Only a refresh finds a conflict, and it lasts until its path is no longer dirty or I keep mine.
   claim every pub method except [finish_refresh, keep_mine] {
     every path: FieldPath {
@@ -525,6 +534,10 @@ pub fn Tracker.finish_save(
   }
 
   claim if succeeds { @has_settled(old self, outcome, except) }
+  claim if succeeds and (old @flight) is some(ended) {
+    ended.has_noted_unknowns(old @ledger, @ledger, outcome, except)
+  }
+
   claim every path: FieldPath { @holds_back(path) == (old self).holds_back(path) }
 
   // What wasn't stored gets a deadline, and edits during the save keep their own times.
@@ -567,6 +580,15 @@ pub fn Tracker.finish_save(
 // Begins a refresh, and makes any earlier one stale. Read the whole record from the server after
 // this call, and pass it to `finish_refresh`.
 pub fn Tracker.begin_refresh(edit self) -> Refresh fails Problem {
+  claim fails == (old self).is_saving()
+  claim if succeeds {
+    result.id > old @refreshes_begun and result.id == @refreshes_begun and @refresh == result
+  } else {
+    identical(self, old self)
+  }
+
+  claim @schedule == old @schedule
+
   if @is_saving() { fail :already_saving }
   @refreshes_begun += 1
   token = Refresh { id: @refreshes_begun }
@@ -578,6 +600,25 @@ pub fn Tracker.begin_refresh(edit self) -> Refresh fails Problem {
 // or in doubt. What's left dirty comes into conflict if someone else has changed it.
 pub fn Tracker.finish_refresh(edit self, token: Refresh, contents: Snapshot<V>, now: MonotonicTime)
     fails Problem {
+  claim succeeds == (old @refresh == token and snapshots.is_acceptable(contents, [], @shape))
+  claim old @refresh == token or fails :stale_refresh
+  claim if fails { identical(self, old self) } else { @refresh is none and not @is_saving() }
+  claim if succeeds {
+    every path: FieldPath {
+      @reads_as(contents, path, @ledger.saved(path)) and not @ledger.is_in_doubt(path)
+    }
+  }
+
+  claim if succeeds { @has_merged(old self) and @has_found_conflicts(old self) }
+  claim if succeeds { @has_timed_refresh(old self, now) }
+
+  // No unconfirmed edit is lost. If there's none, I see just what the server sent.
+  claim every path: FieldPath {
+    if (old @ledger).needs_saving(path) { @ledger.current(path) == (old @ledger).current(path) }
+  }
+
+  claim if succeeds and (old self).is_all_saved() { @is_all_saved() and @holds([], contents) }
+
   if @refresh != token { fail :stale_refresh }
   writes = snapshots.expand(contents, [], @shape)
   theirs = Ledger.new(writes)
@@ -600,11 +641,26 @@ pub fn Tracker.finish_refresh(edit self, token: Refresh, contents: Snapshot<V>, 
 
 // Returns the paths of the changes that have a conflict at or inside them, in order. No save has
 // these until they're settled.
-pub fn Tracker.held_paths(self) -> List<FieldPath> { @held.changes(@ledger) }
+pub fn Tracker.held_paths(self) -> List<FieldPath> {
+  claim paths.are_in_order(result)
+  claim every path: FieldPath {
+    result.has(path) == (@ledger.is_change(path) and @held.has_conflict_within(path))
+  }
+
+  @held.changes(@ledger)
+}
 
 // Frees each held change that a path is at, inside or around, so that the next save overwrites the
 // server's version. To take theirs, use `revert`.
 pub fn Tracker.keep_mine(edit self, path: FieldPath, now: MonotonicTime) fails Problem {
+  claim succeeds == @shape.describes(path)
+  claim if succeeds { @held.has_freed(old @held, @ledger, path) } else { identical(self, old self) }
+  claim if every other: FieldPath { @held.has_conflict(other) == (old @held).has_conflict(other) } {
+    identical(self, old self)
+  } else {
+    @schedule.has_added_edit(old @schedule, now)
+  }
+
   _ = @shape.at(path)
   if @held.free(@ledger, path) { @schedule.note_edit(now) }
 }
@@ -677,6 +733,46 @@ spec fn Tracker.has_timed_edit(self, before: Tracker<V>, now: MonotonicTime) -> 
     @schedule.has_added_edit(before.schedule, now)
       and @schedule.is_due_by(now + @schedule.timing.max_wait)
   }
+}
+
+spec fn Tracker.has_merged(self, before: Tracker<V>) -> Bool {
+  every path: FieldPath {
+    @ledger.current(path)
+      == if merge.stays_mine(before.ledger, @ledger, path) {
+        before.ledger.current(path)
+      } else {
+        @ledger.saved(path)
+      }
+  }
+}
+
+spec fn Tracker.has_found_conflicts(self, before: Tracker<V>) -> Bool {
+  every path: FieldPath {
+    @held.has_conflict(path)
+      == (@ledger.is_dirty(path)
+        and (before.held.has_conflict(path)
+          or merge.is_from_someone_else(before.ledger, path, @ledger.saved(path))))
+  }
+}
+
+spec fn Tracker.has_timed_refresh(self, before: Tracker<V>, now: MonotonicTime) -> Bool {
+  if @is_idle() {
+    @schedule.due_at() is none and @schedule.retry_wait is none
+  } else if before.schedule.due_at() is none {
+    @schedule.has_added_edit(before.schedule, now)
+  } else {
+    @schedule == before.schedule
+  }
+}
+
+// Whether a snapshot of the whole record gives a path this content.
+internal spec fn Tracker.reads_as(
+  self,
+  contents: Snapshot<V>,
+  path: FieldPath,
+  content: ledger.Content<V>,
+) -> Bool {
+  snapshots.implies(contents, [], @shape, path, content)
 }
 
 // Whether a save that was handed out is in flight, its changes cover all that can be sent, and no

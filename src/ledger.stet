@@ -167,6 +167,10 @@ pub fn Ledger.may_have_stored(self, path: FieldPath, content: Content<V>) -> Boo
   @in_doubt.get(path) is some(carried) and carried.has(content)
 }
 
+pub spec fn Ledger.has_same_doubts(self, other: Ledger<V>) -> Bool {
+  identical(@in_doubt, other.in_doubt)
+}
+
 pub spec fn Ledger.needs_saving(self, path: FieldPath) -> Bool {
   @current(path) != @saved(path) or @is_in_doubt(path)
 }
@@ -247,6 +251,17 @@ pub fn Ledger.settle(edit self, path: FieldPath, sent: Content<V>, outcome: Outc
         and @is_in_doubt(other) == (old self).is_in_doubt(other))
   }
 
+  claim every other: FieldPath {
+    every content: Content<V> {
+      @may_have_stored(other, content)
+        == if other == path {
+          is_still_possible(old self, path, content, sent, outcome)
+        } else {
+          (old self).may_have_stored(other, content)
+        }
+    }
+  }
+
   match outcome {
     :stored => {
       // The path may have been edited since, even back to its old content, so it's compared anew.
@@ -262,6 +277,18 @@ pub fn Ledger.settle(edit self, path: FieldPath, sent: Content<V>, outcome: Outc
       if carried.last() != sent { carried.push(sent) }
     }
   }
+}
+
+// Whether an unknown save may have stored `content`, once another has sent `sent` and ended.
+pub spec fn is_still_possible<V: Equal + Copy + Owned>(
+  before: Ledger<V>,
+  path: FieldPath,
+  content: Content<V>,
+  sent: Content<V>,
+  outcome: Outcome,
+) -> Bool {
+  (before.may_have_stored(path, content) and outcome is not :stored)
+    or (content == sent and outcome is :unknown)
 }
 
 // Returns the dirty paths at or inside a part, in order.

@@ -1,7 +1,7 @@
 // Turns the ledger's unsaved entries into the changes that a caller stores.
 
 import ./answers
-import ./ledger { Content, Ledger, Outcome, Write }
+import ./ledger { Content, Ledger, Outcome, Write, is_still_possible }
 import ./paths { FieldPath }
 import ./problems { Problem }
 import ./shape { Shape }
@@ -100,6 +100,7 @@ pub fn Flight.settle<V: Equal + Copy + Owned>(
   claim if fails { identical(ledger, old ledger) }
   claim every path: FieldPath { ledger.current(path) == (old ledger).current(path) }
   claim if succeeds { @has_settled(old ledger, ledger, usual, except) }
+  claim if succeeds { @has_noted_unknowns(old ledger, ledger, usual, except) }
   claim if succeeds { result == @is_all_stored(usual, except) }
 
   listed = @by_path(shape, except)
@@ -113,6 +114,23 @@ pub fn Flight.settle<V: Equal + Copy + Owned>(
       } else {
         ledger.saved(other) == (old ledger).saved(other)
           and ledger.is_in_doubt(other) == (old ledger).is_in_doubt(other)
+      }
+    }
+
+    invariant every other: FieldPath {
+      every content: Content<V> {
+        ledger.may_have_stored(other, content)
+          == if @sent.has(other) and not _rest.has(other) {
+            is_still_possible(
+              old ledger,
+              other,
+              content,
+              @sent[other],
+              @outcome_at(other, usual, except),
+            )
+          } else {
+            (old ledger).may_have_stored(other, content)
+          }
       }
     }
 
@@ -255,6 +273,28 @@ pub spec fn Flight.has_settled<V: Equal + Copy + Owned>(
         and after.is_in_doubt(path)
           == (before.is_in_doubt(path)
             or (@sent.has(path) and @outcome_at(path, usual, except) is :unknown))
+    }
+  }
+}
+
+// Whether the ledger remembers just what the unknown saves of each path have carried since it was
+// last confirmed.
+pub spec fn Flight.has_noted_unknowns<V: Equal + Copy + Owned>(
+  self,
+  before: Ledger<V>,
+  after: Ledger<V>,
+  usual: Outcome,
+  except: [(FieldPath, Outcome)],
+) -> Bool {
+  opaque
+  every path: FieldPath {
+    every content: Content<V> {
+      after.may_have_stored(path, content)
+        == if @sent.has(path) {
+          is_still_possible(before, path, content, @sent[path], @outcome_at(path, usual, except))
+        } else {
+          before.may_have_stored(path, content)
+        }
     }
   }
 }
