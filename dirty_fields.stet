@@ -807,6 +807,28 @@ internal spec fn Tracker.is_sending_entry(self, path: FieldPath) -> Bool {
   @flight is some(flight) and flight.sent.has(path)
 }
 
+internal spec fn Tracker.is_freed_by(self, conflict: FieldPath, kept: FieldPath) -> Bool {
+  holds.is_in_change_touching(@ledger, conflict, kept)
+}
+
+internal spec fn Tracker.has_given(self, token: Refresh) -> Bool { token.id <= @refreshes_begun }
+
+internal spec fn Tracker.awaits(self, token: Refresh) -> Bool { @refresh == token }
+
+internal spec fn Tracker.has_conflict(self, path: FieldPath) -> Bool { @held.has_conflict(path) }
+
+internal spec fn Tracker.confirmed(self, path: FieldPath) -> ledger.Content<V> {
+  @ledger.saved(path)
+}
+
+internal spec fn Tracker.may_have_stored(
+  self,
+  path: FieldPath,
+  content: ledger.Content<V>,
+) -> Bool {
+  @ledger.may_have_stored(path, content)
+}
+
 internal spec fn Tracker.shown(self, path: FieldPath) -> ledger.Content<V> { @ledger.current(path) }
 
 internal spec fn Tracker.holds_back(self, path: FieldPath) -> Bool {

@@ -1,6 +1,6 @@
 // The rules that span several calls. Each function makes the real calls, and its claims are proved
 // for every state that a tracker can be in. The package's users can't import this file.
-import ./dirty_fields { FieldPath, Outcome, Part, Save, Snapshot, Timing, Tracker }
+import ./dirty_fields { FieldPath, Outcome, Part, Refresh, Save, Snapshot, Timing, Tracker }
 import ./src/ledger { Content }
 import ./src/storage
 
@@ -213,10 +213,18 @@ pub type Call =
   // The answer may be to any save, and is true of that one. The Content is what the server is left
   // with if the answer doesn't say that the whole change was stored, or that it was refused.
   | finish_save(Save<Text>, Outcome, List<(FieldPath, Outcome)>, Content<Text>)
+  | keep_mine(FieldPath)
+  | begin_refresh
+  // The token may be any, however old, and the contents may be anything.
+  | finish_refresh(Refresh, Snapshot<Text>)
+  // These two happen at the server. Someone else writes to it, or the app reads it.
+  | write_elsewhere(Content<Text>)
+  | read_server
 
 // Loads a record of any shape, and makes any calls at any times, even ones that are refused. The
 // server starts with what was loaded. Returns whether it has what the user sees at `path`, if the
-// user is told that everything is saved.
+// user is told that everything is saved. That needs the last accepted refresh to have brought what
+// the app read for it, and nobody else to have written there since that read.
 pub fn server_has_what_is_shown(
   parts: [Part<Text>],
   saved: Snapshot<Text>,
@@ -228,11 +236,21 @@ pub fn server_has_what_is_shown(
 
   var form = Tracker<Text>.new(parts, saved, timing)
   var sent: Save<Text>? = none
+  var latest: Refresh? = none
   spec var held = form.shown(path)
+
+  // What was read for `latest`, unless someone wrote since.
+  spec var reading: Content<Text>? = none
+  spec var is_behind = false
   for (call, now) in calls {
     // The server has what's confirmed, wherever that isn't in doubt.
-    invariant form.agrees_with(path, held)
+    invariant is_behind or form.agrees_with(path, held)
     invariant if sent is some(save) { form.is_sending(save) } else { not form.is_saving() }
+
+    // No save has got between a read and a refresh that could still be accepted.
+    invariant every token: Refresh {
+      if form.awaits(token) { latest == token and (reading else held) == held }
+    }
 
     match call {
       :change(change) => try_edit(edit form, change, now)
@@ -241,14 +259,150 @@ pub fn server_has_what_is_shown(
       :finish_save(save, outcome, except, leftover) => {
         spec before = form
         form.finish_save(save, outcome, now, except) catch _ { continue }
-        proof form.finishing_keeps_agreement(before, save, outcome, except, leftover, path, held)
-        spec held = storage.after(save, outcome, except, leftover, path, held)
+        spec left = storage.after(save, outcome, except, leftover, path, held)
+        prove if not is_behind { form.agrees_with(path, left) } by {
+          form.finishing_keeps_agreement(before, save, outcome, except, leftover, path, held)
+        }
+
+        spec held = left
         sent = none
+      }
+      :keep_mine(part) => form.keep_mine(part, now) catch _ {}
+      :begin_refresh => {
+        latest = form.begin_refresh() catch _ { continue }
+        spec reading = none
+      }
+      :finish_refresh(token, contents) => {
+        spec before = form
+        form.finish_refresh(token, contents, now) catch _ { continue }
+        prove before.awaits(token)
+        spec is_behind = latest == token
+          and not (reading is some(content) and form.reads_as(contents, path, content))
+      }
+      :write_elsewhere(content) => {
+        spec held = content
+        spec reading = none
+        spec is_behind = true
+      }
+      :read_server => {
+        spec reading = held
       }
     }
   }
 
-  proof_only(if form.is_all_saved() { held == form.shown(path) })
+  proof_only(if form.is_all_saved() and not is_behind { held == form.shown(path) })
+}
+
+// Finishes a refresh that leaves a field or a child dirty, with a version from someone else, and
+// then makes any calls. Returns whether no save touches it until it's clean, or I keep mine for a
+// path that touches its held change.
+pub fn never_overwrites_a_conflict(
+  edit form: Tracker<Text>,
+  token: Refresh,
+  contents: Snapshot<Text>,
+  refreshed_at: MonotonicTime,
+  calls: [(Call, MonotonicTime)],
+  path: FieldPath,
+) -> ProofOnly<Bool> {
+  claim if succeeds { result }
+
+  spec before = form
+  form.finish_refresh(token, contents, refreshed_at)
+  spec theirs = form.confirmed(path)
+  spec var is_unsettled = theirs != form.shown(path)
+    and theirs != before.confirmed(path)
+    and not before.may_have_stored(path, theirs)
+  spec var is_overwritten = false
+  for (call, now) in calls {
+    invariant not is_overwritten and if is_unsettled { form.has_conflict(path) }
+
+    held = form.held_paths()
+    spec is_kept = call is :keep_mine(part) and any change: FieldPath {
+      held.has(change)
+        and change.is_prefix_of(path)
+        and (change.is_prefix_of(part) or part.is_prefix_of(change))
+    }
+
+    prove if call is :keep_mine(part) and form.has_conflict(path) and form.is_freed_by(path, part) {
+      is_kept
+    }
+
+    if try_call(edit form, call, now) is some(save) {
+      spec is_overwritten = is_overwritten or (is_unsettled and touches(save, path))
+    }
+
+    spec is_unsettled = is_unsettled and not is_kept and form.shown(path) != form.confirmed(path)
+  }
+
+  proof_only(not is_overwritten)
+}
+
+spec fn touches(save: Save<Text>, path: FieldPath) -> Bool {
+  any change in save.changes {
+    change.path.is_prefix_of(path) or path.is_prefix_of(change.path)
+  }
+}
+
+// Begins a refresh, and makes any calls. If one of them began a save, returns whether that refresh
+// is turned away as stale, and leaves the tracker just as it was.
+pub fn ignores_a_stale_refresh(
+  edit form: Tracker<Text>,
+  calls: [(Call, MonotonicTime)],
+  contents: Snapshot<Text>,
+  refreshed_at: MonotonicTime,
+) -> ProofOnly<Bool> {
+  claim if succeeds { result }
+
+  token = form.begin_refresh()
+  var has_saved = false
+  for (call, now) in calls {
+    invariant form.has_given(token) and not (has_saved and form.awaits(token))
+
+    if try_call(edit form, call, now) is not none { has_saved = true }
+  }
+
+  if not has_saved { return proof_only(true) }
+  spec before = form
+  form.finish_refresh(token, contents, refreshed_at) catch problem {
+    return proof_only(problem is :stale_refresh and identical(form, before))
+  }
+
+  proof_only(false)
+}
+
+// Makes a call, which may be refused, and returns any save that it began.
+fn try_call(edit form: Tracker<Text>, call: Call, now: MonotonicTime) -> Save<Text>? {
+  claim every path: FieldPath {
+    if result is some(save) and (old form).has_conflict(path) { not touches(save, path) }
+  }
+
+  claim every path: FieldPath {
+    if (old form).has_conflict(path) and form.shown(path) != form.confirmed(path) {
+      form.has_conflict(path) or (call is :keep_mine(part) and (old form).is_freed_by(path, part))
+    }
+  }
+
+  claim every token: Refresh {
+    if (old form).has_given(token) {
+      form.has_given(token)
+        and if form.awaits(token) { (old form).awaits(token) and result is none }
+    }
+  }
+
+  match call {
+    :change(change) => try_edit(edit form, change, now)
+    :autosave => return form.autosave(now)
+    :begin_save => return form.begin_save() catch _ { none }
+    :finish_save(save, outcome, except, _) => form.finish_save(
+      save, outcome, now, except,
+    ) catch _ {}
+    :keep_mine(part) => form.keep_mine(part, now) catch _ {}
+    :begin_refresh => _ = form.begin_refresh() catch _ { return none }
+    :finish_refresh(token, contents) => form.finish_refresh(token, contents, now) catch _ {}
+    :write_elsewhere(_) | :read_server => {}
+  }
+
+  none
 }
 
 fn try_edit(edit form: Tracker<Text>, change: Edit, now: MonotonicTime) {
