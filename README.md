@@ -1,5 +1,5 @@
 # dirty_fields
-Tracks which parts of a nested record differ from what was last saved, and stays correct when editing continues while a save is in flight. You describe the record and report each edit with the time. The package says when an autosave is due, hands out only the changed parts, and takes full or partial success. It reads no clock and sends nothing, so it works with any storage.
+Tracks which parts of a nested record differ from what was last saved, and stays correct when editing continues while a save is in flight. You describe the record and report each edit with the time. The package says when an autosave is due, hands out only the changed parts, and takes full or partial success. A refresh takes in other people's changes without losing yours. It reads no clock and sends nothing, so it works with any storage.
 
 Add it to a Stet program with `stet add PATH/TO/THIS/FOLDER forms/dirty_fields`.
 
@@ -41,12 +41,15 @@ A path is a list of names and child keys, and `[]` is the whole record. A call t
 | `add(child, now, contents)`, `remove(child, now)` | Adds or removes a keyed child. `contents` is optional. |
 | `revert(path, now)` | Puts a field or a larger part back as it was last confirmed. |
 | `get(path)`, `has(child)`, `keys(children)`, `snapshot(path)` | Read what the record holds now. |
-| `inspect(path)` | Gives a field's current and saved values, and whether it's dirty, being saved or in doubt. |
+| `inspect(path)` | Gives a field's current and saved values, and whether it's dirty, being saved, in doubt or held. |
 | `is_dirty(path)`, `dirty_paths()` | Say what differs from the last confirmed values. |
 | `is_all_saved()` | Says whether it's safe to close. Use this for that, and not `is_dirty`. |
 | `due_at()`, `autosave(now)` | Say when a save is due, and begin it once it is. |
 | `begin_save()`, `is_saving()` | Begin a save at once, and say whether one is in flight. Only one can be. |
 | `finish_save(save, outcome, now, except)` | Ends the save that's in flight. Pass the `Save` as it was handed out. |
+| `begin_refresh()`, `finish_refresh(token, contents, now)` | Take in what the server has now. |
+| `held_paths()` | Lists the changes that conflicts are holding back, in order. |
+| `keep_mine(path, now)` | Frees each held change that the path is at, inside or around. |
 
 ## Storing a save
 Each change has a path and an action. No change is inside another, so you can store them in any order, and any of them can fail alone.
@@ -66,17 +69,61 @@ An answer is accepted only if its `Save` equals the one in flight, with the same
 
 `save.id` rises with each save of one tracker, but starts at 1 again in each new one. So:
 - Two saves with the same id and changes can't be told apart, and an answer to either is accepted. A save doesn't say which record it's for, so an answer must still go to the right record.
-- A tracker knows nothing of an earlier one's saves. If one is stored after you reload the record, the new tracker doesn't show it, so wait for its answer before you reload.
+- A tracker knows nothing of an earlier one's saves. If one is stored after you reload the record, the new tracker doesn't show it, so wait for its answer before you reload, or refresh once it has come.
 - Stopping a request that timed out from arriving after its retry is the server's job. If yours could arrive so late, have the server number each load of the record. Send that number and then `save.id`, and have the server refuse a pair that sorts before one that it has seen. With `save.id` alone, it would drop the first saves of a reopened record.
+
+## Refreshing
+Begin a refresh, then read the whole record from the server, and finish with what you read. The contents are checked as on loading.
+
+```stet
+import forms/dirty_fields { Snapshot, Tracker }
+
+fn main() {
+  var form = Tracker<Text>.new([:field("title", "Picnic"), :field("city", "")])
+  form.set(["title"], "Gala", Clock.monotonic())
+
+  token = form.begin_refresh()
+
+  // Read the record only once you have the token. Here, someone else has changed both fields.
+  contents = Snapshot<Text> { fields: [(["title"], "Fair"), (["city"], "Oslo")] }
+  form.finish_refresh(token, contents, Clock.monotonic()) catch :stale_refresh {
+    return  // A save or another refresh began meanwhile. An app would refresh again later.
+  }
+
+  Console.print(form.get(["city"]))  // Oslo
+  Console.print(form.get(["title"]))  // Gala
+  Console.print("{form.held_paths()}")  // [["title"]]
+
+  // Ask the user. This sends "Gala" in the next save, and `revert` would take "Fair".
+  form.keep_mine(["title"], Clock.monotonic())
+}
+```
+
+`begin_refresh` fails with `already_saving` during a save. A refresh never holds a save up, so `finish_refresh` fails with `stale_refresh` if a save or another refresh has begun since, or it has already finished. Edits meanwhile are fine. If the read fails, just drop the token.
+- The contents become the last confirmed values, and nothing is in doubt any more.
+- A field that both sides have takes the server's value, unless it was dirty or in doubt.
+- Where only one side has a child, the outermost such child arrives or goes as on the server. But if it or anything in it was dirty or in doubt, it stays as you have it, whole or removed.
+
+A field, or a child's existence, comes into *conflict* if the refresh leaves it dirty and someone else changed it. That means that the server's version, which may be its absence, is neither the one last confirmed nor one that a save with an unknown outcome has carried since.
+- A change with a conflict at or inside it is *held* back whole from every save, and the record isn't all saved. All else is saved as usual. A field's `is_held` says that it's dirty and in a held change.
+- A conflict lasts through edits and refreshes, until its field or child is no longer dirty or you call `keep_mine`. So reverting a held path takes theirs.
+
+There are two limits:
+- A token must go back to the tracker that gave it. Another tracker may take it for one of its own.
+- Stopping a save that timed out from landing after a refresh is the server's job. The refresh ends the doubt about that save, so the tracker wouldn't know to correct it.
+
+A refresh's time grows with the record as loading's does. A save's time grows with all that's unsaved, held or not. To tell your saves from other people's, a tracker keeps the values that unknown saves carried, until their part is stored or refreshed.
 
 ## Timing
 An autosave is due 1 second after the last edit, or 10 seconds after the oldest unsent one if that's sooner. What wasn't stored is retried after 2 seconds, and that doubles up to a minute, though a new edit's save takes it along sooner. To change these, pass a `Timing` to `Tracker.new`. A `first_retry` of zero stays zero when it's doubled, so those retries never slow down.
+
+With no save in flight and nothing that can be sent, no save is due or can begin, and the waits start over. Otherwise a refresh leaves the due time and the retry wait alone, or counts as an edit if there was no due time. `keep_mine` counts as an edit if it frees a change. So set your timer again after each.
 
 ## What's proved
 The proofs hold for records of any shape whose values are Text, and for calls that return.
 
 **What's dirty**
-- `inspect`, `is_dirty` and `dirty_paths` call a field dirty exactly when it differs from its last confirmed value. `inspect` also says exactly whether that field is being saved or in doubt.
+- `inspect`, `is_dirty` and `dirty_paths` call a field dirty exactly when it differs from its last confirmed value. `inspect` also says exactly whether that field is being saved, in doubt or held.
 - `get`, `has`, `keys` and `snapshot` give what the record holds now, and `keys` and `dirty_paths` are sorted, with no repeats.
 - No field is ever missing from the record or from a child that exists, so `get` doesn't panic, unless a description is deep enough to fill the stack.
 
@@ -84,28 +131,35 @@ The proofs hold for records of any shape whose values are Text, and for calls th
 - `Tracker.new` and `add` give each field the value that you passed or else its default, and create just the children that you listed or implied.
 - `set` changes just its field. `remove` takes away just its child and all that's in it. `add` creates its child, and changes nothing outside it.
 - `add` is accepted exactly when its child is described and missing, the children around it exist, and its contents list only described children and fields, with no field twice.
-- `revert` brings back every saved value in its part, and changes nothing that exists outside it. If the part is dirty, a removed child around it comes back whole. A dirty field or group in a child that was never saved gets its defaults.
+- `revert` brings back every saved value in its part, and changes nothing that exists outside it. If the part is dirty, a removed child around it comes back whole. A dirty field or group in a child that isn't saved gets its defaults.
 
 **Saving**
-- A confirmed value changes only when the save in flight is answered as stored, and then becomes what the field held when that save began.
+- Apart from a refresh, a confirmed value changes only when the save in flight is answered as stored, and then becomes what the field held when that save began.
 - `finish_save` accepts an answer exactly when its save equals the one in flight, and `except` lists only described paths that touch that save's changes, each at most once. Each change then gets the outcome that's described above.
 - A change is confirmed exactly when the answer says that all of it was stored. An answer to a save that isn't in flight fails with `not_in_flight` and the id that was given, and changes nothing.
 - Beginning or ending a save never changes what the record holds, so a later, different edit is kept, and is dirty once that save is confirmed.
-- A field that's changed back during a save is dirty again if that save succeeds, and is in the next one.
-- A save has a change at or around everything that's dirty or in doubt, and none for anything else. No change is inside another. Each `:set` has the field's current value, and each `:put` has just what its child holds. Save ids rise.
-- Whenever `is_all_saved` is true, the server has what the user sees, after any calls and any outcomes, even answers to other saves. This assumes a server that starts with what was loaded, and with the defaults for the fields that were left out. It has no other writer, not even an earlier tracker, and stores changes as described above. The proof also assumes that the outcomes you report are true, and that a request reaches the server before the next save or never. A change that counts as unknown may leave anything at all in its part, such as half of a new child. src/storage.stet describes that server.
+- A field that's changed back while it's being saved is dirty again if that save succeeds, and is in the next one.
+- A save has a change at or around everything that's dirty or in doubt and isn't held, and none for anything else. No change is inside another. Each `:set` has the field's current value, and each `:put` has just what its child holds. Save ids rise.
+- Whenever `is_all_saved` is true, the server has what the user sees, after any calls and any outcomes, even answers to other saves. This assumes a server that starts with what was loaded, and with the defaults for the fields that were left out. It stores changes as described above. Other writers, such as an earlier tracker, may do anything to it up to the last accepted refresh's read, and nothing after that, or at all if there has been no refresh. The proof also assumes that the outcomes you report are true, that a refresh's contents were read after it began, and that a request reaches the server before the next save or refresh, or never. A change that counts as unknown may leave anything at all in its part, such as half of a new child. src/storage.stet describes that server.
+
+**Refreshing**
+- `begin_refresh` is refused exactly when a save is in flight. `finish_refresh` is accepted exactly when its token isn't stale, and its contents list only described children and fields, with no field twice. A refused call changes nothing, so a stale refresh never undoes a save.
+- A refresh never changes a field or a child that's dirty or in doubt. If all was saved, the record then holds just what the server sent, and all is still saved.
+- A refresh confirms, shows and puts in conflict just what's described above, and a conflict lasts just as long as it says there. What an unknown save carried is taken from the entries that it sent, which leave out a path that was absent both in the record and as last confirmed. That this makes no difference is only tested.
+- No save has a change at, inside or around a conflict, whatever calls come between, until that's no longer dirty or `keep_mine` frees it.
+- `held_paths` gives just the changes with a conflict at or inside them, sorted and with no repeats. `keep_mine` takes any described path, frees just the changes that it touches, and changes nothing if there are none.
 
 **Timing**
-- With no save in flight, an autosave has a due time exactly when something is dirty or in doubt, and `autosave` begins a save exactly when that time has come.
-- Each call that changes the record counts as an edit at the time that you gave, and one that changes nothing doesn't count. A save is due by `quiet` after the last edit.
-- Unless there's nothing left to save, a save is due within `max_wait` of an edit, and within `max_retry` of a save that failed in whole or in part. No later call puts that deadline off, though the save has to wait for one that's in flight.
-- The wait before a retry starts at `first_retry`, and doubles with each failure in a row up to `max_retry`. It starts over after a full success, or once there's nothing left to save. An edit that a save has taken along doesn't hurry the next one.
+- With no save in flight, an autosave has a due time exactly when something that isn't held is dirty or in doubt, and `autosave` begins a save exactly when that time has come.
+- Each edit that changes the record, and each `keep_mine` that frees a change, counts at the time that you gave, and one that changes nothing doesn't count. A save is due by `quiet` after the last edit, unless nothing can be sent. A refresh is timed as described above.
+- Unless there's nothing left to send, a save is due within `max_wait` of an edit, and within `max_retry` of a save that failed in whole or in part. No later call puts that deadline off, though the save has to wait for one that's in flight.
+- The wait before a retry starts at `first_retry`, and doubles with each failure in a row up to `max_retry`. It starts over after a full success, or once there's nothing left to send. An edit that a save has taken along doesn't hurry the next one.
 - Your `Timing` is never changed.
 
 ## What's only tested
-The tests run the tracker beside a plain model, on generated shapes of record, with a server that refuses, loses and half stores changes, and answers at any level. After each call they compare all that can be read, and the exact due time. The model or examples are all that check these:
+The tests run the tracker beside a plain model, on generated shapes of record, with a server that refuses, loses and half stores changes, answers at any level, and has other writers. After each call they compare all that can be read, and the exact due time. The model or examples are all that check these:
 - That `Tracker.new` reads your description rightly, with its names, nesting and defaults. The proofs start from what it read.
-- Which calls of `Tracker.new` are refused. Which `Problem` a call fails with, apart from `not_in_flight`.
+- Which calls of `Tracker.new` are refused. Which `Problem` a call fails with, apart from `not_in_flight` and `stale_refresh`.
 - The order of a save's changes and of a snapshot's lists, and that a snapshot has no repeats.
 - That no call panics. This is proved only of `get`.
 

@@ -10,7 +10,7 @@ stet new "$work/app" tool empty
 cd "$work/app"
 stet add "$package" forms/dirty_fields
 cat > src/main.stet <<'END'
-import forms/dirty_fields { Tracker }
+import forms/dirty_fields { Snapshot, Tracker }
 
 fn main() {
   now = Clock.monotonic()
@@ -25,8 +25,15 @@ fn main() {
 
   form.revert(["items"], now)
   Console.print("{form.keys(["items"])} {form.dirty_paths()} {form.snapshot().fields.size}")
+
+  token = form.begin_refresh()
+  form.finish_refresh(token, Snapshot { fields: [(["budget"], 30.0)] }, now)
+  held = form.held_paths()
+  form.keep_mine([], now)
+  Console.print("{form.keys(["items"])} {held} {form.held_paths()}")
 }
 END
 
 stet prove
-test "$(stet run src/main.stet)" = '["hat", "mug"] [["budget"]] 3'
+test "$(stet run src/main.stet)" = '["hat", "mug"] [["budget"]] 3
+[] [["budget"]] []'
