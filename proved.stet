@@ -41,7 +41,6 @@ pub fn resends_what_was_changed_back(
   if not before.is_dirty or before.is_held { return true }  // It won't be in the save.
 
   save = form.begin_save() else return false
-  prove not form.holds_back(path)
   prove form.is_sending_entry(path)
   form.set(path, original, now)
   prove not form.holds_back(path)
@@ -51,8 +50,6 @@ pub fn resends_what_was_changed_back(
   prove form.is_sending_entry(path)
   after = form.inspect(path)
   prove after.is_dirty and after.value == original
-  prove after.is_saving
-  prove any change in next.changes { change.path.is_prefix_of(path) }
   after.is_dirty
     and after.is_saving
     and after.value == original

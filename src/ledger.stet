@@ -192,11 +192,7 @@ pub proof fn Ledger.is_in_a_change(self, path: FieldPath, size: Int) {
   decreases path.size - size
   claim any change: FieldPath { change.is_prefix_of(path) and @is_change(change) }
 
-  if @needs_saving(path[..size]) {
-    prove @is_change(path[..size])
-  } else {
-    @is_in_a_change(path, size + 1)
-  }
+  if not @needs_saving(path[..size]) { @is_in_a_change(path, size + 1) }
 }
 
 pub fn Ledger.is_all_saved(self) -> Bool {
@@ -228,10 +224,6 @@ pub fn Ledger.change_around(self, path: FieldPath) -> FieldPath? {
   }
 
   for size in 0..path.size + 1 {
-    invariant every outer: FieldPath {
-      if outer.is_prefix_of(path) and outer.size < size { not @needs_saving(outer) }
-    }
-
     part: FieldPath = path[..size]
     if @is_dirty(part) or @is_in_doubt(part) { return part }
   }

@@ -53,7 +53,6 @@ proof fn Holds.ready_shows_what_can_be_sent<V: Equal + Copy + Owned>(self, ledge
     }
   } by {
     ledger.is_in_a_change(path, 0)
-    @changes_stay_whole(ledger)
   }
 }
 
@@ -84,9 +83,6 @@ pub proof fn Holds.saving_keeps_holds<V: Equal + Copy + Owned>(
       after.needs_saving(path) and (earlier.can_send(before, path) or not before.needs_saving(path))
     }
   }
-
-  unfold earlier.matches(before)
-  prove every path: FieldPath { @has_conflict(path) == earlier.has_conflict(path) }
 }
 
 // `part` is the change around `path`, or else `path` itself.

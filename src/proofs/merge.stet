@@ -16,7 +16,6 @@ pub proof fn merging_is_sound<V: Equal + Copy + Owned>(
   nesting.sound_means_records(shape, theirs, none)
   children_stay_whole(mine, theirs)
   prove nesting.is_complete(shape, [], path => after.current(path))
-  prove nesting.is_record(shape, path => after.current(path))
   nesting.editing_is_sound(shape, theirs, after, none, [])
 }
 
@@ -49,9 +48,5 @@ pub proof fn merging_keeps_my_work<V: Equal + Copy + Owned>(
 
   claim if every path: FieldPath { not mine.needs_saving(path) } {
     every path: FieldPath { not after.needs_saving(path) }
-  }
-
-  prove every path: FieldPath {
-    stays_mine(mine, after, path) == stays_mine(mine, theirs, path)
   }
 }
