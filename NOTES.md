@@ -1,14 +1,15 @@
 # Notes
 
 ## Open questions about the spec
-None.
+1. Should a field show the server's tidied value if I've edited it since the save began? The ticket on tidied values says that the field shows it, with no exception, but that would break rule 2. So my edit stays, as does my removal of its child, and only the saved value becomes the tidied one.
+2. Should a field that I change back during a save be sent again if the server tidies what was sent into that same value, as from " Picnic " to "Picnic"? Rule 3 says so, but the field then equals its saved value, and rule 4 keeps it out of a save. The server has what I see, so it isn't sent.
 
 ## Rules that must always hold
 1. A field is dirty exactly when it differs from its last confirmed value.
 2. Confirming a save never clears a later, different edit.
-3. A field that I change back during a save is sent again if that save succeeds.
+3. A field that I change back during a save is sent again if that save succeeds, unless the server says that it stored that very value (question 2).
 4. A save holds all that changed, apart from held changes, and nothing else. Only the parts that were stored count as saved.
-5. When I'm told that everything is saved, the server has what I see, even if it kept only part of a new child. Others may have written to it up to the last accepted refresh's read.
+5. When I'm told that everything is saved, the server has what I see, even if it kept only part of a new child, or tidied a stored change and said so. Others may have written to it up to the last accepted refresh's read.
 6. My work never waits forever: an autosave comes due even if I keep typing or a save fails. Only a held change waits for me.
 7. Reverting gives me the saved value back, and leaves my other edits alone.
 8. An answer to a save that held other changes never marks my edit as saved.
@@ -16,6 +17,8 @@ None.
 10. A refresh never loses an edit of mine that isn't confirmed, and a stale one never undoes a save.
 11. No save overwrites a conflicting change of someone else's until I've settled it.
 12. If I had nothing unsaved, then after a refresh I see just what the server sent, and all is saved.
+13. Once a change is stored, each field's saved value is the one that the server says it stored.
+14. A refresh never takes that tidying for someone else's change.
 
 ## Other rules
 - A part whose outcome is `:unknown` is *in doubt*. It's sent again, even if it has been changed back, until a save of it is confirmed or a refresh is accepted. Being in doubt doesn't make a field dirty. If the server refuses every later save of that part, the record is never all saved, and only a refresh or a new tracker clears that.
@@ -34,3 +37,5 @@ None.
 - An edit to a held change is timed like any other, so it can put off the save of the rest, up to `max_wait`.
 - A conflict that has ended doesn't come back if I make the same edit again. One that hasn't ended lasts even if the server goes back to its earlier value.
 - If the server kept only part of a child after an unknown outcome, a refresh can't tell that from someone else's change, so a field that it left with another value comes into conflict.
+- A field that I edit during a save, and then put back to what was sent, shows the tidied value.
+- If an answer has several faults, it fails with the first in `except`, or else the first in `tidied`.
