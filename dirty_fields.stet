@@ -506,12 +506,17 @@ fn Tracker.send(edit self) -> Save<V> {
 // Ends the save that's in flight, which `save` has to equal. Each change takes the outcome of the
 // innermost path in `except` that's at or around it, or else `outcome`. If a path inside a change
 // is listed with another outcome, the whole change counts as unknown.
+//
+// `tidied` has the values that the server stored for any of the fields that the save set or put. If
+// a field's change was stored, that's its confirmed value, and it shows it unless it has a later,
+// different edit.
 pub fn Tracker.finish_save(
   edit self,
   save: Save<V>,
   outcome: Outcome,
   now: MonotonicTime,
   except: [(FieldPath, Outcome)] = [],
+  tidied: [(FieldPath, V)] = [],
 ) fails Problem {
   claim if fails { identical(self, old self) } else { @flight is none }
   claim succeeds
@@ -560,7 +565,7 @@ pub fn Tracker.finish_save(
   // An id isn't enough to go by, since every tracker starts at 1.
   flight = @flight else fail :not_in_flight(save.id)
   if flight.to_save() != save { fail :not_in_flight(save.id) }
-  is_all_stored = flight.settle(edit @ledger, @shape, outcome, except)
+  is_all_stored = flight.settle(edit @ledger, @shape, outcome, except, tidied)
   proof nesting.settling_is_sound(@shape, old @ledger, @ledger, flight, outcome, except)
 
   @held.update(@ledger, [])

@@ -271,6 +271,13 @@ pub fn Ledger.settle(edit self, path: FieldPath, sent: Content<V>, outcome: Outc
   }
 }
 
+// Replaces a field's confirmed value. The field shows the new one, unless it's dirty.
+pub fn Ledger.tidy(edit self, path: FieldPath, value: V) {
+  stored: Content<V> = :value(value)
+  if @edits.get(path) == stored { _ = @edits.remove(path) }
+  _ = @confirmed.put(path, stored)
+}
+
 // Whether an unknown save may have stored `content`, once another has sent `sent` and ended.
 pub spec fn is_still_possible<V: Equal + Copy + Owned>(
   before: Ledger<V>,

@@ -28,7 +28,8 @@ Problem is Shown {
       :not_comparable(path) => "the value for {path} isn't equal to itself"
       :already_saving => "a save is already in flight"
       :not_in_flight(id) => "save {id} isn't in flight"
-      :not_in_save(path) => "{path} isn't a described part that touches one of the save's changes"
+      :not_in_save(path) => "{path} isn't a described part that touches one of the save's changes, "
+        + "or is listed as tidied though the save gave it no value"
       :stale_refresh => "the refresh has finished, or a save or another refresh has begun since"
     }
   }

@@ -3,7 +3,7 @@
 import ./answers
 import ./ledger { Content, Ledger, Outcome, Write, is_still_possible }
 import ./paths { FieldPath }
-import ./problems { Problem }
+import ./problems { Problem, check_comparable }
 import ./shape { Shape }
 import ./snapshots { Snapshot }
 
@@ -95,6 +95,7 @@ pub fn Flight.settle<V: Equal + Copy + Owned>(
   shape: Shape<V>,
   usual: Outcome,
   except: [(FieldPath, Outcome)],
+  tidied: [(FieldPath, V)],
 ) -> Bool fails Problem {
   claim succeeds == @names_parts_once(shape, except)
   claim if fails { identical(ledger, old ledger) }
@@ -104,6 +105,7 @@ pub fn Flight.settle<V: Equal + Copy + Owned>(
   claim if succeeds { result == @is_all_stored(usual, except) }
 
   listed = @by_path(shape, except)
+  values = @values_by_path(tidied)
   mixed = @mixed_changes(usual, listed)
   var is_all_stored = true
   for path, sent in @sent {
@@ -142,7 +144,11 @@ pub fn Flight.settle<V: Equal + Copy + Owned>(
     }
 
     ledger.settle(path, sent, outcome)
-    if outcome is not :stored { is_all_stored = false }
+    if outcome is not :stored {
+      is_all_stored = false
+    } else if values.get(path) is some(value) {
+      ledger.tidy(path, value)
+    }
   }
 
   is_all_stored
@@ -164,6 +170,22 @@ fn Flight.by_path(
     _ = shape.at(path) catch _ { fail :not_in_save(path) }
     if strays.has(path) { fail :not_in_save(path) }
     if found.put(path, outcome) is not none { fail :duplicate(path) }
+  }
+
+  found
+}
+
+// Checks that each tidied value is for a field that was sent with one. A child that's put has an
+// entry for each of its fields.
+fn Flight.values_by_path<V: Equal + Copy + Owned>(
+  self,
+  tidied: [(FieldPath, V)],
+) -> Map<FieldPath, V> fails Problem {
+  var found = Map<FieldPath, V>()
+  for (path, value) in tidied {
+    if @sent.get(path) is not some(:value(_)) { fail :not_in_save(path) }
+    if found.put(path, value) is not none { fail :duplicate(path) }
+    check_comparable(path, value)
   }
 
   found

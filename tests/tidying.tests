@@ -1,0 +1,130 @@
+// Answers that say what the server stored, where it tidied what it was sent.
+import dirty_fields { Change, Field, FieldPath, Outcome, Save, Snapshot, Tracker }
+import ./helpers { at, begin, bo, city, party, refresh, title }
+import ./picnic { g1, g1_email, g1_name, g2, g2_email, g2_name, picnic, picnic_with, venue }
+
+fn clean(value: Text) -> Field<Text> { Field { value, saved: value, is_dirty: false } }
+
+fn picnic_with_tidied_email() -> Tracker<Text> {
+  var form = picnic()
+  form.set(title, "Gala", at(0s))
+  form.set(g1_email, "Ann@X.org", at(0s))
+  form.finish_save(begin(edit form), :stored, at(2s), tidied: [(g1_email, "ann@x.org")])
+  form
+}
+
+test "a tidied value is shown and saved, and makes no save due" {
+  var form = picnic_with_tidied_email()
+  expect form.inspect(g1_email) == clean("ann@x.org") and form.inspect(title) == clean("Gala")
+  expect form.is_all_saved() and form.due_at() is none and form.begin_save() is none
+}
+
+test "a refresh doesn't take a tidied value for someone else's change" {
+  var form = picnic_with_tidied_email()
+  form.set(g1_email, "ann@y.org", at(3s))
+  refresh(edit form, picnic_with([(title, "Gala"), (g1_email, "ann@x.org")]), 3.5s)
+  expect form.held_paths().is_empty() and form.due_at() == at(4s)
+  form.revert(g1_email, at(3.5s))
+  expect form.get(g1_email) == "ann@x.org" and form.is_all_saved()
+}
+
+test "a new child's fields can be listed in any order, even with the values that were sent" {
+  var form = picnic()
+  form.add(g2, at(0s), Snapshot { fields: [(["name"], " Bo "), (["email"], "b@x")] })
+  save = begin(edit form)
+  expect save.changes is [Change { action: :put(_), .. }]
+  form.finish_save(save, :stored, at(2s), tidied: [(g2_email, "b@x"), (g2_name, "Bo")])
+  expect form.get(g2_name) == "Bo" and form.get(g2_email) == "b@x" and form.is_all_saved()
+}
+
+test "a field at any depth of a new child can be tidied, if it was in that child" {
+  var form = party()
+  form.add(bo, at(0s), Snapshot { children: [["gifts", "hat"]] })
+  save = begin(edit form)
+  form.add(bo + ["gifts", "mug"], at(1.5s))
+  hat_note = bo + ["gifts", "hat", "note"]
+  mug_note = bo + ["gifts", "mug", "note"]
+  for stray in [bo, bo + ["gifts"], bo + ["gifts", "hat"], mug_note] {
+    expect form.finish_save(save, :stored, at(2s), tidied: [(stray, "-")]) fails :not_in_save(path)
+      and path == stray
+  }
+
+  form.finish_save(save, :stored, at(2s), tidied: [(hat_note, "-")])
+  expect form.inspect(hat_note) == clean("-")
+}
+
+test "a tidied value is ignored if its change was refused" {
+  var form = picnic()
+  form.set(title, " Gala ", at(0s))
+  form.set(city, " Oslo ", at(0s))
+  save = begin(edit form)
+  form.finish_save(save, :stored, at(2s), [(city, :refused)], [(title, "Gala"), (city, "Oslo")])
+  expect form.inspect(title) == clean("Gala")
+  expect form.inspect(city) == Field { value: " Oslo ", saved: "", is_dirty: true }
+  expect form.due_at() == at(4s)
+  expect form.autosave(at(4s))?.changes == [Change { path: city, action: :set(" Oslo ") }]
+}
+
+test "a tidied value is ignored if its change counts as unknown" {
+  var form = picnic()
+  form.add(g2, at(0s), Snapshot { fields: [(["name"], " Bo "), (["email"], "bad")] })
+  form.finish_save(begin(edit form), :stored, at(2s), [(g2_email, :refused)], [(g2_name, "Bo")])
+  expect form.inspect(g2_name)
+    == Field<Text> { value: " Bo ", saved: none, is_dirty: true, is_in_doubt: true }
+  expect form.due_at() == at(4s)
+
+  // It wasn't remembered either, so a refresh can't tell who stored it.
+  refresh(edit form, picnic_with([(g2_name, "Bo"), (g2_email, "bad")]), 3s)
+  expect form.held_paths() == [g2_name]
+}
+
+test "a value can be tidied into the one that was saved before" {
+  var form = picnic()
+  form.set(title, " Picnic ", at(0s))
+  form.finish_save(begin(edit form), :stored, at(2s), tidied: [(title, "Picnic")])
+  expect form.get(title) == "Picnic" and form.is_all_saved()
+}
+
+test "a tidied path that the save gave no value, or that's listed twice, changes nothing" {
+  var form = picnic()
+  form.set(title, " Gala ", at(0s))
+  form.remove(g1, at(0s))
+  save = begin(edit form)
+  outcome = each(Outcome.all)
+  in_flight = Field<Text> { value: " Gala ", saved: "Picnic", is_dirty: true, is_saving: true }
+  for stray in [city, g1_name, g1, ["titel"], venue, []] {
+    tidied: List<(FieldPath, Text)> = [(title, "Gala"), (stray, "")]
+    expect form.finish_save(save, outcome, at(2s), tidied: tidied) fails :not_in_save(path)
+      and path == stray
+    expect form.is_saving() and form.inspect(title) == in_flight
+  }
+
+  twice: List<(FieldPath, Text)> = [(title, "Gala"), (title, each("Gala", "gala"))]
+  expect form.finish_save(save, outcome, at(2s), tidied: twice) fails :duplicate(path)
+    and path == title
+  expect form.is_saving() and form.inspect(title) == in_flight
+
+  form.finish_save(save, :stored, at(2s), tidied: [(title, "Gala")])
+  expect form.get(title) == "Gala" and form.is_all_saved()
+}
+
+test "a tidied value that isn't equal to itself changes nothing" {
+  var form = Tracker<F64>.new([:field("low", 0.0), :field("high", 0.0)])
+  form.set(["low"], 1.25, at(0s))
+  form.set(["high"], 2.25, at(0s))
+  save = form.begin_save() else panic("both are dirty")
+  tidied: List<(FieldPath, F64)> = [(["low"], 1.0), (["high"], 0.0 / 0.0)]
+  expect form.finish_save(save, each(Outcome.all), at(2s), tidied: tidied) fails :not_comparable(
+    path
+  ) and path == ["high"]
+  expect form.inspect(["low"]) == Field { value: 1.25, saved: 0.0, is_dirty: true, is_saving: true }
+}
+
+test "an answer to another save isn't in flight, whatever it lists" {
+  var form = picnic()
+  form.set(title, " Gala ", at(0s))
+  other = Save { ..begin(edit form), id: 2 }
+  tidied: List<(FieldPath, Text)> = [(title, "Gala"), (each(title, city), "")]
+  expect form.finish_save(other, :stored, at(2s), tidied: tidied) fails :not_in_flight(2)
+  expect form.is_saving() and form.get(title) == " Gala "
+}
