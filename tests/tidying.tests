@@ -128,3 +128,59 @@ test "an answer to another save isn't in flight, whatever it lists" {
   expect form.finish_save(other, :stored, at(2s), tidied: tidied) fails :not_in_flight(2)
   expect form.is_saving() and form.get(title) == " Gala "
 }
+
+// Saves " Gala ", types this meanwhile, and hears that the server stored `stored`.
+fn picnic_edited_while_tidied(typed: [Text], stored: Text) -> Tracker<Text> {
+  var form = picnic()
+  form.set(title, " Gala ", at(0s))
+  save = begin(edit form)
+  for value in typed { form.set(title, value, at(1.5s)) }
+  form.finish_save(save, :stored, at(2s), tidied: [(title, stored)])
+  form
+}
+
+test "a later edit outlasts a tidied value, even one that changes the field back" {
+  typed: Text = each("Ball", "Picnic")
+  var form = picnic_edited_while_tidied([typed], "Gala")
+  expect form.inspect(title) == Field<Text> { value: typed, saved: "Gala", is_dirty: true }
+  refresh(edit form, picnic_with([(title, "Gala")]), 2.25s)
+  expect form.held_paths().is_empty() and form.due_at() == at(2.5s)
+  expect begin(edit form).changes == [Change { path: title, action: :set(typed) }]
+}
+
+test "a later edit to the value that the server stored leaves nothing to save" {
+  stored: Text = each("Gala", "Picnic")
+  form = picnic_edited_while_tidied([stored], stored)
+  expect form.inspect(title) == clean(stored) and form.is_all_saved() and form.due_at() is none
+}
+
+test "a field that's edited and then put back to what was sent shows the tidied value" {
+  form = picnic_edited_while_tidied(["Ball", " Gala "], "Gala")
+  expect form.inspect(title) == clean("Gala") and form.is_all_saved() and form.due_at() is none
+}
+
+test "a tidied value doesn't bring back a child that was removed during the save" {
+  var form = picnic()
+  (guest, name) = each((g1, g1_name), (g2, g2_name))
+  form.add(g2, at(0s))
+  form.set(name, " Bo ", at(0s))
+  save = begin(edit form)
+  form.remove(guest, at(1.5s))
+  form.finish_save(save, :stored, at(2s), tidied: [(name, "Bo")])
+  expect not form.has(guest)
+  expect form.inspect(name) == Field<Text> { value: none, saved: "Bo", is_dirty: true }
+  expect (copy form).autosave(at(2.5s))?.changes == [Change { path: guest, action: :remove }]
+
+  form.revert(guest, at(3s))
+  expect form.get(name) == "Bo" and form.is_all_saved()
+}
+
+test "an answer can tidy every field of thousands of changes" {
+  var form = picnic()
+  guests: List<FieldPath> = List.filled_by(2000, number => ["guests", "n{number}"])
+  for guest in guests { form.add(guest, at(0s)) }
+  fields: List<FieldPath> = guests.flat_map(guest => [guest + ["name"], guest + ["email"]])
+  tidied: List<(FieldPath, Text)> = fields.map(field => (field, field.join(".")))
+  form.finish_save(begin(edit form), :stored, at(2s), tidied: tidied)
+  expect form.is_all_saved() and fields.all(field => form.inspect(field) == clean(field.join(".")))
+}
