@@ -1,6 +1,6 @@
-// Runs a Tracker beside a plain model of the spec, with a server that stores, refuses and loses
-// changes, and that others write to. The model keeps three whole copies of the record, and shares
-// no code with the package.
+// Runs a Tracker beside a plain model of the spec, with a server that stores, tidies, refuses and
+// loses changes, and that others write to. The model keeps three whole copies of the record, and
+// shares no code with the package.
 import dirty_fields {
   Action, Change, FieldPath, Outcome, Part, Refresh, Save, Snapshot, Timing, Tracker,
 }
@@ -25,6 +25,7 @@ type Step =
   | begin
   | finish([Fate; 3])
   | finish_at_any_level(u8)
+  | finish_tidied(u8)
   | finish_another(u8, Outcome)
   | write_elsewhere(u8, u8)
   | write_near_mine(u8, u8)  // Writes to any path seldom give a conflict.
@@ -311,6 +312,41 @@ fn World.finish_at_any_level(edit self, seed: u8) {
   @form.finish_save(save, usual, at(@elapsed), except)
 }
 
+// Answers with values for some of the fields that were sent, once every other part has been
+// refused. A tidied value is often one that was sent, saved or typed since.
+fn World.finish_tidied(edit self, seed: u8) {
+  save = @save.take() else return
+  var rng = random.new(seed), tidied = List<(FieldPath, Text)>()
+  fates =
+    List.filled_by(3, _ => if rng.below(2) == 0 { Fate.stored } else { Fate.all[rng.below(6)] })
+  outcomes = @serve(save, fates)
+  sent = applied(Record(), save.changes)
+  for part in @layout.parts() {
+    listed = (part, values[rng.below(values.size)])
+    if not @layout.defaults.has(part) or not sent.has(part) {
+      expect @form.finish_save(
+        save,
+        :stored,
+        at(@elapsed),
+        outcomes,
+        tidied + [listed],
+      ) fails :not_in_save(path) and path == part
+    } else if rng.below(3) > 0 {
+      tidied.insert(rng.below(tidied.size + 1), listed)
+    }
+  }
+
+  stored = outcomes.filter(((_, outcome)) => outcome is :stored).map(((change, _)) => change)
+  for (path, value) in tidied {
+    if not is_in(path, stored) { continue }
+    @server[path] = value
+    @confirmed[path] = value
+    if @shown.get(path) == sent[path] { @shown[path] = value }
+  }
+
+  @form.finish_save(save, :stored, at(@elapsed), outcomes, tidied)
+}
+
 // Returns a save that differs from this one in just one way.
 fn altered(take save: Save<Text>, seed: u8) -> Save<Text> {
   var rng = random.new(seed)
@@ -428,7 +464,10 @@ fn World.step(edit self, step: Step) {
   @elapsed += 70ms  // No two calls have the same time.
   before = @shown
   @call(step)
-  if @shown != before and step is not :finish_refresh(_) | :refresh { @edited_at.push(@elapsed) }
+  if @shown != before and step is not :finish_tidied(_) | :finish_refresh(_) | :refresh {
+    @edited_at.push(@elapsed)
+  }
+
   @conflicts.retain(path => @shown.get(path) != @confirmed.get(path))
   if @is_idle() {
     @edited_at.clear()
@@ -491,6 +530,7 @@ fn World.call(edit self, step: Step) {
     }
     :finish(fates) => @finish(fates)
     :finish_at_any_level(seed) => @finish_at_any_level(seed)
+    :finish_tidied(seed) => @finish_tidied(seed)
     :finish_another(seed, outcome) => if @save is some(save) {
       other = altered(save, seed)
       expect @form.finish_save(other, outcome, now) fails :not_in_flight(id) and id == other.id
@@ -631,6 +671,14 @@ fn random_shared_step(edit rng: random.Rng) -> Step {
   }
 }
 
+fn random_tidying_step(edit rng: random.Rng) -> Step {
+  match rng.below(8) {
+    0 => :begin
+    1 => :finish_tidied(u8(rng.below(256)))
+    else => random_shared_step(edit rng)
+  }
+}
+
 // Generated lists are seldom long enough for several failed saves of nested children.
 test "a Tracker agrees with the model through long sessions" {
   var rng = random.new(each(0..10))
@@ -653,4 +701,15 @@ test "Trackers of many shapes agree with the model through long sessions with ot
   var rng = random.new(each(0..60))
   world = random_world(edit rng)
   run(world, List.filled_by(150, _ => random_shared_step(edit rng)))
+}
+
+test "a Tracker agrees with the model through long sessions with a server that tidies" {
+  var rng = random.new(each(0..10))
+  run(party(), List.filled_by(500, _ => random_tidying_step(edit rng)))
+}
+
+test "Trackers of many shapes agree with the model through long sessions with a server that tidies" {
+  var rng = random.new(each(0..40))
+  world = random_world(edit rng)
+  run(world, List.filled_by(150, _ => random_tidying_step(edit rng)))
 }
