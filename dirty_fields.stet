@@ -8,6 +8,7 @@ pub module
 
 part src/proofs/tracker
 
+import ./src/answers
 import ./src/holds { Holds }
 import ./src/ledger { Ledger, Write }
 import ./src/merge
@@ -61,9 +62,9 @@ pub type Tracker<V: Equal + Copy + Owned> {
   // What a refresh has read may be older than a save, so a save always leaves it stale.
   claim @flight is none or @refresh is none
 
-  // Only an edit or a refresh changes what the user sees, and only the end of a save or a refresh
-  // changes what's confirmed or in doubt.
-  claim every pub method except [set, add, remove, revert, finish_refresh] {
+  // Only the end of a save or a refresh changes what's confirmed or in doubt, and only that or an
+  // edit changes what the user sees.
+  claim every pub method except [set, add, remove, revert, finish_save, finish_refresh] {
     every path: FieldPath { @ledger.current(path) == (old @ledger).current(path) }
   }
   claim every pub method except [finish_save, finish_refresh] {
@@ -522,7 +523,8 @@ pub fn Tracker.finish_save(
   claim succeeds
     == ((old @flight) is some(ended)
       and ended.to_save() == save
-      and ended.names_parts_once(@shape, except))
+      and ended.names_parts_once(@shape, except)
+      and ended.names_fields_once(tidied))
 
   claim ((old @flight) is some(ended) and ended.to_save() == save)
     or (fails :not_in_flight(id) and id == save.id)
@@ -531,14 +533,26 @@ pub fn Tracker.finish_save(
     (old @flight) is some(ended) and every path: FieldPath {
       @ledger.saved(path)
         == if ended.sent.has(path) and ended.outcome_at(path, outcome, except) is :stored {
-          ended.sent[path]
+          answers.stored_as(path, ended.sent[path], tidied)
         } else {
           (old @ledger).saved(path)
         }
     }
   }
 
-  claim if succeeds { @has_settled(old self, outcome, except) }
+  // Only a tidied value changes what the user sees, and never in place of a later, different edit.
+  claim every path: FieldPath {
+    @ledger.current(path) == (old @ledger).current(path)
+      or (answers.tidied_value(path, tidied) is not none
+        and (old @flight) is some(ended)
+        and ended.sent.get(path) == (old @ledger).current(path))
+  }
+
+  claim if succeeds and (old @flight) is some(ended) {
+    ended.shows_tidied(old @ledger, @ledger, outcome, except, tidied)
+  }
+
+  claim if succeeds { @has_settled(old self, outcome, except, tidied) }
   claim if succeeds and (old @flight) is some(ended) {
     ended.has_noted_unknowns(old @ledger, @ledger, outcome, except)
   }
@@ -566,7 +580,7 @@ pub fn Tracker.finish_save(
   flight = @flight else fail :not_in_flight(save.id)
   if flight.to_save() != save { fail :not_in_flight(save.id) }
   is_all_stored = flight.settle(edit @ledger, @shape, outcome, except, tidied)
-  proof nesting.settling_is_sound(@shape, old @ledger, @ledger, flight, outcome, except)
+  proof nesting.settling_is_sound(@shape, old @ledger, @ledger, flight, outcome, except, tidied)
 
   @held.update(@ledger, [])
   proof @held.saving_keeps_holds(old @held, old @ledger, @ledger)
@@ -577,6 +591,7 @@ pub fn Tracker.finish_save(
     @schedule.note_success()
   } else {
     @schedule.note_failure(now)
+    prove @schedule.has_backed_off(old @schedule, now)
   }
 }
 
@@ -868,6 +883,9 @@ internal spec fn Tracker.has_settled(
   before: Tracker<V>,
   outcome: Outcome,
   except: [(FieldPath, Outcome)],
+  tidied: [(FieldPath, V)],
 ) -> Bool {
-  before.flight is some(ended) and ended.has_settled(before.ledger, @ledger, outcome, except)
+  before.flight is some(ended)
+    and ended.names_fields_once(tidied)
+    and ended.has_settled(before.ledger, @ledger, outcome, except, tidied)
 }

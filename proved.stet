@@ -63,6 +63,7 @@ pub fn ignores_an_answer_to_another_save(
   other: Save<Text>,
   outcome: Outcome,
   except: [(FieldPath, Outcome)],
+  tidied: [(FieldPath, Text)],
   now: MonotonicTime,
 ) -> ProofOnly<Bool> {
   claim if succeeds { result }
@@ -71,7 +72,7 @@ pub fn ignores_an_answer_to_another_save(
   if other == save { return proof_only(true) }
 
   spec before = form
-  form.finish_save(other, outcome, now, except) catch problem {
+  form.finish_save(other, outcome, now, except, tidied) catch problem {
     return proof_only(problem == :not_in_flight(other.id) and identical(form, before))
   }
 
@@ -209,7 +210,13 @@ pub type Call =
   | begin_save
   // The answer may be to any save, and is true of that one. The Content is what the server is left
   // with if the answer doesn't say that the whole change was stored, or that it was refused.
-  | finish_save(Save<Text>, Outcome, List<(FieldPath, Outcome)>, Content<Text>)
+  | finish_save(
+    Save<Text>,
+    Outcome,
+    List<(FieldPath, Outcome)>,
+    List<(FieldPath, Text)>,
+    Content<Text>,
+  )
   | keep_mine(FieldPath)
   | begin_refresh
   // The token may be any, however old, and the contents may be anything.
@@ -253,12 +260,14 @@ pub fn server_has_what_is_shown(
       :change(change) => try_edit(edit form, change, now)
       :autosave => if form.autosave(now) is some(save) { sent = save }
       :begin_save => if not form.is_saving() { sent = form.begin_save() }
-      :finish_save(save, outcome, except, leftover) => {
+      :finish_save(save, outcome, except, tidied, leftover) => {
         spec before = form
-        form.finish_save(save, outcome, now, except) catch _ { continue }
-        spec left = storage.after(save, outcome, except, leftover, path, held)
+        form.finish_save(save, outcome, now, except, tidied) catch _ { continue }
+        spec left = storage.after(save, outcome, except, tidied, leftover, path, held)
         prove if not is_behind { form.agrees_with(path, left) } by {
-          form.finishing_keeps_agreement(before, save, outcome, except, leftover, path, held)
+          form.finishing_keeps_agreement(
+            before, save, outcome, except, tidied, leftover, path, held,
+          )
         }
 
         spec held = left
@@ -390,8 +399,8 @@ fn try_call(edit form: Tracker<Text>, call: Call, now: MonotonicTime) -> Save<Te
     :change(change) => try_edit(edit form, change, now)
     :autosave => return form.autosave(now)
     :begin_save => return form.begin_save() catch _ { none }
-    :finish_save(save, outcome, except, _) => form.finish_save(
-      save, outcome, now, except,
+    :finish_save(save, outcome, except, tidied, _) => form.finish_save(
+      save, outcome, now, except, tidied,
     ) catch _ {}
     :keep_mine(part) => form.keep_mine(part, now) catch _ {}
     :begin_refresh => _ = form.begin_refresh() catch _ { return none }

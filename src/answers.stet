@@ -1,7 +1,7 @@
 // What an answer says of each path. It has one outcome for the whole save, and a list of
-// exceptions that may be inside one another.
+// exceptions that may be inside one another. It may also list values that the server tidied.
 
-import ./ledger { Outcome }
+import ./ledger { Content, Outcome }
 import ./paths { FieldPath }
 
 // Returns the outcome of the innermost listed path at or around a path, or else the usual one.
@@ -25,6 +25,26 @@ pub spec fn listed_for(path: [Text], outcomes: [(FieldPath, Outcome)]) -> Outcom
 
 pub spec fn is_index_of(listed: Map<FieldPath, Outcome>, except: [(FieldPath, Outcome)]) -> Bool {
   every path: FieldPath { listed.get(path) == listed_for(path, except) }
+}
+
+pub spec fn tidied_value<V: Equal + Copy + Owned>(path: [Text], tidied: [(FieldPath, V)]) -> V? {
+  claim if result is some(value) {
+    any listed in tidied { listed.0 == path and identical(listed.1, value) }
+  } else {
+    every listed in tidied { listed.0 != path }
+  }
+
+  (listed, value) = try tidied.last()
+  if listed == path { value } else { tidied_value(path, tidied[..tidied.size - 1]) }
+}
+
+// What the server says that a path holds, if its change was stored.
+pub spec fn stored_as<V: Equal + Copy + Owned>(
+  path: FieldPath,
+  sent: Content<V>,
+  tidied: [(FieldPath, V)],
+) -> Content<V> {
+  if tidied_value(path, tidied) is some(value) { :value(value) } else { sent }
 }
 
 // A path has the outcome that's listed for it, or else that of the part around it.

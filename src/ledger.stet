@@ -273,6 +273,21 @@ pub fn Ledger.settle(edit self, path: FieldPath, sent: Content<V>, outcome: Outc
 
 // Replaces a field's confirmed value. The field shows the new one, unless it's dirty.
 pub fn Ledger.tidy(edit self, path: FieldPath, value: V) {
+  claim every other: FieldPath {
+    @saved(other) == if other == path { :value(value) } else { (old self).saved(other) }
+  }
+
+  claim every other: FieldPath {
+    @current(other)
+      == if other == path and (old self).current(path) == (old self).saved(path) {
+        :value(value)
+      } else {
+        (old self).current(other)
+      }
+  }
+
+  claim @has_same_doubts(old self)
+
   stored: Content<V> = :value(value)
   if @edits.get(path) == stored { _ = @edits.remove(path) }
   _ = @confirmed.put(path, stored)

@@ -97,10 +97,10 @@ pub fn Flight.settle<V: Equal + Copy + Owned>(
   except: [(FieldPath, Outcome)],
   tidied: [(FieldPath, V)],
 ) -> Bool fails Problem {
-  claim succeeds == @names_parts_once(shape, except)
+  claim succeeds == (@names_parts_once(shape, except) and @names_fields_once(tidied))
   claim if fails { identical(ledger, old ledger) }
-  claim every path: FieldPath { ledger.current(path) == (old ledger).current(path) }
-  claim if succeeds { @has_settled(old ledger, ledger, usual, except) }
+  claim if succeeds { @shows_tidied(old ledger, ledger, usual, except, tidied) }
+  claim if succeeds { @has_settled(old ledger, ledger, usual, except, tidied) }
   claim if succeeds { @has_noted_unknowns(old ledger, ledger, usual, except) }
   claim if succeeds { result == @is_all_stored(usual, except) }
 
@@ -112,11 +112,26 @@ pub fn Flight.settle<V: Equal + Copy + Owned>(
     // Each entry that's done has its outcome, and the rest are as they were.
     invariant every other: FieldPath {
       if @sent.has(other) and not _rest.has(other) {
-        has_outcome(old ledger, ledger, other, @sent[other], @outcome_at(other, usual, except))
+        has_outcome(
+          old ledger,
+          ledger,
+          other,
+          answers.stored_as(other, @sent[other], tidied),
+          @outcome_at(other, usual, except),
+        )
       } else {
         ledger.saved(other) == (old ledger).saved(other)
           and ledger.is_in_doubt(other) == (old ledger).is_in_doubt(other)
       }
+    }
+
+    invariant every other: FieldPath {
+      ledger.current(other)
+        == if _rest.has(other) {
+          (old ledger).current(other)
+        } else {
+          @shown_after(old ledger, other, usual, except, tidied)
+        }
     }
 
     invariant every other: FieldPath {
@@ -181,8 +196,18 @@ fn Flight.values_by_path<V: Equal + Copy + Owned>(
   self,
   tidied: [(FieldPath, V)],
 ) -> Map<FieldPath, V> fails Problem {
+  claim succeeds == @names_fields_once(tidied)
+  claim if succeeds {
+    every path: FieldPath { result.get(path) == answers.tidied_value(path, tidied) }
+  }
+
   var found = Map<FieldPath, V>()
-  for (path, value) in tidied {
+  for done, (path, value) in tidied {
+    invariant @names_fields_once(tidied[..done])
+    invariant every other: FieldPath {
+      found.get(other) == answers.tidied_value(other, tidied[..done])
+    }
+
     if @sent.get(path) is not some(:value(_)) { fail :not_in_save(path) }
     if found.put(path, value) is not none { fail :duplicate(path) }
     check_comparable(path, value)
@@ -278,24 +303,69 @@ pub spec fn Flight.names_parts_once(
   }
 }
 
-// Whether each entry that was stored is confirmed, each that may have been is in doubt, and nothing
-// else has changed.
+// Whether each value can be compared and is for a field that was sent with one, and no two are for
+// the same field.
+pub spec fn Flight.names_fields_once<V: Equal + Copy + Owned>(
+  self,
+  tidied: [(FieldPath, V)],
+) -> Bool {
+  every i, listed in tidied {
+    @sent.get(listed.0) is some(:value(_))
+      and listed.1 == listed.1
+      and every earlier in 0..i { tidied[earlier].0 != listed.0 }
+  }
+}
+
+// Whether each entry that was stored is confirmed as the server says it stored it, each that may
+// have been is in doubt, and nothing else has changed.
 pub spec fn Flight.has_settled<V: Equal + Copy + Owned>(
   self,
   before: Ledger<V>,
   after: Ledger<V>,
   usual: Outcome,
   except: [(FieldPath, Outcome)],
+  tidied: [(FieldPath, V)],
 ) -> Bool {
   every path: FieldPath {
     if @sent.has(path) and @outcome_at(path, usual, except) is :stored {
-      after.saved(path) == @sent[path] and not after.is_in_doubt(path)
+      after.saved(path) == answers.stored_as(path, @sent[path], tidied)
+        and not after.is_in_doubt(path)
     } else {
       after.saved(path) == before.saved(path)
         and after.is_in_doubt(path)
           == (before.is_in_doubt(path)
             or (@sent.has(path) and @outcome_at(path, usual, except) is :unknown))
     }
+  }
+}
+
+// What a path is to hold after an answer. It only changes if it was stored and still holds what was
+// sent.
+pub spec fn Flight.shown_after<V: Equal + Copy + Owned>(
+  self,
+  before: Ledger<V>,
+  path: FieldPath,
+  usual: Outcome,
+  except: [(FieldPath, Outcome)],
+  tidied: [(FieldPath, V)],
+) -> Content<V> {
+  if @sent.get(path) == before.current(path) and @outcome_at(path, usual, except) is :stored {
+    answers.stored_as(path, before.current(path), tidied)
+  } else {
+    before.current(path)
+  }
+}
+
+pub spec fn Flight.shows_tidied<V: Equal + Copy + Owned>(
+  self,
+  before: Ledger<V>,
+  after: Ledger<V>,
+  usual: Outcome,
+  except: [(FieldPath, Outcome)],
+  tidied: [(FieldPath, V)],
+) -> Bool {
+  every path: FieldPath {
+    after.current(path) == @shown_after(before, path, usual, except, tidied)
   }
 }
 
@@ -329,11 +399,11 @@ spec fn has_outcome<V: Equal + Copy + Owned>(
   before: Ledger<V>,
   after: Ledger<V>,
   path: FieldPath,
-  sent: Content<V>,
+  stored: Content<V>,
   outcome: Outcome,
 ) -> Bool {
   match outcome {
-    :stored => after.saved(path) == sent and not after.is_in_doubt(path)
+    :stored => after.saved(path) == stored and not after.is_in_doubt(path)
     :refused => after.saved(path) == before.saved(path)
       and after.is_in_doubt(path) == before.is_in_doubt(path)
     :unknown => after.saved(path) == before.saved(path) and after.is_in_doubt(path)

@@ -26,17 +26,22 @@ spec fn listed_in<V: Equal + Copy + Owned>(contents: Snapshot<V>, inner: [Text])
 }
 
 // What a path that had `held` has after a save. Unless the answer says that all of its change was
-// stored, or that all of it was refused, it's left with `leftover`, which may be anything.
+// stored, or that all of it was refused, it's left with `leftover`, which may be anything. If it
+// was stored, it's been tidied just if the answer says so.
 pub spec fn after<V: Equal + Copy + Owned>(
   save: Save<V>,
   usual: Outcome,
   except: [(FieldPath, Outcome)],
+  tidied: [(FieldPath, V)],
   leftover: Content<V>,
   path: FieldPath,
   held: Content<V>,
 ) -> Content<V> {
   change = save.changes.first_where(each => each.path.is_prefix_of(path)) else return held
-  if answers.says_of_all(change.path, :stored, usual, except) { return stored(change, path) }
+  if answers.says_of_all(change.path, :stored, usual, except) {
+    return answers.stored_as(path, stored(change, path), tidied)
+  }
+
   if answers.says_of_all(change.path, :refused, usual, except) { return held }
   leftover
 }

@@ -64,10 +64,10 @@ pub proof fn Holds.saving_keeps_holds<V: Equal + Copy + Owned>(
   after: Ledger<V>,
 ) {
   require earlier.matches(before)
-  require every path: FieldPath { after.current(path) == before.current(path) }
   require every path: FieldPath {
     if earlier.has_conflict_within(path) {
-      after.saved(path) == before.saved(path)
+      after.current(path) == before.current(path)
+        and after.saved(path) == before.saved(path)
         and after.is_in_doubt(path) == before.is_in_doubt(path)
     }
   }

@@ -150,9 +150,11 @@ pub proof fn settling_is_sound<V: Equal + Copy + Owned>(
   flight: Flight<V>,
   usual: ledger.Outcome,
   except: [(FieldPath, ledger.Outcome)],
+  tidied: [(FieldPath, V)],
 ) {
-  require is_sound(shape, before, flight), flight.has_settled(before, after, usual, except)
-  require every path: FieldPath { after.current(path) == before.current(path) }
+  require is_sound(shape, before, flight), flight.has_settled(before, after, usual, except, tidied)
+  require flight.shows_tidied(before, after, usual, except, tidied),
+    flight.names_fields_once(tidied)
   claim is_sound(shape, after, none)
 
   prove every outer: FieldPath {
@@ -165,16 +167,22 @@ pub proof fn settling_is_sound<V: Equal + Copy + Owned>(
     flight.shares_carrier(outer, inner)
   }
 
+  // Tidying only puts one value in place of another.
+  prove every path: FieldPath {
+    answers.tidied_value(path, tidied) is none or flight.sent.get(path) is some(:value(_))
+  }
+
   prove every path: FieldPath {
     after.saved(path)
       == if flight.outcome_at(path, usual, except) is :stored {
-        flight.held(before, path)
+        answers.stored_as(path, flight.held(before, path), tidied)
       } else {
         before.saved(path)
       }
   }
 
   prove is_record(shape, path => after.saved(path))
+  prove is_record(shape, path => after.current(path))
 }
 
 // All that's saved inside a child is sent along with it, so a change leaves nothing out.

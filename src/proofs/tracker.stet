@@ -51,18 +51,19 @@ internal proof fn Tracker.finishing_keeps_agreement(
   save: Save<V>,
   outcome: Outcome,
   except: [(FieldPath, Outcome)],
+  tidied: [(FieldPath, V)],
   leftover: ledger.Content<V>,
   path: FieldPath,
   held: ledger.Content<V>,
 ) {
   require before.is_sending(save),
     before.agrees_with(path, held),
-    @has_settled(before, outcome, except)
-  claim @agrees_with(path, storage.after(save, outcome, except, leftover, path, held))
+    @has_settled(before, outcome, except, tidied)
+  claim @agrees_with(path, storage.after(save, outcome, except, tidied, leftover, path, held))
 
   if before.flight is some(ended) {
     storage.settling_keeps_agreement(
-      ended, save, before.ledger, @ledger, outcome, except, leftover, path, held,
+      ended, save, before.ledger, @ledger, outcome, except, tidied, leftover, path, held,
     )
   }
 }
