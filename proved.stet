@@ -1,18 +1,20 @@
 // The rules that span several calls. Each function makes the real calls, and its claims are proved
 // for every state that a tracker can be in. The package's users can't import this file.
 import ./dirty_fields { FieldPath, Outcome, Part, Refresh, Save, Snapshot, Timing, Tracker }
+import ./src/answers
 import ./src/ledger { Content }
 import ./src/storage
 
 // Begins a save, types into a field while it's in flight, and then hears how it ended. Returns
 // whether what was typed is still there, is dirty unless it equals what's confirmed, and
-// wasn't itself taken for confirmed.
+// wasn't itself taken for confirmed. Only what was sent may give way to a tidied value.
 pub fn keeps_a_later_edit(
   edit form: Tracker<Text>,
   path: FieldPath,
   typed: Text,
   outcome: Outcome,
   except: [(FieldPath, Outcome)],
+  tidied: [(FieldPath, Text)],
   now: MonotonicTime,
 ) -> Bool {
   claim if succeeds { result }
@@ -20,18 +22,21 @@ pub fn keeps_a_later_edit(
   before = form.inspect(path)
   save = form.begin_save() else return true
   form.set(path, typed, now)
-  form.finish_save(save, outcome, now, except)
+  form.finish_save(save, outcome, now, except, tidied)
   after = form.inspect(path)
-  after.value == typed
-    and after.is_dirty == (after.saved != typed)
-    and (after.saved == before.value or after.saved == before.saved)
+  is_tidied = tidied.any(listed => listed.0 == path and after.saved == listed.1)
+  (after.value == typed or (is_tidied and before.value == typed and not after.is_dirty))
+    and after.is_dirty == (after.saved != after.value)
+    and (after.saved == before.value or after.saved == before.saved or is_tidied)
 }
 
 // Changes a dirty field back while it's being saved, and then hears that the save succeeded.
-// Returns whether the field is dirty again, and is in the next save with its old value.
+// Returns whether the field is dirty again, and is in the next save with its old value. If the
+// server says that it stored that very value, the field has to be clean instead.
 pub fn resends_what_was_changed_back(
   edit form: Tracker<Text>,
   path: FieldPath,
+  tidied: [(FieldPath, Text)],
   now: MonotonicTime,
 ) -> Bool {
   claim if succeeds { result }
@@ -44,7 +49,11 @@ pub fn resends_what_was_changed_back(
   prove form.is_sending_entry(path)
   form.set(path, original, now)
   prove not form.holds_back(path)
-  form.finish_save(save, :stored, now)
+  form.finish_save(save, :stored, now, tidied: tidied)
+  if tidied.any(listed => listed.0 == path and listed.1 == original) {
+    return form.inspect(path).value == original and not form.inspect(path).is_dirty
+  }
+
   prove not form.holds_back(path)
   next = form.begin_save() else return false
   prove form.is_sending_entry(path)
@@ -131,13 +140,42 @@ pub fn accepts_an_answer_at_any_level(
   all_touch and not form.is_saving()
 }
 
-// Begins a save, and hears any answer. Returns whether a field was confirmed if the answer says
-// that all of its change was stored, and otherwise kept its saved value and any doubt.
+// Begins a save, makes any edit, and then answers with any tidied values. Returns whether that
+// answer was accepted just if each is for a field that the save set or put, and none is there
+// twice.
+pub fn accepts_values_for_what_was_sent(
+  edit form: Tracker<Text>,
+  later: Edit,
+  outcome: Outcome,
+  tidied: [(FieldPath, Text)],
+  now: MonotonicTime,
+) -> ProofOnly<Bool> {
+  claim if succeeds { result }
+
+  save = form.begin_save() else return proof_only(true)
+  try_edit(edit form, later, now)
+  spec is_acceptable = every i, listed in tidied {
+    storage.has_value_for(save, listed.0)
+      and every earlier in 0..i { tidied[earlier].0 != listed.0 }
+  }
+
+  proof form.values_go_by_changes(save)
+  form.finish_save(save, outcome, now, tidied: tidied) catch _ {
+    return proof_only(not is_acceptable)
+  }
+
+  proof_only(is_acceptable and not form.is_saving())
+}
+
+// Begins a save, and hears any answer. Returns whether a field was confirmed and is shown as the
+// server stored it, if the answer says that all of its change was stored, and otherwise kept both
+// its values and any doubt.
 pub fn confirms_only_whole_changes(
   edit form: Tracker<Text>,
   path: FieldPath,
   usual: Outcome,
   except: [(FieldPath, Outcome)],
+  tidied: [(FieldPath, Text)],
   now: MonotonicTime,
 ) -> ProofOnly<Bool> {
   claim if succeeds { result }
@@ -145,13 +183,76 @@ pub fn confirms_only_whole_changes(
   before = form.inspect(path)
   save = form.begin_save() else return proof_only(true)
   proof form.storing_goes_by_changes(save, usual, except, path)
-  form.finish_save(save, usual, now, except)
+  form.finish_save(save, usual, now, except, tidied)
   after = form.inspect(path)
   proof_only(
     if storage.is_said_to_be_stored(save, usual, except, path) {
-      after.saved == before.value and not after.is_in_doubt
+      after.saved == (answers.tidied_value(path, tidied) else before.value)
+        and after.value == after.saved
+        and not after.is_in_doubt
     } else {
-      after.saved == before.saved and (after.is_in_doubt or not before.is_in_doubt)
+      after.saved == before.saved
+        and after.value == before.value
+        and (after.is_in_doubt or not before.is_in_doubt)
+    }
+  )
+}
+
+// Begins a save, and hears that it was stored, with any tidied values. Returns whether no other
+// save is due or can begin.
+pub fn tidying_is_no_edit(
+  edit form: Tracker<Text>,
+  tidied: [(FieldPath, Text)],
+  now: MonotonicTime,
+) -> Bool {
+  claim if succeeds { result }
+
+  save = form.begin_save() else return true
+  form.finish_save(save, :stored, now, tidied: tidied)
+  form.due_at() is none and form.begin_save() is none
+}
+
+// Hears that a field was stored with a tidied value, with any edits during that save and after it,
+// and then refreshes. Returns whether the field isn't in conflict, if the server still has that
+// value.
+pub fn never_takes_tidying_for_a_conflict(
+  edit form: Tracker<Text>,
+  path: FieldPath,
+  during: [Edit],
+  usual: Outcome,
+  except: [(FieldPath, Outcome)],
+  tidied: [(FieldPath, Text)],
+  later: [Edit],
+  contents: Snapshot<Text>,
+  now: MonotonicTime,
+) -> ProofOnly<Bool> {
+  claim if succeeds { result }
+
+  save = form.begin_save() else return proof_only(true)
+  for change in during {
+    invariant form.is_sending(save)
+
+    try_edit(edit form, change, now)
+  }
+
+  proof form.storing_goes_by_changes(save, usual, except, path)
+  form.finish_save(save, usual, now, except, tidied)
+  spec is_stored = storage.is_said_to_be_stored(save, usual, except, path)
+  for change in later {
+    invariant if is_stored and answers.tidied_value(path, tidied) is some(value) {
+      form.confirmed(path) == :value(value) and not form.has_conflict(path)
+    }
+
+    try_edit(edit form, change, now)
+  }
+
+  token = form.begin_refresh()
+  form.finish_refresh(token, contents, now)
+  proof_only(
+    if is_stored
+        and answers.tidied_value(path, tidied) is some(value)
+        and form.reads_as(contents, path, :value(value)) {
+      not form.has_conflict(path)
     }
   )
 }
