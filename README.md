@@ -46,7 +46,7 @@ A path is a list of names and child keys, and `[]` is the whole record. A call t
 | `is_all_saved()` | Says whether it's safe to close. Use this for that, and not `is_dirty`. |
 | `due_at()`, `autosave(now)` | Say when a save is due, and begin it once it is. |
 | `begin_save()`, `is_saving()` | Begin a save at once, and say whether one is in flight. Only one can be. |
-| `finish_save(save, outcome, now, except)` | Ends the save that's in flight. Pass the `Save` as it was handed out. |
+| `finish_save(save, outcome, now, except, tidied)` | Ends the save that's in flight. Pass the `Save` as it was handed out. The two lists are optional. |
 | `begin_refresh()`, `finish_refresh(token, contents, now)` | Take in what the server has now. |
 | `held_paths()` | Lists the changes that conflicts are holding back, in order. |
 | `keep_mine(path, now)` | Frees each held change that the path is at, inside or around. |
@@ -71,6 +71,31 @@ An answer is accepted only if its `Save` equals the one in flight, with the same
 - Two saves with the same id and changes can't be told apart, and an answer to either is accepted. A save doesn't say which record it's for, so an answer must still go to the right record.
 - A tracker knows nothing of an earlier one's saves. If one is stored after you reload the record, the new tracker doesn't show it, so wait for its answer before you reload, or refresh once it has come.
 - Stopping a request that timed out from arriving after its retry is the server's job. If yours could arrive so late, have the server number each load of the record. Send that number and then `save.id`, and have the server refuse a pair that sorts before one that it has seen. With `save.id` alone, it would drop the first saves of a reopened record.
+
+## Tidied values
+If your server tidies what it stores, pass the results on as `tidied`, in any order. Each is a field's path and the value that the server stored there.
+
+```stet
+import forms/dirty_fields { Tracker }
+
+fn main() {
+  var form = Tracker<Text>.new([:field("email", "")])
+  form.set(["email"], "Ann@X.org", Clock.monotonic())
+  save = form.begin_save() else return
+  form.finish_save(save, :stored, Clock.monotonic(), tidied: [(["email"], "ann@x.org")])
+
+  Console.print(form.get(["email"]))  // ann@x.org
+  Console.print("{form.is_all_saved()}")  // true
+}
+```
+
+- The value becomes the field's last confirmed value, and the field shows it. That isn't an edit, so it makes no save due. A field that isn't listed is confirmed as it was sent.
+- A field that no longer holds what was sent keeps its later edit, and a child that has been removed stays removed. That edit is dirty unless it equals the tidied value.
+- You can list any field that the save set, or that's in a child that it put, at any depth. The value may equal what was sent.
+- A value is ignored if its change counts as refused or unknown. So if the server did store and tidy an unknown change, a refresh takes that for someone else's.
+- Whatever the outcome, any other path fails with `not_in_save`, a field that's listed twice with `duplicate`, and NaN with `not_comparable`. The save then stays in flight.
+
+An answer's time grows with its save, even if it lists every field.
 
 ## Refreshing
 Begin a refresh, then read the whole record from the server, and finish with what you read. The contents are checked as on loading.
@@ -134,18 +159,20 @@ The proofs hold for records of any shape whose values are Text, and for calls th
 - `revert` brings back every saved value in its part, and changes nothing that exists outside it. If the part is dirty, a removed child around it comes back whole. A dirty field or group in a child that isn't saved gets its defaults.
 
 **Saving**
-- Apart from a refresh, a confirmed value changes only when the save in flight is answered as stored, and then becomes what the field held when that save began.
-- `finish_save` accepts an answer exactly when its save equals the one in flight, and `except` lists only described paths that touch that save's changes, each at most once. Each change then gets the outcome that's described above.
+- Apart from a refresh, a confirmed value changes only when the save in flight is answered as stored, and then becomes the tidied value if one is listed, or else what the field held when that save began.
+- `finish_save` accepts an answer exactly when its save equals the one in flight, `except` lists only described paths that touch that save's changes, and `tidied` only fields that it set or put, with no path twice in either list. Each change then gets the outcome that's described above.
 - A change is confirmed exactly when the answer says that all of it was stored. An answer to a save that isn't in flight fails with `not_in_flight` and the id that was given, and changes nothing.
-- Beginning or ending a save never changes what the record holds, so a later, different edit is kept, and is dirty once that save is confirmed.
-- A field that's changed back while it's being saved is dirty again if that save succeeds, and is in the next one.
+- Beginning a save never changes what the record holds. Ending one changes just the tidied fields that were stored and still hold what was sent, which then show their tidied values. So a later, different edit is kept, and is dirty unless it equals what's then confirmed.
+- If nothing is edited during a save and all of it is stored, no other save is due or can begin, whatever was tidied.
+- A field that's changed back while it's being saved is dirty again if that save succeeds, and is in the next one. If the server tidied it into that same value, it's clean instead.
 - A save has a change at or around everything that's dirty or in doubt and isn't held, and none for anything else. No change is inside another. Each `:set` has the field's current value, and each `:put` has just what its child holds. Save ids rise.
-- Whenever `is_all_saved` is true, the server has what the user sees, after any calls and any outcomes, even answers to other saves. This assumes a server that starts with what was loaded, and with the defaults for the fields that were left out. It stores changes as described above. Other writers, such as an earlier tracker, may do anything to it up to the last accepted refresh's read, and nothing after that, or at all if there has been no refresh. The proof also assumes that the outcomes you report are true, that a refresh's contents were read after it began, and that a request reaches the server before the next save or refresh, or never. A change that counts as unknown may leave anything at all in its part, such as half of a new child. src/storage.stet describes that server.
+- Whenever `is_all_saved` is true, the server has what the user sees, after any calls and any outcomes, even answers to other saves. This assumes a server that starts with what was loaded, and with the defaults for the fields that were left out. It stores changes as described above, and may tidy a stored change if the answer says so. Other writers, such as an earlier tracker, may do anything to it up to the last accepted refresh's read, and nothing after that, or at all if there has been no refresh. The proof also assumes that the outcomes and tidied values that you report are true, that a refresh's contents were read after it began, and that a request reaches the server before the next save or refresh, or never. A change that counts as unknown may leave anything at all in its part, such as half of a new child. src/storage.stet describes that server.
 
 **Refreshing**
 - `begin_refresh` is refused exactly when a save is in flight. `finish_refresh` is accepted exactly when its token isn't stale, and its contents list only described children and fields, with no field twice. A refused call changes nothing, so a stale refresh never undoes a save.
 - A refresh never changes a field or a child that's dirty or in doubt. If all was saved, the record then holds just what the server sent, and all is still saved.
 - A refresh confirms, shows and puts in conflict just what's described above, and a conflict lasts just as long as it says there. What an unknown save carried is taken from the entries that it sent, which leave out a path that was absent both in the record and as last confirmed. That this makes no difference is only tested.
+- Once a field is stored with a tidied value, a refresh that finds that value doesn't put it in conflict, whatever edits come during that save or after it.
 - No save has a change at, inside or around a conflict, whatever calls come between, until that's no longer dirty or `keep_mine` frees it.
 - `held_paths` gives just the changes with a conflict at or inside them, sorted and with no repeats. `keep_mine` takes any described path, frees just the changes that it touches, and changes nothing if there are none.
 
@@ -157,9 +184,10 @@ The proofs hold for records of any shape whose values are Text, and for calls th
 - Your `Timing` is never changed.
 
 ## What's only tested
-The tests run the tracker beside a plain model, on generated shapes of record, with a server that refuses, loses and half stores changes, answers at any level, and has other writers. After each call they compare all that can be read, and the exact due time. The model or examples are all that check these:
+The tests run the tracker beside a plain model, on generated shapes of record, with a server that tidies, refuses, loses and half stores changes, answers at any level, and has other writers. After each call they compare all that can be read, and the exact due time. The model or examples are all that check these:
 - That `Tracker.new` reads your description rightly, with its names, nesting and defaults. The proofs start from what it read.
 - Which calls of `Tracker.new` are refused. Which `Problem` a call fails with, apart from `not_in_flight` and `stale_refresh`.
+- That NaN is refused as a tidied value.
 - The order of a save's changes and of a snapshot's lists, and that a snapshot has no repeats.
 - That no call panics. This is proved only of `get`.
 

@@ -31,9 +31,14 @@ fn main() {
   held = form.held_paths()
   form.keep_mine([], now)
   Console.print("{form.keys(["items"])} {held} {form.held_paths()}")
+
+  kept = form.begin_save() else return
+  form.finish_save(kept, :stored, now, tidied: [(["budget"], 25.0)])
+  Console.print("{form.get(["budget"])} {form.is_all_saved()}")
 }
 END
 
 stet prove
 test "$(stet run src/main.stet)" = '["hat", "mug"] [["budget"]] 3
-[] [["budget"]] []'
+[] [["budget"]] []
+25 true'
