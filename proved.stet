@@ -229,11 +229,7 @@ pub fn never_takes_tidying_for_a_conflict(
   claim if succeeds { result }
 
   save = form.begin_save() else return proof_only(true)
-  for change in during {
-    invariant form.is_sending(save)
-
-    try_edit(edit form, change, now)
-  }
+  for change in during { try_edit(edit form, change, now) }
 
   proof form.storing_goes_by_changes(save, usual, except, path)
   form.finish_save(save, usual, now, except, tidied)

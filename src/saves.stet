@@ -203,7 +203,6 @@ fn Flight.values_by_path<V: Equal + Copy + Owned>(
 
   var found = Map<FieldPath, V>()
   for done, (path, value) in tidied {
-    invariant @names_fields_once(tidied[..done])
     invariant every other: FieldPath {
       found.get(other) == answers.tidied_value(other, tidied[..done])
     }
