@@ -145,7 +145,7 @@ An autosave is due 1 second after the last edit, or 10 seconds after the oldest 
 With no save in flight and nothing that can be sent, no save is due or can begin, and the waits start over. Otherwise a refresh leaves the due time and the retry wait alone, or counts as an edit if there was no due time. `keep_mine` counts as an edit if it frees a change. So set your timer again after each.
 
 ## What's proved
-The proofs hold for records of any shape whose values are Text, and for calls that return.
+The proofs hold for records of any shape whose values are Text. Other kinds of value are only tested, and so is what's listed in the next section.
 
 **What's dirty**
 - `inspect`, `is_dirty` and `dirty_paths` call a field dirty exactly when it differs from its last confirmed value. `inspect` also says exactly whether that field is being saved, in doubt or held.
@@ -159,21 +159,29 @@ The proofs hold for records of any shape whose values are Text, and for calls th
 - `revert` brings back every saved value in its part, and changes nothing that exists outside it. If the part is dirty, a removed child around it comes back whole. A dirty field or group in a child that isn't saved gets its defaults.
 
 **Saving**
-- Apart from a refresh, a confirmed value changes only when the save in flight is answered as stored, and then becomes the tidied value if one is listed, or else what the field held when that save began.
+- A change is confirmed exactly when the answer says that all of it was stored. Each of its fields is then confirmed with its tidied value if one is listed, or else with what it held when the save began. Nothing else but a refresh changes a confirmed value.
 - `finish_save` accepts an answer exactly when its save equals the one in flight, `except` lists only described paths that touch that save's changes, and `tidied` only fields that it set or put, with no path twice in either list. Each change then gets the outcome that's described above.
-- A change is confirmed exactly when the answer says that all of it was stored. An answer to a save that isn't in flight fails with `not_in_flight` and the id that was given, and changes nothing.
-- Beginning a save never changes what the record holds. Ending one changes just the tidied fields that were stored and still hold what was sent, which then show their tidied values. So a later, different edit is kept, and is dirty unless it equals what's then confirmed.
+- An answer to a save that isn't in flight fails with `not_in_flight` and the id that was given, and changes nothing.
+- Beginning a save never changes what the record holds. Ending one changes a field only to show its tidied value, and does so just if its change is confirmed and it still holds what was sent. So a later, different edit is kept, and is dirty unless it equals what's then confirmed.
 - If nothing is edited during a save and all of it is stored, no other save is due or can begin, whatever was tidied.
 - A field that's changed back while it's being saved is dirty again if that save succeeds, and is in the next one. If the server tidied it into that same value, it's clean instead.
 - A save has a change at or around everything that's dirty or in doubt and isn't held, and none for anything else. No change is inside another. Each `:set` has the field's current value, and each `:put` has just what its child holds. Save ids rise.
-- Whenever `is_all_saved` is true, the server has what the user sees, after any calls and any outcomes, even answers to other saves. This assumes a server that starts with what was loaded, and with the defaults for the fields that were left out. It stores changes as described above, and may tidy a stored change if the answer says so. Other writers, such as an earlier tracker, may do anything to it up to the last accepted refresh's read, and nothing after that, or at all if there has been no refresh. The proof also assumes that the outcomes and tidied values that you report are true, that a refresh's contents were read after it began, and that a request reaches the server before the next save or refresh, or never. A change that counts as unknown may leave anything at all in its part, such as half of a new child. src/storage.stet describes that server.
+
+**Closing safely**
+
+Whenever `is_all_saved` is true, the server has what the user sees. That holds after any calls and any outcomes, even if an unknown change left half of a new child there. It assumes all of these, which the package can't check:
+- Nobody else, not even an earlier tracker, has written to the record since you read it for the last accepted refresh, or for loading if there has been none.
+- What you load or refresh with is what the server had, and a field that you leave out has its default there. A refresh's contents are read after it begins.
+- The server stores changes as "Storing a save" says. src/storage.stet describes that server.
+- The outcomes that you report are true of the save that you pass, and you list every value that the server tidied in a stored change, just as it was stored.
+- A request reaches the server before the next save or refresh begins, or never.
 
 **Refreshing**
 - `begin_refresh` is refused exactly when a save is in flight. `finish_refresh` is accepted exactly when its token isn't stale, and its contents list only described children and fields, with no field twice. A refused call changes nothing, so a stale refresh never undoes a save.
-- A refresh never changes a field or a child that's dirty or in doubt. If all was saved, the record then holds just what the server sent, and all is still saved.
-- A refresh confirms, shows and puts in conflict just what's described above, and a conflict lasts just as long as it says there. What an unknown save carried is taken from the entries that it sent, which leave out a path that was absent both in the record and as last confirmed. That this makes no difference is only tested.
-- Once a field is stored with a tidied value, a refresh that finds that value doesn't put it in conflict, whatever edits come during that save or after it.
-- No save has a change at, inside or around a conflict, whatever calls come between, until that's no longer dirty or `keep_mine` frees it.
+- A refresh never changes a field that's dirty or in doubt, and never undoes your unconfirmed adding or removing of a child. The rest of a child that you've edited may still change. If all was saved, the record then holds just what the server sent, and all is still saved.
+- A refresh confirms, shows and puts in conflict just what's described above, and a conflict lasts just as long as it says there.
+- Once a field is confirmed with a tidied value, the next refresh doesn't put it in conflict for having that value, unless it has been saved again. Edits during the save or after it make no difference. This doesn't cover a change that counts as unknown, such as a new child with one refused field.
+- No save has a change at, inside or around a conflict, whatever calls come between, until that's no longer dirty or `keep_mine` frees it. Only a refresh finds a conflict, so a save can still overwrite a change that no refresh has seen.
 - `held_paths` gives just the changes with a conflict at or inside them, sorted and with no repeats. `keep_mine` takes any described path, frees just the changes that it touches, and changes nothing if there are none.
 
 **Timing**
@@ -188,7 +196,9 @@ The tests run the tracker beside a plain model, on generated shapes of record, w
 - That `Tracker.new` reads your description rightly, with its names, nesting and defaults. The proofs start from what it read.
 - Which calls of `Tracker.new` are refused. Which `Problem` a call fails with, apart from `not_in_flight` and `stale_refresh`.
 - That NaN is refused as a tidied value.
+- That `is_all_saved` turns true again once your edits are stored or undone.
+- That a refresh never blames someone else for what your own unknown `:put` or `:remove` deleted. The proof covers just the parts that were saved or in doubt when that save began.
 - The order of a save's changes and of a snapshot's lists, and that a snapshot has no repeats.
-- That no call panics. This is proved only of `get`.
+- That no call panics. This is proved only of `get`, and the other proofs say nothing of a call that does.
 
 test/importer.sh checks that a program which imports the package can be proved and run, with values that aren't Text.
