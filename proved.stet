@@ -446,6 +446,37 @@ spec fn touches(save: Save<Text>, path: FieldPath) -> Bool {
   }
 }
 
+// Finishes a refresh that finds a field's child deleted, makes any calls, and reverts the field.
+// Returns whether it has the value that was saved before, unless it has left my record or got
+// another saved value meanwhile.
+pub fn a_deletion_never_loses_a_saved_value(
+  edit form: Tracker<Text>,
+  token: Refresh,
+  contents: Snapshot<Text>,
+  calls: [Call],
+  path: FieldPath,
+  now: MonotonicTime,
+) -> Bool {
+  claim if succeeds { result }
+
+  saved = form.inspect(path).saved else return true
+  form.finish_refresh(token, contents, now)
+  if not is_only_mine(form, path) { return true }
+  for call in calls {
+    _ = try_call(edit form, call, now)
+    if not is_only_mine(form, path) { return true }
+  }
+
+  form.revert(path, now) catch _ { return false }
+  form.inspect(path).value == saved
+}
+
+// Whether a field is in my record, and has no saved value.
+fn is_only_mine(form: Tracker<Text>, path: FieldPath) -> Bool {
+  field = form.inspect(path)
+  field.value is not none and field.saved is none
+}
+
 // Begins a refresh, and makes any calls. If one of them began a save, returns whether that refresh
 // is turned away as stale, and leaves the tracker just as it was.
 pub fn ignores_a_stale_refresh(

@@ -28,7 +28,8 @@ type Step =
   | finish_tidied(u8)
   | finish_another(u8, Outcome)
   | write_elsewhere(u8, u8)
-  | write_near_mine(u8, u8)  // Writes to any path seldom give a conflict.
+  | write_near_mine(u8, u8)       // Writes to any path seldom give a conflict.
+  | swap_child_elsewhere(u8, u8)  // Someone else removes a child, or puts one that's missing.
   | begin_refresh
   | finish_refresh(u8)
   | refresh
@@ -56,6 +57,8 @@ type World {
   failed_at: List<Duration> = [],          // Each save that has failed in a row.
   carried: List<(FieldPath, Text?)> = [],  // What the changes that had no answer would have left.
   conflicts: List<FieldPath> = [],
+  deleted: Map<FieldPath, Record> = Map(),  // What was confirmed before each child was found gone.
+  last_saved: Record = Record(),  // The fields that I still have, and that a refresh found gone.
   readings: List<Reading> = [],
   is_behind: Bool = false,  // Someone else has written since the last accepted refresh's read.
 }
@@ -145,11 +148,19 @@ fn World.differences(self, part: FieldPath) -> List<FieldPath> {
     .filter(path => path.starts_with(part) and @shown.get(path) != @confirmed.get(path))
 }
 
+// The record that reverting a path takes to be saved.
+fn World.baseline(self, path: FieldPath) -> Record {
+  around = @deleted.keys().filter(child => child != path and path.starts_with(child))
+  if around.max_by(child => child.size) is some(child) { @deleted[child] } else { @confirmed }
+}
+
 fn World.revert(edit self, path: FieldPath) {
-  if @differences(path).is_empty() { return }
+  baseline = @baseline(path)
+  inside = @layout.parts().filter(each => each.starts_with(path))
+  if inside.all(each => @shown.get(each) == baseline.get(each)) { return }
   part = @layout.missing_around(@shown, path).first() else path
   erase(edit @shown, part)
-  for each, value in @confirmed {
+  for each, value in baseline {
     if each.starts_with(part) { @shown[each] = value }
   }
 
@@ -366,13 +377,16 @@ fn altered(take save: Save<Text>, seed: u8) -> Save<Text> {
   save
 }
 
-// Someone else sets a field, or removes a child, or puts one. It touches a part in `near`.
+// Someone else writes to a path that touches a part in `near`.
 fn World.write_elsewhere(edit self, near: [FieldPath], which: u8, seed: u8) {
   entries = (@layout.fields() + @layout.children).filter(
     path => near.any(part => path.starts_with(part) or part.starts_with(path))
   )
-  if entries.is_empty() { return }
-  path = pick(entries, which)
+  if not entries.is_empty() { @write_at(pick(entries, which), seed) }
+}
+
+// Someone else sets a field, or removes a child, or puts one.
+fn World.write_at(edit self, path: FieldPath, seed: u8) {
   action: Action<Text> = if @layout.defaults.has(path) {
     :set(pick(values, seed))
   } else if @server.has(path) {
@@ -447,6 +461,15 @@ fn World.take_in(edit self, theirs: Record) {
     }
   }
 
+  for child in @layout.children {
+    baseline = @baseline(child)
+    if baseline.has(child) and not theirs.has(child) { @deleted[child] = baseline }
+  }
+
+  for path, value in @confirmed {
+    if @layout.defaults.has(path) and not theirs.has(path) { @last_saved[path] = value }
+  }
+
   @shown = merged
   @confirmed = theirs
   @in_doubt.clear()
@@ -469,6 +492,8 @@ fn World.step(edit self, step: Step) {
   }
 
   @conflicts.retain(path => @shown.get(path) != @confirmed.get(path))
+  @deleted.retain((child, _) => @shown.has(child) and not @confirmed.has(child))
+  @last_saved.retain((field, _) => @shown.has(field) and not @confirmed.has(field))
   if @is_idle() {
     @edited_at.clear()
     @failed_at.clear()
@@ -479,7 +504,7 @@ fn World.call(edit self, step: Step) {
   now = at(@elapsed)
   match step {
     :set(_, _) if @layout.defaults.is_empty() => {}
-    :add(_, _) | :remove(_) if @layout.children.is_empty() => {}
+    :add(_, _) | :remove(_) | :swap_child_elsewhere(_, _) if @layout.children.is_empty() => {}
     :set(which, value) => {
       field = pick(@layout.fields(), which)
       if @shown.has(field) {
@@ -537,6 +562,7 @@ fn World.call(edit self, step: Step) {
     }
     :write_elsewhere(which, seed) => @write_elsewhere([[]], which, seed)
     :write_near_mine(which, seed) => @write_elsewhere(@changes(), which, seed)
+    :swap_child_elsewhere(which, seed) => @write_at(pick(@layout.children, which), seed)
     :begin_refresh => @begin_refresh()
     :finish_refresh(which) => @finish_refresh(pick([0, 0, 0, 1, 2], which))
     :refresh => {
@@ -594,8 +620,18 @@ fn World.check_snapshot(self, part: FieldPath) {
   expect @form.snapshot(part) == inside
 }
 
+// Someone else's deleting a child never makes reverting a field lose the value that I last saved.
+fn World.check_last_saved(self) {
+  for field, value in @last_saved {
+    var form = copy @form
+    form.revert(field, at(@elapsed))
+    expect form.get(field) == value
+  }
+}
+
 fn World.check(self) {
   @check_fields()
+  @check_last_saved()
   @check_children()
   expect @form.dirty_paths() == @differences([])
   expect @form.held_paths() == @held()
@@ -679,6 +715,17 @@ fn random_tidying_step(edit rng: random.Rng) -> Step {
   }
 }
 
+fn random_deleting_step(edit rng: random.Rng) -> Step {
+  which = u8(rng.below(256))
+  match rng.below(6) {
+    0 => :swap_child_elsewhere(which, u8(rng.below(256)))
+    1 => :refresh
+    2 => :set(which, u8(rng.below(256)))
+    3 => :revert(which)
+    else => random_shared_step(edit rng)
+  }
+}
+
 // Generated lists are seldom long enough for several failed saves of nested children.
 test "a Tracker agrees with the model through long sessions" {
   var rng = random.new(each(0..10))
@@ -712,4 +759,12 @@ test "Trackers of many shapes agree with the model through long sessions with a 
   var rng = random.new(each(0..40))
   world = random_world(edit rng)
   run(world, List.filled_by(150, _ => random_tidying_step(edit rng)))
+}
+
+test "a Tracker agrees with the model while others delete and restore nested children" {
+  var rng = random.new(each(0..30))
+  var parts: List<Part<Text>> = [:field("name", "?")]
+  for _ in 0..3 { parts = [:field("name", "?"), :children("inner", parts)] }
+  world = World.new(parts, Layout.new(parts, ["only"]), Snapshot {}, Timing {})
+  run(world, List.filled_by(400, _ => random_deleting_step(edit rng)))
 }
