@@ -19,10 +19,12 @@
 12. If I had nothing unsaved, then after a refresh I see just what the server sent, and all is saved.
 13. Once a change is stored, each field's saved value is the one that the server says it stored.
 14. A refresh never takes that tidying for someone else's change.
+15. Someone else's deleting a child never makes reverting one of its fields lose the value that I last had saved.
 
 ## Other rules
 - A part whose outcome is `:unknown` is *in doubt*. It's sent again, even if it has been changed back, until a save of it is confirmed or a refresh is accepted. Being in doubt doesn't make a field dirty. If the server refuses every later save of that part, the record is never all saved, and only a refresh or a new tracker clears that.
-- Reverting a field of a child that isn't saved gives its default, and the child stays. That goes for a child that someone else deleted too, so revert the child itself to take the deletion.
+- Reverting a field of a child that isn't saved gives its default, and the child stays. A child that a refresh found deleted goes by its last confirmed contents instead, even if it was my own unknown removal that deleted it.
+- A child that was deleted along with the one around it is part of that one's contents, so reverting it restores it, even after I've removed it. If it was deleted earlier, or the outer one comes back without it, it's a deleted child in its own right: its fields revert to what they last had saved, and reverting it takes its deletion.
 - Reverting a dirty part of a removed child brings the whole child back as it was saved. A part that held nothing, such as an empty list of children, isn't dirty, so reverting that leaves the child removed.
 - A field that's left out of the saved contents, or of a refresh's, is taken to be saved with its default.
 - Children have no order of their own. `keys` sorts them by their bytes, so an app that lets people reorder them keeps a position field.

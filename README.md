@@ -133,6 +133,8 @@ A field, or a child's existence, comes into *conflict* if the refresh leaves it 
 - A change with a conflict at or inside it is *held* back whole from every save, and the record isn't all saved. All else is saved as usual. A field's `is_held` says that it's dirty and in a held change.
 - A conflict lasts through edits and refreshes, until its field or child is no longer dirty or you call `keep_mine`. So reverting a held path takes theirs.
 
+If a refresh finds a child deleted and you still have it, reverting any part inside it works as if its last confirmed contents were still saved. That lasts through later refreshes and `keep_mine`, until the child is stored, leaves your record or is back in a refresh. Its fields still inspect as having no saved value, and reverting the child itself takes the deletion.
+
 There are two limits:
 - A token must go back to the tracker that gave it. Another tracker may take it for one of its own.
 - Stopping a save that timed out from landing after a refresh is the server's job. The refresh ends the doubt about that save, so the tracker wouldn't know to correct it.

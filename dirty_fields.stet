@@ -9,6 +9,7 @@ pub module
 part src/proofs/tracker
 
 import ./src/answers
+import ./src/deletions { Deletions }
 import ./src/holds { Holds }
 import ./src/ledger { Ledger, Write }
 import ./src/merge
@@ -39,6 +40,7 @@ pub type Tracker<V: Equal + Copy + Owned> {
   shape: Shape<V>,
   ledger: Ledger<V>,
   held: Holds,
+  deleted: Deletions<V>,
   schedule: Schedule,
   flight: Flight<V>? = none,
   saves_begun: Int = 0,
@@ -155,7 +157,13 @@ pub fn Tracker.new(
   loaded = Ledger.new(writes)
   proof nesting.loading_is_sound(checked, writes, loaded)
   held = Holds.new(loaded, [])
-  Tracker { shape: checked, ledger: loaded, held, schedule: Schedule.new(timing) }
+  Tracker {
+    shape: checked,
+    ledger: loaded,
+    held,
+    deleted: Deletions.new(),
+    schedule: Schedule.new(timing),
+  }
 }
 
 // Reading
@@ -353,6 +361,7 @@ pub fn Tracker.remove(edit self, child: FieldPath, now: MonotonicTime) fails Pro
   proof @held.editing_is_local(old @ledger, @ledger, child)
   if changed {
     @held.update(@ledger, child)
+    @deleted.update(@ledger, child)
     @note_edit(now)
   }
 }
@@ -362,6 +371,9 @@ pub fn Tracker.remove(edit self, child: FieldPath, now: MonotonicTime) fails Pro
 //
 // If the part isn't dirty, nothing changes. Otherwise, if it's in a removed child, that whole child
 // comes back. If it's in a child that isn't saved, it has no saved values, so it gets its defaults.
+//
+// Inside a child that a refresh found deleted, all of that works as if the child's last confirmed
+// contents were still saved. Reverting that child itself takes the deletion.
 pub fn Tracker.revert(edit self, path: FieldPath, now: MonotonicTime) fails Problem {
   claim succeeds == @shape.describes(path)
 
@@ -380,7 +392,8 @@ pub fn Tracker.revert(edit self, path: FieldPath, now: MonotonicTime) fails Prob
   claim @has_timed_edit(old self, now)
 
   proof @reverting_is_safe(path)
-  if not @is_dirty(path) { return }
+  _ = @shape.at(path)
+  if not @can_revert(path) { return }
 
   part = @missing_child(path) else path
   proof @reverting_replaces(path, part)
@@ -390,8 +403,15 @@ pub fn Tracker.revert(edit self, path: FieldPath, now: MonotonicTime) fails Prob
   proof @held.editing_is_local(old @ledger, @ledger, part)
   if changed {
     @held.update(@ledger, part)
+    @deleted.update(@ledger, part)
     @note_edit(now)
   }
+}
+
+// Whether a part differs from what reverting it takes to be saved.
+fn Tracker.can_revert(self, part: FieldPath) -> Bool {
+  if @deleted.child_around(part) is none { return @ledger.has_dirty_within(part) }
+  @ledger.differs_from(@deleted.baseline(@ledger, part), part)
 }
 
 // Returns all that a part holds once it's reverted.
@@ -414,18 +434,18 @@ fn Tracker.reverted_entries(self, part: FieldPath) -> List<Write<V>> fails Probl
   if @is_in_new_child(part) {
     snapshots.expand(Snapshot {}, part, @shape)
   } else {
-    @ledger.saved_within(part)
+    @deleted.baseline(@ledger, part).saved_within(part)
   }
 }
 
-// Whether a part is a field, a group or the children of a child that isn't saved.
+// Whether a part is a field, a group or the children of a child with nothing to go back to.
 fn Tracker.is_in_new_child(self, part: FieldPath) -> Bool {
   claim result == @is_never_saved(part)
 
   proof nesting.sound_means_records(@shape, @ledger, @flight)
   @shape.children_along(part).last() is some(child)
     and child != part
-    and @ledger.saved(child) is :absent
+    and @deleted.baseline(@ledger, part).saved(child) is :absent
 }
 
 fn Tracker.note_edit(edit self, now: MonotonicTime) {
@@ -584,6 +604,7 @@ pub fn Tracker.finish_save(
 
   @held.update(@ledger, [])
   proof @held.saving_keeps_holds(old @held, old @ledger, @ledger)
+  @deleted.update(@ledger, [])
   @flight = none
   if @is_idle() {
     @schedule.note_idle()
@@ -650,6 +671,7 @@ pub fn Tracker.finish_refresh(edit self, token: Refresh, contents: Snapshot<V>, 
   proof merge.merging_keeps_my_work(@ledger, loaded, merged)
 
   @held = Holds.new(merged, merge.conflicts(@ledger, @held, merged))
+  @deleted.note_refresh(@ledger, merged)
   @ledger = merged
   @refresh = none
   if @is_idle() {

@@ -87,6 +87,11 @@ pub fn Ledger.is_dirty(self, path: FieldPath) -> Bool {
   @edits.has(path)
 }
 
+// Whether a path is a child that exists now, and isn't saved.
+pub fn Ledger.is_added(self, path: FieldPath) -> Bool {
+  @current(path) is :child and @saved(path) is :absent
+}
+
 // Changes what a path holds now, and returns false if it held that already.
 pub fn Ledger.write(edit self, path: FieldPath, content: Content<V>) -> Bool {
   claim result == ((old self).current(path) != content)
@@ -320,6 +325,12 @@ pub fn Ledger.has_dirty_within(self, part: FieldPath) -> Bool {
   claim result == any path: FieldPath { part.is_prefix_of(path) and @current(path) != @saved(path) }
 
   has_within(@edits, part)
+}
+
+// Whether a part holds anything other than what another ledger has saved there.
+pub fn Ledger.differs_from(self, other: Ledger<V>, part: FieldPath) -> Bool {
+  inside = @present_within(part) + paths_within(other.confirmed, part)
+  inside.any(path => @current(path) != other.saved(path))
 }
 
 // Returns the confirmed entries at or inside a part, in order.
