@@ -135,7 +135,8 @@ A field, or a child's existence, comes into *conflict* if the refresh leaves it 
 
 If a refresh finds a child deleted and you still have it, reverting any part inside it works as if its last confirmed contents were still saved. That lasts through later refreshes and `keep_mine`, until the child is stored, leaves your record or is back in a refresh. Its fields still inspect as having no saved value, and reverting the child itself takes the deletion.
 
-There are two limits:
+There are these limits:
+- Only a refresh can tell whether a child is still there after an unknown save. If you undo a removal that timed out, the next save puts the child whole, which wipes anyone else's edits to it. So **if your app has other writers, refresh before you retry an unknown save.** Don't call `autosave` or `begin_save` until that refresh has finished, since a save would make it stale.
 - A token must go back to the tracker that gave it. Another tracker may take it for one of its own.
 - Stopping a save that timed out from landing after a refresh is the server's job. The refresh ends the doubt about that save, so the tracker wouldn't know to correct it.
 

@@ -103,6 +103,18 @@ test "what any of my unknown saves carried isn't someone else's change" {
   expect theirs.inspect(title).is_held and theirs.due_at() is none
 }
 
+test "undoing an unknown removal puts the whole child, unless a refresh finds her first" {
+  var form = picnic()
+  form.remove(g1, at(0s))
+  form.finish_save(begin(edit form), :unknown, at(2s))
+  form.revert(g1, at(3s))
+  contents = Snapshot<Text> { fields: [(["email"], ""), (["name"], "Ann")] }
+  expect (copy form).autosave(at(4s))?.changes == [Change { path: g1, action: :put(contents) }]
+
+  refresh(edit form, picnic_with([(g1_email, "a@x")]), 3.5s)
+  expect form.held_paths() == [g1_email] and form.due_at() is none
+}
+
 test "a refresh leaves the retry wait alone, unless nothing can be sent" {
   var form = picnic()
   form.set(title, "Gala", at(0s))
