@@ -65,7 +65,7 @@ test "a tidied value is ignored if its change was refused" {
   expect form.autosave(at(4s))?.changes == [Change { path: city, action: :set(" Oslo ") }]
 }
 
-test "a tidied value is ignored if its change counts as unknown" {
+test "a tidied value isn't confirmed or shown if its change counts as unknown" {
   var form = picnic()
   form.add(g2, at(0s), Snapshot { fields: [(["name"], " Bo "), (["email"], "bad")] })
   form.finish_save(begin(edit form), :stored, at(2s), [(g2_email, :refused)], [(g2_name, "Bo")])
@@ -73,9 +73,9 @@ test "a tidied value is ignored if its change counts as unknown" {
     == Field<Text> { value: " Bo ", saved: none, is_dirty: true, is_in_doubt: true }
   expect form.due_at() == at(4s)
 
-  // It wasn't remembered either, so a refresh can't tell who stored it.
+  // It's remembered, though, so a refresh can tell that my save stored it.
   refresh(edit form, picnic_with([(g2_name, "Bo"), (g2_email, "bad")]), 3s)
-  expect form.held_paths() == [g2_name]
+  expect form.held_paths().is_empty() and form.dirty_paths() == [g2_name]
 }
 
 test "a value can be tidied into the one that was saved before" {
