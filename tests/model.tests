@@ -26,6 +26,7 @@ type Step =
   | finish([Fate; 3])
   | finish_at_any_level(u8)
   | finish_tidied(u8)
+  | finish_field_by_field(u8)
   | finish_another(u8, Outcome)
   | write_elsewhere(u8, u8)
   | write_near_mine(u8, u8)       // Writes to any path seldom give a conflict.
@@ -283,15 +284,33 @@ fn World.finish(edit self, fates: [Fate]) {
   @form.finish_save(save, usual, at(@elapsed), outcomes.filter(((_, other)) => other != usual))
 }
 
+// The outcome of the innermost listed path at or around a part, or else the usual one.
+fn said_of(part: FieldPath, usual: Outcome, except: [(FieldPath, Outcome)]) -> Outcome {
+  around = except.filter(((path, _)) => part.starts_with(path))
+  around.max_by(((path, _)) => path.size).map(listed => listed.1) else usual
+}
+
 // What README.md says that an answer means for one change.
 fn outcome_for(change: FieldPath, usual: Outcome, except: [(FieldPath, Outcome)]) -> Outcome {
-  around = except.filter(((path, _)) => change.starts_with(path))
-  outcome = around.max_by(((path, _)) => path.size).map(listed => listed.1) else usual
+  outcome = said_of(change, usual, except)
   if except.any(((path, other)) => path.starts_with(change) and other != outcome) {
     :unknown
   } else {
     outcome
   }
+}
+
+fn touches(save: Save<Text>, part: FieldPath) -> Bool {
+  save.changes.any(change => part.starts_with(change.path) or change.path.starts_with(part))
+}
+
+// The fields that a save sets or puts.
+fn fields_of(save: Save<Text>) -> List<FieldPath> {
+  applied(Record(), save.changes).filter((_, value) => value != child_mark).keys()
+}
+
+fn change_around(save: Save<Text>, field: FieldPath) -> FieldPath {
+  save.changes.first_where(change => field.starts_with(change.path))?.path else panic("it was sent")
 }
 
 // Answers with outcomes for any parts that touch the save, once every other part has been refused.
@@ -301,9 +320,7 @@ fn World.finish_at_any_level(edit self, seed: u8) {
   usual = Outcome.all[rng.below(3)]
   for part in @layout.parts() {
     listed = (part, Outcome.all[rng.below(3)])
-    if not save.changes.any(
-      change => part.starts_with(change.path) or change.path.starts_with(part)
-    ) {
+    if not touches(save, part) {
       expect @form.finish_save(save, usual, at(@elapsed), except + [listed]) fails :not_in_save(
         path
       ) and path == part
@@ -320,7 +337,7 @@ fn World.finish_at_any_level(edit self, seed: u8) {
   })
 
   _ = @serve(save, fates)
-  @form.finish_save(save, usual, at(@elapsed), except)
+  @answer(save, usual, except)
 }
 
 // Answers with values for some of the fields that were sent, once every other part has been
@@ -347,15 +364,68 @@ fn World.finish_tidied(edit self, seed: u8) {
     }
   }
 
-  stored = outcomes.filter(((_, outcome)) => outcome is :stored).map(((change, _)) => change)
-  for (path, value) in tidied {
-    if not is_in(path, stored) { continue }
-    @server[path] = value
-    @confirmed[path] = value
-    if @shown.get(path) == sent[path] { @shown[path] = value }
+  @answer(save, :stored, outcomes, tidied)
+}
+
+// Has the server tidy or refuse each field by itself, and do nothing that its answer leaves out.
+fn World.finish_field_by_field(edit self, seed: u8) {
+  save = @save.take() else return
+  var rng = random.new(seed)
+  usual = Outcome.all[rng.below(3)]
+  except = @layout.parts()
+    .filter(part => touches(save, part) and rng.below(3) == 0)
+    .map(part => (part, Outcome.all[rng.below(3)]))
+  fields = fields_of(save)
+  tidied =
+    fields.filter(_ => rng.below(2) == 0).map(field => (field, values[rng.below(values.size)]))
+  fates: List<Fate> = save.changes.map(change => match outcome_for(change.path, usual, except) {
+    :stored => Fate.stored
+    :refused => Fate.refused
+    :unknown => Fate.reply_lost
+  })
+
+  _ = @serve(save, fates)
+  for field in fields {
+    if outcome_for(change_around(save, field), usual, except) is not :unknown { continue }
+    if said_of(field, usual, except) is :refused {
+      @server[field] = @layout.defaults[field]
+    } else if Map.of_pairs(tidied).get(field) is some(value) {
+      @server[field] = value
+    }
   }
 
-  @form.finish_save(save, :stored, at(@elapsed), outcomes, tidied)
+  @answer(save, usual, except, tidied)
+}
+
+// Reports an answer, and takes in what it says of each field that was sent.
+fn World.answer(
+  edit self,
+  save: Save<Text>,
+  usual: Outcome,
+  except: [(FieldPath, Outcome)],
+  tidied: [(FieldPath, Text)] = [],
+) {
+  sent = applied(Record(), save.changes)
+  listed = Map.of_pairs(tidied)
+  for field in fields_of(save) {
+    change = change_around(save, field)
+    match outcome_for(change, usual, except) {
+      :stored => if listed.get(field) is some(value) {
+        @server[field] = value
+        @confirmed[field] = value
+        if @shown.get(field) == sent[field] { @shown[field] = value }
+      }
+      :refused => {}
+      :unknown => {
+        if listed.get(field) is some(value) { @carried.push_unique((field, value)) }
+        if change != field and said_of(field, usual, except) is :refused {
+          @carried.push_unique((field, @layout.defaults[field]))
+        }
+      }
+    }
+  }
+
+  @form.finish_save(save, usual, at(@elapsed), except, tidied)
 }
 
 // Returns a save that differs from this one in just one way.
@@ -487,7 +557,11 @@ fn World.step(edit self, step: Step) {
   @elapsed += 70ms  // No two calls have the same time.
   before = @shown
   @call(step)
-  if @shown != before and step is not :finish_tidied(_) | :finish_refresh(_) | :refresh {
+  if @shown != before
+      and step is not :finish_tidied(_)
+        | :finish_field_by_field(_)
+        | :finish_refresh(_)
+        | :refresh {
     @edited_at.push(@elapsed)
   }
 
@@ -556,6 +630,7 @@ fn World.call(edit self, step: Step) {
     :finish(fates) => @finish(fates)
     :finish_at_any_level(seed) => @finish_at_any_level(seed)
     :finish_tidied(seed) => @finish_tidied(seed)
+    :finish_field_by_field(seed) => @finish_field_by_field(seed)
     :finish_another(seed, outcome) => if @save is some(save) {
       other = altered(save, seed)
       expect @form.finish_save(other, outcome, now) fails :not_in_flight(id) and id == other.id
@@ -767,4 +842,18 @@ test "a Tracker agrees with the model while others delete and restore nested chi
   for _ in 0..3 { parts = [:field("name", "?"), :children("inner", parts)] }
   world = World.new(parts, Layout.new(parts, ["only"]), Snapshot {}, Timing {})
   run(world, List.filled_by(400, _ => random_deleting_step(edit rng)))
+}
+
+test "nothing is ever held if nobody else writes, and the answers account for all that's stored" {
+  var rng = random.new(each(0..30))
+  var world = if each(true, false) { party() } else { random_world(edit rng) }
+  for _ in 0..300 {
+    var step = if rng.below(6) == 0 { Step.refresh } else { random_step(edit rng) }
+    if step is :finish(_) | :finish_at_any_level(_) {
+      step = :finish_field_by_field(u8(rng.below(256)))
+    }
+
+    world.step(step)
+    expect world.form.held_paths().is_empty()
+  }
 }
