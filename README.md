@@ -92,7 +92,7 @@ fn main() {
 - The value becomes the field's last confirmed value, and the field shows it. That isn't an edit, so it makes no save due. A field that isn't listed is confirmed as it was sent.
 - A field that no longer holds what was sent keeps its later edit, and a child that has been removed stays removed. That edit is dirty unless it equals the tidied value.
 - You can list any field that the save set, or that's in a child that it put, at any depth. The value may equal what was sent.
-- A value is ignored if its change counts as refused or unknown. So if the server did store and tidy an unknown change, a refresh takes that for someone else's.
+- A value is ignored if its change counts as refused. If that counts as unknown, the value isn't confirmed or shown, but a refresh won't take it for someone else's.
 - Whatever the outcome, any other path fails with `not_in_save`, a field that's listed twice with `duplicate`, and NaN with `not_comparable`. The save then stays in flight.
 
 An answer's time grows with its save, even if it lists every field.
@@ -130,6 +130,7 @@ fn main() {
 - Where only one side has a child, the outermost such child arrives or goes as on the server. But if it or anything in it was dirty or in doubt, it stays as you have it, whole or removed.
 
 A field, or a child's existence, comes into *conflict* if the refresh leaves it dirty and someone else changed it. That means that the server's version, which may be its absence, is neither the one last confirmed nor one that a save with an unknown outcome has carried since.
+- An unknown change also counts as carrying each value that the answer lists as tidied for a field that it set or put. An unknown `:put` also counts as carrying the default of each field that the answer calls refused. That goes by the innermost listed path at or around the field, or else the whole save's outcome.
 - A change with a conflict at or inside it is *held* back whole from every save, and the record isn't all saved. All else is saved as usual. A field's `is_held` says that it's dirty and in a held change.
 - A conflict lasts through edits and refreshes, until its field or child is no longer dirty or you call `keep_mine`. So reverting a held path takes theirs.
 

@@ -236,44 +236,44 @@ pub fn Ledger.change_around(self, path: FieldPath) -> FieldPath? {
   none
 }
 
-// Records what became of the content that was sent for a path.
-pub fn Ledger.settle(edit self, path: FieldPath, sent: Content<V>, outcome: Outcome) {
-  claim every any_path: FieldPath { @current(any_path) == (old self).current(any_path) }
-  claim @saved(path) == if outcome is :stored { sent } else { (old self).saved(path) }
-  claim @is_in_doubt(path)
-    == (outcome is :unknown or (outcome is :refused and (old self).is_in_doubt(path)))
+// Records that the content that was sent for a path was stored.
+pub fn Ledger.confirm(edit self, path: FieldPath, sent: Content<V>) {
+  claim every other: FieldPath { @current(other) == (old self).current(other) }
   claim every other: FieldPath {
-    other == path
-      or (@saved(other) == (old self).saved(other)
-        and @is_in_doubt(other) == (old self).is_in_doubt(other))
+    @saved(other) == if other == path { sent } else { (old self).saved(other) }
+  }
+
+  claim every other: FieldPath {
+    @is_in_doubt(other) == (other != path and (old self).is_in_doubt(other))
   }
 
   claim every other: FieldPath {
     every content: Content<V> {
       @may_have_stored(other, content)
-        == if other == path {
-          is_still_possible(old self, path, content, sent, outcome)
-        } else {
-          (old self).may_have_stored(other, content)
-        }
+        == (other != path and (old self).may_have_stored(other, content))
     }
   }
 
-  match outcome {
-    :stored => {
-      // The path may have been edited since, even back to its old content, so it's compared anew.
-      current = @current(path)
-      if sent is :absent { _ = @confirmed.remove(path) } else { _ = @confirmed.put(path, sent) }
-      if current == sent { _ = @edits.remove(path) } else { _ = @edits.put(path, current) }
-      @in_doubt.swap_remove(path)
-    }
-    :refused => {}
-    :unknown => {
-      // A retry adds nothing. Looking for older repeats would slow each save of a long outage.
-      edit carried = @in_doubt.get_or_insert(path, [])
-      if carried.last() != sent { carried.push(sent) }
-    }
+  // The path may have been edited since, even back to its old content, so it's compared anew.
+  current = @current(path)
+  if sent is :absent { _ = @confirmed.remove(path) } else { _ = @confirmed.put(path, sent) }
+  if current == sent { _ = @edits.remove(path) } else { _ = @edits.put(path, current) }
+  @in_doubt.swap_remove(path)
+}
+
+// Records that a save with an unknown outcome may have left this content at a path.
+pub fn Ledger.doubt(edit self, path: FieldPath, possible: Content<V>) {
+  claim every other: FieldPath {
+    @current(other) == (old self).current(other) and @saved(other) == (old self).saved(other)
   }
+
+  claim every other: FieldPath {
+    @is_in_doubt(other) == (other == path or (old self).is_in_doubt(other))
+  }
+
+  // A retry adds nothing. Looking for older repeats would slow each save of a long outage.
+  edit carried = @in_doubt.get_or_insert(path, [])
+  if carried.last() != possible { carried.push(possible) }
 }
 
 // Replaces a field's confirmed value. The field shows the new one, unless it's dirty.

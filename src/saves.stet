@@ -158,11 +158,25 @@ pub fn Flight.settle<V: Equal + Copy + Owned>(
       answers.innermost(change, usual, listed)
     }
 
-    ledger.settle(path, sent, outcome)
-    if outcome is not :stored {
-      is_all_stored = false
-    } else if values.get(path) is some(value) {
-      ledger.tidy(path, value)
+    if outcome is not :stored { is_all_stored = false }
+    match outcome {
+      :stored => {
+        ledger.confirm(path, sent)
+        if values.get(path) is some(value) { ledger.tidy(path, value) }
+      }
+      :refused => {}
+      :unknown => {
+        ledger.doubt(path, sent)
+        if values.get(path) is some(value) { ledger.doubt(path, :value(value)) }
+
+        // A field can only be refused in an unknown change if that's a put, which may have been
+        // stored without it.
+        if sent is :value(_)
+            and answers.innermost(path, usual, listed) is :refused
+            and shape.default_at(path) is some(default) {
+          ledger.doubt(path, :value(default))
+        }
+      }
     }
   }
 

@@ -67,6 +67,11 @@ pub fn Shape.check_child(self, path: [Text]) fails Problem {
   if @at(path) is not :child(_) { fail :not_a_child(path) }
 }
 
+// Returns a field's default, or none if the path isn't a field.
+pub fn Shape.default_at<V: Copy + Owned>(self, path: [Text]) -> V? {
+  if @find(path) is some(:field(default)) { default } else { none }
+}
+
 fn Shape.find(self, path: [Text]) -> read Shape<V>? {
   claim if result is some(found) {
     identical(@part_at(path), some(found))
