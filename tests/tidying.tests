@@ -44,13 +44,14 @@ test "a field at any depth of a new child can be tidied, if it was in that child
   form.add(bo + ["gifts", "mug"], at(1.5s))
   hat_note = bo + ["gifts", "hat", "note"]
   mug_note = bo + ["gifts", "mug", "note"]
-  for stray in [bo, bo + ["gifts"], bo + ["gifts", "hat"], mug_note] {
+  for stray in [bo, bo + ["gifts"], bo + ["gifts", "hat"]] {
     expect form.finish_save(save, :stored, at(2s), tidied: [(stray, "-")]) fails :not_in_save(path)
       and path == stray
   }
 
-  form.finish_save(save, :stored, at(2s), tidied: [(hat_note, "-")])
+  form.finish_save(save, :stored, at(2s), tidied: [(hat_note, "-"), (mug_note, "-")])
   expect form.inspect(hat_note) == clean("-")
+  expect form.inspect(mug_note) == Field<Text> { value: "", saved: none, is_dirty: true }
 }
 
 test "a tidied value is ignored if its change was refused" {
@@ -85,34 +86,56 @@ test "a value can be tidied into the one that was saved before" {
   expect form.get(title) == "Picnic" and form.is_all_saved()
 }
 
-test "a tidied path that the save gave no value, or that's listed twice, changes nothing" {
+test "an answer can give a whole row, and what the save didn't set is ignored" {
+  var form = picnic()
+  form.set(g1_name, " Annie ", at(0s))
+  g9: FieldPath = ["guests", "g9"]
+  row: List<(FieldPath, Text)> = [(g1_name, "Annie"), (g1_email, "a@x"), (g9 + ["name"], "Zed")]
+  form.finish_save(begin(edit form), :stored, at(2s), tidied: row)
+  expect form.inspect(g1_name) == clean("Annie") and form.inspect(g1_email) == clean("")
+  expect not form.has(g9) and form.is_all_saved()
+}
+
+test "an ignored value that a refresh brings is someone else's change" {
+  var form = picnic()
+  if each(true, false) { form.set(g1_name, "Annie", at(0s)) } else { form.remove(g1, at(0s)) }
+  form.finish_save(begin(edit form), :unknown, at(2s), tidied: [(g1_email, "a@x")])
+  form.revert(g1, at(3s))
+  form.set(g1_email, "b@x", at(3s))
+  refresh(edit form, picnic_with([(g1_email, "a@x")]))
+  expect form.held_paths() == [g1_email]
+}
+
+test "a tidied path that isn't a described field, or that's listed twice, changes nothing" {
   var form = picnic()
   form.set(title, " Gala ", at(0s))
   form.remove(g1, at(0s))
   save = begin(edit form)
   outcome = each(Outcome.all)
   in_flight = Field<Text> { value: " Gala ", saved: "Picnic", is_dirty: true, is_saving: true }
-  for stray in [city, g1_name, g1, ["titel"], venue, []] {
+  for stray in [g1, ["titel"], venue, ["guests"], title + ["inner"], []] {
     tidied: List<(FieldPath, Text)> = [(title, "Gala"), (stray, "")]
     expect form.finish_save(save, outcome, at(2s), tidied: tidied) fails :not_in_save(path)
       and path == stray
     expect form.is_saving() and form.inspect(title) == in_flight
   }
 
-  twice: List<(FieldPath, Text)> = [(title, "Gala"), (title, each("Gala", "gala"))]
-  expect form.finish_save(save, outcome, at(2s), tidied: twice) fails :duplicate(path)
-    and path == title
+  once: List<(FieldPath, Text)> = [(title, "Gala"), (city, "Gala"), (g1_name, "Gala")]
+  again: (FieldPath, Text) = (each(title, city, g1_name), each("Gala", "gala"))
+  expect form.finish_save(save, outcome, at(2s), tidied: once + [again]) fails :duplicate(path)
+    and path == again.0
   expect form.is_saving() and form.inspect(title) == in_flight
 
-  form.finish_save(save, :stored, at(2s), tidied: [(title, "Gala")])
-  expect form.get(title) == "Gala" and form.is_all_saved()
+  form.finish_save(save, :stored, at(2s), tidied: once)
+  expect form.get(title) == "Gala" and form.get(city) == ""
+  expect not form.has(g1) and form.inspect(g1_name).saved is none and form.is_all_saved()
 }
 
 test "a tidied value that isn't equal to itself changes nothing" {
   var form = Tracker<F64>.new([:field("low", 0.0), :field("high", 0.0)])
   form.set(["low"], 1.25, at(0s))
-  form.set(["high"], 2.25, at(0s))
-  save = form.begin_save() else panic("both are dirty")
+  form.set(["high"], each(2.25, 0.0), at(0s))  // It fails even if it isn't in the save.
+  save = form.begin_save() else panic("low is dirty")
   tidied: List<(FieldPath, F64)> = [(["low"], 1.0), (["high"], 0.0 / 0.0)]
   expect form.finish_save(save, each(Outcome.all), at(2s), tidied: tidied) fails :not_comparable(
     path
