@@ -853,6 +853,8 @@ internal spec fn Tracker.is_freed_by(self, conflict: FieldPath, kept: FieldPath)
   holds.is_in_change_touching(@ledger, conflict, kept)
 }
 
+internal spec fn Tracker.has_field(self, path: FieldPath) -> Bool { @shape.is_field(path) }
+
 internal spec fn Tracker.has_given(self, token: Refresh) -> Bool { token.id <= @refreshes_begun }
 
 internal spec fn Tracker.awaits(self, token: Refresh) -> Bool { @refresh == token }

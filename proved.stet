@@ -141,9 +141,8 @@ pub fn accepts_an_answer_at_any_level(
 }
 
 // Begins a save, makes any edit, and then answers with any tidied values. Returns whether that
-// answer was accepted just if each is for a field that the save set or put, and none is there
-// twice.
-pub fn accepts_values_for_what_was_sent(
+// answer was accepted just if each is for a described field, and none is there twice.
+pub fn accepts_values_for_any_fields(
   edit form: Tracker<Text>,
   later: Edit,
   outcome: Outcome,
@@ -155,11 +154,10 @@ pub fn accepts_values_for_what_was_sent(
   save = form.begin_save() else return proof_only(true)
   try_edit(edit form, later, now)
   spec is_acceptable = every i, listed in tidied {
-    storage.has_value_for(save, listed.0)
+    form.has_field(listed.0)
       and every earlier in 0..i { tidied[earlier].0 != listed.0 }
   }
 
-  proof form.values_go_by_changes(save)
   form.finish_save(save, outcome, now, tidied: tidied) catch _ {
     return proof_only(not is_acceptable)
   }

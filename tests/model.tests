@@ -340,7 +340,7 @@ fn World.finish_at_any_level(edit self, seed: u8) {
   @answer(save, usual, except)
 }
 
-// Answers with values for some of the fields that were sent, once every other part has been
+// Answers with values for any fields, whether or not they were sent, once every other part has been
 // refused. A tidied value is often one that was sent, saved or typed since.
 fn World.finish_tidied(edit self, seed: u8) {
   save = @save.take() else return
@@ -348,10 +348,9 @@ fn World.finish_tidied(edit self, seed: u8) {
   fates =
     List.filled_by(3, _ => if rng.below(2) == 0 { Fate.stored } else { Fate.all[rng.below(6)] })
   outcomes = @serve(save, fates)
-  sent = applied(Record(), save.changes)
   for part in @layout.parts() {
     listed = (part, values[rng.below(values.size)])
-    if not @layout.defaults.has(part) or not sent.has(part) {
+    if not @layout.defaults.has(part) {
       expect @form.finish_save(
         save,
         :stored,
