@@ -92,8 +92,9 @@ fn main() {
 - The value becomes the field's last confirmed value, and the field shows it. That isn't an edit, so it makes no save due. A field that isn't listed is confirmed as it was sent.
 - A field that no longer holds what was sent keeps its later edit, and a child that has been removed stays removed. That edit is dirty unless it equals the tidied value.
 - You can list any field that the save set, or that's in a child that it put, at any depth. The value may equal what was sent.
+- A value for any other described field is ignored, whether or not its child exists, so you can pass on a whole row. If the server did change such a field, that counts as another writer's change, which only a refresh takes in.
 - A value is ignored if its change counts as refused. If that counts as unknown, the value isn't confirmed or shown, but a refresh won't take it for someone else's.
-- Whatever the outcome, any other path fails with `not_in_save`, a field that's listed twice with `duplicate`, and NaN with `not_comparable`. The save then stays in flight.
+- Whatever the outcome, a path that isn't a described field fails with `not_in_save`. Even an ignored field fails with `duplicate` if it's listed twice, and with `not_comparable` for NaN. The save then stays in flight.
 
 An answer's time grows with its save, even if it lists every field.
 

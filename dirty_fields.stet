@@ -530,7 +530,7 @@ fn Tracker.send(edit self) -> Save<V> {
 //
 // `tidied` has the values that the server stored for any of the fields that the save set or put. If
 // a field's change was stored, that's its confirmed value, and it shows it unless it has a later,
-// different edit.
+// different edit. A value for any other described field is ignored.
 pub fn Tracker.finish_save(
   edit self,
   save: Save<V>,
@@ -544,7 +544,7 @@ pub fn Tracker.finish_save(
     == ((old @flight) is some(ended)
       and ended.to_save() == save
       and ended.names_parts_once(@shape, except)
-      and ended.names_fields_once(tidied))
+      and answers.names_fields_once(@shape, tidied))
 
   claim ((old @flight) is some(ended) and ended.to_save() == save)
     or (fails :not_in_flight(id) and id == save.id)
@@ -910,6 +910,5 @@ internal spec fn Tracker.has_settled(
   tidied: [(FieldPath, V)],
 ) -> Bool {
   before.flight is some(ended)
-    and ended.names_fields_once(tidied)
     and ended.has_settled(before.ledger, @ledger, outcome, except, tidied)
 }

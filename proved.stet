@@ -154,8 +154,7 @@ pub fn accepts_values_for_any_fields(
   save = form.begin_save() else return proof_only(true)
   try_edit(edit form, later, now)
   spec is_acceptable = every i, listed in tidied {
-    form.has_field(listed.0)
-      and every earlier in 0..i { tidied[earlier].0 != listed.0 }
+    form.has_field(listed.0) and every earlier in 0..i { tidied[earlier].0 != listed.0 }
   }
 
   form.finish_save(save, outcome, now, tidied: tidied) catch _ {

@@ -3,6 +3,7 @@
 
 import ./ledger { Content, Outcome }
 import ./paths { FieldPath }
+import ./shape { Shape }
 
 // Returns the outcome of the innermost listed path at or around a path, or else the usual one.
 pub fn innermost(path: FieldPath, usual: Outcome, listed: Map<FieldPath, Outcome>) -> Outcome {
@@ -38,13 +39,25 @@ pub spec fn tidied_value<V: Equal + Copy + Owned>(path: [Text], tidied: [(FieldP
   if listed == path { value } else { tidied_value(path, tidied[..tidied.size - 1]) }
 }
 
-// What the server says that a path holds, if its change was stored.
+// Whether each value can be compared and is for a described field, and no two are for the same one.
+pub spec fn names_fields_once<V: Equal + Copy + Owned>(
+  shape: Shape<V>,
+  tidied: [(FieldPath, V)],
+) -> Bool {
+  every i, listed in tidied {
+    shape.is_field(listed.0)
+      and listed.1 == listed.1
+      and every earlier in 0..i { tidied[earlier].0 != listed.0 }
+  }
+}
+
+// What the server says that a path holds, if its change was stored. Only a value can be tidied.
 pub spec fn stored_as<V: Equal + Copy + Owned>(
   path: FieldPath,
   sent: Content<V>,
   tidied: [(FieldPath, V)],
 ) -> Content<V> {
-  if tidied_value(path, tidied) is some(value) { :value(value) } else { sent }
+  if sent is :value(_) and tidied_value(path, tidied) is some(value) { :value(value) } else { sent }
 }
 
 // A path has the outcome that's listed for it, or else that of the part around it.

@@ -29,7 +29,7 @@ Problem is Shown {
       :already_saving => "a save is already in flight"
       :not_in_flight(id) => "save {id} isn't in flight"
       :not_in_save(path) => "{path} isn't a described part that touches one of the save's changes, "
-        + "or is listed as tidied though the save gave it no value"
+        + "or is listed as tidied though it isn't a field"
       :stale_refresh => "the refresh has finished, or a save or another refresh has begun since"
     }
   }

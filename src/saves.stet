@@ -97,7 +97,7 @@ pub fn Flight.settle<V: Equal + Copy + Owned>(
   except: [(FieldPath, Outcome)],
   tidied: [(FieldPath, V)],
 ) -> Bool fails Problem {
-  claim succeeds == (@names_parts_once(shape, except) and @names_fields_once(tidied))
+  claim succeeds == (@names_parts_once(shape, except) and answers.names_fields_once(shape, tidied))
   claim if fails { identical(ledger, old ledger) }
   claim if succeeds { @shows_tidied(old ledger, ledger, usual, except, tidied) }
   claim if succeeds { @has_settled(old ledger, ledger, usual, except, tidied) }
@@ -105,7 +105,7 @@ pub fn Flight.settle<V: Equal + Copy + Owned>(
   claim if succeeds { result == @is_all_stored(usual, except) }
 
   listed = @by_path(shape, except)
-  values = @values_by_path(tidied)
+  values = @values_by_path(shape, tidied)
   mixed = @mixed_changes(usual, listed)
   var is_all_stored = true
   for path, sent in @sent {
@@ -204,15 +204,23 @@ fn Flight.by_path(
   found
 }
 
-// Checks that each tidied value is for a field that was sent with one. A child that's put has an
-// entry for each of its fields.
+// Checks all the tidied values, and returns those for the fields that were sent with one. A child
+// that's put has an entry for each of its fields.
 fn Flight.values_by_path<V: Equal + Copy + Owned>(
   self,
+  shape: Shape<V>,
   tidied: [(FieldPath, V)],
 ) -> Map<FieldPath, V> fails Problem {
-  claim succeeds == @names_fields_once(tidied)
+  claim succeeds == answers.names_fields_once(shape, tidied)
   claim if succeeds {
-    every path: FieldPath { result.get(path) == answers.tidied_value(path, tidied) }
+    every path: FieldPath {
+      result.get(path)
+        == if @sent.get(path) is some(:value(_)) {
+          answers.tidied_value(path, tidied)
+        } else {
+          none
+        }
+    }
   }
 
   var found = Map<FieldPath, V>()
@@ -221,11 +229,12 @@ fn Flight.values_by_path<V: Equal + Copy + Owned>(
       found.get(other) == answers.tidied_value(other, tidied[..done])
     }
 
-    if @sent.get(path) is not some(:value(_)) { fail :not_in_save(path) }
+    shape.check_field(path) catch _ { fail :not_in_save(path) }
     if found.put(path, value) is not none { fail :duplicate(path) }
     check_comparable(path, value)
   }
 
+  found.retain((path, _) => @sent.get(path) is some(:value(_)))
   found
 }
 
@@ -313,19 +322,6 @@ pub spec fn Flight.names_parts_once(
     shape.describes(listed.0)
       and @touches(listed.0)
       and every earlier in 0..i { outcomes[earlier].0 != listed.0 }
-  }
-}
-
-// Whether each value can be compared and is for a field that was sent with one, and no two are for
-// the same field.
-pub spec fn Flight.names_fields_once<V: Equal + Copy + Owned>(
-  self,
-  tidied: [(FieldPath, V)],
-) -> Bool {
-  every i, listed in tidied {
-    @sent.get(listed.0) is some(:value(_))
-      and listed.1 == listed.1
-      and every earlier in 0..i { tidied[earlier].0 != listed.0 }
   }
 }
 

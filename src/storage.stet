@@ -46,13 +46,6 @@ pub spec fn after<V: Equal + Copy + Owned>(
   leftover
 }
 
-// Whether a path is a field that a save sets, or that's in a child that it puts.
-pub spec fn has_value_for<V: Equal + Copy + Owned>(save: Save<V>, path: FieldPath) -> Bool {
-  any change in save.changes {
-    change.path.is_prefix_of(path) and stored(change, path) is :value(_)
-  }
-}
-
 // Whether a path is in a change, all of which the answer says was stored.
 pub spec fn is_said_to_be_stored<V: Owned>(
   save: Save<V>,

@@ -153,8 +153,7 @@ pub proof fn settling_is_sound<V: Equal + Copy + Owned>(
   tidied: [(FieldPath, V)],
 ) {
   require is_sound(shape, before, flight), flight.has_settled(before, after, usual, except, tidied)
-  require flight.shows_tidied(before, after, usual, except, tidied),
-    flight.names_fields_once(tidied)
+  require flight.shows_tidied(before, after, usual, except, tidied)
   claim is_sound(shape, after, none)
 
   prove every outer: FieldPath {
@@ -169,7 +168,8 @@ pub proof fn settling_is_sound<V: Equal + Copy + Owned>(
 
   // Tidying only puts one value in place of another.
   prove every path: FieldPath {
-    answers.tidied_value(path, tidied) is none or flight.sent.get(path) is some(:value(_))
+    after.current(path) == before.current(path)
+      or (after.current(path) is :value(_) and before.current(path) is :value(_))
   }
 
   prove every path: FieldPath {

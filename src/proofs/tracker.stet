@@ -78,13 +78,6 @@ internal proof fn Tracker.touching_goes_by_changes(self, save: Save<V>) {
   }
 }
 
-internal proof fn Tracker.values_go_by_changes(self, save: Save<V>) {
-  require @is_sending(save)
-  claim @flight is some(flight) and every path: FieldPath {
-    (flight.sent.get(path) is some(:value(_))) == storage.has_value_for(save, path)
-  }
-}
-
 internal proof fn Tracker.storing_goes_by_changes(
   self,
   save: Save<V>,
