@@ -1,7 +1,7 @@
 // Which values a refresh takes for my own, after saves that count as unknown.
-import dirty_fields { Change, FieldPath, Outcome, Snapshot, Tracker }
-import ./helpers { ann_name, at, begin, bo, bo_name, party, refresh }
-import ./picnic { g2, g2_email, g2_name, picnic, picnic_with }
+import dirty_fields { Change, Field, FieldPath, Outcome, Snapshot, Tracker }
+import ./helpers { ann_name, at, begin, bo, bo_name, party, refresh, title }
+import ./picnic { g1, g1_name, g2, g2_email, g2_name, picnic, picnic_with, picnic_without_g1 }
 
 // Adds Bo with a bad email, hears this answer, and corrects the email.
 fn picnic_with_bo(
@@ -57,4 +57,55 @@ test "a set accounts for its tidied value unless it was refused, and never for i
   found: Text = each("Annie", "?")
   refresh(edit form, Snapshot { fields: [(ann_name, found)] })
   expect form.held_paths().is_empty() == (outcome is :unknown and found == "Annie")
+}
+
+// Saves each value for a field in turn, with an unknown outcome.
+fn save_unanswered(edit form: Tracker<Text>, field: FieldPath, values: [Text]) {
+  for value in values {
+    form.set(field, value, at(0s))
+    form.finish_save(begin(edit form), :unknown, at(2s))
+  }
+}
+
+fn versions(first: Int, last: Int) -> List<Text> {
+  List.filled_by(last - first + 1, index => "v{first + index}")
+}
+
+// Returns those of "v1" to "v50" that a refresh wouldn't hold a field for.
+fn remembered(form: Tracker<Text>, field: FieldPath) -> List<Text> {
+  versions(1, 50).filter(value => {
+    var refreshed = copy form
+    refreshed.set(field, "typed since", at(3s))
+    refresh(edit refreshed, picnic_with([(field, value)]))
+    refreshed.held_paths().is_empty()
+  })
+}
+
+test "only the first 16 and the latest 16 values of an outage are remembered" {
+  var form = picnic()
+  save_unanswered(edit form, title, versions(1, 40) + List<Text>.filled(100, "v40"))
+  expect remembered(form, title) == versions(1, 16) + versions(25, 40)
+
+  found: Text = each("v1", "v16", "v17", "v24", "v25", "v39")
+  refresh(edit form, picnic_with([(title, found)]))
+  is_held = found == "v17" or found == "v24"
+  expect form.inspect(title) == Field<Text> { value: "v40", saved: found, is_dirty: true, is_held }
+}
+
+test "a value that comes again counts as the latest, unless it's among the first" {
+  var form = picnic()
+  save_unanswered(edit form, title, versions(1, 32) + versions(1, 17) + versions(33, 34))
+  expect remembered(form, title) == versions(1, 17) + versions(20, 34)
+}
+
+test "a field's absence takes no room, and isn't forgotten" {
+  var form = picnic()
+  save_unanswered(edit form, g1_name, versions(1, each(1, 20)))
+  form.remove(g1, at(0s))
+  form.finish_save(begin(edit form), :unknown, at(2s))
+  form.revert(g1, at(3s))
+  save_unanswered(edit form, g1_name, versions(1, 40))
+  expect remembered(form, g1_name) == versions(1, 16) + versions(25, 40)
+  refresh(edit form, picnic_without_g1())
+  expect form.held_paths().is_empty()
 }
