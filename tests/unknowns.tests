@@ -1,5 +1,6 @@
 // Which values a refresh takes for my own, after saves that count as unknown.
 import dirty_fields { Change, Field, FieldPath, Outcome, Snapshot, Tracker }
+import random
 import ./helpers { ann_name, at, begin, bo, bo_name, party, refresh, title }
 import ./picnic { g1, g1_name, g2, g2_email, g2_name, picnic, picnic_with, picnic_without_g1 }
 
@@ -71,9 +72,9 @@ fn versions(first: Int, last: Int) -> List<Text> {
   List.filled_by(last - first + 1, index => "v{first + index}")
 }
 
-// Returns those of "v1" to "v50" that a refresh wouldn't hold a field for.
+// Returns those of "v1" to "v50" and "" that a refresh wouldn't hold a field for.
 fn remembered(form: Tracker<Text>, field: FieldPath) -> List<Text> {
-  versions(1, 50).filter(value => {
+  (versions(1, 50) + [""]).filter(value => {
     var refreshed = copy form
     refreshed.set(field, "typed since", at(3s))
     refresh(edit refreshed, picnic_with([(field, value)]))
@@ -108,4 +109,33 @@ test "a field's absence takes no room, and isn't forgotten" {
   expect remembered(form, g1_name) == versions(1, 16) + versions(25, 40)
   refresh(edit form, picnic_without_g1())
   expect form.held_paths().is_empty()
+}
+
+// The ticket's rule, worked out from the whole history.
+fn first_and_latest(history: [Text]) -> Set<Text> {
+  first = copy Set.of(history).keys().first_items(16)
+  rest = Set.of(history.reversed().filter(value => not first.has(value))).keys()
+  Set.of(first + rest.first_items(16))
+}
+
+test "any outage leaves just the first and the latest of the values that it accounts for" {
+  var rng = random.new(each(0..40))
+  var form = picnic(), history = List<Text>()
+  form.add(g2, at(0s))
+  for number in 1..=120 {
+    sent = "v{1 + rng.below(50)}"
+    form.set(g2_name, sent, at(0s))
+    tidied: List<(FieldPath, Text)> = List.filled(rng.below(2), (g2_name, "v{1 + rng.below(50)}"))
+    usual: Outcome = if rng.below(4) == 0 { :refused } else { :unknown }
+    said = Outcome.all[rng.below(3)]
+    form.finish_save(begin(edit form), usual, at(2s), [(g2_name, said)], tidied)
+    if usual is :unknown or said != usual {
+      history += [sent] + tidied.map(listed => listed.1)
+      if said is :refused { history.push("") }
+    }
+
+    if number % 10 == 0 {
+      expect Set.of(remembered(form, g2_name)) == first_and_latest(history)
+    }
+  }
 }
