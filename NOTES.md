@@ -21,6 +21,7 @@
 14. A refresh never takes that tidying for someone else's change.
 15. Someone else's deleting a child never makes reverting one of its fields lose the value that I last had saved.
 16. A refresh never blames someone else for a value that an answer to my own save accounts for, while that's remembered.
+17. What's remembered for a field is bounded, however long an outage lasts.
 
 ## Other rules
 - A part whose outcome is `:unknown` is *in doubt*. It's sent again, even if it has been changed back, until a save of it is confirmed or a refresh is accepted. Being in doubt doesn't make a field dirty. If the server refuses every later save of that part, the record is never all saved, and only a refresh or a new tracker clears that.
@@ -40,5 +41,6 @@
 - An edit to a held change is timed like any other, so it can put off the save of the rest, up to `max_wait`.
 - A conflict that has ended doesn't come back if I make the same edit again. One that hasn't ended lasts even if the server goes back to its earlier value.
 - If the server kept only part of a child, and the answer doesn't account for what it left, a refresh can't tell that from someone else's change. Refusing a child inside a put accounts for its fields' defaults, but not for its absence.
+- An unknown save's values for a field are remembered in this order: the one that was sent, the tidied one, and the default. A field's absence isn't a value, so it takes none of the 32 places and is never forgotten.
 - A field that I edit during a save, and then put back to what was sent, shows the tidied value.
 - If an answer has several faults, it fails with the first in `except`, or else the first in `tidied`.

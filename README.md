@@ -139,10 +139,11 @@ If a refresh finds a child deleted and you still have it, reverting any part ins
 
 There are these limits:
 - Only a refresh can tell whether a child is still there after an unknown save. If you undo a removal that timed out, the next save puts the child whole, which wipes anyone else's edits to it. So **if your app has other writers, refresh before you retry an unknown save.** Don't call `autosave` or `begin_save` until that refresh has finished, since a save would make it stale.
+- To tell your saves from other people's, a tracker remembers the different values that unknown saves carried for a field, until it's stored or refreshed. It keeps just the first 16 and the latest 16 of the rest, counting tidied values and defaults. One that comes again takes no more room, and counts as the latest unless it's among the first. A refresh takes a forgotten value for someone else's.
 - A token must go back to the tracker that gave it. Another tracker may take it for one of its own.
 - Stopping a save that timed out from landing after a refresh is the server's job. The refresh ends the doubt about that save, so the tracker wouldn't know to correct it.
 
-A refresh's time grows with the record as loading's does. A save's time grows with all that's unsaved, held or not. To tell your saves from other people's, a tracker keeps the values that unknown saves carried, until their part is stored or refreshed.
+A refresh's time grows with the record as loading's does. A save's time grows with all that's unsaved, held or not.
 
 ## Timing
 An autosave is due 1 second after the last edit, or 10 seconds after the oldest unsent one if that's sooner. What wasn't stored is retried after 2 seconds, and that doubles up to a minute, though a new edit's save takes it along sooner. To change these, pass a `Timing` to `Tracker.new`. A `first_retry` of zero stays zero when it's doubled, so those retries never slow down.

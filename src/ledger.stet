@@ -2,6 +2,7 @@
 // here, with one entry for each field and each child, so the same few rules cover both.
 
 import sorted { SortedMap }
+import ./carried { Carried }
 import ./paths { FieldPath }
 
 // What's at a path. A `child` marks that a child exists, and its fields have their own entries.
@@ -43,7 +44,7 @@ pub type Ledger<V: Equal + Copy + Owned> {
   edits: SortedMap<FieldPath, Content<V>>,  // Only what differs from `confirmed`.
 
   // A save may have left these paths different from `confirmed`. Each has what those saves carried.
-  in_doubt: Map<FieldPath, List<Content<V>>> = Map(),
+  in_doubt: Map<FieldPath, Carried<V>> = Map(),
 }
   claim @confirmed.is_valid() and @edits.is_valid()
   claim every path: FieldPath {
@@ -167,9 +168,9 @@ pub fn Ledger.doubts_any(self, is_wanted: fn(FieldPath) -> Bool) -> Bool {
 }
 
 // Whether a save with an unknown outcome has carried this content since the path was last
-// confirmed.
+// confirmed, and it's still remembered.
 pub fn Ledger.may_have_stored(self, path: FieldPath, content: Content<V>) -> Bool {
-  @in_doubt.get(path) is some(carried) and carried.has(content)
+  @in_doubt.get(path) is some(possible) and possible.has(content)
 }
 
 pub spec fn Ledger.has_same_doubts(self, other: Ledger<V>) -> Bool {
@@ -271,9 +272,7 @@ pub fn Ledger.doubt(edit self, path: FieldPath, possible: Content<V>) {
     @is_in_doubt(other) == (other == path or (old self).is_in_doubt(other))
   }
 
-  // A retry adds nothing. Looking for older repeats would slow each save of a long outage.
-  edit carried = @in_doubt.get_or_insert(path, [])
-  if carried.last() != possible { carried.push(possible) }
+  @in_doubt.get_or_insert(path, Carried.new()).add(possible)
 }
 
 // Replaces a field's confirmed value. The field shows the new one, unless it's dirty.

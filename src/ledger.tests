@@ -42,7 +42,6 @@ test "what unknown saves carried is remembered until the path is confirmed" {
   expect ledger.may_have_stored(["a"], :value("first")) and ledger.may_have_stored(["a"], :absent)
   expect not ledger.may_have_stored(["a"], :value("other"))
   expect not ledger.may_have_stored(["b"], :value("first"))
-  expect ledger.in_doubt[["a"]].size == 2
 
   ledger.confirm(["a"], :value("stored"))
   ledger.doubt(["a"], :value("later"))
