@@ -574,7 +574,7 @@ pub fn Tracker.finish_save(
 
   claim if succeeds { @has_settled(old self, outcome, except, tidied) }
   claim if succeeds and (old @flight) is some(ended) {
-    ended.has_noted_unknowns(old @ledger, @ledger, outcome, except)
+    ended.has_noted_unknowns(old @ledger, @ledger, @shape, outcome, except, tidied)
   }
 
   claim every path: FieldPath { @holds_back(path) == (old self).holds_back(path) }

@@ -17,6 +17,30 @@ pub fn innermost(path: FieldPath, usual: Outcome, listed: Map<FieldPath, Outcome
   outcome
 }
 
+// Returns all that an unknown change may have left at a path, as far as its answer says.
+pub fn possible_contents<V: Equal + Copy + Owned>(
+  shape: Shape<V>,
+  path: FieldPath,
+  sent: Content<V>,
+  said: Outcome,
+  tidied: V?,
+) -> List<Content<V>> {
+  claim result.size <= 3
+  claim every content: Content<V> {
+    result.has(content) == accounts_for(shape, path, sent, said, tidied, content)
+  }
+
+  var possible: List<Content<V>> = [sent]
+  if sent is not :value(_) { return possible }
+  if tidied is some(value) { possible.push(:value(value)) }
+
+  // A field can only be refused in an unknown change if that's a put, which may have been stored
+  // without it.
+  if said is :refused and shape.default_at(path) is some(default) { possible.push(:value(default)) }
+
+  possible
+}
+
 // The terms of the claims
 
 pub spec fn listed_for(path: [Text], outcomes: [(FieldPath, Outcome)]) -> Outcome? {
@@ -58,6 +82,25 @@ pub spec fn stored_as<V: Equal + Copy + Owned>(
   tidied: [(FieldPath, V)],
 ) -> Content<V> {
   if sent is :value(_) and tidied_value(path, tidied) is some(value) { :value(value) } else { sent }
+}
+
+// Whether an answer accounts for a content at a path, given the outcome and any tidied value that
+// it has for that path.
+pub spec fn accounts_for<V: Equal + Copy + Owned>(
+  shape: Shape<V>,
+  path: FieldPath,
+  sent: Content<V>,
+  said: Outcome,
+  tidied: V?,
+  content: Content<V>,
+) -> Bool {
+  content == sent
+    or (sent is :value(_)
+      and content is :value(value)
+      and (tidied == value
+        or (said is :refused
+          and shape.part_at(path) is some(:field(default))
+          and default == value)))
 }
 
 // A path has the outcome that's listed for it, or else that of the part around it.

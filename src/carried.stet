@@ -13,6 +13,9 @@ pub type Carried<V: Equal + Copy + Owned> {
   has_child: Bool = false,
 }
   claim @values.size <= 32
+  claim every later in 0..@values.size {
+    every earlier in 0..later { @values[earlier] != @values[later] }
+  }
 
 pub fn Carried.new() -> Carried<V> { Carried {} }
 
@@ -24,7 +27,41 @@ pub fn Carried.has(self, content: Content<V>) -> Bool {
   }
 }
 
-pub fn Carried.add(edit self, content: Content<V>) {
+// Adds all that one save may have left, in order.
+pub fn Carried.add_all(edit self, contents: [Content<V>]) {
+  claim if contents.size <= 16 {
+    every content in contents { @has(content) }
+  }
+
+  claim every other: Content<V> {
+    contents.has(other) or @has(other) == (old self).has(other) or @may_have_forgotten(other)
+  }
+
+  for done, content in contents {
+    invariant if contents.size <= 16 {
+      every added in contents[..done] { @is_recent(added, done) }
+    }
+
+    invariant every other: Content<V> {
+      contents.has(other) or @has(other) == (old self).has(other) or @may_have_forgotten(other)
+    }
+
+    @add(content)
+  }
+}
+
+fn Carried.add(edit self, content: Content<V>) {
+  claim @is_recent(content, 1) and @values.size >= (old @values).size
+  claim every other: Content<V> {
+    other == content or @has(other) == (old self).has(other) or @may_have_forgotten(other)
+  }
+
+  claim every other: Content<V> {
+    every count in 0..16 {
+      if (old self).is_recent(other, count) { @is_recent(other, count + 1) }
+    }
+  }
+
   match content {
     :absent => @has_absence = true
     :child => @has_child = true
@@ -42,4 +79,20 @@ fn Carried.add_value(edit self, value: V) {
     if @values.size == first_count + latest_count { _ = @values.remove(first_count) }
     @values.push(value)
   }
+}
+
+// The terms of the claims
+
+// Whether a value is missing, and there's no room for it.
+pub spec fn Carried.may_have_forgotten(self, content: Content<V>) -> Bool {
+  content is :value(_) and not @has(content) and @values.size == 32
+}
+
+// Whether a content is remembered, and if it's a value, is among the first 16 or the latest
+// `count`.
+spec fn Carried.is_recent(self, content: Content<V>, count: Int) -> Bool {
+  @has(content)
+    and if content is :value(value) {
+      any at, known in @values { known == value and (at < 16 or at >= @values.size - count) }
+    }
 }

@@ -248,12 +248,7 @@ pub fn Ledger.confirm(edit self, path: FieldPath, sent: Content<V>) {
     @is_in_doubt(other) == (other != path and (old self).is_in_doubt(other))
   }
 
-  claim every other: FieldPath {
-    every content: Content<V> {
-      @may_have_stored(other, content)
-        == (other != path and (old self).may_have_stored(other, content))
-    }
-  }
+  claim every other: FieldPath { other == path or @remembers_the_same(old self, other) }
 
   // The path may have been edited since, even back to its old content, so it's compared anew.
   current = @current(path)
@@ -262,8 +257,8 @@ pub fn Ledger.confirm(edit self, path: FieldPath, sent: Content<V>) {
   @in_doubt.swap_remove(path)
 }
 
-// Records that a save with an unknown outcome may have left this content at a path.
-pub fn Ledger.doubt(edit self, path: FieldPath, possible: Content<V>) {
+// Records that a save with an unknown outcome may have left any of these at a path.
+pub fn Ledger.doubt(edit self, path: FieldPath, possible: [Content<V>]) {
   claim every other: FieldPath {
     @current(other) == (old self).current(other) and @saved(other) == (old self).saved(other)
   }
@@ -272,7 +267,12 @@ pub fn Ledger.doubt(edit self, path: FieldPath, possible: Content<V>) {
     @is_in_doubt(other) == (other == path or (old self).is_in_doubt(other))
   }
 
-  @in_doubt.get_or_insert(path, Carried.new()).add(possible)
+  claim every other: FieldPath { other == path or @remembers_the_same(old self, other) }
+  claim every content: Content<V> {
+    if possible.size <= 16 { @has_noted(old self, path, content, possible.has(content)) }
+  }
+
+  @in_doubt.get_or_insert(path, Carried.new()).add_all(possible)
 }
 
 // Replaces a field's confirmed value. The field shows the new one, unless it's dirty.
@@ -297,16 +297,22 @@ pub fn Ledger.tidy(edit self, path: FieldPath, value: V) {
   _ = @confirmed.put(path, stored)
 }
 
-// Whether an unknown save may have stored `content`, once another has sent `sent` and ended.
-pub spec fn is_still_possible<V: Equal + Copy + Owned>(
+pub spec fn Ledger.remembers_the_same(self, before: Ledger<V>, path: FieldPath) -> Bool {
+  identical(@in_doubt.get(path), before.in_doubt.get(path))
+}
+
+// Whether a content is remembered if an unknown save has just carried it. Any other is as it was,
+// unless it has been forgotten for lack of room.
+pub spec fn Ledger.has_noted(
+  self,
   before: Ledger<V>,
   path: FieldPath,
   content: Content<V>,
-  sent: Content<V>,
-  outcome: Outcome,
+  is_carried: Bool,
 ) -> Bool {
-  (before.may_have_stored(path, content) and outcome is not :stored)
-    or (content == sent and outcome is :unknown)
+  if is_carried { return @may_have_stored(path, content) }
+  @may_have_stored(path, content) == before.may_have_stored(path, content)
+    or (@in_doubt.get(path) is some(possible) and possible.may_have_forgotten(content))
 }
 
 // Returns the dirty paths at or inside a part, in order.

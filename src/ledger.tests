@@ -37,13 +37,13 @@ test "a part holds just the paths that start with it, however alike their names 
 
 test "what unknown saves carried is remembered until the path is confirmed" {
   var ledger = ledger_of([["a"], ["b"]])
-  for _ in 0..3 { ledger.doubt(["a"], :value("first")) }
-  ledger.doubt(["a"], :absent)
+  for _ in 0..3 { ledger.doubt(["a"], [:value("first")]) }
+  ledger.doubt(["a"], [:absent])
   expect ledger.may_have_stored(["a"], :value("first")) and ledger.may_have_stored(["a"], :absent)
   expect not ledger.may_have_stored(["a"], :value("other"))
   expect not ledger.may_have_stored(["b"], :value("first"))
 
   ledger.confirm(["a"], :value("stored"))
-  ledger.doubt(["a"], :value("later"))
+  ledger.doubt(["a"], [:value("later")])
   expect not ledger.may_have_stored(["a"], :value("first"))
 }

@@ -1,7 +1,7 @@
 // Turns the ledger's unsaved entries into the changes that a caller stores.
 
 import ./answers
-import ./ledger { Content, Ledger, Outcome, Write, is_still_possible }
+import ./ledger { Content, Ledger, Outcome, Write }
 import ./paths { FieldPath }
 import ./problems { Problem, check_comparable }
 import ./shape { Shape }
@@ -101,7 +101,10 @@ pub fn Flight.settle<V: Equal + Copy + Owned>(
   claim if fails { identical(ledger, old ledger) }
   claim if succeeds { @shows_tidied(old ledger, ledger, usual, except, tidied) }
   claim if succeeds { @has_settled(old ledger, ledger, usual, except, tidied) }
-  claim if succeeds { @has_noted_unknowns(old ledger, ledger, usual, except) }
+  claim if succeeds {
+    @has_noted_unknowns(old ledger, ledger, shape, usual, except, tidied)
+  }
+
   claim if succeeds { result == @is_all_stored(usual, except) }
 
   listed = @by_path(shape, except)
@@ -135,19 +138,10 @@ pub fn Flight.settle<V: Equal + Copy + Owned>(
     }
 
     invariant every other: FieldPath {
-      every content: Content<V> {
-        ledger.may_have_stored(other, content)
-          == if @sent.has(other) and not _rest.has(other) {
-            is_still_possible(
-              old ledger,
-              other,
-              content,
-              @sent[other],
-              @outcome_at(other, usual, except),
-            )
-          } else {
-            (old ledger).may_have_stored(other, content)
-          }
+      if @sent.has(other) and not _rest.has(other) {
+        @has_noted_at(old ledger, ledger, shape, other, usual, except, tidied)
+      } else {
+        ledger.remembers_the_same(old ledger, other)
       }
     }
 
@@ -166,16 +160,8 @@ pub fn Flight.settle<V: Equal + Copy + Owned>(
       }
       :refused => {}
       :unknown => {
-        ledger.doubt(path, sent)
-        if values.get(path) is some(value) { ledger.doubt(path, :value(value)) }
-
-        // A field can only be refused in an unknown change if that's a put, which may have been
-        // stored without it.
-        if sent is :value(_)
-            and answers.innermost(path, usual, listed) is :refused
-            and shape.default_at(path) is some(default) {
-          ledger.doubt(path, :value(default))
-        }
+        said = answers.innermost(path, usual, listed)
+        ledger.doubt(path, answers.possible_contents(shape, path, sent, said, values.get(path)))
       }
     }
   }
@@ -379,25 +365,63 @@ pub spec fn Flight.shows_tidied<V: Equal + Copy + Owned>(
 }
 
 // Whether the ledger remembers just what the unknown saves of each path have carried since it was
-// last confirmed.
+// last confirmed, as far as it has room.
 pub spec fn Flight.has_noted_unknowns<V: Equal + Copy + Owned>(
   self,
   before: Ledger<V>,
   after: Ledger<V>,
+  shape: Shape<V>,
   usual: Outcome,
   except: [(FieldPath, Outcome)],
+  tidied: [(FieldPath, V)],
 ) -> Bool {
   opaque
   every path: FieldPath {
-    every content: Content<V> {
-      after.may_have_stored(path, content)
-        == if @sent.has(path) {
-          is_still_possible(before, path, content, @sent[path], @outcome_at(path, usual, except))
-        } else {
-          before.may_have_stored(path, content)
-        }
+    if @sent.has(path) {
+      @has_noted_at(before, after, shape, path, usual, except, tidied)
+    } else {
+      after.remembers_the_same(before, path)
     }
   }
+}
+
+spec fn Flight.has_noted_at<V: Equal + Copy + Owned>(
+  self,
+  before: Ledger<V>,
+  after: Ledger<V>,
+  shape: Shape<V>,
+  path: FieldPath,
+  usual: Outcome,
+  except: [(FieldPath, Outcome)],
+  tidied: [(FieldPath, V)],
+) -> Bool {
+  match @outcome_at(path, usual, except) {
+    :stored => not after.is_in_doubt(path)
+    :refused => after.remembers_the_same(before, path)
+    :unknown => every content: Content<V> {
+      after.has_noted(
+        before,
+        path,
+        content,
+        @accounts_for(shape, path, content, usual, except, tidied),
+      )
+    }
+  }
+}
+
+// Whether this save counts as carrying a content for a path, if its change is unknown.
+pub spec fn Flight.accounts_for<V: Equal + Copy + Owned>(
+  self,
+  shape: Shape<V>,
+  path: FieldPath,
+  content: Content<V>,
+  usual: Outcome,
+  except: [(FieldPath, Outcome)],
+  tidied: [(FieldPath, V)],
+) -> Bool {
+  said = answers.said_of(path, usual, except)
+  @sent.get(path) is some(sent)
+    and answers.accounts_for(shape, path, sent, said, answers.tidied_value(path, tidied), content)
 }
 
 pub spec fn Flight.is_all_stored(self, usual: Outcome, except: [(FieldPath, Outcome)]) -> Bool {

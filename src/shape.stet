@@ -69,6 +69,12 @@ pub fn Shape.check_child(self, path: [Text]) fails Problem {
 
 // Returns a field's default, or none if the path isn't a field.
 pub fn Shape.default_at<V: Copy + Owned>(self, path: [Text]) -> V? {
+  claim if result is some(default) {
+    identical(@part_at(path), some(:field(default)))
+  } else {
+    not @is_field(path)
+  }
+
   if @find(path) is some(:field(default)) { default } else { none }
 }
 
