@@ -873,6 +873,20 @@ internal spec fn Tracker.may_have_stored(
   @ledger.may_have_stored(path, content)
 }
 
+// Whether an answer leaves a path of the save in flight unknown, and accounts for this content.
+internal spec fn Tracker.may_leave(
+  self,
+  path: FieldPath,
+  content: ledger.Content<V>,
+  usual: Outcome,
+  except: [(FieldPath, Outcome)],
+  tidied: [(FieldPath, V)],
+) -> Bool {
+  @flight is some(flight)
+    and flight.outcome_at(path, usual, except) is :unknown
+    and flight.accounts_for(@shape, path, content, usual, except, tidied)
+}
+
 internal spec fn Tracker.shown(self, path: FieldPath) -> ledger.Content<V> { @ledger.current(path) }
 
 internal spec fn Tracker.holds_back(self, path: FieldPath) -> Bool {

@@ -184,7 +184,7 @@ pub fn confirms_only_whole_changes(
   after = form.inspect(path)
   proof_only(
     if storage.is_said_to_be_stored(save, usual, except, path) {
-      after.saved == (answers.tidied_value(path, tidied) else before.value)
+      after.saved == before.value.map(sent => answers.tidied_value(path, tidied) else sent)
         and after.value == after.saved
         and not after.is_in_doubt
     } else {
@@ -226,11 +226,13 @@ pub fn never_takes_tidying_for_a_conflict(
   claim if succeeds { result }
 
   save = form.begin_save() else return proof_only(true)
+  spec is_stored =
+    form.shown(path) is :value(_) and storage.is_said_to_be_stored(save, usual, except, path)
+  prove if is_stored { form.is_sending_entry(path) }
   for change in during { try_edit(edit form, change, now) }
 
   proof form.storing_goes_by_changes(save, usual, except, path)
   form.finish_save(save, usual, now, except, tidied)
-  spec is_stored = storage.is_said_to_be_stored(save, usual, except, path)
   for change in later {
     invariant if is_stored and answers.tidied_value(path, tidied) is some(value) {
       form.confirmed(path) == :value(value) and not form.has_conflict(path)
@@ -248,6 +250,41 @@ pub fn never_takes_tidying_for_a_conflict(
       not form.has_conflict(path)
     }
   )
+}
+
+// Hears an answer that leaves a field's change unknown, with any edits during that save and after
+// it, and then refreshes. Returns whether the field isn't in conflict, if the server has a value
+// that the answer accounts for.
+pub fn never_blames_others_for_my_own_save(
+  edit form: Tracker<Text>,
+  path: FieldPath,
+  during: [Edit],
+  usual: Outcome,
+  except: [(FieldPath, Outcome)],
+  tidied: [(FieldPath, Text)],
+  later: [Edit],
+  contents: Snapshot<Text>,
+  found: Content<Text>,
+  now: MonotonicTime,
+) -> ProofOnly<Bool> {
+  claim if succeeds { result }
+
+  save = form.begin_save() else return proof_only(true)
+  for change in during { try_edit(edit form, change, now) }
+
+  spec is_mine = form.may_leave(path, found, usual, except, tidied)
+  form.finish_save(save, usual, now, except, tidied)
+  for change in later {
+    invariant if is_mine {
+      form.may_have_stored(path, found) and not form.has_conflict(path)
+    }
+
+    try_edit(edit form, change, now)
+  }
+
+  token = form.begin_refresh()
+  form.finish_refresh(token, contents, now)
+  proof_only(if is_mine and form.confirmed(path) == found { not form.has_conflict(path) })
 }
 
 // Returns whether the three calls that say if a field is dirty all agree with its two values.
@@ -538,6 +575,11 @@ fn try_call(edit form: Tracker<Text>, call: Call, now: MonotonicTime) -> Save<Te
 
 fn try_edit(edit form: Tracker<Text>, change: Edit, now: MonotonicTime) {
   claim form.is_saving() == (old form).is_saving()
+  claim every path: FieldPath {
+    form.confirmed(path) == (old form).confirmed(path)
+      and if form.has_conflict(path) { (old form).has_conflict(path) }
+  }
+
   claim every save: Save<Text> {
     if (old form).is_sending(save) { form.is_sending(save) }
   }

@@ -2,7 +2,6 @@
 
 part proofs/nesting
 
-import ./answers
 import ./ledger { Content, Ledger, Write }
 import ./paths { FieldPath }
 import ./saves { Change, Flight, Save }

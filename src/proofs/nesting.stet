@@ -167,22 +167,25 @@ pub proof fn settling_is_sound<V: Equal + Copy + Owned>(
   }
 
   // Tidying only puts one value in place of another.
-  prove every path: FieldPath {
-    after.current(path) == before.current(path)
-      or (after.current(path) is :value(_) and before.current(path) is :value(_))
-  }
+  prove every path: FieldPath { is_same_kind(after.current(path), before.current(path)) }
 
   prove every path: FieldPath {
-    after.saved(path)
-      == if flight.outcome_at(path, usual, except) is :stored {
-        answers.stored_as(path, flight.held(before, path), tidied)
+    is_same_kind(
+      after.saved(path),
+      if flight.outcome_at(path, usual, except) is :stored {
+        flight.held(before, path)
       } else {
         before.saved(path)
-      }
+      },
+    )
   }
 
   prove is_record(shape, path => after.saved(path))
   prove is_record(shape, path => after.current(path))
+}
+
+spec fn is_same_kind<V: Equal + Copy + Owned>(first: Content<V>, second: Content<V>) -> Bool {
+  first == second or (first is :value(_) and second is :value(_))
 }
 
 // All that's saved inside a child is sent along with it, so a change leaves nothing out.

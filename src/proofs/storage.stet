@@ -15,6 +15,10 @@ pub proof fn settling_keeps_agreement<V: Equal + Copy + Owned>(
   require flight.is_sent_as(save, before),
     flight.has_settled(before, settled, usual, except, tidied)
   require flight.is_carried_by(save.changes), agrees(before, path, held)
+  require every outer, _ in flight.sent {
+    if outer.is_prefix_of(path) { flight.sent.has(path) or before.saved(path) is :absent }
+  }
+
   claim agrees(settled, path, after(save, usual, except, tidied, leftover, path, held))
 
   // The change around a path is the one whose outcome it gets, and stores what it held.
