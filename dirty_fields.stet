@@ -56,6 +56,9 @@ pub type Tracker<V: Equal + Copy + Owned> {
   // Only what's dirty is in conflict, and the index of what can be sent is up to date.
   claim @held.matches(@ledger)
 
+  // A deleted child's contents are only kept while it's in my record and isn't saved.
+  claim @deleted.is_sound(@shape, @ledger)
+
   // No save overwrites a conflict.
   claim if @flight is some(flight) {
     every path, _ in flight.sent { not @held.has_conflict_within(path) }
@@ -362,6 +365,7 @@ pub fn Tracker.remove(edit self, child: FieldPath, now: MonotonicTime) fails Pro
   if changed {
     @held.update(@ledger, child)
     @deleted.update(@ledger, child)
+    proof @deleted.updating_is_sound(old @deleted, @shape, old @ledger, @ledger, child)
     @note_edit(now)
   }
 }
@@ -404,12 +408,15 @@ pub fn Tracker.revert(edit self, path: FieldPath, now: MonotonicTime) fails Prob
   if changed {
     @held.update(@ledger, part)
     @deleted.update(@ledger, part)
+    proof @deleted.updating_is_sound(old @deleted, @shape, old @ledger, @ledger, part)
     @note_edit(now)
   }
 }
 
 // Whether a part differs from what reverting it takes to be saved.
 fn Tracker.can_revert(self, part: FieldPath) -> Bool {
+  claim result == @has_strayed_within(part)
+
   if @deleted.child_around(part) is none { return @ledger.has_dirty_within(part) }
   @ledger.differs_from(@deleted.baseline(@ledger, part), part)
 }
@@ -425,12 +432,13 @@ fn Tracker.reverted_entries(self, part: FieldPath) -> List<Write<V>> fails Probl
           == if @is_never_saved(part) {
             snapshots.fresh(@shape, part, path)
           } else {
-            @ledger.saved(path)
+            @last_saved(part, path)
           }
       }
     }
   }
 
+  proof @last_saved_is_whole(part)
   if @is_in_new_child(part) {
     snapshots.expand(Snapshot {}, part, @shape)
   } else {
@@ -442,7 +450,7 @@ fn Tracker.reverted_entries(self, part: FieldPath) -> List<Write<V>> fails Probl
 fn Tracker.is_in_new_child(self, part: FieldPath) -> Bool {
   claim result == @is_never_saved(part)
 
-  proof nesting.sound_means_records(@shape, @ledger, @flight)
+  proof @last_saved_is_whole(part)
   @shape.children_along(part).last() is some(child)
     and child != part
     and @deleted.baseline(@ledger, part).saved(child) is :absent
@@ -605,6 +613,7 @@ pub fn Tracker.finish_save(
   @held.update(@ledger, [])
   proof @held.saving_keeps_holds(old @held, old @ledger, @ledger)
   @deleted.update(@ledger, [])
+  proof @deleted.updating_is_sound(old @deleted, @shape, old @ledger, @ledger, [])
   @flight = none
   if @is_idle() {
     @schedule.note_idle()
@@ -672,6 +681,7 @@ pub fn Tracker.finish_refresh(edit self, token: Refresh, contents: Snapshot<V>, 
 
   @held = Holds.new(merged, merge.conflicts(@ledger, @held, merged))
   @deleted.note_refresh(@ledger, merged)
+  proof @deleted.refreshing_is_sound(old @deleted, @shape, @ledger, merged)
   @ledger = merged
   @refresh = none
   if @is_idle() {
@@ -710,13 +720,25 @@ pub fn Tracker.keep_mine(edit self, path: FieldPath, now: MonotonicTime) fails P
 // What `other` is to hold once the part at `path` is reverted.
 spec fn Tracker.reverted(self, path: FieldPath, other: FieldPath) -> ledger.Content<V> {
   opaque
-  if not @differs_within(path)
+  if not @has_strayed_within(path)
       or not (path.is_prefix_of(other) or @share_a_removed_child(path, other)) {
     @ledger.current(other)
   } else if @exists(path) and @is_never_saved(path) {
     snapshots.fresh(@shape, path, other)
   } else {
-    @ledger.saved(other)
+    @last_saved(path, other)
+  }
+}
+
+// What reverting `part` takes to be saved at `path`. Inside a deleted child, that's what the child
+// held when it was last confirmed.
+spec fn Tracker.last_saved(self, part: FieldPath, path: FieldPath) -> ledger.Content<V> {
+  @deleted.last_saved(@ledger, part, path)
+}
+
+spec fn Tracker.has_strayed_within(self, part: FieldPath) -> Bool {
+  any inner: FieldPath {
+    part.is_prefix_of(inner) and @ledger.current(inner) != @last_saved(part, inner)
   }
 }
 
@@ -735,10 +757,13 @@ spec fn Tracker.share_a_removed_child(self, path: FieldPath, other: FieldPath) -
   }
 }
 
-// Whether a part isn't a child, but is inside one that isn't saved.
+// Whether a part isn't a child, but is inside one with nothing to go back to.
 spec fn Tracker.is_never_saved(self, path: FieldPath) -> Bool {
   not @shape.is_child(path) and any child: FieldPath {
-    @shape.is_child(child) and child.is_prefix_of(path) and @ledger.saved(child) is :absent
+    @shape.is_child(child)
+      and child.is_prefix_of(path)
+      and (@deleted.child_around(path) else []).is_prefix_of(child)
+      and @last_saved(path, child) is :absent
   }
 }
 

@@ -334,6 +334,10 @@ pub fn Ledger.has_dirty_within(self, part: FieldPath) -> Bool {
 
 // Whether a part holds anything other than what another ledger has saved there.
 pub fn Ledger.differs_from(self, other: Ledger<V>, part: FieldPath) -> Bool {
+  claim result == any path: FieldPath {
+    part.is_prefix_of(path) and @current(path) != other.saved(path)
+  }
+
   inside = @present_within(part) + paths_within(other.confirmed, part)
   inside.any(path => @current(path) != other.saved(path))
 }
@@ -351,6 +355,15 @@ pub fn Ledger.saved_within(self, part: FieldPath) -> List<Write<V>> {
   }
 
   within(@confirmed, part).map((path, content) => Write { path, content })
+}
+
+// Returns a ledger with just the confirmed entries of a part.
+pub fn Ledger.saved_part(self, part: FieldPath) -> Ledger<V> {
+  claim every path: FieldPath {
+    if part.is_prefix_of(path) { result.saved(path) == @saved(path) }
+  }
+
+  Ledger.new(@saved_within(part))
 }
 
 // Returns the paths at or inside a part that hold something now, in order.

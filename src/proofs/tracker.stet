@@ -9,11 +9,12 @@ proof fn Tracker.reverting_is_safe(self, path: FieldPath) {
     }
   }
 
-  claim @shape.describes(path) or not @differs_within(path)
+  claim @shape.describes(path) or not @has_strayed_within(path)
   claim every other: FieldPath {
-    @differs_within(path) or @reverted(path, other) == @ledger.current(other)
+    @has_strayed_within(path) or @reverted(path, other) == @ledger.current(other)
   }
 
+  @last_saved_is_whole(path)
   prove every other: FieldPath {
     if path.is_prefix_of(other) and not @shape.describes(path) { not @shape.describes(other) }
   } by {
@@ -21,9 +22,24 @@ proof fn Tracker.reverting_is_safe(self, path: FieldPath) {
   }
 }
 
+proof fn Tracker.last_saved_is_whole(self, part: FieldPath) {
+  claim not @shape.is_child([])
+  claim nesting.is_record_within(
+    @shape,
+    @deleted.child_around(part) else [],
+    path => @last_saved(part, path),
+  )
+  claim if @deleted.child_around(part) is some(child) {
+    @shape.is_child(child) and @ledger.is_added(child) and @last_saved(part, child) is :child
+  }
+
+  nesting.sound_means_records(@shape, @ledger, @flight)
+  @deleted.baseline_is_whole(@shape, @ledger, part)
+}
+
 // `part` is the outermost removed child on the way to `path`, or else `path` itself.
 proof fn Tracker.reverting_replaces(self, path: FieldPath, part: FieldPath) {
-  require @differs_within(path),
+  require @has_strayed_within(path),
     part.is_prefix_of(path),
     nesting.is_reachable(@shape, @ledger, part)
   require if @exists(path) {
@@ -39,9 +55,12 @@ proof fn Tracker.reverting_replaces(self, path: FieldPath, part: FieldPath) {
       } else if @is_never_saved(part) {
         snapshots.fresh(@shape, part, other)
       } else {
-        @ledger.saved(other)
+        @last_saved(part, other)
       }
   }
+
+  nesting.sound_means_records(@shape, @ledger, @flight)
+  prove @deleted.child_around(part) == @deleted.child_around(path) by { @last_saved_is_whole(path) }
 }
 
 // A server that did as the outcomes say has what's now confirmed, wherever that isn't in doubt.
