@@ -1,13 +1,12 @@
 # Notes
 
 ## Open questions about the spec
-1. Should a field show the server's tidied value if I've edited it since the save began? The ticket on tidied values says that the field shows it, with no exception, but that would break rule 2. So my edit stays, as does my removal of its child, and only the saved value becomes the tidied one.
-2. Should a field that I change back during a save be sent again if the server tidies what was sent into that same value, as from " Picnic " to "Picnic"? Rule 3 says so, but the field then equals its saved value, and rule 4 keeps it out of a save. The server has what I see, so it isn't sent.
+None.
 
 ## Rules that must always hold
 1. A field is dirty exactly when it differs from its last confirmed value.
 2. Confirming a save never clears a later, different edit.
-3. A field that I change back during a save is sent again if that save succeeds, unless the server says that it stored that very value (question 2).
+3. A field that I change back during a save is sent again if that save succeeds, unless the server says that it stored that very value.
 4. A save holds all that changed, apart from held changes, and nothing else. Only the parts that were stored count as saved.
 5. When I'm told that everything is saved, the server has what I see, even if it kept only part of a new child, or tidied a stored change and said so. Others may have written to it up to the last accepted refresh's read.
 6. My work never waits forever: an autosave comes due even if I keep typing or a save fails. Only a held change waits for me.
@@ -17,7 +16,7 @@
 10. A refresh never loses an edit of mine that isn't confirmed, and a stale one never undoes a save.
 11. No save overwrites a conflicting change of someone else's until I've settled it.
 12. If I had nothing unsaved, then after a refresh I see just what the server sent, and all is saved.
-13. Once a change is stored, each field's saved value is the one that the server says it stored.
+13. Once a change is stored, the saved value of each field that it set or put is the one that the server says it stored.
 14. A refresh never takes that tidying for someone else's change.
 15. Someone else's deleting a child never makes reverting one of its fields lose the value that I last had saved.
 16. A refresh never blames someone else for a value that an answer to my own save accounts for, while that's remembered.
@@ -42,5 +41,7 @@
 - A conflict that has ended doesn't come back if I make the same edit again. One that hasn't ended lasts even if the server goes back to its earlier value.
 - If the server kept only part of a child, and the answer doesn't account for what it left, a refresh can't tell that from someone else's change. Refusing a child inside a put accounts for its fields' defaults, but not for its absence.
 - An unknown save's values for a field are remembered in this order: the one that was sent, the tidied one, and the default. A field's absence isn't a value, so it takes none of the 32 places and is never forgotten.
+- A later, different edit or a removal stays when a value is tidied. Only the saved value becomes the tidied one.
+- A field that's changed back to the very value that the server stored is clean, and isn't sent again.
 - A field that I edit during a save, and then put back to what was sent, shows the tidied value.
 - If an answer has several faults, it fails with the first in `except`, or else the first in `tidied`.

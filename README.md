@@ -162,11 +162,12 @@ The proofs hold for records of any shape whose values are Text. Other kinds of v
 - `Tracker.new` and `add` give each field the value that you passed or else its default, and create just the children that you listed or implied.
 - `set` changes just its field. `remove` takes away just its child and all that's in it. `add` creates its child, and changes nothing outside it.
 - `add` is accepted exactly when its child is described and missing, the children around it exist, and its contents list only described children and fields, with no field twice.
-- `revert` brings back every saved value in its part, and changes nothing that exists outside it. If the part is dirty, a removed child around it comes back whole. A dirty field or group in a child that isn't saved gets its defaults.
+- `revert` brings back every saved value in its part, and changes nothing that exists outside it. If the part is dirty, a removed child around it comes back whole. A dirty field or group in a child that isn't saved gets its defaults. Inside a child that a refresh found deleted, all of that goes by the contents that were kept for it.
+- If a refresh finds a field's child deleted, reverting that field gives the value that it last had saved. That holds whatever calls come between, until the field leaves your record or has a saved value again.
 
 **Saving**
-- A change is confirmed exactly when the answer says that all of it was stored. Each of its fields is then confirmed with its tidied value if one is listed, or else with what it held when the save began. Nothing else but a refresh changes a confirmed value.
-- `finish_save` accepts an answer exactly when its save equals the one in flight, `except` lists only described paths that touch that save's changes, and `tidied` only fields that it set or put, with no path twice in either list. Each change then gets the outcome that's described above.
+- A change is confirmed exactly when the answer says that all of it was stored. Each field that it set or put is then confirmed with its tidied value if one is listed, or else with what it held when the save began. Nothing else but a refresh changes a confirmed value.
+- `finish_save` accepts an answer exactly when its save equals the one in flight, `except` lists only described paths that touch that save's changes, and `tidied` only described fields, with no path twice in either list. Each change then gets the outcome that's described above.
 - An answer to a save that isn't in flight fails with `not_in_flight` and the id that was given, and changes nothing.
 - Beginning a save never changes what the record holds. Ending one changes a field only to show its tidied value, and does so just if its change is confirmed and it still holds what was sent. So a later, different edit is kept, and is dirty unless it equals what's then confirmed.
 - If nothing is edited during a save and all of it is stored, no other save is due or can begin, whatever was tidied.
@@ -179,14 +180,16 @@ Whenever `is_all_saved` is true, the server has what the user sees. That holds a
 - Nobody else, not even an earlier tracker, has written to the record since you read it for the last accepted refresh, or for loading if there has been none.
 - What you load or refresh with is what the server had, and a field that you leave out has its default there. A refresh's contents are read after it begins.
 - The server stores changes as "Storing a save" says. src/storage.stet describes that server.
-- The outcomes that you report are true of the save that you pass, and you list every value that the server tidied in a stored change, just as it was stored.
+- The outcomes that you report are true of the save that you pass, and you list every value that the server tidied in a stored change, just as it was stored. If it changed a field that the save didn't set or put, that counts as someone else's write.
 - A request reaches the server before the next save or refresh begins, or never.
 
 **Refreshing**
 - `begin_refresh` is refused exactly when a save is in flight. `finish_refresh` is accepted exactly when its token isn't stale, and its contents list only described children and fields, with no field twice. A refused call changes nothing, so a stale refresh never undoes a save.
 - A refresh never changes a field that's dirty or in doubt, and never undoes your unconfirmed adding or removing of a child. The rest of a child that you've edited may still change. If all was saved, the record then holds just what the server sent, and all is still saved.
 - A refresh confirms, shows and puts in conflict just what's described above, and a conflict lasts just as long as it says there.
-- Once a field is confirmed with a tidied value, the next refresh doesn't put it in conflict for having that value, unless it has been saved again. Edits during the save or after it make no difference. This doesn't cover a change that counts as unknown, such as a new child with one refused field.
+- Once a field is confirmed with a tidied value, the next refresh doesn't put it in conflict for having that value, unless it has been saved again. Edits during the save or after it make no difference.
+- If a change counts as unknown, the same goes for the value that it sent, the one that the answer lists as tidied, and the default of a refused field in a put.
+- At most 32 values of unknown saves are remembered for a field, with no repeats. Until it's stored or refreshed, one is only forgotten if 32 others are kept.
 - No save has a change at, inside or around a conflict, whatever calls come between, until that's no longer dirty or `keep_mine` frees it. Only a refresh finds a conflict, so a save can still overwrite a change that no refresh has seen.
 - `held_paths` gives just the changes with a conflict at or inside them, sorted and with no repeats. `keep_mine` takes any described path, frees just the changes that it touches, and changes nothing if there are none.
 
@@ -202,9 +205,10 @@ The tests run the tracker beside a plain model, on generated shapes of record, w
 - That `Tracker.new` reads your description rightly, with its names, nesting and defaults. The proofs start from what it read.
 - Which calls of `Tracker.new` are refused. Which `Problem` a call fails with, apart from `not_in_flight` and `stale_refresh`.
 - That NaN is refused as a tidied value.
+- That the values remembered after a long outage are just the first 16 and the latest 16.
 - That `is_all_saved` turns true again once your edits are stored or undone.
 - That a refresh never blames someone else for what your own unknown `:put` or `:remove` deleted. The proof covers just the parts that were saved or in doubt when that save began.
 - The order of a save's changes and of a snapshot's lists, and that a snapshot has no repeats.
 - That no call panics. This is proved only of `get`, and the other proofs say nothing of a call that does.
 
-test/importer.sh checks that a program which imports the package can be proved and run, with values that aren't Text.
+test/importer.sh checks that a program which imports the package can be proved and run, with values that aren't Text. test/outage.stet edits a 500 KB text through 1,200 unknown saves. Measured by hand, it peaks at 17 MiB.

@@ -95,6 +95,9 @@ pub type Tracker<V: Equal + Copy + Owned> {
     }
   }
 
+  // Nothing but a refresh changes what a field that's only mine is reverted to.
+  claim every pub method except [finish_refresh] { @keeps_last_saved(old self) }
+
   // Editing can't change what a save in flight will confirm.
   claim every pub method except [finish_save] {
     if (old @flight) is not none { identical(@flight, old @flight) }
@@ -367,6 +370,7 @@ pub fn Tracker.remove(edit self, child: FieldPath, now: MonotonicTime) fails Pro
     @deleted.update(@ledger, child)
     proof @deleted.updating_is_sound(old @deleted, @shape, old @ledger, @ledger, child)
     @note_edit(now)
+    proof @editing_keeps_last_saved(old self, child)
   }
 }
 
@@ -410,6 +414,7 @@ pub fn Tracker.revert(edit self, path: FieldPath, now: MonotonicTime) fails Prob
     @deleted.update(@ledger, part)
     proof @deleted.updating_is_sound(old @deleted, @shape, old @ledger, @ledger, part)
     @note_edit(now)
+    proof @editing_keeps_last_saved(old self, part)
   }
 }
 
@@ -623,6 +628,8 @@ pub fn Tracker.finish_save(
     @schedule.note_failure(now)
     prove @schedule.has_backed_off(old @schedule, now)
   }
+
+  proof @saving_keeps_last_saved(old self, outcome, except, tidied)
 }
 
 // Refreshing
@@ -669,6 +676,13 @@ pub fn Tracker.finish_refresh(edit self, token: Refresh, contents: Snapshot<V>, 
 
   claim if succeeds and (old self).is_all_saved() { @is_all_saved() and @holds([], contents) }
 
+  // A field that I still have can be reverted as before, even if its child has been deleted.
+  claim every field: FieldPath {
+    if @is_only_mine(field) and (old self).last_saved(field, field) is :value(_) {
+      @last_saved(field, field) == (old self).last_saved(field, field)
+    }
+  }
+
   if @refresh != token { fail :stale_refresh }
   writes = snapshots.expand(contents, [], @shape)
   theirs = Ledger.new(writes)
@@ -683,6 +697,14 @@ pub fn Tracker.finish_refresh(edit self, token: Refresh, contents: Snapshot<V>, 
   @deleted.note_refresh(@ledger, merged)
   proof @deleted.refreshing_is_sound(old @deleted, @shape, @ledger, merged)
   @ledger = merged
+  prove every field: FieldPath {
+    if @is_only_mine(field) and (old self).last_saved(field, field) is :value(_) {
+      @last_saved(field, field) == (old self).last_saved(field, field)
+    }
+  } by {
+    @deleted.refreshing_keeps_values(old @deleted, @shape, old @ledger, @ledger, field)
+  }
+
   @refresh = none
   if @is_idle() {
     @schedule.note_idle()
@@ -732,8 +754,31 @@ spec fn Tracker.reverted(self, path: FieldPath, other: FieldPath) -> ledger.Cont
 
 // What reverting `part` takes to be saved at `path`. Inside a deleted child, that's what the child
 // held when it was last confirmed.
-spec fn Tracker.last_saved(self, part: FieldPath, path: FieldPath) -> ledger.Content<V> {
+internal spec fn Tracker.last_saved(self, part: FieldPath, path: FieldPath) -> ledger.Content<V> {
   @deleted.last_saved(@ledger, part, path)
+}
+
+// Whether a field is in my record, and has no saved value.
+internal spec fn Tracker.is_only_mine(self, field: FieldPath) -> Bool {
+  @ledger.current(field) is :value(_) and @ledger.saved(field) is :absent
+}
+
+// Whether the save in flight has a change around a field, and no value for it.
+internal spec fn Tracker.is_deleting(self, field: FieldPath) -> Bool {
+  @flight is some(flight)
+    and flight.sent.get(field) is not some(:value(_))
+    and any outer, _ in flight.sent { outer.is_prefix_of(field) }
+}
+
+// Whether each field that's still only mine is reverted to the same value, unless my own save was
+// deleting it.
+spec fn Tracker.keeps_last_saved(self, before: Tracker<V>) -> Bool {
+  opaque
+  every field: FieldPath {
+    if @is_only_mine(field) and before.is_only_mine(field) and not before.is_deleting(field) {
+      @last_saved(field, field) == before.last_saved(field, field) and not @is_deleting(field)
+    }
+  }
 }
 
 spec fn Tracker.has_strayed_within(self, part: FieldPath) -> Bool {

@@ -497,17 +497,27 @@ pub fn a_deletion_never_loses_a_saved_value(
   form.finish_refresh(token, contents, now)
   if not is_only_mine(form, path) { return true }
   for call in calls {
+    invariant form.is_only_mine(path) and goes_back_to(form, path, saved)
+
     _ = try_call(edit form, call, now)
     if not is_only_mine(form, path) { return true }
   }
 
+  proof form.field_reverts_to_last_saved(path)
   form.revert(path, now) catch _ { return false }
   form.inspect(path).value == saved
 }
 
+spec fn goes_back_to(form: Tracker<Text>, path: FieldPath, value: Text) -> Bool {
+  form.last_saved(path, path) == :value(value) and not form.is_deleting(path)
+}
+
 // Whether a field is in my record, and has no saved value.
 fn is_only_mine(form: Tracker<Text>, path: FieldPath) -> Bool {
+  claim if succeeds { result == form.is_only_mine(path) }
+
   field = form.inspect(path)
+  proof form.entries_fit(path)
   field.value is not none and field.saved is none
 }
 
@@ -547,6 +557,16 @@ fn try_call(edit form: Tracker<Text>, call: Call, now: MonotonicTime) -> Save<Te
   claim every path: FieldPath {
     if (old form).has_conflict(path) and form.shown(path) != form.confirmed(path) {
       form.has_conflict(path) or (call is :keep_mine(part) and (old form).is_freed_by(path, part))
+    }
+  }
+
+  claim every path: FieldPath {
+    every value: Text {
+      if (old form).is_only_mine(path)
+          and form.is_only_mine(path)
+          and goes_back_to(old form, path, value) {
+        goes_back_to(form, path, value)
+      }
     }
   }
 

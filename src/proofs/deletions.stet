@@ -94,3 +94,62 @@ proof fn Deletions.found_child_is_whole(
 
   earlier.baseline_is_whole(shape, before, child)
 }
+
+// Forgetting other children doesn't change what a path is reverted to.
+pub proof fn Deletions.updating_keeps_values(
+  self,
+  earlier: Deletions<V>,
+  shape: Shape<V>,
+  before: Ledger<V>,
+  after: Ledger<V>,
+  part: FieldPath,
+  path: FieldPath,
+) {
+  require earlier.is_sound(shape, before), @is_left_of(earlier, after, part)
+  require after.saved(path) == before.saved(path)
+  require every child: FieldPath {
+    if child.is_prefix_of(path) and before.is_added(child) { after.is_added(child) }
+  }
+
+  claim @last_saved(after, path, path) == earlier.last_saved(before, path, path)
+
+  prove every child: FieldPath { @is_around(child, path) == earlier.is_around(child, path) }
+  prove @child_around(path) == earlier.child_around(path)
+}
+
+// A field keeps its own deleted child, or else the change around it inherits its value.
+pub proof fn Deletions.refreshing_keeps_values(
+  self,
+  earlier: Deletions<V>,
+  shape: Shape<V>,
+  before: Ledger<V>,
+  after: Ledger<V>,
+  field: FieldPath,
+) {
+  require earlier.is_sound(shape, before), @has_noted_refresh(earlier, before, after)
+  require nesting.is_sound(shape, before, none), nesting.is_sound(shape, after, none)
+  require every path: FieldPath { not after.is_in_doubt(path) }
+  require after.current(field) is :value(_), after.saved(field) is :absent
+  require earlier.last_saved(before, field, field) is :value(_)
+  claim @last_saved(after, field, field) == earlier.last_saved(before, field, field)
+
+  change = after.change_around(field) else field
+  nesting.unsaved_field_is_in_an_addition(shape, after, change, field)
+  unfold @has_noted_refresh(earlier, before, after)
+  if earlier.child_around(field) is some(child) and after.is_added(child) {
+    prove @child_around(field) == child
+  } else {
+    prove earlier.child_around(change) == earlier.child_around(field)
+        and not earlier.has(change) by {
+      nesting.sound_means_records(shape, before, none)
+      earlier.baseline_is_whole(shape, before, field)
+    }
+
+    prove earlier.is_found(before, after, change) by {
+      nesting.sound_means_records(shape, before, none)
+      earlier.baseline_is_whole(shape, before, field)
+    }
+
+    prove @child_around(field) == change
+  }
+}

@@ -227,3 +227,24 @@ proof fn change_is_whole<V: Equal + Copy + Owned>(
     shape.nothing_is_inside_a_field(change.path, path)
   }
 }
+
+// With nothing in doubt, the change around a field that has no saved value adds a child, and so all
+// the children between them.
+pub proof fn unsaved_field_is_in_an_addition<V: Equal + Copy + Owned>(
+  shape: Shape<V>,
+  now: Ledger<V>,
+  change: FieldPath,
+  field: FieldPath,
+) {
+  require is_sound(shape, now, none), now.is_change(change), not now.is_in_doubt(change)
+  require change.is_prefix_of(field), now.current(field) is :value(_), now.saved(field) is :absent
+  claim shape.is_child(change) and change.size < field.size
+  claim every child: FieldPath {
+    if shape.is_child(child) and change.is_prefix_of(child) and child.is_prefix_of(field) {
+      now.is_added(child)
+    }
+  }
+
+  sound_means_records(shape, now, none)
+  if shape.is_field(change) { shape.nothing_is_inside_a_field(change, field) }
+}

@@ -128,3 +128,72 @@ internal proof fn Tracker.entries_fit(self, path: FieldPath) {
     @shape.follows_in_stages(path, inner)
   }
 }
+
+// An edit only forgets the children that it takes out of my record.
+proof fn Tracker.editing_keeps_last_saved(self, before: Tracker<V>, part: FieldPath) {
+  require @deleted.is_left_of(before.deleted, @ledger, part),
+    identical(@flight, before.flight),
+    identical(@shape, before.shape)
+  require every path: FieldPath { @ledger.saved(path) == before.ledger.saved(path) }
+  claim @keeps_last_saved(before)
+
+  nesting.sound_means_records(@shape, @ledger, @flight)
+  nesting.sound_means_records(before.shape, before.ledger, before.flight)
+  prove every field: FieldPath {
+    if @is_only_mine(field) { @last_saved(field, field) == before.last_saved(field, field) }
+  } by {
+    @deleted.updating_keeps_values(
+      before.deleted, before.shape, before.ledger, @ledger, part, field,
+    )
+  }
+}
+
+// A field is stored along with any child around it, so if it isn't, none of those is forgotten.
+proof fn Tracker.saving_keeps_last_saved(
+  self,
+  before: Tracker<V>,
+  outcome: Outcome,
+  except: [(FieldPath, Outcome)],
+  tidied: [(FieldPath, V)],
+) {
+  require @deleted.is_left_of(before.deleted, @ledger, []), @flight is none
+  require @has_settled(before, outcome, except, tidied)
+  require every path: FieldPath {
+    (@ledger.current(path) is :child) == (before.ledger.current(path) is :child)
+  }
+
+  claim @keeps_last_saved(before)
+
+  if before.flight is some(ended) {
+    prove not ended.sent.has([])
+    prove every field: FieldPath {
+      if @is_only_mine(field) and before.is_only_mine(field) and not before.is_deleting(field) {
+        @last_saved(field, field) == before.last_saved(field, field)
+      }
+    } by {
+      prove every child: FieldPath {
+        if child.is_prefix_of(field) and ended.sent.has(child) {
+          ended.outcome_at(child, outcome, except) is not :stored
+        }
+      } by {
+        ended.shares_carrier(child, field)
+      }
+
+      @deleted.updating_keeps_values(
+        before.deleted,
+        before.shape,
+        before.ledger,
+        @ledger,
+        [],
+        field,
+      )
+    }
+  }
+}
+
+internal proof fn Tracker.field_reverts_to_last_saved(self, field: FieldPath) {
+  require @last_saved(field, field) is :value(_)
+  claim @reverted(field, field) == @last_saved(field, field)
+
+  @last_saved_is_whole(field)
+}
