@@ -243,6 +243,7 @@ pub fn never_takes_tidying_for_a_conflict(
 
   token = form.begin_refresh()
   form.finish_refresh(token, contents, now)
+  proof form.reads_one_way(contents, path)
   proof_only(
     if is_stored
         and answers.tidied_value(path, tidied) is some(value)
@@ -494,6 +495,8 @@ pub fn a_deletion_never_loses_a_saved_value(
   claim if succeeds { result }
 
   saved = form.inspect(path).saved else return true
+  proof form.saved_field_is_not_deleted(path)
+  prove form.last_saved(path, path) == :value(saved)
   form.finish_refresh(token, contents, now)
   if not is_only_mine(form, path) { return true }
   for call in calls {

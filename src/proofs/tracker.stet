@@ -197,3 +197,20 @@ internal proof fn Tracker.field_reverts_to_last_saved(self, field: FieldPath) {
 
   @last_saved_is_whole(field)
 }
+
+// No child around a saved field can be a deleted one.
+internal proof fn Tracker.saved_field_is_not_deleted(self, field: FieldPath) {
+  require @ledger.saved(field) is :value(_)
+  claim @last_saved(field, field) == @ledger.saved(field)
+
+  nesting.sound_means_records(@shape, @ledger, @flight)
+  @last_saved_is_whole(field)
+}
+
+// A snapshot gives a path just one content.
+internal proof fn Tracker.reads_one_way(self, contents: Snapshot<V>, path: FieldPath) {
+  require @reads_as(contents, path, @confirmed(path))
+  claim every content: ledger.Content<V> {
+    if @reads_as(contents, path, content) { content == @confirmed(path) }
+  }
+}
