@@ -496,7 +496,6 @@ pub fn a_deletion_never_loses_a_saved_value(
 
   saved = form.inspect(path).saved else return true
   proof form.saved_field_is_not_deleted(path)
-  prove form.last_saved(path, path) == :value(saved)
   form.finish_refresh(token, contents, now)
   if not is_only_mine(form, path) { return true }
   for call in calls {
@@ -520,7 +519,6 @@ fn is_only_mine(form: Tracker<Text>, path: FieldPath) -> Bool {
   claim if succeeds { result == form.is_only_mine(path) }
 
   field = form.inspect(path)
-  proof form.entries_fit(path)
   field.value is not none and field.saved is none
 }
 

@@ -42,10 +42,6 @@ pub fn Carried.add_all(edit self, contents: [Content<V>]) {
       every added in contents[..done] { @is_recent(added, done) }
     }
 
-    invariant every other: Content<V> {
-      contents.has(other) or @has(other) == (old self).has(other) or @may_have_forgotten(other)
-    }
-
     @add(content)
   }
 }

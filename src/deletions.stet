@@ -29,10 +29,6 @@ pub fn Deletions.child_around(self, part: FieldPath) -> FieldPath? {
 
   if @children.is_empty() { return none }
   for size in reverse 0..part.size {
-    invariant every other: FieldPath {
-      if @is_around(other, part) { other.size < size }
-    }
-
     outer: FieldPath = part[..size]
     if @children.has(outer) { return outer }
   }

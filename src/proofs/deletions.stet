@@ -68,7 +68,6 @@ pub proof fn Deletions.refreshing_is_sound(
   require nesting.is_record(shape, path => before.saved(path))
   claim @is_sound(shape, after)
 
-  unfold @has_noted_refresh(earlier, before, after)
   prove every child: FieldPath {
     if @has(child) { @is_whole(shape, child) }
   } by {
@@ -113,7 +112,6 @@ pub proof fn Deletions.updating_keeps_values(
 
   claim @last_saved(after, path, path) == earlier.last_saved(before, path, path)
 
-  prove every child: FieldPath { @is_around(child, path) == earlier.is_around(child, path) }
   prove @child_around(path) == earlier.child_around(path)
 }
 
@@ -135,21 +133,15 @@ pub proof fn Deletions.refreshing_keeps_values(
 
   change = after.change_around(field) else field
   nesting.unsaved_field_is_in_an_addition(shape, after, change, field)
-  unfold @has_noted_refresh(earlier, before, after)
   if earlier.child_around(field) is some(child) and after.is_added(child) {
     prove @child_around(field) == child
   } else {
     prove earlier.child_around(change) == earlier.child_around(field)
         and not earlier.has(change) by {
-      nesting.sound_means_records(shape, before, none)
       earlier.baseline_is_whole(shape, before, field)
     }
 
-    prove earlier.is_found(before, after, change) by {
-      nesting.sound_means_records(shape, before, none)
-      earlier.baseline_is_whole(shape, before, field)
-    }
-
+    prove earlier.is_found(before, after, change)
     prove @child_around(field) == change
   }
 }

@@ -33,7 +33,6 @@ proof fn Tracker.last_saved_is_whole(self, part: FieldPath) {
     @shape.is_child(child) and @ledger.is_added(child) and @last_saved(part, child) is :child
   }
 
-  nesting.sound_means_records(@shape, @ledger, @flight)
   @deleted.baseline_is_whole(@shape, @ledger, part)
 }
 
@@ -137,8 +136,6 @@ proof fn Tracker.editing_keeps_last_saved(self, before: Tracker<V>, part: FieldP
   require every path: FieldPath { @ledger.saved(path) == before.ledger.saved(path) }
   claim @keeps_last_saved(before)
 
-  nesting.sound_means_records(@shape, @ledger, @flight)
-  nesting.sound_means_records(before.shape, before.ledger, before.flight)
   prove every field: FieldPath {
     if @is_only_mine(field) { @last_saved(field, field) == before.last_saved(field, field) }
   } by {
@@ -203,7 +200,6 @@ internal proof fn Tracker.saved_field_is_not_deleted(self, field: FieldPath) {
   require @ledger.saved(field) is :value(_)
   claim @last_saved(field, field) == @ledger.saved(field)
 
-  nesting.sound_means_records(@shape, @ledger, @flight)
   @last_saved_is_whole(field)
 }
 
