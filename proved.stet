@@ -232,7 +232,9 @@ pub fn never_takes_tidying_for_a_conflict(
   for change in during { try_edit(edit form, change, now) }
 
   proof form.storing_goes_by_changes(save, usual, except, path)
+  prove if is_stored { form.is_sending_entry(path) and not form.has_conflict(path) }
   form.finish_save(save, usual, now, except, tidied)
+  prove if is_stored { not form.has_conflict(path) }
   for change in later {
     invariant if is_stored and answers.tidied_value(path, tidied) is some(value) {
       form.confirmed(path) == :value(value) and not form.has_conflict(path)
@@ -243,7 +245,6 @@ pub fn never_takes_tidying_for_a_conflict(
 
   token = form.begin_refresh()
   form.finish_refresh(token, contents, now)
-  proof form.reads_one_way(contents, path)
   proof_only(
     if is_stored
         and answers.tidied_value(path, tidied) is some(value)

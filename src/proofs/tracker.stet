@@ -202,11 +202,3 @@ internal proof fn Tracker.saved_field_is_not_deleted(self, field: FieldPath) {
 
   @last_saved_is_whole(field)
 }
-
-// A snapshot gives a path just one content.
-internal proof fn Tracker.reads_one_way(self, contents: Snapshot<V>, path: FieldPath) {
-  require @reads_as(contents, path, @confirmed(path))
-  claim every content: ledger.Content<V> {
-    if @reads_as(contents, path, content) { content == @confirmed(path) }
-  }
-}
