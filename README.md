@@ -211,4 +211,4 @@ The tests run the tracker beside a plain model, on generated shapes of record, w
 - The order of a save's changes and of a snapshot's lists, and that a snapshot has no repeats.
 - That no call panics. This is proved only of `get`, and the other proofs say nothing of a call that does.
 
-test/importer.sh checks that a program which imports the package can be proved and run, with values that aren't Text. test/outage.stet edits a 500 KB text through 1,200 unknown saves. Measured by hand, it peaks at 17 MiB.
+test/importer.sh checks that a program which imports the package can be proved and run, with values that aren't Text. test/outage.stet edits a 500 KB text through 1,200 unknown saves. Measured by hand, it peaks at under 20 MiB.
