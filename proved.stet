@@ -234,7 +234,6 @@ pub fn never_takes_tidying_for_a_conflict(
   proof form.storing_goes_by_changes(save, usual, except, path)
   prove if is_stored { form.is_sending_entry(path) and not form.has_conflict(path) }
   form.finish_save(save, usual, now, except, tidied)
-  prove if is_stored { not form.has_conflict(path) }
   for change in later {
     invariant if is_stored and answers.tidied_value(path, tidied) is some(value) {
       form.confirmed(path) == :value(value) and not form.has_conflict(path)

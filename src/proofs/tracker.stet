@@ -199,6 +199,4 @@ internal proof fn Tracker.field_reverts_to_last_saved(self, field: FieldPath) {
 internal proof fn Tracker.saved_field_is_not_deleted(self, field: FieldPath) {
   require @ledger.saved(field) is :value(_)
   claim @last_saved(field, field) == @ledger.saved(field)
-
-  @last_saved_is_whole(field)
 }
