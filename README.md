@@ -33,7 +33,7 @@ fn main() {
 demo/main.stet is a longer program, with values of several kinds and a save that partly fails. A value can be of any type that has `==`, but NaN is refused. Only `==` decides what has changed, so an edit to an equal value is dropped, as from `0.0` to `-0.0` or to a Set or a Map in another order. Use a List where order matters.
 
 ## Calls
-A path is a list of names and child keys, and `[]` is the whole record. A call that's refused fails with a `Problem`, and changes nothing.
+A path is a list of names and child keys, and `[]` is the whole record. A call that's refused fails with a `Problem`, and changes nothing. Children have no order of their own. `keys` sorts them by their bytes, so an app that lets people reorder them keeps a position field.
 
 | Call | What it does |
 |-|-|
@@ -57,7 +57,7 @@ Each change has a path and an action. No change is inside another, so you can st
 - `:put(contents)` creates a child with just those contents, in place of any that has its key.
 - `:remove` deletes a child with all that it holds. If it's gone already, that's a success.
 
-Always call `finish_save`, since no other save begins until you do. The outcome is `:stored`, `:refused` if it certainly wasn't stored, or `:unknown`, as after a timeout. What's unknown is sent again even if the user changes it back.
+Always call `finish_save`, since no other save begins until you do. The outcome is `:stored`, `:refused` if it certainly wasn't stored, or `:unknown`, as after a timeout. What's unknown is *in doubt*. It's sent again even if the user changes it back, until a save of it is confirmed or a refresh is accepted.
 
 For a partial success, list the parts whose outcome differs, as in `except: [(["title"], :refused)]`. Name them at whatever level your server does, and in any order:
 - A path may be one of the save's changes, be inside one or have one inside it.
