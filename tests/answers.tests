@@ -1,7 +1,10 @@
 // Which answers `finish_save` takes, and what each one means.
-import dirty_fields { Change, Field, FieldPath, Outcome, Save, Snapshot, Timing, Tracker }
-import ./helpers { at, begin, city, title }
-import ./picnic { g1, g1_email, g1_name, g2, g2_email, g2_name, picnic, street, venue }
+import dirty_fields { Change, Field, FieldPath, Outcome, Save, Timing, Tracker }
+import ./setups/helpers { at, begin, city, title }
+import ./setups/picnic {
+  add_bo_with_bad_email, g1, g1_email, g1_name, g2, g2_email, g2_name, picnic, put_guest, street,
+  venue,
+}
 
 test "a late answer to another tracker's save doesn't mark an edit as saved" {
   var closed = picnic(), form = picnic()
@@ -36,25 +39,21 @@ test "a save of the same field is told apart by its value, and later edits don't
 // Changes the title, adds a guest with a bad email, and begins to save both.
 fn begin_with_bad_email(edit form: Tracker<Text>) -> Save<Text> {
   form.set(title, "Gala", at(0s))
-  form.add(g2, at(0s), Snapshot { fields: [(["name"], "Bo"), (["email"], "bad")] })
+  add_bo_with_bad_email(edit form)
   begin(edit form)
-}
-
-fn put_guest(guest: FieldPath, name: Text, email: Text) -> Change<Text> {
-  Change { path: guest, action: :put(Snapshot { fields: [(["email"], email), (["name"], name)] }) }
 }
 
 test "a new child with one refused field is in doubt, and is sent again whole" {
   var form = picnic()
   form.finish_save(begin_with_bad_email(edit form), :stored, at(5s), [(g2_email, :refused)])
   expect not form.is_dirty(title) and form.due_at() == at(7s)
-  for (path, value) in [(g2_name, "Bo"), (g2_email, "bad")] {
+  for (path, value) in [(g2_name, " Bo "), (g2_email, "bad")] {
     expect form.inspect(path)
       == Field<Text> { value, saved: none, is_dirty: true, is_in_doubt: true }
   }
 
   form.set(g2_email, "bo@x", at(6s))
-  expect begin(edit form).changes == [put_guest(g2, "Bo", "bo@x")]
+  expect begin(edit form).changes == [put_guest(g2, " Bo ", "bo@x")]
 }
 
 test "a new child that the server may have kept in part is deleted there once it's removed" {

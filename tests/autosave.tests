@@ -1,5 +1,6 @@
 import dirty_fields { Change, Timing }
-import ./helpers { at, begin, bo, city, party, title }
+import ./setups/helpers { at, begin, city, title }
+import ./setups/party { bo, party }
 
 test "an autosave begins when it's due, and not before" {
   var form = party(Timing { quiet: 3s })

@@ -1,5 +1,6 @@
 import dirty_fields { Field, Snapshot, Tracker }
-import ./helpers { ann, ann_name, at, bo, bo_name, party, party_parts }
+import ./setups/helpers { at }
+import ./setups/party { ann, ann_name, bo, bo_name, party, party_parts }
 
 test "a new child has its defaults, and is dirty until it's removed again" {
   var form = party()

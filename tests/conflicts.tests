@@ -1,7 +1,8 @@
 import dirty_fields { Change, Field, FieldPath, Snapshot, Tracker }
-import ./helpers { ann, at, begin, city, party, refresh, title }
-import ./picnic {
-  g1, g1_email, g1_name, g2, g2_email, g2_name, picnic, picnic_with, picnic_without_g1,
+import ./setups/helpers { at, begin, city, refresh, title }
+import ./setups/party { ann, party }
+import ./setups/picnic {
+  g1, g1_email, g1_name, g2, g2_email, g2_name, picnic, picnic_with, picnic_without_g1, put_guest,
 }
 
 test "a conflict is held through saves, edits and refreshes, until I keep mine" {
@@ -108,8 +109,7 @@ test "undoing an unknown removal puts the whole child, unless a refresh finds he
   form.remove(g1, at(0s))
   form.finish_save(begin(edit form), :unknown, at(2s))
   form.revert(g1, at(3s))
-  contents = Snapshot<Text> { fields: [(["email"], ""), (["name"], "Ann")] }
-  expect (copy form).autosave(at(4s))?.changes == [Change { path: g1, action: :put(contents) }]
+  expect (copy form).autosave(at(4s))?.changes == [put_guest(g1, "Ann", "")]
 
   refresh(edit form, picnic_with([(g1_email, "a@x")]), 3.5s)
   expect form.held_paths() == [g1_email] and form.due_at() is none
@@ -150,8 +150,7 @@ test "keeping one field of a deleted child puts all of it back" {
   form.set(g1_email, "a@x", at(0s))
   refresh(edit form, picnic_without_g1())
   form.keep_mine(g1_email, at(6s))
-  contents = Snapshot<Text> { fields: [(["email"], "a@x"), (["name"], "Ann")] }
-  expect begin(edit form).changes == [Change { path: g1, action: :put(contents) }]
+  expect begin(edit form).changes == [put_guest(g1, "Ann", "a@x")]
 }
 
 test "keeping mine changes nothing unless it frees a change, and frees no others" {

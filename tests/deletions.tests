@@ -1,7 +1,8 @@
 // Reverting inside a child that I still have, and that a refresh found deleted.
-import dirty_fields { Change, Field, FieldPath, Outcome, Snapshot, Tracker }
-import ./helpers { ann, ann_name, at, begin, party_parts, refresh }
-import ./picnic { g1, g1_email, g1_name, picnic, picnic_with, picnic_without_g1 }
+import dirty_fields { Field, FieldPath, Outcome, Snapshot, Tracker }
+import ./setups/helpers { at, begin, refresh }
+import ./setups/party { ann, ann_name, party_parts }
+import ./setups/picnic { g1, g1_email, g1_name, picnic, picnic_with, picnic_without_g1, put_guest }
 
 const gifts: FieldPath = ["guests", "ann", "gifts"]
 const hat: FieldPath = ["guests", "ann", "gifts", "hat"]
@@ -32,8 +33,7 @@ test "reverting a field of a deleted child gives the value that was last saved" 
 
   form.keep_mine(g1, at(6s))
   expect form.due_at() == at(7s)
-  contents = Snapshot<Text> { fields: [(["email"], "a@x"), (["name"], "Ann")] }
-  expect form.autosave(at(7s))?.changes == [Change { path: g1, action: :put(contents) }]
+  expect form.autosave(at(7s))?.changes == [put_guest(g1, "Ann", "a@x")]
 }
 
 test "a deleted child's contents outlast keeping mine, but not its leaving my record" {

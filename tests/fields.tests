@@ -1,5 +1,6 @@
 import dirty_fields { Field, Snapshot, Tracker }
-import ./helpers { ann, ann_name, at, bo, bo_name, city, party, party_parts, title }
+import ./setups/helpers { at, city, title }
+import ./setups/party { ann, ann_name, bo, bo_name, party, party_parts }
 
 test "a record starts clean, with its saved values and the defaults for the rest" {
   form = party()

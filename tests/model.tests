@@ -5,8 +5,9 @@ import dirty_fields {
   Action, Change, FieldPath, Outcome, Part, Refresh, Save, Snapshot, Timing, Tracker,
 }
 import random
-import ./helpers { ann_name, at, party_parts, title }
 import ./layouts { Layout, random_names, random_parts }
+import ./setups/helpers { at, title }
+import ./setups/party { ann_name, party_parts }
 
 // Each field's value, and `child_mark` for each child.
 type Record = Map<FieldPath, Text>

@@ -1,6 +1,7 @@
 import dirty_fields { Change, Field, Snapshot, Tracker }
-import ./helpers { ann, ann_name, at, begin, city, party, refresh, title }
-import ./picnic { g1, g1_name, g2_name, picnic, picnic_with, picnic_without_g1 }
+import ./setups/helpers { at, begin, city, refresh, title }
+import ./setups/party { ann, ann_name, party }
+import ./setups/picnic { g1, g2_name, picnic, picnic_with, picnic_without_g1 }
 
 test "a refresh takes the server's changes, and keeps an edit that was made meanwhile" {
   var form = picnic()

@@ -1,4 +1,5 @@
-import ./helpers { ann, ann_name, at, bo, bo_name, city, party, title }
+import ./setups/helpers { at, city, title }
+import ./setups/party { ann, ann_name, bo, bo_name, party }
 
 test "reverting a field leaves the other edits alone" {
   var form = party()

@@ -1,5 +1,6 @@
 import dirty_fields { Change, Field, FieldPath, Outcome, Snapshot }
-import ./helpers { ann, ann_name, at, begin, bo, bo_name, city, party, title }
+import ./setups/helpers { at, begin, city, title }
+import ./setups/party { ann, ann_name, bo, bo_name, party }
 
 test "a save holds only what changed, with each added or removed child as one change" {
   var form = party()

@@ -1,7 +1,10 @@
 // Answers that say what the server stored, where it tidied what it was sent.
 import dirty_fields { Change, Field, FieldPath, Outcome, Save, Snapshot, Tracker }
-import ./helpers { at, begin, bo, city, party, refresh, title }
-import ./picnic { g1, g1_email, g1_name, g2, g2_email, g2_name, picnic, picnic_with, venue }
+import ./setups/helpers { at, begin, city, refresh, title }
+import ./setups/party { bo, party }
+import ./setups/picnic {
+  g1, g1_email, g1_name, g2, g2_email, g2_name, picnic, picnic_with, picnic_with_bo_answered, venue,
+}
 
 fn clean(value: Text) -> Field<Text> { Field { value, saved: value, is_dirty: false } }
 
@@ -67,9 +70,7 @@ test "a tidied value is ignored if its change was refused" {
 }
 
 test "a tidied value isn't confirmed or shown if its change counts as unknown" {
-  var form = picnic()
-  form.add(g2, at(0s), Snapshot { fields: [(["name"], " Bo "), (["email"], "bad")] })
-  form.finish_save(begin(edit form), :stored, at(2s), [(g2_email, :refused)], [(g2_name, "Bo")])
+  var form = picnic_with_bo_answered(:stored, [(g2_email, :refused)], [(g2_name, "Bo")])
   expect form.inspect(g2_name)
     == Field<Text> { value: " Bo ", saved: none, is_dirty: true, is_in_doubt: true }
   expect form.due_at() == at(4s)

@@ -1,24 +1,16 @@
 // Which values a refresh takes for my own, after saves that count as unknown.
 import dirty_fields { Change, Field, FieldPath, Outcome, Snapshot, Tracker }
 import random
-import ./helpers { ann_name, at, begin, bo, bo_name, party, refresh, title }
-import ./picnic { g1, g1_name, g2, g2_email, g2_name, picnic, picnic_with, picnic_without_g1 }
-
-// Adds Bo with a bad email, hears this answer, and corrects the email.
-fn picnic_with_bo(
-  outcome: Outcome,
-  except: [(FieldPath, Outcome)] = [],
-  tidied: [(FieldPath, Text)] = [],
-) -> Tracker<Text> {
-  var form = picnic()
-  form.add(g2, at(0s), Snapshot { fields: [(["name"], " Bo "), (["email"], "bad")] })
-  form.finish_save(begin(edit form), outcome, at(2s), except, tidied)
-  form.set(g2_email, "bo@x", at(3s))
-  form
+import ./setups/helpers { at, begin, refresh, title }
+import ./setups/party { ann_name, bo, bo_name, party }
+import ./setups/picnic {
+  g1, g1_name, g2, g2_email, g2_name, picnic, picnic_with, picnic_with_bo_answered,
+  picnic_without_g1,
 }
 
 test "a child that the server tidied and partly refused isn't someone else's change" {
-  var form = picnic_with_bo(:stored, [(g2_email, :refused)], [(g2_name, "Bo")])
+  var form = picnic_with_bo_answered(:stored, [(g2_email, :refused)], [(g2_name, "Bo")])
+  form.set(g2_email, "bo@x", at(3s))
   refresh(edit form, picnic_with([(g2_name, "Bo")]), 3.5s)
   expect form.held_paths().is_empty() and form.due_at() == at(4s)
   expect form.autosave(at(4s))?.changes == [
@@ -28,8 +20,10 @@ test "a child that the server tidied and partly refused isn't someone else's cha
 }
 
 test "a value that the answer doesn't account for is someone else's" {
-  var changed = picnic_with_bo(:stored, [(g2_email, :refused)], [(g2_name, "Bo")])
-  var blanked = copy changed, unexplained = picnic_with_bo(:unknown)
+  var changed = picnic_with_bo_answered(:stored, [(g2_email, :refused)], [(g2_name, "Bo")])
+  changed.set(g2_email, "bo@x", at(3s))
+  var blanked = copy changed, unexplained = picnic_with_bo_answered(:unknown)
+  unexplained.set(g2_email, "bo@x", at(3s))
   refresh(edit changed, picnic_with([(g2_name, "Bob"), (g2_email, "c@x")]), 3.5s)
   expect changed.held_paths() == [g2_email, g2_name]
   refresh(edit blanked, Snapshot { ..picnic_with([]), children: [g2] }, 3.5s)

@@ -1,7 +1,8 @@
-import dirty_fields { FieldPath, Part, Save, Snapshot, Timing, Tracker }
+// A record with one field in each part, and with defaults that aren't all "". helpers.tests says
+// when to use it.
+import dirty_fields { FieldPath, Part, Snapshot, Timing, Tracker }
+import ./helpers { title }
 
-pub const title: FieldPath = ["title"]
-pub const city: FieldPath = ["venue", "city"]
 pub const ann: FieldPath = ["guests", "ann"]
 pub const ann_name: FieldPath = ["guests", "ann", "name"]
 pub const bo: FieldPath = ["guests", "bo"]
@@ -19,16 +20,4 @@ pub fn party_parts() -> List<Part<Text>> {
 pub fn party(timing: Timing = Timing {}) -> Tracker<Text> {
   saved = Snapshot<Text> { fields: [(title, "Picnic"), (ann_name, "Ann")] }
   Tracker<Text>.new(party_parts(), saved, timing)
-}
-
-// The time this long after the test began.
-pub fn at(elapsed: Duration) -> MonotonicTime { Clock.monotonic() + elapsed }
-
-pub fn begin(edit form: Tracker<Text>) -> Save<Text> {
-  form.begin_save() else panic("there's nothing to save")
-}
-
-pub fn refresh(edit form: Tracker<Text>, contents: Snapshot<Text>, elapsed: Duration = 5s) {
-  token = form.begin_refresh()
-  form.finish_refresh(token, contents, at(elapsed))
 }
