@@ -1,6 +1,7 @@
 // Which answers `finish_save` takes, and what each one means.
 import dirty_fields { Change, Field, FieldPath, Outcome, Save, Timing, Tracker }
 import ./setups/helpers { at, begin, city, title }
+import ./setups/party { ann_name, bo, bo_name, party }
 import ./setups/picnic {
   add_bo_with_bad_email, g1, g1_email, g1_name, g2, g2_email, g2_name, picnic, put_guest, street,
   venue,
@@ -97,6 +98,18 @@ test "a removed child with one refused field is in doubt, and is put back whole 
   expect form.inspect(g1_name).saved == "Ann" and form.inspect(g1_name).is_in_doubt
   form.revert(g1, at(6s))
   expect begin(edit form).changes == [put_guest(g1, "Ann", "")]
+}
+
+test "an answer about something that touches none of the changes is refused" {
+  var form = party()
+  form.add(bo, at(0s))
+  save = begin(edit form)
+  stray = each(title, ann_name, bo_name + ["first"])
+  expect form.finish_save(save, :stored, at(1s), [(stray, :refused)]) fails :not_in_save(_)
+  expect form.finish_save(save, :stored, at(1s), [(bo, :refused), (bo, :stored)]) fails :duplicate(
+    _
+  )
+  expect form.is_saving() and form.is_dirty(bo)
 }
 
 test "a path that's mistyped, touches no change or is listed twice leaves the save in flight" {

@@ -1,3 +1,4 @@
+// When an autosave or a retry is due.
 import dirty_fields { Change, Timing }
 import ./setups/helpers { at, begin, city, title }
 import ./setups/party { bo, party }

@@ -1,3 +1,4 @@
+// Adding, removing and listing keyed children.
 import dirty_fields { Field, Snapshot, Tracker }
 import ./setups/helpers { at }
 import ./setups/party { ann, ann_name, bo, bo_name, party, party_parts }

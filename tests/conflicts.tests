@@ -1,4 +1,5 @@
-import dirty_fields { Change, Field, FieldPath, Snapshot, Tracker }
+// Changes that a refresh finds in conflict with someone else's, and how they're settled.
+import dirty_fields { Change, Field, FieldPath, Snapshot }
 import ./setups/helpers { at, begin, city, refresh, title }
 import ./setups/party { ann, party }
 import ./setups/picnic {
@@ -84,37 +85,6 @@ test "a child that we both added is in conflict only where we differ" {
   expect form.held_paths().is_empty() and form.due_at() == at(8s)
 }
 
-fn after_two_unknown_saves(theirs: Text) -> Tracker<Text> {
-  var form = picnic()
-  form.set(title, "Gal", at(0s))
-  form.finish_save(begin(edit form), :unknown, at(1s))
-  form.set(title, "Gala", at(2s))
-  form.finish_save(begin(edit form), :unknown, at(3s))
-  form.set(title, "Picnic", at(4s))
-  refresh(edit form, picnic_with([(title, theirs)]))
-  expect form.get(title) == "Picnic" and not form.inspect(title).is_in_doubt
-  form
-}
-
-test "what any of my unknown saves carried isn't someone else's change" {
-  mine = after_two_unknown_saves(each("Gal", "Gala"))
-  expect mine.is_dirty(title) and not mine.inspect(title).is_held and mine.due_at() == at(5s)
-  expect after_two_unknown_saves("Picnic").is_all_saved()
-  theirs = after_two_unknown_saves("Fair")
-  expect theirs.inspect(title).is_held and theirs.due_at() is none
-}
-
-test "undoing an unknown removal puts the whole child, unless a refresh finds her first" {
-  var form = picnic()
-  form.remove(g1, at(0s))
-  form.finish_save(begin(edit form), :unknown, at(2s))
-  form.revert(g1, at(3s))
-  expect (copy form).autosave(at(4s))?.changes == [put_guest(g1, "Ann", "")]
-
-  refresh(edit form, picnic_with([(g1_email, "a@x")]), 3.5s)
-  expect form.held_paths() == [g1_email] and form.due_at() is none
-}
-
 test "a refresh leaves the retry wait alone, unless nothing can be sent" {
   var form = picnic()
   form.set(title, "Gala", at(0s))
@@ -129,20 +99,6 @@ test "a refresh leaves the retry wait alone, unless nothing can be sent" {
   expect form.due_at() == at(1h + 1s)
   form.finish_save(begin(edit form), :refused, at(2h))
   expect form.due_at() == at(2h + 2s)
-}
-
-test "a field in doubt is held with the removal around it, and sent once that's undone" {
-  var form = picnic()
-  form.set(g1_name, "Annie", at(0s))
-  refresh(edit form, picnic_with([(g1_name, "Anna")]))
-  form.set(g1_email, "a@x", at(6s))
-  save = begin(edit form)
-  form.remove(g1, at(7s))
-  form.finish_save(save, :unknown, at(8s))
-  expect form.due_at() is none and form.begin_save() is none
-  form.revert(g1, at(9s))
-  expect form.due_at() == at(10s)
-  expect begin(edit form).changes == [Change { path: g1_email, action: :set("") }]
 }
 
 test "keeping one field of a deleted child puts all of it back" {

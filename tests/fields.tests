@@ -1,3 +1,4 @@
+// Loading a record, and setting and reading its fields.
 import dirty_fields { Field, Snapshot, Tracker }
 import ./setups/helpers { at, city, title }
 import ./setups/party { ann, ann_name, bo, bo_name, party, party_parts }

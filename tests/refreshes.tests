@@ -1,3 +1,4 @@
+// What a refresh takes in and keeps, and when it's stale.
 import dirty_fields { Change, Field, Snapshot, Tracker }
 import ./setups/helpers { at, begin, city, refresh, title }
 import ./setups/party { ann, ann_name, party }

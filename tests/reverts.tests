@@ -1,3 +1,5 @@
+// Reverting fields and larger parts. deletions.tests has those in a child that a refresh found
+// deleted.
 import ./setups/helpers { at, city, title }
 import ./setups/party { ann, ann_name, bo, bo_name, party }
 

@@ -1,4 +1,5 @@
-import dirty_fields { Change, Field, FieldPath, Outcome, Snapshot }
+// What a save contains, and what becomes of edits while it's in flight.
+import dirty_fields { Change, Field, FieldPath, Snapshot }
 import ./setups/helpers { at, begin, city, title }
 import ./setups/party { ann, ann_name, bo, bo_name, party }
 
@@ -102,46 +103,6 @@ test "save ids rise within a tracker, and start again in a new one" {
       form.finish_save(save, :stored, at(1s))
     }
   }
-}
-
-test "an answer about something that touches none of the changes is refused" {
-  var form = party()
-  form.add(bo, at(0s))
-  save = begin(edit form)
-  stray = each(title, ann_name, bo_name + ["first"])
-  expect form.finish_save(save, :stored, at(1s), [(stray, :refused)]) fails :not_in_save(_)
-  expect form.finish_save(save, :stored, at(1s), [(bo, :refused), (bo, :stored)]) fails :duplicate(
-    _
-  )
-  expect form.is_saving() and form.is_dirty(bo)
-}
-
-test "after an unknown outcome, a field is sent until it's confirmed, even if it's changed back" {
-  var form = party()
-  form.set(title, "Gala", at(0s))
-  form.finish_save(begin(edit form), :unknown, at(1s))
-  form.revert(title, at(2s))
-  expect not form.is_dirty() and form.inspect(title).is_in_doubt and not form.is_all_saved()
-
-  for outcome in [Outcome.refused, :unknown, :stored] {
-    save = begin(edit form)
-    expect save.changes == [Change { path: title, action: :set("Picnic") }]
-    form.finish_save(save, outcome, at(3s))
-  }
-
-  expect form.is_all_saved() and not form.inspect(title).is_in_doubt
-}
-
-test "a child that may have been deleted is put back whole, and one that may exist is deleted" {
-  var form = party()
-  form.remove(ann, at(0s))
-  form.add(bo, at(0s))
-  form.finish_save(begin(edit form), :unknown, at(1s))
-  form.revert([], at(2s))
-  expect begin(edit form).changes == [
-    Change { path: ann, action: :put(Snapshot { fields: [(["name"], "Ann")] }) },
-    Change { path: bo, action: :remove },
-  ]
 }
 
 test "one edit among thousands of children is saved alone" {

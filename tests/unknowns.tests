@@ -1,11 +1,88 @@
-// Which values a refresh takes for my own, after saves that count as unknown.
-import dirty_fields { Change, Field, FieldPath, Outcome, Snapshot, Tracker }
-import random
+// Saves that count as unknown. answers.tests says which those are, and outages.tests has long runs
+// of them.
+import dirty_fields { Change, FieldPath, Outcome, Snapshot, Tracker }
 import ./setups/helpers { at, begin, refresh, title }
-import ./setups/party { ann_name, bo, bo_name, party }
+import ./setups/party { ann, ann_name, bo, bo_name, party }
 import ./setups/picnic {
-  g1, g1_name, g2, g2_email, g2_name, picnic, picnic_with, picnic_with_bo_answered,
-  picnic_without_g1,
+  g1, g1_email, g1_name, g2, g2_email, g2_name, picnic, picnic_with, picnic_with_bo_answered,
+  put_guest,
+}
+
+// What's in doubt is sent again
+
+test "after an unknown outcome, a field is sent until it's confirmed, even if it's changed back" {
+  var form = party()
+  form.set(title, "Gala", at(0s))
+  form.finish_save(begin(edit form), :unknown, at(1s))
+  form.revert(title, at(2s))
+  expect not form.is_dirty() and form.inspect(title).is_in_doubt and not form.is_all_saved()
+
+  for outcome in [Outcome.refused, :unknown, :stored] {
+    save = begin(edit form)
+    expect save.changes == [Change { path: title, action: :set("Picnic") }]
+    form.finish_save(save, outcome, at(3s))
+  }
+
+  expect form.is_all_saved() and not form.inspect(title).is_in_doubt
+}
+
+test "a child that may have been deleted is put back whole, and one that may exist is deleted" {
+  var form = party()
+  form.remove(ann, at(0s))
+  form.add(bo, at(0s))
+  form.finish_save(begin(edit form), :unknown, at(1s))
+  form.revert([], at(2s))
+  expect begin(edit form).changes == [
+    Change { path: ann, action: :put(Snapshot { fields: [(["name"], "Ann")] }) },
+    Change { path: bo, action: :remove },
+  ]
+}
+
+test "undoing an unknown removal puts the whole child, unless a refresh finds her first" {
+  var form = picnic()
+  form.remove(g1, at(0s))
+  form.finish_save(begin(edit form), :unknown, at(2s))
+  form.revert(g1, at(3s))
+  expect (copy form).autosave(at(4s))?.changes == [put_guest(g1, "Ann", "")]
+
+  refresh(edit form, picnic_with([(g1_email, "a@x")]), 3.5s)
+  expect form.held_paths() == [g1_email] and form.due_at() is none
+}
+
+test "a field in doubt is held with the removal around it, and sent once that's undone" {
+  var form = picnic()
+  form.set(g1_name, "Annie", at(0s))
+  refresh(edit form, picnic_with([(g1_name, "Anna")]))
+  form.set(g1_email, "a@x", at(6s))
+  save = begin(edit form)
+  form.remove(g1, at(7s))
+  form.finish_save(save, :unknown, at(8s))
+  expect form.due_at() is none and form.begin_save() is none
+  form.revert(g1, at(9s))
+  expect form.due_at() == at(10s)
+  expect begin(edit form).changes == [Change { path: g1_email, action: :set("") }]
+}
+
+// Which values a refresh takes for my own
+
+fn after_two_unknown_saves(theirs: Text) -> Tracker<Text> {
+  var form = picnic()
+  form.set(title, "Gal", at(0s))
+  form.finish_save(begin(edit form), :unknown, at(1s))
+  form.set(title, "Gala", at(2s))
+  form.finish_save(begin(edit form), :unknown, at(3s))
+  form.set(title, "Picnic", at(4s))
+  refresh(edit form, picnic_with([(title, theirs)]))
+  expect form.get(title) == "Picnic" and not form.inspect(title).is_in_doubt
+  form
+}
+
+test "what any of my unknown saves carried isn't someone else's change" {
+  mine = after_two_unknown_saves(each("Gal", "Gala"))
+  expect mine.is_dirty(title) and not mine.inspect(title).is_held and mine.due_at() == at(5s)
+  expect after_two_unknown_saves("Picnic").is_all_saved()
+  theirs = after_two_unknown_saves("Fair")
+  expect theirs.inspect(title).is_held and theirs.due_at() is none
 }
 
 test "a child that the server tidied and partly refused isn't someone else's change" {
@@ -52,84 +129,4 @@ test "a set accounts for its tidied value unless it was refused, and never for i
   found: Text = each("Annie", "?")
   refresh(edit form, Snapshot { fields: [(ann_name, found)] })
   expect form.held_paths().is_empty() == (outcome is :unknown and found == "Annie")
-}
-
-// Saves each value for a field in turn, with an unknown outcome.
-fn save_unanswered(edit form: Tracker<Text>, field: FieldPath, values: [Text]) {
-  for value in values {
-    form.set(field, value, at(0s))
-    form.finish_save(begin(edit form), :unknown, at(2s))
-  }
-}
-
-fn versions(first: Int, last: Int) -> List<Text> {
-  List.filled_by(last - first + 1, index => "v{first + index}")
-}
-
-// Returns those of "v1" to "v50" and "" that a refresh wouldn't hold a field for.
-fn remembered(form: Tracker<Text>, field: FieldPath) -> List<Text> {
-  (versions(1, 50) + [""]).filter(value => {
-    var refreshed = copy form
-    refreshed.set(field, "typed since", at(3s))
-    refresh(edit refreshed, picnic_with([(field, value)]))
-    refreshed.held_paths().is_empty()
-  })
-}
-
-test "only the first 16 and the latest 16 values of an outage are remembered" {
-  var form = picnic()
-  save_unanswered(edit form, title, versions(1, 40) + List<Text>.filled(100, "v40"))
-  expect remembered(form, title) == versions(1, 16) + versions(25, 40)
-
-  found: Text = each("v1", "v16", "v17", "v24", "v25", "v39")
-  refresh(edit form, picnic_with([(title, found)]))
-  is_held = found == "v17" or found == "v24"
-  expect form.inspect(title) == Field<Text> { value: "v40", saved: found, is_dirty: true, is_held }
-}
-
-test "a value that comes again counts as the latest, unless it's among the first" {
-  var form = picnic()
-  save_unanswered(edit form, title, versions(1, 32) + versions(1, 17) + versions(33, 34))
-  expect remembered(form, title) == versions(1, 17) + versions(20, 34)
-}
-
-test "a field's absence takes no room, and isn't forgotten" {
-  var form = picnic()
-  save_unanswered(edit form, g1_name, versions(1, each(1, 20)))
-  form.remove(g1, at(0s))
-  form.finish_save(begin(edit form), :unknown, at(2s))
-  form.revert(g1, at(3s))
-  save_unanswered(edit form, g1_name, versions(1, 40))
-  expect remembered(form, g1_name) == versions(1, 16) + versions(25, 40)
-  refresh(edit form, picnic_without_g1())
-  expect form.held_paths().is_empty()
-}
-
-// The ticket's rule, worked out from the whole history.
-fn first_and_latest(history: [Text]) -> Set<Text> {
-  first = copy Set.of(history).keys().first_items(16)
-  rest = Set.of(history.reversed().filter(value => not first.has(value))).keys()
-  Set.of(first + rest.first_items(16))
-}
-
-test "any outage leaves just the first and the latest of the values that it accounts for" {
-  var rng = random.new(each(0..40))
-  var form = picnic(), history = List<Text>()
-  form.add(g2, at(0s))
-  for number in 1..=120 {
-    sent = "v{1 + rng.below(50)}"
-    form.set(g2_name, sent, at(0s))
-    tidied: List<(FieldPath, Text)> = List.filled(rng.below(2), (g2_name, "v{1 + rng.below(50)}"))
-    usual: Outcome = if rng.below(4) == 0 { :refused } else { :unknown }
-    said = Outcome.all[rng.below(3)]
-    form.finish_save(begin(edit form), usual, at(2s), [(g2_name, said)], tidied)
-    if usual is :unknown or said != usual {
-      history += [sent] + tidied.map(listed => listed.1)
-      if said is :refused { history.push("") }
-    }
-
-    if number % 10 == 0 {
-      expect Set.of(remembered(form, g2_name)) == first_and_latest(history)
-    }
-  }
 }
