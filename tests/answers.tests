@@ -37,6 +37,18 @@ test "a save of the same field is told apart by its value, and later edits don't
   expect same.inspect(title).saved == "Gala" and same.is_dirty(title)
 }
 
+test "a save whose changes are in another order isn't the one in flight" {
+  var form = picnic()
+  form.set(title, "Gala", at(0s))
+  form.set(city, "Oslo", at(0s))
+  save = begin(edit form)
+  reordered = Save { ..save, changes: save.changes.reversed() }
+  expect form.finish_save(reordered, :stored, at(2s)) fails :not_in_flight(1)
+  expect form.is_saving()
+  form.finish_save(save, :stored, at(2s))
+  expect form.is_all_saved()
+}
+
 // Changes the title, adds a guest with a bad email, and begins to save both.
 fn begin_with_bad_email(edit form: Tracker<Text>) -> Save<Text> {
   form.set(title, "Gala", at(0s))
@@ -100,6 +112,15 @@ test "a removed child with one refused field is in doubt, and is put back whole 
   expect begin(edit form).changes == [put_guest(g1, "Ann", "")]
 }
 
+test "a refused path inside a removed child counts, even if it never existed" {
+  var form = picnic()
+  form.remove(g1, at(0s))
+  form.finish_save(begin(edit form), :stored, at(2s), [(g1 + ["gifts", "hat", "note"], :refused)])
+  expect form.inspect(g1_name).saved == "Ann" and form.inspect(g1_name).is_in_doubt
+  expect form.due_at() == at(4s)
+  expect form.autosave(at(4s))?.changes == [Change { path: g1, action: :remove }]
+}
+
 test "an answer about something that touches none of the changes is refused" {
   var form = party()
   form.add(bo, at(0s))
@@ -125,6 +146,23 @@ test "a path that's mistyped, touches no change or is listed twice leaves the sa
   expect form.is_saving()
   form.finish_save(save, :stored, at(5s))
   expect form.is_all_saved()
+}
+
+test "an answer with several faults fails with the first in except, or else the first in tidied" {
+  var form = picnic()
+  form.set(title, "Gala", at(0s))
+  save = begin(edit form)
+  now = at(2s)
+  strays: List<(FieldPath, Outcome)> = [(venue, :refused), (["titel"], :refused)]
+  expect form.finish_save(save, :stored, now, strays, [(g1, "")]) fails :not_in_save(["venue"])
+
+  refused_twice: List<(FieldPath, Outcome)> = [(title, :refused), (title, :refused)]
+  typo: List<(FieldPath, Text)> = [(["titel"], "Gala")]
+  expect form.finish_save(save, :stored, now, refused_twice, typo) fails :duplicate(["title"])
+
+  twice: List<(FieldPath, Text)> = [(title, "Gala"), (title, "Gala")]
+  expect form.finish_save(save, :stored, now, [], twice + typo) fails :duplicate(["title"])
+  expect form.finish_save(save, :stored, now, [], typo + twice) fails :not_in_save(["titel"])
 }
 
 test "a retry goes by the outcomes that the changes end up with" {

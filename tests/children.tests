@@ -2,6 +2,7 @@
 import dirty_fields { Field, Snapshot, Tracker }
 import ./setups/helpers { at }
 import ./setups/party { ann, ann_name, bo, bo_name, party, party_parts }
+import ./setups/picnic { picnic }
 
 test "a new child has its defaults, and is dirty until it's removed again" {
   var form = party()
@@ -48,6 +49,12 @@ test "a child with no fields is tracked too" {
   form.add(["tags", "a/b"], at(0s))
   form.remove(["tags", "red"], at(0s))
   expect form.keys(["tags"]) == ["a/b"] and form.dirty_paths() == [["tags", "a/b"], ["tags", "red"]]
+}
+
+test "keys are sorted by their bytes, whatever order the children were added in" {
+  var form = picnic()
+  for key in ["g2", "é", "g10", "Z"] { form.add(["guests", key], at(0s)) }
+  expect form.keys(["guests"]) == ["Z", "g1", "g10", "g2", "é"]
 }
 
 test "a wrong addition or removal is refused, and changes nothing" {

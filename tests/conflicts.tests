@@ -85,6 +85,32 @@ test "a child that we both added is in conflict only where we differ" {
   expect form.held_paths().is_empty() and form.due_at() == at(8s)
 }
 
+test "a conflict lasts even if the server goes back to its earlier value" {
+  var form = picnic()
+  form.set(title, "Gala", at(0s))
+  refresh(edit form, picnic_with([(title, "Fair")]), 0.5s)
+  refresh(edit form, picnic_with([]), 2s)
+  expect form.inspect(title)
+    == Field { value: "Gala", saved: "Picnic", is_dirty: true, is_held: true }
+  expect form.due_at() is none
+}
+
+test "edits to a held change put off the save of the rest, up to the longest wait" {
+  var form = picnic()
+  form.set(title, "Gala", at(0s))
+  refresh(edit form, picnic_with([(title, "Fair")]), 0.5s)
+  expect form.due_at() is none
+  form.set(city, "Oslo", at(1s))
+  expect form.due_at() == at(2s)
+  for half_seconds in 3..=21 {
+    typed_at = half_seconds * 500ms
+    form.set(title, "Gala {half_seconds}", at(typed_at))
+    expect form.due_at() == at(min(typed_at + 1s, 11s))
+  }
+
+  expect form.autosave(at(11s))?.changes == [Change { path: city, action: :set("Oslo") }]
+}
+
 test "a refresh leaves the retry wait alone, unless nothing can be sent" {
   var form = picnic()
   form.set(title, "Gala", at(0s))

@@ -66,6 +66,21 @@ test "a deleted child's contents give way to those that it comes back with" {
   expect reverted(form, g1_name) == "Anna"
 }
 
+test "a child that my own unknown removal deleted reverts by its last contents too" {
+  var form = picnic()
+  form.remove(g1, at(0s))
+  form.finish_save(begin(edit form), :unknown, at(2s))
+  form.revert(g1, at(3s))
+  form.set(g1_name, "Annie", at(3s))
+  refresh(edit form, picnic_without_g1(), 3.5s)
+  expect form.held_paths().is_empty()
+
+  form.revert(g1_name, at(3.8s))
+  expect form.inspect(g1_name) == Field { value: "Ann", saved: none, is_dirty: true }
+  expect form.due_at() == at(4s)
+  expect form.autosave(at(4s))?.changes == [put_guest(g1, "Ann", "")]
+}
+
 // Ann was saved with a red hat, and I've made it blue.
 fn party_with_hat() -> Tracker<Text> {
   saved = Snapshot<Text> { fields: [(ann_name, "Ann"), (hat_note, "red")] }

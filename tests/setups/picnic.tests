@@ -18,7 +18,11 @@ pub fn picnic(timing: Timing = Timing {}) -> Tracker<Text> {
     [
       :field("title", ""),
       :group("venue", [:field("city", ""), :field("street", "")]),
-      :children("guests", [:field("name", ""), :field("email", "")]),
+      :children("guests", [
+        :field("name", ""),
+        :field("email", ""),
+        :children("gifts", [:field("note", "")]),
+      ]),
     ],
     Snapshot { fields: [(title, "Picnic"), (g1_name, "Ann")] },
     timing,
