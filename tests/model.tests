@@ -156,17 +156,25 @@ fn World.baseline(self, path: FieldPath) -> Record {
   if around.max_by(child => child.size) is some(child) { @deleted[child] } else { @confirmed }
 }
 
+// Shows an edited record. That only counts as an edit if it differs.
+fn World.show(edit self, take edited: Record) {
+  complete(edit edited, @layout)
+  if edited != @shown { @edited_at.push(@elapsed) }
+  @shown = edited
+}
+
 fn World.revert(edit self, path: FieldPath) {
   baseline = @baseline(path)
   inside = @layout.parts().filter(each => each.starts_with(path))
   if inside.all(each => @shown.get(each) == baseline.get(each)) { return }
   part = @layout.missing_around(@shown, path).first() else path
-  erase(edit @shown, part)
+  var edited = copy @shown
+  erase(edit edited, part)
   for each, value in baseline {
-    if each.starts_with(part) { @shown[each] = value }
+    if each.starts_with(part) { edited[each] = value }
   }
 
-  complete(edit @shown, @layout)
+  @show(edited)
 }
 
 fn World.is_all_saved(self) -> Bool {
@@ -301,6 +309,20 @@ fn outcome_for(change: FieldPath, usual: Outcome, except: [(FieldPath, Outcome)]
   }
 }
 
+// Gives each change a fate that makes an answer true.
+fn fates_for(
+  save: Save<Text>,
+  usual: Outcome,
+  except: [(FieldPath, Outcome)],
+  if_unknown: fn() -> Fate,
+) -> List<Fate> {
+  save.changes.map(change => match outcome_for(change.path, usual, except) {
+    :stored => Fate.stored
+    :refused => Fate.refused
+    :unknown => if_unknown()
+  })
+}
+
 fn touches(save: Save<Text>, part: FieldPath) -> Bool {
   save.changes.any(change => part.starts_with(change.path) or change.path.starts_with(part))
 }
@@ -331,13 +353,7 @@ fn World.finish_at_any_level(edit self, seed: u8) {
   }
 
   doubtful: [Fate; 4] = [:reply_lost, :request_lost, :half_stored, :kept_in_part]
-  fates: List<Fate> = save.changes.map(change => match outcome_for(change.path, usual, except) {
-    :stored => Fate.stored
-    :refused => Fate.refused
-    :unknown => doubtful[rng.below(4)]
-  })
-
-  _ = @serve(save, fates)
+  _ = @serve(save, fates_for(save, usual, except, () => doubtful[rng.below(4)]))
   @answer(save, usual, except)
 }
 
@@ -378,13 +394,7 @@ fn World.finish_field_by_field(edit self, seed: u8) {
   fields = fields_of(save)
   tidied =
     fields.filter(_ => rng.below(2) == 0).map(field => (field, values[rng.below(values.size)]))
-  fates: List<Fate> = save.changes.map(change => match outcome_for(change.path, usual, except) {
-    :stored => Fate.stored
-    :refused => Fate.refused
-    :unknown => Fate.reply_lost
-  })
-
-  _ = @serve(save, fates)
+  _ = @serve(save, fates_for(save, usual, except, () => Fate.reply_lost))
   for field in fields {
     if outcome_for(change_around(save, field), usual, except) is not :unknown { continue }
     if said_of(field, usual, except) is :refused {
@@ -555,16 +565,7 @@ fn World.keep_mine(edit self, path: FieldPath) {
 
 fn World.step(edit self, step: Step) {
   @elapsed += 70ms  // No two calls have the same time.
-  before = @shown
   @call(step)
-  if @shown != before
-      and step is not :finish_tidied(_)
-        | :finish_field_by_field(_)
-        | :finish_refresh(_)
-        | :refresh {
-    @edited_at.push(@elapsed)
-  }
-
   @conflicts.retain(path => @shown.get(path) != @confirmed.get(path))
   @deleted.retain((child, _) => @shown.has(child) and not @confirmed.has(child))
   @last_saved.retain((field, _) => @shown.has(field) and not @confirmed.has(field))
@@ -583,7 +584,7 @@ fn World.call(edit self, step: Step) {
       field = pick(@layout.fields(), which)
       if @shown.has(field) {
         @form.set(field, pick(values, value), now)
-        @shown[field] = pick(values, value)
+        @show(applied(@shown, [Change { path: field, action: :set(pick(values, value)) }]))
       } else {
         expect @form.set(field, pick(values, value), now) fails :no_such_child(_)
       }
@@ -595,9 +596,7 @@ fn World.call(edit self, step: Step) {
       } else if @layout.missing_around(@shown, child).is_empty() {
         contents = seed.map(number => random_contents(@layout, child, number)) else Snapshot {}
         @form.add(child, now, contents)
-        @shown[child] = child_mark
-        fill(edit @shown, child, contents)
-        complete(edit @shown, @layout)
+        @show(applied(@shown, [Change { path: child, action: :put(contents) }]))
       } else {
         expect @form.add(child, now) fails :no_such_child(_)
       }
@@ -606,7 +605,7 @@ fn World.call(edit self, step: Step) {
       child = pick(@layout.children, which)
       if @shown.has(child) {
         @form.remove(child, now)
-        erase(edit @shown, child)
+        @show(applied(@shown, [Change { path: child, action: :remove }]))
       } else {
         expect @form.remove(child, now) fails :no_such_child(_)
       }
@@ -708,6 +707,10 @@ fn World.check(self) {
   @check_fields()
   @check_last_saved()
   @check_children()
+
+  // The model never forgets what an unknown save carried, and the package keeps just 32 values for
+  // a field. They agree since these sessions have only a few values. outages.tests has more.
+  expect Set.of(@carried.map(left => left.1)).size <= 32
   expect @form.dirty_paths() == @differences([])
   expect @form.held_paths() == @held()
   for part in @layout.parts() {
@@ -801,39 +804,35 @@ fn random_deleting_step(edit rng: random.Rng) -> Step {
   }
 }
 
+// Who else takes part in a long session, and how many seeds it's run with on the party and on
+// records of other shapes.
+table Company    | party_seeds: Int | shape_seeds: Int {
+  nobody         | 10               | 60
+  other_writers  | 20               | 60
+  tidying_server | 10               | 40
+}
+
+fn random_session(edit rng: random.Rng, company: Company, length: Size) -> List<Step> {
+  List.filled_by(length, _ => match company {
+    :nobody => random_step(edit rng)
+    :other_writers => random_shared_step(edit rng)
+    :tidying_server => random_tidying_step(edit rng)
+  })
+}
+
 // Generated lists are seldom long enough for several failed saves of nested children.
 test "a Tracker agrees with the model through long sessions" {
-  var rng = random.new(each(0..10))
+  company = each(Company.all)
+  var rng = random.new(each(0..company.party_seeds))
   hasty = Timing { quiet: 400ms, max_wait: 600ms, first_retry: 300ms, max_retry: 1s }
-  run(party(each(Timing {}, hasty)), List.filled_by(500, _ => random_step(edit rng)))
+  run(party(each(Timing {}, hasty)), random_session(edit rng, company, 500))
 }
 
 test "Trackers of many shapes agree with the model through long sessions" {
-  var rng = random.new(each(0..60))
+  company = each(Company.all)
+  var rng = random.new(each(0..company.shape_seeds))
   world = random_world(edit rng)
-  run(world, List.filled_by(150, _ => random_step(edit rng)))
-}
-
-test "a Tracker agrees with the model through long sessions with other writers" {
-  var rng = random.new(each(0..20))
-  run(party(), List.filled_by(500, _ => random_shared_step(edit rng)))
-}
-
-test "Trackers of many shapes agree with the model through long sessions with other writers" {
-  var rng = random.new(each(0..60))
-  world = random_world(edit rng)
-  run(world, List.filled_by(150, _ => random_shared_step(edit rng)))
-}
-
-test "a Tracker agrees with the model through long sessions with a server that tidies" {
-  var rng = random.new(each(0..10))
-  run(party(), List.filled_by(500, _ => random_tidying_step(edit rng)))
-}
-
-test "Trackers of many shapes agree with the model through long sessions with a server that tidies" {
-  var rng = random.new(each(0..40))
-  world = random_world(edit rng)
-  run(world, List.filled_by(150, _ => random_tidying_step(edit rng)))
+  run(world, random_session(edit rng, company, 150))
 }
 
 test "a Tracker agrees with the model while others delete and restore nested children" {
