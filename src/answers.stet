@@ -1,6 +1,8 @@
 // What an answer says of each path. It has one outcome for the whole save, and a list of
 // exceptions that may be inside one another. It may also list values that the server tidied.
 
+part proofs/answers
+
 import ./ledger { Content, Outcome }
 import ./paths { FieldPath }
 import ./shape { Shape }
@@ -121,27 +123,5 @@ pub spec fn says_of_all(
 ) -> Bool {
   every inner: FieldPath {
     if part.is_prefix_of(inner) { said_of(inner, usual, except) == outcome }
-  }
-}
-
-// What's said of a part holds all through it, unless something else is listed inside.
-pub proof fn outcome_is_inherited(
-  part: FieldPath,
-  inner: [Text],
-  usual: Outcome,
-  except: [(FieldPath, Outcome)],
-) {
-  require part.is_prefix_of(inner)
-  require every path: FieldPath {
-    if part.is_prefix_of(path) and listed_for(path, except) is some(other) {
-      other == said_of(part, usual, except)
-    }
-  }
-
-  decreases inner.size
-  claim said_of(inner, usual, except) == said_of(part, usual, except)
-
-  if inner.size > part.size {
-    outcome_is_inherited(part, inner[..inner.size - 1], usual, except)
   }
 }

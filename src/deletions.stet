@@ -4,8 +4,9 @@
 part proofs/deletions
 
 import sorted { SortedMap }
-import ./ledger { Content, Ledger, paths_within }
+import ./ledger { Content, Ledger }
 import ./nesting
+import ./path_maps { paths_within }
 import ./paths { FieldPath }
 import ./shape { Shape }
 

@@ -3,7 +3,8 @@
 part proofs/holds
 
 import sorted { SortedMap }
-import ./ledger { Content, Ledger, has_within, paths_within }
+import ./ledger { Content, Ledger }
+import ./path_maps { has_within, paths_within, remove_all }
 import ./paths { FieldPath }
 
 pub type Holds {
@@ -163,24 +164,6 @@ fn Holds.review<V: Equal + Copy + Owned>(edit self, ledger: Ledger<V>, path: Fie
     _ = @ready.put(path, ())
   } else {
     _ = @ready.remove(path)
-  }
-}
-
-fn remove_all(edit map: SortedMap<FieldPath, ()>, unwanted: [FieldPath]) {
-  claim if (old map).is_valid() {
-    map.is_valid() and every path: FieldPath {
-      map.has(path) == ((old map).has(path) and not unwanted.has(path))
-    }
-  }
-
-  for done, path in unwanted {
-    invariant if (old map).is_valid() {
-      map.is_valid() and every other: FieldPath {
-        map.has(other) == ((old map).has(other) and not unwanted[..done].has(other))
-      }
-    }
-
-    _ = map.remove(path)
   }
 }
 

@@ -1,8 +1,11 @@
 // What each path holds now, and what it held when it was last confirmed. The record is kept flat
 // here, with one entry for each field and each child, so the same few rules cover both.
 
+part proofs/ledger
+
 import sorted { SortedMap }
 import ./carried { Carried }
+import ./path_maps { has_within, paths_within, within }
 import ./paths { FieldPath }
 
 // What's at a path. A `child` marks that a child exists, and its fields have their own entries.
@@ -19,18 +22,6 @@ pub fn Content.as_value<V: Copy + Owned>(self) -> V? {
 }
 
 pub data Write<V: Owned> { path: FieldPath, content: Content<V> }
-
-// The last content that some writes give a path.
-pub spec fn written<V: Equal + Copy + Owned>(writes: [Write<V>], path: FieldPath) -> Content<V>? {
-  claim if result is some(content) {
-    any write in writes { write.path == path and identical(write.content, content) }
-  } else {
-    every write in writes { write.path != path }
-  }
-
-  last = try writes.last()
-  if last.path == path { last.content } else { written(writes[..writes.size - 1], path) }
-}
 
 // What became of something that was sent to be saved.
 pub type Outcome =
@@ -173,34 +164,6 @@ pub fn Ledger.may_have_stored(self, path: FieldPath, content: Content<V>) -> Boo
   @in_doubt.get(path) is some(possible) and possible.has(content)
 }
 
-pub spec fn Ledger.has_same_doubts(self, other: Ledger<V>) -> Bool {
-  identical(@in_doubt, other.in_doubt)
-}
-
-pub spec fn Ledger.needs_saving(self, path: FieldPath) -> Bool {
-  @current(path) != @saved(path) or @is_in_doubt(path)
-}
-
-// Whether a path needs saving, and nothing around it does.
-pub spec fn Ledger.is_change(self, path: FieldPath) -> Bool {
-  @needs_saving(path) and every outer: FieldPath {
-    if outer.is_prefix_of(path) and @needs_saving(outer) { outer == path }
-  }
-}
-
-// A search from the top finds the change around a path. `size` is how far it has got.
-pub proof fn Ledger.is_in_a_change(self, path: FieldPath, size: Int) {
-  require @needs_saving(path), 0 <= size <= path.size
-  require every outer: FieldPath {
-    if outer.is_prefix_of(path) and outer.size < size { not @needs_saving(outer) }
-  }
-
-  decreases path.size - size
-  claim any change: FieldPath { change.is_prefix_of(path) and @is_change(change) }
-
-  if not @needs_saving(path[..size]) { @is_in_a_change(path, size + 1) }
-}
-
 pub fn Ledger.is_all_saved(self) -> Bool {
   claim result == every path: FieldPath { not @needs_saving(path) }
 
@@ -297,24 +260,6 @@ pub fn Ledger.tidy(edit self, path: FieldPath, value: V) {
   _ = @confirmed.put(path, stored)
 }
 
-pub spec fn Ledger.remembers_the_same(self, before: Ledger<V>, path: FieldPath) -> Bool {
-  identical(@in_doubt.get(path), before.in_doubt.get(path))
-}
-
-// Whether a content is remembered if an unknown save has just carried it. Any other is as it was,
-// unless it has been forgotten for lack of room.
-pub spec fn Ledger.has_noted(
-  self,
-  before: Ledger<V>,
-  path: FieldPath,
-  content: Content<V>,
-  is_carried: Bool,
-) -> Bool {
-  if is_carried { return @may_have_stored(path, content) }
-  @may_have_stored(path, content) == before.may_have_stored(path, content)
-    or (@in_doubt.get(path) is some(possible) and possible.may_have_forgotten(content))
-}
-
 // Returns the dirty paths at or inside a part, in order.
 pub fn Ledger.dirty_within(self, part: FieldPath) -> List<FieldPath> {
   claim every path: FieldPath {
@@ -379,60 +324,49 @@ pub fn Ledger.present_within(self, part: FieldPath) -> List<FieldPath> {
   paths.in_order(found)
 }
 
-pub fn has_within<T>(map: SortedMap<FieldPath, T>, part: FieldPath) -> Bool {
-  claim if map.is_valid() {
-    result == any path: FieldPath { part.is_prefix_of(path) and map.has(path) }
-  }
+// The terms of the claims
 
-  within(map, part).any((_, _) => true)
-}
-
-pub fn paths_within<T>(map: SortedMap<FieldPath, T>, part: FieldPath) -> List<FieldPath> {
-  claim if map.is_valid() {
-    paths.are_in_order(result) and every path: FieldPath {
-      result.has(path) == (part.is_prefix_of(path) and map.has(path))
-    }
-  }
-
-  inside = within(map, part)
-  spec entries = inside.entries()
-  found = inside.map((path, _) => path)
-  prove if map.is_valid() { found == entries.map(entry => entry.key) }
-  prove if map.is_valid() {
-    every later in 0..entries.size {
-      every earlier in 0..later { sorted.lt(entries[earlier].key, entries[later].key) }
-    }
-  }
-
-  found
-}
-
-fn within<T>(map: SortedMap<FieldPath, T>, part: FieldPath) -> sorted.Iter<FieldPath, T> {
-  claim if map.is_valid() {
-    result.is_valid() and not result.is_reversed() and sorted.is_ascending(result.entries())
-  }
-
-  claim if map.is_valid() {
-    every entry in result.entries() {
-      part.is_prefix_of(entry.key) and identical(map.value_of(entry.key), some(entry.value))
-    }
-  }
-
-  claim every path: FieldPath {
-    if map.is_valid() and part.is_prefix_of(path) and map.has(path) {
-      any entry in result.entries() { entry.key == path }
-    }
-  }
-
-  inside = if part.is_empty() {
-    map.iter()
+// The last content that some writes give a path.
+pub spec fn written<V: Equal + Copy + Owned>(writes: [Write<V>], path: FieldPath) -> Content<V>? {
+  claim if result is some(content) {
+    any write in writes { write.path == path and identical(write.content, content) }
   } else {
-    map.iter().at_least(part).less_than(paths.end_of(part))
+    every write in writes { write.path != path }
   }
 
-  prove if map.is_valid() { sorted.is_ascending(inside.entries()) } by {
-    inside.is_ascending_when_valid()
-  }
+  last = try writes.last()
+  if last.path == path { last.content } else { written(writes[..writes.size - 1], path) }
+}
 
-  inside
+pub spec fn Ledger.needs_saving(self, path: FieldPath) -> Bool {
+  @current(path) != @saved(path) or @is_in_doubt(path)
+}
+
+// Whether a path needs saving, and nothing around it does.
+pub spec fn Ledger.is_change(self, path: FieldPath) -> Bool {
+  @needs_saving(path) and every outer: FieldPath {
+    if outer.is_prefix_of(path) and @needs_saving(outer) { outer == path }
+  }
+}
+
+pub spec fn Ledger.has_same_doubts(self, other: Ledger<V>) -> Bool {
+  identical(@in_doubt, other.in_doubt)
+}
+
+pub spec fn Ledger.remembers_the_same(self, before: Ledger<V>, path: FieldPath) -> Bool {
+  identical(@in_doubt.get(path), before.in_doubt.get(path))
+}
+
+// Whether a content is remembered if an unknown save has just carried it. Any other is as it was,
+// unless it has been forgotten for lack of room.
+pub spec fn Ledger.has_noted(
+  self,
+  before: Ledger<V>,
+  path: FieldPath,
+  content: Content<V>,
+  is_carried: Bool,
+) -> Bool {
+  if is_carried { return @may_have_stored(path, content) }
+  @may_have_stored(path, content) == before.may_have_stored(path, content)
+    or (@in_doubt.get(path) is some(possible) and possible.may_have_forgotten(content))
 }

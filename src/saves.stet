@@ -1,5 +1,7 @@
 // Turns the ledger's unsaved entries into the changes that a caller stores.
 
+part proofs/saves
+
 import ./answers
 import ./ledger { Content, Ledger, Outcome, Write }
 import ./paths { FieldPath }
@@ -450,41 +452,6 @@ pub spec fn Flight.held<V: Equal + Copy + Owned>(
   path: FieldPath,
 ) -> Content<V> {
   if @sent.get(path) is some(content) { content } else { ledger.saved(path) }
-}
-
-pub proof fn Flight.shares_carrier(self, outer: FieldPath, inner: FieldPath) {
-  require @sent.has(outer), outer.is_prefix_of(inner), not outer.is_empty()
-  claim @carrier(outer) == @carrier(inner)
-}
-
-// A change is only taken to be stored or refused if the answer says that of all of it, and one that
-// was all stored is taken to be.
-pub proof fn Flight.outcome_is_said_of_all(
-  self,
-  change: FieldPath,
-  usual: Outcome,
-  except: [(FieldPath, Outcome)],
-) {
-  require every inner: FieldPath {
-    if change.is_prefix_of(inner) { @carrier(inner) == change }
-  }
-
-  claim @outcome_at(change, usual, except) is :unknown
-    or answers.says_of_all(change, @outcome_at(change, usual, except), usual, except)
-  claim if answers.says_of_all(change, :stored, usual, except) {
-    @outcome_at(change, usual, except) is :stored
-  }
-
-  unfold @is_mixed(change, usual, except)
-  if not @is_mixed(change, usual, except) {
-    prove every inner: FieldPath {
-      if change.is_prefix_of(inner) {
-        answers.said_of(inner, usual, except) == answers.said_of(change, usual, except)
-      }
-    } by {
-      answers.outcome_is_inherited(change, inner, usual, except)
-    }
-  }
 }
 
 // Whether a path has a change of its own, which carries just these entries.
