@@ -96,7 +96,7 @@ pub type Tracker<V: Equal + Copy + Owned> {
   }
 
   // Nothing but a refresh changes what a field that's only mine is reverted to.
-  claim every pub method except [finish_refresh] { @keeps_last_saved(old self) }
+  claim every pub method except [finish_refresh] { @keeps_baselines(old self) }
 
   // Editing can't change what a save in flight will confirm.
   claim every pub method except [finish_save] {
@@ -156,7 +156,7 @@ pub fn Tracker.new(
 ) -> Tracker<V> fails Problem {
   claim if succeeds { result.is_all_saved() and result.is_scheduled() }
   claim if succeeds { result.schedule.timing == timing }
-  claim if succeeds { result.holds([], saved) }
+  claim if succeeds { result.shows([], saved) }
 
   checked = shape.of(parts)
   writes = snapshots.expand(saved, [], checked)
@@ -214,7 +214,7 @@ pub fn Tracker.keys(self, children: FieldPath) -> List<Text> fails Problem {
   paths.keys_under(children, @ledger.present_within(children))
 }
 
-// Returns all that a part holds now. With no path, it's the whole record.
+// Returns all that a part has now. With no path, it's the whole record.
 pub fn Tracker.snapshot(self, path: FieldPath = []) -> Snapshot<V> fails Problem {
   claim succeeds == (@shape.describes(path) and @exists(path))
   claim if succeeds {
@@ -332,7 +332,7 @@ pub fn Tracker.add(
   claim succeeds
     == ((old self).has_room_for(child) and snapshots.is_acceptable(contents, child, @shape))
   claim if succeeds { @ledger.current(child) is :child } else { identical(self, old self) }
-  claim if succeeds { @holds(child, contents) }
+  claim if succeeds { @shows(child, contents) }
   claim every other: FieldPath {
     child.is_prefix_of(other) or @ledger.current(other) == (old @ledger).current(other)
   }
@@ -351,7 +351,7 @@ pub fn Tracker.add(
   }
 }
 
-// Removes a child, with all that it holds.
+// Removes a child, with all that it has.
 pub fn Tracker.remove(edit self, child: FieldPath, now: MonotonicTime) fails Problem {
   claim succeeds == (@shape.is_child(child) and (old @ledger).current(child) is :child)
   claim every path: FieldPath {
@@ -370,7 +370,7 @@ pub fn Tracker.remove(edit self, child: FieldPath, now: MonotonicTime) fails Pro
     @deleted.update(@ledger, child)
     proof @deleted.updating_is_sound(old @deleted, @shape, old @ledger, @ledger, child)
     @note_edit(now)
-    proof @editing_keeps_last_saved(old self, child)
+    proof @editing_keeps_baselines(old self, child)
   }
 }
 
@@ -401,7 +401,7 @@ pub fn Tracker.revert(edit self, path: FieldPath, now: MonotonicTime) fails Prob
 
   proof @reverting_is_safe(path)
   _ = @shape.at(path)
-  if not @can_revert(path) { return }
+  if not @differs_from_baseline(path) { return }
 
   part = @missing_child(path) else path
   proof @reverting_replaces(path, part)
@@ -414,19 +414,20 @@ pub fn Tracker.revert(edit self, path: FieldPath, now: MonotonicTime) fails Prob
     @deleted.update(@ledger, part)
     proof @deleted.updating_is_sound(old @deleted, @shape, old @ledger, @ledger, part)
     @note_edit(now)
-    proof @editing_keeps_last_saved(old self, part)
+    proof @editing_keeps_baselines(old self, part)
   }
 }
 
-// Whether a part differs from what reverting it takes to be saved.
-fn Tracker.can_revert(self, part: FieldPath) -> Bool {
-  claim result == @has_strayed_within(part)
+// A part's baseline is what reverting it takes to be saved. That's the last confirmed contents, or
+// inside a deleted child, those that were kept for it.
+fn Tracker.differs_from_baseline(self, part: FieldPath) -> Bool {
+  claim result == @differs_from_baseline_spec(part)
 
   if @deleted.child_around(part) is none { return @ledger.has_dirty_within(part) }
   @ledger.differs_from(@deleted.baseline(@ledger, part), part)
 }
 
-// Returns all that a part holds once it's reverted.
+// Returns all that a part has once it's reverted.
 fn Tracker.reverted_entries(self, part: FieldPath) -> List<Write<V>> fails Problem {
   claim if @shape.describes(part) { succeeds }
   claim if succeeds { nesting.fills(@shape, part, result) }
@@ -434,16 +435,16 @@ fn Tracker.reverted_entries(self, part: FieldPath) -> List<Write<V>> fails Probl
     every path: FieldPath {
       if part.is_prefix_of(path) {
         (ledger.written(result, path) else :absent)
-          == if @is_never_saved(part) {
+          == if @is_in_new_child_spec(part) {
             snapshots.fresh(@shape, part, path)
           } else {
-            @last_saved(part, path)
+            @baseline_spec(part, path)
           }
       }
     }
   }
 
-  proof @last_saved_is_whole(part)
+  proof @baseline_is_whole(part)
   if @is_in_new_child(part) {
     snapshots.expand(Snapshot {}, part, @shape)
   } else {
@@ -453,9 +454,9 @@ fn Tracker.reverted_entries(self, part: FieldPath) -> List<Write<V>> fails Probl
 
 // Whether a part is a field, a group or the children of a child with nothing to go back to.
 fn Tracker.is_in_new_child(self, part: FieldPath) -> Bool {
-  claim result == @is_never_saved(part)
+  claim result == @is_in_new_child_spec(part)
 
-  proof @last_saved_is_whole(part)
+  proof @baseline_is_whole(part)
   @shape.children_along(part).last() is some(child)
     and child != part
     and @deleted.baseline(@ledger, part).saved(child) is :absent
@@ -629,7 +630,7 @@ pub fn Tracker.finish_save(
     prove @schedule.has_backed_off(old @schedule, now)
   }
 
-  proof @saving_keeps_last_saved(old self, outcome, except, tidied)
+  proof @saving_keeps_baselines(old self, outcome, except, tidied)
 }
 
 // Refreshing
@@ -674,12 +675,12 @@ pub fn Tracker.finish_refresh(edit self, token: Refresh, contents: Snapshot<V>, 
     if (old @ledger).needs_saving(path) { @ledger.current(path) == (old @ledger).current(path) }
   }
 
-  claim if succeeds and (old self).is_all_saved() { @is_all_saved() and @holds([], contents) }
+  claim if succeeds and (old self).is_all_saved() { @is_all_saved() and @shows([], contents) }
 
   // A field that I still have can be reverted as before, even if its child has been deleted.
   claim every field: FieldPath {
-    if @is_only_mine(field) and (old self).last_saved(field, field) is :value(_) {
-      @last_saved(field, field) == (old self).last_saved(field, field)
+    if @is_only_mine(field) and (old self).baseline_spec(field, field) is :value(_) {
+      @baseline_spec(field, field) == (old self).baseline_spec(field, field)
     }
   }
 
@@ -698,8 +699,8 @@ pub fn Tracker.finish_refresh(edit self, token: Refresh, contents: Snapshot<V>, 
   proof @deleted.refreshing_is_sound(old @deleted, @shape, @ledger, merged)
   @ledger = merged
   prove every field: FieldPath {
-    if @is_only_mine(field) and (old self).last_saved(field, field) is :value(_) {
-      @last_saved(field, field) == (old self).last_saved(field, field)
+    if @is_only_mine(field) and (old self).baseline_spec(field, field) is :value(_) {
+      @baseline_spec(field, field) == (old self).baseline_spec(field, field)
     }
   } by {
     @deleted.refreshing_keeps_values(old @deleted, @shape, old @ledger, @ledger, field)
@@ -739,23 +740,27 @@ pub fn Tracker.keep_mine(edit self, path: FieldPath, now: MonotonicTime) fails P
   if @held.free(@ledger, path) { @schedule.note_edit(now) }
 }
 
-// What `other` is to hold once the part at `path` is reverted.
+// What `other` is to have once the part at `path` is reverted.
 spec fn Tracker.reverted(self, path: FieldPath, other: FieldPath) -> ledger.Content<V> {
   opaque
-  if not @has_strayed_within(path)
+  if not @differs_from_baseline_spec(path)
       or not (path.is_prefix_of(other) or @share_a_removed_child(path, other)) {
     @ledger.current(other)
-  } else if @exists(path) and @is_never_saved(path) {
+  } else if @exists(path) and @is_in_new_child_spec(path) {
     snapshots.fresh(@shape, path, other)
   } else {
-    @last_saved(path, other)
+    @baseline_spec(path, other)
   }
 }
 
 // What reverting `part` takes to be saved at `path`. Inside a deleted child, that's what the child
-// held when it was last confirmed.
-internal spec fn Tracker.last_saved(self, part: FieldPath, path: FieldPath) -> ledger.Content<V> {
-  @deleted.last_saved(@ledger, part, path)
+// had when it was last confirmed.
+internal spec fn Tracker.baseline_spec(
+  self,
+  part: FieldPath,
+  path: FieldPath,
+) -> ledger.Content<V> {
+  @deleted.baseline_spec(@ledger, part, path)
 }
 
 // Whether a field is in my record, and has no saved value.
@@ -772,18 +777,18 @@ internal spec fn Tracker.is_deleting(self, field: FieldPath) -> Bool {
 
 // Whether each field that's still only mine is reverted to the same value, unless my own save was
 // deleting it.
-spec fn Tracker.keeps_last_saved(self, before: Tracker<V>) -> Bool {
+spec fn Tracker.keeps_baselines(self, before: Tracker<V>) -> Bool {
   opaque
   every field: FieldPath {
     if @is_only_mine(field) and before.is_only_mine(field) and not before.is_deleting(field) {
-      @last_saved(field, field) == before.last_saved(field, field) and not @is_deleting(field)
+      @baseline_spec(field, field) == before.baseline_spec(field, field) and not @is_deleting(field)
     }
   }
 }
 
-spec fn Tracker.has_strayed_within(self, part: FieldPath) -> Bool {
+spec fn Tracker.differs_from_baseline_spec(self, part: FieldPath) -> Bool {
   any inner: FieldPath {
-    part.is_prefix_of(inner) and @ledger.current(inner) != @last_saved(part, inner)
+    part.is_prefix_of(inner) and @ledger.current(inner) != @baseline_spec(part, inner)
   }
 }
 
@@ -803,12 +808,12 @@ spec fn Tracker.share_a_removed_child(self, path: FieldPath, other: FieldPath) -
 }
 
 // Whether a part isn't a child, but is inside one with nothing to go back to.
-spec fn Tracker.is_never_saved(self, path: FieldPath) -> Bool {
+spec fn Tracker.is_in_new_child_spec(self, path: FieldPath) -> Bool {
   not @shape.is_child(path) and any child: FieldPath {
     @shape.is_child(child)
       and child.is_prefix_of(path)
       and (@deleted.child_around(path) else []).is_prefix_of(child)
-      and @last_saved(path, child) is :absent
+      and @baseline_spec(path, child) is :absent
   }
 }
 
@@ -819,8 +824,8 @@ spec fn Tracker.exists(self, path: FieldPath) -> Bool {
   }
 }
 
-// Whether a part holds just what a caller's snapshot gives it.
-spec fn Tracker.holds(self, part: FieldPath, contents: Snapshot<V>) -> Bool {
+// Whether a part has just what a caller's snapshot gives it.
+spec fn Tracker.shows(self, part: FieldPath, contents: Snapshot<V>) -> Bool {
   every path: FieldPath {
     if part.is_prefix_of(path) {
       snapshots.implies(contents, part, @shape, path, @ledger.current(path))
@@ -898,11 +903,13 @@ spec fn Tracker.has_begun(self, save: Save<V>) -> Bool {
     and @is_sending_what_is_shown(save)
 }
 
-// Whether each change of the save in flight has all that its part holds now.
+// Whether each change of the save in flight has all that its part has now.
 spec fn Tracker.is_sending_what_is_shown(self, save: Save<V>) -> Bool {
   @flight is some(flight) and every change in save.changes {
     every path: FieldPath {
-      if change.path.is_prefix_of(path) { flight.held(@ledger, path) == @ledger.current(path) }
+      if change.path.is_prefix_of(path) {
+        flight.began_with(@ledger, path) == @ledger.current(path)
+      }
     }
   }
 }
@@ -911,7 +918,7 @@ spec fn Tracker.is_sending_what_is_shown(self, save: Save<V>) -> Bool {
 internal spec fn Tracker.is_sending(self, save: Save<V>) -> Bool {
   @flight is some(flight)
     and flight.to_save() == save
-    and flight.is_carried_by(save.changes)
+    and flight.is_covered_by(save.changes)
     and flight.is_sent_as(save, @ledger)
 }
 
@@ -963,8 +970,8 @@ internal spec fn Tracker.holds_back(self, path: FieldPath) -> Bool {
   @held.holds_back(@ledger, path)
 }
 
-internal spec fn Tracker.agrees_with(self, path: FieldPath, held: ledger.Content<V>) -> Bool {
-  storage.agrees(@ledger, path, held)
+internal spec fn Tracker.agrees_with(self, path: FieldPath, on_server: ledger.Content<V>) -> Bool {
+  storage.agrees(@ledger, path, on_server)
 }
 
 // Whether this save is in flight, with the current content of just the paths that can be sent.
@@ -976,7 +983,7 @@ spec fn Tracker.is_sending_all_unsaved(self, id: Int) -> Bool {
 }
 
 // With no save in flight, the schedule has a time just if there's something to send. During a save,
-// no retry is waiting, and either it has noted an edit, or that save still holds all there is.
+// no retry is waiting, and either it has noted an edit, or that save still has all there is.
 spec fn Tracker.is_scheduled(self) -> Bool {
   match @flight {
     none => (@schedule.due_at() is none)

@@ -373,19 +373,19 @@ pub fn server_has_what_is_shown(
   var form = Tracker<Text>.new(parts, saved, timing)
   var sent: Save<Text>? = none
   var latest: Refresh? = none
-  spec var held = form.shown(path)
+  spec var on_server = form.shown(path)
 
   // What was read for `latest`, unless someone wrote since.
   spec var reading: Content<Text>? = none
   spec var is_behind = false
   for (call, now) in calls {
     // The server has what's confirmed, wherever that isn't in doubt.
-    invariant is_behind or form.agrees_with(path, held)
+    invariant is_behind or form.agrees_with(path, on_server)
     invariant if sent is some(save) { form.is_sending(save) } else { not form.is_saving() }
 
     // No save has got between a read and a refresh that could still be accepted.
     invariant every token: Refresh {
-      if form.awaits(token) { latest == token and (reading else held) == held }
+      if form.awaits(token) { latest == token and (reading else on_server) == on_server }
     }
 
     match call {
@@ -395,14 +395,14 @@ pub fn server_has_what_is_shown(
       :finish_save(save, outcome, except, tidied, leftover) => {
         spec before = form
         form.finish_save(save, outcome, now, except, tidied) catch _ { continue }
-        spec left = storage.after(save, outcome, except, tidied, leftover, path, held)
+        spec left = storage.after(save, outcome, except, tidied, leftover, path, on_server)
         prove if not is_behind { form.agrees_with(path, left) } by {
           form.finishing_keeps_agreement(
-            before, save, outcome, except, tidied, leftover, path, held,
+            before, save, outcome, except, tidied, leftover, path, on_server,
           )
         }
 
-        spec held = left
+        spec on_server = left
         sent = none
       }
       :keep_mine(part) => form.keep_mine(part, now) catch _ {}
@@ -418,17 +418,17 @@ pub fn server_has_what_is_shown(
           and not (reading is some(content) and form.reads_as(contents, path, content))
       }
       :write_elsewhere(content) => {
-        spec held = content
+        spec on_server = content
         spec reading = none
         spec is_behind = true
       }
       :read_server => {
-        spec reading = held
+        spec reading = on_server
       }
     }
   }
 
-  proof_only(if form.is_all_saved() and not is_behind { held == form.shown(path) })
+  proof_only(if form.is_all_saved() and not is_behind { on_server == form.shown(path) })
 }
 
 // Finishes a refresh that leaves a field or a child dirty, with a version from someone else, and
@@ -505,13 +505,13 @@ pub fn a_deletion_never_loses_a_saved_value(
     if not is_only_mine(form, path) { return true }
   }
 
-  proof form.field_reverts_to_last_saved(path)
+  proof form.field_reverts_to_baseline(path)
   form.revert(path, now) catch _ { return false }
   form.inspect(path).value == saved
 }
 
 spec fn goes_back_to(form: Tracker<Text>, path: FieldPath, value: Text) -> Bool {
-  form.last_saved(path, path) == :value(value) and not form.is_deleting(path)
+  form.baseline_spec(path, path) == :value(value) and not form.is_deleting(path)
 }
 
 // Whether a field is in my record, and has no saved value.

@@ -77,7 +77,7 @@ pub spec fn names_fields_once<V: Equal + Copy + Owned>(
   }
 }
 
-// What the server says that a path holds, if its change was stored. Only a value can be tidied.
+// What the server says that a path has, if its change was stored. Only a value can be tidied.
 pub spec fn stored_as<V: Equal + Copy + Owned>(
   path: FieldPath,
   sent: Content<V>,

@@ -1,5 +1,5 @@
 // The children that a refresh found deleted, and that I still have. Reverting inside one goes by
-// what it held when it was last confirmed.
+// what it had when it was last confirmed.
 
 part proofs/deletions
 
@@ -37,9 +37,9 @@ pub fn Deletions.child_around(self, part: FieldPath) -> FieldPath? {
   none
 }
 
-// Returns the ledger whose saved entries a part is reverted to.
+// Returns a part's baseline, which is the ledger whose saved entries it's reverted to.
 pub fn Deletions.baseline(self, ledger: Ledger<V>, part: FieldPath) -> read Ledger<V> {
-  claim every path: FieldPath { result.saved(path) == @last_saved(ledger, part, path) }
+  claim every path: FieldPath { result.saved(path) == @baseline_spec(ledger, part, path) }
 
   child = @child_around(part) else return ledger
   @children.get(child) else panic("that child was just found")
@@ -104,13 +104,13 @@ spec fn Deletions.is_around(self, child: FieldPath, part: FieldPath) -> Bool {
   @has(child) and child.is_prefix_of(part) and child.size < part.size
 }
 
-// What a path held when a deleted child was last confirmed.
+// What a path had when a deleted child was last confirmed.
 spec fn Deletions.kept(self, child: FieldPath, path: FieldPath) -> Content<V> {
   if @children.value_of(child) is some(contents) { contents.saved(path) } else { :absent }
 }
 
-// What reverting `part` takes to be saved at `path`.
-pub spec fn Deletions.last_saved(
+// What the baseline of `part` has at `path`.
+pub spec fn Deletions.baseline_spec(
   self,
   ledger: Ledger<V>,
   part: FieldPath,
@@ -154,7 +154,7 @@ spec fn Deletions.is_found(self, before: Ledger<V>, after: Ledger<V>, child: Fie
   after.is_added(child)
     and not @has(child)
     and after.is_change(child)
-    and @last_saved(before, child, child) is :child
+    and @baseline_spec(before, child, child) is :child
 }
 
 spec fn Deletions.has_inherited(
@@ -169,7 +169,7 @@ spec fn Deletions.has_inherited(
         == if earlier.has(child) {
           earlier.kept(child, path)
         } else {
-          earlier.last_saved(before, child, path)
+          earlier.baseline_spec(before, child, path)
         }
     }
   }

@@ -1,10 +1,10 @@
-// What each path holds now, and what it held when it was last confirmed. The record is kept flat
+// What each path has now, and what it had when it was last confirmed. The record is kept flat
 // here, with one entry for each field and each child, so the same few rules cover both.
 
 part proofs/ledger
 
 import sorted { SortedMap }
-import ./carried { Carried }
+import ./leftovers { Leftovers }
 import ./path_maps { has_within, paths_within, within }
 import ./paths { FieldPath }
 
@@ -34,8 +34,8 @@ pub type Ledger<V: Equal + Copy + Owned> {
   confirmed: SortedMap<FieldPath, Content<V>>,
   edits: SortedMap<FieldPath, Content<V>>,  // Only what differs from `confirmed`.
 
-  // A save may have left these paths different from `confirmed`. Each has what those saves carried.
-  in_doubt: Map<FieldPath, Carried<V>> = Map(),
+  // A save may have left these paths different from `confirmed`. Each has what may be there.
+  in_doubt: Map<FieldPath, Leftovers<V>> = Map(),
 }
   claim @confirmed.is_valid() and @edits.is_valid()
   claim every path: FieldPath {
@@ -84,7 +84,7 @@ pub fn Ledger.is_added(self, path: FieldPath) -> Bool {
   @current(path) is :child and @saved(path) is :absent
 }
 
-// Changes what a path holds now, and returns false if it held that already.
+// Changes what a path has now, and returns false if it had that already.
 pub fn Ledger.write(edit self, path: FieldPath, content: Content<V>) -> Bool {
   claim result == ((old self).current(path) != content)
   claim result or identical(self, old self)
@@ -100,7 +100,7 @@ pub fn Ledger.write(edit self, path: FieldPath, content: Content<V>) -> Bool {
   true
 }
 
-// Makes a part hold just these entries, and returns false if it held them already.
+// Gives a part just these entries, and returns false if it had them already.
 pub fn Ledger.replace(edit self, part: FieldPath, writes: [Write<V>]) -> Bool {
   claim every path: FieldPath { @saved(path) == (old self).saved(path) }
   claim result or identical(self, old self)
@@ -158,7 +158,7 @@ pub fn Ledger.doubts_any(self, is_wanted: fn(FieldPath) -> Bool) -> Bool {
   @in_doubt.any((path, _) => is_wanted(path))
 }
 
-// Whether a save with an unknown outcome has carried this content since the path was last
+// Whether a save with an unknown outcome may have left this content since the path was last
 // confirmed, and it's still remembered.
 pub fn Ledger.may_have_stored(self, path: FieldPath, content: Content<V>) -> Bool {
   @in_doubt.get(path) is some(possible) and possible.has(content)
@@ -171,7 +171,7 @@ pub fn Ledger.is_all_saved(self) -> Bool {
   @edits.is_empty() and @in_doubt.is_empty()
 }
 
-// Returns what each path that's dirty or in doubt holds now.
+// Returns what each path that's dirty or in doubt has now.
 pub fn Ledger.unsaved(self) -> Map<FieldPath, Content<V>> {
   claim every path: FieldPath { result.has(path) == @needs_saving(path) }
   claim every path, content in result { content == @current(path) }
@@ -235,7 +235,7 @@ pub fn Ledger.doubt(edit self, path: FieldPath, possible: [Content<V>]) {
     if possible.size <= 16 { @has_noted(old self, path, content, possible.has(content)) }
   }
 
-  @in_doubt.get_or_insert(path, Carried.new()).add_all(possible)
+  @in_doubt.get_or_insert(path, Leftovers.new()).add_all(possible)
 }
 
 // Replaces a field's confirmed value. The field shows the new one, unless it's dirty.
@@ -277,7 +277,7 @@ pub fn Ledger.has_dirty_within(self, part: FieldPath) -> Bool {
   has_within(@edits, part)
 }
 
-// Whether a part holds anything other than what another ledger has saved there.
+// Whether a part has anything other than what another ledger has saved there.
 pub fn Ledger.differs_from(self, other: Ledger<V>, part: FieldPath) -> Bool {
   claim result == any path: FieldPath {
     part.is_prefix_of(path) and @current(path) != other.saved(path)
@@ -311,7 +311,7 @@ pub fn Ledger.saved_part(self, part: FieldPath) -> Ledger<V> {
   Ledger.new(@saved_within(part))
 }
 
-// Returns the paths at or inside a part that hold something now, in order.
+// Returns the paths at or inside a part that have something now, in order.
 pub fn Ledger.present_within(self, part: FieldPath) -> List<FieldPath> {
   claim every path: FieldPath {
     result.has(path) == (part.is_prefix_of(path) and @current(path) is not :absent)
@@ -357,16 +357,16 @@ pub spec fn Ledger.remembers_the_same(self, before: Ledger<V>, path: FieldPath) 
   identical(@in_doubt.get(path), before.in_doubt.get(path))
 }
 
-// Whether a content is remembered if an unknown save has just carried it. Any other is as it was,
+// Whether a content is remembered if an unknown save may just have left it. Any other is as it was,
 // unless it has been forgotten for lack of room.
 pub spec fn Ledger.has_noted(
   self,
   before: Ledger<V>,
   path: FieldPath,
   content: Content<V>,
-  is_carried: Bool,
+  is_new: Bool,
 ) -> Bool {
-  if is_carried { return @may_have_stored(path, content) }
+  if is_new { return @may_have_stored(path, content) }
   @may_have_stored(path, content) == before.may_have_stored(path, content)
     or (@in_doubt.get(path) is some(possible) and possible.may_have_forgotten(content))
 }

@@ -35,7 +35,7 @@ test "a part holds just the paths that start with it, however alike their names 
   }
 }
 
-test "what unknown saves carried is remembered until the path is confirmed" {
+test "what unknown saves may have left is remembered until the path is confirmed" {
   var ledger = ledger_of([["a"], ["b"]])
   for _ in 0..3 { ledger.doubt(["a"], [:value("first")]) }
   ledger.doubt(["a"], [:absent])

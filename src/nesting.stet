@@ -7,7 +7,7 @@ import ./paths { FieldPath }
 import ./saves { Change, Flight, Save }
 import ./shape { Shape }
 
-// Whether a path may hold this content.
+// Whether a path may have this content.
 pub spec fn fits<V: Equal + Copy + Owned>(
   shape: Shape<V>,
   path: FieldPath,
@@ -110,7 +110,7 @@ pub spec fn fills<V: Equal + Copy + Owned>(
 }
 
 // Whether what's shown and what's confirmed are both records, and so is what a save in flight
-// holds.
+// has.
 pub spec fn is_sound<V: Equal + Copy + Owned>(
   shape: Shape<V>,
   ledger: Ledger<V>,
@@ -130,7 +130,7 @@ pub spec fn is_sound_flight<V: Equal + Copy + Owned>(
   ledger: Ledger<V>,
   flight: Flight<V>,
 ) -> Bool {
-  is_record(shape, path => flight.held(ledger, path))
+  is_record(shape, path => flight.began_with(ledger, path))
     and is_whole(shape, ledger, path => flight.sent.has(path))
     and every path: FieldPath {
       every other: FieldPath {

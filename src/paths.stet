@@ -3,7 +3,7 @@
 part proofs/paths
 
 // The names and keys that lead from the top of a record to one of its parts, as in
-// ["guests", "g1", "name"]. It's a list, so that a key can hold any character.
+// ["guests", "g1", "name"]. It's a list, so that a key can have any character.
 pub type FieldPath = List<Text>
 
 // Whether each path sorts before all the later ones, so that none is listed twice.

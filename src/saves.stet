@@ -12,19 +12,19 @@ import ./snapshots { Snapshot }
 pub type Action<V: Owned> =
   | set(V)            // Give the field this value.
   | put(Snapshot<V>)  // Create the child with just these contents, in place of any that's there.
-  | remove            // Delete the child and all that it holds, if it's there.
+  | remove            // Delete the child and all that it has, if it's there.
 
 pub data Change<V: Owned> { path: FieldPath, action: Action<V> }
 
 // No change is inside another, so they can be stored in any order, and any of them can fail alone.
 pub data Save<V: Owned> { id: Int, changes: List<Change<V>> }
 
-// A save that hasn't been answered, with what each of its paths held when it began.
+// A save that hasn't been answered, with what each of its paths had when it began.
 pub data Flight<V: Owned> { id: Int, sent: Map<FieldPath, Content<V>> }
 
-// Returns the path of the change that carries an entry. That's the outermost child that's being put
+// Returns the path of the change that an entry is in. That's the outermost child that's being put
 // or removed around it, or else its own.
-pub fn Flight.carrier(self, path: FieldPath) -> FieldPath {
+pub fn Flight.change_around(self, path: FieldPath) -> FieldPath {
   claim result.is_prefix_of(path) and (result == path or @sent.has(result))
   claim every outer: FieldPath {
     if @sent.has(outer) and outer.is_prefix_of(path) and not outer.is_empty() {
@@ -42,46 +42,42 @@ pub fn Flight.carrier(self, path: FieldPath) -> FieldPath {
 }
 
 pub fn Flight.to_save<V: Equal + Copy + Owned>(self) -> Save<V> {
-  claim result.id == @id and @is_carried_by(result.changes)
+  claim result.id == @id and @is_covered_by(result.changes)
   claim if not @sent.has([]) { @is_split_into(result.changes) }
 
   in_order = @sent.keys().sorted()
   prove every path: FieldPath { in_order.has(path) == @sent.has(path) }
-  groups = in_order.group_by(path => @carrier(path))
-  prove every path, carried in groups {
-    every inner in carried { in_order.has(inner) and @carrier(inner) == path }
+  groups = in_order.group_by(path => @change_around(path))
+  prove every path, inside in groups {
+    every inner in inside { in_order.has(inner) and @change_around(inner) == path }
   }
 
   prove every inner in in_order {
-    groups.get(@carrier(inner)) is some(carried) and carried.has(inner)
+    groups.get(@change_around(inner)) is some(inside) and inside.has(inner)
   }
 
-  prove every path, carried in groups { @sent.has(path) and @carrier(path) == path } by {
-    prove carried.has(carried[0]) and @sent.has(carried[0]) and @carrier(carried[0]) == path
-    if not path.is_empty() { @shares_carrier(path, carried[0]) }
+  prove every path, inside in groups { @sent.has(path) and @change_around(path) == path } by {
+    prove inside.has(inside[0]) and @sent.has(inside[0]) and @change_around(inside[0]) == path
+    if not path.is_empty() { @shares_change(path, inside[0]) }
   }
 
-  prove every path, carried in groups {
+  prove every path, inside in groups {
     every inner: FieldPath {
-      carried.has(inner) == (@sent.has(inner) and @carrier(inner) == path)
+      inside.has(inner) == (@sent.has(inner) and @change_around(inner) == path)
     }
   }
 
-  Save { id: @id, changes: groups.map((path, carried) => @change(path, carried)) }
+  Save { id: @id, changes: groups.map((path, inside) => @change(path, inside)) }
 }
 
-fn Flight.change<V: Equal + Copy + Owned>(
-  self,
-  path: FieldPath,
-  carried: [FieldPath],
-) -> Change<V> {
+fn Flight.change<V: Equal + Copy + Owned>(self, path: FieldPath, inside: [FieldPath]) -> Change<V> {
   claim result.path == path and @is_described_by(result)
-  claim if not path.is_empty() and @carries(path, carried) { @is_listed_by(result) }
+  claim if not path.is_empty() and @is_change_with(path, inside) { @is_listed_by(result) }
 
   action: Action<V> = match @sent[path] {
     :value(value) => :set(value)
     :child => {
-      entries = carried.map(inner => Write { path: inner, content: @sent[inner] })
+      entries = inside.map(inner => Write { path: inner, content: @sent[inner] })
       :put(snapshots.collect(path, entries))
     }
     :absent => :remove
@@ -147,7 +143,7 @@ pub fn Flight.settle<V: Equal + Copy + Owned>(
       }
     }
 
-    change = @carrier(path)
+    change = @change_around(path)
     outcome: Outcome = if mixed.has(change) {
       :unknown
     } else {
@@ -234,12 +230,12 @@ fn Flight.untouched(self, outcomes: [(FieldPath, Outcome)]) -> Set<FieldPath> {
   var found = Set<FieldPath>()
   for done, (path, _) in outcomes {
     invariant every listed in outcomes[..done] {
-      found.has(listed.0) or @sent.has(@carrier(listed.0))
+      found.has(listed.0) or @sent.has(@change_around(listed.0))
     }
 
-    invariant every other in found { not @sent.has(@carrier(other)) }
+    invariant every other in found { not @sent.has(@change_around(other)) }
 
-    if not @sent.has(@carrier(path)) { found.add(path) }
+    if not @sent.has(@change_around(path)) { found.add(path) }
   }
 
   spec outside = found
@@ -281,13 +277,13 @@ fn Flight.mixed_changes(self, usual: Outcome, listed: Map<FieldPath, Outcome>) -
         (every change in found { @is_mixed(change, usual, except) })
           and every inner, other in listed {
             _rest.has(inner)
-              or found.has(@carrier(inner))
-              or other == answers.said_of(@carrier(inner), usual, except)
+              or found.has(@change_around(inner))
+              or other == answers.said_of(@change_around(inner), usual, except)
           }
       }
     }
 
-    change = @carrier(path)
+    change = @change_around(path)
     if outcome != answers.innermost(change, usual, listed) { found.add(change) }
   }
 
@@ -296,7 +292,8 @@ fn Flight.mixed_changes(self, usual: Outcome, listed: Map<FieldPath, Outcome>) -
 
 // Whether a path is at or inside a change, or has one inside it.
 pub spec fn Flight.touches(self, path: FieldPath) -> Bool {
-  @sent.has(@carrier(path)) or any inner, _ in @sent { path.is_prefix_of(inner) and path != inner }
+  @sent.has(@change_around(path))
+    or any inner, _ in @sent { path.is_prefix_of(inner) and path != inner }
 }
 
 // Whether each outcome is for a described part that touches a change, and no two are for the same
@@ -336,7 +333,7 @@ pub spec fn Flight.has_settled<V: Equal + Copy + Owned>(
   }
 }
 
-// What a path is to hold after an answer. It only changes if it was stored and still holds what was
+// What a path is to have after an answer. It only changes if it was stored and still has what was
 // sent.
 pub spec fn Flight.shown_after<V: Equal + Copy + Owned>(
   self,
@@ -366,7 +363,7 @@ pub spec fn Flight.shows_tidied<V: Equal + Copy + Owned>(
   }
 }
 
-// Whether the ledger remembers just what the unknown saves of each path have carried since it was
+// Whether the ledger remembers just what the unknown saves of each path may have left since it was
 // last confirmed, as far as it has room.
 pub spec fn Flight.has_noted_unknowns<V: Equal + Copy + Owned>(
   self,
@@ -411,7 +408,7 @@ spec fn Flight.has_noted_at<V: Equal + Copy + Owned>(
   }
 }
 
-// Whether this save counts as carrying a content for a path, if its change is unknown.
+// Whether this save may have left a content at a path, if its change is unknown.
 pub spec fn Flight.accounts_for<V: Equal + Copy + Owned>(
   self,
   shape: Shape<V>,
@@ -445,8 +442,8 @@ spec fn has_outcome<V: Equal + Copy + Owned>(
   }
 }
 
-// What a path held when this save began.
-pub spec fn Flight.held<V: Equal + Copy + Owned>(
+// What a path had when this save began.
+pub spec fn Flight.began_with<V: Equal + Copy + Owned>(
   self,
   ledger: Ledger<V>,
   path: FieldPath,
@@ -454,10 +451,10 @@ pub spec fn Flight.held<V: Equal + Copy + Owned>(
   if @sent.get(path) is some(content) { content } else { ledger.saved(path) }
 }
 
-// Whether a path has a change of its own, which carries just these entries.
-spec fn Flight.carries(self, path: FieldPath, carried: [FieldPath]) -> Bool {
-  @carrier(path) == path and every inner: FieldPath {
-    carried.has(inner) == (@sent.has(inner) and @carrier(inner) == path)
+// Whether a path has a change of its own, which has just these entries.
+spec fn Flight.is_change_with(self, path: FieldPath, inside: [FieldPath]) -> Bool {
+  @change_around(path) == path and every inner: FieldPath {
+    inside.has(inner) == (@sent.has(inner) and @change_around(inner) == path)
   }
 }
 
@@ -468,7 +465,7 @@ pub spec fn Flight.outcome_at(
   usual: Outcome,
   except: [(FieldPath, Outcome)],
 ) -> Outcome {
-  change = @carrier(path)
+  change = @change_around(path)
   if @is_mixed(change, usual, except) { :unknown } else { answers.said_of(change, usual, except) }
 }
 
@@ -481,7 +478,7 @@ pub spec fn Flight.is_mixed(
 ) -> Bool {
   opaque
   any inner: FieldPath {
-    @carrier(inner) == change
+    @change_around(inner) == change
       and answers.listed_for(inner, except) is some(other)
       and other != answers.said_of(change, usual, except)
   }
@@ -489,7 +486,7 @@ pub spec fn Flight.is_mixed(
 
 // Whether each entry has a change at it or around it, and each change says what was sent for its
 // path.
-pub spec fn Flight.is_carried_by<V: Equal + Copy + Owned>(self, changes: [Change<V>]) -> Bool {
+pub spec fn Flight.is_covered_by<V: Equal + Copy + Owned>(self, changes: [Change<V>]) -> Bool {
   (every path, _ in @sent {
     any change in changes { change.path.is_prefix_of(path) }
   }) and every change in changes { @is_described_by(change) }
@@ -514,10 +511,10 @@ pub spec fn Flight.is_listed_by<V: Equal + Copy + Owned>(self, change: Change<V>
   }
 }
 
-// Whether each change is the only one for a carrier, and has all that it carries.
+// Whether no change is inside another or listed twice, and each has all the entries inside it.
 pub spec fn Flight.is_split_into<V: Equal + Copy + Owned>(self, changes: [Change<V>]) -> Bool {
   (every change in changes {
-    @carrier(change.path) == change.path and @is_listed_by(change)
+    @change_around(change.path) == change.path and @is_listed_by(change)
   })
     and every later in 0..changes.size {
       every earlier in 0..later { changes[earlier].path != changes[later].path }
@@ -546,7 +543,7 @@ pub spec fn has_no_overlap<V: Owned>(save: Save<V>) -> Bool {
 }
 
 // Whether a save's changes cover this flight, and each gives all that's at or inside it just what
-// it held when the save began.
+// it had when the save began.
 pub spec fn Flight.is_sent_as<V: Equal + Copy + Owned>(
   self,
   save: Save<V>,
@@ -559,7 +556,7 @@ pub spec fn Flight.is_sent_as<V: Equal + Copy + Owned>(
     and every change in save.changes {
       every path: FieldPath {
         if change.path.is_prefix_of(path) {
-          @carrier(path) == change.path and gives(change, path, @held(ledger, path))
+          @change_around(path) == change.path and gives(change, path, @began_with(ledger, path))
         }
       }
     }

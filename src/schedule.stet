@@ -41,7 +41,7 @@ pub fn Schedule.due_at(self) -> MonotonicTime? {
   edits = @edits else return @retry_at
   due = min(edits.last + @timing.quiet, edits.first + @timing.max_wait)
 
-  // New edits don't wait for a retry, or one field that's always refused would hold up the rest.
+  // New edits don't wait for a retry, or one field that's always refused would delay the rest.
   if @retry_at is some(retry) { min(due, retry) } else { due }
 }
 

@@ -1,4 +1,4 @@
-// What a record may hold: its fields, nested groups and keyed children.
+// What a record may have: its fields, nested groups and keyed children.
 
 part proofs/shape
 
@@ -15,7 +15,7 @@ pub type Part<V: Owned> =
 pub type Shape<V: Owned> =
   | field(V)
   | group(Map<Text, Shape<V>>)
-  | children(Shape<V>)  // This always holds a `child`, which every key leads to.
+  | children(Shape<V>)  // This always has a `child`, which every key leads to.
   | child(Map<Text, Shape<V>>)
 
 pub fn of<V: Equal + Copy + Owned>(parts: [Part<V>]) -> Shape<V> fails Problem {
@@ -135,7 +135,7 @@ pub fn Shape.children_along(self, path: [Text]) -> List<FieldPath> {
 
 // The terms of the claims
 
-// Whether each `children` holds a `child`, and nothing else does.
+// Whether each `children` has a `child`, and nothing else does.
 pub spec fn Shape.is_valid(self) -> Bool {
   match self {
     :field(_) => true

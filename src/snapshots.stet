@@ -8,7 +8,7 @@ import ./paths { FieldPath }
 import ./problems { Problem, check_comparable }
 import ./shape { Shape }
 
-// What a record or one of its parts holds, by paths that start inside it. In one that you pass in,
+// What a record or one of its parts has, by paths that start inside it. In one that you pass in,
 // a field that's left out has its default, and a child needn't be listed if something in it is.
 pub data Snapshot<V: Owned> { fields: List<(FieldPath, V)> = [], children: List<FieldPath> = [] }
 
@@ -62,23 +62,23 @@ pub fn expand<V: Equal + Copy + Owned>(
   named = listed + given.keys()
   prove every path, _ in given { part.is_prefix_of(path) }
   prove every path in named { part.is_prefix_of(path) }
-  holders = holders_of(part, named, shape)
+  owners = owners_of(part, named, shape)
   var writes = List<Write<V>>()
-  for holder in holders {
-    // The entries so far are just those of the holders that are done.
+  for owner in owners {
+    // The entries so far are just those of the owners that are done.
     invariant every write in writes {
-      any from in holders { is_held_by(shape, from, given, write) }
+      any from in owners { is_entry_of(shape, from, given, write) }
     }
 
-    invariant every from in holders { _rest.has(from) or has_entries_of(shape, from, writes) }
+    invariant every from in owners { _rest.has(from) or has_entries_of(shape, from, writes) }
 
-    add_entries(edit writes, holder, given, shape)
+    add_entries(edit writes, owner, given, shape)
   }
 
   prove if shape.is_valid() {
     nesting.is_part(shape, part, writes) and nesting.fills(shape, part, writes)
   } by {
-    entries_make_a_part(shape, part, holders, given, writes)
+    entries_make_a_part(shape, part, owners, given, writes)
   }
 
   prove if shape.is_valid() {
@@ -90,11 +90,11 @@ pub fn expand<V: Equal + Copy + Owned>(
   } by {
     prove every child: FieldPath {
       if shape.is_child(child) and part.is_prefix_of(child) {
-        holders.has(child) == mentions(snapshot, part, child)
+        owners.has(child) == mentions(snapshot, part, child)
       }
     }
 
-    entries_are_implied(snapshot, shape, part, holders, given, writes)
+    entries_are_implied(snapshot, shape, part, owners, given, writes)
   }
 
   prove if snapshot.fields.is_empty()
@@ -102,58 +102,59 @@ pub fn expand<V: Equal + Copy + Owned>(
       and not shape.is_child(part) {
     are_defaults(shape, part, writes)
   } by {
-    prove given.is_empty() and every holder in holders { holder == part }
+    prove given.is_empty() and every owner in owners { owner == part }
   }
 
   writes
 }
 
-// Returns a part, and each child inside it that's at or around one of some paths.
-fn holders_of<V: Owned>(part: FieldPath, inside: [FieldPath], shape: Shape<V>) -> Set<FieldPath> {
+// Returns a part, and each child inside it that's at or around one of some paths. An entry's owner
+// is the innermost of those that it's in.
+fn owners_of<V: Owned>(part: FieldPath, inside: [FieldPath], shape: Shape<V>) -> Set<FieldPath> {
   claim result.has(part)
-  claim if every path in inside { part.is_prefix_of(path) } { are_holders(shape, part, result) }
+  claim if every path in inside { part.is_prefix_of(path) } { are_owners(shape, part, result) }
   claim every child: FieldPath {
     if shape.is_child(child) and child.size > part.size {
       result.has(child) == any path in inside { child.is_prefix_of(path) }
     }
   }
 
-  claim every holder in result {
-    holder == part or (shape.is_child(holder) and not inside.is_empty())
+  claim every owner in result {
+    owner == part or (shape.is_child(owner) and not inside.is_empty())
   }
 
-  var holders = Set<FieldPath>.of([part])
+  var owners = Set<FieldPath>.of([part])
   for done, path in inside {
-    invariant holders.has(part)
-    invariant every holder: FieldPath {
-      holder == part
-        or holders.has(holder)
-          == (holder.size > part.size
-            and shape.is_child(holder)
-            and any earlier in inside[..done] { holder.is_prefix_of(earlier) })
+    invariant owners.has(part)
+    invariant every owner: FieldPath {
+      owner == part
+        or owners.has(owner)
+          == (owner.size > part.size
+            and shape.is_child(owner)
+            and any earlier in inside[..done] { owner.is_prefix_of(earlier) })
     }
 
-    holders.extend(shape.children_along(path).filter(child => child.size > part.size))
+    owners.extend(shape.children_along(path).filter(child => child.size > part.size))
   }
 
-  holders
+  owners
 }
 
 // Adds the entries of a part or a child, without those of the children inside it.
 fn add_entries<V: Equal + Copy + Owned>(
   edit writes: List<Write<V>>,
-  holder: FieldPath,
+  owner: FieldPath,
   given: Map<FieldPath, V>,
   shape: Shape<V>,
 ) fails Problem {
-  claim succeeds == shape.describes(holder)
+  claim succeeds == shape.describes(owner)
   claim (old writes).is_prefix_of(writes)
-  claim every i in (old writes.size)..writes.size { is_held_by(shape, holder, given, writes[i]) }
-  claim if succeeds { has_entries_of(shape, holder, writes) }
+  claim every i in (old writes.size)..writes.size { is_entry_of(shape, owner, given, writes[i]) }
+  claim if succeeds { has_entries_of(shape, owner, writes) }
 
-  holder_shape = shape.at(holder)
-  if holder_shape is :child(_) { writes.push(Write { path: holder, content: :child }) }
-  for (path, default) in holder_shape.defaults(holder) {
+  owner_shape = shape.at(owner)
+  if owner_shape is :child(_) { writes.push(Write { path: owner, content: :child }) }
+  for (path, default) in owner_shape.defaults(owner) {
     writes.push(Write { path, content: :value(given.get(path) else default) })
   }
 }
@@ -234,7 +235,7 @@ spec fn mentions<V: Owned>(snapshot: Snapshot<V>, part: FieldPath, child: FieldP
     or any field in snapshot.fields { child.is_prefix_of(part + field.0) }
 }
 
-// Whether a Map holds just these fields of a part, by their whole paths.
+// Whether a Map has just these fields of a part, by their whole paths.
 spec fn is_keyed_by_path<V: Equal + Copy + Owned>(
   fields: [(FieldPath, V)],
   part: FieldPath,
@@ -286,22 +287,22 @@ pub spec fn lists<V: Equal + Copy + Owned>(
     }
 }
 
-// Whether an entry is a holder's own, and has the value that was given or else its default.
-spec fn is_held_by<V: Equal + Copy + Owned>(
+// Whether an entry belongs to an owner, and has the value that was given or else its default.
+spec fn is_entry_of<V: Equal + Copy + Owned>(
   shape: Shape<V>,
-  holder: FieldPath,
+  owner: FieldPath,
   given: Map<FieldPath, V>,
   write: Write<V>,
 ) -> Bool {
   match write.content {
     :absent => false
-    :child => write.path == holder and shape.is_child(holder)
-    :value(value) => shape.default_within(holder, write.path) is some(default)
+    :child => write.path == owner and shape.is_child(owner)
+    :value(value) => shape.default_within(owner, write.path) is some(default)
       and value == (given.get(write.path) else default)
   }
 }
 
-// What a path holds in a part that has only its defaults.
+// What a path has in a part that has only its defaults.
 pub spec fn fresh<V: Equal + Copy + Owned>(
   shape: Shape<V>,
   part: FieldPath,
@@ -322,23 +323,22 @@ pub spec fn are_defaults<V: Equal + Copy + Owned>(
 
 spec fn has_entries_of<V: Equal + Copy + Owned>(
   shape: Shape<V>,
-  holder: FieldPath,
+  owner: FieldPath,
   writes: [Write<V>],
 ) -> Bool {
   every path: FieldPath {
-    if (path == holder and shape.is_child(holder))
-        or shape.default_within(holder, path) is not none {
+    if (path == owner and shape.is_child(owner)) or shape.default_within(owner, path) is not none {
       any write in writes { write.path == path }
     }
   }
 }
 
 // Whether these are a part and some paths inside it, with every child in between.
-spec fn are_holders<V: Owned>(shape: Shape<V>, part: FieldPath, holders: Set<FieldPath>) -> Bool {
-  holders.has(part) and every holder in holders {
-    part.is_prefix_of(holder) and every outer: FieldPath {
-      if shape.is_child(outer) and part.is_prefix_of(outer) and outer.is_prefix_of(holder) {
-        holders.has(outer)
+spec fn are_owners<V: Owned>(shape: Shape<V>, part: FieldPath, owners: Set<FieldPath>) -> Bool {
+  owners.has(part) and every owner in owners {
+    part.is_prefix_of(owner) and every outer: FieldPath {
+      if shape.is_child(outer) and part.is_prefix_of(outer) and outer.is_prefix_of(owner) {
+        owners.has(outer)
       }
     }
   }

@@ -9,7 +9,7 @@ import ./paths { FieldPath }
 import ./saves { Change, Flight, Save }
 import ./snapshots { Snapshot }
 
-// What a path holds once a change at it or around it has been stored.
+// What a path has once a change at it or around it has been stored.
 spec fn stored<V: Equal + Copy + Owned>(change: Change<V>, path: FieldPath) -> Content<V> {
   inner = path[change.path.size..]
   match change.action {
@@ -25,9 +25,9 @@ spec fn listed_in<V: Equal + Copy + Owned>(contents: Snapshot<V>, inner: [Text])
   :value(contents.fields[at].1)
 }
 
-// What a path that had `held` has after a save. Unless the answer says that all of its change was
-// stored, or that all of it was refused, it's left with `leftover`, which may be anything. If it
-// was stored, it's been tidied just if the answer says so.
+// What a path has after a save, if it had `on_server` before. Unless the answer says that all of
+// its change was stored, or that all of it was refused, it's left with `leftover`, which may be
+// anything. If it was stored, it's been tidied just if the answer says so.
 pub spec fn after<V: Equal + Copy + Owned>(
   save: Save<V>,
   usual: Outcome,
@@ -35,14 +35,14 @@ pub spec fn after<V: Equal + Copy + Owned>(
   tidied: [(FieldPath, V)],
   leftover: Content<V>,
   path: FieldPath,
-  held: Content<V>,
+  on_server: Content<V>,
 ) -> Content<V> {
-  change = save.changes.first_where(each => each.path.is_prefix_of(path)) else return held
+  change = save.changes.first_where(each => each.path.is_prefix_of(path)) else return on_server
   if answers.says_of_all(change.path, :stored, usual, except) {
     return answers.stored_as(path, stored(change, path), tidied)
   }
 
-  if answers.says_of_all(change.path, :refused, usual, except) { return held }
+  if answers.says_of_all(change.path, :refused, usual, except) { return on_server }
   leftover
 }
 
@@ -63,8 +63,8 @@ pub spec fn is_said_to_be_stored<V: Owned>(
 pub spec fn agrees<V: Equal + Copy + Owned>(
   ledger: Ledger<V>,
   path: FieldPath,
-  held: Content<V>,
+  on_server: Content<V>,
 ) -> Bool {
-  held == ledger.saved(path)
+  on_server == ledger.saved(path)
     or any outer: FieldPath { outer.is_prefix_of(path) and ledger.is_in_doubt(outer) }
 }

@@ -77,7 +77,7 @@ fn after_two_unknown_saves(theirs: Text) -> Tracker<Text> {
   form
 }
 
-test "what any of my unknown saves carried isn't someone else's change" {
+test "what any of my unknown saves may have left isn't someone else's change" {
   mine = after_two_unknown_saves(each("Gal", "Gala"))
   expect mine.is_dirty(title) and not mine.inspect(title).is_held and mine.due_at() == at(5s)
   expect after_two_unknown_saves("Picnic").is_all_saved()

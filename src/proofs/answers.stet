@@ -1,6 +1,6 @@
 part of answers
 
-// What's said of a part holds all through it, unless something else is listed inside.
+// What's said of a part is true all through it, unless something else is listed inside.
 pub proof fn outcome_is_inherited(
   part: FieldPath,
   inner: [Text],

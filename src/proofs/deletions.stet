@@ -11,10 +11,12 @@ pub proof fn Deletions.baseline_is_whole(
   claim nesting.is_record_within(
     shape,
     @child_around(part) else [],
-    path => @last_saved(ledger, part, path),
+    path => @baseline_spec(ledger, part, path),
   )
   claim if @child_around(part) is some(child) {
-    shape.is_child(child) and ledger.is_added(child) and @last_saved(ledger, part, child) is :child
+    shape.is_child(child)
+      and ledger.is_added(child)
+      and @baseline_spec(ledger, part, child) is :child
   }
 
   if @child_around(part) is some(child) { prove @is_whole(shape, child) }
@@ -88,7 +90,7 @@ proof fn Deletions.found_child_is_whole(
 ) {
   require earlier.is_sound(shape, before), nesting.is_record(shape, path => before.saved(path))
   require not earlier.has(child), @has_inherited(earlier, before, child)
-  require earlier.last_saved(before, child, child) is :child
+  require earlier.baseline_spec(before, child, child) is :child
   claim @is_whole(shape, child)
 
   earlier.baseline_is_whole(shape, before, child)
@@ -110,7 +112,7 @@ pub proof fn Deletions.updating_keeps_values(
     if child.is_prefix_of(path) and before.is_added(child) { after.is_added(child) }
   }
 
-  claim @last_saved(after, path, path) == earlier.last_saved(before, path, path)
+  claim @baseline_spec(after, path, path) == earlier.baseline_spec(before, path, path)
 
   prove @child_around(path) == earlier.child_around(path)
 }
@@ -128,8 +130,8 @@ pub proof fn Deletions.refreshing_keeps_values(
   require nesting.is_sound(shape, before, none), nesting.is_sound(shape, after, none)
   require every path: FieldPath { not after.is_in_doubt(path) }
   require after.current(field) is :value(_), after.saved(field) is :absent
-  require earlier.last_saved(before, field, field) is :value(_)
-  claim @last_saved(after, field, field) == earlier.last_saved(before, field, field)
+  require earlier.baseline_spec(before, field, field) is :value(_)
+  claim @baseline_spec(after, field, field) == earlier.baseline_spec(before, field, field)
 
   change = after.change_around(field) else field
   nesting.unsaved_field_is_in_an_addition(shape, after, change, field)

@@ -26,7 +26,7 @@ pub proof fn loading_is_sound<V: Equal + Copy + Owned>(
   prove is_record(shape, path => loaded.saved(path))
 }
 
-// An edit may change one part, if the children around it exist and what it holds is a record.
+// An edit may change one part, if the children around it exist and what it has is a record.
 pub proof fn editing_is_sound<V: Equal + Copy + Owned>(
   shape: Shape<V>,
   before: Ledger<V>,
@@ -55,7 +55,10 @@ pub proof fn editing_is_sound<V: Equal + Copy + Owned>(
   }
 
   if flight is some(sending) {
-    prove every path: FieldPath { sending.held(after, path) == sending.held(before, path) }
+    prove every path: FieldPath {
+      sending.began_with(after, path) == sending.began_with(before, path)
+    }
+
     prove is_sound_flight(shape, after, sending)
   }
 }
@@ -126,7 +129,7 @@ pub proof fn sending_is_sound<V: Equal + Copy + Owned>(
   claim is_sound(shape, now, flight)
   claim every path: FieldPath {
     if flight.sent.has(path) or not now.needs_saving(path) {
-      flight.held(now, path) == now.current(path)
+      flight.began_with(now, path) == now.current(path)
     }
   }
 
@@ -163,7 +166,7 @@ pub proof fn settling_is_sound<V: Equal + Copy + Owned>(
       }
     }
   } by {
-    flight.shares_carrier(outer, inner)
+    flight.shares_change(outer, inner)
   }
 
   // Tidying only puts one value in place of another.
@@ -173,7 +176,7 @@ pub proof fn settling_is_sound<V: Equal + Copy + Owned>(
     is_same_kind(
       after.saved(path),
       if flight.outcome_at(path, usual, except) is :stored {
-        flight.held(before, path)
+        flight.began_with(before, path)
       } else {
         before.saved(path)
       },
@@ -195,7 +198,7 @@ pub proof fn changes_are_whole<V: Equal + Copy + Owned>(
   flight: Flight<V>,
   save: Save<V>,
 ) {
-  require is_sound(shape, now, flight), save.id == flight.id, flight.is_carried_by(save.changes)
+  require is_sound(shape, now, flight), save.id == flight.id, flight.is_covered_by(save.changes)
   require if not flight.sent.has([]) { flight.is_split_into(save.changes) }
   claim flight.is_sent_as(save, now) and saves.has_no_overlap(save)
 
@@ -203,11 +206,12 @@ pub proof fn changes_are_whole<V: Equal + Copy + Owned>(
   prove every change in save.changes {
     every path: FieldPath {
       if change.path.is_prefix_of(path) {
-        flight.carrier(path) == change.path and saves.gives(change, path, flight.held(now, path))
+        flight.change_around(path) == change.path
+          and saves.gives(change, path, flight.began_with(now, path))
       }
     }
   } by {
-    flight.shares_carrier(change.path, path)
+    flight.shares_change(change.path, path)
     change_is_whole(shape, now, flight, change, path)
   }
 }
@@ -221,7 +225,7 @@ proof fn change_is_whole<V: Equal + Copy + Owned>(
 ) {
   require is_sound_flight(shape, now, flight), change.path.is_prefix_of(path)
   require flight.is_described_by(change), flight.is_listed_by(change)
-  claim saves.gives(change, path, flight.held(now, path))
+  claim saves.gives(change, path, flight.began_with(now, path))
 
   if shape.is_field(change.path) and shape.describes(path) {
     shape.nothing_is_inside_a_field(change.path, path)

@@ -1,8 +1,8 @@
 part of saves
 
-pub proof fn Flight.shares_carrier(self, outer: FieldPath, inner: FieldPath) {
+pub proof fn Flight.shares_change(self, outer: FieldPath, inner: FieldPath) {
   require @sent.has(outer), outer.is_prefix_of(inner), not outer.is_empty()
-  claim @carrier(outer) == @carrier(inner)
+  claim @change_around(outer) == @change_around(inner)
 }
 
 // A change is only taken to be stored or refused if the answer says that of all of it, and one that
@@ -14,7 +14,7 @@ pub proof fn Flight.outcome_is_said_of_all(
   except: [(FieldPath, Outcome)],
 ) {
   require every inner: FieldPath {
-    if change.is_prefix_of(inner) { @carrier(inner) == change }
+    if change.is_prefix_of(inner) { @change_around(inner) == change }
   }
 
   claim @outcome_at(change, usual, except) is :unknown

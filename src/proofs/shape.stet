@@ -92,7 +92,7 @@ pub proof fn Shape.default_is_the_fields(self, part: [Text], field: [Text]) {
 }
 
 // Returns the innermost child around a field that's inside a part, or else that part.
-pub spec fn Shape.holder_of(self, part: FieldPath, field: FieldPath) -> FieldPath {
+pub spec fn Shape.owner_of(self, part: FieldPath, field: FieldPath) -> FieldPath {
   require @is_valid(), @is_field(field), part.is_prefix_of(field)
   decreases field.size - part.size
   claim part.is_prefix_of(result) and (result == part or @is_child(result))
@@ -104,6 +104,6 @@ pub spec fn Shape.holder_of(self, part: FieldPath, field: FieldPath) -> FieldPat
   proof @follows_in_stages(part, next)
   proof @follows_in_stages(next, field)
   proof @parts_are_valid(part)
-  inner = @holder_of(next, field)
+  inner = @owner_of(next, field)
   if @is_child(inner) { inner } else { part }
 }

@@ -9,12 +9,12 @@ proof fn Tracker.reverting_is_safe(self, path: FieldPath) {
     }
   }
 
-  claim @shape.describes(path) or not @has_strayed_within(path)
+  claim @shape.describes(path) or not @differs_from_baseline_spec(path)
   claim every other: FieldPath {
-    @has_strayed_within(path) or @reverted(path, other) == @ledger.current(other)
+    @differs_from_baseline_spec(path) or @reverted(path, other) == @ledger.current(other)
   }
 
-  @last_saved_is_whole(path)
+  @baseline_is_whole(path)
   prove every other: FieldPath {
     if path.is_prefix_of(other) and not @shape.describes(path) { not @shape.describes(other) }
   } by {
@@ -22,15 +22,15 @@ proof fn Tracker.reverting_is_safe(self, path: FieldPath) {
   }
 }
 
-proof fn Tracker.last_saved_is_whole(self, part: FieldPath) {
+proof fn Tracker.baseline_is_whole(self, part: FieldPath) {
   claim not @shape.is_child([])
   claim nesting.is_record_within(
     @shape,
     @deleted.child_around(part) else [],
-    path => @last_saved(part, path),
+    path => @baseline_spec(part, path),
   )
   claim if @deleted.child_around(part) is some(child) {
-    @shape.is_child(child) and @ledger.is_added(child) and @last_saved(part, child) is :child
+    @shape.is_child(child) and @ledger.is_added(child) and @baseline_spec(part, child) is :child
   }
 
   @deleted.baseline_is_whole(@shape, @ledger, part)
@@ -38,7 +38,7 @@ proof fn Tracker.last_saved_is_whole(self, part: FieldPath) {
 
 // `part` is the outermost removed child on the way to `path`, or else `path` itself.
 proof fn Tracker.reverting_replaces(self, path: FieldPath, part: FieldPath) {
-  require @has_strayed_within(path),
+  require @differs_from_baseline_spec(path),
     part.is_prefix_of(path),
     nesting.is_reachable(@shape, @ledger, part)
   require if @exists(path) {
@@ -51,15 +51,15 @@ proof fn Tracker.reverting_replaces(self, path: FieldPath, part: FieldPath) {
     @reverted(path, other)
       == if not part.is_prefix_of(other) {
         @ledger.current(other)
-      } else if @is_never_saved(part) {
+      } else if @is_in_new_child_spec(part) {
         snapshots.fresh(@shape, part, other)
       } else {
-        @last_saved(part, other)
+        @baseline_spec(part, other)
       }
   }
 
   nesting.sound_means_records(@shape, @ledger, @flight)
-  prove @deleted.child_around(part) == @deleted.child_around(path) by { @last_saved_is_whole(path) }
+  prove @deleted.child_around(part) == @deleted.child_around(path) by { @baseline_is_whole(path) }
 }
 
 // A server that did as the outcomes say has what's now confirmed, wherever that isn't in doubt.
@@ -72,16 +72,16 @@ internal proof fn Tracker.finishing_keeps_agreement(
   tidied: [(FieldPath, V)],
   leftover: ledger.Content<V>,
   path: FieldPath,
-  held: ledger.Content<V>,
+  on_server: ledger.Content<V>,
 ) {
   require before.is_sending(save),
-    before.agrees_with(path, held),
+    before.agrees_with(path, on_server),
     @has_settled(before, outcome, except, tidied)
-  claim @agrees_with(path, storage.after(save, outcome, except, tidied, leftover, path, held))
+  claim @agrees_with(path, storage.after(save, outcome, except, tidied, leftover, path, on_server))
 
   if before.flight is some(ended) {
     storage.settling_keeps_agreement(
-      ended, save, before.ledger, @ledger, outcome, except, tidied, leftover, path, held,
+      ended, save, before.ledger, @ledger, outcome, except, tidied, leftover, path, on_server,
     )
   }
 }
@@ -115,7 +115,7 @@ internal proof fn Tracker.storing_goes_by_changes(
   }
 }
 
-// A child holds no value, and a field holds only its own.
+// A child has no value, and a field has only its own.
 internal proof fn Tracker.entries_fit(self, path: FieldPath) {
   claim nesting.fits(@shape, path, @ledger.current(path))
     and nesting.fits(@shape, path, @ledger.saved(path))
@@ -129,15 +129,17 @@ internal proof fn Tracker.entries_fit(self, path: FieldPath) {
 }
 
 // An edit only forgets the children that it takes out of my record.
-proof fn Tracker.editing_keeps_last_saved(self, before: Tracker<V>, part: FieldPath) {
+proof fn Tracker.editing_keeps_baselines(self, before: Tracker<V>, part: FieldPath) {
   require @deleted.is_left_of(before.deleted, @ledger, part),
     identical(@flight, before.flight),
     identical(@shape, before.shape)
   require every path: FieldPath { @ledger.saved(path) == before.ledger.saved(path) }
-  claim @keeps_last_saved(before)
+  claim @keeps_baselines(before)
 
   prove every field: FieldPath {
-    if @is_only_mine(field) { @last_saved(field, field) == before.last_saved(field, field) }
+    if @is_only_mine(field) {
+      @baseline_spec(field, field) == before.baseline_spec(field, field)
+    }
   } by {
     @deleted.updating_keeps_values(
       before.deleted, before.shape, before.ledger, @ledger, part, field,
@@ -146,7 +148,7 @@ proof fn Tracker.editing_keeps_last_saved(self, before: Tracker<V>, part: FieldP
 }
 
 // A field is stored along with any child around it, so if it isn't, none of those is forgotten.
-proof fn Tracker.saving_keeps_last_saved(
+proof fn Tracker.saving_keeps_baselines(
   self,
   before: Tracker<V>,
   outcome: Outcome,
@@ -159,13 +161,13 @@ proof fn Tracker.saving_keeps_last_saved(
     (@ledger.current(path) is :child) == (before.ledger.current(path) is :child)
   }
 
-  claim @keeps_last_saved(before)
+  claim @keeps_baselines(before)
 
   if before.flight is some(ended) {
     prove not ended.sent.has([])
     prove every field: FieldPath {
       if @is_only_mine(field) and before.is_only_mine(field) and not before.is_deleting(field) {
-        @last_saved(field, field) == before.last_saved(field, field)
+        @baseline_spec(field, field) == before.baseline_spec(field, field)
       }
     } by {
       prove every child: FieldPath {
@@ -173,7 +175,7 @@ proof fn Tracker.saving_keeps_last_saved(
           ended.outcome_at(child, outcome, except) is not :stored
         }
       } by {
-        ended.shares_carrier(child, field)
+        ended.shares_change(child, field)
       }
 
       @deleted.updating_keeps_values(
@@ -188,15 +190,15 @@ proof fn Tracker.saving_keeps_last_saved(
   }
 }
 
-internal proof fn Tracker.field_reverts_to_last_saved(self, field: FieldPath) {
-  require @last_saved(field, field) is :value(_)
-  claim @reverted(field, field) == @last_saved(field, field)
+internal proof fn Tracker.field_reverts_to_baseline(self, field: FieldPath) {
+  require @baseline_spec(field, field) is :value(_)
+  claim @reverted(field, field) == @baseline_spec(field, field)
 
-  @last_saved_is_whole(field)
+  @baseline_is_whole(field)
 }
 
 // No child around a saved field can be a deleted one.
 internal proof fn Tracker.saved_field_is_not_deleted(self, field: FieldPath) {
   require @ledger.saved(field) is :value(_)
-  claim @last_saved(field, field) == @ledger.saved(field)
+  claim @baseline_spec(field, field) == @ledger.saved(field)
 }

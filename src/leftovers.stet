@@ -6,7 +6,7 @@ import ./ledger { Content }
 const first_count = 16
 const latest_count = 16
 
-pub type Carried<V: Equal + Copy + Owned> {
+pub type Leftovers<V: Equal + Copy + Owned> {
   // The first different values, and then the latest of the rest, from the oldest to the newest.
   values: List<V> = [],
   has_absence: Bool = false,
@@ -17,9 +17,9 @@ pub type Carried<V: Equal + Copy + Owned> {
     every earlier in 0..later { @values[earlier] != @values[later] }
   }
 
-pub fn Carried.new() -> Carried<V> { Carried {} }
+pub fn Leftovers.new() -> Leftovers<V> { Leftovers {} }
 
-pub fn Carried.has(self, content: Content<V>) -> Bool {
+pub fn Leftovers.has(self, content: Content<V>) -> Bool {
   match content {
     :absent => @has_absence
     :child => @has_child
@@ -28,7 +28,7 @@ pub fn Carried.has(self, content: Content<V>) -> Bool {
 }
 
 // Adds all that one save may have left, in order.
-pub fn Carried.add_all(edit self, contents: [Content<V>]) {
+pub fn Leftovers.add_all(edit self, contents: [Content<V>]) {
   claim if contents.size <= 16 {
     every content in contents { @has(content) }
   }
@@ -46,7 +46,7 @@ pub fn Carried.add_all(edit self, contents: [Content<V>]) {
   }
 }
 
-fn Carried.add(edit self, content: Content<V>) {
+fn Leftovers.add(edit self, content: Content<V>) {
   claim @is_recent(content, 1) and @values.size >= (old @values).size
   claim every other: Content<V> {
     other == content or @has(other) == (old self).has(other) or @may_have_forgotten(other)
@@ -65,7 +65,7 @@ fn Carried.add(edit self, content: Content<V>) {
   }
 }
 
-fn Carried.add_value(edit self, value: V) {
+fn Leftovers.add_value(edit self, value: V) {
   // The search starts at the end, where a retry finds its value at once.
   if @values.find_last_where(known => known == value) is some(at) {
     if at < first_count { return }
@@ -80,13 +80,13 @@ fn Carried.add_value(edit self, value: V) {
 // The terms of the claims
 
 // Whether a value is missing, and there's no room for it.
-pub spec fn Carried.may_have_forgotten(self, content: Content<V>) -> Bool {
+pub spec fn Leftovers.may_have_forgotten(self, content: Content<V>) -> Bool {
   content is :value(_) and not @has(content) and @values.size == 32
 }
 
 // Whether a content is remembered, and if it's a value, is among the first 16 or the latest
 // `count`.
-spec fn Carried.is_recent(self, content: Content<V>, count: Int) -> Bool {
+spec fn Leftovers.is_recent(self, content: Content<V>, count: Int) -> Bool {
   @has(content)
     and if content is :value(value) {
       any at, known in @values { known == value and (at < 16 or at >= @values.size - count) }
