@@ -4,6 +4,7 @@
 part proofs/answers
 
 import ./ledger { Content, Outcome }
+import ./leftovers { Batch }
 import ./paths { FieldPath }
 import ./shape { Shape }
 
@@ -26,7 +27,7 @@ pub fn possible_contents<V: Equal + Copy + Owned>(
   sent: Content<V>,
   said: Outcome,
   tidied: V?,
-) -> List<Content<V>> {
+) -> Batch<V> {
   claim result.size <= 3
   claim every content: Content<V> {
     result.has(content) == accounts_for(shape, path, sent, said, tidied, content)

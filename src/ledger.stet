@@ -4,7 +4,7 @@
 part proofs/ledger
 
 import sorted { SortedMap }
-import ./leftovers { Leftovers }
+import ./leftovers { Batch, Leftovers }
 import ./path_maps { has_within, paths_within, within }
 import ./paths { FieldPath }
 
@@ -221,7 +221,7 @@ pub fn Ledger.confirm(edit self, path: FieldPath, sent: Content<V>) {
 }
 
 // Records that a save with an unknown outcome may have left any of these at a path.
-pub fn Ledger.doubt(edit self, path: FieldPath, possible: [Content<V>]) {
+pub fn Ledger.doubt(edit self, path: FieldPath, possible: Batch<V>) {
   claim every other: FieldPath {
     @current(other) == (old self).current(other) and @saved(other) == (old self).saved(other)
   }
@@ -231,9 +231,7 @@ pub fn Ledger.doubt(edit self, path: FieldPath, possible: [Content<V>]) {
   }
 
   claim every other: FieldPath { other == path or @remembers_the_same(old self, other) }
-  claim every content: Content<V> {
-    if possible.size <= 16 { @has_noted(old self, path, content, possible.has(content)) }
-  }
+  claim every content: Content<V> { @has_noted(old self, path, content, possible.has(content)) }
 
   @in_doubt.get_or_insert(path, Leftovers.new()).add_all(possible)
 }
