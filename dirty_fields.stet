@@ -8,7 +8,7 @@ pub module
 
 part src/proofs/tracker
 
-import ./src/answers
+import ./src/answers { Answer }
 import ./src/deletions { Deletions }
 import ./src/holds { Holds }
 import ./src/ledger { Ledger, Write }
@@ -32,7 +32,7 @@ pub type Timing = schedule.Timing
 pub type Save<V: Owned> = saves.Save<V>
 pub type Change<V: Owned> = saves.Change<V>
 pub type Action<V: Owned> = saves.Action<V>
-pub type Outcome = ledger.Outcome
+pub type Outcome = answers.Outcome
 
 // One record that's being edited. V is the type of its fields' values: Text, say, or a variant of
 // your own if they're of several kinds.
@@ -553,12 +553,13 @@ pub fn Tracker.finish_save(
   except: [(FieldPath, Outcome)] = [],
   tidied: [(FieldPath, V)] = [],
 ) fails Problem {
+  spec answer = Answer { outcome, except, tidied }
+
   claim if fails { identical(self, old self) } else { @flight is none }
   claim succeeds
     == ((old @flight) is some(ended)
       and ended.to_save() == save
-      and ended.names_parts_once(@shape, except)
-      and answers.names_fields_once(@shape, tidied))
+      and answer.is_acceptable(@shape, ended))
 
   claim ((old @flight) is some(ended) and ended.to_save() == save)
     or (fails :not_in_flight(id) and id == save.id)
@@ -566,8 +567,8 @@ pub fn Tracker.finish_save(
   claim if succeeds {
     (old @flight) is some(ended) and every path: FieldPath {
       @ledger.saved(path)
-        == if ended.sent.has(path) and ended.outcome_at(path, outcome, except) is :stored {
-          answers.stored_as(path, ended.sent[path], tidied)
+        == if ended.sent.has(path) and answer.outcome_at(ended, path) is :stored {
+          answer.stored_as(path, ended.sent[path])
         } else {
           (old @ledger).saved(path)
         }
@@ -577,18 +578,18 @@ pub fn Tracker.finish_save(
   // Only a tidied value changes what the user sees, and never in place of a later, different edit.
   claim every path: FieldPath {
     @ledger.current(path) == (old @ledger).current(path)
-      or (answers.tidied_value(path, tidied) is not none
+      or (answer.tidied_value(path) is not none
         and (old @flight) is some(ended)
         and ended.sent.get(path) == (old @ledger).current(path))
   }
 
   claim if succeeds and (old @flight) is some(ended) {
-    ended.shows_tidied(old @ledger, @ledger, outcome, except, tidied)
+    answer.shows_tidied(ended, old @ledger, @ledger)
   }
 
-  claim if succeeds { @has_settled(old self, outcome, except, tidied) }
+  claim if succeeds { @has_settled(old self, answer) }
   claim if succeeds and (old @flight) is some(ended) {
-    ended.has_noted_unknowns(old @ledger, @ledger, @shape, outcome, except, tidied)
+    answer.has_noted_unknowns(@shape, ended, old @ledger, @ledger)
   }
 
   claim every path: FieldPath { @holds_back(path) == (old self).holds_back(path) }
@@ -596,14 +597,14 @@ pub fn Tracker.finish_save(
   // What wasn't stored gets a deadline, and edits during the save keep their own times.
   claim if succeeds and not @is_idle() and (old @flight) is some(ended) {
     @schedule.edits == (old @schedule).edits and every path, _ in ended.sent {
-      ended.outcome_at(path, outcome, except) is :stored
+      answer.outcome_at(ended, path) is :stored
         or @schedule.is_due_by(now + @schedule.timing.max_retry)
     }
   }
 
   // A retry waits its turn, and there's none after a full success.
   claim if succeeds and (old @flight) is some(ended) {
-    if @is_idle() or ended.is_all_stored(outcome, except) {
+    if @is_idle() or answer.is_all_stored(ended) {
       @schedule.retry_wait is none and if (old self).is_scheduled() { @schedule.retry_at is none }
     } else {
       @schedule.has_backed_off(old @schedule, now)
@@ -613,8 +614,9 @@ pub fn Tracker.finish_save(
   // An id isn't enough to go by, since every tracker starts at 1.
   flight = @flight else fail :not_in_flight(save.id)
   if flight.to_save() != save { fail :not_in_flight(save.id) }
-  is_all_stored = flight.settle(edit @ledger, @shape, outcome, except, tidied)
-  proof nesting.settling_is_sound(@shape, old @ledger, @ledger, flight, outcome, except, tidied)
+  checked = Answer { outcome, except, tidied }.check(@shape, flight)
+  is_all_stored = checked.settle(edit @ledger, @shape, flight)
+  proof nesting.settling_is_sound(@shape, old @ledger, @ledger, flight, answer)
 
   @held.update(@ledger, [])
   proof @held.saving_keeps_holds(old @held, old @ledger, @ledger)
@@ -630,7 +632,7 @@ pub fn Tracker.finish_save(
     prove @schedule.has_backed_off(old @schedule, now)
   }
 
-  proof @saving_keeps_baselines(old self, outcome, except, tidied)
+  proof @saving_keeps_baselines(old self, answer)
 }
 
 // Refreshing
@@ -955,13 +957,12 @@ internal spec fn Tracker.may_leave(
   self,
   path: FieldPath,
   content: ledger.Content<V>,
-  usual: Outcome,
-  except: [(FieldPath, Outcome)],
-  tidied: [(FieldPath, V)],
+  answer: Answer<V>,
 ) -> Bool {
   @flight is some(flight)
-    and flight.outcome_at(path, usual, except) is :unknown
-    and flight.accounts_for(@shape, path, content, usual, except, tidied)
+    and answer.outcome_at(flight, path) is :unknown
+    and flight.sent.get(path) is some(sent)
+    and answer.accounts_for(@shape, path, sent, content)
 }
 
 internal spec fn Tracker.shown(self, path: FieldPath) -> ledger.Content<V> { @ledger.current(path) }
@@ -993,13 +994,6 @@ spec fn Tracker.is_scheduled(self) -> Bool {
   }
 }
 
-internal spec fn Tracker.has_settled(
-  self,
-  before: Tracker<V>,
-  outcome: Outcome,
-  except: [(FieldPath, Outcome)],
-  tidied: [(FieldPath, V)],
-) -> Bool {
-  before.flight is some(ended)
-    and ended.has_settled(before.ledger, @ledger, outcome, except, tidied)
+internal spec fn Tracker.has_settled(self, before: Tracker<V>, answer: Answer<V>) -> Bool {
+  before.flight is some(ended) and answer.has_settled(ended, before.ledger, @ledger)
 }

@@ -1,7 +1,7 @@
 // The rules that span several calls. Each function makes the real calls, and its claims are proved
 // for every state that a tracker can be in. The package's users can't import this file.
 import ./dirty_fields { FieldPath, Outcome, Part, Refresh, Save, Snapshot, Timing, Tracker }
-import ./src/answers
+import ./src/answers { Answer }
 import ./src/ledger { Content }
 import ./src/storage
 
@@ -12,9 +12,7 @@ pub fn keeps_a_later_edit(
   edit form: Tracker<Text>,
   path: FieldPath,
   typed: Text,
-  outcome: Outcome,
-  except: [(FieldPath, Outcome)],
-  tidied: [(FieldPath, Text)],
+  answer: Answer<Text>,
   now: MonotonicTime,
 ) -> Bool {
   claim if succeeds { result }
@@ -22,9 +20,9 @@ pub fn keeps_a_later_edit(
   before = form.inspect(path)
   save = form.begin_save() else return true
   form.set(path, typed, now)
-  form.finish_save(save, outcome, now, except, tidied)
+  form.finish_save(save, answer.outcome, now, answer.except, answer.tidied)
   after = form.inspect(path)
-  is_tidied = tidied.any(listed => listed.0 == path and after.saved == listed.1)
+  is_tidied = answer.tidied.any(listed => listed.0 == path and after.saved == listed.1)
   (after.value == typed or (is_tidied and before.value == typed and not after.is_dirty))
     and after.is_dirty == (after.saved != after.value)
     and (after.saved == before.value or after.saved == before.saved or is_tidied)
@@ -70,9 +68,7 @@ pub fn resends_what_was_changed_back(
 pub fn ignores_an_answer_to_another_save(
   edit form: Tracker<Text>,
   other: Save<Text>,
-  outcome: Outcome,
-  except: [(FieldPath, Outcome)],
-  tidied: [(FieldPath, Text)],
+  answer: Answer<Text>,
   now: MonotonicTime,
 ) -> ProofOnly<Bool> {
   claim if succeeds { result }
@@ -81,7 +77,7 @@ pub fn ignores_an_answer_to_another_save(
   if other == save { return proof_only(true) }
 
   spec before = form
-  form.finish_save(other, outcome, now, except, tidied) catch problem {
+  form.finish_save(other, answer.outcome, now, answer.except, answer.tidied) catch problem {
     return proof_only(problem == :not_in_flight(other.id) and identical(form, before))
   }
 
@@ -92,15 +88,15 @@ pub fn ignores_an_answer_to_another_save(
 // was accepted, since no other save could begin if it weren't.
 pub fn accepts_any_partial_success(
   edit form: Tracker<Text>,
-  usual: Outcome,
+  outcome: Outcome,
   outcomes: Map<FieldPath, Outcome>,
   now: MonotonicTime,
 ) -> Bool {
   claim if succeeds { result }
 
   save = form.begin_save() else return true
-  except = save.changes.map(change => (change.path, outcomes.get(change.path) else usual))
-  form.finish_save(save, usual, now, except) catch _ { return false }
+  except = save.changes.map(change => (change.path, outcomes.get(change.path) else outcome))
+  form.finish_save(save, outcome, now, except) catch _ { return false }
   not form.is_saving()
 }
 
@@ -109,7 +105,7 @@ pub fn accepts_any_partial_success(
 pub fn accepts_an_answer_at_any_level(
   edit form: Tracker<Text>,
   later: Edit,
-  usual: Outcome,
+  outcome: Outcome,
   outcomes: Map<FieldPath, Outcome>,
   now: MonotonicTime,
 ) -> Bool {
@@ -123,7 +119,7 @@ pub fn accepts_an_answer_at_any_level(
       change => path.starts_with(change.path) or change.path.starts_with(path)
     )
   )
-  except = outcomes.map((path, outcome) => (path, outcome))
+  except = outcomes.map((path, listed) => (path, listed))
   prove every i, listed in except {
     every earlier in 0..i { except[earlier].0 != listed.0 }
   }
@@ -136,7 +132,7 @@ pub fn accepts_an_answer_at_any_level(
   }
 
   proof form.touching_goes_by_changes(save)
-  form.finish_save(save, usual, now, except) catch _ { return not all_touch }
+  form.finish_save(save, outcome, now, except) catch _ { return not all_touch }
   all_touch and not form.is_saving()
 }
 
@@ -170,21 +166,19 @@ pub fn accepts_values_for_any_fields(
 pub fn confirms_only_whole_changes(
   edit form: Tracker<Text>,
   path: FieldPath,
-  usual: Outcome,
-  except: [(FieldPath, Outcome)],
-  tidied: [(FieldPath, Text)],
+  answer: Answer<Text>,
   now: MonotonicTime,
 ) -> ProofOnly<Bool> {
   claim if succeeds { result }
 
   before = form.inspect(path)
   save = form.begin_save() else return proof_only(true)
-  proof form.storing_goes_by_changes(save, usual, except, path)
-  form.finish_save(save, usual, now, except, tidied)
+  proof form.storing_goes_by_changes(save, answer, path)
+  form.finish_save(save, answer.outcome, now, answer.except, answer.tidied)
   after = form.inspect(path)
   proof_only(
-    if storage.is_said_to_be_stored(save, usual, except, path) {
-      after.saved == before.value.map(sent => answers.tidied_value(path, tidied) else sent)
+    if storage.is_said_to_be_stored(save, answer, path) {
+      after.saved == before.value.map(sent => answer.tidied_value(path) else sent)
         and after.value == after.saved
         and not after.is_in_doubt
     } else {
@@ -216,9 +210,7 @@ pub fn never_takes_tidying_for_a_conflict(
   edit form: Tracker<Text>,
   path: FieldPath,
   during: [Edit],
-  usual: Outcome,
-  except: [(FieldPath, Outcome)],
-  tidied: [(FieldPath, Text)],
+  answer: Answer<Text>,
   later: [Edit],
   contents: Snapshot<Text>,
   now: MonotonicTime,
@@ -227,15 +219,15 @@ pub fn never_takes_tidying_for_a_conflict(
 
   save = form.begin_save() else return proof_only(true)
   spec is_stored =
-    form.shown(path) is :value(_) and storage.is_said_to_be_stored(save, usual, except, path)
+    form.shown(path) is :value(_) and storage.is_said_to_be_stored(save, answer, path)
   prove if is_stored { form.is_sending_entry(path) }
   for change in during { try_edit(edit form, change, now) }
 
-  proof form.storing_goes_by_changes(save, usual, except, path)
+  proof form.storing_goes_by_changes(save, answer, path)
   prove if is_stored { form.is_sending_entry(path) and not form.has_conflict(path) }
-  form.finish_save(save, usual, now, except, tidied)
+  form.finish_save(save, answer.outcome, now, answer.except, answer.tidied)
   for change in later {
-    invariant if is_stored and answers.tidied_value(path, tidied) is some(value) {
+    invariant if is_stored and answer.tidied_value(path) is some(value) {
       form.confirmed(path) == :value(value) and not form.has_conflict(path)
     }
 
@@ -246,7 +238,7 @@ pub fn never_takes_tidying_for_a_conflict(
   form.finish_refresh(token, contents, now)
   proof_only(
     if is_stored
-        and answers.tidied_value(path, tidied) is some(value)
+        and answer.tidied_value(path) is some(value)
         and form.reads_as(contents, path, :value(value)) {
       not form.has_conflict(path)
     }
@@ -260,9 +252,7 @@ pub fn never_blames_others_for_my_own_save(
   edit form: Tracker<Text>,
   path: FieldPath,
   during: [Edit],
-  usual: Outcome,
-  except: [(FieldPath, Outcome)],
-  tidied: [(FieldPath, Text)],
+  answer: Answer<Text>,
   later: [Edit],
   contents: Snapshot<Text>,
   found: Content<Text>,
@@ -273,8 +263,8 @@ pub fn never_blames_others_for_my_own_save(
   save = form.begin_save() else return proof_only(true)
   for change in during { try_edit(edit form, change, now) }
 
-  spec is_mine = form.may_leave(path, found, usual, except, tidied)
-  form.finish_save(save, usual, now, except, tidied)
+  spec is_mine = form.may_leave(path, found, answer)
+  form.finish_save(save, answer.outcome, now, answer.except, answer.tidied)
   for change in later {
     invariant if is_mine {
       form.may_have_stored(path, found) and not form.has_conflict(path)
@@ -342,13 +332,7 @@ pub type Call =
   | begin_save
   // The answer may be to any save, and is true of that one. The Content is what the server is left
   // with if the answer doesn't say that the whole change was stored, or that it was refused.
-  | finish_save(
-    Save<Text>,
-    Outcome,
-    List<(FieldPath, Outcome)>,
-    List<(FieldPath, Text)>,
-    Content<Text>,
-  )
+  | finish_save(Save<Text>, Answer<Text>, Content<Text>)
   | keep_mine(FieldPath)
   | begin_refresh
   // The token may be any, however old, and the contents may be anything.
@@ -392,14 +376,15 @@ pub fn server_has_what_is_shown(
       :change(change) => try_edit(edit form, change, now)
       :autosave => if form.autosave(now) is some(save) { sent = save }
       :begin_save => if not form.is_saving() { sent = form.begin_save() }
-      :finish_save(save, outcome, except, tidied, leftover) => {
+      :finish_save(save, answer, leftover) => {
         spec before = form
-        form.finish_save(save, outcome, now, except, tidied) catch _ { continue }
-        spec left = storage.after(save, outcome, except, tidied, leftover, path, on_server)
+        form.finish_save(save, answer.outcome, now, answer.except, answer.tidied) catch _ {
+          continue
+        }
+
+        spec left = storage.after(save, answer, leftover, path, on_server)
         prove if not is_behind { form.agrees_with(path, left) } by {
-          form.finishing_keeps_agreement(
-            before, save, outcome, except, tidied, leftover, path, on_server,
-          )
+          form.finishing_keeps_agreement(before, save, answer, leftover, path, on_server)
         }
 
         spec on_server = left
@@ -582,8 +567,8 @@ fn try_call(edit form: Tracker<Text>, call: Call, now: MonotonicTime) -> Save<Te
     :change(change) => try_edit(edit form, change, now)
     :autosave => return form.autosave(now)
     :begin_save => return form.begin_save() catch _ { none }
-    :finish_save(save, outcome, except, tidied, _) => form.finish_save(
-      save, outcome, now, except, tidied,
+    :finish_save(save, answer, _) => form.finish_save(
+      save, answer.outcome, now, answer.except, answer.tidied,
     ) catch _ {}
     :keep_mine(part) => form.keep_mine(part, now) catch _ {}
     :begin_refresh => _ = form.begin_refresh() catch _ { return none }

@@ -23,12 +23,6 @@ pub fn Content.as_value<V: Copy + Owned>(self) -> V? {
 
 pub data Write<V: Owned> { path: FieldPath, content: Content<V> }
 
-// What became of something that was sent to be saved.
-pub type Outcome =
-  | stored
-  | refused  // It's certain that it wasn't stored.
-  | unknown  // It may have been stored, as after a timeout.
-
 // The maps are sorted so that all that's inside a part is next to it.
 pub type Ledger<V: Equal + Copy + Owned> {
   confirmed: SortedMap<FieldPath, Content<V>>,

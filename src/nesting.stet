@@ -2,6 +2,7 @@
 
 part proofs/nesting
 
+import ./answers { Answer }
 import ./ledger { Content, Ledger, Write }
 import ./paths { FieldPath }
 import ./saves { Change, Flight, Save }

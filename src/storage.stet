@@ -3,8 +3,8 @@
 
 part proofs/storage
 
-import ./answers
-import ./ledger { Content, Ledger, Outcome }
+import ./answers { Answer }
+import ./ledger { Content, Ledger }
 import ./paths { FieldPath }
 import ./saves { Change, Flight, Save }
 import ./snapshots { Snapshot }
@@ -30,31 +30,28 @@ spec fn listed_in<V: Equal + Copy + Owned>(contents: Snapshot<V>, inner: [Text])
 // anything. If it was stored, it's been tidied just if the answer says so.
 pub spec fn after<V: Equal + Copy + Owned>(
   save: Save<V>,
-  usual: Outcome,
-  except: [(FieldPath, Outcome)],
-  tidied: [(FieldPath, V)],
+  answer: Answer<V>,
   leftover: Content<V>,
   path: FieldPath,
   on_server: Content<V>,
 ) -> Content<V> {
   change = save.changes.first_where(each => each.path.is_prefix_of(path)) else return on_server
-  if answers.says_of_all(change.path, :stored, usual, except) {
-    return answers.stored_as(path, stored(change, path), tidied)
+  if answer.says_of_all(change.path, :stored) {
+    return answer.stored_as(path, stored(change, path))
   }
 
-  if answers.says_of_all(change.path, :refused, usual, except) { return on_server }
+  if answer.says_of_all(change.path, :refused) { return on_server }
   leftover
 }
 
 // Whether a path is in a change, all of which the answer says was stored.
-pub spec fn is_said_to_be_stored<V: Owned>(
+pub spec fn is_said_to_be_stored<V: Equal + Copy + Owned>(
   save: Save<V>,
-  usual: Outcome,
-  except: [(FieldPath, Outcome)],
+  answer: Answer<V>,
   path: FieldPath,
 ) -> Bool {
   any change in save.changes {
-    change.path.is_prefix_of(path) and answers.says_of_all(change.path, :stored, usual, except)
+    change.path.is_prefix_of(path) and answer.says_of_all(change.path, :stored)
   }
 }
 

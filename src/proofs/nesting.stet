@@ -151,18 +151,16 @@ pub proof fn settling_is_sound<V: Equal + Copy + Owned>(
   before: Ledger<V>,
   after: Ledger<V>,
   flight: Flight<V>,
-  usual: ledger.Outcome,
-  except: [(FieldPath, ledger.Outcome)],
-  tidied: [(FieldPath, V)],
+  answer: Answer<V>,
 ) {
-  require is_sound(shape, before, flight), flight.has_settled(before, after, usual, except, tidied)
-  require flight.shows_tidied(before, after, usual, except, tidied)
+  require is_sound(shape, before, flight), answer.has_settled(flight, before, after)
+  require answer.shows_tidied(flight, before, after)
   claim is_sound(shape, after, none)
 
   prove every outer: FieldPath {
     every inner: FieldPath {
       if flight.sent.has(outer) and outer.is_prefix_of(inner) {
-        flight.outcome_at(outer, usual, except) == flight.outcome_at(inner, usual, except)
+        answer.outcome_at(flight, outer) == answer.outcome_at(flight, inner)
       }
     }
   } by {
@@ -175,7 +173,7 @@ pub proof fn settling_is_sound<V: Equal + Copy + Owned>(
   prove every path: FieldPath {
     is_same_kind(
       after.saved(path),
-      if flight.outcome_at(path, usual, except) is :stored {
+      if answer.outcome_at(flight, path) is :stored {
         flight.began_with(before, path)
       } else {
         before.saved(path)

@@ -67,21 +67,17 @@ internal proof fn Tracker.finishing_keeps_agreement(
   self,
   before: Tracker<V>,
   save: Save<V>,
-  outcome: Outcome,
-  except: [(FieldPath, Outcome)],
-  tidied: [(FieldPath, V)],
+  answer: Answer<V>,
   leftover: ledger.Content<V>,
   path: FieldPath,
   on_server: ledger.Content<V>,
 ) {
-  require before.is_sending(save),
-    before.agrees_with(path, on_server),
-    @has_settled(before, outcome, except, tidied)
-  claim @agrees_with(path, storage.after(save, outcome, except, tidied, leftover, path, on_server))
+  require before.is_sending(save), before.agrees_with(path, on_server), @has_settled(before, answer)
+  claim @agrees_with(path, storage.after(save, answer, leftover, path, on_server))
 
   if before.flight is some(ended) {
     storage.settling_keeps_agreement(
-      ended, save, before.ledger, @ledger, outcome, except, tidied, leftover, path, on_server,
+      ended, save, before.ledger, @ledger, answer, leftover, path, on_server,
     )
   }
 }
@@ -99,19 +95,18 @@ internal proof fn Tracker.touching_goes_by_changes(self, save: Save<V>) {
 internal proof fn Tracker.storing_goes_by_changes(
   self,
   save: Save<V>,
-  usual: Outcome,
-  except: [(FieldPath, Outcome)],
+  answer: Answer<V>,
   path: FieldPath,
 ) {
   require @is_sending(save)
   claim @flight is some(flight)
-    and storage.is_said_to_be_stored(save, usual, except, path)
+    and storage.is_said_to_be_stored(save, answer, path)
       == ((any change in save.changes { change.path.is_prefix_of(path) })
-        and flight.outcome_at(path, usual, except) is :stored)
+        and answer.outcome_at(flight, path) is :stored)
 
   if @flight is some(flight)
       and save.changes.first_where(each => each.path.is_prefix_of(path)) is some(change) {
-    flight.outcome_is_said_of_all(change.path, usual, except)
+    answer.outcome_is_said_of_all(flight, change.path)
   }
 }
 
@@ -148,15 +143,9 @@ proof fn Tracker.editing_keeps_baselines(self, before: Tracker<V>, part: FieldPa
 }
 
 // A field is stored along with any child around it, so if it isn't, none of those is forgotten.
-proof fn Tracker.saving_keeps_baselines(
-  self,
-  before: Tracker<V>,
-  outcome: Outcome,
-  except: [(FieldPath, Outcome)],
-  tidied: [(FieldPath, V)],
-) {
+proof fn Tracker.saving_keeps_baselines(self, before: Tracker<V>, answer: Answer<V>) {
   require @deleted.is_left_of(before.deleted, @ledger, []), @flight is none
-  require @has_settled(before, outcome, except, tidied)
+  require @has_settled(before, answer)
   require every path: FieldPath {
     (@ledger.current(path) is :child) == (before.ledger.current(path) is :child)
   }
@@ -172,7 +161,7 @@ proof fn Tracker.saving_keeps_baselines(
     } by {
       prove every child: FieldPath {
         if child.is_prefix_of(field) and ended.sent.has(child) {
-          ended.outcome_at(child, outcome, except) is not :stored
+          answer.outcome_at(ended, child) is not :stored
         }
       } by {
         ended.shares_change(child, field)
