@@ -37,14 +37,15 @@ pub type Outcome = answers.Outcome
 // One record that's being edited. V is the type of its fields' values: Text, say, or a variant of
 // your own if they're of several kinds.
 pub type Tracker<V: Equal + Copy + Owned> {
-  shape: Shape<V>,
-  ledger: Ledger<V>,
-  held: Holds,
+  // The laws in proved.stet read the internal fields.
+  internal readonly shape: Shape<V>,
+  internal readonly ledger: Ledger<V>,
+  internal readonly held: Holds,
   deleted: Deletions<V>,
   schedule: Schedule,
-  flight: Flight<V>? = none,
+  internal readonly flight: Flight<V>? = none,
   saves_begun: Int = 0,
-  refresh: Refresh? = none,  // The one refresh that isn't stale.
+  internal readonly refresh: Refresh? = none,  // The one refresh that isn't stale.
   refreshes_begun: Int = 0,
 }
   claim @shape.is_valid()
@@ -238,7 +239,7 @@ pub fn Tracker.inspect(self, path: FieldPath) -> Field<V> fails Problem {
       and result.is_dirty == (result.value != result.saved)
       and result.is_saving == (@flight is some(flight) and flight.sent.has(path))
       and result.is_in_doubt == @ledger.is_in_doubt(path)
-      and result.is_held == (result.is_dirty and @holds_back(path))
+      and result.is_held == (result.is_dirty and @held.holds_back(@ledger, path))
   }
 
   @shape.check_field(path)
@@ -592,7 +593,9 @@ pub fn Tracker.finish_save(
     answer.has_noted_unknowns(@shape, ended, old @ledger, @ledger)
   }
 
-  claim every path: FieldPath { @holds_back(path) == (old self).holds_back(path) }
+  claim every path: FieldPath {
+    @held.holds_back(@ledger, path) == (old @held).holds_back(old @ledger, path)
+  }
 
   // What wasn't stored gets a deadline, and edits during the save keep their own times.
   claim if succeeds and not @is_idle() and (old @flight) is some(ended) {
@@ -924,56 +927,7 @@ internal spec fn Tracker.is_sending(self, save: Save<V>) -> Bool {
     and flight.is_sent_as(save, @ledger)
 }
 
-internal spec fn Tracker.is_sending_entry(self, path: FieldPath) -> Bool {
-  @flight is some(flight) and flight.sent.has(path)
-}
-
-internal spec fn Tracker.is_freed_by(self, conflict: FieldPath, kept: FieldPath) -> Bool {
-  holds.is_in_change_touching(@ledger, conflict, kept)
-}
-
-internal spec fn Tracker.has_field(self, path: FieldPath) -> Bool { @shape.is_field(path) }
-
 internal spec fn Tracker.has_given(self, token: Refresh) -> Bool { token.id <= @refreshes_begun }
-
-internal spec fn Tracker.awaits(self, token: Refresh) -> Bool { @refresh == token }
-
-internal spec fn Tracker.has_conflict(self, path: FieldPath) -> Bool { @held.has_conflict(path) }
-
-internal spec fn Tracker.confirmed(self, path: FieldPath) -> ledger.Content<V> {
-  @ledger.saved(path)
-}
-
-internal spec fn Tracker.may_have_stored(
-  self,
-  path: FieldPath,
-  content: ledger.Content<V>,
-) -> Bool {
-  @ledger.may_have_stored(path, content)
-}
-
-// Whether an answer leaves a path of the save in flight unknown, and accounts for this content.
-internal spec fn Tracker.may_leave(
-  self,
-  path: FieldPath,
-  content: ledger.Content<V>,
-  answer: Answer<V>,
-) -> Bool {
-  @flight is some(flight)
-    and answer.outcome_at(flight, path) is :unknown
-    and flight.sent.get(path) is some(sent)
-    and answer.accounts_for(@shape, path, sent, content)
-}
-
-internal spec fn Tracker.shown(self, path: FieldPath) -> ledger.Content<V> { @ledger.current(path) }
-
-internal spec fn Tracker.holds_back(self, path: FieldPath) -> Bool {
-  @held.holds_back(@ledger, path)
-}
-
-internal spec fn Tracker.agrees_with(self, path: FieldPath, on_server: ledger.Content<V>) -> Bool {
-  storage.agrees(@ledger, path, on_server)
-}
 
 // Whether this save is in flight, with the current content of just the paths that can be sent.
 spec fn Tracker.is_sending_all_unsaved(self, id: Int) -> Bool {

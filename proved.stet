@@ -2,6 +2,7 @@
 // for every state that a tracker can be in. The package's users can't import this file.
 import ./dirty_fields { FieldPath, Outcome, Part, Refresh, Save, Snapshot, Timing, Tracker }
 import ./src/answers { Answer }
+import ./src/holds { is_in_change_touching }
 import ./src/ledger { Content }
 import ./src/storage
 
@@ -44,17 +45,17 @@ pub fn resends_what_was_changed_back(
   if not before.is_dirty or before.is_held { return true }  // It won't be in the save.
 
   save = form.begin_save() else return false
-  prove form.is_sending_entry(path)
+  prove is_being_sent(form, path)
   form.set(path, original, now)
-  prove not form.holds_back(path)
+  prove not form.held.holds_back(form.ledger, path)
   form.finish_save(save, :stored, now, tidied: tidied)
   if tidied.any(listed => listed.0 == path and listed.1 == original) {
     return form.inspect(path).value == original and not form.inspect(path).is_dirty
   }
 
-  prove not form.holds_back(path)
+  prove not form.held.holds_back(form.ledger, path)
   next = form.begin_save() else return false
-  prove form.is_sending_entry(path)
+  prove is_being_sent(form, path)
   after = form.inspect(path)
   prove after.is_dirty and after.value == original
   after.is_dirty
@@ -150,7 +151,7 @@ pub fn accepts_values_for_any_fields(
   save = form.begin_save() else return proof_only(true)
   try_edit(edit form, later, now)
   spec is_acceptable = every i, listed in tidied {
-    form.has_field(listed.0) and every earlier in 0..i { tidied[earlier].0 != listed.0 }
+    form.shape.is_field(listed.0) and every earlier in 0..i { tidied[earlier].0 != listed.0 }
   }
 
   form.finish_save(save, outcome, now, tidied: tidied) catch _ {
@@ -219,16 +220,19 @@ pub fn never_takes_tidying_for_a_conflict(
 
   save = form.begin_save() else return proof_only(true)
   spec is_stored =
-    form.shown(path) is :value(_) and storage.is_said_to_be_stored(save, answer, path)
-  prove if is_stored { form.is_sending_entry(path) }
+    form.ledger.current(path) is :value(_) and storage.is_said_to_be_stored(save, answer, path)
+  prove if is_stored { is_being_sent(form, path) }
   for change in during { try_edit(edit form, change, now) }
 
   proof form.storing_goes_by_changes(save, answer, path)
-  prove if is_stored { form.is_sending_entry(path) and not form.has_conflict(path) }
+  prove if is_stored {
+    is_being_sent(form, path) and not form.held.has_conflict(path)
+  }
+
   form.finish_save(save, answer.outcome, now, answer.except, answer.tidied)
   for change in later {
     invariant if is_stored and answer.tidied_value(path) is some(value) {
-      form.confirmed(path) == :value(value) and not form.has_conflict(path)
+      form.ledger.saved(path) == :value(value) and not form.held.has_conflict(path)
     }
 
     try_edit(edit form, change, now)
@@ -240,7 +244,7 @@ pub fn never_takes_tidying_for_a_conflict(
     if is_stored
         and answer.tidied_value(path) is some(value)
         and form.reads_as(contents, path, :value(value)) {
-      not form.has_conflict(path)
+      not form.held.has_conflict(path)
     }
   )
 }
@@ -263,11 +267,11 @@ pub fn never_blames_others_for_my_own_save(
   save = form.begin_save() else return proof_only(true)
   for change in during { try_edit(edit form, change, now) }
 
-  spec is_mine = form.may_leave(path, found, answer)
+  spec is_mine = may_leave(form, answer, path, found)
   form.finish_save(save, answer.outcome, now, answer.except, answer.tidied)
   for change in later {
     invariant if is_mine {
-      form.may_have_stored(path, found) and not form.has_conflict(path)
+      form.ledger.may_have_stored(path, found) and not form.held.has_conflict(path)
     }
 
     try_edit(edit form, change, now)
@@ -275,7 +279,7 @@ pub fn never_blames_others_for_my_own_save(
 
   token = form.begin_refresh()
   form.finish_refresh(token, contents, now)
-  proof_only(if is_mine and form.confirmed(path) == found { not form.has_conflict(path) })
+  proof_only(if is_mine and form.ledger.saved(path) == found { not form.held.has_conflict(path) })
 }
 
 // Returns whether the three calls that say if a field is dirty all agree with its two values.
@@ -357,19 +361,19 @@ pub fn server_has_what_is_shown(
   var form = Tracker<Text>.new(parts, saved, timing)
   var sent: Save<Text>? = none
   var latest: Refresh? = none
-  spec var on_server = form.shown(path)
+  spec var on_server = form.ledger.current(path)
 
   // What was read for `latest`, unless someone wrote since.
   spec var reading: Content<Text>? = none
   spec var is_behind = false
   for (call, now) in calls {
     // The server has what's confirmed, wherever that isn't in doubt.
-    invariant is_behind or form.agrees_with(path, on_server)
+    invariant is_behind or storage.agrees(form.ledger, path, on_server)
     invariant if sent is some(save) { form.is_sending(save) } else { not form.is_saving() }
 
     // No save has got between a read and a refresh that could still be accepted.
     invariant every token: Refresh {
-      if form.awaits(token) { latest == token and (reading else on_server) == on_server }
+      if form.refresh == token { latest == token and (reading else on_server) == on_server }
     }
 
     match call {
@@ -383,7 +387,7 @@ pub fn server_has_what_is_shown(
         }
 
         spec left = storage.after(save, answer, leftover, path, on_server)
-        prove if not is_behind { form.agrees_with(path, left) } by {
+        prove if not is_behind { storage.agrees(form.ledger, path, left) } by {
           form.finishing_keeps_agreement(before, save, answer, leftover, path, on_server)
         }
 
@@ -398,7 +402,7 @@ pub fn server_has_what_is_shown(
       :finish_refresh(token, contents) => {
         spec before = form
         form.finish_refresh(token, contents, now) catch _ { continue }
-        prove before.awaits(token)
+        prove before.refresh == token
         spec is_behind = latest == token
           and not (reading is some(content) and form.reads_as(contents, path, content))
       }
@@ -413,7 +417,7 @@ pub fn server_has_what_is_shown(
     }
   }
 
-  proof_only(if form.is_all_saved() and not is_behind { on_server == form.shown(path) })
+  proof_only(if form.is_all_saved() and not is_behind { on_server == form.ledger.current(path) })
 }
 
 // Finishes a refresh that leaves a field or a child dirty, with a version from someone else, and
@@ -431,13 +435,13 @@ pub fn never_overwrites_a_conflict(
 
   spec before = form
   form.finish_refresh(token, contents, refreshed_at)
-  spec theirs = form.confirmed(path)
-  spec var is_unsettled = theirs != form.shown(path)
-    and theirs != before.confirmed(path)
-    and not before.may_have_stored(path, theirs)
+  spec theirs = form.ledger.saved(path)
+  spec var is_unsettled = theirs != form.ledger.current(path)
+    and theirs != before.ledger.saved(path)
+    and not before.ledger.may_have_stored(path, theirs)
   spec var is_overwritten = false
   for (call, now) in calls {
-    invariant not is_overwritten and if is_unsettled { form.has_conflict(path) }
+    invariant not is_overwritten and if is_unsettled { form.held.has_conflict(path) }
 
     held = form.held_paths()
     spec is_kept = call is :keep_mine(part) and any change: FieldPath {
@@ -446,7 +450,9 @@ pub fn never_overwrites_a_conflict(
         and (change.is_prefix_of(part) or part.is_prefix_of(change))
     }
 
-    prove if call is :keep_mine(part) and form.has_conflict(path) and form.is_freed_by(path, part) {
+    prove if call is :keep_mine(part)
+        and form.held.has_conflict(path)
+        and is_in_change_touching(form.ledger, path, part) {
       is_kept
     }
 
@@ -454,16 +460,11 @@ pub fn never_overwrites_a_conflict(
       spec is_overwritten = is_overwritten or (is_unsettled and touches(save, path))
     }
 
-    spec is_unsettled = is_unsettled and not is_kept and form.shown(path) != form.confirmed(path)
+    spec is_unsettled =
+      is_unsettled and not is_kept and form.ledger.current(path) != form.ledger.saved(path)
   }
 
   proof_only(not is_overwritten)
-}
-
-spec fn touches(save: Save<Text>, path: FieldPath) -> Bool {
-  any change in save.changes {
-    change.path.is_prefix_of(path) or path.is_prefix_of(change.path)
-  }
 }
 
 // Finishes a refresh that finds a field's child deleted, makes any calls, and reverts the field.
@@ -495,10 +496,6 @@ pub fn a_deletion_never_loses_a_saved_value(
   form.inspect(path).value == saved
 }
 
-spec fn goes_back_to(form: Tracker<Text>, path: FieldPath, value: Text) -> Bool {
-  form.baseline_spec(path, path) == :value(value) and not form.is_deleting(path)
-}
-
 // Whether a field is in my record, and has no saved value.
 fn is_only_mine(form: Tracker<Text>, path: FieldPath) -> Bool {
   claim if succeeds { result == form.is_only_mine(path) }
@@ -520,7 +517,7 @@ pub fn ignores_a_stale_refresh(
   token = form.begin_refresh()
   var has_saved = false
   for (call, now) in calls {
-    invariant form.has_given(token) and not (has_saved and form.awaits(token))
+    invariant form.has_given(token) and not (has_saved and form.refresh == token)
 
     if try_call(edit form, call, now) is not none { has_saved = true }
   }
@@ -537,12 +534,13 @@ pub fn ignores_a_stale_refresh(
 // Makes a call, which may be refused, and returns any save that it began.
 fn try_call(edit form: Tracker<Text>, call: Call, now: MonotonicTime) -> Save<Text>? {
   claim every path: FieldPath {
-    if result is some(save) and (old form).has_conflict(path) { not touches(save, path) }
+    if result is some(save) and (old form).held.has_conflict(path) { not touches(save, path) }
   }
 
   claim every path: FieldPath {
-    if (old form).has_conflict(path) and form.shown(path) != form.confirmed(path) {
-      form.has_conflict(path) or (call is :keep_mine(part) and (old form).is_freed_by(path, part))
+    if (old form).held.has_conflict(path) and form.ledger.current(path) != form.ledger.saved(path) {
+      form.held.has_conflict(path)
+        or (call is :keep_mine(part) and is_in_change_touching(old form.ledger, path, part))
     }
   }
 
@@ -559,7 +557,7 @@ fn try_call(edit form: Tracker<Text>, call: Call, now: MonotonicTime) -> Save<Te
   claim every token: Refresh {
     if (old form).has_given(token) {
       form.has_given(token)
-        and if form.awaits(token) { (old form).awaits(token) and result is none }
+        and if form.refresh == token { (old form).refresh == token and result is none }
     }
   }
 
@@ -582,8 +580,8 @@ fn try_call(edit form: Tracker<Text>, call: Call, now: MonotonicTime) -> Save<Te
 fn try_edit(edit form: Tracker<Text>, change: Edit, now: MonotonicTime) {
   claim form.is_saving() == (old form).is_saving()
   claim every path: FieldPath {
-    form.confirmed(path) == (old form).confirmed(path)
-      and if form.has_conflict(path) { (old form).has_conflict(path) }
+    form.ledger.saved(path) == (old form).ledger.saved(path)
+      and if form.held.has_conflict(path) { (old form).held.has_conflict(path) }
   }
 
   claim every save: Save<Text> {
@@ -596,4 +594,33 @@ fn try_edit(edit form: Tracker<Text>, change: Edit, now: MonotonicTime) {
     :remove(child) => form.remove(child, now) catch _ {}
     :revert(path) => form.revert(path, now) catch _ {}
   }
+}
+
+// The terms of the claims
+
+spec fn is_being_sent(form: Tracker<Text>, path: FieldPath) -> Bool {
+  form.flight is some(flight) and flight.sent.has(path)
+}
+
+// Whether an answer leaves a path of the save in flight unknown, and accounts for this content.
+spec fn may_leave(
+  form: Tracker<Text>,
+  answer: Answer<Text>,
+  path: FieldPath,
+  content: Content<Text>,
+) -> Bool {
+  form.flight is some(flight)
+    and answer.outcome_at(flight, path) is :unknown
+    and flight.sent.get(path) is some(sent)
+    and answer.accounts_for(form.shape, path, sent, content)
+}
+
+spec fn touches(save: Save<Text>, path: FieldPath) -> Bool {
+  any change in save.changes {
+    change.path.is_prefix_of(path) or path.is_prefix_of(change.path)
+  }
+}
+
+spec fn goes_back_to(form: Tracker<Text>, path: FieldPath, value: Text) -> Bool {
+  form.baseline_spec(path, path) == :value(value) and not form.is_deleting(path)
 }

@@ -302,6 +302,8 @@ pub spec fn Answer.says_of_all(self, part: FieldPath, outcome: Outcome) -> Bool 
 
 // What an answer means for an entry, which shares the outcome of its change.
 pub spec fn Answer.outcome_at(self, flight: Flight<V>, path: FieldPath) -> Outcome {
+  claim if @except.is_empty() { result == @outcome }
+
   change = flight.change_around(path)
   if @is_mixed(flight, change) { :unknown } else { @said_of(change) }
 }

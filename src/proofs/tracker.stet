@@ -72,8 +72,10 @@ internal proof fn Tracker.finishing_keeps_agreement(
   path: FieldPath,
   on_server: ledger.Content<V>,
 ) {
-  require before.is_sending(save), before.agrees_with(path, on_server), @has_settled(before, answer)
-  claim @agrees_with(path, storage.after(save, answer, leftover, path, on_server))
+  require before.is_sending(save),
+    storage.agrees(before.ledger, path, on_server),
+    @has_settled(before, answer)
+  claim storage.agrees(@ledger, path, storage.after(save, answer, leftover, path, on_server))
 
   if before.flight is some(ended) {
     storage.settling_keeps_agreement(
