@@ -3,10 +3,14 @@
 //
 // A Tracker reads no clock and sends nothing. Its caller reports each edit with the time, and does
 // the saving.
+//
+// This file has every call. Each begins with its claims, which say exactly what it does, and
+// `stet doc dirty_fields.stet --code` prints it without those. src/tracker/state.stet declares the
+// Tracker itself.
 
 pub module
 
-part src/proofs/tracker
+part src/tracker/state, src/tracker/terms, src/proofs/tracker
 
 import ./src/answers { Answer }
 import ./src/deletions { Deletions }
@@ -33,103 +37,6 @@ pub type Save<V: Owned> = saves.Save<V>
 pub type Change<V: Owned> = saves.Change<V>
 pub type Action<V: Owned> = saves.Action<V>
 pub type Outcome = answers.Outcome
-
-// One record that's being edited. V is the type of its fields' values: Text, say, or a variant of
-// your own if they're of several kinds.
-pub type Tracker<V: Equal + Copy + Owned> {
-  // The laws in proved.stet read the internal fields.
-  internal readonly shape: Shape<V>,
-  internal readonly ledger: Ledger<V>,
-  internal readonly held: Holds,
-  deleted: Deletions<V>,
-  schedule: Schedule,
-  internal readonly flight: Flight<V>? = none,
-  saves_begun: Int = 0,
-  internal readonly refresh: Refresh? = none,  // The one refresh that isn't stale.
-  refreshes_begun: Int = 0,
-}
-  claim @shape.is_valid()
-
-  // Every entry is one that was described, a child that exists has all of its fields, and nothing
-  // is inside one that doesn't.
-  claim nesting.is_sound(@shape, @ledger, @flight)
-
-  // Only what's dirty is in conflict, and the index of what can be sent is up to date.
-  claim @held.matches(@ledger)
-
-  // A deleted child's contents are only kept while it's in my record and isn't saved.
-  claim @deleted.is_sound(@shape, @ledger)
-
-  // No save overwrites a conflict.
-  claim if @flight is some(flight) {
-    every path, _ in flight.sent { not @held.has_conflict_within(path) }
-  }
-
-  // What a refresh has read may be older than a save, so a save always leaves it stale.
-  claim @flight is none or @refresh is none
-
-  // Only the end of a save or a refresh changes what's confirmed or in doubt, and only that or an
-  // edit changes what the user sees.
-  claim every pub method except [set, add, remove, revert, finish_save, finish_refresh] {
-    every path: FieldPath { @ledger.current(path) == (old @ledger).current(path) }
-  }
-  claim every pub method except [finish_save, finish_refresh] {
-    every path: FieldPath {
-      @ledger.saved(path) == (old @ledger).saved(path)
-        and @ledger.is_in_doubt(path) == (old @ledger).is_in_doubt(path)
-    }
-  }
-
-  claim every pub method except [finish_save, finish_refresh] {
-    @ledger.has_same_doubts(old @ledger)
-  }
-
-  // An edit doesn't make a refresh stale, and nothing brings a stale one back.
-  claim every pub method except [begin_refresh, finish_refresh] {
-    @is_saving() or @refresh == old @refresh
-  }
-
-  // Only a refresh finds a conflict, and it lasts until its path is no longer dirty or I keep mine.
-  claim every pub method except [finish_refresh, keep_mine] {
-    every path: FieldPath {
-      @held.has_conflict(path) == ((old @held).has_conflict(path) and @ledger.is_dirty(path))
-    }
-  }
-
-  // Nothing but a refresh changes what a field that's only mine is reverted to.
-  claim every pub method except [finish_refresh] { @keeps_baselines(old self) }
-
-  // Editing can't change what a save in flight will confirm.
-  claim every pub method except [finish_save] {
-    if (old @flight) is not none { identical(@flight, old @flight) }
-  }
-
-  // Unsaved work that isn't held is never left without a time at which it will be saved.
-  claim every pub method {
-    if (old self).is_scheduled() { @is_scheduled() }
-  }
-
-  // Nothing puts a deadline off, until a save begins or there's nothing left to send.
-  claim every pub method except [autosave, begin_save] {
-    every deadline: MonotonicTime {
-      if (old self).is_scheduled() and (old @schedule).is_due_by(deadline) {
-        @schedule.is_due_by(deadline) or @is_idle()
-      }
-    }
-  }
-
-  // The wait between retries is kept until a save ends or there's nothing left to send.
-  claim every pub method except [finish_save] {
-    @schedule.retry_wait == (old @schedule).retry_wait
-      or (@schedule.retry_wait is none and @is_idle())
-  }
-
-  // No id is used twice.
-  claim every pub method { @saves_begun >= old @saves_begun }
-  claim every pub method { @refreshes_begun >= old @refreshes_begun }
-
-  // The caller's own timing is never lost.
-  claim every pub method { @schedule.timing == (old @schedule).timing }
 
 // All that's known about one field.
 pub data Field<V: Owned> {
@@ -278,26 +185,6 @@ pub fn Tracker.dirty_paths(self) -> List<FieldPath> {
   @ledger.dirty_within([])
 }
 
-fn Tracker.check_exists(self, path: FieldPath) fails Problem {
-  claim succeeds == @exists(path)
-
-  if @missing_child(path) is some(child) { fail :no_such_child(child) }
-}
-
-// Returns the outermost child on the way to a path that doesn't exist now.
-fn Tracker.missing_child(self, path: FieldPath) -> FieldPath? {
-  claim (result is none) == @exists(path)
-  claim if result is some(child) {
-    child.is_prefix_of(path)
-      and @shape.is_child(child)
-      and @ledger.current(child) is :absent
-      and nesting.is_reachable(@shape, @ledger, child)
-  }
-
-  proof nesting.sound_means_records(@shape, @ledger, @flight)
-  @shape.children_along(path).first_where(child => @ledger.current(child) is :absent)
-}
-
 // Editing
 
 // Gives a field a value. If it has that value already, this doesn't count as an edit.
@@ -419,54 +306,6 @@ pub fn Tracker.revert(edit self, path: FieldPath, now: MonotonicTime) fails Prob
   }
 }
 
-// A part's baseline is what reverting it takes to be saved. That's the last confirmed contents, or
-// inside a deleted child, those that were kept for it.
-fn Tracker.differs_from_baseline(self, part: FieldPath) -> Bool {
-  claim result == @differs_from_baseline_spec(part)
-
-  if @deleted.child_around(part) is none { return @ledger.has_dirty_within(part) }
-  @ledger.differs_from(@deleted.baseline(@ledger, part), part)
-}
-
-// Returns all that a part has once it's reverted.
-fn Tracker.reverted_entries(self, part: FieldPath) -> List<Write<V>> fails Problem {
-  claim if @shape.describes(part) { succeeds }
-  claim if succeeds { nesting.fills(@shape, part, result) }
-  claim if succeeds and @shape.describes(part) {
-    every path: FieldPath {
-      if part.is_prefix_of(path) {
-        (ledger.written(result, path) else :absent)
-          == if @is_in_new_child_spec(part) {
-            snapshots.fresh(@shape, part, path)
-          } else {
-            @baseline_spec(part, path)
-          }
-      }
-    }
-  }
-
-  proof @baseline_is_whole(part)
-  if @is_in_new_child(part) {
-    snapshots.expand(Snapshot {}, part, @shape)
-  } else {
-    @deleted.baseline(@ledger, part).saved_within(part)
-  }
-}
-
-// Whether a part is a field, a group or the children of a child with nothing to go back to.
-fn Tracker.is_in_new_child(self, part: FieldPath) -> Bool {
-  claim result == @is_in_new_child_spec(part)
-
-  proof @baseline_is_whole(part)
-  @shape.children_along(part).last() is some(child)
-    and child != part
-    and @deleted.baseline(@ledger, part).saved(child) is :absent
-}
-
-fn Tracker.note_edit(edit self, now: MonotonicTime) {
-  if @is_idle() { @schedule.note_idle() } else { @schedule.note_edit(now) }
-}
-
 // Saving
 
 pub fn Tracker.is_saving(self) -> Bool { @flight is not none }
@@ -474,13 +313,6 @@ pub fn Tracker.is_saving(self) -> Bool { @flight is not none }
 // Whether it's safe to close the record. Unlike `is_dirty`, this allows for a save that's in flight
 // or whose outcome is unknown, which may store a value that has since been changed back.
 pub fn Tracker.is_all_saved(self) -> Bool { @flight is none and @ledger.is_all_saved() }
-
-// Whether no save is in flight, and all that's unsaved is held.
-fn Tracker.is_idle(self) -> Bool {
-  claim result == (@flight is none and every path: FieldPath { not @held.can_send(@ledger, path) })
-
-  @flight is none and not @held.has_sendable(@ledger)
-}
 
 // Returns when the next autosave is due, which may be in the past. It's none if nothing can be sent
 // or a save is in flight. An edit, or the end of a save or a refresh, can change it, so set your
@@ -522,21 +354,6 @@ pub fn Tracker.begin_save(edit self) -> Save<V>? fails Problem {
 
   if @is_saving() { fail :already_saving }
   if @is_idle() { none } else { @send() }
-}
-
-fn Tracker.send(edit self) -> Save<V> {
-  claim @has_begun(result) and result.id > old @saves_begun
-
-  @schedule.note_save_began()
-  @refresh = none
-  @saves_begun += 1
-  flight = Flight { id: @saves_begun, sent: @held.sendable(@ledger) }
-  proof @held.changes_stay_whole(@ledger)
-  proof nesting.sending_is_sound(@shape, @ledger, flight)
-  save = flight.to_save()
-  proof nesting.changes_are_whole(@shape, @ledger, flight, save)
-  @flight = flight
-  save
 }
 
 // Ends the save that's in flight, which `save` has to equal. Each change takes the outcome of the
@@ -743,211 +560,4 @@ pub fn Tracker.keep_mine(edit self, path: FieldPath, now: MonotonicTime) fails P
 
   _ = @shape.at(path)
   if @held.free(@ledger, path) { @schedule.note_edit(now) }
-}
-
-// What `other` is to have once the part at `path` is reverted.
-spec fn Tracker.reverted(self, path: FieldPath, other: FieldPath) -> ledger.Content<V> {
-  opaque
-  if not @differs_from_baseline_spec(path)
-      or not (path.is_prefix_of(other) or @share_a_removed_child(path, other)) {
-    @ledger.current(other)
-  } else if @exists(path) and @is_in_new_child_spec(path) {
-    snapshots.fresh(@shape, path, other)
-  } else {
-    @baseline_spec(path, other)
-  }
-}
-
-// What reverting `part` takes to be saved at `path`. Inside a deleted child, that's what the child
-// had when it was last confirmed.
-internal spec fn Tracker.baseline_spec(
-  self,
-  part: FieldPath,
-  path: FieldPath,
-) -> ledger.Content<V> {
-  @deleted.baseline_spec(@ledger, part, path)
-}
-
-// Whether a field is in my record, and has no saved value.
-internal spec fn Tracker.is_only_mine(self, field: FieldPath) -> Bool {
-  @ledger.current(field) is :value(_) and @ledger.saved(field) is :absent
-}
-
-// Whether the save in flight has a change around a field, and no value for it.
-internal spec fn Tracker.is_deleting(self, field: FieldPath) -> Bool {
-  @flight is some(flight)
-    and flight.sent.get(field) is not some(:value(_))
-    and any outer, _ in flight.sent { outer.is_prefix_of(field) }
-}
-
-// Whether each field that's still only mine is reverted to the same value, unless my own save was
-// deleting it.
-spec fn Tracker.keeps_baselines(self, before: Tracker<V>) -> Bool {
-  opaque
-  every field: FieldPath {
-    if @is_only_mine(field) and before.is_only_mine(field) and not before.is_deleting(field) {
-      @baseline_spec(field, field) == before.baseline_spec(field, field) and not @is_deleting(field)
-    }
-  }
-}
-
-spec fn Tracker.differs_from_baseline_spec(self, part: FieldPath) -> Bool {
-  any inner: FieldPath {
-    part.is_prefix_of(inner) and @ledger.current(inner) != @baseline_spec(part, inner)
-  }
-}
-
-spec fn Tracker.differs_within(self, path: FieldPath) -> Bool {
-  any inner: FieldPath {
-    path.is_prefix_of(inner) and @ledger.current(inner) != @ledger.saved(inner)
-  }
-}
-
-spec fn Tracker.share_a_removed_child(self, path: FieldPath, other: FieldPath) -> Bool {
-  any child: FieldPath {
-    @shape.is_child(child)
-      and @ledger.current(child) is :absent
-      and child.is_prefix_of(path)
-      and child.is_prefix_of(other)
-  }
-}
-
-// Whether a part isn't a child, but is inside one with nothing to go back to.
-spec fn Tracker.is_in_new_child_spec(self, path: FieldPath) -> Bool {
-  not @shape.is_child(path) and any child: FieldPath {
-    @shape.is_child(child)
-      and child.is_prefix_of(path)
-      and (@deleted.child_around(path) else []).is_prefix_of(child)
-      and @baseline_spec(path, child) is :absent
-  }
-}
-
-// Whether every child at or around a path exists now.
-spec fn Tracker.exists(self, path: FieldPath) -> Bool {
-  every child: FieldPath {
-    if @shape.is_child(child) and child.is_prefix_of(path) { @ledger.current(child) is :child }
-  }
-}
-
-// Whether a part has just what a caller's snapshot gives it.
-spec fn Tracker.shows(self, part: FieldPath, contents: Snapshot<V>) -> Bool {
-  every path: FieldPath {
-    if part.is_prefix_of(path) {
-      snapshots.implies(contents, part, @shape, path, @ledger.current(path))
-    }
-  }
-}
-
-// Whether a child is described and doesn't exist, though all those around it do.
-spec fn Tracker.has_room_for(self, child: FieldPath) -> Bool {
-  @shape.is_child(child)
-    and @ledger.current(child) is :absent
-    and nesting.is_reachable(@shape, @ledger, child)
-}
-
-// Whether a call was timed as an edit at `now` if it changed the record, and did nothing otherwise.
-spec fn Tracker.has_timed_edit(self, before: Tracker<V>, now: MonotonicTime) -> Bool {
-  if every path: FieldPath { @ledger.current(path) == before.ledger.current(path) } {
-    identical(self, before)
-  } else if @is_idle() {
-    @schedule.due_at() is none and @schedule.retry_wait is none
-  } else {
-    @schedule.has_added_edit(before.schedule, now)
-      and @schedule.is_due_by(now + @schedule.timing.max_wait)
-  }
-}
-
-spec fn Tracker.has_merged(self, before: Tracker<V>) -> Bool {
-  every path: FieldPath {
-    @ledger.current(path)
-      == if merge.stays_mine(before.ledger, @ledger, path) {
-        before.ledger.current(path)
-      } else {
-        @ledger.saved(path)
-      }
-  }
-}
-
-spec fn Tracker.has_found_conflicts(self, before: Tracker<V>) -> Bool {
-  every path: FieldPath {
-    @held.has_conflict(path)
-      == (@ledger.is_dirty(path)
-        and (before.held.has_conflict(path)
-          or merge.is_from_someone_else(before.ledger, path, @ledger.saved(path))))
-  }
-}
-
-spec fn Tracker.has_timed_refresh(self, before: Tracker<V>, now: MonotonicTime) -> Bool {
-  if @is_idle() {
-    @schedule.due_at() is none and @schedule.retry_wait is none
-  } else if before.schedule.due_at() is none {
-    @schedule.has_added_edit(before.schedule, now)
-  } else {
-    @schedule == before.schedule
-  }
-}
-
-// Whether a snapshot of the whole record gives a path this content.
-internal spec fn Tracker.reads_as(
-  self,
-  contents: Snapshot<V>,
-  path: FieldPath,
-  content: ledger.Content<V>,
-) -> Bool {
-  snapshots.implies(contents, [], @shape, path, content)
-}
-
-// Whether a save that was handed out is in flight, its changes cover all that can be sent, and no
-// earlier edit or failure is left to hurry the next one.
-spec fn Tracker.has_begun(self, save: Save<V>) -> Bool {
-  @is_sending_all_unsaved(save.id)
-    and save.id == @saves_begun
-    and @schedule.due_at() is none
-    and @is_sending(save)
-    and saves.has_no_overlap(save)
-    and @is_sending_what_is_shown(save)
-}
-
-// Whether each change of the save in flight has all that its part has now.
-spec fn Tracker.is_sending_what_is_shown(self, save: Save<V>) -> Bool {
-  @flight is some(flight) and every change in save.changes {
-    every path: FieldPath {
-      if change.path.is_prefix_of(path) {
-        flight.began_with(@ledger, path) == @ledger.current(path)
-      }
-    }
-  }
-}
-
-// Whether this is the save that's in flight, as it was handed out.
-internal spec fn Tracker.is_sending(self, save: Save<V>) -> Bool {
-  @flight is some(flight)
-    and flight.to_save() == save
-    and flight.is_covered_by(save.changes)
-    and flight.is_sent_as(save, @ledger)
-}
-
-internal spec fn Tracker.has_given(self, token: Refresh) -> Bool { token.id <= @refreshes_begun }
-
-// Whether this save is in flight, with the current content of just the paths that can be sent.
-spec fn Tracker.is_sending_all_unsaved(self, id: Int) -> Bool {
-  @flight is some(flight)
-    and flight.id == id
-    and (every path: FieldPath { flight.sent.has(path) == @held.can_send(@ledger, path) })
-    and every path, content in flight.sent { content == @ledger.current(path) }
-}
-
-// With no save in flight, the schedule has a time just if there's something to send. During a save,
-// no retry is waiting, and either it has noted an edit, or that save still has all there is.
-spec fn Tracker.is_scheduled(self) -> Bool {
-  match @flight {
-    none => (@schedule.due_at() is none)
-      == every path: FieldPath { not @held.can_send(@ledger, path) }
-    some(flight) => @schedule.retry_at is none
-      and (@schedule.edits is not none or @is_sending_all_unsaved(flight.id))
-  }
-}
-
-internal spec fn Tracker.has_settled(self, before: Tracker<V>, answer: Answer<V>) -> Bool {
-  before.flight is some(ended) and answer.has_settled(ended, before.ledger, @ledger)
 }
