@@ -200,13 +200,9 @@ pub fn Tracker.set(edit self, path: FieldPath, value: V, now: MonotonicTime) fai
   @shape.check_field(path)
   @check_exists(path)
   problems.check_comparable(path, value)
-  changed = @ledger.write(path, :value(value))
+  if not @ledger.write(path, :value(value)) { return }
   proof nesting.setting_is_sound(@shape, old @ledger, @ledger, @flight, path)
-  proof @held.editing_is_local(old @ledger, @ledger, path)
-  if changed {
-    @held.update(@ledger, path)
-    @note_edit(now)
-  }
+  finish_edit(edit @held, edit @schedule, @ledger, @flight, path, now)
 }
 
 // Adds a child, whose key is the last item of its path. If a child with that key was removed, the
@@ -230,13 +226,9 @@ pub fn Tracker.add(
   if @has(child) { fail :child_exists(child) }
   @check_exists(child[..child.size - 1])
   writes = snapshots.expand(contents, child, @shape)
-  changed = @ledger.replace(child, writes)
+  if not @ledger.replace(child, writes) { return }
   proof nesting.replacing_is_sound(@shape, old @ledger, @ledger, @flight, child, writes)
-  proof @held.editing_is_local(old @ledger, @ledger, child)
-  if changed {
-    @held.update(@ledger, child)
-    @note_edit(now)
-  }
+  finish_edit(edit @held, edit @schedule, @ledger, @flight, child, now)
 }
 
 // Removes a child, with all that it has.
@@ -250,16 +242,11 @@ pub fn Tracker.remove(edit self, child: FieldPath, now: MonotonicTime) fails Pro
   claim @has_timed_edit(old self, now)
 
   if not @has(child) { fail :no_such_child(child) }
-  changed = @ledger.replace(child, [])
+  if not @ledger.replace(child, []) { return }
   proof nesting.editing_is_sound(@shape, old @ledger, @ledger, @flight, child)
-  proof @held.editing_is_local(old @ledger, @ledger, child)
-  if changed {
-    @held.update(@ledger, child)
-    @deleted.update(@ledger, child)
-    proof @deleted.updating_is_sound(old @deleted, @shape, old @ledger, @ledger, child)
-    @note_edit(now)
-    proof @editing_keeps_baselines(old self, child)
-  }
+  @deleted.update(@ledger, child)  // Unlike `set` and `add`, this takes children out of my record.
+  finish_edit(edit @held, edit @schedule, @ledger, @flight, child, now)
+  proof @editing_keeps_baselines(old self, child)
 }
 
 // Puts a field, or all of a larger part, back as it was last confirmed. Use [] for the whole
@@ -294,16 +281,11 @@ pub fn Tracker.revert(edit self, path: FieldPath, now: MonotonicTime) fails Prob
   part = @missing_child(path) else path
   proof @reverting_replaces(path, part)
   writes = @reverted_entries(part)
-  changed = @ledger.replace(part, writes)
+  if not @ledger.replace(part, writes) { return }
   proof nesting.replacing_is_sound(@shape, old @ledger, @ledger, @flight, part, writes)
-  proof @held.editing_is_local(old @ledger, @ledger, part)
-  if changed {
-    @held.update(@ledger, part)
-    @deleted.update(@ledger, part)
-    proof @deleted.updating_is_sound(old @deleted, @shape, old @ledger, @ledger, part)
-    @note_edit(now)
-    proof @editing_keeps_baselines(old self, part)
-  }
+  @deleted.update(@ledger, part)  // Like `remove`, this can take children out of my record.
+  finish_edit(edit @held, edit @schedule, @ledger, @flight, part, now)
+  proof @editing_keeps_baselines(old self, part)
 }
 
 // Saving
@@ -441,7 +423,6 @@ pub fn Tracker.finish_save(
   @held.update(@ledger, [])
   proof @held.saving_keeps_holds(old @held, old @ledger, @ledger)
   @deleted.update(@ledger, [])
-  proof @deleted.updating_is_sound(old @deleted, @shape, old @ledger, @ledger, [])
   @flight = none
   if @is_idle() {
     @schedule.note_idle()

@@ -79,6 +79,15 @@ pub fn Deletions.note_refresh(edit self, before: Ledger<V>, after: Ledger<V>) {
 // have happened.
 pub fn Deletions.update(edit self, ledger: Ledger<V>, part: FieldPath) {
   claim @is_left_of(old self, ledger, part)
+  claim every shape: Shape<V> {
+    every before: Ledger<V> {
+      if (old self).is_sound(shape, before) and has_same_additions_outside(before, ledger, part) {
+        @is_sound(shape, ledger)
+      }
+    }
+  } by {
+    @updating_is_sound(old self, shape, before, ledger, part)
+  }
 
   if @children.is_empty() { return }
   ended = paths_within(@children, part).filter(child => not ledger.is_added(child))
@@ -147,6 +156,16 @@ pub spec fn Deletions.is_left_of(
     } else {
       identical(@children.value_of(child), earlier.children.value_of(child))
     }
+  }
+}
+
+spec fn has_same_additions_outside<V: Equal + Copy + Owned>(
+  before: Ledger<V>,
+  after: Ledger<V>,
+  part: FieldPath,
+) -> Bool {
+  every path: FieldPath {
+    part.is_prefix_of(path) or after.is_added(path) == before.is_added(path)
   }
 }
 

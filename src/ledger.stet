@@ -341,6 +341,15 @@ pub spec fn Ledger.is_change(self, path: FieldPath) -> Bool {
   }
 }
 
+// Whether this is an earlier ledger with just one part edited.
+pub spec fn Ledger.is_edit_of(self, before: Ledger<V>, part: FieldPath) -> Bool {
+  every path: FieldPath {
+    @saved(path) == before.saved(path)
+      and @is_in_doubt(path) == before.is_in_doubt(path)
+      and (part.is_prefix_of(path) or @current(path) == before.current(path))
+  }
+}
+
 pub spec fn Ledger.has_same_doubts(self, other: Ledger<V>) -> Bool {
   identical(@in_doubt, other.in_doubt)
 }

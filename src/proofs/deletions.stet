@@ -23,7 +23,7 @@ pub proof fn Deletions.baseline_is_whole(
 }
 
 // Forgetting the children that are no longer my own additions leaves the rest sound.
-pub proof fn Deletions.updating_is_sound(
+proof fn Deletions.updating_is_sound(
   self,
   earlier: Deletions<V>,
   shape: Shape<V>,
@@ -32,10 +32,7 @@ pub proof fn Deletions.updating_is_sound(
   part: FieldPath,
 ) {
   require earlier.is_sound(shape, before), @is_left_of(earlier, after, part)
-  require every path: FieldPath {
-    part.is_prefix_of(path) or after.is_added(path) == before.is_added(path)
-  }
-
+  require has_same_additions_outside(before, after, part)
   claim @is_sound(shape, after)
 
   prove every child: FieldPath {

@@ -7,13 +7,7 @@ pub proof fn Holds.editing_is_local<V: Equal + Copy + Owned>(
   after: Ledger<V>,
   part: FieldPath,
 ) {
-  require @matches(before)
-  require every path: FieldPath { after.saved(path) == before.saved(path) }
-  require every path: FieldPath { after.is_in_doubt(path) == before.is_in_doubt(path) }
-  require every path: FieldPath {
-    part.is_prefix_of(path) or after.current(path) == before.current(path)
-  }
-
+  require @matches(before), after.is_edit_of(before, part)
   claim @matches_outside(after, part)
   claim every path: FieldPath {
     if @has_conflict(path) { before.is_dirty(path) }

@@ -123,8 +123,40 @@ fn Tracker.missing_child(self, path: FieldPath) -> FieldPath? {
 
 // Editing
 
-fn Tracker.note_edit(edit self, now: MonotonicTime) {
-  if @is_idle() { @schedule.note_idle() } else { @schedule.note_edit(now) }
+// Brings the conflicts and the schedule up to date with an edit that changed a part. It takes just
+// these fields, since a Tracker can't be passed on until its claims are true again.
+//
+// It leaves `deleted` to the caller. An edit only ends a deletion by taking that child out of my
+// record, which `set` and `add` never do, so they needn't pay for that search.
+fn finish_edit<V: Equal + Copy + Owned>(
+  edit held: Holds,
+  edit schedule: Schedule,
+  ledger: Ledger<V>,
+  flight: Flight<V>?,
+  part: FieldPath,
+  now: MonotonicTime,
+) {
+  claim every before: Ledger<V> {
+    if (old held).matches(before) and ledger.is_edit_of(before, part) {
+      held.matches(ledger) and every path: FieldPath {
+        held.has_conflict(path) == ((old held).has_conflict(path) and ledger.is_dirty(path))
+      }
+    }
+  } by {
+    (old held).editing_is_local(before, ledger, part)
+  }
+
+  claim if held.matches(ledger) {
+    if flight is none and every path: FieldPath { not held.can_send(ledger, path) } {
+      schedule.due_at() is none and schedule.retry_wait is none
+    } else {
+      schedule.has_added_edit(old schedule, now)
+    }
+  }
+
+  held.update(ledger, part)
+  is_idle = flight is none and not held.has_sendable(ledger)
+  if is_idle { schedule.note_idle() } else { schedule.note_edit(now) }
 }
 
 // Reverting.
