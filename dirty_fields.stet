@@ -481,16 +481,12 @@ pub fn Tracker.finish_refresh(edit self, token: Refresh, contents: Snapshot<V>, 
   claim if succeeds and (old self).is_all_saved() { @is_all_saved() and @shows([], contents) }
 
   // A field that I still have can be reverted as before, even if its child has been deleted.
-  claim every field: FieldPath {
-    if @is_only_mine(field) and (old self).baseline_spec(field, field) is :value(_) {
-      @baseline_spec(field, field) == (old self).baseline_spec(field, field)
-    }
-  }
+  claim @keeps_baseline_values(old self)
 
   if @refresh != token { fail :stale_refresh }
   writes = snapshots.expand(contents, [], @shape)
   theirs = Ledger.new(writes)
-  spec loaded = theirs
+  spec loaded = theirs  // The merge uses `theirs` up, and the steps below need it as it was.
   merged = merge.merged(@ledger, theirs)
   proof nesting.sound_means_records(@shape, @ledger, @flight)
   proof nesting.loading_is_sound(@shape, writes, loaded)
@@ -501,14 +497,7 @@ pub fn Tracker.finish_refresh(edit self, token: Refresh, contents: Snapshot<V>, 
   @deleted.note_refresh(@ledger, merged)
   proof @deleted.refreshing_is_sound(old @deleted, @shape, @ledger, merged)
   @ledger = merged
-  prove every field: FieldPath {
-    if @is_only_mine(field) and (old self).baseline_spec(field, field) is :value(_) {
-      @baseline_spec(field, field) == (old self).baseline_spec(field, field)
-    }
-  } by {
-    @deleted.refreshing_keeps_values(old @deleted, @shape, old @ledger, @ledger, field)
-  }
-
+  proof @refreshing_keeps_baselines(old self)
   @refresh = none
   if @is_idle() {
     @schedule.note_idle()

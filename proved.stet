@@ -175,6 +175,15 @@ pub fn confirms_only_whole_changes(
   before = form.inspect(path)
   save = form.begin_save() else return proof_only(true)
   proof form.storing_goes_by_changes(save, answer, path)
+  prove if is_being_sent(form, path) {
+    any change in save.changes { change.path.is_prefix_of(path) }
+  }
+
+  prove if storage.is_said_to_be_stored(save, answer, path) {
+    form.flight is some(flight)
+      and flight.began_with(form.ledger, path) == form.ledger.current(path)
+  }
+
   form.finish_save(save, answer.outcome, now, answer.except, answer.tidied)
   after = form.inspect(path)
   proof_only(

@@ -181,6 +181,21 @@ proof fn Tracker.saving_keeps_baselines(self, before: Tracker<V>, answer: Answer
   }
 }
 
+proof fn Tracker.refreshing_keeps_baselines(self, before: Tracker<V>) {
+  require @deleted.has_noted_refresh(before.deleted, before.ledger, @ledger)
+  require @flight is none, before.flight is none, identical(@shape, before.shape)
+  require every path: FieldPath { not @ledger.is_in_doubt(path) }
+  claim @keeps_baseline_values(before)
+
+  prove every field: FieldPath {
+    if @is_only_mine(field) and before.baseline_spec(field, field) is :value(_) {
+      @baseline_spec(field, field) == before.baseline_spec(field, field)
+    }
+  } by {
+    @deleted.refreshing_keeps_values(before.deleted, @shape, before.ledger, @ledger, field)
+  }
+}
+
 internal proof fn Tracker.field_reverts_to_baseline(self, field: FieldPath) {
   require @baseline_spec(field, field) is :value(_)
   claim @reverted(field, field) == @baseline_spec(field, field)

@@ -176,6 +176,15 @@ spec fn Tracker.has_merged(self, before: Tracker<V>) -> Bool {
   }
 }
 
+// Whether each field that's only mine, and had a value to go back to, still has that one.
+spec fn Tracker.keeps_baseline_values(self, before: Tracker<V>) -> Bool {
+  every field: FieldPath {
+    if @is_only_mine(field) and before.baseline_spec(field, field) is :value(_) {
+      @baseline_spec(field, field) == before.baseline_spec(field, field)
+    }
+  }
+}
+
 spec fn Tracker.has_found_conflicts(self, before: Tracker<V>) -> Bool {
   every path: FieldPath {
     @held.has_conflict(path)
