@@ -10,7 +10,6 @@ pub proof fn Answer.outcome_is_said_of_all(self, flight: Flight<V>, change: Fiel
   claim @outcome_at(flight, change) is :unknown or @says_of_all(change, @outcome_at(flight, change))
   claim if @says_of_all(change, :stored) { @outcome_at(flight, change) is :stored }
 
-  unfold @is_mixed(flight, change)
   if not @is_mixed(flight, change) {
     prove every inner: FieldPath {
       if change.is_prefix_of(inner) { @said_of(inner) == @said_of(change) }

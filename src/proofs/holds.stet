@@ -13,7 +13,6 @@ pub proof fn Holds.editing_is_local<V: Equal + Copy + Owned>(
     if @has_conflict(path) { before.is_dirty(path) }
   }
 
-  unfold @matches(before)
   prove every path: FieldPath {
     if not part.is_prefix_of(path) { after.is_change(path) == before.is_change(path) }
   }
