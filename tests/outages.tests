@@ -70,10 +70,10 @@ test "any outage leaves just the first and the latest of the values that it acco
     sent = "v{1 + rng.below(50)}"
     form.set(g2_name, sent, at(0s))
     tidied: List<(FieldPath, Text)> = List.filled(rng.below(2), (g2_name, "v{1 + rng.below(50)}"))
-    usual: Outcome = if rng.below(4) == 0 { :refused } else { :unknown }
+    outcome: Outcome = if rng.below(4) == 0 { :refused } else { :unknown }
     said = Outcome.all[rng.below(3)]
-    form.finish_save(begin(edit form), usual, at(2s), [(g2_name, said)], tidied)
-    if usual is :unknown or said != usual {
+    form.finish_save(begin(edit form), outcome, at(2s), [(g2_name, said)], tidied)
+    if outcome is :unknown or said != outcome {
       history += [sent] + tidied.map(listed => listed.1)
       if said is :refused { history.push("") }
     }

@@ -114,9 +114,9 @@ test "the innermost listed path says whether a field of a put may have its defau
   hat_note = bo + ["gifts", "hat", "note"]
   form.add(bo, at(0s), Snapshot { fields: [(["name"], "Bo"), (hat_note[2..], "red")] })
   var except: List<(FieldPath, Outcome)> = [(hat_note[..each(3..=5)], each(:stored, :unknown))]
-  usual = each(Outcome.all)
-  if usual is not :refused { except.push((bo_name[..each(0..=3)], :refused)) }
-  form.finish_save(begin(edit form), usual, at(2s), except)
+  outcome = each(Outcome.all)
+  if outcome is not :refused { except.push((bo_name[..each(0..=3)], :refused)) }
+  form.finish_save(begin(edit form), outcome, at(2s), except)
   refresh(edit form, Snapshot { fields: [(bo_name, "?"), (hat_note, "")] })
   expect form.held_paths() == [hat_note]
 }

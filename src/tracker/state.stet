@@ -159,7 +159,7 @@ fn finish_edit<V: Equal + Copy + Owned>(
   if is_idle { schedule.note_idle() } else { schedule.note_edit(now) }
 }
 
-// Reverting.
+// Reverting
 
 // A part's baseline is what reverting it takes to be saved. That's the last confirmed contents, or
 // inside a deleted child, those that were kept for it.
